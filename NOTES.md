@@ -1,0 +1,39 @@
+# Notes
+
+## Open questions
+The brief is silent on these. Each says what the app does today.
+
+1. **Which capacity rule judges a worksheet, if the rule changes while it waits?** It keeps the rule, and so the figures, that it was submitted with. To be approved, it has to pass under today's rule as well.
+2. **May an inspector approve a floor that somebody can't get out of?** No. It can be submitted, after a warning, but only returned or denied.
+3. **What applies before any inspector has set a rule?** 5 people an inch, and nobody through a door under 32 inches. The app says that this is only a starting rule. The office should set its own.
+4. **Is "how many people a width can serve" a head count or a rate?** A head count, in proportion to the width. Time, distance, stairs and the way that a door swings aren't counted, and every door works in both directions.
+5. **Which units?** Inches, to two decimal places.
+
+## Rules that must always hold
+
+### The count
+- Each occupant is counted once. Nobody appears or vanishes on the way through a room.
+- No door carries more than its capacity, which is rounded down to whole people.
+- An unmeasured door carries nobody, and nor does one that's under the minimum width.
+- The number who get out is the most that any choice of routes could get out.
+
+### Who may see and do what
+- A visitor can only join or sign in. Everyone who joins is an applicant.
+- An applicant sees only their own worksheets, and can't tell whether anyone else's exists.
+- Only its applicant can change, submit, copy or delete a worksheet.
+- An inspector sees what has been submitted, as it was submitted. They never see a draft, or the changes to a returned worksheet before it's submitted again.
+- Only an inspector can set the capacity rule. Everyone who is signed in can read it, and its earlier versions are never rewritten.
+- Only an inspector can approve, return or deny a worksheet, and never their own.
+- An admin is an inspector who also gives out roles.
+
+### Submitting and deciding
+- A submitted worksheet can't be changed unless an inspector returns it.
+- What's submitted is the worksheet as it stands, with the rule that's in force.
+- What was submitted and decided stays on the record. A decision is made once, and a worksheet that has ever been submitted can't be deleted.
+- No worksheet is approved if somebody couldn't get out.
+- Nobody submits, decides on or overwrites something that has changed since they saw it.
+
+## Other rules that a user would notice
+- An approval or a denial is final. To try again, the applicant makes a copy.
+- Returning or denying a worksheet takes a reason.
+- A worksheet with no occupants can't be submitted.
