@@ -1,0 +1,9 @@
+.worksheets {
+  display: grid;
+  grid-template-columns: repeat(auto-fill, minmax(min(100%, 19rem), 1fr));
+  gap: 1.25rem;
+  padding: 0;
+  list-style: none;
+}
+
+.card { display: grid; gap: 0.25rem; margin: 0; overflow-wrap: anywhere }

@@ -1,0 +1,60 @@
+// An applicant's own worksheets.
+import icons { Icon }
+import widgets/dialog
+import widgets/relative_time { RelativeTime }
+import ../../src/worksheets { ListedWorksheet }
+import ./layout { Field, Shell }
+
+view WorksheetsScreen() at "/" in Shell {
+  live sheets = await Server.worksheets.list()
+  var is_creating = false
+
+  <title>"My worksheets"</title>
+  <header>
+    <hgroup>
+      <h1>"My worksheets"</h1>
+      <p>"One for each floor. Nobody else sees a worksheet until you submit it."</p>
+    </hgroup>
+    <button class="primary" on.click={@is_creating = true}>
+      <Icon name={icons.plus}/>"New worksheet"
+    </button>
+  </header>
+  if @sheets.is_empty() {
+    <div class="empty">
+      <Icon name={icons.door_open}/>
+      <h2>"No worksheets yet"</h2>
+      <p>"You'll need the number of people in each room, and a tape measure for the doors."</p>
+    </div>
+  }
+  <ul class="worksheets">
+    for sheet in @sheets { <WorksheetCard sheet={sheet}/> }
+  </ul>
+  if @is_creating { <NewWorksheetDialog on.close={@is_creating = false}/> }
+}
+
+view WorksheetCard(sheet: ListedWorksheet) {
+  <li class="card">
+    <h2>{sheet.premises.name}</h2>
+    <p class="muted">{sheet.premises.address}</p>
+    <small class="muted">"Changed " <RelativeTime at={sheet.changed_at} is_past={true}/></small>
+  </li>
+}
+
+view NewWorksheetDialog(on.close) {
+  <dialog.Dialog aria-label="Start a worksheet" on.close={on.close()}>
+    <h2>"Start a worksheet"</h2>
+    <form
+      on.submit={
+        _ = await Server.worksheets.create(form)
+        on.close()
+      }
+    >
+      <Field label="Business or venue" name="name" required autofocus autocomplete="off"/>
+      <Field label="Address and floor" name="address" required autocomplete="off"/>
+      <footer>
+        <button type="button" on.click={on.close()}>"Cancel"</button>
+        <button class="primary">"Create"</button>
+      </footer>
+    </form>
+  </dialog.Dialog>
+}
