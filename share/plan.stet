@@ -1,0 +1,162 @@
+// A floor's rooms and doors. The server refuses any plan that breaks a `where` here, and the page
+// edits plans with the same functions.
+import calls
+import unicode
+import ./area { Area, Wall }
+
+pub const max_rooms = 60
+pub const max_doors = 120
+
+pub type Id = Int where 1 <= it <= 999
+
+// A form shows the message that follows each `where`.
+pub type RoomName = Text
+  where not it.is_blank() and it.char_count() <= 40, "Enter a name of up to 40 characters."
+
+pub type DoorName = Text where it.char_count() <= 40, "Keep the name to 40 characters."
+pub type Occupants = Int where 0 <= it <= 9_999, "Enter a number of people from 0 to 9,999."
+
+pub type Inches = Decimal(2)
+pub type Width = Inches where 1 <= it <= 480, "Enter a width from 1 to 480 inches."
+
+pub data Room { key id: Id, name: RoomName, occupants: Occupants, area: Area }
+
+// People can go through a door in either direction. Its id is the number that it's shown with.
+pub data Door {
+  key id: Id,
+  name: DoorName = "",
+  from: Id,
+  to: Id?,             // None is the outside.
+  width: Width?,       // None until it's measured.
+  wall: Wall? = none,  // Where an exit is drawn, if the applicant has chosen.
+}
+
+pub data Plan { rooms: List<Room> = [], doors: List<Door> = [] }
+  where rooms.size <= max_rooms and doors.size <= max_doors,
+    has_distinct_rooms(rooms),
+    has_distinct_doors(doors),
+    doors.all(door => joins_two_places(door, rooms)),
+    are_apart(rooms)
+
+pub fn has_distinct_rooms(rooms: [Room]) -> Bool {
+  every i in 0..rooms.size {
+    every j in 0..i { rooms[i].id != rooms[j].id }
+  }
+}
+
+fn has_distinct_doors(doors: [Door]) -> Bool {
+  every i in 0..doors.size {
+    every j in 0..i { doors[i].id != doors[j].id }
+  }
+}
+
+pub fn has_room(rooms: [Room], id: Int?) -> Bool { rooms.any(room => id == room.id) }
+
+fn joins_two_places(door: Door, rooms: [Room]) -> Bool {
+  door.to != door.from
+    and has_room(rooms, door.from)
+    and (door.to is none or has_room(rooms, door.to))
+}
+
+// One room can't be hidden under another in the drawing.
+fn are_apart(rooms: [Room]) -> Bool {
+  every i in 0..rooms.size {
+    every j in 0..i { not rooms[i].area.overlaps(rooms[j].area) }
+  }
+}
+
+pub fn inches_text(width: Inches) -> Text {
+  digits = width.text()
+  "{digits.strip_suffix(".00") else digits.strip_suffix("0") else digits} in"
+}
+
+pub fn Door.title(self) -> Text {
+  if @name.is_blank() { "Door {@id}" } else { "Door {@id} ({@name})" }
+}
+
+pub fn Door.touches(self, room_id: Id) -> Bool { @from == room_id or @to == room_id }
+
+pub fn Plan.room(self, id: Id) -> Room? { @rooms.first_where(room => room.id == id) }
+pub fn Plan.door(self, id: Id) -> Door? { @doors.first_where(door => door.id == id) }
+pub fn Plan.occupants(self) -> Int { @rooms.sum(room => room.occupants) }
+
+// The name of what's on one side of a door.
+pub fn Plan.place_name(self, side: Id?) -> Text {
+  id = side else return "Outside"
+  @room(id)?.name else panic("a door's rooms are in its plan")
+}
+
+// ## Editing
+// Each of these returns a new plan, or fails with a reason for the applicant.
+
+pub fn Plan.new_room_id(self) -> Id { first_unused(@rooms.map(room => room.id)) }
+pub fn Plan.new_door_id(self) -> Id { first_unused(@doors.map(door => door.id)) }
+
+fn first_unused(ids: [Id]) -> Id {
+  var id: Id = 1
+  while ids.has(id) { id += 1 }
+  id
+}
+
+// Adds the room, or replaces the one that has its id.
+pub fn Plan.with_room(self, room: Room) -> Plan {
+  others = @rooms.filter(other => other.id != room.id)
+  if others.size >= max_rooms {
+    fail calls.invalid("A worksheet holds up to {max_rooms} rooms.")
+  }
+
+  if others.first_where(other => other.area.overlaps(room.area)) is some(covered) {
+    fail calls.invalid("{room.name} would overlap {covered.name}.")
+  }
+
+  var rooms = copy @rooms
+  if rooms.find_where(old_room => old_room.id == room.id) is some(at) {
+    rooms[at] = room
+  } else {
+    rooms.push(room)
+  }
+
+  edited = Plan { rooms, doors: @doors }
+  edited.check_names()
+  edited
+}
+
+// A room that's entered twice would have its people counted twice. This isn't a `where`, since a
+// later version of Unicode could then make a saved plan unreadable.
+pub fn Plan.check_names(self) {
+  var seen = Set<Text>()
+  for room in @rooms {
+    if not seen.add(unicode.name_key(room.name)) {
+      fail calls.invalid("There's already a room called {room.name}.", field: "name")
+    }
+  }
+}
+
+// Adds the door, or replaces the one that has its id.
+pub fn Plan.with_door(self, door: Door) -> Plan {
+  if door.to == door.from {
+    fail calls.invalid("A door has to join two different places.", field: "to")
+  }
+
+  if not joins_two_places(door, @rooms) { fail calls.invalid("That room has been removed.") }
+
+  var doors = @doors.filter(other => other.id != door.id)
+  if doors.size >= max_doors {
+    fail calls.invalid("A worksheet holds up to {max_doors} doors.")
+  }
+
+  doors.push(door)
+  Plan { rooms: @rooms, doors: doors.sorted_by(it => it.id) }
+}
+
+// The room's doors go with it.
+pub fn Plan.without_room(self, id: Id) -> Plan {
+  Plan {
+    rooms: @rooms.filter(room => room.id != id),
+    doors: @doors.filter(door => not door.touches(id)),
+  }
+}
+
+pub fn Plan.without_door(self, id: Id) -> Plan {
+  Plan { rooms: @rooms, doors: @doors.filter(door => door.id != id) }
+}

@@ -1,0 +1,58 @@
+// Builds a plan from each room's occupants, and each door's two rooms and width in inches. Rooms
+// and doors are numbered from 1, and room 0 is the outside. A width of 0 is unmeasured.
+pub fn plan_of(occupants: [Int], doors: [(Int, Int, Int)]) -> Plan {
+  var built = Plan {}
+  for i, count in occupants {
+    area = Area { left: i % 8 * 8, top: i / 8 * 6, width: 8, height: 6 }
+    built.rooms.push(Room { id: i + 1, name: "Room {i + 1}", occupants: count, area })
+  }
+
+  for i, (from, to, inches) in doors {
+    built.doors.push(Door {
+      id: i + 1,
+      from,
+      to: Id.of(to),
+      width: Width.of(Inches.units(inches * 100)),
+    })
+  }
+
+  built
+}
+
+expect inches_text(30) == "30 in"
+  and inches_text(35.5) == "35.5 in"
+  and inches_text(35.75) == "35.75 in"
+
+test "removing a room removes its doors, and no others" {
+  left = plan_of([5, 6, 7], [(1, 2, 36), (2, 3, 36), (3, 0, 36)]).without_room(2)
+  expect left.rooms.map(room => Int(room.id)) == [1, 3] and left.occupants() == 12
+  expect left.doors.map(door => Int(door.id)) == [3]
+  expect left.new_room_id() == 2 and left.new_door_id() == 1
+}
+
+test "a room is replaced in its place, and not added again" {
+  two = plan_of([5, 6], [])
+  edited = two.with_room(Room { ..two.rooms[0], occupants: 9 })
+  expect edited.rooms.map(room => Int(room.occupants)) == [9, 6]
+}
+
+test "a room can't take another's name or its place" {
+  two = plan_of([5, 6], [])
+  expect two.with_room(Room { ..two.rooms[0], name: " ROOM 2" }) fails e and e.field == "name"
+  expect two.with_room(Room { ..two.rooms[0], area: two.rooms[0].area.moved(1, 0) }) fails e
+    and e.message == "Room 1 would overlap Room 2."
+}
+
+test "a door joins two different places that exist" {
+  (from, to): (Id, Id?) = each((1, 1), (1, 3), (3, none))
+  expect plan_of([5, 6], []).with_door(Door { id: 1, from, to, width: none }) fails _
+}
+
+test "a full plan can still be edited, but not added to" {
+  full = plan_of(List.filled(60, 1), List.filled(120, (1, 0, 36)))
+  expect full.with_room(full.rooms[0]) == full and full.with_door(full.doors[0]) == full
+  extra = Room { id: 61, name: "Attic", occupants: 0, area: full.rooms[0].area.moved(0, -6) }
+  expect full.with_room(extra) fails e and e.message == "A worksheet holds up to 60 rooms."
+  expect full.with_door(Door { ..full.doors[0], id: 121 }) fails e
+    and e.message == "A worksheet holds up to 120 doors."
+}
