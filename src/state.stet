@@ -4,12 +4,15 @@ import server/members
 import server/private_rows { Private }
 import server/saved_state
 import server/store
+import ../share/capacity { CapacityRule, starting_rule }
 import ./roles { Role }
 import ./worksheet { Worksheet }
 
 // A form shows the message that follows each `where`.
 pub type UserName = Text
   where not it.is_blank() and it.char_count() <= 100, "Enter a name of up to 100 characters."
+
+pub data RuleChange { rule: CapacityRule, inspector_id: Text, set_at: Moment }
 
 pub data WorksheetIndexes { owner: store.Index<Text> }
 
@@ -21,12 +24,19 @@ pub type State {
   // By user id. Show these to others, and not email addresses.
   pub names: store.Table<Text, UserName> = store.Table(),
 
+  // Numbered from 1. The last is the one that's in force.
+  pub rule_changes: store.Table<Int, RuleChange> = store.Table(),
+
   // By id. Each row's owner is its applicant, and access.stet decides who may look inside.
   pub worksheets: store.Table<Text, Private<Worksheet>, store.InMemory, WorksheetIndexes> =
     store.Table(),
 }
 
 pub State is store.Tables
+
+pub fn State.capacity_rule(self) -> CapacityRule {
+  @rule_changes.get(@rule_changes.size())?.rule else starting_rule
+}
 
 pub const database = saved_state.Database<State>.new()
 
@@ -49,12 +59,25 @@ pub State is saved_state.Stored {
   // This runs after every change, whichever mutation, job or sign-up made it. If a rule is broken,
   // nothing is saved. state.tests breaks each one on purpose.
   fn rules(before: State, after: State, edit tx: saved_state.Tx) {
-    State { names, worksheets } = after
+    State { names, rule_changes, worksheets } = after
 
     only_own_name = names.all_changes(before.names, (member_id, _, _) => member_id == tx.user_id)
     tx.guard_rule(
       "only staff can set someone else's name",
       only_own_name or tx.role >= Role.inspector.rank(),
+    )
+
+    is_inspector = tx.role >= Role.inspector.rank()
+    set_by_inspector = rule_changes.all_changes(
+      before.rule_changes,
+      (_, old_change, new_change) => {
+        old_change is none and is_inspector and new_change?.inspector_id == tx.user_id
+      },
+    )
+
+    tx.guard_rule(
+      "only an inspector sets the capacity rule, and its history stays",
+      set_by_inspector,
     )
 
     only_own = worksheets.all_changes(before.worksheets, (_, old_row, new_row) => {

@@ -29,6 +29,24 @@ test "only staff can set someone else's name" {
   expect allows("bo", :inspector, State {}, named)
 }
 
+test "only an inspector sets the capacity rule, and its history stays" {
+  var ruled = State {}
+  ruled.rule_changes.put(1, RuleChange {
+    rule: starting_rule,
+    inspector_id: "ida",
+    set_at: Moment.epoch(),
+  })
+
+  expect allows("ida", :inspector, State {}, ruled)
+  expect not allows("ida", :applicant, State {}, ruled)
+  expect not allows("ivo", :inspector, State {}, ruled)
+  expect not allows("ida", :inspector, ruled, State {})
+
+  var rewritten = copy ruled
+  _ = rewritten.rule_changes.update(1, change => { change.rule.people = 9 })
+  expect not allows("ida", :inspector, ruled, rewritten)
+}
+
 test "only its applicant can add, change or delete a worksheet" {
   (before, after) = each(
     (holding(none), holding(draft())),

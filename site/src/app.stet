@@ -4,6 +4,7 @@ import icons { Icon }
 import site
 import ./layout { Lobby }
 import ./account_screen
+import ./capacity_screen
 import ./people_screen
 import ./reset_screens
 import ./sign_in { SignInForm }

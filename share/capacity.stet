@@ -1,0 +1,50 @@
+// How many people a door can serve.
+import ./plan
+import ./plan { Inches, Width }
+
+pub type People = Int where 1 <= it <= 1_000, "Enter a number of people from 1 to 1,000."
+pub type MinWidth = Inches where 0 <= it <= 120, "Enter a width from 0 to 120 inches."
+
+// A door serves `people` for each `per_width` of its width, unless it's narrower than `min_width`.
+pub data CapacityRule { people: People, per_width: Width, min_width: MinWidth }
+
+// This applies until an inspector sets a rule.
+pub const starting_rule = CapacityRule { people: 5, per_width: 1, min_width: 32 }
+
+// What the widest door serves under the most generous rule.
+pub type Capacity = Int where 0 <= it <= 480_000
+
+pub fn CapacityRule.capacity(self, width: Width?) -> Capacity {
+  // An unmeasured door carries nobody, and nor does one that's too narrow.
+  claim if width is none { result == 0 }
+  claim if width is some(inches) and inches < @min_width { result == 0 }
+
+  // Any other serves its share, rounded down to whole people.
+  claim if width is some(inches) and inches >= @min_width {
+    result * @per_width.units <= inches.units * @people < (result + 1) * @per_width.units
+  }
+
+  measured = width else return 0
+  if measured < @min_width { 0 } else { measured.units * @people / @per_width.units }
+}
+
+// Nobody is ever worse off for widening a door.
+pub proof fn wider_serves_no_fewer(rule: CapacityRule, narrow: Width, wide: Width) {
+  claim if narrow <= wide { rule.capacity(narrow) <= rule.capacity(wide) }
+}
+
+// As in "5 people per 1 in of width, in doors of at least 32 in".
+pub fn CapacityRule.describe(self) -> Text {
+  rate = "{@people.with_noun("person", "people")} per {plan.inches_text(@per_width)} of width"
+  if @min_width == 0 {
+    rate
+  } else {
+    "{rate}, in doors of at least {plan.inches_text(@min_width)}"
+  }
+}
+
+test "a door's capacity is rounded down, and starts at the minimum width" {
+  rule = CapacityRule { people: 50, per_width: 22, min_width: 28 }
+  expect rule.capacity(none) == 0 and rule.capacity(27.99) == 0
+  expect rule.capacity(28) == 63 and rule.capacity(43.99) == 99 and rule.capacity(44) == 100
+}

@@ -1,0 +1,3 @@
+.columns { align-items: start }
+.rule { font-size: 1.5rem; font-weight: 600; line-height: 1.3; text-wrap: balance }
+.rule-fields { display: grid; grid-template-columns: repeat(auto-fit, minmax(8rem, 1fr)); gap: 1rem }

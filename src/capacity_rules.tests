@@ -1,0 +1,68 @@
+import test_tabs { css, role, wait }
+import server/scenarios { TestClient }
+import ./account { joined, signed_in }
+import ./main { play }
+import ./people { invited }
+
+pub fn set_rule(inspector: TestClient, rule: CapacityRule) {
+  current = inspector.send(Server.capacity_rules.book()).current
+  _ = inspector.send(Server.capacity_rules.set(Edit.of(current, rule)))
+}
+
+pub const strict_rule = CapacityRule { people: 50, per_width: 22, min_width: 30 }
+
+test "an applicant can read the rule, but not set it" with scenarios, test_tabs {
+  play(() => {
+    ann = joined("ann")
+    tab = ann.open_tab("/capacity-rule")
+    expect tab.texts(css(".rule")) == ["5 people per 1 in of width, in doors of at least 32 in"]
+    expect tab.has_text(css(".alert"), "starting rule") and tab.count(css("form")) == 0
+    expect set_rule(ann, strict_rule) fails e and e.kind is :forbidden
+  })
+}
+
+test "an inspector previews a rule and sets it, and applicants see it" with scenarios, test_tabs {
+  play(() => {
+    watching = joined("ann").open_tab("/capacity-rule")
+    tab = invited("ida", :inspector).0.open_tab("/capacity-rule")
+    tab.type(role(:field, "People served"), "50")
+    tab.type("Per width (in)", "0")
+    tab.click("Set the rule")
+    expect tab.is_visible("Enter a width from 1 to 480 inches.")
+
+    tab.type("Per width (in)", "22")
+    tab.type("Minimum width (in)", "30")
+    expect tab.texts(css("tbody tr"))[..4]
+      == ["28 in 0 0", "30 in 0 68", "32 in 160 72", "36 in 180 81"]
+    tab.click("Set the rule")
+
+    wait(5s)
+    expect watching.texts(css(".rule"))
+      == ["50 people per 22 in of width, in doors of at least 30 in"]
+    expect watching.texts(css("tbody tr"))[..2] == ["28 in 0", "30 in 68"]
+    expect watching.has_text(css(".list"), "ida") and watching.count(css(".alert")) == 0
+  })
+}
+
+test "an inspector doesn't overwrite a rule that they haven't seen" with scenarios {
+  play(() => {
+    admin = signed_in("admin")
+    seen = admin.send(Server.capacity_rules.book()).current
+    set_rule(invited("ida", :inspector).0, strict_rule)
+    late = Edit.of(seen, CapacityRule { ..seen, people: 6 })
+    expect admin.send(Server.capacity_rules.set(late)) fails _
+    expect admin.send(Server.capacity_rules.book()).current == strict_rule
+  })
+}
+
+test "saving the rule unchanged is recorded only when that adopts the starting rule"
+    with scenarios {
+  play(() => {
+    admin = signed_in("admin")
+    for _ in 0..2 {
+      set_rule(admin, admin.send(Server.capacity_rules.book()).current)
+    }
+
+    expect admin.send(Server.capacity_rules.book()).changes.size == 1
+  })
+}
