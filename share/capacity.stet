@@ -12,7 +12,9 @@ pub data CapacityRule { people: People, per_width: Width, min_width: MinWidth }
 pub const starting_rule = CapacityRule { people: 5, per_width: 1, min_width: 32 }
 
 // What the widest door serves under the most generous rule.
-pub type Capacity = Int where 0 <= it <= 480_000
+pub const max_capacity = 480_000
+
+pub type Capacity = Int where 0 <= it <= max_capacity
 
 pub fn CapacityRule.capacity(self, width: Width?) -> Capacity {
   // An unmeasured door carries nobody, and nor does one that's too narrow.

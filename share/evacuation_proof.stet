@@ -1,0 +1,73 @@
+// The lemmas behind evacuation.stet. They're the easy half of the max-flow min-cut theorem: whoever
+// gets out either began outside a group of rooms, or went through one of the doors out of it.
+import ./capacity { CapacityRule }
+import ./evacuation { Passage, is_possible, leads_out_of, leaving, most_past, reaching_outside }
+import ./plan { Door, Id, Plan, Room, has_distinct_rooms, has_room }
+
+// Those who reach the outside are just those who have left their own rooms.
+pub proof fn nobody_is_lost(floor: Plan, rule: CapacityRule, passages: [Passage]) {
+  require is_possible(floor, rule, passages)
+  claim reaching_outside(passages) == floor.rooms.sum(room => leaving(passages, room.id))
+
+  rooms_and_doors_agree(floor, rule, passages, [])
+}
+
+pub proof fn no_routes_beat_a_cut(floor: Plan, rule: CapacityRule, passages: [Passage], group: [Id]) {
+  claim if is_possible(floor, rule, passages) {
+    reaching_outside(passages) <= most_past(floor, rule, group)
+  }
+
+  if is_possible(floor, rule, passages) { rooms_and_doors_agree(floor, rule, passages, group) }
+}
+
+// How many a passage takes out of the rooms that aren't in `group`.
+spec fn out_of_the_rest(passage: Passage, group: [Id]) -> Int {
+  (if group.has(passage.door.from) { 0 } else { passage.people })
+    - (if passage.door.to is some(to) and not group.has(to) { passage.people } else { 0 })
+}
+
+// Those who leave the rest of the rooms can be counted room by room, or door by door.
+proof fn rooms_and_doors_agree(floor: Plan, rule: CapacityRule, passages: [Passage], group: [Id]) {
+  require is_possible(floor, rule, passages)
+  claim floor.rooms.sum(room => if group.has(room.id) { 0 } else { leaving(passages, room.id) })
+    == passages.sum(passage => out_of_the_rest(passage, group))
+
+  prove every passage in passages {
+    out_of_the_rest(passage, group)
+      == floor.rooms.sum(room => if group.has(room.id) { 0 } else { passage.out_of(room.id) })
+  } by { each_side_counts_once(floor.rooms, passage, group) }
+
+  sum_by_rows_or_columns(
+    floor.rooms,
+    passages,
+    (room, passage) => if group.has(room.id) { 0 } else { passage.out_of(room.id) },
+    room => if group.has(room.id) { 0 } else { leaving(passages, room.id) },
+    passage => out_of_the_rest(passage, group),
+  )
+}
+
+// No two rooms share an id, so each side of a door is in just one of them.
+proof fn each_side_counts_once(rooms: [Room], passage: Passage, group: [Id]) {
+  spec (from, to) = (passage.door.from, passage.door.to)
+  require has_distinct_rooms(rooms) and to != from
+  require has_room(rooms, from) and (to is none or has_room(rooms, to))
+  claim rooms.sum(room => if group.has(room.id) { 0 } else { passage.out_of(room.id) })
+    == out_of_the_rest(passage, group)
+
+  going = if group.has(from) { 0 } else { passage.people }
+  coming = if to is some(id) and not group.has(id) { passage.people } else { 0 }
+  two_rooms_have_them(rooms, from, going, to, -coming)
+  sum_same(
+    rooms,
+    room => if group.has(room.id) { 0 } else { passage.out_of(room.id) },
+    room => if from == room.id { going } else if to == room.id { -coming } else { 0 },
+  )
+}
+
+proof fn two_rooms_have_them(rooms: [Room], from: Id, going: Int, to: Id?, coming: Int) {
+  require has_distinct_rooms(rooms) and to != from
+  claim rooms.sum(room => if from == room.id { going } else if to == room.id { coming } else { 0 })
+    == (if has_room(rooms, from) { going } else { 0 }) + (if has_room(rooms, to) { coming } else { 0 })
+
+  if rooms.size > 0 { two_rooms_have_them(rooms[..rooms.size - 1], from, going, to, coming) }
+}
