@@ -6,6 +6,8 @@ import ./area { Area, Wall }
 
 pub const max_rooms = 60
 pub const max_doors = 120
+pub const max_occupants = 9_999  // in one room
+pub const max_width: Inches = 480
 
 pub type Id = Int where 1 <= it <= 999
 
@@ -14,10 +16,10 @@ pub type RoomName = Text
   where not it.is_blank() and it.char_count() <= 40, "Enter a name of up to 40 characters."
 
 pub type DoorName = Text where it.char_count() <= 40, "Keep the name to 40 characters."
-pub type Occupants = Int where 0 <= it <= 9_999, "Enter a number of people from 0 to 9,999."
+pub type Occupants = Int where 0 <= it <= max_occupants, "Enter a number of people from 0 to 9,999."
 
 pub type Inches = Decimal(2)
-pub type Width = Inches where 1 <= it <= 480, "Enter a width from 1 to 480 inches."
+pub type Width = Inches where 1 <= it <= max_width, "Enter a width from 1 to 480 inches."
 
 pub data Room { key id: Id, name: RoomName, occupants: Occupants, area: Area }
 
