@@ -12,6 +12,10 @@ pub data Area { left: Position, top: Position, width: Length, height: Length }
 
 pub type Wall = top | right | bottom | left
 
+pub fn Area.new(left: Position, top: Position, width: Length, height: Length) -> Area {
+  Area { left, top, width, height }
+}
+
 pub fn Area.right(self) -> Int { @left + @width }
 pub fn Area.bottom(self) -> Int { @top + @height }
 

@@ -12,7 +12,12 @@ pub proof fn nobody_is_lost(floor: Plan, rule: CapacityRule, passages: [Passage]
   rooms_and_doors_agree(floor, rule, passages, [])
 }
 
-pub proof fn no_routes_beat_a_cut(floor: Plan, rule: CapacityRule, passages: [Passage], group: [Id]) {
+pub proof fn no_routes_beat_a_cut(
+  floor: Plan,
+  rule: CapacityRule,
+  passages: [Passage],
+  group: [Id],
+) {
   claim if is_possible(floor, rule, passages) {
     reaching_outside(passages) <= most_past(floor, rule, group)
   }
@@ -35,7 +40,9 @@ proof fn rooms_and_doors_agree(floor: Plan, rule: CapacityRule, passages: [Passa
   prove every passage in passages {
     out_of_the_rest(passage, group)
       == floor.rooms.sum(room => if group.has(room.id) { 0 } else { passage.out_of(room.id) })
-  } by { each_side_counts_once(floor.rooms, passage, group) }
+  } by {
+    each_side_counts_once(floor.rooms, passage, group)
+  }
 
   sum_by_rows_or_columns(
     floor.rooms,
@@ -49,8 +56,10 @@ proof fn rooms_and_doors_agree(floor: Plan, rule: CapacityRule, passages: [Passa
 // No two rooms share an id, so each side of a door is in just one of them.
 proof fn each_side_counts_once(rooms: [Room], passage: Passage, group: [Id]) {
   spec (from, to) = (passage.door.from, passage.door.to)
+
   require has_distinct_rooms(rooms) and to != from
   require has_room(rooms, from) and (to is none or has_room(rooms, to))
+
   claim rooms.sum(room => if group.has(room.id) { 0 } else { passage.out_of(room.id) })
     == out_of_the_rest(passage, group)
 
@@ -67,7 +76,10 @@ proof fn each_side_counts_once(rooms: [Room], passage: Passage, group: [Id]) {
 proof fn two_rooms_have_them(rooms: [Room], from: Id, going: Int, to: Id?, coming: Int) {
   require has_distinct_rooms(rooms) and to != from
   claim rooms.sum(room => if from == room.id { going } else if to == room.id { coming } else { 0 })
-    == (if has_room(rooms, from) { going } else { 0 }) + (if has_room(rooms, to) { coming } else { 0 })
+    == (if has_room(rooms, from) { going } else { 0 })
+      + (if has_room(rooms, to) { coming } else { 0 })
 
-  if rooms.size > 0 { two_rooms_have_them(rooms[..rooms.size - 1], from, going, to, coming) }
+  if rooms.size > 0 {
+    two_rooms_have_them(rooms[..rooms.size - 1], from, going, to, coming)
+  }
 }

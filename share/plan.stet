@@ -34,11 +34,12 @@ pub data Door {
 }
 
 pub data Plan { rooms: List<Room> = [], doors: List<Door> = [] }
-  where rooms.size <= max_rooms and doors.size <= max_doors,
-    has_distinct_rooms(rooms),
-    has_distinct_doors(doors),
+  where rooms.size <= max_rooms and doors.size <= max_doors, "There are too many rooms or doors.",
+    has_distinct_rooms(rooms), "A room is listed twice.",
+    has_distinct_doors(doors), "A door is listed twice.",
     doors.all(door => joins_two_places(door, rooms)),
-    are_apart(rooms)
+    "A door has to join two places on this floor.",
+    are_apart(rooms), "Rooms can't overlap."
 
 pub fn has_distinct_rooms(rooms: [Room]) -> Bool {
   every i in 0..rooms.size {

@@ -15,13 +15,18 @@ pub data Routes { people: List<Int>, crowded: List<Id> }
 // Gets as many people out as it can, through as few doors as it can.
 pub fn best_routes(floor: Plan, rule: CapacityRule) -> (List<Passage>, List<Id>) {
   Routes { people, crowded } = search(floor, existing_lanes(floor, rule))
-  passages = List.filled_by(floor.doors.size, i => Passage { door: floor.doors[i], people: people[i] })
+  passages =
+    List.filled_by(floor.doors.size, i => Passage { door: floor.doors[i], people: people[i] })
   (passages, crowded)
 }
 
 // A lane for each door, as it is now.
 pub fn existing_lanes(floor: Plan, rule: CapacityRule) -> List<Lane> {
-  List.filled_by(floor.doors.size, i => Lane { door: i, capacity: u32(rule.capacity(floor.doors[i].width)), cost: 1 })
+  List.filled_by(floor.doors.size, i => Lane {
+    door: i,
+    capacity: u32(rule.capacity(floor.doors[i].width)),
+    cost: 1,
+  })
 }
 
 pub fn search(floor: Plan, lanes: [Lane]) -> Routes {
@@ -45,8 +50,13 @@ pub fn search(floor: Plan, lanes: [Lane]) -> Routes {
   network = graph.Network.from_edges(source + 1, edges) else panic("every edge is between nodes")
   flow = network.min_cost_flow(source, outside, capacities, costs, floor.occupants())
   Routes {
-    people: List.filled_by(lanes.size, i => Int(flow.edge_flows[2 * i]) - flow.edge_flows[2 * i + 1]),
-    crowded: floor.rooms.filter(room => flow.is_source_side[node_of(floor, room.id)]).map(room => room.id),
+    people: List.filled_by(
+      lanes.size,
+      i => Int(flow.edge_flows[2 * i]) - flow.edge_flows[2 * i + 1],
+    ),
+    crowded: floor.rooms
+      .filter(room => flow.is_source_side[node_of(floor, room.id)])
+      .map(room => room.id),
   }
 }
 

@@ -1,5 +1,6 @@
 // Who may see and do what. Queries and mutations get their rows from these functions, and don't
 // test the user themselves.
+import calls
 import server/backend { User }
 import server/private_rows { Private }
 import ./state { State }
@@ -11,6 +12,14 @@ pub fn read_own(user: User, stored: Private<Worksheet>) -> Worksheet? {
 
   stored.read(private_rows.read_as(user.id))
 }
+
+// Someone else's worksheet gets the same answer as one that doesn't exist.
+pub fn own_worksheet(db: State, user: User, id: Str) -> Worksheet {
+  stored = db.worksheets.get(id) else fail no_such_worksheet()
+  read_own(user, stored) else fail no_such_worksheet()
+}
+
+fn no_such_worksheet() -> calls.CallError { calls.not_found("There's no such worksheet.") }
 
 // The user's worksheets, by id.
 pub fn own_worksheets(db: State, user: User) -> Map<Text, Worksheet> {

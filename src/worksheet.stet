@@ -1,4 +1,6 @@
 // A worksheet, as it's saved.
+import ../share/capacity { CapacityRule }
+import ../share/plan { Plan }
 
 // A form shows the message that follows each `where`.
 pub type PremisesName = Text
@@ -9,4 +11,11 @@ pub type Address = Text
 
 pub data Premises { name: PremisesName, address: Address }
 
-pub data Worksheet { premises: Premises, changed_at: Moment }
+// All that a worksheet's figures are worked out from, and whose floor they're about.
+pub data Application { premises: Premises, floor: Plan, rule: CapacityRule }
+
+pub data Worksheet { premises: Premises, floor: Plan = Plan {}, changed_at: Moment }
+
+pub fn Worksheet.application(self, rule_in_force: CapacityRule) -> Application {
+  Application { premises: @premises, floor: @floor, rule: rule_in_force }
+}

@@ -2,9 +2,11 @@
 import calls
 import server/backend { Tx, User }
 import server/private_rows { Private }
+import ../share/plan { Plan }
 import ./access
+import ./example
 import ./state { State }
-import ./worksheet { Premises, Worksheet }
+import ./worksheet { Application, Premises, Worksheet }
 
 // Anyone can join, so this keeps one account from filling the server.
 const max_worksheets = 100
@@ -22,8 +24,25 @@ export query list(user: User, db: State) -> List<ListedWorksheet> {
   listed.sorted_by(it => it.changed_at).reversed()
 }
 
-// Returns the new worksheet's id.
+pub data OwnWorksheet { id: Text, application: Application }
+
+export query open(user: User, db: State, id: Text) -> OwnWorksheet {
+  sheet = access.own_worksheet(db, user, id)
+  OwnWorksheet { id, application: sheet.application(db.capacity_rule()) }
+}
+
+// ## Starting one
+// Each of these returns the new worksheet's id.
+
 export mutation create(user: User, edit db: State, edit tx: Tx, premises: Premises) -> Text {
+  add(user, edit db, edit tx, premises, Plan {})
+}
+
+export mutation create_example(user: User, edit db: State, edit tx: Tx) -> Text {
+  add(user, edit db, edit tx, example.premises, example.floor)
+}
+
+fn add(user: User, edit db: State, edit tx: Tx, premises: Premises, floor: Plan) -> Text {
   if db.worksheets.count_by(it => it.owner, user.id) >= max_worksheets {
     fail calls.invalid(
       "You have {max_worksheets} worksheets, which is the most. Delete a draft first."
@@ -31,6 +50,29 @@ export mutation create(user: User, edit db: State, edit tx: Tx, premises: Premis
   }
 
   id = tx.new_id()
-  db.worksheets.insert(id, Private(user.id, Worksheet { premises, changed_at: tx.now }))
+  db.worksheets.insert(id, Private(user.id, Worksheet { premises, floor, changed_at: tx.now }))
   id
+}
+
+// ## Changing one
+
+// `seen` is the plan that the edit began from, so a window that's out of date can't undo what was
+// done in another.
+export mutation save_floor(
+  user: User,
+  edit db: State,
+  edit tx: Tx,
+  id: Text,
+  seen: Plan,
+  edited: Plan,
+) {
+  sheet = access.own_worksheet(db, user, id)
+  if sheet.floor != seen {
+    fail calls.invalid(
+      "That change wasn't saved, since the worksheet has changed. Look it over, and try again."
+    )
+  }
+
+  edited.check_names()
+  db.worksheets.put(id, Private(user.id, Worksheet { ..sheet, floor: edited, changed_at: tx.now }))
 }

@@ -1,10 +1,29 @@
 import test_tabs { css }
 import server/scenarios { TestClient, anonymous, kill, start }
+import ../share/plan { plan_of }
 import ./account { joined, signed_in }
 import ./main { play }
 import ./worksheet { PremisesName }
 
 pub fn premises(name: PremisesName) -> Premises { Premises { name, address: "14 Mill Lane" } }
+
+pub fn application_of(client: TestClient, id: Str) -> Application {
+  client.send(Server.worksheets.open(id)).application
+}
+
+pub fn save(client: TestClient, id: Str, floor: Plan) {
+  client.send(Server.worksheets.save_floor(id, application_of(client, id).floor, floor))
+}
+
+// Returns the id of a new worksheet that has this floor.
+pub fn drafted(client: TestClient, floor: Plan, name: PremisesName = "Studio") -> Text {
+  id = client.send(Server.worksheets.create(premises(name)))
+  save(client, id, floor)
+  id
+}
+
+// A room with one 36-inch exit, which serves 180 under the starting rule.
+pub fn hall_for(occupants: Int) -> Plan { plan_of([occupants], [(1, 0, 36)]) }
 
 fn listed_names(client: TestClient) -> List<Text> {
   client.send(Server.worksheets.list()).map(it => "{it.premises.name}")
@@ -40,6 +59,67 @@ test "an account holds up to 100 worksheets" with scenarios {
     expect ann.send(Server.worksheets.create(premises("Studio"))) fails e
       and e.message.starts_with("You have 100 worksheets")
     _ = joined("bo").send(Server.worksheets.create(premises("Bakery")))
+  })
+}
+
+test "nobody else can open or change a draft, or tell that it exists" with scenarios {
+  play(() => {
+    ann = joined("ann")
+    id = drafted(ann, hall_for(50))
+    for stranger in [joined("bo"), signed_in("admin")] {
+      for asked in [copy id, "made-up"] {
+        expect stranger.send(Server.worksheets.open(asked)) fails e
+          and e.message == "There's no such worksheet."
+        expect stranger.send(Server.worksheets.save_floor(asked, hall_for(50), hall_for(1))) fails e
+          and e.message == "There's no such worksheet."
+      }
+    }
+
+    expect application_of(ann, id).floor == hall_for(50)
+  })
+}
+
+test "a save from an out-of-date window doesn't undo another" with scenarios {
+  play(() => {
+    ann = joined("ann")
+    id = drafted(ann, hall_for(50))
+    save(ann, id, hall_for(60))
+    expect ann.send(Server.worksheets.save_floor(id, hall_for(50), hall_for(70))) fails e
+      and e.message.starts_with("That change wasn't saved")
+    kill()
+    start([])
+    expect application_of(ann, id).floor == hall_for(60)
+  })
+}
+
+// Sends a floor as JSON, since a Plan that breaks its rules can't be made.
+fn post_floor(client: TestClient, id: Str, floor: Str) -> Int {
+  body = `{"id":"` + id + `","seen":{"rooms":[],"doors":[]},"edited":` + floor + "}"
+  client.post("/_calls/worksheets/save_floor", body).status()
+}
+
+const two_rooms = `{"rooms":[`
+  + `{"id":1,"name":"Hall","occupants":5,"area":{"left":0,"top":0,"width":8,"height":6}},`
+  + `{"id":2,"name":"Loft","occupants":6,"area":{"left":8,"top":0,"width":8,"height":6}}],`
+  + `"doors":[{"id":8,"from":1,"to":null,"width":36},{"id":9,"from":1,"to":2,"width":36}]}`
+
+test "the server refuses a floor that the page would never send" with scenarios {
+  play(() => {
+    ann = joined("ann")
+    id = ann.send(Server.worksheets.create(premises("Studio")))
+    for (good, bad) in [
+      (`"id":2`, `"id":1`),
+      (`"id":9`, `"id":8`),
+      (`"to":2`, `"to":1`),
+      (`"to":2`, `"to":3`),
+      (`"left":8`, `"left":7`),
+      (`"occupants":6`, `"occupants":-6`),
+      ("Loft", "hall"),
+    ] {
+      expect post_floor(ann, id, two_rooms.replace(good, bad)) == 400
+    }
+
+    expect post_floor(ann, id, two_rooms) == 200
   })
 }
 
