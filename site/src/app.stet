@@ -8,6 +8,7 @@ import ./capacity_screen
 import ./people_screen
 import ./reset_screens
 import ./sign_in { SignInForm }
+import ./worksheet_screen
 import ./worksheets_screen
 
 const config = site.Config {}

@@ -1,5 +1,6 @@
 // An applicant's own worksheets.
 import icons { Icon }
+import router
 import widgets/dialog
 import widgets/relative_time { RelativeTime }
 import ../../src/worksheets { ListedWorksheet }
@@ -24,6 +25,14 @@ view WorksheetsScreen() at "/" in Shell {
       <Icon name={icons.door_open}/>
       <h2>"No worksheets yet"</h2>
       <p>"You'll need the number of people in each room, and a tape measure for the doors."</p>
+      <button
+        on.click={
+          id = await Server.worksheets.create_example()
+          router.push("/worksheets/{id}")
+        }
+      >
+        "Try an example studio"
+      </button>
     </div>
   }
   <ul class="worksheets">
@@ -34,7 +43,7 @@ view WorksheetsScreen() at "/" in Shell {
 
 view WorksheetCard(sheet: ListedWorksheet) {
   <li class="card">
-    <h2>{sheet.premises.name}</h2>
+    <h2><a href="/worksheets/{sheet.id}">{sheet.premises.name}</a></h2>
     <p class="muted">{sheet.premises.address}</p>
     <small class="muted">"Changed " <RelativeTime at={sheet.changed_at} is_past={true}/></small>
   </li>
@@ -45,8 +54,8 @@ view NewWorksheetDialog(on.close) {
     <h2>"Start a worksheet"</h2>
     <form
       on.submit={
-        _ = await Server.worksheets.create(form)
-        on.close()
+        id = await Server.worksheets.create(form)
+        router.push("/worksheets/{id}")
       }
     >
       <Field label="Business or venue" name="name" required autofocus autocomplete="off"/>

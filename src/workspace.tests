@@ -1,0 +1,79 @@
+// These read back what a worksheet shows, and compare it with figures that were worked out by hand.
+import test_tabs { BrowserTab, css, wait }
+import server/scenarios
+import ../share/plan { plan_of }
+import ./account { joined, signed_in }
+import ./capacity_rules { set_rule, strict_rule }
+import ./main { play }
+import ./worksheets { drafted, hall_for }
+
+with scenarios, test_tabs
+
+pub fn open_example() -> BrowserTab {
+  tab = joined("ann").open_tab("/")
+  tab.click("Try an example studio")
+  tab
+}
+
+// The headline, and then the occupants, those who get out and those who are left.
+pub fn verdict(tab: BrowserTab) -> List<Text> { tab.texts(css(".verdict h2, .verdict dd")) }
+
+test "the example's figures are right for every door and room" {
+  play(() => {
+    tab = open_example()
+    expect verdict(tab) == ["53 people can't get out", "301", "248", "53"]
+    expect tab.texts(css(".door-schedule tbody tr")) == [
+      "Door 1 (Front doors) Lobby → Outside 72 in 360 248 Clear",
+      "Door 2 Main studio → Lobby 36 in 180 180 Limiting",
+      "Door 3 (Stage door) Main studio – Outside 30 in 0 0 Limiting: too narrow",
+      "Door 4 Hallway → Lobby 44 in 220 53 Clear",
+      "Door 5 Studio B → Hallway 36 in 180 53 Clear",
+      "Door 6 Changing room → Studio B 32 in 160 18 Clear",
+      "Door 7 Office – Hallway – 0 0 Limiting: unmeasured",
+    ]
+
+    expect tab.texts(css(".room-schedule tbody tr")) == [
+      "Main studio 230 2, 3 Backs up",
+      "Studio B 35 5, 6 Clear",
+      "Changing room 18 6 Clear",
+      "Lobby 15 1, 2, 4 Clear",
+      "Hallway 0 4, 5, 7 Clear",
+      "Office 3 7 Backs up",
+    ]
+  })
+}
+
+test "doors that hold nobody back aren't called limiting" {
+  play(() => {
+    ann = joined("ann")
+    id = drafted(ann, plan_of([0, 180], [(1, 2, 40), (1, 0, 36), (2, 0, 0), (2, 0, 31)]))
+    tab = ann.open_tab("/worksheets/{id}")
+    expect verdict(tab) == ["Everyone can get out", "180", "180", "0"]
+    expect tab.texts(css(".door-schedule .badge")) == ["Clear", "Full", "Unmeasured", "Too narrow"]
+    expect tab.has_text(css(".door-schedule"), "Room 2 → Room 1")
+  })
+}
+
+test "the largest floor shows every row" {
+  play(() => {
+    ann = joined("ann")
+    id = drafted(
+      ann,
+      plan_of(List.filled(60, 10), List.filled_by(120, i => (i / 2 + 1, i / 2, 36))),
+    )
+    tab = ann.open_tab("/worksheets/{id}")
+    expect verdict(tab) == ["240 people can't get out", "600", "360", "240"]
+    expect tab.count(css(".door-schedule tbody tr")) == 120
+    expect tab.count(css(".room-schedule tbody tr")) == 60
+  })
+}
+
+test "an open draft follows a new capacity rule" {
+  play(() => {
+    ann = joined("ann")
+    tab = ann.open_tab("/worksheets/{drafted(ann, hall_for(82))}")
+    set_rule(signed_in("admin"), strict_rule)
+    wait(2s)
+    expect verdict(tab) == ["1 person can't get out", "82", "81", "1"]
+  })
+}
