@@ -1,0 +1,131 @@
+// Works out where to draw each door, so that an applicant only has to say what it joins.
+import ../../../share/area { Area, Wall }
+import ../../../share/plan { Door, Id, Plan }
+import ./geometry
+import ./geometry { Point }
+
+// `heading` points from the door's `from` to its `to`. If it has no wall to be in, `link` has the
+// ends of a line that's drawn through it.
+pub data DoorSpot { at: Point, heading: Point, link: (Point, Point)? = none }
+
+// Part of a wall. It runs from `start` to `end`, along the grid line `line`.
+data Stretch { is_level: Bool, line: Int, start: Int, end: Int }
+
+const door_length = 2
+const link_spacing = 3.0
+
+// Gives a spot for each door, in the plan's order. Doors in one stretch of wall are spaced evenly.
+pub fn door_spots(floor: Plan) -> List<DoorSpot> {
+  var walls = List<(Wall, Stretch)?>()
+  for door in floor.doors {
+    chosen = choose_wall(floor, door, walls)
+    walls.push(chosen)
+  }
+
+  List.filled_by(floor.doors.size, i => {
+    (wall, stretch) = walls[i] else return linked_spot(floor, i)
+    share = F64(2 * doors_in(stretch, walls[..i]) + 1) / F64(2 * doors_in(stretch, walls))
+    DoorSpot { at: stretch.point_at(share), heading: geometry.outward(wall) }
+  })
+}
+
+fn doors_in(stretch: Stretch, walls: [(Wall, Stretch)?]) -> Int {
+  walls.count(it => it is some((_, taken)) and taken == stretch)
+}
+
+fn area_of(floor: Plan, id: Id) -> Area {
+  floor.room(id)?.area else panic("a door's rooms are in its plan")
+}
+
+// Takes the wall that was asked for if it can, and otherwise the one with the most space.
+fn choose_wall(floor: Plan, door: Door, taken: [(Wall, Stretch)?]) -> (Wall, Stretch)? {
+  area = area_of(floor, door.from)
+  var options = List<(Wall, Stretch)>()
+  for wall in Wall.all {
+    if door.to is some(to) {
+      if shared_stretch(area, wall, area_of(floor, to), gap: 0) is some(stretch) {
+        options.push((wall, stretch))
+      }
+    } else {
+      for stretch in open_stretches(floor, area, wall) { options.push((wall, stretch)) }
+    }
+  }
+
+  options
+    .filter(((_, stretch)) => stretch.length() >= door_length)
+    .max_by(
+      ((wall, stretch)) => (
+        door.wall == wall,
+        12 * stretch.length() / (doors_in(stretch, taken) + 1),
+        wall is :bottom,
+      )
+    )
+}
+
+fn whole_wall(area: Area, wall: Wall) -> Stretch {
+  match wall {
+    :top => Stretch { is_level: true, line: area.top, start: area.left, end: area.right() }
+    :bottom => Stretch { is_level: true, line: area.bottom(), start: area.left, end: area.right() }
+    :left => Stretch { is_level: false, line: area.left, start: area.top, end: area.bottom() }
+    :right => Stretch { is_level: false, line: area.right(), start: area.top, end: area.bottom() }
+  }
+}
+
+table opposite(wall: Wall) -> Wall {
+  :top    => :bottom
+  :bottom => :top
+  :left   => :right
+  :right  => :left
+}
+
+// The part of a wall that faces `other`, from no more than `gap` away.
+fn shared_stretch(area: Area, wall: Wall, other: Area, gap: Int) -> Stretch? {
+  (ours, theirs) = (whole_wall(area, wall), whole_wall(other, opposite(wall)))
+  shared = Stretch { ..ours, start: max(ours.start, theirs.start), end: min(ours.end, theirs.end) }
+  if (ours.line - theirs.line).abs() <= gap and shared.length() > 0 { shared } else { none }
+}
+
+// The parts of a wall that have space for an exit's arrow beyond them.
+fn open_stretches(floor: Plan, area: Area, wall: Wall) -> List<Stretch> {
+  blocked = floor.rooms.filter_map(room => shared_stretch(area, wall, room.area, gap: 2))
+  var rest = whole_wall(area, wall), open = List<Stretch>()
+  for part in blocked.sorted_by(it => it.start) {
+    open.push(Stretch { ..rest, end: part.start })
+    rest.start = max(rest.start, part.end)
+  }
+
+  open.push(rest)
+  open
+}
+
+fn Stretch.length(self) -> Int { @end - @start }
+
+fn Stretch.point_at(self, share: F64) -> Point {
+  along = F64(@start) + F64(@length()) * share
+  if @is_level { Point { x: along, y: F64(@line) } } else { Point { x: F64(@line), y: along } }
+}
+
+// For a door between rooms that are drawn apart, or an exit from a room with no outer wall.
+fn linked_spot(floor: Plan, position: Size) -> DoorSpot {
+  door = floor.doors[position]
+  area = area_of(floor, door.from)
+  twins =
+    F64(floor.doors[..position].count(other => other.touches(door.from) and joins(other, door.to)))
+  to = door.to else {
+    up = geometry.outward(:top)
+    start = Point { x: F64(area.left) + 1.0 + twins * link_spacing, y: F64(area.top) }
+    end = Point { x: start.x, y: geometry.bounds_of(floor.rooms).top - 1.0 }
+    return DoorSpot { at: end, heading: up, link: (start, end) }
+  }
+
+  other = area_of(floor, to)
+  heading = geometry.middle(area).toward(geometry.middle(other))
+  (start, end) =
+    (geometry.edge_toward(area, heading), geometry.edge_toward(other, heading.turned().turned()))
+
+  // Each further door between the same rooms goes to the same side, whichever way it was entered.
+  aside = twins * if door.from < to { link_spacing } else { -link_spacing }
+  DoorSpot { at: start.halfway_to(end).plus(heading.turned(), aside), heading, link: (start, end) }
+}
+
+fn joins(door: Door, side: Id?) -> Bool { door.to == side or side == door.from }

@@ -1,0 +1,49 @@
+import ../../../share/evacuation { Few, Some, small_floor }
+import ../../../share/plan { Room, plan_of }
+
+// These rooms are 8 wide and 6 high, in rows of eight from (0, 0).
+fn places(floor: Plan) -> List<(F64, F64)> { door_spots(floor).map(it => (it.at.x, it.at.y)) }
+
+test "a door is in the middle of the wall that its rooms share" {
+  floor = plan_of([0, 0], [(2, 1, 36)])
+  expect places(floor) == [(8.0, 3.0)] and door_spots(floor)[0].heading.x == -1.0
+}
+
+test "doors in one wall are spaced out, whichever way they were entered" {
+  expect places(plan_of([0, 0], [(1, 2, 36), (2, 1, 36)])) == [(8.0, 1.5), (8.0, 4.5)]
+}
+
+test "exits spread over the outer walls" {
+  floor = plan_of([0, 0], [(1, 0, 36), (1, 0, 36), (1, 0, 36)])
+  expect places(floor) == [(4.0, 6.0), (4.0, 0.0), (0.0, 3.0)]
+}
+
+test "an exit is in the wall that was chosen, unless a room is behind that" {
+  floor = plan_of([0, 0], [(1, 0, 36)])
+  expect places(floor.with_door(Door { ..floor.doors[0], wall: :left })) == [(0.0, 3.0)]
+  expect places(floor.with_door(Door { ..floor.doors[0], wall: :right })) == [(4.0, 6.0)]
+}
+
+test "an exit avoids the part of a wall that another room covers" {
+  two = plan_of([0, 0], [(1, 0, 36)])
+  floor = two.with_room(Room { ..two.rooms[1], area: Area(4, 6, 8, 6) })
+    .with_door(Door { ..two.doors[0], wall: :bottom })
+
+  expect places(floor) == [(2.0, 6.0)]
+}
+
+test "rooms that are drawn apart are linked by a line" {
+  floor = plan_of([0, 0, 0], [(1, 3, 36), (3, 1, 36)])
+  expect places(floor) == [(12.0, 3.0), (12.0, 6.0)]
+  expect door_spots(floor)[0].link == (Point { x: 8.0, y: 3.0 }, Point { x: 16.0, y: 3.0 })
+}
+
+test "an exit from a room with no outer wall is linked to the outside" {
+  spot = copy door_spots(plan_of(List.filled(24, 0), [(10, 0, 36)]))[0]
+  expect spot.link == (Point { x: 9.0, y: 6.0 }, Point { x: 9.0, y: -1.0 })
+}
+
+test "every door gets a spot" (occupants: [Some; 5], doors: List<(Few, Few, Some)>) {
+  floor = small_floor(occupants, doors)
+  expect places(floor).count(((x, y)) => x.is_finite() and y.is_finite()) == floor.doors.size
+}

@@ -1,0 +1,69 @@
+// Points, boxes and walls, measured in the squares of a plan.
+import ../../../share/area { Area, Wall }
+import ../../../share/plan { Room }
+
+pub data Point { x: F64, y: F64 }
+
+pub fn Point.plus(self, direction: Point, distance: F64) -> Point {
+  Point { x: @x + direction.x * distance, y: @y + direction.y * distance }
+}
+
+pub fn Point.halfway_to(self, other: Point) -> Point {
+  Point { x: (@x + other.x) / 2.0, y: (@y + other.y) / 2.0 }
+}
+
+// The direction to another point, with a length of 1.
+pub fn Point.toward(self, other: Point) -> Point {
+  (across, down) = (other.x - @x, other.y - @y)
+  length = (across * across + down * down).sqrt()
+  Point { x: across / length, y: down / length }
+}
+
+pub fn Point.turned(self) -> Point { Point { x: -@y, y: @x } }
+
+pub fn middle(area: Area) -> Point {
+  Point { x: F64(area.left + area.right()) / 2.0, y: F64(area.top + area.bottom()) / 2.0 }
+}
+
+// Where a line from the middle of an area meets its walls.
+pub fn edge_toward(area: Area, direction: Point) -> Point {
+  reach = max(direction.x.abs() / F64(area.width), direction.y.abs() / F64(area.height))
+  middle(area).plus(direction, 0.5 / reach)
+}
+
+pub table outward(wall: Wall) -> Point {
+  :top    => Point { x: 0.0, y: -1.0 }
+  :right  => Point { x: 1.0, y: 0.0 }
+  :bottom => Point { x: 0.0, y: 1.0 }
+  :left   => Point { x: -1.0, y: 0.0 }
+}
+
+pub data Bounds { left: F64, top: F64, width: F64, height: F64 }
+
+// The smallest box that holds every room.
+pub fn bounds_of(rooms: [Room]) -> Bounds {
+  left = rooms.map(room => Int(room.area.left)).min() else 0
+  top = rooms.map(room => Int(room.area.top)).min() else 0
+  right = rooms.map(room => room.area.right()).max() else 0
+  bottom = rooms.map(room => room.area.bottom()).max() else 0
+  Bounds { left: F64(left), top: F64(top), width: F64(right - left), height: F64(bottom - top) }
+}
+
+const margin = 3.5
+const min_frame_width = 32.0
+pub const frame_shape = 1.55
+
+// The part of the sheet to show. It always has the same shape, so that the page doesn't jump as the
+// plan grows, and it leaves room for the exits' arrows.
+pub fn frame_for(rooms: [Room]) -> Bounds {
+  inner = bounds_of(rooms)
+  needed = max(inner.width + 2.0 * margin, (inner.height + 2.0 * margin) * frame_shape)
+  width = max(needed, min_frame_width)
+  height = width / frame_shape
+  Bounds {
+    left: inner.left - (width - inner.width) / 2.0,
+    top: inner.top - (height - inner.height) / 2.0,
+    width,
+    height,
+  }
+}
