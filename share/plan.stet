@@ -73,9 +73,9 @@ pub fn inches_text(width: Inches) -> Text {
   "{digits.strip_suffix(".00") else digits.strip_suffix("0") else digits} in"
 }
 
-pub fn Door.title(self) -> Text {
-  if @name.is_blank() { "Door {@id}" } else { "Door {@id} ({@name})" }
-}
+pub fn Door.label(self) -> Text { if @to is none { "Exit {@id}" } else { "Door {@id}" } }
+
+pub fn Door.title(self) -> Text { if @name.is_blank() { @label() } else { "{@label()} ({@name})" } }
 
 pub fn Door.touches(self, room_id: Id) -> Bool { @from == room_id or @to == room_id }
 

@@ -23,9 +23,9 @@ test "the example's figures are right for every door and room" {
     tab = open_example()
     expect verdict(tab) == ["53 people can't get out", "301", "248", "53"]
     expect tab.texts(css(".door-schedule tbody tr")) == [
-      "Door 1 (Front doors) Lobby → Outside 72 in 360 248 Clear",
+      "Exit 1 (Front doors) Lobby → Outside 72 in 360 248 Clear",
       "Door 2 Main studio → Lobby 36 in 180 180 Limiting",
-      "Door 3 (Stage door) Main studio – Outside 30 in 0 0 Limiting: too narrow",
+      "Exit 3 (Stage door) Main studio – Outside 30 in 0 0 Limiting: too narrow",
       "Door 4 Hallway → Lobby 44 in 220 53 Clear",
       "Door 5 Studio B → Hallway 36 in 180 53 Clear",
       "Door 6 Changing room → Studio B 32 in 160 18 Clear",
@@ -43,6 +43,25 @@ test "the example's figures are right for every door and room" {
   })
 }
 
+test "the drawing has each room, and each door's load and direction" {
+  play(() => {
+    tab = open_example()
+    expect tab.texts(css(".room.crowded .name")) == ["Main studio", "Office"]
+    expect tab.texts(css(".room .count")).map(it => Text(it.cut(' ').0))
+      == ["230", "35", "18", "15", "0", "3"]
+    expect tab.texts(css(".door .load"))
+      == ["248/360", "180/180", "narrow", "53/220", "53/180", "18/160", "no width"]
+    expect tab.texts(css(".door.danger .number-line")) == ["Door 2", "Exit 3", "Door 7"]
+
+    // The studio's people go down into the lobby, and the changing room's go left into studio B.
+    expect tab.attribute(css(".door[aria-label^='Door 2'] .tag"), "transform")
+      == "translate(168 240)"
+    expect tab.attribute(css(".door[aria-label^='Door 2'] .arrow"), "transform") == "rotate(90)"
+    expect tab.attribute(css(".door[aria-label^='Door 6'] .arrow"), "transform") == "rotate(180)"
+    expect tab.count(css(".arrow")) == 5
+  })
+}
+
 test "doors that hold nobody back aren't called limiting" {
   play(() => {
     ann = joined("ann")
@@ -51,6 +70,7 @@ test "doors that hold nobody back aren't called limiting" {
     expect verdict(tab) == ["Everyone can get out", "180", "180", "0"]
     expect tab.texts(css(".door-schedule .badge")) == ["Clear", "Full", "Unmeasured", "Too narrow"]
     expect tab.has_text(css(".door-schedule"), "Room 2 → Room 1")
+    expect tab.attribute(css(".door[aria-label^='Door 1'] .arrow"), "transform") == "rotate(180)"
   })
 }
 

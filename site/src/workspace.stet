@@ -2,13 +2,21 @@
 import ../../share/capacity { CapacityRule }
 import ../../share/plan { Plan }
 import ../../share/report { Report }
+import ./drawing/drawing { Drawing, Legend, Part }
 import ./schedules { DoorSchedule, RoomSchedule }
 import ./verdict { Verdict }
 
 pub view Workspace(floor: Plan, rule: CapacityRule) {
   live report = Report(floor, rule)
+  var selected: Part? = none
 
   <Verdict report={@report}/>
+  <div class="desk">
+    <div class="board">
+      <Drawing report={@report} selected={@selected} on.select={@selected = value}/>
+      <Legend/>
+    </div>
+  </div>
   <section>
     <hgroup>
       <h2>"Doors"</h2>

@@ -2,6 +2,9 @@
 import ../../../share/area { Area, Wall }
 import ../../../share/plan { Room }
 
+// The side of a square, in the SVG's own units.
+pub const square = 24.0
+
 pub data Point { x: F64, y: F64 }
 
 pub fn Point.plus(self, direction: Point, distance: F64) -> Point {
@@ -40,6 +43,10 @@ pub table outward(wall: Wall) -> Point {
 
 pub data Bounds { left: F64, top: F64, width: F64, height: F64 }
 
+pub fn Bounds.view_box(self) -> Text {
+  [@left, @top, @width, @height].map(it => "{it * square}").join(" ")
+}
+
 // The smallest box that holds every room.
 pub fn bounds_of(rooms: [Room]) -> Bounds {
   left = rooms.map(room => Int(room.area.left)).min() else 0
@@ -51,7 +58,7 @@ pub fn bounds_of(rooms: [Room]) -> Bounds {
 
 const margin = 3.5
 const min_frame_width = 32.0
-pub const frame_shape = 1.55
+const frame_shape = 1.55
 
 // The part of the sheet to show. It always has the same shape, so that the page doesn't jump as the
 // plan grows, and it leaves room for the exits' arrows.

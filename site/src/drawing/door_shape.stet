@@ -1,0 +1,57 @@
+// A door in the drawing: a tag with its numbers, and an arrow for the way that people go.
+import ../../../share/evacuation { Passage }
+import ../../../share/report { Report }
+import ../door_status { DoorStatus }
+import ./door_spots { DoorSpot }
+import ./geometry { Point, square }
+
+const tag_height = 34.0
+
+pub view DoorShape(report: Report, passage: Passage, spot: DoorSpot, is_selected: Bool, on.select) {
+  live status = DoorStatus(report, passage)
+  live load = match @status {
+    :unmeasured | :limiting_unmeasured => "no width"
+    :narrow | :limiting_narrow => "narrow"
+    else => "{passage.people.abs()}/{report.rule.capacity(passage.door.width)}"
+  }
+
+  live tag_width = max(52.0, 12.0 + 7.5 * F64(@load.size))
+
+  <g
+    class="door {@status.tone}"
+    role="button"
+    tabindex="0"
+    aria-label="{passage.door.title()}, {@status.label}"
+    aria-pressed={is_selected}
+    on.click={on.select()}
+    on.keydown.enter.prevent={on.select()}
+    on.keydown.space.prevent={on.select()}
+  >
+    if spot.link is some((start, end)) {
+      <path class="link-line" d="M {drawn(start)} L {drawn(spot.at)} L {drawn(end)}"/>
+    }
+    <g class="tag" transform="translate({drawn(spot.at)})">
+      if passage.people != 0 {
+        <Arrow heading={spot.heading} is_reversed={passage.people < 0} tag_width={@tag_width} is_long={passage.door.to is none}/>
+      }
+      <rect x={-@tag_width / 2.0} y={-tag_height / 2.0} width={@tag_width} height={tag_height} rx="6"/>
+      <text class="number-line" y="-7">{passage.door.label()}</text>
+      <text class="load" y="7">{@load}</text>
+    </g>
+  </g>
+}
+
+fn drawn(point: Point) -> Text { "{point.x * square} {point.y * square}" }
+
+// It's drawn pointing right from the tag's edge, and then turned.
+view Arrow(heading: Point, is_reversed: Bool, tag_width: F64, is_long: Bool) {
+  live degrees = heading.y.atan2(heading.x).to_degrees() + if is_reversed { 180.0 } else { 0.0 }
+  live edge = (heading.x.abs() * tag_width + heading.y.abs() * tag_height) / 2.0
+  live neck = @edge + if is_long { 22.0 } else { 5.0 }
+
+  <path
+    class="arrow"
+    transform="rotate({@degrees.round()})"
+    d="M {-@edge - 8.0} -4 H {@neck} V -10 L {@neck + 12.0} 0 L {@neck} 10 V 4 H {-@edge - 8.0} Z"
+  />
+}

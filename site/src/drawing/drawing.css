@@ -1,0 +1,10 @@
+.drawing { border: 1px solid var(--border); border-radius: var(--radius); background: var(--muted); overflow: hidden }
+svg { display: block; width: 100%; height: auto; user-select: none }
+pattern path { fill: none; stroke: var(--border) }
+
+.legend { display: flex; flex-wrap: wrap; gap: 0.25rem 1.25rem; margin: 0; padding: 0; list-style: none }
+.legend li { display: flex; align-items: center; gap: 0.4rem; margin: 0; color: var(--muted-foreground); font-size: 0.8rem }
+.swatch { width: 1.1rem; height: 0.8rem; border: 1.5px solid; border-radius: 3px }
+.swatch.crowded { border-color: var(--foreground); border-radius: 0; background: var(--destructive-soft) }
+.swatch.limiting { border-color: var(--destructive-fill); background: var(--destructive-fill) }
+.swatch.full { border-color: var(--warning-mark); background: var(--warning-soft) }

@@ -1,0 +1,74 @@
+// A room in the drawing.
+import ../../../share/plan { Room }
+import ../verdict { people }
+import ./geometry
+import ./geometry { square }
+
+const line_height = 18.0
+
+pub view RoomShape(room: Room, is_crowded: Bool, is_selected: Bool, on.select) {
+  live area = room.area
+  live middle = geometry.middle(@area)
+
+  // About three letters fit in a square, and the doors in the side walls take up four squares.
+  live lines = wrapped(room.name, max(9, 3 * (@area.width - 4)))
+  live first_line = @middle.y * square - F64(@lines.size) * line_height / 2.0
+
+  <g
+    class="room"
+    class.crowded={is_crowded}
+    role="button"
+    tabindex="0"
+    aria-label="{room.name}, {people(room.occupants)}"
+    aria-pressed={is_selected}
+    on.click={on.select()}
+    on.keydown.enter.prevent={on.select()}
+    on.keydown.space.prevent={on.select()}
+  >
+    <rect
+      class="walls"
+      x={F64(@area.left) * square}
+      y={F64(@area.top) * square}
+      width={F64(@area.width) * square}
+      height={F64(@area.height) * square}
+    />
+    <rect
+      class="highlight"
+      x={F64(@area.left) * square + 5.0}
+      y={F64(@area.top) * square + 5.0}
+      width={F64(@area.width) * square - 10.0}
+      height={F64(@area.height) * square - 10.0}
+    />
+    for i, line in @lines key i {
+      <text class="name" x={@middle.x * square} y={@first_line + F64(i) * line_height}>{line}</text>
+    }
+    <text class="count" x={@middle.x * square} y={@first_line + F64(@lines.size) * line_height}>
+      {people(room.occupants)}
+    </text>
+  </g>
+}
+
+// Breaks a name into at most two lines, since an SVG's text doesn't wrap.
+fn wrapped(name: Str, line_length: Int) -> List<Text> {
+  var lines = List<Text>()
+  for word in name.split(' ') {
+    if word.is_empty() { continue }
+    last = lines.size - 1
+    if lines.size == 2
+        or (last >= 0 and lines[last].char_count() + word.char_count() < line_length) {
+      lines[last].add(" {word}")
+    } else {
+      lines.push(word)
+    }
+  }
+
+  lines.map(line => if line.char_count() <= line_length {
+    copy line
+  } else {
+    "{line.first_bytes(line_length - 1)}…"
+  })
+}
+
+expect wrapped("Studio B", 9) == ["Studio B"]
+expect wrapped("Changing  room", 9) == ["Changing", "room"]
+expect wrapped("Costume and prop store", 9) == ["Costume", "and prop…"]
