@@ -81,6 +81,7 @@ pub fn Door.touches(self, room_id: Id) -> Bool { @from == room_id or @to == room
 
 pub fn Plan.room(self, id: Id) -> Room? { @rooms.first_where(room => room.id == id) }
 pub fn Plan.door(self, id: Id) -> Door? { @doors.first_where(door => door.id == id) }
+pub fn Plan.areas(self) -> List<Area> { @rooms.map(room => room.area) }
 pub fn Plan.occupants(self) -> Int { @rooms.sum(room => room.occupants) }
 
 // The name of what's on one side of a door.

@@ -1,11 +1,14 @@
 // One of the applicant's own worksheets.
 import ../../src/worksheets
+import ./floor_editor { floor_editor }
 import ./layout { Shell }
+import ./toolbar { Toolbar }
 import ./workspace { Workspace }
 
 view WorksheetScreen(id: Text) at "/worksheets/{id}" in Shell {
   live sheet = await Server.worksheets.open(id)
   live premises = @sheet.application.premises
+  live editor = floor_editor(id, @sheet.application.floor)
 
   <title>{@premises.name}</title>
   <header>
@@ -14,5 +17,7 @@ view WorksheetScreen(id: Text) at "/worksheets/{id}" in Shell {
       <p>{@premises.address}</p>
     </hgroup>
   </header>
-  <Workspace floor={@sheet.application.floor} rule={@sheet.application.rule}/>
+  <Workspace floor={@editor.floor} rule={@sheet.application.rule}>
+    view toolbar(room) { <Toolbar editor={@editor} selected_room={room}/> }
+  </Workspace>
 }

@@ -1,18 +1,21 @@
 // A floor and all that's worked out from it.
 import ../../share/capacity { CapacityRule }
-import ../../share/plan { Plan }
+import ../../share/plan { Id, Plan }
 import ../../share/report { Report }
 import ./drawing/drawing { Drawing, Legend, Part }
 import ./schedules { DoorSchedule, RoomSchedule }
 import ./verdict { Verdict }
 
-pub view Workspace(floor: Plan, rule: CapacityRule) {
+// `toolbar` is given the room that's selected.
+pub view Workspace(floor: Plan, rule: CapacityRule, toolbar: view(Id?)) {
   live report = Report(floor, rule)
   var selected: Part? = none
+  live selected_room = if @selected is some(:room(id)) { floor.room(id) } else { none }
 
   <Verdict report={@report}/>
   <div class="desk">
     <div class="board">
+      toolbar(@selected_room?.id)
       <Drawing report={@report} selected={@selected} on.select={@selected = value}/>
       <Legend/>
     </div>

@@ -114,7 +114,7 @@ fn linked_spot(floor: Plan, position: Size) -> DoorSpot {
   to = door.to else {
     up = geometry.outward(:top)
     start = Point { x: F64(area.left) + 1.0 + twins * link_spacing, y: F64(area.top) }
-    end = Point { x: start.x, y: geometry.bounds_of(floor.rooms).top - 1.0 }
+    end = Point { x: start.x, y: geometry.bounds_of(floor.areas()).top - 1.0 }
     return DoorSpot { at: end, heading: up, link: (start, end) }
   }
 

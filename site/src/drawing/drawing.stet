@@ -11,7 +11,7 @@ import ./room_shape { RoomShape }
 pub type Part = room(Id) | door(Id)
 
 pub view Drawing(report: Report, selected: Part?, on.select: Part) {
-  live frame = geometry.frame_for(report.floor.rooms)
+  live frame = geometry.frame_for(report.floor.areas())
   live spots = door_spots(report.floor)
 
   <Zoomable label="Floor plan" class="drawing">

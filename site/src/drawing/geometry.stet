@@ -1,6 +1,5 @@
 // Points, boxes and walls, measured in the squares of a plan.
 import ../../../share/area { Area, Wall }
-import ../../../share/plan { Room }
 
 // The side of a square, in the SVG's own units.
 pub const square = 24.0
@@ -47,12 +46,12 @@ pub fn Bounds.view_box(self) -> Text {
   [@left, @top, @width, @height].map(it => "{it * square}").join(" ")
 }
 
-// The smallest box that holds every room.
-pub fn bounds_of(rooms: [Room]) -> Bounds {
-  left = rooms.map(room => Int(room.area.left)).min() else 0
-  top = rooms.map(room => Int(room.area.top)).min() else 0
-  right = rooms.map(room => room.area.right()).max() else 0
-  bottom = rooms.map(room => room.area.bottom()).max() else 0
+// The smallest box that holds every area.
+pub fn bounds_of(areas: [Area]) -> Bounds {
+  left = areas.map(area => Int(area.left)).min() else 0
+  top = areas.map(area => Int(area.top)).min() else 0
+  right = areas.map(area => area.right()).max() else 0
+  bottom = areas.map(area => area.bottom()).max() else 0
   Bounds { left: F64(left), top: F64(top), width: F64(right - left), height: F64(bottom - top) }
 }
 
@@ -62,8 +61,8 @@ const frame_shape = 1.55
 
 // The part of the sheet to show. It always has the same shape, so that the page doesn't jump as the
 // plan grows, and it leaves room for the exits' arrows.
-pub fn frame_for(rooms: [Room]) -> Bounds {
-  inner = bounds_of(rooms)
+pub fn frame_for(areas: [Area]) -> Bounds {
+  inner = bounds_of(areas)
   needed = max(inner.width + 2.0 * margin, (inner.height + 2.0 * margin) * frame_shape)
   width = max(needed, min_frame_width)
   height = width / frame_shape

@@ -1,0 +1,89 @@
+// The forms that add a room or a door.
+import widgets/dialog
+import ../../share/plan { Door, DoorName, Id, Occupants, Plan, Room, RoomName, Width }
+import ./drawing/placement
+import ./floor_editor { floor_editor }
+import ./layout { Field }
+
+// Nearly every room has a door, so this adds its first one too.
+pub view AddRoomDialog(editor: floor_editor, near: Id?, on.close) {
+  var has_door = true
+
+  fn add(name: RoomName, occupants: Occupants, to: Id?, width: Width?) {
+    id = editor.floor.new_room_id()
+    area = placement.area_for(editor.floor, occupants, to)
+    var floor = editor.floor.with_room(Room { id, name: name.trim(), occupants, area })
+    if @has_door { floor = floor.with_door(Door { id: floor.new_door_id(), from: id, to, width }) }
+    editor.change(floor)
+    on.close()
+  }
+
+  <dialog.Dialog aria-label="New room" on.close={on.close()}>
+    <h2>"New room"</h2>
+    <form on.submit={add(form)}>
+      <Field label="Room name" name="name" required autofocus autocomplete="off"/>
+      <div>
+        <label>
+          "Most people in it at once"
+          <input name="occupants" inputmode="numeric" required autocomplete="off"/>
+        </label>
+      </div>
+      <small class="muted">"Count each person in one room only. A hallway can have 0."</small>
+      <label><input type="checkbox" checked={edit @has_door}/> "Add its first door"</label>
+      if @has_door {
+        <label>
+          "Door leads to"
+          <select name="to" value={near}><PlaceOptions floor={editor.floor}/></select>
+        </label>
+        <NewWidthField/>
+      }
+      <footer>
+        <button type="button" on.click={on.close()}>"Cancel"</button>
+        <button class="primary">"Add room"</button>
+      </footer>
+    </form>
+  </dialog.Dialog>
+}
+
+pub view AddDoorDialog(editor: floor_editor, near: Id?, on.close) {
+  fn add(from: Id, to: Id?, width: Width?, name: DoorName) {
+    door = Door { id: editor.floor.new_door_id(), name: name.trim(), from, to, width }
+    editor.change(editor.floor.with_door(door))
+    on.close()
+  }
+
+  <dialog.Dialog aria-label="New door" on.close={on.close()}>
+    <h2>"New door"</h2>
+    <form on.submit={add(form)}>
+      <label>
+        "Between"
+        <select name="from" value={near else editor.floor.rooms.first()?.id else 1} autofocus>
+          <RoomOptions floor={editor.floor}/>
+        </select>
+      </label>
+      <div><label>"And" <select name="to"><PlaceOptions floor={editor.floor}/></select></label></div>
+      <NewWidthField/>
+      <Field label="Name (optional)" name="name" placeholder="Front door" autocomplete="off"/>
+      <footer>
+        <button type="button" on.click={on.close()}>"Cancel"</button>
+        <button class="primary">"Add door"</button>
+      </footer>
+    </form>
+  </dialog.Dialog>
+}
+
+view NewWidthField() {
+  <Field label="Clear width in inches" name="width" inputmode="decimal" autocomplete="off"/>
+  <small class="muted">
+    "Measure the gap with the door wide open. If you leave this blank, the door carries nobody."
+  </small>
+}
+
+pub view RoomOptions(floor: Plan) {
+  for room in floor.rooms { <option value={room.id}>{room.name}</option> }
+}
+
+pub view PlaceOptions(floor: Plan) {
+  <option value="">"Outside"</option>
+  <RoomOptions floor={floor}/>
+}

@@ -1,0 +1,116 @@
+// An applicant edits a floor through the page.
+import test_tabs { BrowserTab, css, wait }
+import server/scenarios
+import ../share/plan { Plan }
+import ./account { joined }
+import ./main { play }
+import ./workspace { verdict }
+import ./worksheets { application_of, drafted, hall_for, save }
+
+with scenarios, test_tabs
+
+fn add_room(tab: BrowserTab, name: Str, occupants: Str, leads_to: Str, width: Str) {
+  tab.click("Add a room")
+  tab.type("Room name", name)
+  tab.type("Most people in it at once", occupants)
+  tab.type("Door leads to", leads_to)
+  tab.type("Clear width in inches", width)
+  tab.click("Add room")
+}
+
+test "an applicant enters a floor from nothing, and it's saved as she goes" {
+  play(() => {
+    ann = joined("ann")
+    tab = ann.open_tab("/worksheets/{drafted(ann, Plan {})}")
+    expect verdict(tab) == ["No occupants yet", "0", "0", "0"] and tab.is_disabled("Add a door")
+    add_room(tab, "Lobby", "10", leads_to: "Outside", width: "44")
+    add_room(tab, "Studio", "200", leads_to: "Lobby", width: "35.5")
+    expect verdict(tab) == ["23 people can't get out", "210", "187", "23"]
+
+    tab.click("Add a door")
+    tab.type("Between", "Studio")
+    tab.type("Clear width in inches", "32")
+    tab.type("Name (optional)", "Back door")
+    tab.click("Add door")
+    tab.reload()
+    expect verdict(tab) == ["Everyone can get out", "210", "210", "0"]
+    expect tab.texts(css(".door-schedule tbody tr"))[2]
+      .starts_with("Exit 3 (Back door) Studio → Outside")
+  })
+}
+
+test "a mistake in a new room or door is explained, and nothing is added" {
+  play(() => {
+    ann = joined("ann")
+    id = drafted(ann, hall_for(50))
+    tab = ann.open_tab("/worksheets/{id}")
+    add_room(tab, "room 1", "5", leads_to: "Outside", width: "36")
+    expect tab.is_visible("There's already a room called room 1.")
+    tab.type("Most people in it at once", "-5")
+    tab.click("Add room")
+    expect tab.is_visible("Enter a number of people from 0 to 9,999.")
+    tab.click("Cancel")
+
+    tab.click("Add a door")
+    tab.type("And", "Room 1")
+    tab.click("Add door")
+    expect tab.is_visible("A door has to join two different places.")
+    expect application_of(ann, id).floor == hall_for(50)
+  })
+}
+
+test "changes that are made on a bad connection are each saved once" {
+  play(() => {
+    ann = joined("ann")
+    id = drafted(ann, hall_for(50))
+    tab = ann.open_tab("/worksheets/{id}")
+    tab.set_network(each(:lost_request(1), :lost_reply(1), :late_request(5s), :repeat(5s)))
+    add_room(tab, "Loft", "7", leads_to: "Room 1", width: "36")
+    add_room(tab, "Office", "2", leads_to: "Loft", width: "36")
+    expect verdict(tab)[1] == "59"
+    wait(45s)
+    expect application_of(ann, id).floor.occupants() == 59 and tab.is_visible("Saved")
+  })
+}
+
+test "a change that can't be saved is taken back, and she's told" {
+  play(() => {
+    ann = joined("ann")
+    tab = ann.open_tab("/worksheets/{drafted(ann, hall_for(50))}")
+    tab.set_network(:offline)
+    add_room(tab, "Loft", "7", leads_to: "Room 1", width: "36")
+    expect verdict(tab)[1] == "57" and tab.is_visible("Saving…")
+    wait(1m)
+    expect verdict(tab)[1] == "50" and tab.has_text(css("#notices"), "saved")
+  })
+}
+
+test "of two windows that change a floor at once, the later is told" {
+  play(() => {
+    ann = joined("ann")
+    id = drafted(ann, hall_for(50))
+    tab = ann.open_tab("/worksheets/{id}")
+    tab.set_network(:late_request(5s))
+    add_room(tab, "Loft", "7", leads_to: "Room 1", width: "36")
+    save(ann, id, hall_for(60))
+    wait(10s)
+    expect verdict(tab)[1] == "60" and tab.has_text(css("#notices"), "That change wasn't saved")
+  })
+}
+
+test "undo and redo are saved, and never take back another window's change" {
+  play(() => {
+    ann = joined("ann")
+    id = drafted(ann, hall_for(50))
+    tab = ann.open_tab("/worksheets/{id}")
+    add_room(tab, "Loft", "7", leads_to: "Room 1", width: "36")
+    tab.click("Undo")
+    expect application_of(ann, id).floor == hall_for(50) and tab.is_disabled("Undo")
+    tab.click("Redo")
+    expect application_of(ann, id).floor.occupants() == 57 and tab.is_enabled("Undo")
+
+    save(ann, id, hall_for(60))
+    wait(2s)
+    expect verdict(tab)[1] == "60" and tab.is_disabled("Undo")
+  })
+}
