@@ -97,3 +97,46 @@ test "an open draft follows a new capacity rule" {
     expect verdict(tab) == ["1 person can't get out", "82", "81", "1"]
   })
 }
+
+test "each bottleneck is explained, and trying the advice clears what a width can" {
+  play(() => {
+    tab = open_example()
+    expect tab.texts(css(".bottleneck :is(h3, p, button)")) == [
+      "Main studio",
+      "230 people here, and the doors out serve 180. 50 can't get out.",
+      "Door 2",
+      "Exit 3 (Stage door)",
+      "Office",
+      "3 people here, and the doors out serve 0. 3 can't get out.",
+      "Door 7",
+    ]
+
+    expect tab.texts(css(".advice li")) == [
+      "Widen Exit 3 (Stage door) from 30 in to 32 in.",
+      "Measure Door 7. It has to be at least 32 in.",
+    ]
+
+    tab.click("Try that width")
+    expect verdict(tab) == ["3 people can't get out", "301", "298", "3"]
+    expect tab.texts(css(".bottleneck h3")) == ["Office"] and not tab.is_visible("Try that width")
+  })
+}
+
+test "a room that has no way out needs a door, and not a width" {
+  play(() => {
+    ann = joined("ann")
+    tab = ann.open_tab("/worksheets/{drafted(ann, plan_of([9, 4], [(1, 0, 36)]))}")
+    expect tab.is_visible("No door leads from here to the outside.")
+    expect tab.texts(css(".advice li"))
+      == ["Add a way out for 4 people, whom no wider door would help."]
+  })
+}
+
+test "a floor that passes shows what it would lose with each exit" {
+  play(() => {
+    ann = joined("ann")
+    tab = ann.open_tab("/worksheets/{drafted(ann, plan_of([200], [(1, 0, 72), (1, 0, 32)]))}")
+    expect tab.texts(css(".exit > *"))
+      == ["Exit 1", "40 left inside", "Exit 2", "All still get out"]
+  })
+}

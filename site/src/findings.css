@@ -1,0 +1,24 @@
+h2, h3, p, ul, ol { margin: 0 }
+h3 { display: flex; align-items: center; gap: 0.4rem; font-size: 1rem }
+ul, ol { display: grid; gap: 0.35rem; padding-inline-start: 1.2rem }
+li { margin: 0 }
+
+.finding {
+  display: grid;
+  gap: 0.45rem;
+  padding: 0.8rem 1rem;
+  border: 1px solid var(--border);
+  border-radius: var(--radius);
+  font-size: 0.925rem;
+  overflow-wrap: anywhere;
+  break-inside: avoid;
+}
+
+.bottleneck strong { color: var(--destructive); white-space: nowrap }
+.doors { display: flex; flex-wrap: wrap; gap: 0.4rem }
+.doors:empty { display: none }
+.doors button { white-space: normal }
+.advice { border-color: transparent; background: var(--muted) }
+.exit { display: flex; justify-content: space-between; gap: 1rem }
+.exit button { text-align: start; white-space: normal }
+.exit span { white-space: nowrap }
