@@ -68,10 +68,13 @@ fn are_apart(rooms: [Room]) -> Bool {
   }
 }
 
-pub fn inches_text(width: Inches) -> Text {
+// As in "35.5", with no zeros at the end.
+pub fn inches_number(width: Inches) -> Text {
   digits = width.text()
-  "{digits.strip_suffix(".00") else digits.strip_suffix("0") else digits} in"
+  Text(digits.strip_suffix(".00") else digits.strip_suffix("0") else digits)
 }
+
+pub fn inches_text(width: Inches) -> Text { "{inches_number(width)} in" }
 
 pub fn Door.label(self) -> Text { if @to is none { "Exit {@id}" } else { "Door {@id}" } }
 

@@ -1,10 +1,10 @@
 // An applicant edits a floor through the page.
-import test_tabs { BrowserTab, css, wait }
+import test_tabs { BrowserTab, css, role, wait }
 import server/scenarios
 import ../share/plan { Plan }
 import ./account { joined }
 import ./main { play }
-import ./workspace { verdict }
+import ./workspace { open_example, verdict }
 import ./worksheets { application_of, drafted, hall_for, save }
 
 with scenarios, test_tabs
@@ -17,6 +17,13 @@ fn add_room(tab: BrowserTab, name: Str, occupants: Str, leads_to: Str, width: St
   tab.type("Clear width in inches", width)
   tab.click("Add room")
 }
+
+pub fn enter(tab: BrowserTab, field: Str, text: Str) {
+  tab.type(role(:field, field), text)
+  tab.press("enter")
+}
+
+pub fn pick(tab: BrowserTab, name: Str) { tab.click(css("td button", text: name)) }
 
 test "an applicant enters a floor from nothing, and it's saved as she goes" {
   play(() => {
@@ -56,6 +63,66 @@ test "a mistake in a new room or door is explained, and nothing is added" {
     tab.click("Add door")
     expect tab.is_visible("A door has to join two different places.")
     expect application_of(ann, id).floor == hall_for(50)
+  })
+}
+
+test "a room's occupants and name can be changed, and its spare room is shown" {
+  play(() => {
+    tab = open_example()
+    tab.click("Main studio, 230 people")
+    expect tab.texts(css(".outlook")) == ["A crowd backs up here."]
+    enter(tab, "Occupants", "150")
+    expect tab.texts(css(".outlook")) == ["All 150 people here get out, with room for 30 more."]
+    enter(tab, "Name", "Lobby")
+    expect tab.has_text(css("#notices"), "There's already a room called Lobby.")
+    enter(tab, "Name", "Studio A")
+    tab.reload()
+    expect tab.texts(css(".room-schedule tbody tr"))[0] == "Studio A 150 2, 3 Clear"
+  })
+}
+
+test "a door can be measured, unmeasured and moved" {
+  play(() => {
+    tab = open_example()
+    pick(tab, "Door 7")
+    enter(tab, "Width (in)", "32.5")
+    expect tab.texts(css(".outlook")) == [
+      "At 32.5 in it serves 162, and carries 3. If it were blocked, 3 more would be left inside.",
+    ]
+    tab.type("And", "Outside")
+    expect tab.texts(css(".door-schedule tbody tr"))[6]
+      == "Exit 7 Office → Outside 32.5 in 162 3 Clear"
+    enter(tab, "Width (in)", "")
+    expect tab.texts(css(".outlook")) == ["It carries nobody until it's measured."]
+    expect verdict(tab)[3] == "53"
+  })
+}
+
+test "a number that makes no sense isn't saved, and she's told why" {
+  play(() => {
+    tab = open_example()
+    pick(tab, "Door 2")
+    enter(tab, "Width (in)", each("900", "0", "wide", "35.755"))
+    expect tab.has_text(css("#notices"), "Enter a width from 1 to 480 inches")
+    expect tab.value("Width (in)") == "36"
+    pick(tab, "Lobby")
+    enter(tab, "Occupants", "-1")
+    expect tab.has_text(css("#notices"), "Enter a number of people from 0 to 9,999.")
+    expect verdict(tab)[3] == "53" and tab.is_disabled("Undo")
+  })
+}
+
+test "removing a room takes its doors, and Undo brings them back" {
+  play(() => {
+    tab = open_example()
+    pick(tab, "Studio B")
+    tab.click("Remove room and its doors")
+    expect verdict(tab) == ["71 people can't get out", "266", "195", "71"]
+      and tab.count(css(".door")) == 5
+    tab.click("Undo")
+    pick(tab, "Door 2")
+    tab.click("Remove door")
+    expect verdict(tab) == ["233 people can't get out", "301", "68", "233"]
   })
 }
 

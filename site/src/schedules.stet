@@ -6,6 +6,7 @@ import ../../share/plan { Id, Inches }
 import ../../share/report { Report }
 import ./door_status
 import ./door_status { DoorBadge, DoorStatus }
+import ./drawing/drawing { Part }
 
 // Every row is on one page, so that a printout has them all.
 const whole_floor = data_table.Query { page_size: plan.max_doors }
@@ -14,7 +15,7 @@ data RoomRow { id: Id, name: Text, occupants: Int, doors: Text, is_crowded: Bool
 
 RoomRow is fields.Fields
 
-pub view RoomSchedule(report: Report) {
+pub view RoomSchedule(report: Report, on.select: Part) {
   live rows = report.floor.rooms.map(room => RoomRow {
     id: room.id,
     name: room.name,
@@ -36,6 +37,7 @@ pub view RoomSchedule(report: Report) {
   <data_table.Table table={@table} label="Rooms" empty="No rooms yet" class="room-schedule">
     view cell(row, field) {
       match field {
+        "name" => <button class="link" on.click={on.select(:room(row.id))}>{row.name}</button>
         "doors" => if row.doors.is_empty() { "None" } else { {row.doors} }
         "is_crowded" => if row.is_crowded {
           <span class="badge danger">"Backs up"</span>
@@ -52,7 +54,7 @@ data DoorRow { id: Id, title: Text, route: Text, width: Inches?, capacity: Int, 
 
 DoorRow is fields.Fields
 
-pub view DoorSchedule(report: Report) {
+pub view DoorSchedule(report: Report, on.select: Part) {
   live rows = report.passages.map(passage => DoorRow {
     id: passage.door.id,
     title: passage.door.title(),
@@ -78,6 +80,7 @@ pub view DoorSchedule(report: Report) {
   <data_table.Table table={@table} label="Doors" empty="No doors yet" class="door-schedule">
     view cell(row, field) {
       match field {
+        "title" => <button class="link" on.click={on.select(:door(row.id))}>{row.title}</button>
         "width" => if row.width is some(width) { {plan.inches_text(width)} } else { "–" }
         "status" => <DoorBadge status={row.status}/>
         else => "{@table.cell_text(row, field)}"

@@ -4,6 +4,7 @@ import ../../share/plan { Id, Plan }
 import ../../share/report { Report }
 import ./drawing/drawing { Drawing, Legend, Part }
 import ./findings { Findings }
+import ./part_panels { DoorPanel, RoomPanel }
 import ./schedules { DoorSchedule, RoomSchedule }
 import ./verdict { Verdict }
 
@@ -12,16 +13,28 @@ pub view Workspace(floor: Plan, rule: CapacityRule, is_editable: Bool, on.change
   live report = Report(floor, rule)
   var selected: Part? = none
   live selected_room = if @selected is some(:room(id)) { floor.room(id) } else { none }
+  live selected_passage = @report.passages.first_where(it => @selected == :door(it.door.id))
+
+  // The panel may be off the screen, as it is from a table or on a phone.
+  fn pick(part: Part) {
+    @selected = part
+    Window.scroll_into_view("selection")
+  }
 
   <Verdict report={@report}/>
   <div class="desk">
     <div class="board">
       toolbar(@selected_room?.id)
-      <Drawing report={@report} selected={@selected} on.select={@selected = value}/>
+      <Drawing report={@report} selected={@selected} on.select={pick(value)}/>
       <Legend/>
     </div>
-    <aside>
-      <Findings report={@report} is_editable={is_editable} on.select={@selected = value} on.change={on.change(value)}/>
+    <aside tabindex="-1">
+      if @selected_room is some(room) {
+        <RoomPanel key={room.id} report={@report} room={room} is_editable={is_editable} on.change={on.change(value)} on.close={@selected = none}/>
+      } else if @selected_passage is some(passage) {
+        <DoorPanel key={passage.door.id} report={@report} passage={passage} is_editable={is_editable} on.change={on.change(value)} on.close={@selected = none}/>
+      }
+      <Findings report={@report} is_editable={is_editable} on.select={pick(value)} on.change={on.change(value)}/>
     </aside>
   </div>
   <section>
@@ -31,10 +44,10 @@ pub view Workspace(floor: Plan, rule: CapacityRule, is_editable: Bool, on.change
         "At {rule.describe()}. The numbers carried are one best way out, and there may be others."
       </p>
     </hgroup>
-    <DoorSchedule report={@report}/>
+    <DoorSchedule report={@report} on.select={pick(value)}/>
   </section>
   <section>
     <h2>"Rooms"</h2>
-    <RoomSchedule report={@report}/>
+    <RoomSchedule report={@report} on.select={pick(value)}/>
   </section>
 }

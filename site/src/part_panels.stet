@@ -1,0 +1,105 @@
+// The panels for the room or the door that's selected. Each field saves as it's left.
+import icons { Icon }
+import ../../share/area { Wall }
+import ../../share/evacuation { Passage }
+import ../../share/plan { Door, Plan, Room, inches_number, inches_text }
+import ../../share/report { Report }
+import ./add_dialogs { PlaceOptions, RoomOptions }
+import ./door_status
+import ./door_status { DoorBadge, DoorStatus }
+import ./entries
+import ./verdict { people }
+
+pub view RoomPanel(report: Report, room: Room, is_editable: Bool, on.change: Plan, on.close) {
+  fn save(edited: Room) { on.change(report.floor.with_room(edited)) }
+
+  <Panel title={room.name} on.close={on.close()}>
+    if is_editable {
+      <div class="fields">
+        <label>"Name" <input value="{room.name}" on.change={save(Room { ..room, name: entries.room_name(value) })}/></label>
+        <label>
+          "Occupants"
+          <input type="number" min="0" value="{room.occupants}" on.change={save(Room { ..room, occupants: entries.occupants(value) })}/>
+        </label>
+      </div>
+    }
+    <p class="outlook">
+      if report.is_crowded(room) {
+        <span class="danger">"A crowd backs up here."</span>
+      } else {
+        "All {people(room.occupants)} here get out, with room for {report.room_for_more(room).with_commas()} more."
+      }
+    </p>
+    if is_editable {
+      <button class="ghost small" on.click={on.change(report.floor.without_room(room.id)); on.close()}>
+        <Icon name={icons.trash_2}/>"Remove room and its doors"
+      </button>
+    }
+  </Panel>
+}
+
+pub view DoorPanel(report: Report, passage: Passage, is_editable: Bool, on.change: Plan, on.close) {
+  live door = passage.door
+  live if_blocked = report.stuck_if_blocked(@door)
+
+  <Panel title={@door.title()} on.close={on.close()}>
+    <p><DoorBadge status={DoorStatus(report, passage)}/>" {door_status.route(report, passage)}"</p>
+    if is_editable {
+      <DoorFields floor={report.floor} door={@door} on.change={on.change(report.floor.with_door(value))}/>
+    }
+    <p class="outlook">
+      if @door.width is some(width) {
+        "At {inches_text(width)} it serves {report.rule.capacity(width).with_commas()}, and carries {passage.people.abs().with_commas()}."
+      } else {
+        "It carries nobody until it's measured."
+      }
+      if @if_blocked > 0 {
+        " If it were blocked, {@if_blocked.with_commas()} more would be left inside."
+      } else if passage.people != 0 {
+        " If it were blocked, other doors could take them."
+      }
+    </p>
+    if is_editable {
+      <button class="ghost small" on.click={on.change(report.floor.without_door(@door.id)); on.close()}>
+        <Icon name={icons.trash_2}/>"Remove door"
+      </button>
+    }
+  </Panel>
+}
+
+view DoorFields(floor: Plan, door: Door, on.change: Door) {
+  <div class="fields">
+    <label>
+      "Width (in)"
+      <input inputmode="decimal" placeholder="Unmeasured" value={door.width.map(width => inches_number(width)) else ""} on.change={on.change(Door { ..door, width: entries.width(value) })}/>
+    </label>
+    <label>"Name" <input value={door.name} maxlength="40" on.change={on.change(Door { ..door, name: value })}/></label>
+    <label>
+      "Between"
+      <select value={door.from} on.change={on.change(Door { ..door, from: value })}><RoomOptions floor={floor}/></select>
+    </label>
+    <label>
+      "And"
+      <select value={door.to} on.change={on.change(Door { ..door, to: value })}><PlaceOptions floor={floor}/></select>
+    </label>
+    if door.to is none {
+      <label>
+        "Drawn in wall"
+        <select value={door.wall} on.change={on.change(Door { ..door, wall: value })}>
+          <option value="">"any"</option>
+          for wall in Wall.all { <option value={wall.name}>{wall.name}</option> }
+        </select>
+      </label>
+    }
+  </div>
+}
+
+view Panel(title: Str, on.close, children: view()) {
+  <div id="selection" class="panel" role="group" aria-label="Selected: {title}" on.keydown.escape={on.close()}>
+    <header>
+      <h2>{title}</h2>
+      <button class="ghost icon small" aria-label="Close" on.click={on.close()}><Icon name={icons.x}/></button>
+    </header>
+    children()
+  </div>
+}
