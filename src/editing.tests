@@ -1,7 +1,8 @@
 // An applicant edits a floor through the page.
 import test_tabs { BrowserTab, css, role, wait }
 import server/scenarios
-import ../share/plan { Plan }
+import ../share/area { Area }
+import ../share/plan { Plan, plan_of }
 import ./account { joined }
 import ./main { play }
 import ./workspace { open_example, verdict }
@@ -123,6 +124,43 @@ test "removing a room takes its doors, and Undo brings them back" {
     pick(tab, "Door 2")
     tab.click("Remove door")
     expect verdict(tab) == ["233 people can't get out", "301", "68", "233"]
+  })
+}
+
+// The points are in the drawing's own units, of which a square has 24.
+fn drag(tab: BrowserTab, from: (F64, F64), to: (F64, F64)) {
+  tab.point_at(css("#floor-plan"), from.0, from.1)
+  tab.pointer_down()
+  tab.point_at(css("#floor-plan"), to.0, to.1)
+  tab.pointer_up()
+}
+
+test "a room is dragged and resized, but not onto another" {
+  play(() => {
+    ann = joined("ann")
+    id = drafted(ann, plan_of([5, 6], [(1, 2, 36)]))
+    tab = ann.open_tab("/worksheets/{id}")
+    drag(tab, from: (300.0, 30.0), to: (350.0, 52.0))
+    expect application_of(ann, id).floor.rooms[1].area == Area(10, 1, 8, 6)
+    expect tab.count(css(".link-line")) == 1
+
+    drag(tab, from: (432.0, 168.0), to: (480.0, 144.0))
+    expect application_of(ann, id).floor.rooms[1].area == Area(10, 1, 10, 5)
+
+    drag(tab, from: (400.0, 40.0), to: (200.0, 40.0))
+    expect tab.has_text(css("#notices"), "Room 2 would overlap Room 1.")
+    expect application_of(ann, id).floor.rooms[1].area == Area(10, 1, 10, 5)
+    expect tab.count(css(".preview")) == 0
+  })
+}
+
+test "the arrow keys move and resize a room" {
+  play(() => {
+    ann = joined("ann")
+    id = drafted(ann, hall_for(5))
+    tab = ann.open_tab("/worksheets/{id}")
+    for key in ["right", "up", "shift+down"] { tab.press_in("Room 1, 5 people", key) }
+    expect application_of(ann, id).floor.rooms[0].area == Area(1, -1, 8, 7)
   })
 }
 

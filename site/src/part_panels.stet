@@ -31,6 +31,9 @@ pub view RoomPanel(report: Report, room: Room, is_editable: Bool, on.change: Pla
       }
     </p>
     if is_editable {
+      <small class="muted">
+        "Drag the room to move it, or its corner to resize it. The arrow keys work too, with Shift to resize."
+      </small>
       <button class="ghost small" on.click={on.change(report.floor.without_room(room.id)); on.close()}>
         <Icon name={icons.trash_2}/>"Remove room and its doors"
       </button>

@@ -25,7 +25,7 @@ pub view Workspace(floor: Plan, rule: CapacityRule, is_editable: Bool, on.change
   <div class="desk">
     <div class="board">
       toolbar(@selected_room?.id)
-      <Drawing report={@report} selected={@selected} on.select={pick(value)}/>
+      <Drawing report={@report} selected={@selected} is_editable={is_editable} on.select={pick(value)} on.change={on.change(value)}/>
       <Legend/>
     </div>
     <aside tabindex="-1">

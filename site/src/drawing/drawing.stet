@@ -1,21 +1,25 @@
 // The floor plan, with the flow through each door.
 import extra/zoomable { Zoomable }
-import ../../../share/plan { Id }
+import ../../../share/plan { Id, Plan }
 import ../../../share/report { Report }
 import ./door_shape { DoorShape }
 import ./door_spots { door_spots }
+import ./dragging { room_dragger }
 import ./geometry
 import ./geometry { square }
-import ./room_shape { RoomShape }
+import ./room_shape { AreaBox, RoomShape }
 
 pub type Part = room(Id) | door(Id)
 
-pub view Drawing(report: Report, selected: Part?, on.select: Part) {
+pub view Drawing(report: Report, selected: Part?, is_editable: Bool, on.select: Part, on.change: Plan) {
   live frame = geometry.frame_for(report.floor.areas())
   live spots = door_spots(report.floor)
+  live dragger = room_dragger(@frame.width, on.drop: on.change(report.floor.with_room(value)))
+  live resizable = if is_editable and selected is some(:room(id)) { report.floor.room(id) } else { none }
 
   <Zoomable label="Floor plan" class="drawing">
-    <svg id="floor-plan" viewBox={@frame.view_box()} role="group" aria-label="Rooms and doors">
+    <svg id="floor-plan" viewBox={@frame.view_box()} role="group" aria-label="Rooms and doors" class.editable={is_editable} class.holds-touches={@resizable is not none}
+      on.pointermove={@dragger.follow(event)} on.pointerup={@dragger.release()} on.pointercancel={@dragger.cancel()} on.keydown.escape={@dragger.cancel()}>
       <defs>
         <pattern id="squares" width={square} height={square} patternUnits="userSpaceOnUse">
           <path d="M 0 {square} V 0 H {square}"/>
@@ -34,6 +38,12 @@ pub view Drawing(report: Report, selected: Part?, on.select: Part) {
           is_crowded={report.is_crowded(room)}
           is_selected={selected == :room(room.id)}
           on.select={on.select(:room(room.id))}
+          on.pointerdown={
+            // A finger scrolls the page, unless it's on the room that's selected.
+            if is_editable and (not event.touch or selected == :room(room.id)) { @dragger.press(room, :body, event) }
+          }
+          on.pointermove={}
+          on.keydown={if is_editable { @dragger.nudge(room, event) }}
         />
       }
       for i, passage in report.passages key passage.door.id {
@@ -46,6 +56,20 @@ pub view Drawing(report: Report, selected: Part?, on.select: Part) {
             on.select={on.select(:door(passage.door.id))}
           />
         }
+      }
+      if @resizable is some(room) {
+        <circle
+          class="corner"
+          cx={F64(room.area.right()) * square}
+          cy={F64(room.area.bottom()) * square}
+          r="10"
+          on.pointerdown={@dragger.press(room, :corner, event)}
+          on.pointermove={}
+        />
+      }
+      if @dragger.preview is some(moved) {
+        is_blocked = report.floor.rooms.any(room => room.id != moved.id and room.area.overlaps(moved.area))
+        <AreaBox class="preview" class.blocked={is_blocked} area={moved.area}/>
       }
     </svg>
   </Zoomable>

@@ -1,4 +1,5 @@
 // A room in the drawing.
+import ../../../share/area { Area }
 import ../../../share/plan { Room }
 import ../verdict { people }
 import ./geometry
@@ -6,7 +7,7 @@ import ./geometry { square }
 
 const line_height = 18.0
 
-pub view RoomShape(room: Room, is_crowded: Bool, is_selected: Bool, on.select) {
+pub view RoomShape(room: Room, is_crowded: Bool, is_selected: Bool, on.select, ...g) {
   live area = room.area
   live middle = geometry.middle(@area)
 
@@ -24,21 +25,10 @@ pub view RoomShape(room: Room, is_crowded: Bool, is_selected: Bool, on.select) {
     on.click={on.select()}
     on.keydown.enter.prevent={on.select()}
     on.keydown.space.prevent={on.select()}
+    ...
   >
-    <rect
-      class="walls"
-      x={F64(@area.left) * square}
-      y={F64(@area.top) * square}
-      width={F64(@area.width) * square}
-      height={F64(@area.height) * square}
-    />
-    <rect
-      class="highlight"
-      x={F64(@area.left) * square + 5.0}
-      y={F64(@area.top) * square + 5.0}
-      width={F64(@area.width) * square - 10.0}
-      height={F64(@area.height) * square - 10.0}
-    />
+    <AreaBox class="walls" area={@area}/>
+    <AreaBox class="highlight" area={@area} inset={5.0}/>
     for i, line in @lines key i {
       <text class="name" x={@middle.x * square} y={@first_line + F64(i) * line_height}>{line}</text>
     }
@@ -46,6 +36,16 @@ pub view RoomShape(room: Room, is_crowded: Bool, is_selected: Bool, on.select) {
       {people(room.occupants)}
     </text>
   </g>
+}
+
+pub view AreaBox(area: Area, inset: F64 = 0.0, ...rect) {
+  <rect
+    x={F64(area.left) * square + inset}
+    y={F64(area.top) * square + inset}
+    width={F64(area.width) * square - 2.0 * inset}
+    height={F64(area.height) * square - 2.0 * inset}
+    ...
+  />
 }
 
 // Breaks a name into at most two lines, since an SVG's text doesn't wrap.
