@@ -76,9 +76,13 @@ pub fn inches_number(width: Inches) -> Text {
 
 pub fn inches_text(width: Inches) -> Text { "{inches_number(width)} in" }
 
-pub fn Door.label(self) -> Text { if @to is none { "Exit {@id}" } else { "Door {@id}" } }
+pub fn Door.label(self) -> Text {
+  if @to is none { "Exit {@id}" } else { "Door {@id}" }
+}
 
-pub fn Door.title(self) -> Text { if @name.is_blank() { @label() } else { "{@label()} ({@name})" } }
+pub fn Door.title(self) -> Text {
+  if @name.is_blank() { @label() } else { "{@label()} ({@name})" }
+}
 
 pub fn Door.touches(self, room_id: Id) -> Bool { @from == room_id or @to == room_id }
 

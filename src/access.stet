@@ -19,6 +19,19 @@ pub fn own_worksheet(db: State, user: User, id: Str) -> Worksheet {
   read_own(user, stored) else fail no_such_worksheet()
 }
 
+pub fn worksheet_to_edit(db: State, user: User, id: Str) -> Worksheet {
+  sheet = own_worksheet(db, user, id)
+  match sheet.status() {
+    :draft | :returned => sheet
+    :submitted => fail calls.forbidden(
+      "This worksheet has been submitted. It can't be changed unless an inspector returns it."
+    )
+    :approved | :denied => fail calls.forbidden(
+      "This worksheet has been decided, and can't be changed. Make a copy to work on."
+    )
+  }
+}
+
 fn no_such_worksheet() -> calls.CallError { calls.not_found("There's no such worksheet.") }
 
 // The user's worksheets, by id.

@@ -1,13 +1,14 @@
+import calls { Seen }
 import server/access_test { Customer }
 import server/scenarios { anonymous }
 import server/two_worlds
 import ./account { joined, signed_in }
 import ./main { play }
 import ./people { invited }
+import ./worksheets { application_of, drafted, hall_for, send_in }
 
 // This fails if a user can see or change what's another's, or use what's only for staff. It finds
-// each export by itself, so keep it when you replace the example. If the app is meant to share
-// something, list that here.
+// each export by itself. What the app is meant to share is listed here.
 test "each route keeps users apart" with scenarios {
   set_time_limit(5m)
   access_test.run(play, set_up_users, [
@@ -17,9 +18,8 @@ test "each route keeps users apart" with scenarios {
   ])
 }
 
-// The test above lets a `:shared` route send anything. This one plays a scene twice, changing only
-// a secret, and fails if any route then sends an outsider something different. Copy it for each
-// thing that your app hides, such as a private title or a bid.
+// The test above lets a `:shared` route send anything. The next ones play a scene twice, changing
+// only a secret, and fail if any route then sends an outsider something different.
 test "only staff can tell what a member's email address is" with scenarios {
   set_time_limit(5m)
   two_worlds.run(play, worlds => {
@@ -29,6 +29,34 @@ test "only staff can tell what a member's email address is" with scenarios {
       outsiders: [bo, anonymous()],
       () => admin.post_call(Server.people.invite("Ann", "ann@example.com", :applicant)),
       () => admin.post_call(Server.people.invite("Ann", "amy@example.com", :applicant)),
+    )
+  })
+}
+
+test "nobody else can tell what's in a draft, not even an inspector" with scenarios {
+  set_time_limit(5m)
+  two_worlds.run(play, worlds => {
+    (ann, bo, admin) = (joined("ann"), joined("bo"), signed_in("admin"))
+    id = drafted(ann, hall_for(50))
+    _ = worlds.secretly_either(
+      owner: ann,
+      outsiders: [bo, admin, anonymous()],
+      () => ann.post_call(Server.worksheets.save_floor(id, hall_for(50), hall_for(60))),
+      () => ann.post_call(Server.worksheets.save_floor(id, hall_for(50), hall_for(700))),
+    )
+  })
+}
+
+test "another applicant can't tell that a worksheet has been submitted" with scenarios {
+  set_time_limit(5m)
+  two_worlds.run(play, worlds => {
+    (ann, bo) = (joined("ann"), joined("bo"))
+    id = drafted(ann, hall_for(50))
+    seen = Seen.of(application_of(ann, id))
+    _ = worlds.secretly(
+      owner: ann,
+      outsiders: [bo, anonymous()],
+      () => ann.post_call(Server.worksheets.submit(id, seen, "")),
     )
   })
 }
@@ -46,6 +74,8 @@ fn set_up_users(name: Str) -> Customer {
   expect signed_out.post("/_calls/sign_out", "").status() == 204
   ((clerk, _), (leaver, leaver_id)) =
     (invited("clerk-{name}", :inspector), invited("left-{name}", :inspector))
+  _ = drafted(user, hall_for(40), name: "{name}'s draft")
+  send_in(user, drafted(user, hall_for(50), name: "{name}'s studio"), note: "From {name}")
   Customer {
     people: [user],
     staff: [copy admin, copy clerk],  // They may see every user's data.

@@ -1,12 +1,14 @@
 // What the server saves, and the rules that it follows. Rows are held in memory, and each change is
 // synced to a log on disk before the reply is sent.
 import server/members
+import server/private_rows
 import server/private_rows { Private }
 import server/saved_state
 import server/store
 import ../share/capacity { CapacityRule, starting_rule }
 import ./roles { Role }
 import ./worksheet { Worksheet }
+import ./worksheet_rules { is_edited, is_locked, keeps_the_record, submits_what_stands }
 
 // A form shows the message that follows each `where`.
 pub type UserName = Text
@@ -81,10 +83,36 @@ pub State is saved_state.Stored {
     )
 
     only_own = worksheets.all_changes(before.worksheets, (_, old_row, new_row) => {
-      (old_row?.owner else tx.user_id) == tx.user_id
+      is_owner = (old_row?.owner else tx.user_id) == tx.user_id
         and (new_row?.owner else tx.user_id) == tx.user_id
+      is_owner
+        or (old_row?.owner == new_row?.owner and not is_edited(inside(old_row), inside(new_row)))
     })
 
-    tx.guard_rule("only its applicant can add, change or delete a worksheet", only_own)
+    tx.guard_rule("only its applicant can add, change, submit or delete a worksheet", only_own)
+
+    stays_locked = worksheets.all_changes(before.worksheets, (_, old_row, new_row) => {
+      not (is_locked(inside(old_row)) and is_edited(inside(old_row), inside(new_row)))
+    })
+
+    tx.guard_rule("a submitted worksheet can't be changed unless it's returned", stays_locked)
+
+    on_record = worksheets.all_changes(before.worksheets, (_, old_row, new_row) => {
+      keeps_the_record(inside(old_row), inside(new_row))
+    })
+
+    tx.guard_rule("what was submitted and decided stays on the record", on_record)
+
+    as_it_stands = worksheets.all_changes(before.worksheets, (_, old_row, new_row) => {
+      submits_what_stands(inside(old_row), inside(new_row), before.capacity_rule())
+    })
+
+    tx.guard_rule("a worksheet is submitted as it stands, with the rule in force", as_it_stands)
   }
+}
+
+// Only State.rules may call this, as the claim in main.stet says.
+fn inside(row: Private<Worksheet>?) -> Worksheet? {
+  stored = try row
+  stored.read(private_rows.read_as(stored.owner))
 }

@@ -1,6 +1,8 @@
 // These tests break each rule in `State.rules` on purpose. The mutations never do, so nothing else
 // would notice if a rule were weakened or removed.
-import ./worksheets { premises }
+import ./capacity_rules { strict_rule }
+import ./worksheet { Decision, Outcome, Submission }
+import ./worksheets { hall_for, premises }
 
 fn allows(user_id: Str, role: Role, before: State, after: State) -> Bool {
   var tx = saved_state.fake_tx(user_id, Moment.epoch(), role.rank())
@@ -15,10 +17,23 @@ fn holding(sheet: Worksheet?, owner: Str = "ann") -> State {
   state
 }
 
-fn draft() -> Worksheet {
-  Worksheet { premises: premises("Studio"), changed_at: Moment.epoch() }
+fn draft(occupants: Int = 100) -> Worksheet {
+  Worksheet { premises: premises("Studio"), floor: hall_for(occupants), changed_at: Moment.epoch() }
 }
 
+fn submitted(take sheet: Worksheet) -> Worksheet {
+  application = sheet.application(starting_rule)
+  sheet.submissions.push(Submission { application, note: "", submitted_at: Moment.epoch() })
+  sheet
+}
+
+fn decided(take sheet: Worksheet, outcome: Outcome, by_whom: Str = "ida") -> Worksheet {
+  decision = Decision { outcome, note: "Noted.", inspector_id: by_whom, decided_at: Moment.epoch() }
+  sheet.submissions[sheet.submissions.size - 1].decision = decision
+  sheet
+}
+
+fn refloored(sheet: Worksheet) -> Worksheet { Worksheet { ..sheet, floor: hall_for(7) } }
 fn renamed(sheet: Worksheet) -> Worksheet { Worksheet { ..sheet, premises: premises("Bakery") } }
 
 test "only staff can set someone else's name" {
@@ -47,10 +62,12 @@ test "only an inspector sets the capacity rule, and its history stays" {
   expect not allows("ida", :inspector, ruled, rewritten)
 }
 
-test "only its applicant can add, change or delete a worksheet" {
+test "only its applicant can add, change, submit or delete a worksheet" {
   (before, after) = each(
     (holding(none), holding(draft())),
     (holding(draft()), holding(renamed(draft()))),
+    (holding(draft()), holding(refloored(draft()))),
+    (holding(draft()), holding(submitted(draft()))),
     (holding(draft()), holding(none)),
   )
 
@@ -60,4 +77,35 @@ test "only its applicant can add, change or delete a worksheet" {
 
 test "a worksheet can't change hands" {
   expect not allows(each("ann", "bo"), :admin, holding(draft()), holding(draft(), owner: "bo"))
+}
+
+test "a submitted worksheet can't be changed unless it's returned" {
+  waiting = submitted(draft())
+  for locked in [copy waiting, decided(waiting, :approved), decided(waiting, :denied)] {
+    for changed in [renamed(locked), refloored(locked), submitted(locked)] {
+      expect not allows("ann", :applicant, holding(locked), holding(changed))
+    }
+  }
+
+  returned = decided(waiting, :returned)
+  expect allows("ann", :applicant, holding(returned), holding(submitted(refloored(returned))))
+}
+
+test "what was submitted and decided stays on the record" {
+  returned = decided(submitted(draft()), :returned)
+  var rewritten = copy returned
+  rewritten.submissions[0].application.floor = hall_for(7)
+  for changed in [none, some(draft()), some(submitted(draft())), some(rewritten)] {
+    expect not allows("ann", :applicant, holding(returned), holding(changed))
+  }
+
+  expect not allows("ida", :inspector, holding(returned), holding(decided(returned, :denied)))
+}
+
+test "a worksheet is submitted as it stands, with the rule in force" {
+  var other_rule = submitted(draft())
+  other_rule.submissions[0].application.rule = strict_rule
+  for changed in [refloored(submitted(draft())), other_rule] {
+    expect not allows("ann", :applicant, holding(draft()), holding(changed))
+  }
 }

@@ -9,13 +9,50 @@ pub type PremisesName = Text
 pub type Address = Text
   where not it.is_blank() and it.char_count() <= 160, "Enter an address of up to 160 characters."
 
+pub type Note = Text where it.char_count() <= 2_000, "Keep the note to 2,000 characters."
+
 pub data Premises { name: PremisesName, address: Address }
 
 // All that a worksheet's figures are worked out from, and whose floor they're about.
 pub data Application { premises: Premises, floor: Plan, rule: CapacityRule }
 
-pub data Worksheet { premises: Premises, floor: Plan = Plan {}, changed_at: Moment }
+pub type Outcome = approved | returned | denied
 
+pub data Decision { outcome: Outcome, note: Note, inspector_id: Text, decided_at: Moment }
+
+pub data Submission {
+  application: Application,
+  note: Note,
+  submitted_at: Moment,
+  decision: Decision? = none,
+}
+
+// `premises` and `floor` are the applicant's working copy. Inspectors see only the submissions,
+// which are oldest first.
+pub data Worksheet {
+  premises: Premises,
+  floor: Plan = Plan {},
+  changed_at: Moment,
+  submissions: List<Submission> = [],
+}
+
+pub type Status = draft | submitted | returned | approved | denied
+
+pub fn Submission.status(self) -> Status {
+  match @decision?.outcome {
+    none => :submitted
+    some(:returned) => :returned
+    some(:approved) => :approved
+    some(:denied) => :denied
+  }
+}
+
+pub fn Worksheet.status(self) -> Status { @submissions.last()?.status() else :draft }
+
+pub fn Worksheet.is_editable(self) -> Bool { @status() is :draft | :returned }
+
+// A worksheet follows the rule that's in force only while it can be edited.
 pub fn Worksheet.application(self, rule_in_force: CapacityRule) -> Application {
+  if not @is_editable() and @submissions.last() is some(latest) { return latest.application }
   Application { premises: @premises, floor: @floor, rule: rule_in_force }
 }

@@ -1,12 +1,14 @@
 // What an applicant does with their own worksheets.
-import calls
+import calls { Seen }
 import server/backend { Tx, User }
 import server/private_rows { Private }
 import ../share/plan { Plan }
 import ./access
 import ./example
+import ./history
+import ./history { Round }
 import ./state { State }
-import ./worksheet { Application, Premises, Worksheet }
+import ./worksheet { Application, Note, Premises, Status, Submission, Worksheet }
 
 // Anyone can join, so this keeps one account from filling the server.
 const max_worksheets = 100
@@ -24,11 +26,23 @@ export query list(user: User, db: State) -> List<ListedWorksheet> {
   listed.sorted_by(it => it.changed_at).reversed()
 }
 
-pub data OwnWorksheet { id: Text, application: Application }
+pub data OwnWorksheet {
+  id: Text,
+  application: Application,
+  status: Status,
+  is_editable: Bool,
+  history: List<Round>,
+}
 
 export query open(user: User, db: State, id: Text) -> OwnWorksheet {
   sheet = access.own_worksheet(db, user, id)
-  OwnWorksheet { id, application: sheet.application(db.capacity_rule()) }
+  OwnWorksheet {
+    id,
+    application: sheet.application(db.capacity_rule()),
+    status: sheet.status(),
+    is_editable: sheet.is_editable(),
+    history: history.rounds(db, sheet.submissions),
+  }
 }
 
 // ## Starting one
@@ -66,7 +80,7 @@ export mutation save_floor(
   seen: Plan,
   edited: Plan,
 ) {
-  sheet = access.own_worksheet(db, user, id)
+  sheet = access.worksheet_to_edit(db, user, id)
   if sheet.floor != seen {
     fail calls.invalid(
       "That change wasn't saved, since the worksheet has changed. Look it over, and try again."
@@ -75,4 +89,27 @@ export mutation save_floor(
 
   edited.check_names()
   db.worksheets.put(id, Private(user.id, Worksheet { ..sheet, floor: edited, changed_at: tx.now }))
+}
+
+export mutation submit(
+  user: User,
+  edit db: State,
+  edit tx: Tx,
+  id: Text,
+  seen: Seen<Application>,
+  note: Note,
+) {
+  var sheet = access.worksheet_to_edit(db, user, id)
+  application = sheet.application(db.capacity_rule())
+  seen.check_unchanged(
+    application,
+    message: "The worksheet or the capacity rule has just changed. Look it over, and submit it again.",
+  )
+  if sheet.floor.occupants() == 0 {
+    fail calls.invalid("Enter the rooms and their occupants first.")
+  }
+
+  sheet.submissions.push(Submission { application, note, submitted_at: tx.now })
+  sheet.changed_at = tx.now
+  db.worksheets.put(id, Private(user.id, sheet))
 }

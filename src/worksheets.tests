@@ -2,6 +2,7 @@ import test_tabs { css }
 import server/scenarios { TestClient, anonymous, kill, start }
 import ../share/plan { plan_of }
 import ./account { joined, signed_in }
+import ./capacity_rules { set_rule, strict_rule }
 import ./main { play }
 import ./worksheet { PremisesName }
 
@@ -20,6 +21,10 @@ pub fn drafted(client: TestClient, floor: Plan, name: PremisesName = "Studio") -
   id = client.send(Server.worksheets.create(premises(name)))
   save(client, id, floor)
   id
+}
+
+pub fn send_in(client: TestClient, id: Str, note: Note = "") {
+  client.send(Server.worksheets.submit(id, Seen.of(application_of(client, id)), note))
 }
 
 // A room with one 36-inch exit, which serves 180 under the starting rule.
@@ -120,6 +125,43 @@ test "the server refuses a floor that the page would never send" with scenarios 
     }
 
     expect post_floor(ann, id, two_rooms) == 200
+  })
+}
+
+test "a submitted worksheet can't be changed or submitted again, and keeps its rule"
+    with scenarios {
+  play(() => {
+    ann = joined("ann")
+    id = drafted(ann, hall_for(50))
+    send_in(ann, id)
+    before = application_of(ann, id)
+    set_rule(signed_in("admin"), strict_rule)
+    expect save(ann, id, hall_for(60)) fails e
+      and e.message.ends_with("unless an inspector returns it.")
+    expect send_in(ann, id) fails e and e.kind is :forbidden
+    expect application_of(ann, id) == before and before.rule != strict_rule
+  })
+}
+
+test "a worksheet isn't submitted if it's empty, or not as she saw it" with scenarios {
+  play(() => {
+    ann = joined("ann")
+    id = drafted(ann, hall_for(0))
+    expect send_in(ann, id) fails e and e.message == "Enter the rooms and their occupants first."
+
+    save(ann, id, hall_for(50))
+    seen = Seen.of(application_of(ann, id))
+    expect joined("bo").send(Server.worksheets.submit(id, seen, "")) fails e
+      and e.kind is :not_found
+    if each(true, false) {
+      save(ann, id, hall_for(60))
+    } else {
+      set_rule(signed_in("admin"), strict_rule)
+    }
+
+    expect ann.send(Server.worksheets.submit(id, seen, "")) fails e
+      and e.message.contains("has just changed")
+    expect ann.send(Server.worksheets.open(id)).status is :draft
   })
 }
 

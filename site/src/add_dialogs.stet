@@ -13,7 +13,10 @@ pub view AddRoomDialog(editor: floor_editor, near: Id?, on.close) {
     id = editor.floor.new_room_id()
     area = placement.area_for(editor.floor, occupants, to)
     var floor = editor.floor.with_room(Room { id, name: name.trim(), occupants, area })
-    if @has_door { floor = floor.with_door(Door { id: floor.new_door_id(), from: id, to, width }) }
+    if @has_door {
+      floor = floor.with_door(Door { id: floor.new_door_id(), from: id, to, width })
+    }
+
     editor.change(floor)
     on.close()
   }
@@ -61,7 +64,9 @@ pub view AddDoorDialog(editor: floor_editor, near: Id?, on.close) {
           <RoomOptions floor={editor.floor}/>
         </select>
       </label>
-      <div><label>"And" <select name="to"><PlaceOptions floor={editor.floor}/></select></label></div>
+      <div>
+        <label>"And" <select name="to"><PlaceOptions floor={editor.floor}/></select></label>
+      </div>
       <NewWidthField/>
       <Field label="Name (optional)" name="name" placeholder="Front door" autocomplete="off"/>
       <footer>

@@ -2,14 +2,14 @@
 import ../../share/evacuation { Passage }
 import ../../share/report { Report }
 
-pub table DoorStatus  | label: Str              | tone: Literal {
-  limiting            | "Limiting"              | "danger"
-  limiting_unmeasured | "Limiting: unmeasured"  | "danger"
-  limiting_narrow     | "Limiting: too narrow"  | "danger"
-  unmeasured          | "Unmeasured"            | "warning"
-  narrow              | "Too narrow"            | "warning"
-  full                | "Full"                  | "warning"
-  clear               | "Clear"                 | "success"
+pub table DoorStatus  | label: Str             | tone: Literal {
+  limiting            | "Limiting"             | "danger"
+  limiting_unmeasured | "Limiting: unmeasured" | "danger"
+  limiting_narrow     | "Limiting: too narrow" | "danger"
+  unmeasured          | "Unmeasured"           | "warning"
+  narrow              | "Too narrow"           | "warning"
+  full                | "Full"                 | "warning"
+  clear               | "Clear"                | "success"
 }
 
 pub fn DoorStatus.new(report: Report, passage: Passage) -> DoorStatus {
@@ -22,7 +22,12 @@ pub fn DoorStatus.new(report: Report, passage: Passage) -> DoorStatus {
   )
 }
 
-table status_for(is_limiting: Bool, is_measured: Bool, serves_anyone: Bool, is_full: Bool) -> DoorStatus {
+table status_for(
+  is_limiting: Bool,
+  is_measured: Bool,
+  serves_anyone: Bool,
+  is_full: Bool,
+) -> DoorStatus {
   true  | false | _     | _     => :limiting_unmeasured
   true  | true  | false | _     => :limiting_narrow
   true  | true  | true  | _     => :limiting
@@ -36,6 +41,13 @@ pub view DoorBadge(status: DoorStatus) { <span class="badge {status.tone}">{stat
 
 // The two sides of a door, in the order that people go through it.
 pub fn route(report: Report, passage: Passage) -> Text {
-  (from, to) = (report.floor.place_name(passage.door.from), report.floor.place_name(passage.door.to))
-  if passage.people > 0 { "{from} → {to}" } else if passage.people < 0 { "{to} → {from}" } else { "{from} – {to}" }
+  (from, to) =
+    (report.floor.place_name(passage.door.from), report.floor.place_name(passage.door.to))
+  if passage.people > 0 {
+    "{from} → {to}"
+  } else if passage.people < 0 {
+    "{to} → {from}"
+  } else {
+    "{from} – {to}"
+  }
 }

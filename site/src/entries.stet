@@ -15,6 +15,9 @@ pub fn occupants(typed: Str) -> Occupants {
 // A blank field is an unmeasured door.
 pub fn width(typed: Str) -> Width? {
   if typed.is_blank() { return none }
-  if Inches.read(typed.trim()) is some(inches) and Width.of(inches) is some(measured) { return measured }
+  if Inches.read(typed.trim()) is some(inches) and Width.of(inches) is some(measured) {
+    return measured
+  }
+
   fail calls.invalid("Enter a width from 1 to 480 inches, such as 35.75.")
 }

@@ -15,12 +15,16 @@ pub view Findings(report: Report, is_editable: Bool, on.select: Part, on.change:
     <AdviceCard report={report} is_editable={is_editable} on.change={on.change(value)}/>
   } else if report.escaped > 0 {
     <h2>"No bottlenecks"</h2>
-    <p class="muted">"Pick a room to see how many more it could hold, or a door to see what happens if it's blocked."</p>
+    <p class="muted">
+      "Pick a room to see how many more it could hold, or a door to see what happens if it's blocked."
+    </p>
     <BlockedExits report={report} on.select={on.select(value)}/>
   } else if is_editable {
     <h2>"How it works"</h2>
     <ol class="muted">
-      <li>"Add each room, with the most people it will hold. Hallways and lobbies are rooms too."</li>
+      <li>
+        "Add each room, with the most people it will hold. Hallways and lobbies are rooms too."
+      </li>
       <li>"Add every door, between two rooms or to the outside."</li>
       <li>"Doors that hold people back turn red. Try other widths until none do."</li>
       <li>"Submit the worksheet to an inspector."</li>
@@ -46,7 +50,11 @@ view BottleneckCard(bottleneck: Bottleneck, on.select: Part) {
 
 fn room_names(bottleneck: Bottleneck) -> Text {
   names = bottleneck.rooms.map(room => "{room.name}")
-  if names.size <= 4 { names.join(", ") } else { "{names[..3].join(", ")} and {names.size - 3} more rooms" }
+  if names.size <= 4 {
+    names.join(", ")
+  } else {
+    "{names[..3].join(", ")} and {names.size - 3} more rooms"
+  }
 }
 
 view AdviceCard(report: Report, is_editable: Bool, on.change: Plan) {
@@ -56,7 +64,9 @@ view AdviceCard(report: Report, is_editable: Bool, on.change: Plan) {
   <div class="finding advice">
     <h3><Icon name={icons.lightbulb}/>"One way to fix it"</h3>
     <ul>
-      for suggestion in @advice.suggestions key suggestion.door.id { <li>{describe(suggestion)}</li> }
+      for suggestion in @advice.suggestions key suggestion.door.id {
+        <li>{describe(suggestion)}</li>
+      }
       if @advice.still_stuck > 0 {
         <li>"Add a way out for {people(@advice.still_stuck)}, whom no wider door would help."</li>
       }

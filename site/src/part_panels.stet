@@ -16,10 +16,21 @@ pub view RoomPanel(report: Report, room: Room, is_editable: Bool, on.change: Pla
   <Panel title={room.name} on.close={on.close()}>
     if is_editable {
       <div class="fields">
-        <label>"Name" <input value="{room.name}" on.change={save(Room { ..room, name: entries.room_name(value) })}/></label>
+        <label>
+          "Name"
+          <input
+            value="{room.name}"
+            on.change={save(Room { ..room, name: entries.room_name(value) })}
+          />
+        </label>
         <label>
           "Occupants"
-          <input type="number" min="0" value="{room.occupants}" on.change={save(Room { ..room, occupants: entries.occupants(value) })}/>
+          <input
+            type="number"
+            min="0"
+            value="{room.occupants}"
+            on.change={save(Room { ..room, occupants: entries.occupants(value) })}
+          />
         </label>
       </div>
     }
@@ -34,7 +45,13 @@ pub view RoomPanel(report: Report, room: Room, is_editable: Bool, on.change: Pla
       <small class="muted">
         "Drag the room to move it, or its corner to resize it. The arrow keys work too, with Shift to resize."
       </small>
-      <button class="ghost small" on.click={on.change(report.floor.without_room(room.id)); on.close()}>
+      <button
+        class="ghost small"
+        on.click={
+          on.change(report.floor.without_room(room.id))
+          on.close()
+        }
+      >
         <Icon name={icons.trash_2}/>"Remove room and its doors"
       </button>
     }
@@ -48,7 +65,11 @@ pub view DoorPanel(report: Report, passage: Passage, is_editable: Bool, on.chang
   <Panel title={@door.title()} on.close={on.close()}>
     <p><DoorBadge status={DoorStatus(report, passage)}/>" {door_status.route(report, passage)}"</p>
     if is_editable {
-      <DoorFields floor={report.floor} door={@door} on.change={on.change(report.floor.with_door(value))}/>
+      <DoorFields
+        floor={report.floor}
+        door={@door}
+        on.change={on.change(report.floor.with_door(value))}
+      />
     }
     <p class="outlook">
       if @door.width is some(width) {
@@ -63,7 +84,13 @@ pub view DoorPanel(report: Report, passage: Passage, is_editable: Bool, on.chang
       }
     </p>
     if is_editable {
-      <button class="ghost small" on.click={on.change(report.floor.without_door(@door.id)); on.close()}>
+      <button
+        class="ghost small"
+        on.click={
+          on.change(report.floor.without_door(@door.id))
+          on.close()
+        }
+      >
         <Icon name={icons.trash_2}/>"Remove door"
       </button>
     }
@@ -74,16 +101,28 @@ view DoorFields(floor: Plan, door: Door, on.change: Door) {
   <div class="fields">
     <label>
       "Width (in)"
-      <input inputmode="decimal" placeholder="Unmeasured" value={door.width.map(width => inches_number(width)) else ""} on.change={on.change(Door { ..door, width: entries.width(value) })}/>
+      <input
+        inputmode="decimal"
+        placeholder="Unmeasured"
+        value={door.width.map(width => inches_number(width)) else ""}
+        on.change={on.change(Door { ..door, width: entries.width(value) })}
+      />
     </label>
-    <label>"Name" <input value={door.name} maxlength="40" on.change={on.change(Door { ..door, name: value })}/></label>
+    <label>
+      "Name"
+      <input value={door.name} maxlength="40" on.change={on.change(Door { ..door, name: value })}/>
+    </label>
     <label>
       "Between"
-      <select value={door.from} on.change={on.change(Door { ..door, from: value })}><RoomOptions floor={floor}/></select>
+      <select value={door.from} on.change={on.change(Door { ..door, from: value })}>
+        <RoomOptions floor={floor}/>
+      </select>
     </label>
     <label>
       "And"
-      <select value={door.to} on.change={on.change(Door { ..door, to: value })}><PlaceOptions floor={floor}/></select>
+      <select value={door.to} on.change={on.change(Door { ..door, to: value })}>
+        <PlaceOptions floor={floor}/>
+      </select>
     </label>
     if door.to is none {
       <label>
@@ -98,10 +137,18 @@ view DoorFields(floor: Plan, door: Door, on.change: Door) {
 }
 
 view Panel(title: Str, on.close, children: view()) {
-  <div id="selection" class="panel" role="group" aria-label="Selected: {title}" on.keydown.escape={on.close()}>
+  <div
+    id="selection"
+    class="panel"
+    role="group"
+    aria-label="Selected: {title}"
+    on.keydown.escape={on.close()}
+  >
     <header>
       <h2>{title}</h2>
-      <button class="ghost icon small" aria-label="Close" on.click={on.close()}><Icon name={icons.x}/></button>
+      <button class="ghost icon small" aria-label="Close" on.click={on.close()}>
+        <Icon name={icons.x}/>
+      </button>
     </header>
     children()
   </div>

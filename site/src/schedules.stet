@@ -20,7 +20,10 @@ pub view RoomSchedule(report: Report, on.select: Part) {
     id: room.id,
     name: room.name,
     occupants: room.occupants,
-    doors: report.floor.doors.filter(door => door.touches(room.id)).map(door => "{door.id}").join(", "),
+    doors: report.floor.doors
+      .filter(door => door.touches(room.id))
+      .map(door => "{door.id}")
+      .join(", "),
     is_crowded: report.is_crowded(room),
   })
 
@@ -32,7 +35,8 @@ pub view RoomSchedule(report: Report, on.select: Part) {
   ]
 
   var query = whole_floor
-  live table = data_table.table(@rows, row => "{row.id}", @columns, @query, on.query: @query = value)
+  live table =
+    data_table.table(@rows, row => "{row.id}", @columns, @query, on.query: @query = value)
 
   <data_table.Table table={@table} label="Rooms" empty="No rooms yet" class="room-schedule">
     view cell(row, field) {
@@ -50,7 +54,15 @@ pub view RoomSchedule(report: Report, on.select: Part) {
   </data_table.Table>
 }
 
-data DoorRow { id: Id, title: Text, route: Text, width: Inches?, capacity: Int, people: Int, status: DoorStatus }
+data DoorRow {
+  id: Id,
+  title: Text,
+  route: Text,
+  width: Inches?,
+  capacity: Int,
+  people: Int,
+  status: DoorStatus,
+}
 
 DoorRow is fields.Fields
 
@@ -75,7 +87,8 @@ pub view DoorSchedule(report: Report, on.select: Part) {
   ]
 
   var query = whole_floor
-  live table = data_table.table(@rows, row => "{row.id}", @columns, @query, on.query: @query = value)
+  live table =
+    data_table.table(@rows, row => "{row.id}", @columns, @query, on.query: @query = value)
 
   <data_table.Table table={@table} label="Doors" empty="No doors yet" class="door-schedule">
     view cell(row, field) {

@@ -7,9 +7,21 @@ pub fn people(count: Int) -> Text { count.with_noun("person", "people") }
 pub view Verdict(report: Report) {
   live occupants = report.floor.occupants()
 
-  <div class="verdict" class.passes={@occupants > 0 and report.stuck == 0} class.fails={report.stuck > 0}>
+  <div
+    class="verdict"
+    class.passes={@occupants > 0 and report.stuck == 0}
+    class.fails={report.stuck > 0}
+  >
     <Icon
-      name={if report.stuck > 0 { icons.triangle_alert } else if @occupants > 0 { icons.circle_check } else { icons.users }}
+      name={
+        if report.stuck > 0 {
+          icons.triangle_alert
+        } else if @occupants > 0 {
+          icons.circle_check
+        } else {
+          icons.users
+        }
+      }
     />
     <h2 role="status">{headline(@occupants, report.stuck)}</h2>
     <dl>

@@ -17,7 +17,12 @@ view WorksheetScreen(id: Text) at "/worksheets/{id}" in Shell {
       <p>{@premises.address}</p>
     </hgroup>
   </header>
-  <Workspace floor={@editor.floor} rule={@sheet.application.rule} is_editable={true} on.change={@editor.change(value)}>
+  <Workspace
+    floor={@editor.floor}
+    rule={@sheet.application.rule}
+    is_editable={true}
+    on.change={@editor.change(value)}
+  >
     view toolbar(room) { <Toolbar editor={@editor} selected_room={room}/> }
   </Workspace>
 }

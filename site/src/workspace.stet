@@ -9,7 +9,13 @@ import ./schedules { DoorSchedule, RoomSchedule }
 import ./verdict { Verdict }
 
 // `toolbar` is given the room that's selected.
-pub view Workspace(floor: Plan, rule: CapacityRule, is_editable: Bool, on.change: Plan, toolbar: view(Id?)) {
+pub view Workspace(
+  floor: Plan,
+  rule: CapacityRule,
+  is_editable: Bool,
+  on.change: Plan,
+  toolbar: view(Id?),
+) {
   live report = Report(floor, rule)
   var selected: Part? = none
   live selected_room = if @selected is some(:room(id)) { floor.room(id) } else { none }
@@ -25,16 +31,41 @@ pub view Workspace(floor: Plan, rule: CapacityRule, is_editable: Bool, on.change
   <div class="desk">
     <div class="board">
       toolbar(@selected_room?.id)
-      <Drawing report={@report} selected={@selected} is_editable={is_editable} on.select={pick(value)} on.change={on.change(value)}/>
+      <Drawing
+        report={@report}
+        selected={@selected}
+        is_editable={is_editable}
+        on.select={pick(value)}
+        on.change={on.change(value)}
+      />
       <Legend/>
     </div>
     <aside tabindex="-1">
       if @selected_room is some(room) {
-        <RoomPanel key={room.id} report={@report} room={room} is_editable={is_editable} on.change={on.change(value)} on.close={@selected = none}/>
+        <RoomPanel
+          key={room.id}
+          report={@report}
+          room={room}
+          is_editable={is_editable}
+          on.change={on.change(value)}
+          on.close={@selected = none}
+        />
       } else if @selected_passage is some(passage) {
-        <DoorPanel key={passage.door.id} report={@report} passage={passage} is_editable={is_editable} on.change={on.change(value)} on.close={@selected = none}/>
+        <DoorPanel
+          key={passage.door.id}
+          report={@report}
+          passage={passage}
+          is_editable={is_editable}
+          on.change={on.change(value)}
+          on.close={@selected = none}
+        />
       }
-      <Findings report={@report} is_editable={is_editable} on.select={pick(value)} on.change={on.change(value)}/>
+      <Findings
+        report={@report}
+        is_editable={is_editable}
+        on.select={pick(value)}
+        on.change={on.change(value)}
+      />
     </aside>
   </div>
   <section>

@@ -32,9 +32,20 @@ pub view DoorShape(report: Report, passage: Passage, spot: DoorSpot, is_selected
     }
     <g class="tag" transform="translate({drawn(spot.at)})">
       if passage.people != 0 {
-        <Arrow heading={spot.heading} is_reversed={passage.people < 0} tag_width={@tag_width} is_long={passage.door.to is none}/>
+        <Arrow
+          heading={spot.heading}
+          is_reversed={passage.people < 0}
+          tag_width={@tag_width}
+          is_long={passage.door.to is none}
+        />
       }
-      <rect x={-@tag_width / 2.0} y={-tag_height / 2.0} width={@tag_width} height={tag_height} rx="6"/>
+      <rect
+        x={-@tag_width / 2.0}
+        y={-tag_height / 2.0}
+        width={@tag_width}
+        height={tag_height}
+        rx="6"
+      />
       <text class="number-line" y="-7">{passage.door.label()}</text>
       <text class="load" y="7">{@load}</text>
     </g>

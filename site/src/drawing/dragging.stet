@@ -12,8 +12,11 @@ pub helper room_dragger(frame_width: F64, on.drop: Room) {
   var held: Held? = none
 
   // The room as it would be if it were dropped now, once it has moved.
-  pub live preview: Room? =
-    if @held is some(it) and it.area != it.room.area { Room { ..it.room, area: it.area } } else { none }
+  pub live preview: Room? = if @held is some(it) and it.area != it.room.area {
+    Room { ..it.room, area: it.area }
+  } else {
+    none
+  }
 
   pub fn press(room: Room, grip: Grip, event: PointerEvent) {
     if event.button != 0 { return }
@@ -48,7 +51,10 @@ pub helper room_dragger(frame_width: F64, on.drop: Room) {
   pub fn nudge(room: Room, event: KeyEvent) {
     (across, down) = step_for(event.key) else return
     event.prevent_default()
-    on.drop(Room { ..room, area: adjusted(room.area, if event.shift { :corner } else { :body }, across, down) })
+    on.drop(Room {
+      ..room,
+      area: adjusted(room.area, if event.shift { :corner } else { :body }, across, down),
+    })
   }
 }
 

@@ -11,15 +11,35 @@ import ./room_shape { AreaBox, RoomShape }
 
 pub type Part = room(Id) | door(Id)
 
-pub view Drawing(report: Report, selected: Part?, is_editable: Bool, on.select: Part, on.change: Plan) {
+pub view Drawing(
+  report: Report,
+  selected: Part?,
+  is_editable: Bool,
+  on.select: Part,
+  on.change: Plan,
+) {
   live frame = geometry.frame_for(report.floor.areas())
   live spots = door_spots(report.floor)
   live dragger = room_dragger(@frame.width, on.drop: on.change(report.floor.with_room(value)))
-  live resizable = if is_editable and selected is some(:room(id)) { report.floor.room(id) } else { none }
+  live resizable = if is_editable and selected is some(:room(id)) {
+    report.floor.room(id)
+  } else {
+    none
+  }
 
   <Zoomable label="Floor plan" class="drawing">
-    <svg id="floor-plan" viewBox={@frame.view_box()} role="group" aria-label="Rooms and doors" class.editable={is_editable} class.holds-touches={@resizable is not none}
-      on.pointermove={@dragger.follow(event)} on.pointerup={@dragger.release()} on.pointercancel={@dragger.cancel()} on.keydown.escape={@dragger.cancel()}>
+    <svg
+      id="floor-plan"
+      viewBox={@frame.view_box()}
+      role="group"
+      aria-label="Rooms and doors"
+      class.editable={is_editable}
+      class.holds-touches={@resizable is not none}
+      on.pointermove={@dragger.follow(event)}
+      on.pointerup={@dragger.release()}
+      on.pointercancel={@dragger.cancel()}
+      on.keydown.escape={@dragger.cancel()}
+    >
       <defs>
         <pattern id="squares" width={square} height={square} patternUnits="userSpaceOnUse">
           <path d="M 0 {square} V 0 H {square}"/>
@@ -40,7 +60,9 @@ pub view Drawing(report: Report, selected: Part?, is_editable: Bool, on.select: 
           on.select={on.select(:room(room.id))}
           on.pointerdown={
             // A finger scrolls the page, unless it's on the room that's selected.
-            if is_editable and (not event.touch or selected == :room(room.id)) { @dragger.press(room, :body, event) }
+            if is_editable and (not event.touch or selected == :room(room.id)) {
+              @dragger.press(room, :body, event)
+            }
           }
           on.pointermove={}
           on.keydown={if is_editable { @dragger.nudge(room, event) }}
@@ -68,7 +90,8 @@ pub view Drawing(report: Report, selected: Part?, is_editable: Bool, on.select: 
         />
       }
       if @dragger.preview is some(moved) {
-        is_blocked = report.floor.rooms.any(room => room.id != moved.id and room.area.overlaps(moved.area))
+        is_blocked =
+          report.floor.rooms.any(room => room.id != moved.id and room.area.overlaps(moved.area))
         <AreaBox class="preview" class.blocked={is_blocked} area={moved.area}/>
       }
     </svg>
