@@ -1,10 +1,13 @@
 // Who may see and do what. Queries and mutations get their rows from these functions, and don't
 // test the user themselves.
 import calls
-import server/backend { User }
+import server/backend { Staff, User }
 import server/private_rows { Private }
+import ./roles { Role }
 import ./state { State }
-import ./worksheet { Worksheet }
+import ./worksheet { Decision, Submission, Worksheet }
+
+// ## Applicants
 
 // Returns none if the worksheet is someone else's, even for an inspector.
 pub fn read_own(user: User, stored: Private<Worksheet>) -> Worksheet? {
@@ -42,4 +45,41 @@ pub fn own_worksheets(db: State, user: User) -> Map<Text, Worksheet> {
   }
 
   found
+}
+
+// ## Inspectors
+
+// An inspector gets what has been submitted, and never the working copy.
+pub fn read_submissions(rank: Int, stored: Private<Worksheet>) -> List<Submission> {
+  claim if rank < Role.inspector.rank() { result.is_empty() }
+
+  if rank < Role.inspector.rank() { return [] }
+  stored.read(private_rows.read_as(stored.owner))?.submissions else []
+}
+
+// Returns the applicant's id, and at least one submission. A draft gets the same answer as a
+// worksheet that doesn't exist.
+pub fn submitted(db: State, staff: Staff, id: Str) -> (Text, List<Submission>) {
+  stored = db.worksheets.get(id) else fail no_such_worksheet()
+  submissions = read_submissions(staff.role, stored)
+  if submissions.is_empty() { fail no_such_worksheet() }
+  (stored.owner, submissions)
+}
+
+pub fn why_not_decide(inspector_id: Str, applicant_id: Str, latest: Submission) -> Text? {
+  if latest.decision is not none { return "This has already been decided." }
+  if inspector_id == applicant_id {
+    return "This is your own worksheet, so another inspector has to decide it."
+  }
+
+  none
+}
+
+// This has to open the whole worksheet to save it again, so it gives nothing back.
+pub fn record_decision(edit db: State, id: Str, take decision: Decision) {
+  stored = db.worksheets.get(id) else fail no_such_worksheet()
+  var sheet: Worksheet =
+    stored.read(private_rows.read_as(stored.owner)) else panic("that's its owner")
+  sheet.submissions[sheet.submissions.size - 1].decision = decision
+  db.worksheets.put(id, Private(stored.owner, sheet))
 }

@@ -4,6 +4,7 @@ import server/scenarios { anonymous }
 import server/two_worlds
 import ./account { joined, signed_in }
 import ./main { play }
+import ./office { Tray, filed, rule_on }
 import ./people { invited }
 import ./worksheets { application_of, drafted, hall_for, send_in }
 
@@ -35,15 +36,27 @@ test "only staff can tell what a member's email address is" with scenarios {
 
 test "nobody else can tell what's in a draft, not even an inspector" with scenarios {
   set_time_limit(5m)
+  is_returned = each(false, true)
   two_worlds.run(play, worlds => {
     (ann, bo, admin) = (joined("ann"), joined("bo"), signed_in("admin"))
     id = drafted(ann, hall_for(50))
+    if is_returned {
+      send_in(ann, id)
+      rule_on(admin, id, :returned)
+    }
+
     _ = worlds.secretly_either(
       owner: ann,
       outsiders: [bo, admin, anonymous()],
       () => ann.post_call(Server.worksheets.save_floor(id, hall_for(50), hall_for(60))),
       () => ann.post_call(Server.worksheets.save_floor(id, hall_for(50), hall_for(700))),
     )
+
+    for tray in Tray.all { _ = admin.send(Server.office.list(tray, "", "")) }
+    guess = application_of(admin, drafted(admin, hall_for(60)))
+    for outsider in [bo, admin] {
+      _ = outsider.post_call(Server.worksheets.submit(id, Seen.of(guess), ""))
+    }
   })
 }
 
@@ -76,10 +89,11 @@ fn set_up_users(name: Str) -> Customer {
     (invited("clerk-{name}", :inspector), invited("left-{name}", :inspector))
   _ = drafted(user, hall_for(40), name: "{name}'s draft")
   send_in(user, drafted(user, hall_for(50), name: "{name}'s studio"), note: "From {name}")
+  rule_on(clerk, filed(user, 60, name: "{name}'s hall"), :returned, note: "For {name}")
   Customer {
     people: [user],
     staff: [copy admin, copy clerk],  // They may see every user's data.
-    staff_only: ["/_calls/people/*", "/_calls/capacity_rules/set"],
+    staff_only: ["/_calls/people/*", "/_calls/capacity_rules/set", "/_calls/office/*"],
     refused: [(signed_out, "/_calls/account/me"), (clerk, only_for_admins)],
     leavers: [(leaver, admin.new_call(Server.people.set_disabled(leaver_id, true)))],
   }

@@ -18,7 +18,12 @@ import ./routes
 import ./state { database }
 
 // No other code can look inside a saved worksheet.
-claim never uses private_rows.read_as except [access.read_own, state.State.rules]
+claim never uses private_rows.read_as except [
+  access.read_own,
+  access.read_submissions,
+  access.record_decision,
+  state.State.rules,
+]
 
 fn main() {
   system.private_file_modes()  // so that this machine's other users can't read what it saves

@@ -8,7 +8,10 @@ import server/store
 import ../share/capacity { CapacityRule, starting_rule }
 import ./roles { Role }
 import ./worksheet { Worksheet }
-import ./worksheet_rules { is_edited, is_locked, keeps_the_record, submits_what_stands }
+import ./worksheet_rules {
+  approves_only_if_all_get_out, is_decided_only_by, is_edited, is_locked, keeps_the_record,
+  submits_what_stands,
+}
 
 // A form shows the message that follows each `where`.
 pub type UserName = Text
@@ -16,10 +19,24 @@ pub type UserName = Text
 
 pub data RuleChange { rule: CapacityRule, inspector_id: Text, set_at: Moment }
 
-pub data WorksheetIndexes { owner: store.Index<Text> }
+// A worksheet that has been submitted is in `waiting` or `decided`, under the time that it got
+// there.
+pub data WorksheetIndexes {
+  owner: store.Index<Text>,
+  waiting: store.Index<Moment>,
+  decided: store.Index<Moment>,
+}
 
 pub WorksheetIndexes is store.Indexes<Text, Private<Worksheet>> {
-  fn add_keys(edit self, _id: Text, stored: Private<Worksheet>) { @owner.add(stored.owner) }
+  fn add_keys(edit self, _id: Text, stored: Private<Worksheet>) {
+    @owner.add(stored.owner)
+    latest = stored.read_for_index(@waiting).submissions.last() else return
+    if latest.decision is some(decision) {
+      @decided.add(decision.decided_at)
+    } else {
+      @waiting.add(latest.submitted_at)
+    }
+  }
 }
 
 pub type State {
@@ -108,6 +125,19 @@ pub State is saved_state.Stored {
     })
 
     tx.guard_rule("a worksheet is submitted as it stands, with the rule in force", as_it_stands)
+
+    by_an_inspector = worksheets.all_changes(before.worksheets, (_, old_row, new_row) => {
+      decider: Text? = if is_inspector and new_row?.owner != tx.user_id { tx.user_id } else { none }
+      is_decided_only_by(decider, inside(old_row), inside(new_row))
+    })
+
+    tx.guard_rule("only an inspector decides a worksheet, and never their own", by_an_inspector)
+
+    all_get_out = worksheets.all_changes(before.worksheets, (_, old_row, new_row) => {
+      approves_only_if_all_get_out(inside(old_row), inside(new_row), before.capacity_rule())
+    })
+
+    tx.guard_rule("no worksheet is approved if somebody couldn't get out", all_get_out)
   }
 }
 

@@ -109,3 +109,28 @@ test "a worksheet is submitted as it stands, with the rule in force" {
     expect not allows("ann", :applicant, holding(draft()), holding(changed))
   }
 }
+
+test "only an inspector decides a worksheet, and never their own" {
+  (waiting, outcome) =
+    (submitted(draft()), each(Outcome.approved, Outcome.returned, Outcome.denied))
+  expect allows("ida", :inspector, holding(waiting), holding(decided(waiting, outcome)))
+  expect not allows("ida", :applicant, holding(waiting), holding(decided(waiting, outcome)))
+  expect not allows("ivo", :inspector, holding(waiting), holding(decided(waiting, outcome)))
+
+  own = holding(decided(waiting, outcome, by_whom: "ann"))
+  expect not allows("ann", :admin, holding(waiting), own)
+  expect not allows("ann", :applicant, holding(draft()), own)
+}
+
+test "no worksheet is approved if somebody couldn't get out" {
+  over = submitted(draft(occupants: 181))
+  expect not allows("ida", :inspector, holding(over), holding(decided(over, :approved)))
+
+  // This one passes under the rule that it was submitted with, but not under the new one.
+  waiting = submitted(draft(occupants: 82))
+  var before = holding(waiting), after = holding(decided(waiting, :approved))
+  change = RuleChange { rule: strict_rule, inspector_id: "ida", set_at: Moment.epoch() }
+  before.rule_changes.put(1, change)
+  after.rule_changes.put(1, change)
+  expect not allows("ida", :inspector, before, after)
+}

@@ -1,0 +1,148 @@
+// What inspectors do with the worksheets that have been submitted.
+import calls { Seen }
+import text_search
+import server/backend { Staff, Tx }
+import server/private_rows { Private }
+import ../share/capacity { CapacityRule }
+import ../share/evacuation { evacuate }
+import ./access
+import ./account
+import ./history
+import ./history { Round }
+import ./state { State }
+import ./worksheet { Application, Decision, Note, Outcome, Premises, Status, Worksheet }
+
+pub type Tray = waiting | decided
+
+pub data ListedCase {
+  key id: Text,
+  premises: Premises,
+  applicant: Text,
+  submitted_at: Moment,
+  round: Int,
+  occupants: Int,
+  stuck: Int,
+  status: Status,
+}
+
+// `next` is the cursor for the following page, if there is one.
+pub data CasePage { cases: List<ListedCase>, next: Text? }
+
+const page_size = 50
+
+export query waiting_count(_: Staff, db: State) -> Int {
+  db.worksheets.all_by(it => it.waiting).count()
+}
+
+// Gives those that have waited longest first, or those that were decided last.
+export query list(staff: Staff, db: State, tray: Tray, search: Text, cursor: Text) -> CasePage {
+  rows = match tray {
+    :waiting => db.worksheets.all_by(it => it.waiting)
+    :decided => db.worksheets.all_by(it => it.decided).reversed()
+  }
+
+  page = rows.page(cursor, page_size, (id, stored) => listed(db, staff, id, stored, search))
+  CasePage { cases: page.items, next: page.next }
+}
+
+fn listed(
+  db: State,
+  staff: Staff,
+  id: Str,
+  stored: Private<Worksheet>,
+  search: Str,
+) -> ListedCase? {
+  submissions = access.read_submissions(staff.role, stored)
+  latest = try submissions.last()
+  Application { premises, floor, rule } = latest.application
+  applicant = account.name_of(db, stored.owner)
+  if not text_search.contains("{premises.name} {premises.address} {applicant}", search) {
+    return none
+  }
+
+  ListedCase {
+    id,
+    premises,
+    applicant,
+    submitted_at: latest.submitted_at,
+    round: submissions.size,
+    occupants: floor.occupants(),
+    stuck: evacuate(floor, rule).stuck,
+    status: latest.status(),
+  }
+}
+
+// A worksheet as it was last submitted. `previous` is the submission before that, if there was one.
+pub data Case {
+  applicant: Text,
+  round: Int,
+  application: Application,
+  previous: Application?,
+  status: Status,
+  history: List<Round>,
+  rule_in_force: CapacityRule,
+  why_not_decide: Text?,
+  why_not_approve: Text?,
+}
+
+export query open(staff: Staff, db: State, id: Text) -> Case {
+  (applicant_id, submissions) = access.submitted(db, staff, id)
+  latest = submissions[submissions.size - 1]
+  Case {
+    applicant: account.name_of(db, applicant_id),
+    round: submissions.size,
+    application: latest.application,
+    previous: submissions.get(submissions.size - 2)?.application,
+    status: latest.status(),
+    history: history.rounds(db, submissions),
+    rule_in_force: db.capacity_rule(),
+    why_not_decide: access.why_not_decide(staff.id, applicant_id, latest),
+    why_not_approve: why_not_approve(latest.application, db.capacity_rule()),
+  }
+}
+
+fn why_not_approve(application: Application, rule_in_force: CapacityRule) -> Text? {
+  if evacuate(application.floor, application.rule).stuck > 0 {
+    return "This can't be approved, since not everyone can get out."
+  }
+
+  stuck = evacuate(application.floor, rule_in_force).stuck
+  if stuck == 0 { return none }
+  "This can't be approved. The capacity rule has changed since it was submitted, and {stuck.with_noun("person", "people")} couldn't get out under the new one."
+}
+
+// `round` is the submission that the inspector was looking at.
+export mutation decide(
+  staff: Staff,
+  edit db: State,
+  edit tx: Tx,
+  id: Text,
+  round: Seen<Int>,
+  outcome: Outcome,
+  note: Note,
+) {
+  (applicant_id, submissions) = access.submitted(db, staff, id)
+  latest = submissions[submissions.size - 1]
+  round.check_unchanged(
+    submissions.size,
+    message: "The applicant has submitted a new version. Look it over, and decide again.",
+  )
+  if access.why_not_decide(tx.user_id, applicant_id, latest) is some(reason) {
+    fail calls.forbidden(reason)
+  }
+
+  if outcome is :approved {
+    if why_not_approve(latest.application, db.capacity_rule()) is some(reason) {
+      fail calls.invalid(reason)
+    }
+  } else if note.is_blank() {
+    fail calls.invalid("Tell the applicant why.", field: "note")
+  }
+
+  access.record_decision(edit db, id, Decision {
+    outcome,
+    note,
+    inspector_id: tx.user_id,
+    decided_at: tx.now,
+  })
+}

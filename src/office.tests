@@ -1,0 +1,175 @@
+import tasks
+import server/scenarios { TestClient, kill, start, wait }
+import ./account { joined, signed_in }
+import ./capacity_rules { set_rule, strict_rule }
+import ./main { play }
+import ./people { invited }
+import ./worksheet { PremisesName }
+import ./worksheets { application_of, drafted, hall_for, save, send_in }
+
+with scenarios
+
+// Returns the id of a worksheet that's waiting. Its one exit serves 180, or 81 under `strict_rule`.
+pub fn filed(client: TestClient, occupants: Int, name: PremisesName = "Studio") -> Text {
+  id = drafted(client, hall_for(occupants), name: name)
+  send_in(client, id)
+  id
+}
+
+pub fn rule_on(inspector: TestClient, id: Str, outcome: Outcome, note: Note = "Noted.") {
+  round = inspector.send(Server.office.open(id)).round
+  inspector.send(Server.office.decide(id, Seen.of(round), outcome, note))
+}
+
+fn status_of(client: TestClient, id: Str) -> Status {
+  client.send(Server.worksheets.open(id)).status
+}
+
+fn names_in(inspector: TestClient, tray: Tray, search: Str = "") -> List<Text> {
+  inspector.send(Server.office.list(tray, search, "")).cases.map(it => "{it.premises.name}")
+}
+
+test "a returned worksheet is changed in private, submitted again and approved" {
+  play(() => {
+    (ann, (ida, _)) = (joined("ann"), invited("ida", :inspector))
+    id = filed(ann, 200)
+    rule_on(ida, id, :returned)
+    save(ann, id, hall_for(150))
+    expect ida.send(Server.office.open(id)).application.floor == hall_for(200)
+
+    send_in(ann, id)
+    second = ida.send(Server.office.open(id))
+    expect second.application.floor == hall_for(150) and second.previous?.floor == hall_for(200)
+    rule_on(ida, id, :approved, note: "")
+    kill()
+    start([])
+    history = ann.send(Server.worksheets.open(id)).history
+    expect history.map(it => it.decision?.outcome) == [some(:approved), some(:returned)]
+  })
+}
+
+test "an approval or a denial is final" {
+  play(() => {
+    (ann, admin) = (joined("ann"), signed_in("admin"))
+    id = filed(ann, 50)
+    rule_on(admin, id, each(:approved, :denied))
+    expect save(ann, id, hall_for(60)) fails e and e.message.ends_with("Make a copy to work on.")
+    expect send_in(ann, id) fails e and e.kind is :forbidden
+    expect rule_on(admin, id, :returned) fails e and e.message == "This has already been decided."
+  })
+}
+
+test "an inspector can't find or decide a draft" {
+  play(() => {
+    (id, admin) = (drafted(joined("ann"), hall_for(50)), signed_in("admin"))
+    expect names_in(admin, :waiting).is_empty() and names_in(admin, :decided).is_empty()
+    expect admin.send(Server.office.open(id)) fails e and e.message == "There's no such worksheet."
+    expect admin.send(Server.office.decide(id, Seen.of(0), :denied, "No.")) fails e
+      and e.kind is :not_found
+  })
+}
+
+test "nobody decides their own worksheet, and a demoted inspector decides none" {
+  play(() => {
+    (ann, (ida, ida_id)) = (joined("ann"), invited("ida", :inspector))
+    (anns, idas) = (filed(ann, 50), filed(ida, 50))
+    expect ann.send(Server.office.decide(anns, Seen.of(1), :approved, "")) fails e
+      and e.kind is :forbidden
+    expect rule_on(ida, idas, :approved) fails e
+      and e.message.starts_with("This is your own worksheet")
+    signed_in("admin").send(Server.people.set_role(ida_id, :applicant))
+    expect ida.send(Server.office.decide(anns, Seen.of(1), :approved, "")) fails e
+      and e.kind is :forbidden
+  })
+}
+
+test "a floor is approved only if everyone gets out, under its own rule and today's" {
+  play(() => {
+    (ann, admin) = (joined("ann"), signed_in("admin"))
+    (over, passed_then, passes_both) = (filed(ann, 181), filed(ann, 82), filed(ann, 81))
+    expect rule_on(admin, over, :approved) fails e
+      and e.message.ends_with("not everyone can get out.")
+
+    set_rule(admin, strict_rule)
+    expect rule_on(admin, passed_then, :approved) fails e
+      and e.message.contains("1 person couldn't get out")
+    rule_on(admin, passes_both, :approved)
+
+    set_rule(admin, CapacityRule { ..strict_rule, people: 1_000 })
+    expect rule_on(admin, over, :approved) fails e
+      and e.message.ends_with("not everyone can get out.")
+  })
+}
+
+test "returning or denying takes a reason" {
+  play(() => {
+    id = filed(joined("ann"), 50)
+    expect rule_on(signed_in("admin"), id, each(:returned, :denied), note: " ") fails e
+      and e.field == "note"
+  })
+}
+
+test "a decision on an earlier submission isn't applied to a later one" {
+  play(() => {
+    (ann, admin) = (joined("ann"), signed_in("admin"))
+    id = filed(ann, 50)
+    rule_on(admin, id, :returned)
+    save(ann, id, hall_for(170))
+    send_in(ann, id)
+    expect admin.send(Server.office.decide(id, Seen.of(1), :approved, "")) fails e
+      and e.message.contains("submitted a new version")
+  })
+}
+
+test "of two inspectors who decide at once, just one is recorded" {
+  play(() => {
+    (ann, admin, (ida, _)) = (joined("ann"), signed_in("admin"), invited("ida", :inspector))
+    id = filed(ann, 50)
+    (approved, denied) = tasks.all(
+      () => not (admin.send(Server.office.decide(id, Seen.of(1), :approved, "")) fails _),
+      () => not (ida.send(Server.office.decide(id, Seen.of(1), :denied, "No.")) fails _),
+    )
+
+    expect approved != denied
+    expect status_of(ann, id) == if approved { :approved } else { :denied }
+  })
+}
+
+test "of a change and a submission that are sent at once, just one is saved" {
+  play(() => {
+    ann = joined("ann")
+    id = drafted(ann, hall_for(50))
+    seen = Seen.of(application_of(ann, id))
+    (changed, submitted) = tasks.all(
+      () => not (ann.send(Server.worksheets.save_floor(id, hall_for(50), hall_for(900))) fails _),
+      () => not (ann.send(Server.worksheets.submit(id, seen, "")) fails _),
+    )
+
+    expect changed != submitted
+    expect application_of(ann, id).floor == hall_for(if changed { 900 } else { 50 })
+  })
+}
+
+test "the trays are in order, and can be searched and paged through" {
+  play(() => {
+    (ann, admin) = (joined("ann"), signed_in("admin"))
+    var ids = List<Text>()
+    for number in 1..=53 {
+      ids.push(filed(ann, 50, name: "Hall {number}"))
+      wait(1s)
+    }
+
+    for at in [1, 0] {
+      rule_on(admin, ids[at], :approved)
+      wait(1s)
+    }
+
+    expect names_in(admin, :decided) == ["Hall 1", "Hall 2"]
+    expect names_in(admin, :waiting, search: "hall 53") == ["Hall 53"]
+    expect admin.send(Server.office.waiting_count()) == 51
+
+    first = admin.send(Server.office.list(:waiting, "", ""))
+    second = admin.send(Server.office.list(:waiting, "", first.next else ""))
+    expect first.cases[0].id == ids[2] and second.cases.map(it => copy it.id) == [copy ids[52]]
+  })
+}
