@@ -33,7 +33,10 @@ pub fn evacuate(floor: Plan, rule: CapacityRule) -> Evacuation {
     if is_possible(floor, rule, other) { reaching_outside(other) <= result.escaped }
   }
 
-  // Nobody is said to get out by an exit that's unmeasured, or by more than the exits can serve.
+  // So the verdict is never wrong, in either direction.
+  claim (result.stuck == 0) == has_way_out_for_all(floor, rule)
+
+  // Nobody is sent through an unmeasured door, and no more get out than the exits serve.
   claim every passage in result.passages {
     if passage.door.width is none { passage.people == 0 }
   }
@@ -55,6 +58,15 @@ pub fn evacuate(floor: Plan, rule: CapacityRule) -> Evacuation {
   }
 
   Evacuation { passages, crowded, escaped, stuck: floor.occupants() - escaped }
+}
+
+pub spec fn has_way_out_for_all(floor: Plan, rule: CapacityRule) -> Bool {
+  opaque
+
+  any passages: List<Passage> {
+    is_possible(floor, rule, passages)
+      and reaching_outside(passages) >= floor.rooms.sum(room => room.occupants)
+  }
 }
 
 // No door carries more than its capacity. Everyone who comes into a room goes out again, and the

@@ -22,7 +22,25 @@ pub proof fn no_routes_beat_a_cut(
     reaching_outside(passages) <= most_past(floor, rule, group)
   }
 
-  if is_possible(floor, rule, passages) { rooms_and_doors_agree(floor, rule, passages, group) }
+  if is_possible(floor, rule, passages) {
+    rooms_and_doors_agree(floor, rule, passages, group)
+
+    // No more leave a room than were in it.
+    sum_le(
+      floor.rooms,
+      room => if group.has(room.id) { 0 } else { leaving(passages, room.id) },
+      room => if group.has(room.id) { 0 } else { room.occupants },
+    )
+
+    // Anyone else who gets out has come through one of the group's doors.
+    prove reaching_outside(passages)
+      <= passages.sum(passage => out_of_the_rest(passage, group))
+        + passages.sum(passage => if leads_out_of(passage.door, group) {
+          rule.capacity(passage.door.width)
+        } else {
+          0
+        })
+  }
 }
 
 // How many a passage takes out of the rooms that aren't in `group`.

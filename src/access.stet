@@ -80,6 +80,7 @@ pub fn record_decision(edit db: State, id: Str, take decision: Decision) {
   stored = db.worksheets.get(id) else fail no_such_worksheet()
   var sheet: Worksheet =
     stored.read(private_rows.read_as(stored.owner)) else panic("that's its owner")
-  sheet.submissions[sheet.submissions.size - 1].decision = decision
+  latest = sheet.submissions.pop() else fail no_such_worksheet()
+  sheet.submissions.push(Submission { ..latest, decision })
   db.worksheets.put(id, Private(stored.owner, sheet))
 }

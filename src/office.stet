@@ -4,7 +4,7 @@ import text_search
 import server/backend { Staff, Tx }
 import server/private_rows { Private }
 import ../share/capacity { CapacityRule }
-import ../share/evacuation { evacuate }
+import ../share/evacuation { evacuate, has_way_out_for_all }
 import ./access
 import ./account
 import ./history
@@ -102,6 +102,10 @@ export query open(staff: Staff, db: State, id: Text) -> Case {
 }
 
 fn why_not_approve(application: Application, rule_in_force: CapacityRule) -> Text? {
+  claim (result is none)
+    == (has_way_out_for_all(application.floor, application.rule)
+      and has_way_out_for_all(application.floor, rule_in_force))
+
   if evacuate(application.floor, application.rule).stuck > 0 {
     return "This can't be approved, since not everyone can get out."
   }

@@ -9,8 +9,7 @@ import ../share/capacity { CapacityRule, starting_rule }
 import ./roles { Role }
 import ./worksheet { Worksheet }
 import ./worksheet_rules {
-  approves_only_if_all_get_out, is_decided_only_by, is_edited, is_locked, keeps_the_record,
-  submits_what_stands,
+  newly_decided, passes_both_rules, is_edited, is_locked, keeps_the_record, submits_what_stands,
 }
 
 // A form shows the message that follows each `where`.
@@ -79,14 +78,13 @@ pub State is saved_state.Stored {
   // nothing is saved. state.tests breaks each one on purpose.
   fn rules(before: State, after: State, edit tx: saved_state.Tx) {
     State { names, rule_changes, worksheets } = after
+    is_inspector = tx.role >= Role.inspector.rank()
 
     only_own_name = names.all_changes(before.names, (member_id, _, _) => member_id == tx.user_id)
-    tx.guard_rule(
-      "only staff can set someone else's name",
-      only_own_name or tx.role >= Role.inspector.rank(),
-    )
+    kept_names =
+      tx.keeps_rule("only staff can set someone else's name", only_own_name or is_inspector)
+    proved require kept_names
 
-    is_inspector = tx.role >= Role.inspector.rank()
     set_by_inspector = rule_changes.all_changes(
       before.rule_changes,
       (_, old_change, new_change) => {
@@ -94,10 +92,11 @@ pub State is saved_state.Stored {
       },
     )
 
-    tx.guard_rule(
+    kept_set_by_inspector = tx.keeps_rule(
       "only an inspector sets the capacity rule, and its history stays",
       set_by_inspector,
     )
+    proved require kept_set_by_inspector
 
     only_own = worksheets.all_changes(before.worksheets, (_, old_row, new_row) => {
       is_owner = (old_row?.owner else tx.user_id) == tx.user_id
@@ -106,38 +105,51 @@ pub State is saved_state.Stored {
         or (old_row?.owner == new_row?.owner and not is_edited(inside(old_row), inside(new_row)))
     })
 
-    tx.guard_rule("only its applicant can add, change, submit or delete a worksheet", only_own)
+    kept_only_own =
+      tx.keeps_rule("only its applicant can add, change, submit or delete a worksheet", only_own)
+    proved require kept_only_own
 
     stays_locked = worksheets.all_changes(before.worksheets, (_, old_row, new_row) => {
       not (is_locked(inside(old_row)) and is_edited(inside(old_row), inside(new_row)))
     })
 
-    tx.guard_rule("a submitted worksheet can't be changed unless it's returned", stays_locked)
+    kept_stays_locked =
+      tx.keeps_rule("a submitted worksheet can't be changed unless it's returned", stays_locked)
+    proved require kept_stays_locked
 
     on_record = worksheets.all_changes(before.worksheets, (_, old_row, new_row) => {
       keeps_the_record(inside(old_row), inside(new_row))
     })
 
-    tx.guard_rule("what was submitted and decided stays on the record", on_record)
+    kept_on_record = tx.keeps_rule("what was submitted and decided stays on the record", on_record)
+    proved require kept_on_record
 
     as_it_stands = worksheets.all_changes(before.worksheets, (_, old_row, new_row) => {
       submits_what_stands(inside(old_row), inside(new_row), before.capacity_rule())
     })
 
-    tx.guard_rule("a worksheet is submitted as it stands, with the rule in force", as_it_stands)
+    kept_as_it_stands =
+      tx.keeps_rule("a worksheet is submitted as it stands, with the rule in force", as_it_stands)
+    proved require kept_as_it_stands
 
     by_an_inspector = worksheets.all_changes(before.worksheets, (_, old_row, new_row) => {
-      decider: Text? = if is_inspector and new_row?.owner != tx.user_id { tx.user_id } else { none }
-      is_decided_only_by(decider, inside(old_row), inside(new_row))
+      decided = newly_decided(inside(old_row), inside(new_row)) else return true
+      is_inspector and decided.decision?.inspector_id == tx.user_id and new_row?.owner != tx.user_id
     })
 
-    tx.guard_rule("only an inspector decides a worksheet, and never their own", by_an_inspector)
+    kept_by_an_inspector =
+      tx.keeps_rule("only an inspector decides a worksheet, and never their own", by_an_inspector)
+    proved require kept_by_an_inspector
 
     all_get_out = worksheets.all_changes(before.worksheets, (_, old_row, new_row) => {
-      approves_only_if_all_get_out(inside(old_row), inside(new_row), before.capacity_rule())
+      decided = newly_decided(inside(old_row), inside(new_row)) else return true
+      decided.decision?.outcome != :approved
+        or passes_both_rules(decided.application, before.capacity_rule())
     })
 
-    tx.guard_rule("no worksheet is approved if somebody couldn't get out", all_get_out)
+    kept_all_get_out =
+      tx.keeps_rule("no worksheet is approved if somebody couldn't get out", all_get_out)
+    proved require kept_all_get_out
   }
 }
 

@@ -3,7 +3,7 @@
 //
 // They don't call the helpers that the mutations use, so that one slip can't be in both.
 import ../share/capacity { CapacityRule }
-import ../share/evacuation { evacuate }
+import ../share/evacuation { evacuate, has_way_out_for_all }
 import ./worksheet { Application, Submission, Worksheet }
 
 fn submissions_of(sheet: Worksheet?) -> List<Submission> { sheet?.submissions else [] }
@@ -19,46 +19,37 @@ pub fn is_locked(sheet: Worksheet?) -> Bool {
   submissions_of(sheet).last() is some(latest) and latest.decision?.outcome != :returned
 }
 
-// All that can happen to a submission is that it gets its one decision.
+// All that can happen to a submission is that the latest gets its one decision.
 pub fn keeps_the_record(before: Worksheet?, after: Worksheet?) -> Bool {
   (earlier, later) = (submissions_of(before), submissions_of(after))
   earlier.size <= later.size and every i in 0..earlier.size {
-    later[i] == earlier[i] or Submission { ..later[i], decision: none } == earlier[i]
+    later[i] == earlier[i]
+      or (i == earlier.size - 1 and Submission { ..later[i], decision: none } == earlier[i])
   }
 }
 
+// A new submission is the worksheet as it stands, and hasn't been decided.
 pub fn submits_what_stands(before: Worksheet?, after: Worksheet?, rule: CapacityRule) -> Bool {
   sheet = after else return true
   standing = Application { premises: sheet.premises, floor: sheet.floor, rule }
   every i in submissions_of(before).size..sheet.submissions.size {
-    sheet.submissions[i].application == standing
+    sheet.submissions[i].application == standing and sheet.submissions[i].decision is none
   }
 }
 
-// `decider` is none if whoever made the change may not decide this worksheet.
-pub fn is_decided_only_by(decider: Text?, before: Worksheet?, after: Worksheet?) -> Bool {
+// The submission that this change decides, if any. The two rules above leave only one that it can.
+pub fn newly_decided(before: Worksheet?, after: Worksheet?) -> Submission? {
   (earlier, later) = (submissions_of(before), submissions_of(after))
-  every i in 0..later.size {
-    later[i].decision is none
-      or later[i].decision == earlier.get(i)?.decision
-      or later[i].decision?.inspector_id == decider
-  }
+  waiting = try earlier.last()
+  now = try later.get(earlier.size - 1)
+  if now.decision == waiting.decision { none } else { now }
 }
 
-pub fn approves_only_if_all_get_out(
-  before: Worksheet?,
-  after: Worksheet?,
-  rule_in_force: CapacityRule,
-) -> Bool {
-  (earlier, later) = (submissions_of(before), submissions_of(after))
-  every i in 0..later.size {
-    later[i].decision?.outcome != :approved
-      or earlier.get(i) == later[i]
-      or passes_both_rules(later[i].application, rule_in_force)
-  }
-}
+pub fn passes_both_rules(application: Application, rule_in_force: CapacityRule) -> Bool {
+  claim result
+    == (has_way_out_for_all(application.floor, application.rule)
+      and has_way_out_for_all(application.floor, rule_in_force))
 
-fn passes_both_rules(application: Application, rule_in_force: CapacityRule) -> Bool {
   evacuate(application.floor, application.rule).stuck == 0
     and evacuate(application.floor, rule_in_force).stuck == 0
 }

@@ -23,6 +23,7 @@ pub view AddRoomDialog(editor: floor_editor, near: Id?, on.close) {
 
   <dialog.Dialog aria-label="New room" on.close={on.close()}>
     <h2>"New room"</h2>
+    // allow(unchecked-edit): it only adds, and the selected room is just a suggestion.
     <form on.submit={add(form)}>
       <Field label="Room name" name="name" required autofocus autocomplete="off"/>
       <div>
@@ -57,6 +58,7 @@ pub view AddDoorDialog(editor: floor_editor, near: Id?, on.close) {
 
   <dialog.Dialog aria-label="New door" on.close={on.close()}>
     <h2>"New door"</h2>
+    // allow(unchecked-edit): it only adds, and the selected room is just a suggestion.
     <form on.submit={add(form)}>
       <label>
         "Between"
