@@ -1,28 +1,46 @@
 // One of the applicant's own worksheets.
+import icons { Icon }
+import ../../src/worksheet { Application }
 import ../../src/worksheets
 import ./floor_editor { floor_editor }
 import ./layout { Shell }
+import ./status { DecisionNotice, History, StatusBadge }
+import ./submit_dialog { SubmitDialog }
 import ./toolbar { Toolbar }
 import ./workspace { Workspace }
 
 view WorksheetScreen(id: Text) at "/worksheets/{id}" in Shell {
   live sheet = await Server.worksheets.open(id)
-  live premises = @sheet.application.premises
   live editor = floor_editor(id, @sheet.application.floor)
+  live premises = @sheet.application.premises
+
+  // A change that's still on its way is shown, unless it's too late for it to be saved.
+  live shown = if @sheet.is_editable { Application { ..@sheet.application, floor: @editor.floor } } else { @sheet.application }
+  var is_submitting = false
 
   <title>{@premises.name}</title>
-  <header>
+  <header class="sheet-header">
     <hgroup>
       <h1>{@premises.name}</h1>
-      <p>{@premises.address}</p>
+      <p><StatusBadge status={@sheet.status}/>" {@premises.address}"</p>
     </hgroup>
+    if @sheet.is_editable {
+      <button class="primary" disabled={@shown.floor.occupants() == 0} on.click={@is_submitting = true}>
+        <Icon name={icons.send}/>"Submit for inspection"
+      </button>
+    }
   </header>
-  <Workspace
-    floor={@editor.floor}
-    rule={@sheet.application.rule}
-    is_editable={true}
-    on.change={@editor.change(value)}
-  >
-    view toolbar(room) { <Toolbar editor={@editor} selected_room={room}/> }
+  if @sheet.status is :submitted {
+    <p class="alert">"This is waiting for an inspector. It can't be changed unless they return it."</p>
+  }
+  <DecisionNotice history={@sheet.history}/>
+  <Workspace floor={@shown.floor} rule={@shown.rule} is_editable={@sheet.is_editable} on.change={@editor.change(value)}>
+    view toolbar(room) {
+      if @sheet.is_editable { <Toolbar editor={@editor} selected_room={room}/> }
+    }
   </Workspace>
+  <History history={@sheet.history}/>
+  if @is_submitting {
+    <SubmitDialog id={id} application={@shown} on.close={@is_submitting = false}/>
+  }
 }

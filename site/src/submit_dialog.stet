@@ -1,0 +1,41 @@
+// Asks before a worksheet is sent in, since the applicant can't take it back.
+import calls { Seen }
+import widgets/dialog
+import ../../share/evacuation { evacuate }
+import ../../src/worksheet { Application }
+import ../../src/worksheets
+import ./verdict { people }
+
+pub view SubmitDialog(id: Text, application: Application, on.close) {
+  // If anything changes while this is open, the server refuses, and she can look again.
+  var asked_about = application
+  live found = evacuate(@asked_about.floor, @asked_about.rule)
+  live unmeasured = @asked_about.floor.doors.count(door => door.width is none)
+
+  <dialog.Dialog aria-label="Submit this worksheet?" on.close={on.close()}>
+    <h2>"Submit this worksheet?"</h2>
+    <form
+      on.submit={
+        await Server.worksheets.submit(id, Seen.of(@asked_about), form)
+        on.close()
+      }
+    >
+      if @found.stuck > 0 {
+        <p class="alert danger">
+          "{people(@found.stuck)} can't get out, so an inspector can only return it or deny it."
+        </p>
+      }
+      if @unmeasured > 0 {
+        <p class="alert warning">
+          "{@unmeasured.with_noun("unmeasured door counts", "unmeasured doors count")} for nobody."
+        </p>
+      }
+      <p>"You won't be able to change it unless an inspector returns it."</p>
+      <div><label>"Note for the inspector (optional)" <textarea name="note" rows="3"></textarea></label></div>
+      <footer>
+        <button type="button" on.click={on.close()}>"Not yet"</button>
+        <button class="primary">"Submit"</button>
+      </footer>
+    </form>
+  </dialog.Dialog>
+}

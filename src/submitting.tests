@@ -1,0 +1,96 @@
+// An applicant submits a worksheet through the page, and hears back.
+import test_tabs { css, wait }
+import server/scenarios
+import ./account { joined, signed_in }
+import ./capacity_rules { set_rule, strict_rule }
+import ./editing { enter, pick }
+import ./main { play }
+import ./office { filed, rule_on }
+import ./people { invited }
+import ./workspace { open_example, verdict }
+import ./worksheets { application_of, drafted, hall_for, send_in }
+
+with scenarios, test_tabs
+
+test "she's warned before submitting a floor that fails, and then can't edit it" {
+  play(() => {
+    tab = open_example()
+    tab.click("Submit for inspection")
+    expect tab.texts(css("dialog .alert")) == [
+      "53 people can't get out, so an inspector can only return it or deny it.",
+      "1 unmeasured door counts for nobody.",
+    ]
+
+    tab.type("Note for the inspector (optional)", "What would you do?")
+    tab.click("Submit")
+    expect tab.texts(css(".worksheet-status")) == ["Submitted"]
+    expect tab.texts(css(".history :is(strong, p)")) == ["Submitted", "What would you do?"]
+
+    pick(tab, "Door 2")
+    expect tab.is_visible(css(".outlook")) and tab.count(css("main input")) == 0
+    for button in ["Add a room", "Try that width", "Remove door", "Submit for inspection"] {
+      expect not tab.is_visible(button)
+    }
+  })
+}
+
+test "a change that's still being saved is part of what's submitted" {
+  play(() => {
+    ann = joined("ann")
+    id = drafted(ann, hall_for(50))
+    tab = ann.open_tab("/worksheets/{id}")
+    pick(tab, "Room 1")
+    tab.set_network(:late_request(5s))
+    enter(tab, "Occupants", "70")
+    tab.click("Submit for inspection")
+    tab.click("Submit")
+    wait(15s)
+    expect signed_in("admin").send(Server.office.open(id)).application.floor == hall_for(70)
+  })
+}
+
+test "a change that arrives after another window has submitted is refused" {
+  play(() => {
+    ann = joined("ann")
+    id = drafted(ann, hall_for(50))
+    tab = ann.open_tab("/worksheets/{id}")
+    pick(tab, "Room 1")
+    tab.set_network(:late_request(5s))
+    enter(tab, "Occupants", "70")
+    send_in(ann, id)
+    wait(10s)
+    expect tab.has_text(css("#notices"), "This worksheet has been submitted.")
+    expect verdict(tab)[1] == "50" and application_of(ann, id).floor == hall_for(50)
+  })
+}
+
+test "if the rule changes while she's being asked, she has to look again" {
+  play(() => {
+    ann = joined("ann")
+    tab = ann.open_tab("/worksheets/{drafted(ann, hall_for(100))}")
+    tab.click("Submit for inspection")
+    set_rule(signed_in("admin"), strict_rule)
+    wait(2s)
+    tab.click("Submit")
+    expect tab.has_text(css("body"), "has just changed")
+    expect tab.texts(css(".worksheet-status")) == ["Draft"] and verdict(tab)[3] == "19"
+  })
+}
+
+test "a returned worksheet shows the reason, and can be edited again" {
+  play(() => {
+    ann = joined("ann")
+    id = filed(ann, 200)
+    tab = ann.open_tab("/worksheets/{id}")
+    rule_on(invited("ida", :inspector).0, id, :returned, note: "Widen the exit.")
+    wait(2s)
+    expect tab.has_text(css(".decision"), "Returned by ida")
+      and tab.has_text(css(".decision"), "Widen the exit.")
+
+    tab.click("Try that width")
+    tab.click("Submit for inspection")
+    tab.click("Submit")
+    expect verdict(tab)[0] == "Everyone can get out" and tab.count(css(".decision")) == 0
+    expect tab.texts(css(".history strong")) == ["Submitted again", "Returned by ida", "Submitted"]
+  })
+}
