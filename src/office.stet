@@ -1,5 +1,6 @@
 // What inspectors do with the worksheets that have been submitted.
 import calls { Seen }
+import fields
 import text_search
 import server/backend { Staff, Tx }
 import server/private_rows { Private }
@@ -24,6 +25,8 @@ pub data ListedCase {
   stuck: Int,
   status: Status,
 }
+
+pub ListedCase is fields.Fields
 
 // `next` is the cursor for the following page, if there is one.
 pub data CasePage { cases: List<ListedCase>, next: Text? }

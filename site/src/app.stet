@@ -1,10 +1,14 @@
 // The page. Each screen is a view with an address, in one of the files that's imported here.
 import calls { CallError }
 import icons { Icon }
+import router
 import site
-import ./layout { Lobby }
+import ../../src/account
+import ./layout { Lobby, Shell }
 import ./account_screen
 import ./capacity_screen
+import ./case_screen
+import ./office_screen
 import ./people_screen
 import ./reset_screens
 import ./sign_in { SignInForm }
@@ -12,6 +16,15 @@ import ./worksheet_screen
 import ./worksheets_screen
 
 const config = site.Config {}
+
+// Sends each person to where their work is.
+view Home() at "/" in Shell {
+  live me = await Server.account.me()
+
+  task go_to_work {
+    router.replace(if @me.role is :applicant { "/worksheets" } else { "/office" })
+  }
+}
 
 // This takes a screen's place if there's no such address, or if a query that the screen awaits is
 // refused.
@@ -28,6 +41,6 @@ view ErrorPage(error: CallError) at else in Lobby {
     <SignInForm/>
   } else {
     <h1>{error.message}</h1>
-    <a href="/">"Go to your worksheets"</a>
+    <a href="/worksheets">"Go to your worksheets"</a>
   }
 }

@@ -6,6 +6,7 @@ import widgets/dialog
 import widgets/toasts
 import widgets/tooltips
 import ../../src/account
+import ../../src/office
 import ./sign_in { SignInAgain }
 
 // Goes around every screen.
@@ -40,14 +41,15 @@ pub view Shell(children: view()) in Layout {
         <span class="sr-only">"Home"</span>
       </a>
       <nav>
-        <a href="/" aria-current={current(["", "worksheets"])}>
+        if @me.role is not :applicant { <OfficeLink/> }
+        <a href="/worksheets" aria-current={current("worksheets")}>
           <Icon name={icons.files}/>"My worksheets"
         </a>
-        <a href="/capacity-rule" aria-current={current(["capacity-rule"])}>
+        <a href="/capacity-rule" aria-current={current("capacity-rule")}>
           <Icon name={icons.ruler}/>"Capacity rule"
         </a>
         if @me.role is not :applicant {
-          <a href="/people" aria-current={current(["people"])}>
+          <a href="/people" aria-current={current("people")}>
             <Icon name={icons.users}/>"People"
           </a>
         }
@@ -62,9 +64,18 @@ pub view Shell(children: view()) in Layout {
   </div>
 }
 
-// Marks a link in the bar as the current one, if the address is in one of these sections.
-fn current(sections: [Str]) -> Str? {
-  if sections.has(router.segments().first() else "") { "page" } else { none }
+view OfficeLink() {
+  live waiting = Server.office.waiting_count()
+
+  <a href="/office" aria-current={current("office")}>
+    <Icon name={icons.clipboard_check}/>"Inspections"
+    if @waiting is some(count) and count > 0 { <span class="badge primary">{count}</span> }
+  </a>
+}
+
+// Marks a link in the bar as the current one, if the address is in its section.
+fn current(section: Str) -> Str? {
+  if router.segments().first() == section { "page" } else { none }
 }
 
 // An input and its label. If what's typed is refused, Stet puts the reason after the label, inside

@@ -13,6 +13,7 @@ table look(status: Status) -> (Str, Literal) {
 
 pub view StatusBadge(status: Status) {
   (label, tone) = look(status)
+
   <span class="badge worksheet-status {tone}">{label}</span>
 }
 
@@ -26,6 +27,7 @@ table status_after(outcome: Outcome) -> Status {
 pub view DecisionNotice(history: List<Round>) {
   decision = history.first()?.decision else return
   (label, tone) = look(status_after(decision.outcome))
+
   <div class="alert decision {tone}">
     <div>
       <strong>"{label} by {decision.inspector}, {locale.date_time(decision.decided_at)}"</strong>
@@ -41,9 +43,17 @@ pub view History(history: List<Round>) {
     <ul class="list history">
       for round in history {
         if round.decision is some(decision) {
-          <Event title="{look(status_after(decision.outcome)).0} by {decision.inspector}" at={decision.decided_at} note={decision.note}/>
+          <Event
+            title="{look(status_after(decision.outcome)).0} by {decision.inspector}"
+            at={decision.decided_at}
+            note={decision.note}
+          />
         }
-        <Event title={if round.number == 1 { "Submitted" } else { "Submitted again" }} at={round.submitted_at} note={round.note}/>
+        <Event
+          title={if round.number == 1 { "Submitted" } else { "Submitted again" }}
+          at={round.submitted_at}
+          note={round.note}
+        />
       }
     </ul>
   </section>

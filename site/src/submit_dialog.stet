@@ -31,7 +31,11 @@ pub view SubmitDialog(id: Text, application: Application, on.close) {
         </p>
       }
       <p>"You won't be able to change it unless an inspector returns it."</p>
-      <div><label>"Note for the inspector (optional)" <textarea name="note" rows="3"></textarea></label></div>
+      <div>
+        <label>
+          "Note for the inspector (optional)" <textarea name="note" rows="3"></textarea>
+        </label>
+      </div>
       <footer>
         <button type="button" on.click={on.close()}>"Not yet"</button>
         <button class="primary">"Submit"</button>

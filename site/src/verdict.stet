@@ -35,7 +35,14 @@ pub view Verdict(report: Report) {
   </div>
 }
 
-pub fn headline(occupants: Int, stuck: Int) -> Text {
+// The same answer, for a row in a list.
+pub view VerdictLine(occupants: Int, stuck: Int) {
+  <span class="status" class.success={occupants > 0 and stuck == 0} class.danger={stuck > 0}>
+    {headline(occupants, stuck)}
+  </span>
+}
+
+fn headline(occupants: Int, stuck: Int) -> Text {
   if occupants == 0 { return "No occupants yet" }
   if stuck == 0 { "Everyone can get out" } else { "{people(stuck)} can't get out" }
 }

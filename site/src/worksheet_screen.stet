@@ -15,7 +15,12 @@ view WorksheetScreen(id: Text) at "/worksheets/{id}" in Shell {
   live premises = @sheet.application.premises
 
   // A change that's still on its way is shown, unless it's too late for it to be saved.
-  live shown = if @sheet.is_editable { Application { ..@sheet.application, floor: @editor.floor } } else { @sheet.application }
+  live shown = if @sheet.is_editable {
+    Application { ..@sheet.application, floor: @editor.floor }
+  } else {
+    @sheet.application
+  }
+
   var is_submitting = false
 
   <title>{@premises.name}</title>
@@ -25,16 +30,27 @@ view WorksheetScreen(id: Text) at "/worksheets/{id}" in Shell {
       <p><StatusBadge status={@sheet.status}/>" {@premises.address}"</p>
     </hgroup>
     if @sheet.is_editable {
-      <button class="primary" disabled={@shown.floor.occupants() == 0} on.click={@is_submitting = true}>
+      <button
+        class="primary"
+        disabled={@shown.floor.occupants() == 0}
+        on.click={@is_submitting = true}
+      >
         <Icon name={icons.send}/>"Submit for inspection"
       </button>
     }
   </header>
   if @sheet.status is :submitted {
-    <p class="alert">"This is waiting for an inspector. It can't be changed unless they return it."</p>
+    <p class="alert">
+      "This is waiting for an inspector. It can't be changed unless they return it."
+    </p>
   }
   <DecisionNotice history={@sheet.history}/>
-  <Workspace floor={@shown.floor} rule={@shown.rule} is_editable={@sheet.is_editable} on.change={@editor.change(value)}>
+  <Workspace
+    floor={@shown.floor}
+    rule={@shown.rule}
+    is_editable={@sheet.is_editable}
+    on.change={@editor.change(value)}
+  >
     view toolbar(room) {
       if @sheet.is_editable { <Toolbar editor={@editor} selected_room={room}/> }
     }

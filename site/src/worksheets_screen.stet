@@ -6,7 +6,7 @@ import widgets/relative_time { RelativeTime }
 import ../../src/worksheets { ListedWorksheet }
 import ./layout { Field, Shell }
 
-view WorksheetsScreen() at "/" in Shell {
+view WorksheetsScreen() at "/worksheets" in Shell {
   live sheets = await Server.worksheets.list()
   var is_creating = false
 

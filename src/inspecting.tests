@@ -1,0 +1,103 @@
+// An inspector reads and decides worksheets through the page.
+import test_tabs { css, wait }
+import server/scenarios
+import ./account { joined, signed_in }
+import ./capacity_rules { set_rule, strict_rule }
+import ./main { play }
+import ./office { filed, rule_on }
+import ./people { invited }
+import ./workspace { verdict }
+import ./worksheets { hall_for, save, send_in }
+
+with scenarios, test_tabs
+
+test "an inspector starts at the waiting tray, approves a worksheet, and finds it again" {
+  play(() => {
+    (ann, bo) = (joined("ann"), joined("bo"))
+    tab = invited("ida", :inspector).0.open_tab("/")
+    expect tab.is_visible("Nothing is waiting.")
+    _ = filed(ann, 150, name: "Studio")
+    wait(2h)
+    _ = filed(bo, 200, name: "Bakery")
+    wait(5m)
+    expect tab.texts(css("nav .badge")) == ["2"]
+    expect tab.texts(css("tbody tr")) == [
+      "Studio 14 Mill Lane ann 2 hours ago 150 Everyone can get out Submitted",
+      "Bakery 14 Mill Lane bo 5 minutes ago 200 20 people can't get out Submitted",
+    ]
+
+    tab.click("Studio")
+    expect verdict(tab) == ["Everyone can get out", "150", "150", "0"]
+    tab.click("Approve")
+    tab.click("Yes, approve")
+    expect tab.has_text(css(".decision"), "Approved by ida") and tab.count(css("form")) == 0
+
+    tab.visit("/office")
+    tab.click("Decided")
+    expect tab.texts(css("tbody a")) == ["Studio"] and tab.texts(css("nav .badge")) == ["1"]
+    tab.type("Name, address or applicant", "bakery")
+    tab.click("Search")
+    expect tab.is_visible("Nothing here matches that search.")
+  })
+}
+
+test "a floor that fails can only be returned or denied, with a reason" {
+  play(() => {
+    tab = signed_in("admin").open_tab("/office/{filed(joined("ann"), 200)}")
+    expect not tab.is_visible("Approve")
+      and tab.has_text(css(".why-not"), "not everyone can get out")
+    tab.click("Return for changes")
+    expect tab.is_visible("Tell the applicant why.")
+    tab.type("Note for the applicant", "This is a shed.")
+    tab.click("Deny")
+    tab.click("Cancel")
+    expect tab.texts(css(".worksheet-status")) == ["Submitted"]
+    wait(1s)
+    tab.click("Deny")
+    tab.click("Yes, deny")
+    expect tab.texts(css(".history :is(strong, p)"))
+      == ["Denied by Admin", "This is a shed.", "Submitted"]
+  })
+}
+
+test "a stricter rule leaves the figures as they were, and stops the approval" {
+  play(() => {
+    admin = signed_in("admin")
+    tab = admin.open_tab("/office/{filed(joined("ann"), 100)}")
+    expect tab.is_visible("Approve")
+    set_rule(admin, strict_rule)
+    wait(2s)
+    expect verdict(tab)[0] == "Everyone can get out" and not tab.is_visible("Approve")
+    expect tab.has_text(css(".why-not"), "19 people couldn't get out under the new one")
+  })
+}
+
+test "an approval that's overtaken by a return and a new submission isn't applied" {
+  play(() => {
+    (ann, admin) = (joined("ann"), signed_in("admin"))
+    id = filed(ann, 50)
+    tab = invited("ida", :inspector).0.open_tab("/office/{id}")
+    tab.click("Approve")
+    tab.set_network(:late_request(10s))
+    tab.click("Yes, approve")
+    rule_on(admin, id, :returned)
+    save(ann, id, hall_for(170))
+    send_in(ann, id)
+    wait(20s)
+    expect tab.has_text(css("body"), "submitted a new version")
+    expect ann.send(Server.worksheets.open(id)).status is :submitted
+  })
+}
+
+test "an inspector can't decide their own, and an applicant can't open the office" {
+  play(() => {
+    admin = signed_in("admin")
+    id = filed(admin, 50)
+    tab = admin.open_tab("/office/{id}")
+    expect tab.has_text(css(".review"), "your own worksheet") and tab.count(css("form")) == 0
+
+    outsider = joined("ann").open_tab(each("/office", "/office/{id}", "/worksheets/{id}"))
+    expect outsider.is_visible("Go to your worksheets")
+    expect not outsider.received_text().contains("Mill Lane")
+  })
+}
