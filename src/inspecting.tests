@@ -1,13 +1,14 @@
 // An inspector reads and decides worksheets through the page.
 import test_tabs { css, wait }
 import server/scenarios
+import ../share/plan { Door, Room, plan_of }
 import ./account { joined, signed_in }
 import ./capacity_rules { set_rule, strict_rule }
 import ./main { play }
 import ./office { filed, rule_on }
 import ./people { invited }
 import ./workspace { verdict }
-import ./worksheets { hall_for, save, send_in }
+import ./worksheets { drafted, hall_for, save, send_in }
 
 with scenarios, test_tabs
 
@@ -57,6 +58,42 @@ test "a floor that fails can only be returned or denied, with a reason" {
     tab.click("Yes, deny")
     expect tab.texts(css(".history :is(strong, p)"))
       == ["Denied by Admin", "This is a shed.", "Submitted"]
+  })
+}
+
+test "a resubmission lists what has changed" {
+  play(() => {
+    (ann, admin) = (joined("ann"), signed_in("admin"))
+    first = plan_of([200, 5, 9], [(1, 0, 36), (2, 1, 0), (3, 1, 32)])
+    id = drafted(ann, first)
+    send_in(ann, id)
+    rule_on(admin, id, :returned)
+    second = first.without_room(3)
+      .with_room(Room { ..first.rooms[0], name: "Hall", occupants: 150 })
+      .with_room(Room { ..first.rooms[2], id: 4, name: "Loft", occupants: 1 })
+      .with_door(Door { ..first.doors[1], to: none, width: 33.5 })
+      .with_door(Door { id: 4, from: 4, to: 2, width: 40 })
+
+    save(ann, id, second)
+    send_in(ann, id)
+    tab = admin.open_tab("/office")
+    expect tab.is_visible("Resubmitted")
+    tab.click("Studio")
+    expect tab.texts(css(".changes li")) == [
+      "Removed Room 3, which had 9 people.",
+      "Room 1 is now called Hall.",
+      "Hall went from 200 to 150 people.",
+      "Added Loft, with 1 person.",
+      "Removed Door 3, between Room 3 and Room 1.",
+      "Exit 2 is now between Room 2 and Outside.",
+      "Exit 2 went from unmeasured to 33.5 in.",
+      "Added Door 4, between Loft and Room 2, 40 in.",
+    ]
+
+    rule_on(admin, id, :returned)
+    send_in(ann, id)
+    wait(2s)
+    expect tab.texts(css(".changes li")) == ["No room, occupant or door has changed."]
   })
 }
 

@@ -4,6 +4,7 @@ import locale
 import widgets/dialog
 import ../../src/office { Case }
 import ../../src/worksheet { Note, Outcome }
+import ./changes
 import ./layout { Shell }
 import ./status { DecisionNotice, History, Quoted, StatusBadge }
 import ./workspace { Workspace }
@@ -40,6 +41,16 @@ view Cover(case: Case) {
         <h2>"From {case.applicant}"</h2>
         <small class="muted">"Submitted {locale.date_time(round.submitted_at)}"</small>
         <Quoted note={round.note}/>
+      </div>
+    }
+    if case.previous is some(previous) {
+      lines = changes.describe(previous, case.application)
+      <div>
+        <h3>"Since the last submission"</h3>
+        <ul class="changes">
+          for i, line in lines key i { <li>{line}</li> }
+          if lines.is_empty() { <li>"No room, occupant or door has changed."</li> }
+        </ul>
       </div>
     }
     if case.rule_in_force != case.application.rule {
