@@ -16,6 +16,13 @@
 .account { display: flex; align-items: center; gap: 0.5rem; color: inherit; text-decoration: none }
 .short-form { max-width: 30rem }
 
+/* The top of a worksheet */
+.sheet-header hgroup { overflow-wrap: anywhere }
+
+@media print {
+  .sheet-header > .row, .toolbar, .account { display: none }
+}
+
 /* Signing in */
 .welcome { max-width: 24rem; margin: 4vh auto 0; text-align: center; text-wrap: balance }
 .welcome .exit-sign { margin-bottom: 0.75rem; font-size: 2rem }

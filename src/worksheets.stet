@@ -1,5 +1,5 @@
 // What an applicant does with their own worksheets.
-import calls { Seen }
+import calls { Edit, Seen }
 import server/backend { Tx, User }
 import server/private_rows { Private }
 import ../share/plan { Plan }
@@ -8,7 +8,7 @@ import ./example
 import ./history
 import ./history { Round }
 import ./state { State }
-import ./worksheet { Application, Note, Premises, Status, Submission, Worksheet }
+import ./worksheet { Application, Note, Premises, PremisesName, Status, Submission, Worksheet }
 
 // Anyone can join, so this keeps one account from filling the server.
 const max_worksheets = 100
@@ -56,6 +56,13 @@ export mutation create_example(user: User, edit db: State, edit tx: Tx) -> Text 
   add(user, edit db, edit tx, example.premises, example.floor)
 }
 
+// The copy is a draft with no history, for trying a variant or applying again.
+export mutation duplicate(user: User, edit db: State, edit tx: Tx, id: Text) -> Text {
+  Worksheet { premises, floor, .. } = access.own_worksheet(db, user, id)
+  name = PremisesName.of("{premises.name} (copy)") else premises.name
+  add(user, edit db, edit tx, Premises { ..premises, name }, floor)
+}
+
 fn add(user: User, edit db: State, edit tx: Tx, premises: Premises, floor: Plan) -> Text {
   if db.worksheets.count_by(it => it.owner, user.id) >= max_worksheets {
     fail calls.invalid(
@@ -89,6 +96,29 @@ export mutation save_floor(
 
   edited.check_names()
   db.worksheets.put(id, Private(user.id, Worksheet { ..sheet, floor: edited, changed_at: tx.now }))
+}
+
+export mutation set_premises(
+  user: User,
+  edit db: State,
+  edit tx: Tx,
+  id: Text,
+  change: Edit<Premises>,
+) -> Premises {
+  sheet = access.worksheet_to_edit(db, user, id)
+  premises = change.over(sheet.premises)
+  db.worksheets.put(id, Private(user.id, Worksheet { ..sheet, premises, changed_at: tx.now }))
+  premises
+}
+
+export mutation delete(user: User, edit db: State, id: Text, seen: Seen<Application>) {
+  sheet = access.own_worksheet(db, user, id)
+  if not sheet.submissions.is_empty() {
+    fail calls.forbidden("This worksheet has been submitted, so it stays on the record.")
+  }
+
+  seen.check_unchanged(sheet.application(db.capacity_rule()))
+  db.worksheets.remove(id)
 }
 
 export mutation submit(

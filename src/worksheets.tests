@@ -4,6 +4,7 @@ import ../share/plan { plan_of }
 import ./account { joined, signed_in }
 import ./capacity_rules { set_rule, strict_rule }
 import ./main { play }
+import ./office { rule_on }
 import ./worksheet { PremisesName }
 
 pub fn premises(name: PremisesName) -> Premises { Premises { name, address: "14 Mill Lane" } }
@@ -165,6 +166,36 @@ test "a worksheet isn't submitted if it's empty, or not as she saw it" with scen
   })
 }
 
+test "only a draft can be deleted, by its applicant, as she saw it" with scenarios {
+  play(() => {
+    (ann, admin) = (joined("ann"), signed_in("admin"))
+    id = drafted(ann, hall_for(50))
+    stale = Seen.of(application_of(ann, id))
+    expect admin.send(Server.worksheets.delete(id, stale)) fails e and e.kind is :not_found
+    save(ann, id, hall_for(60))
+    expect ann.send(Server.worksheets.delete(id, stale)) fails e and e.message.contains("changed")
+
+    send_in(ann, id)
+    if each(false, true) { rule_on(admin, id, :returned) }
+    expect ann.send(Server.worksheets.delete(id, Seen.of(application_of(ann, id)))) fails e
+      and e.message.ends_with("stays on the record.")
+  })
+}
+
+test "a submitted worksheet can be copied by its applicant, but not renamed" with scenarios {
+  play(() => {
+    ann = joined("ann")
+    id = drafted(ann, hall_for(50), name: "x".repeat(80))
+    send_in(ann, id)
+    change = Edit.of(application_of(ann, id).premises, premises("Bakery"))
+    expect ann.send(Server.worksheets.set_premises(id, change)) fails e and e.kind is :forbidden
+    expect signed_in("admin").send(Server.worksheets.duplicate(id)) fails e and e.kind is :not_found
+
+    copied = ann.send(Server.worksheets.open(ann.send(Server.worksheets.duplicate(id))))
+    expect copied.application == application_of(ann, id) and copied.status is :draft
+  })
+}
+
 // ## Through the page
 
 test "an applicant starts worksheets, and the newest is listed first" with scenarios, test_tabs {
@@ -180,5 +211,26 @@ test "an applicant starts worksheets, and the newest is listed first" with scena
     }
 
     expect tab.texts(css(".worksheets h2")) == ["Annex", "Studio"]
+  })
+}
+
+test "she copies a worksheet, renames the copy and deletes it" with scenarios, test_tabs {
+  play(() => {
+    ann = joined("ann")
+    tab = ann.open_tab("/worksheets/{drafted(ann, hall_for(50))}")
+    tab.click("More")
+    tab.click("Make a copy")
+    expect tab.texts(css("h1")) == ["Studio (copy)"]
+
+    tab.click("More")
+    tab.click("Change name or address")
+    tab.type("Business or venue", "Plan B")
+    tab.click("Save")
+    expect listed_names(ann) == ["Plan B", "Studio"]
+
+    tab.click("More")
+    tab.click("Delete draft")
+    tab.click("Delete")
+    expect tab.address() == "/worksheets" and tab.texts(css(".worksheets h2")) == ["Studio"]
   })
 }

@@ -1,5 +1,6 @@
 // A submitted worksheet, as an inspector sees it.
 import calls
+import icons { Icon }
 import locale
 import widgets/dialog
 import ../../src/office { Case }
@@ -19,6 +20,9 @@ view CaseScreen(id: Text) at "/office/{id}" in Shell {
       <h1>{@application.premises.name}</h1>
       <p><StatusBadge status={@case.status}/>" {@application.premises.address}"</p>
     </hgroup>
+    <div class="row">
+      <button on.click={Window.print()}><Icon name={icons.printer}/>"Print"</button>
+    </div>
   </header>
   <DecisionNotice history={@case.history}/>
   if @case.status is :submitted {

@@ -16,7 +16,9 @@ pub fn describe(before: Application, after: Application) -> List<Text> {
 fn room_changes(before: Plan, after: Plan) -> List<Text> {
   var lines = List<Text>()
   for room in before.rooms {
-    if after.room(room.id) is none { lines.push("Removed {room.name}, which had {people(room.occupants)}.") }
+    if after.room(room.id) is none {
+      lines.push("Removed {room.name}, which had {people(room.occupants)}.")
+    }
   }
 
   for room in after.rooms {
@@ -47,8 +49,13 @@ fn door_changes(before: Plan, after: Plan) -> List<Text> {
     }
 
     if was.name != door.name { lines.push("{was.title()} is now called {door.title()}.") }
-    if (was.from, was.to) != (door.from, door.to) { lines.push("{door.title()} is now {sides(after, door)}.") }
-    if was.width != door.width { lines.push("{door.title()} went from {width_of(was)} to {width_of(door)}.") }
+    if (was.from, was.to) != (door.from, door.to) {
+      lines.push("{door.title()} is now {sides(after, door)}.")
+    }
+
+    if was.width != door.width {
+      lines.push("{door.title()} went from {width_of(was)} to {width_of(door)}.")
+    }
   }
 
   lines
@@ -58,4 +65,6 @@ fn sides(floor: Plan, door: Door) -> Text {
   "between {floor.place_name(door.from)} and {floor.place_name(door.to)}"
 }
 
-fn width_of(door: Door) -> Text { door.width.map(width => inches_text(width)) else "unmeasured" }
+fn width_of(door: Door) -> Text {
+  door.width.map(width => inches_text(width)) else "unmeasured"
+}

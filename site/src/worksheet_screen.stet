@@ -7,6 +7,7 @@ import ./layout { Shell }
 import ./status { DecisionNotice, History, StatusBadge }
 import ./submit_dialog { SubmitDialog }
 import ./toolbar { Toolbar }
+import ./worksheet_menu { WorksheetMenu }
 import ./workspace { Workspace }
 
 view WorksheetScreen(id: Text) at "/worksheets/{id}" in Shell {
@@ -29,15 +30,18 @@ view WorksheetScreen(id: Text) at "/worksheets/{id}" in Shell {
       <h1>{@premises.name}</h1>
       <p><StatusBadge status={@sheet.status}/>" {@premises.address}"</p>
     </hgroup>
-    if @sheet.is_editable {
-      <button
-        class="primary"
-        disabled={@shown.floor.occupants() == 0}
-        on.click={@is_submitting = true}
-      >
-        <Icon name={icons.send}/>"Submit for inspection"
-      </button>
-    }
+    <div class="row">
+      if @sheet.is_editable {
+        <button
+          class="primary"
+          disabled={@shown.floor.occupants() == 0}
+          on.click={@is_submitting = true}
+        >
+          <Icon name={icons.send}/>"Submit for inspection"
+        </button>
+      }
+      <WorksheetMenu sheet={@sheet} shown={@shown}/>
+    </div>
   </header>
   if @sheet.status is :submitted {
     <p class="alert">
