@@ -13,13 +13,19 @@ import ./worksheet { Application, Note, Premises, PremisesName, Status, Submissi
 // Anyone can join, so this keeps one account from filling the server.
 const max_worksheets = 100
 
-pub data ListedWorksheet { key id: Text, premises: Premises, changed_at: Moment }
+pub data ListedWorksheet {
+  key id: Text,
+  application: Application,
+  status: Status,
+  changed_at: Moment,
+}
 
 // Gives the most recently changed first.
 export query list(user: User, db: State) -> List<ListedWorksheet> {
   listed = access.own_worksheets(db, user).map((id, sheet) => ListedWorksheet {
     id,
-    premises: sheet.premises,
+    application: sheet.application(db.capacity_rule()),
+    status: sheet.status(),
     changed_at: sheet.changed_at,
   })
 

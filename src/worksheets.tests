@@ -1,11 +1,11 @@
-import test_tabs { css }
+import test_tabs { css, wait }
 import server/scenarios { TestClient, anonymous, kill, start }
 import ../share/plan { plan_of }
 import ./account { joined, signed_in }
 import ./capacity_rules { set_rule, strict_rule }
 import ./main { play }
-import ./office { rule_on }
-import ./worksheet { PremisesName }
+import ./office { filed, rule_on }
+import ./worksheet { Outcome }
 
 pub fn premises(name: PremisesName) -> Premises { Premises { name, address: "14 Mill Lane" } }
 
@@ -32,7 +32,7 @@ pub fn send_in(client: TestClient, id: Str, note: Note = "") {
 pub fn hall_for(occupants: Int) -> Plan { plan_of([occupants], [(1, 0, 36)]) }
 
 fn listed_names(client: TestClient) -> List<Text> {
-  client.send(Server.worksheets.list()).map(it => "{it.premises.name}")
+  client.send(Server.worksheets.list()).map(it => "{it.application.premises.name}")
 }
 
 test "each person's list has only their own worksheets" with scenarios {
@@ -211,6 +211,28 @@ test "an applicant starts worksheets, and the newest is listed first" with scena
     }
 
     expect tab.texts(css(".worksheets h2")) == ["Annex", "Studio"]
+  })
+}
+
+test "each card has its own status and verdict, by its own rule" with scenarios, test_tabs {
+  play(() => {
+    (ann, admin) = (joined("ann"), signed_in("admin"))
+    for outcome in Outcome.all {
+      rule_on(admin, filed(ann, 100), outcome)
+      wait(1s)
+    }
+
+    _ = drafted(ann, hall_for(90))
+    set_rule(admin, strict_rule)
+    tab = ann.open_tab("/worksheets")
+    expect tab.texts(css(".worksheet-status")) == ["Draft", "Denied", "Returned", "Approved"]
+    expect tab.texts(css(".card .status")) == [
+      "9 people can't get out",
+      "Everyone can get out",
+      "19 people can't get out",
+      "Everyone can get out",
+    ]
+    expect tab.count(css(".small-room.crowded")) == 2 and tab.count(css("circle.danger")) == 2
   })
 }
 

@@ -3,8 +3,12 @@ import icons { Icon }
 import router
 import widgets/dialog
 import widgets/relative_time { RelativeTime }
+import ../../share/report { Report }
 import ../../src/worksheets { ListedWorksheet }
+import ./drawing/thumbnail { Thumbnail }
 import ./layout { Field, Shell }
+import ./status { StatusBadge }
+import ./verdict { VerdictLine }
 
 view WorksheetsScreen() at "/worksheets" in Shell {
   live sheets = await Server.worksheets.list()
@@ -42,10 +46,20 @@ view WorksheetsScreen() at "/worksheets" in Shell {
 }
 
 view WorksheetCard(sheet: ListedWorksheet) {
+  live premises = sheet.application.premises
+  live report = Report(sheet.application.floor, sheet.application.rule)
+
   <li class="card">
-    <h2><a href="/worksheets/{sheet.id}">{sheet.premises.name}</a></h2>
-    <p class="muted">{sheet.premises.address}</p>
-    <small class="muted">"Changed " <RelativeTime at={sheet.changed_at} is_past={true}/></small>
+    <Thumbnail report={@report}/>
+    <div class="ends">
+      <h2><a href="/worksheets/{sheet.id}">{@premises.name}</a></h2>
+      <StatusBadge status={sheet.status}/>
+    </div>
+    <p class="muted">{@premises.address}</p>
+    <div class="ends">
+      <VerdictLine occupants={@report.floor.occupants()} stuck={@report.stuck}/>
+      <small class="muted"><RelativeTime at={sheet.changed_at} is_past={true}/></small>
+    </div>
   </li>
 }
 
