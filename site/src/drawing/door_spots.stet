@@ -47,7 +47,7 @@ fn choose_wall(floor: Plan, door: Door, taken: [(Wall, Stretch)?]) -> (Wall, Str
         options.push((wall, stretch))
       }
     } else {
-      for stretch in open_stretches(floor, area, wall) { options.push((wall, stretch)) }
+      for stretch in open_stretches(floor.areas(), area, wall) { options.push((wall, stretch)) }
     }
   }
 
@@ -86,8 +86,8 @@ fn shared_stretch(area: Area, wall: Wall, other: Area, gap: Int) -> Stretch? {
 }
 
 // The parts of a wall that have space for an exit's arrow beyond them.
-fn open_stretches(floor: Plan, area: Area, wall: Wall) -> List<Stretch> {
-  blocked = floor.rooms.filter_map(room => shared_stretch(area, wall, room.area, gap: 2))
+fn open_stretches(areas: [Area], area: Area, wall: Wall) -> List<Stretch> {
+  blocked = areas.filter_map(other => shared_stretch(area, wall, other, gap: 2))
   var rest = whole_wall(area, wall), open = List<Stretch>()
   for part in blocked.sorted_by(it => it.start) {
     open.push(Stretch { ..rest, end: part.start })
@@ -96,6 +96,16 @@ fn open_stretches(floor: Plan, area: Area, wall: Wall) -> List<Stretch> {
 
   open.push(rest)
   open
+}
+
+pub fn has_outer_wall(areas: [Area], area: Area) -> Bool {
+  Wall.all.any(wall => open_stretches(areas, area, wall).any(it => it.length() >= door_length))
+}
+
+pub fn share_a_wall(area: Area, other: Area) -> Bool {
+  Wall.all.any(
+    wall => shared_stretch(area, wall, other, gap: 0) is some(it) and it.length() >= door_length
+  )
 }
 
 fn Stretch.length(self) -> Int { @end - @start }

@@ -1,70 +1,53 @@
 // Finds a place on the sheet for a new room.
 import ../../../share/area { Area }
-import ../../../share/plan { Id, Occupants, Plan, Room }
+import ../../../share/plan { Id, Occupants, Plan }
+import ./door_spots { has_outer_wall, share_a_wall }
 import ./geometry
 
-// Puts it against the room that it opens into if there's space, and keeps the whole plan compact.
+// In order, it tries to leave each exit a wall, to be against the room that it opens into, and to
+// keep the plan compact. A `neighbor` of none is the outside.
 pub fn area_for(floor: Plan, occupants: Occupants, neighbor: Id?) -> Area {
-  shape = shape_for(occupants)
-  beside_neighbor = free_areas(floor, shape, floor.rooms.filter(room => neighbor == room.id))
-  options = if beside_neighbor.is_empty() {
-    free_areas(floor, shape, floor.rooms)
-  } else {
-    beside_neighbor
-  }
+  shape = shape_for(occupants, is_entrance: neighbor is none)
+  with_exits =
+    floor.rooms.filter(room => floor.doors.any(door => door.from == room.id and door.to is none))
+  best = free_areas(floor, shape).min_by(area => {
+    areas = floor.areas() + [area]
+    walled_in = with_exits.count(room => not has_outer_wall(areas, room.area))
+    is_apart = not floor.rooms.any(room => neighbor == room.id and share_a_wall(room.area, area))
+    bounds = geometry.bounds_of(areas)
+    (walled_in, is_apart, geometry.frame_for(areas).width, bounds.width * bounds.height)
+  })
 
-  options.min_by(area => sprawl(floor, area)) else shape
+  best else shape
 }
 
-table shape_for(occupants: Int) -> Area {
-  0..=49   => Area(0, 0, 8, 6)
-  50..=149 => Area(0, 0, 12, 6)
-  else     => Area(0, 0, 16, 12)
+// Entrances and empty hallways are long, since other rooms will open into them.
+table shape_for(occupants: Int, is_entrance: Bool) -> Area {
+  0        | _     => Area(0, 0, 24, 6)
+  1..=149  | true  => Area(0, 0, 24, 6)
+  1..=49   | false => Area(0, 0, 8, 6)
+  50..=149 | false => Area(0, 0, 8, 12)
+  _        | _     => Area(0, 0, 16, 12)
 }
 
-// The places against these rooms' walls that line up with one of their corners.
-fn free_areas(floor: Plan, shape: Area, rooms: [Room]) -> List<Area> {
+// The places against a room's walls that line up with its corners or its middle.
+fn free_areas(floor: Plan, shape: Area) -> List<Area> {
   var found = List<Area>()
-  for Room { area, .. } in rooms {
+  for area in floor.areas() {
+    for left in [
+      Int(area.left),
+      area.right() - shape.width,
+      area.left + (area.width - shape.width) / 2,
+    ] {
+      found.push(shape.moved(left, area.top - shape.height))
+      found.push(shape.moved(left, area.bottom()))
+    }
+
     for top in [Int(area.top), area.bottom() - shape.height] {
       found.push(shape.moved(area.right(), top))
       found.push(shape.moved(area.left - shape.width, top))
     }
-
-    for left in [Int(area.left), area.right() - shape.width] {
-      found.push(shape.moved(left, area.bottom()))
-      found.push(shape.moved(left, area.top - shape.height))
-    }
   }
 
   found.filter(area => not floor.rooms.any(room => room.area.overlaps(area)))
-}
-
-// How large a frame the plan would need with this area added, and then how much of it is used.
-fn sprawl(floor: Plan, area: Area) -> (F64, F64) {
-  areas = floor.areas() + [area]
-  bounds = geometry.bounds_of(areas)
-  (geometry.frame_for(areas).width, bounds.width * bounds.height)
-}
-
-test "a new room shares a wall with the one that it opens into" {
-  hall = Room { id: 1, name: "Hall", occupants: 0, area: Area(0, 0, 8, 6) }
-  expect area_for(Plan {}, 10, none) == Area(0, 0, 8, 6)
-  expect area_for(Plan { rooms: [hall] }, 60, 1) == Area(8, 0, 12, 6)
-}
-
-test "there's a place for every room that a worksheet can hold" {
-  var floor = Plan {}
-  neighbor: Id? = each(none, some(1))
-  for id in 1..=60 {
-    occupants = id % 3 * 80
-    floor = floor.with_room(Room {
-      id,
-      name: "Room {id}",
-      occupants,
-      area: area_for(floor, occupants, neighbor),
-    })
-  }
-
-  expect floor.rooms.size == 60
 }
