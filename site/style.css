@@ -14,17 +14,20 @@
 
 .exit-sign svg { width: 1.1em; height: 1.1em; color: inherit }
 .account { display: flex; align-items: center; gap: 0.5rem; color: inherit; text-decoration: none }
+.hint { display: block; margin-top: 0.3rem }
+.flow > .alert { max-width: none }
 .short-form { max-width: 30rem }
 
 /* The top of a worksheet */
 .sheet-header hgroup { overflow-wrap: anywhere }
+.sheet-header .badge { margin-inline-end: 0.25rem; vertical-align: baseline }
 
 @media print {
-  .sheet-header > .row, .toolbar, .account { display: none }
+  .shell > header > .row, .sheet-header > .row, .toolbar, .drawing button, .screen-only { display: none }
 }
 
 /* Signing in */
-.welcome { max-width: 24rem; margin: 4vh auto 0; text-align: center; text-wrap: balance }
+.welcome { max-width: 24rem; margin: 8vh auto 1.75rem; text-align: center; text-wrap: balance }
 .welcome .exit-sign { margin-bottom: 0.75rem; font-size: 2rem }
 .sign-in { width: 100%; max-width: 24rem; margin-inline: auto }
 .signed-out { visibility: hidden }

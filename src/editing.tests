@@ -73,7 +73,7 @@ test "a room's occupants and name can be changed, and its spare room is shown" {
     tab.click("Main studio, 230 people")
     expect tab.texts(css(".outlook")) == ["A crowd backs up here."]
     enter(tab, "Occupants", "150")
-    expect tab.texts(css(".outlook")) == ["All 150 people here get out, with room for 30 more."]
+    expect tab.texts(css(".outlook")) == ["Everyone here gets out, with room for 30 more."]
     enter(tab, "Name", "Lobby")
     expect tab.has_text(css("#notices"), "There's already a room called Lobby.")
     enter(tab, "Name", "Studio A")

@@ -26,13 +26,14 @@ pub view AddRoomDialog(editor: floor_editor, near: Id?, on.close) {
     // allow(unchecked-edit): it only adds, and the selected room is just a suggestion.
     <form on.submit={add(form)}>
       <Field label="Room name" name="name" required autofocus autocomplete="off"/>
-      <div>
-        <label>
-          "Most people in it at once"
-          <input name="occupants" inputmode="numeric" required autocomplete="off"/>
-        </label>
-      </div>
-      <small class="muted">"Count each person in one room only. A hallway can have 0."</small>
+      <Field
+        label="Most people in it at once"
+        hint="Count each person in one room only. A hallway can have 0."
+        name="occupants"
+        inputmode="numeric"
+        required
+        autocomplete="off"
+      />
       <label><input type="checkbox" checked={edit @has_door}/> "Add its first door"</label>
       if @has_door {
         <label>
@@ -80,10 +81,13 @@ pub view AddDoorDialog(editor: floor_editor, near: Id?, on.close) {
 }
 
 view NewWidthField() {
-  <Field label="Clear width in inches" name="width" inputmode="decimal" autocomplete="off"/>
-  <small class="muted">
-    "Measure the gap with the door wide open. If you leave this blank, the door carries nobody."
-  </small>
+  <Field
+    label="Clear width in inches"
+    hint="Measure the gap with the door wide open. If you leave this blank, the door carries nobody."
+    name="width"
+    inputmode="decimal"
+    autocomplete="off"
+  />
 }
 
 pub view RoomOptions(floor: Plan) {

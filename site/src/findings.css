@@ -14,11 +14,12 @@ li { margin: 0 }
   break-inside: avoid;
 }
 
-.bottleneck strong { color: var(--destructive); white-space: nowrap }
+.bottleneck strong { display: block; color: var(--destructive) }
 .doors { display: flex; flex-wrap: wrap; gap: 0.4rem }
 .doors:empty { display: none }
 .doors button { white-space: normal }
 .advice { border-color: transparent; background: var(--muted) }
-.exit { display: flex; justify-content: space-between; gap: 1rem }
+.advice button { border: 1px solid var(--input); background: var(--card) }
+.exit { max-width: none; display: flex; justify-content: space-between; gap: 1rem }
 .exit button { text-align: start; white-space: normal }
 .exit span { white-space: nowrap }

@@ -15,7 +15,7 @@ pub view Findings(report: Report, is_editable: Bool, on.select: Part, on.change:
     <AdviceCard report={report} is_editable={is_editable} on.change={on.change(value)}/>
   } else if report.escaped > 0 {
     <h2>"No bottlenecks"</h2>
-    <p class="muted">
+    <p class="muted screen-only">
       "Pick a room to see how many more it could hold, or a door to see what happens if it's blocked."
     </p>
     <BlockedExits report={report} on.select={on.select(value)}/>

@@ -74,7 +74,7 @@ const columns = [
   data_table.column("applicant", "Applicant", sortable: false, cell_class: "wrap"),
   data_table.column("submitted_at", "Submitted", sortable: false),
   data_table.column("occupants", "Occupants", sortable: false),
-  data_table.column("verdict", "Count", has_data: false),
+  data_table.column("verdict", "Verdict", has_data: false),
   data_table.column("status", "Status", sortable: false, cell_class: "card-top"),
 ]
 

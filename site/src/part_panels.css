@@ -5,6 +5,7 @@
   border: 2px solid var(--ring);
   border-radius: var(--radius);
   overflow-wrap: anywhere;
+  scroll-margin: 16rem 0 5rem; /* This keeps some of the drawing, or the verdict, in sight. */
 }
 
 .panel > button { justify-self: start; margin-inline-start: -0.5rem }

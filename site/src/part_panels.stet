@@ -8,7 +8,6 @@ import ./add_dialogs { PlaceOptions, RoomOptions }
 import ./door_status
 import ./door_status { DoorBadge, DoorStatus }
 import ./entries
-import ./verdict { people }
 
 pub view RoomPanel(report: Report, room: Room, is_editable: Bool, on.change: Plan, on.close) {
   fn save(edited: Room) { on.change(report.floor.with_room(edited)) }
@@ -38,7 +37,7 @@ pub view RoomPanel(report: Report, room: Room, is_editable: Bool, on.change: Pla
       if report.is_crowded(room) {
         <span class="danger">"A crowd backs up here."</span>
       } else {
-        "All {people(room.occupants)} here get out, with room for {report.room_for_more(room).with_commas()} more."
+        "Everyone here gets out, with room for {report.room_for_more(room).with_commas()} more."
       }
     </p>
     if is_editable {

@@ -30,7 +30,9 @@ pub view SubmitDialog(id: Text, application: Application, on.close) {
           "{@unmeasured.with_noun("unmeasured door counts", "unmeasured doors count")} for nobody."
         </p>
       }
-      <p>"You won't be able to change it unless an inspector returns it."</p>
+      <p>
+        "Check that each width is the door's real one, and not one that you were only trying. You won't be able to change the worksheet unless an inspector returns it."
+      </p>
       <div>
         <label>
           "Note for the inspector (optional)" <textarea name="note" rows="3"></textarea>

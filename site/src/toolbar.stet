@@ -15,27 +15,29 @@ pub view Toolbar(editor: floor_editor, selected_room: Id?) {
     <button disabled={editor.floor.rooms.is_empty()} on.click={@adding = :door}>
       <Icon name={icons.door_open}/>"Add a door"
     </button>
-    <small class="muted end" role="status">
-      if editor.is_saving { "Saving…" } else { "Saved" }
-    </small>
-    <button
-      class="ghost icon"
-      aria-label="Undo"
-      data-tip="Undo"
-      disabled={not editor.can_undo}
-      on.click={editor.undo()}
-    >
-      <Icon name={icons.undo_2}/>
-    </button>
-    <button
-      class="ghost icon"
-      aria-label="Redo"
-      data-tip="Redo"
-      disabled={not editor.can_redo}
-      on.click={editor.redo()}
-    >
-      <Icon name={icons.redo_2}/>
-    </button>
+    <div class="row end">
+      <small class="muted wide-only" role="status">
+        if editor.is_saving { "Saving…" } else { "Saved" }
+      </small>
+      <button
+        class="ghost icon"
+        aria-label="Undo"
+        data-tip="Undo"
+        disabled={not editor.can_undo}
+        on.click={editor.undo()}
+      >
+        <Icon name={icons.undo_2}/>
+      </button>
+      <button
+        class="ghost icon"
+        aria-label="Redo"
+        data-tip="Redo"
+        disabled={not editor.can_redo}
+        on.click={editor.redo()}
+      >
+        <Icon name={icons.redo_2}/>
+      </button>
+    </div>
   </div>
   match @adding {
     some(:room) => <AddRoomDialog editor={editor} near={selected_room} on.close={@adding = none}/>

@@ -1,6 +1,12 @@
 .drawing { border: 1px solid var(--border); border-radius: var(--radius); background: var(--muted); overflow: hidden }
 svg { display: block; width: 100%; height: auto; user-select: none }
 pattern path { fill: none; stroke: var(--border) }
+.blank { fill: var(--muted-foreground); font-size: 20px; text-anchor: middle }
+
+/* On a phone the zoom buttons would cover a corner of the plan, so they get a strip below it. */
+@media (width < 40rem) {
+  svg { padding-bottom: 2rem }
+}
 
 .editable :global(.room) { cursor: grab }
 .holds-touches { touch-action: none }

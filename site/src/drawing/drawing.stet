@@ -52,6 +52,9 @@ pub view Drawing(
         height={@frame.height * square}
         fill="url(#squares)"
       />
+      if report.floor.rooms.is_empty() {
+        <text class="blank">"Add a room, and it's drawn here."</text>
+      }
       for room in report.floor.rooms {
         <RoomShape
           room={room}
