@@ -219,3 +219,17 @@ test "undo and redo are saved, and never take back another window's change" {
     expect verdict(tab)[1] == "60" and tab.is_disabled("Undo")
   })
 }
+
+test "no sequence of presses breaks a worksheet's screen" {
+  set_time_limit(3m)
+  play(() => open_example().run_random_steps(60))
+}
+
+test "a worksheet fits a phone" {
+  play(() => {
+    tab = open_example()
+    tab.resize(360, 740)
+    pick(tab, "Exit 3 (Stage door)")
+    expect not tab.overflows_horizontally(css("html"))
+  })
+}
