@@ -106,6 +106,9 @@ test "a stricter rule leaves the figures as they were, and stops the approval" {
     wait(2s)
     expect verdict(tab)[0] == "Everyone can get out" and not tab.is_visible("Approve")
     expect tab.has_text(css(".why-not"), "19 people couldn't get out under the new one")
+    expect tab.has_text(css(".cover"), "The rule is now 50 people per 22 in of width")
+    tab.visit("/office")
+    expect tab.texts(css("tbody .status")) == ["Everyone can get out"]
   })
 }
 

@@ -26,6 +26,9 @@ test "she's warned before submitting a floor that fails, and then can't edit it"
     expect tab.texts(css(".worksheet-status")) == ["Submitted"]
     expect tab.texts(css(".history :is(strong, p)")) == ["Submitted", "What would you do?"]
 
+    tab.press_in("Main studio, 230 people", "up")
+    expect not tab.has_text(css("body"), "This worksheet has been submitted.")
+
     pick(tab, "Door 2")
     expect tab.is_visible(css(".outlook")) and tab.count(css("main input")) == 0
     for button in ["Add a room", "Try that width", "Remove door", "Submit for inspection"] {

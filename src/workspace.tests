@@ -69,7 +69,13 @@ test "doors that hold nobody back aren't called limiting" {
     tab = ann.open_tab("/worksheets/{id}")
     expect verdict(tab) == ["Everyone can get out", "180", "180", "0"]
     expect tab.texts(css(".door-schedule .badge")) == ["Clear", "Full", "Unmeasured", "Too narrow"]
-    expect tab.has_text(css(".door-schedule"), "Room 2 → Room 1")
+
+    // People go through the first door against the direction that it was entered in.
+    expect tab.texts(css(".door-schedule tbody tr"))[0]
+      == "Door 1 Room 2 → Room 1 40 in 200 180 Clear"
+    expect tab.texts(css(".door .load"))[0] == "180/200"
+    tab.click(css("td button", text: "Door 1"))
+    expect tab.has_text(css(".outlook"), "it serves 200, and carries 180.")
     expect tab.attribute(css(".door[aria-label^='Door 1'] .arrow"), "transform") == "rotate(180)"
   })
 }
@@ -85,6 +91,14 @@ test "the largest floor shows every row" {
     expect verdict(tab) == ["240 people can't get out", "600", "360", "240"]
     expect tab.count(css(".door-schedule tbody tr")) == 120
     expect tab.count(css(".room-schedule tbody tr")) == 60
+  })
+}
+
+test "the verdict's bar is the share who get out" {
+  play(() => {
+    ann = joined("ann")
+    tab = ann.open_tab("/worksheets/{drafted(ann, hall_for(240))}")
+    expect tab.attribute(css(".verdict .bar"), "style") is some(style) and style.contains("75")
   })
 }
 
