@@ -75,7 +75,8 @@ test "if the rule changes while she's being asked, she has to look again" {
     set_rule(signed_in("admin"), strict_rule)
     wait(2s)
     tab.click("Submit")
-    expect tab.has_text(css("body"), "has just changed")
+    expect tab.has_text(css("body"), "has changed since")
+      and tab.has_text(css("dialog .alert"), "19 people")
     expect tab.texts(css(".worksheet-status")) == ["Draft"] and verdict(tab)[3] == "19"
   })
 }

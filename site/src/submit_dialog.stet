@@ -6,17 +6,15 @@ import ../../src/worksheet { Application }
 import ../../src/worksheets
 import ./verdict { people }
 
-pub view SubmitDialog(id: Text, application: Application, on.close) {
-  // If anything changes while this is open, the server refuses, and she can look again.
-  var asked_about = application
-  live found = evacuate(@asked_about.floor, @asked_about.rule)
-  live unmeasured = @asked_about.floor.doors.count(door => door.width is none)
+pub view SubmitDialog(id: Text, seen: Seen<Application>, on.close) {
+  live found = evacuate(seen.value.floor, seen.value.rule)
+  live unmeasured = seen.value.floor.doors.count(door => door.width is none)
 
   <dialog.Dialog aria-label="Submit this worksheet?" on.close={on.close()}>
     <h2>"Submit this worksheet?"</h2>
     <form
       on.submit={
-        await Server.worksheets.submit(id, Seen.of(@asked_about), form)
+        await Server.worksheets.submit(id, seen, form)
         on.close()
       }
     >

@@ -9,8 +9,8 @@ import ../../src/worksheet { Application, Premises }
 import ../../src/worksheets { OwnWorksheet }
 import ./layout { Field }
 
-// `shown` includes any changes that are still being saved.
-pub view WorksheetMenu(sheet: OwnWorksheet, shown: Application) {
+// `seen` includes any changes that are still being saved.
+pub view WorksheetMenu(sheet: OwnWorksheet, seen: Seen<Application>) {
   var is_renaming = false
 
   action make_copy() {
@@ -20,7 +20,7 @@ pub view WorksheetMenu(sheet: OwnWorksheet, shown: Application) {
     router.push("/worksheets/{copy_id}")
   }
 
-  action delete(seen: Seen<Application>) {
+  action delete() {
     skip if running
 
     title = "Delete {seen.value.premises.name}?"
@@ -43,11 +43,11 @@ pub view WorksheetMenu(sheet: OwnWorksheet, shown: Application) {
     <menus.MenuItem on.click={make_copy()}>"Make a copy"</menus.MenuItem>
     <menus.MenuItem on.click={Window.print()}>"Print"</menus.MenuItem>
     if sheet.status is :draft {
-      <menus.MenuItem on.click={delete(Seen.of(shown))}>"Delete draft"</menus.MenuItem>
+      <menus.MenuItem on.click={delete()}>"Delete draft"</menus.MenuItem>
     }
   </menus.Menu>
   if @is_renaming {
-    <PremisesDialog id={sheet.id} premises={shown.premises} on.close={@is_renaming = false}/>
+    <PremisesDialog id={sheet.id} premises={seen.value.premises} on.close={@is_renaming = false}/>
   }
 }
 

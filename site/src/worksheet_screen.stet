@@ -1,4 +1,5 @@
 // One of the applicant's own worksheets.
+import calls
 import icons { Icon }
 import ../../src/worksheet { Application }
 import ../../src/worksheets
@@ -22,6 +23,7 @@ view WorksheetScreen(id: Text) at "/worksheets/{id}" in Shell {
     @sheet.application
   }
 
+  live decision = calls.deciding_on(@shown)
   var is_submitting = false
 
   <title>{@premises.name}</title>
@@ -40,7 +42,7 @@ view WorksheetScreen(id: Text) at "/worksheets/{id}" in Shell {
           <Icon name={icons.send}/>"Submit for inspection"
         </button>
       }
-      <WorksheetMenu sheet={@sheet} shown={@shown}/>
+      <WorksheetMenu sheet={@sheet} seen={@decision.seen}/>
     </div>
   </header>
   if @sheet.status is :submitted {
@@ -61,6 +63,6 @@ view WorksheetScreen(id: Text) at "/worksheets/{id}" in Shell {
   </Workspace>
   <History history={@sheet.history}/>
   if @is_submitting {
-    <SubmitDialog id={id} application={@shown} on.close={@is_submitting = false}/>
+    <SubmitDialog id={id} seen={@decision.seen} on.close={@is_submitting = false}/>
   }
 }
