@@ -72,6 +72,16 @@ pub spec fn has_way_out_for_all(floor: Plan, rule: CapacityRule) -> Bool {
 // No door carries more than its capacity. Everyone who comes into a room goes out again, and the
 // only others who leave it are its own occupants.
 pub fn is_possible(floor: Plan, rule: CapacityRule, passages: [Passage]) -> Bool {
+  // The claims above rest on this function and its helpers, so those have claims of their own.
+  claim result
+    == (passages.map(passage => passage.door) == floor.doors
+      and (every it in passages {
+        -rule.capacity(it.door.width) <= it.people <= rule.capacity(it.door.width)
+      })
+      and (every room in floor.rooms {
+        0 <= passages.sum(it => it.out_of(room.id)) <= room.occupants
+      }))
+
   passages.map(passage => passage.door) == floor.doors
     and passages.all(passage => passage.people.abs() <= rule.capacity(passage.door.width))
     and floor.rooms.all(room => 0 <= leaving(passages, room.id) <= room.occupants)
@@ -83,10 +93,17 @@ pub fn leaving(passages: [Passage], room_id: Id) -> Int {
 }
 
 pub fn Passage.out_of(self, room_id: Id) -> Int {
+  claim if @door.from == room_id { result == @people }
+  claim if @door.from != room_id {
+    result == if @door.to == room_id { -@people } else { 0 }
+  }
+
   if @door.from == room_id { @people } else if @door.to == room_id { -@people } else { 0 }
 }
 
 pub fn reaching_outside(passages: [Passage]) -> Int {
+  claim result == passages.filter(it => it.door.to is none).sum(it => it.people)
+
   passages.sum(passage => if passage.door.to is none { passage.people } else { 0 })
 }
 

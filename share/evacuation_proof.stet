@@ -24,6 +24,7 @@ pub proof fn no_routes_beat_a_cut(
 
   if is_possible(floor, rule, passages) {
     rooms_and_doors_agree(floor, rule, passages, group)
+    the_rest_came_through_its_doors(floor.doors, rule, passages, group)
 
     // No more leave a room than were in it.
     sum_le(
@@ -31,16 +32,28 @@ pub proof fn no_routes_beat_a_cut(
       room => if group.has(room.id) { 0 } else { leaving(passages, room.id) },
       room => if group.has(room.id) { 0 } else { room.occupants },
     )
-
-    // Anyone else who gets out has come through one of the group's doors.
-    prove reaching_outside(passages)
-      <= passages.sum(passage => out_of_the_rest(passage, group))
-        + passages.sum(passage => if leads_out_of(passage.door, group) {
-          rule.capacity(passage.door.width)
-        } else {
-          0
-        })
   }
+}
+
+// Whoever gets out, and didn't begin outside the group, went through one of the doors out of it.
+proof fn the_rest_came_through_its_doors(
+  doors: [Door],
+  rule: CapacityRule,
+  passages: [Passage],
+  group: [Id],
+) {
+  require passages.map(passage => passage.door) == doors
+  require every it in passages { it.people.abs() <= rule.capacity(it.door.width) }
+  claim reaching_outside(passages)
+    <= passages.sum(passage => out_of_the_rest(passage, group))
+      + doors.sum(door => if leads_out_of(door, group) { rule.capacity(door.width) } else { 0 })
+
+  prove doors.sum(door => if leads_out_of(door, group) { rule.capacity(door.width) } else { 0 })
+    == passages.sum(it => if leads_out_of(it.door, group) {
+      rule.capacity(it.door.width)
+    } else {
+      0
+    })
 }
 
 // How many a passage takes out of the rooms that aren't in `group`.
