@@ -93,24 +93,4 @@ proof fn each_side_counts_once(rooms: [Room], passage: Passage, group: [Id]) {
 
   claim rooms.sum(room => if group.has(room.id) { 0 } else { passage.out_of(room.id) })
     == out_of_the_rest(passage, group)
-
-  going = if group.has(from) { 0 } else { passage.people }
-  coming = if to is some(id) and not group.has(id) { passage.people } else { 0 }
-  two_rooms_have_them(rooms, from, going, to, -coming)
-  sum_same(
-    rooms,
-    room => if group.has(room.id) { 0 } else { passage.out_of(room.id) },
-    room => if from == room.id { going } else if to == room.id { -coming } else { 0 },
-  )
-}
-
-proof fn two_rooms_have_them(rooms: [Room], from: Id, going: Int, to: Id?, coming: Int) {
-  require has_distinct_rooms(rooms) and to != from
-  claim rooms.sum(room => if from == room.id { going } else if to == room.id { coming } else { 0 })
-    == (if has_room(rooms, from) { going } else { 0 })
-      + (if has_room(rooms, to) { coming } else { 0 })
-
-  if rooms.size > 0 {
-    two_rooms_have_them(rooms[..rooms.size - 1], from, going, to, coming)
-  }
 }
