@@ -37,3 +37,12 @@ The brief is silent on these. Each says what the app does today.
 - An approval or a denial is final. To try again, the applicant makes a copy.
 - Returning or denying a worksheet takes a reason.
 - A worksheet with no occupants can't be submitted.
+- A door is marked as limiting if it leads out of the rooms where a crowd backs up, and toward the outside. A door further along that's also at capacity is marked as full, and the suggested widths cover both.
+- People left inside are counted for a group of connected rooms, and not room by room, since which of them are left is a matter of chance.
+- The number that each door carries is one best answer, using the fewest doors. Another might spread the same people differently.
+- Suggested widths are whole inches. Trying them never fills in an unmeasured door.
+- Each change to a floor is saved as it's made. Undo lasts until she leaves the screen, or the floor is changed in another window.
+- The drawing isn't to scale, and doesn't affect the count. Rooms can't overlap or share a name. Removing a room removes its doors.
+- A worksheet holds up to 60 rooms of 9,999 people, and 120 doors of 1 to 480 inches. An account holds up to 100 worksheets.
+- Inspectors can have worksheets of their own. They can also see every account's name and email address, and invite or disable applicants.
+- No mail is sent about a submission or a decision. Each shows in the app as it happens.
