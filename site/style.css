@@ -23,7 +23,9 @@
 .sheet-header .badge { margin-inline-end: 0.25rem; vertical-align: baseline }
 
 @media print {
-  .shell > header > .row, .sheet-header > .row, .toolbar, .drawing button, .screen-only { display: none }
+  .shell > header > .row, .sheet-header > .row, .toolbar, .drawing button, .screen-only {
+    display: none;
+  }
 }
 
 /* Signing in */

@@ -3,12 +3,12 @@ import server/backend
 import server/http
 import ./account
 import ./account_mail
-import ./worksheets
 import ./capacity_rules
 import ./office
 import ./people
 import ./reset
 import ./state { database }
+import ./worksheets
 
 // To keep one user from filling the server, add `calls_per_tenant` (`stet doc OVERLOAD`).
 pub fn config() -> http.Config {
@@ -21,10 +21,10 @@ pub fn config() -> http.Config {
 pub fn add(edit router: backend.Router) {
   account.add_routes(edit router)
   capacity_rules.add_routes(edit router)
-  worksheets.add_routes(edit router)
   office.add_routes(edit router)
   people.add_routes(edit router)
   reset.add_routes(edit router)
+  worksheets.add_routes(edit router)
   backend.add_sign_out(edit router, database)
   router.background(() => account_mail.send_codes(database))
   router.background(() => account_mail.send_links(database))

@@ -6,7 +6,16 @@
   list-style: none;
 }
 
-.card { position: relative; display: grid; align-content: start; gap: 0.25rem; margin: 0; padding: 0.9rem; overflow-wrap: anywhere }
+.card {
+  position: relative;
+  display: grid;
+  align-content: start;
+  gap: 0.25rem;
+  margin: 0;
+  padding: 0.9rem;
+  overflow-wrap: anywhere;
+}
+
 .card:hover { border-color: var(--ring) }
 .card :is(h2, p) { margin: 0 }
 .ends { display: flex; align-items: baseline; justify-content: space-between; gap: 0.75rem }

@@ -1,10 +1,26 @@
-.door { --edge: var(--success-mark); --face: var(--card); --ink: var(--foreground); cursor: pointer; outline: none }
+.door {
+  --edge: var(--success-mark);
+  --face: var(--card);
+  --ink: var(--foreground);
+  cursor: pointer;
+  outline: none;
+}
+
 .door.warning { --edge: var(--warning-mark); --face: var(--warning-soft) }
-.door.danger { --edge: var(--destructive-fill); --face: var(--destructive-fill); --ink: var(--destructive-foreground) }
+
+.door.danger {
+  --edge: var(--destructive-fill);
+  --face: var(--destructive-fill);
+  --ink: var(--destructive-foreground);
+}
 
 rect { fill: var(--face); stroke: var(--edge); stroke-width: 2 }
 .door:hover rect { stroke-width: 4 }
-.door[aria-pressed=true] rect, .door:focus-visible rect { stroke: var(--foreground); stroke-width: 4 }
+
+.door[aria-pressed=true] rect, .door:focus-visible rect {
+  stroke: var(--foreground);
+  stroke-width: 4;
+}
 
 .arrow { fill: var(--edge) }
 .link-line { fill: none; stroke: var(--edge); stroke-width: 2.5; stroke-dasharray: 6 5 }

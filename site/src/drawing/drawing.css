@@ -1,4 +1,10 @@
-.drawing { border: 1px solid var(--border); border-radius: var(--radius); background: var(--muted); overflow: hidden }
+.drawing {
+  border: 1px solid var(--border);
+  border-radius: var(--radius);
+  background: var(--muted);
+  overflow: hidden;
+}
+
 svg { display: block; width: 100%; height: auto; user-select: none }
 pattern path { fill: none; stroke: var(--border) }
 .blank { fill: var(--muted-foreground); font-size: 20px; text-anchor: middle }
@@ -11,12 +17,43 @@ pattern path { fill: none; stroke: var(--border) }
 .editable :global(.room) { cursor: grab }
 .holds-touches { touch-action: none }
 .corner { fill: var(--ring); stroke: var(--card); stroke-width: 3; cursor: nwse-resize }
-.preview { fill: var(--ring); fill-opacity: 0.2; stroke: var(--ring); stroke-width: 3; stroke-dasharray: 8 5; pointer-events: none }
+
+.preview {
+  fill: var(--ring);
+  fill-opacity: 0.2;
+  stroke: var(--ring);
+  stroke-width: 3;
+  stroke-dasharray: 8 5;
+  pointer-events: none;
+}
+
 .preview.blocked { fill: var(--destructive); stroke: var(--destructive) }
 
-.legend { display: flex; flex-wrap: wrap; gap: 0.25rem 1.25rem; margin: 0; padding: 0; list-style: none }
-.legend li { display: flex; align-items: center; gap: 0.4rem; margin: 0; color: var(--muted-foreground); font-size: 0.8rem }
+.legend {
+  display: flex;
+  flex-wrap: wrap;
+  gap: 0.25rem 1.25rem;
+  margin: 0;
+  padding: 0;
+  list-style: none;
+}
+
+.legend li {
+  display: flex;
+  align-items: center;
+  gap: 0.4rem;
+  margin: 0;
+  color: var(--muted-foreground);
+  font-size: 0.8rem;
+}
+
 .swatch { width: 1.1rem; height: 0.8rem; border: 1.5px solid; border-radius: 3px }
-.swatch.crowded { border-color: var(--foreground); border-radius: 0; background: var(--destructive-soft) }
+
+.swatch.crowded {
+  border-color: var(--foreground);
+  border-radius: 0;
+  background: var(--destructive-soft);
+}
+
 .swatch.limiting { border-color: var(--destructive-fill); background: var(--destructive-fill) }
 .swatch.full { border-color: var(--warning-mark); background: var(--warning-soft) }

@@ -1,5 +1,11 @@
 .room { cursor: pointer; outline: none }
-.walls { fill: var(--card); stroke: color-mix(in oklab, var(--foreground) 80%, var(--card)); stroke-width: 4 }
+
+.walls {
+  fill: var(--card);
+  stroke: color-mix(in oklab, var(--foreground) 80%, var(--card));
+  stroke-width: 4;
+}
+
 .crowded .walls { fill: var(--destructive-soft) }
 
 .highlight { fill: none; stroke-width: 3 }
