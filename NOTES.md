@@ -17,6 +17,10 @@ The brief is silent on these. Each says what the app does today.
 - An unmeasured door carries nobody, and nor does one that's under the minimum width.
 - The number who get out is the most that any choice of routes could get out.
 
+### The capacity rule
+- The office's rules are numbered from 1 with no gap, in the order that they were set.
+- The one in force is the last that was set. Once there is one, the starting rule never comes back by itself.
+
 ### Who may see and do what
 - A visitor can only join or sign in. Everyone who joins is an applicant.
 - An applicant sees only their own worksheets, and can't tell whether anyone else's exists.

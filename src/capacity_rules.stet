@@ -27,6 +27,9 @@ export mutation set(
   edit tx: Tx,
   change: Edit<CapacityRule>,
 ) -> CapacityRule {
+  // The inspector is never told that a rule is set while another applies.
+  claim if succeeds { db.capacity_rule() == result }
+
   rule = change.over(db.capacity_rule())
   count = db.rule_changes.size()
 

@@ -1,5 +1,6 @@
+import tasks
 import test_tabs { css, role, wait }
-import server/scenarios { TestClient }
+import server/scenarios { TestClient, kill, start }
 import ./account { joined, signed_in }
 import ./main { play }
 import ./people { invited }
@@ -64,5 +65,37 @@ test "saving the rule unchanged is recorded only when that adopts the starting r
     }
 
     expect admin.send(Server.capacity_rules.book()).changes.size == 1
+  })
+}
+
+test "the latest of many rules is in force, also after a restart" with scenarios {
+  play(() => {
+    admin = signed_in("admin")
+    for people in 1..=52 {
+      set_rule(admin, CapacityRule { ..strict_rule, people })
+      expect admin.send(Server.capacity_rules.book()).current.people == people
+    }
+
+    kill()
+    start([])
+    RuleBook { current, changes } = admin.send(Server.capacity_rules.book())
+    expect current.people == 52 and changes[0].rule == current
+    expect changes.map(it => it.number) == List.filled_by(50, i => 52 - i)
+  })
+}
+
+test "of two inspectors who set the rule at once, just one is recorded" with scenarios {
+  play(() => {
+    (admin, (ida, _)) = (signed_in("admin"), invited("ida", :inspector))
+    seen = admin.send(Server.capacity_rules.book()).current
+    lax_rule = CapacityRule { people: 9, per_width: 2, min_width: 0 }
+    (is_strict, is_lax) = tasks.all(
+      () => not (admin.send(Server.capacity_rules.set(Edit.of(seen, strict_rule))) fails _),
+      () => not (ida.send(Server.capacity_rules.set(Edit.of(seen, lax_rule))) fails _),
+    )
+
+    expect is_strict != is_lax
+    RuleBook { current, changes } = admin.send(Server.capacity_rules.book())
+    expect changes.size == 1 and current == if is_strict { strict_rule } else { lax_rule }
   })
 }

@@ -7,6 +7,7 @@ import server/saved_state
 import server/store
 import ../share/capacity { CapacityRule, starting_rule }
 import ./roles { Role }
+import ./state_proof
 import ./worksheet { Worksheet }
 import ./worksheet_rules {
   newly_decided, passes_both_rules, is_edited, is_locked, keeps_the_record, submits_what_stands,
@@ -42,7 +43,7 @@ pub type State {
   // By user id. Show these to others, and not email addresses.
   pub names: store.Table<Text, UserName> = store.Table(),
 
-  // Numbered from 1. The last is the one that's in force.
+  // Numbered from 1 with no gap, in the order that they were set.
   pub rule_changes: store.Table<Int, RuleChange> = store.Table(),
 
   // By id. Each row's owner is its applicant, and access.stet decides who may look inside.
@@ -52,7 +53,23 @@ pub type State {
 
 pub State is store.Tables
 
+// This is true of every saved State, as `State.invariants` proves.
+pub spec fn State.is_valid(self) -> Bool {
+  every number: Int {
+    if @rule_changes.row(number) is not none { 1 <= number <= @rule_changes.size() }
+  }
+}
+
 pub fn State.capacity_rule(self) -> CapacityRule {
+  // The starting rule applies while there's no other, and after that the latest does.
+  claim if every number: Int { @rule_changes.row(number) is none } { result == starting_rule }
+  claim every number: Int {
+    if @is_valid() and @rule_changes.row(number) is some(change) {
+      result == change.rule or @rule_changes.row(number + 1) is not none
+    }
+  }
+
+  proof if @is_valid() { state_proof.no_number_is_skipped(self) }
   @rule_changes.get(@rule_changes.size())?.rule else starting_rule
 }
 
@@ -97,6 +114,14 @@ pub State is saved_state.Stored {
       set_by_inspector,
     )
     proved require kept_set_by_inspector
+
+    takes_effect = rule_changes.all_changes(before.rule_changes, (number, _, new_change) => {
+      number == before.rule_changes.size() + 1 and new_change?.rule == after.capacity_rule()
+    })
+
+    kept_takes_effect =
+      tx.keeps_rule("a new capacity rule takes the next number, and is in force", takes_effect)
+    proved require kept_takes_effect
 
     only_own = worksheets.all_changes(before.worksheets, (_, old_row, new_row) => {
       is_owner = (old_row?.owner else tx.user_id) == tx.user_id
@@ -151,6 +176,22 @@ pub State is saved_state.Stored {
       tx.keeps_rule("no worksheet is approved if somebody couldn't get out", all_get_out)
     proved require kept_all_get_out
   }
+
+  // A start runs this too, on rows that another release or a backup has left.
+  fn invariants(before: State, after: State, edit checks: saved_state.Checks) {
+    kept_has_no_gap = checks.keeps_rule(
+      "the capacity rules are numbered from 1 with no gap",
+      leaves_no_gap(before, after),
+    )
+    proved require kept_has_no_gap
+    proved require if before.is_valid() and checks.have_passed() { after.is_valid() }
+  }
+}
+
+fn leaves_no_gap(before: State, after: State) -> Bool {
+  after.rule_changes.all_changes(before.rule_changes, (number, _, new_change) => {
+    new_change is not none and 1 <= number <= after.rule_changes.size()
+  })
 }
 
 // Only State.rules may call this, as the claim in main.stet says.

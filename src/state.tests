@@ -62,6 +62,34 @@ test "only an inspector sets the capacity rule, and its history stays" {
   expect not allows("ida", :inspector, ruled, rewritten)
 }
 
+// A State with a capacity rule under each of these numbers, each different from the rest.
+fn numbered(numbers: [Int]) -> State {
+  var state = State {}
+  for number in numbers {
+    rule = CapacityRule { ..starting_rule, people: 10 + number }
+    state.rule_changes.put(number, RuleChange { rule, inspector_id: "ida", set_at: Moment.epoch() })
+  }
+
+  state
+}
+
+test "a new capacity rule takes the next number, and is in force" {
+  expect allows("ida", :inspector, numbered([1, 2]), numbered([1, 2, 3]))
+  expect not allows("ida", :inspector, numbered([1, 2]), numbered([1, 2, each(-1, 0, 4)]))
+
+  // The third would be on the record without ever having applied.
+  expect not allows("ida", :inspector, numbered([1, 2]), numbered([1, 2, 3, 4]))
+}
+
+// A start compares its rows with an empty State.
+fn starts_on(state: State) -> Bool { leaves_no_gap(State {}, state) }
+
+test "the capacity rules are numbered from 1 with no gap" {
+  expect starts_on(numbered([])) and starts_on(numbered([1, 2, 3]))
+  expect not starts_on(numbered([2])) and not starts_on(numbered([1, 3]))
+  expect not starts_on(numbered([0, 1])) and not leaves_no_gap(numbered([1, 2]), numbered([2]))
+}
+
 test "only its applicant can add, change, submit or delete a worksheet" {
   (before, after) = each(
     (holding(none), holding(draft())),
