@@ -1,4 +1,6 @@
 import ./evacuation { Few, Some, one_an_inch, small_floor }
+import ./model
+import ./model { Crowd, drawn_floor, drawn_rules }
 import ./plan { plan_of }
 
 // Gives each bottleneck's rooms, its limiting doors and its shortfall.
@@ -53,4 +55,37 @@ test "the bottlenecks account for everyone who is stuck, and no other door would
   }
 
   expect evacuate(widened, one_an_inch).stuck == report.stuck
+}
+
+test "the crowded rooms and the marked doors agree with a slow model" (seed: Int) {
+  floor = drawn_floor(seed, max_rooms: 6, max_doors: 10)
+  for rule in drawn_rules {
+    report = Report(floor, rule)
+    crowds = model.crowds(floor, rule)
+    expect report.stuck == model.stuck(floor, rule)
+
+    found = report.bottlenecks.map(it => Crowd {
+      rooms: it.rooms.map(room => room.id),
+      limiting_doors: it.limiting_doors.map(door => door.id),
+      stuck: it.stuck(),
+    })
+
+    expect found.sorted_by(it => it.rooms[0]) == crowds
+    for room in floor.rooms {
+      expect report.is_crowded(room) == crowds.any(it => it.rooms.has(room.id))
+    }
+
+    for door in floor.doors {
+      expect report.is_limiting(door) == crowds.any(it => it.limiting_doors.has(door.id))
+    }
+  }
+}
+
+// An answer that failed its check would be a panic.
+test "the search passes its check on floors of up to the largest size" (seed: Int) {
+  floor = drawn_floor(seed, max_rooms: 60, max_doors: 120)
+  for rule in drawn_rules {
+    report = Report(floor, rule)
+    expect report.bottlenecks.sum(it => it.stuck()) == report.stuck
+  }
 }

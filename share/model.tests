@@ -1,0 +1,109 @@
+// A slow model of a report, written from NOTES.md. It searches for no routes, and calls none of the
+// code that it checks. It just tries every group of rooms.
+import random
+import ./capacity { CapacityRule }
+import ./plan { Door, Id, Inches, Plan, Room, Width, plan_of }
+
+// Draws a floor whose ids are in no order. The numbers are small, so that doors are often just
+// full.
+pub fn drawn_floor(seed: Int, max_rooms: Int, max_doors: Int) -> Plan {
+  var rng = random.new(seed)
+  var ids = List.filled_by(120, i => Id(i + 1))
+  rng.shuffle(edit ids)
+  blank = plan_of(List.filled(1 + rng.below(max_rooms), 0), [])
+  var rooms = List<Room>(), doors = List<Door>()
+  for i, room in blank.rooms {
+    rooms.push(Room { ..room, id: ids[i], occupants: rng.below(9) })
+  }
+
+  for i in 0..rng.below(max_doors + 1) {
+    from = rooms[rng.below(rooms.size)].id
+    to = rooms.get(rng.below(rooms.size + 1))?.id
+    width = Width.of(Inches.units(50 * rng.below(12)))
+    doors.push(Door { id: ids[119 - i], from, to: if to == from { none } else { to }, width })
+  }
+
+  Plan { rooms, doors }
+}
+
+// Under the second, some doors are too narrow, and most capacities are rounded down.
+pub const drawn_rules: List<CapacityRule> = [
+  CapacityRule { people: 1, per_width: 1, min_width: 0 },
+  CapacityRule { people: 3, per_width: 2, min_width: 2 },
+]
+
+fn serves(rule: CapacityRule, door: Door) -> Int {
+  hundredths = door.width?.units else 0
+  if hundredths < rule.min_width.units {
+    0
+  } else {
+    hundredths * rule.people / rule.per_width.units
+  }
+}
+
+// Smaller groups come first, and each has its rooms in the plan's order.
+fn groups_of(ids: [Id]) -> List<List<Id>> {
+  var groups: List<List<Id>> = [[]]
+  for id in ids { groups += groups.map(group => group + [id]) }
+  groups.sorted_by(group => group.size)
+}
+
+fn all_groups(floor: Plan) -> List<List<Id>> { groups_of(floor.rooms.map(room => room.id)) }
+
+fn is_in(group: [Id], side: Id?) -> Bool { group.any(id => side == id) }
+
+fn doors_out(floor: Plan, group: [Id]) -> List<Door> {
+  floor.doors.filter(door => is_in(group, door.from) != is_in(group, door.to))
+}
+
+fn far_side(door: Door, group: [Id]) -> Id? {
+  if is_in(group, door.from) { door.to } else { door.from }
+}
+
+// How many more people are in these rooms than the doors out of them serve.
+fn shortfall(floor: Plan, rule: CapacityRule, group: [Id]) -> Int {
+  floor.rooms.filter(room => is_in(group, room.id)).sum(room => room.occupants)
+    - doors_out(floor, group).sum(door => serves(rule, door))
+}
+
+pub fn stuck(floor: Plan, rule: CapacityRule) -> Int {
+  all_groups(floor).map(group => shortfall(floor, rule, group)).max() else 0
+}
+
+// The fewest rooms that account for everyone who is stuck.
+fn crowded(floor: Plan, rule: CapacityRule) -> List<Id> {
+  worst = stuck(floor, rule)
+  all_groups(floor).first_where(group => shortfall(floor, rule, group) == worst)
+    else panic("some group is the worst")
+}
+
+// Whether someone who had left the crowd by this door could get outside only by going back in.
+fn is_dead_end(floor: Plan, crowd: [Id], door: Door) -> Bool {
+  all_groups(floor).any(pocket => {
+    is_in(pocket, far_side(door, crowd))
+      and doors_out(floor, pocket).all(it => is_in(crowd, it.from) or is_in(crowd, it.to))
+  })
+}
+
+pub data Crowd { rooms: List<Id>, limiting_doors: List<Id>, stuck: Int }
+
+// A crowd is the fewest crowded rooms that no usable door joins to the other crowded ones.
+pub fn crowds(floor: Plan, rule: CapacityRule) -> List<Crowd> {
+  crowded_rooms = crowded(floor, rule)
+  var found = List<Crowd>()
+  for group in groups_of(crowded_rooms) {
+    doors = doors_out(floor, group)
+    if group.is_empty() or found.any(it => group.has(it.rooms[0])) { continue }
+    if doors.any(it => serves(rule, it) > 0 and is_in(crowded_rooms, far_side(it, group))) {
+      continue
+    }
+
+    found.push(Crowd {
+      rooms: group,
+      limiting_doors: doors.filter(it => not is_dead_end(floor, group, it)).map(it => it.id),
+      stuck: shortfall(floor, rule, group),
+    })
+  }
+
+  found.sorted_by(it => it.rooms[0])
+}
