@@ -33,6 +33,9 @@ pub fn evacuate(floor: Plan, rule: CapacityRule) -> Evacuation {
     if is_possible(floor, rule, other) { reaching_outside(other) <= result.escaped }
   }
 
+  // The crowded rooms show why: all the others get out, and as many as the doors out of them serve.
+  claim result.escaped == most_past(floor, rule, result.crowded)
+
   // So the verdict is never wrong, in either direction.
   claim (result.stuck == 0) == has_way_out_for_all(floor, rule)
 

@@ -35,6 +35,86 @@ pub proof fn no_routes_beat_a_cut(
   }
 }
 
+// Each door out of the group carries all that it can, and each of the other rooms is emptied.
+pub spec fn is_full(floor: Plan, rule: CapacityRule, passages: [Passage], group: [Id]) -> Bool {
+  (every it in passages {
+    if leads_out_of(it.door, group) { it.people.abs() == rule.capacity(it.door.width) }
+  })
+    and every room in floor.rooms {
+      group.has(room.id) or leaving(passages, room.id) == room.occupants
+    }
+}
+
+// Routes that get out all that a group allows have nothing to spare.
+pub proof fn a_tight_cut_is_full(
+  floor: Plan,
+  rule: CapacityRule,
+  passages: [Passage],
+  group: [Id],
+) {
+  require is_possible(floor, rule, passages)
+  require reaching_outside(passages) == most_past(floor, rule, group)
+  claim is_full(floor, rule, passages, group)
+
+  the_gap_is_what_is_spare(floor, rule, passages, group)
+  no_term_exceeds_the_sum(floor.rooms, room => left_behind(room, passages, group))
+  no_term_exceeds_the_sum(passages, passage => unused(passage, rule, group))
+}
+
+// How many stay in a room that isn't in `group`.
+spec fn left_behind(room: Room, passages: [Passage], group: [Id]) -> Int {
+  if group.has(room.id) { 0 } else { room.occupants - leaving(passages, room.id) }
+}
+
+// How many more a passage could take out of `group`.
+spec fn unused(passage: Passage, rule: CapacityRule, group: [Id]) -> Int {
+  (if leads_out_of(passage.door, group) { rule.capacity(passage.door.width) } else { 0 })
+    + out_of_the_rest(passage, group)
+    - (if passage.door.to is none { passage.people } else { 0 })
+}
+
+proof fn the_gap_is_what_is_spare(
+  floor: Plan,
+  rule: CapacityRule,
+  passages: [Passage],
+  group: [Id],
+) {
+  require is_possible(floor, rule, passages)
+  claim most_past(floor, rule, group) - reaching_outside(passages)
+    == floor.rooms.sum(room => left_behind(room, passages, group))
+      + passages.sum(passage => unused(passage, rule, group))
+
+  rooms_and_doors_agree(floor, rule, passages, group)
+  prove floor.doors.sum(door => if leads_out_of(door, group) {
+    rule.capacity(door.width)
+  } else {
+    0
+  })
+    == passages.sum(it => if leads_out_of(it.door, group) {
+      rule.capacity(it.door.width)
+    } else {
+      0
+    })
+
+  prove floor.rooms.sum(room => left_behind(room, passages, group))
+    == floor.rooms.sum(room => if group.has(room.id) { 0 } else { room.occupants })
+      - floor.rooms.sum(room => if group.has(room.id) { 0 } else { leaving(passages, room.id) })
+  prove passages.sum(passage => unused(passage, rule, group))
+    == passages.sum(it => if leads_out_of(it.door, group) {
+      rule.capacity(it.door.width)
+    } else {
+      0
+    })
+      + passages.sum(passage => out_of_the_rest(passage, group))
+      - reaching_outside(passages)
+}
+
+proof fn no_term_exceeds_the_sum<T: Exact>(items: [T], term: fn(T) -> Int) {
+  require every item in items { term(item) >= 0 }
+  claim items.sum(term) >= 0
+  claim every item in items { term(item) <= items.sum(term) }
+}
+
 // Whoever gets out, and didn't begin outside the group, went through one of the doors out of it.
 proof fn the_rest_came_through_its_doors(
   doors: [Door],

@@ -1,7 +1,10 @@
 // What a worksheet says about a floor: who gets out, where a crowd backs up, and which doors hold
 // it.
 import ./capacity { CapacityRule }
-import ./evacuation { Passage, evacuate, leads_out_of }
+import ./evacuation {
+  Passage, evacuate, is_possible, leads_out_of, leaving, most_past, reaching_outside,
+}
+import ./evacuation_proof
 import ./plan { Door, Id, Plan, Room, max_occupants }
 
 // Connected rooms that hold more people than the doors out of them serve. It's a matter of chance
@@ -11,19 +14,64 @@ pub data Bottleneck { rooms: List<Room>, limiting_doors: List<Door>, capacity: I
 pub fn Bottleneck.occupants(self) -> Int { @rooms.sum(room => room.occupants) }
 pub fn Bottleneck.stuck(self) -> Int { @occupants() - @capacity }
 
-pub data Report {
-  floor: Plan,
-  rule: CapacityRule,
-  passages: List<Passage>,
-  escaped: Int,
-  stuck: Int,
-  bottlenecks: List<Bottleneck>,
+pub type Report {
+  pub readonly floor: Plan,
+  pub readonly rule: CapacityRule,
+  pub readonly passages: List<Passage>,
+  pub readonly escaped: Int,
+  pub readonly stuck: Int,
+  pub readonly bottlenecks: List<Bottleneck>,
 }
 
 pub fn Report.new(floor: Plan, rule: CapacityRule) -> Report {
+  claim result.floor == floor and result.rule == rule
+  claim is_possible(floor, rule, result.passages)
+    and result.escaped == reaching_outside(result.passages)
+  claim result.escaped + result.stuck == floor.rooms.sum(room => room.occupants)
+
+  // Whichever of the best routes people take, each marked door carries all that it can, and each
+  // room that isn't marked is emptied.
+  claim every routes: List<Passage> {
+    if is_possible(floor, rule, routes) and reaching_outside(routes) == result.escaped {
+      (every it in routes {
+        if result.is_limiting(it.door) { it.people.abs() == rule.capacity(it.door.width) }
+      })
+        and every room in floor.rooms {
+          result.is_crowded(room) or leaving(routes, room.id) == room.occupants
+        }
+    }
+  }
+
   found = evacuate(floor, rule)
   bottlenecks =
     crowded_groups(floor, rule, found.crowded).map(group => bottleneck(floor, rule, group))
+  prove every it in bottlenecks {
+    every door in it.limiting_doors {
+      floor.doors.has(door)
+        and (leads_out_of(door, found.crowded) or rule.capacity(door.width) == 0)
+    }
+  }
+
+  prove every door in floor.doors {
+    if bottlenecks.any(it => it.limiting_doors.any(limiting => limiting.id == door.id)) {
+      leads_out_of(door, found.crowded) or rule.capacity(door.width) == 0
+    }
+  }
+
+  prove every room in floor.rooms {
+    if found.crowded.has(room.id) {
+      bottlenecks.any(it => it.rooms.any(crowded => crowded.id == room.id))
+    }
+  }
+
+  prove every routes: List<Passage> {
+    if is_possible(floor, rule, routes) and reaching_outside(routes) == found.escaped {
+      evacuation_proof.is_full(floor, rule, routes, found.crowded)
+    }
+  } by {
+    evacuation_proof.a_tight_cut_is_full(floor, rule, routes, found.crowded)
+  }
+
   Report {
     floor,
     rule,
@@ -36,6 +84,9 @@ pub fn Report.new(floor: Plan, rule: CapacityRule) -> Report {
 
 // Splits the crowded rooms into groups that people can't move between.
 fn crowded_groups(floor: Plan, rule: CapacityRule, crowded: [Id]) -> List<List<Id>> {
+  claim every id in crowded { result.any(group => group.has(id)) }
+  claim every group in result { is_part_of(floor, rule, group, crowded) }
+
   usable =
     floor.doors.filter(door => rule.capacity(door.width) > 0 and not leads_out_of(door, crowded))
   var groups = List<List<Id>>()
@@ -47,7 +98,19 @@ fn crowded_groups(floor: Plan, rule: CapacityRule, crowded: [Id]) -> List<List<I
   groups
 }
 
+// These rooms are all crowded, and no usable door joins them to another that is.
+spec fn is_part_of(floor: Plan, rule: CapacityRule, group: [Id], crowded: [Id]) -> Bool {
+  (every id in group { crowded.has(id) }) and every door in floor.doors {
+    if leads_out_of(door, group) {
+      leads_out_of(door, crowded) or rule.capacity(door.width) == 0
+    }
+  }
+}
+
 fn bottleneck(floor: Plan, rule: CapacityRule, group: [Id]) -> Bottleneck {
+  claim result.rooms == floor.rooms.filter(room => group.has(room.id))
+  claim every door in result.limiting_doors { floor.doors.has(door) and leads_out_of(door, group) }
+
   doors_out = floor.doors.filter(door => leads_out_of(door, group))
 
   // An unmeasured door to a closet carries nobody, but it isn't what holds the crowd back.
@@ -62,11 +125,27 @@ fn bottleneck(floor: Plan, rule: CapacityRule, group: [Id]) -> Bottleneck {
 
 // Every place that these doors connect to `start`. None is the outside.
 fn reachable(doors: [Door], start: Id?) -> List<Id?> {
+  claim result.has(start)
+  claim every door in doors { result.has(door.from) == result.has(door.to) }
+
+  // It doesn't get into or out of any group of rooms that none of the doors leads out of.
+  claim every group: List<Id> {
+    if doors.all(door => not leads_out_of(door, group)) {
+      every place in result { is_in(group, place) == is_in(group, start) }
+    }
+  }
+
   var found: List<Id?> = [start], visited = 0
   while visited < found.size {
+    invariant every i in 0..visited { has_neighbors(found, doors, found[i]) }
+
     here = found[visited]
     visited += 1
-    for door in doors {
+    for done, door in doors {
+      invariant found[visited - 1] == here
+      invariant every i in 0..visited - 1 { has_neighbors(found, doors, found[i]) }
+      invariant has_neighbors(found, doors[..done], here)
+
       there = if here == door.from {
         door.to
       } else if here == door.to {
@@ -81,6 +160,14 @@ fn reachable(doors: [Door], start: Id?) -> List<Id?> {
 
   found
 }
+
+spec fn has_neighbors(found: [Id?], doors: [Door], place: Id?) -> Bool {
+  every door in doors {
+    if place == door.from or place == door.to { found.has(door.from) and found.has(door.to) }
+  }
+}
+
+spec fn is_in(group: [Id], place: Id?) -> Bool { place is some(id) and group.has(id) }
 
 pub fn Report.is_crowded(self, room: Room) -> Bool {
   @bottlenecks.any(it => it.rooms.any(crowded => crowded.id == room.id))

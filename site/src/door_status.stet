@@ -13,6 +13,19 @@ pub table DoorStatus  | label: Str             | tone: Literal {
 }
 
 pub fn DoorStatus.new(report: Report, passage: Passage) -> DoorStatus {
+  spec serves = report.rule.capacity(passage.door.width)
+
+  // The doors in red are just those that the report marks.
+  claim (result is :limiting | :limiting_unmeasured | :limiting_narrow)
+    == report.is_limiting(passage.door)
+  claim (result.tone == "danger") == report.is_limiting(passage.door)
+
+  // No other word says anything untrue about a door.
+  claim (result is :unmeasured | :limiting_unmeasured) == (passage.door.width is none)
+  claim if result is :narrow | :limiting_narrow { serves == 0 }
+  claim if result is :full { serves > 0 and passage.people.abs() == serves }
+  claim if result is :clear { serves > 0 and passage.people.abs() != serves }
+
   capacity = report.rule.capacity(passage.door.width)
   status_for(
     is_limiting: report.is_limiting(passage.door),
