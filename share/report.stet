@@ -1,8 +1,11 @@
 // What a worksheet says about a floor: who gets out, where a crowd backs up, and which doors hold
 // it.
+part report_proof
+
 import ./capacity { CapacityRule }
 import ./evacuation {
-  Passage, evacuate, is_possible, leads_out_of, leaving, most_past, reaching_outside,
+  Passage, evacuate, has_way_out_for_all, is_possible, leads_out_of, leaving, most_past,
+  reaching_outside,
 }
 import ./evacuation_proof
 import ./plan { Door, Id, Plan, Room, max_occupants }
@@ -29,6 +32,17 @@ pub fn Report.new(floor: Plan, rule: CapacityRule) -> Report {
     and result.escaped == reaching_outside(result.passages)
   claim result.escaped + result.stuck == floor.rooms.sum(room => room.occupants)
 
+  // Each bottleneck falls short, and between them they account for everyone who is stuck.
+  claim every it in result.bottlenecks { it.stuck() > 0 }
+  claim result.bottlenecks.sum(it => it.stuck()) == result.stuck
+
+  // So a floor that everyone gets out of has nothing marked, and any other has a bottleneck.
+  claim result.bottlenecks.is_empty() == has_way_out_for_all(floor, rule)
+  claim if has_way_out_for_all(floor, rule) {
+    floor.doors.all(door => not result.is_limiting(door))
+      and floor.rooms.all(room => not result.is_crowded(room))
+  }
+
   // Whichever of the best routes people take, each marked door carries all that it can, and each
   // room that isn't marked is emptied.
   claim every routes: List<Passage> {
@@ -43,8 +57,16 @@ pub fn Report.new(floor: Plan, rule: CapacityRule) -> Report {
   }
 
   found = evacuate(floor, rule)
-  bottlenecks =
-    crowded_groups(floor, rule, found.crowded).map(group => bottleneck(floor, rule, group))
+  groups = crowded_groups(floor, rule, found.crowded)
+  bottlenecks = groups.map(group => bottleneck(floor, rule, group))
+
+  // Rooms whose doors are only just full would pass the check in `evacuate`.
+  if bottlenecks.any(it => it.stuck() <= 0) {
+    panic("the rooms that were found aren't all crowded")
+  }
+
+  prove bottlenecks.map(it => it.stuck()) == groups.map(group => shortfall(floor, rule, group))
+  prove bottlenecks.sum(it => it.stuck()) == groups.sum(group => shortfall(floor, rule, group))
   prove every it in bottlenecks {
     every door in it.limiting_doors {
       floor.doors.has(door)
@@ -86,30 +108,40 @@ pub fn Report.new(floor: Plan, rule: CapacityRule) -> Report {
 fn crowded_groups(floor: Plan, rule: CapacityRule, crowded: [Id]) -> List<List<Id>> {
   claim every id in crowded { result.any(group => group.has(id)) }
   claim every group in result { is_part_of(floor, rule, group, crowded) }
+  claim result.sum(group => shortfall(floor, rule, group)) == shortfall(floor, rule, crowded)
 
   usable =
     floor.doors.filter(door => rule.capacity(door.width) > 0 and not leads_out_of(door, crowded))
   var groups = List<List<Id>>()
-  for id in crowded {
+  for done, id in crowded {
+    invariant every earlier in crowded[..done] { groups.any(group => group.has(earlier)) }
+    invariant every group in groups { is_part_of(floor, rule, group, crowded) }
+    invariant groups.sum(group => shortfall(floor, rule, group))
+      == shortfall(floor, rule, covered(crowded, groups))
+
     if groups.any(group => group.has(id)) { continue }
-    groups.push(reachable(usable, id).filter_map(side => side))
-  }
-
-  groups
-}
-
-// These rooms are all crowded, and no usable door joins them to another that is.
-spec fn is_part_of(floor: Plan, rule: CapacityRule, group: [Id], crowded: [Id]) -> Bool {
-  (every id in group { crowded.has(id) }) and every door in floor.doors {
-    if leads_out_of(door, group) {
-      leads_out_of(door, crowded) or rule.capacity(door.width) == 0
+    places = reachable(usable, id)
+    joined = places.filter_map(side => side)
+    prove every room_id: Id { joined.has(room_id) == places.has(room_id) }
+    prove every door in usable { not leads_out_of(door, joined) }
+    prove is_part_of(floor, rule, joined, crowded)
+    prove every group in groups { usable.all(door => not leads_out_of(door, group)) }
+    prove every group in groups {
+      every room_id in joined { not group.has(room_id) }
     }
+
+    proof shortfalls_add_up(floor, rule, crowded, groups, joined)
+    groups.push(joined)
   }
+
+  prove covered(crowded, groups) == crowded
+  groups
 }
 
 fn bottleneck(floor: Plan, rule: CapacityRule, group: [Id]) -> Bottleneck {
   claim result.rooms == floor.rooms.filter(room => group.has(room.id))
   claim every door in result.limiting_doors { floor.doors.has(door) and leads_out_of(door, group) }
+  claim result.stuck() == shortfall(floor, rule, group)
 
   doors_out = floor.doors.filter(door => leads_out_of(door, group))
 
@@ -160,14 +192,6 @@ fn reachable(doors: [Door], start: Id?) -> List<Id?> {
 
   found
 }
-
-spec fn has_neighbors(found: [Id?], doors: [Door], place: Id?) -> Bool {
-  every door in doors {
-    if place == door.from or place == door.to { found.has(door.from) and found.has(door.to) }
-  }
-}
-
-spec fn is_in(group: [Id], place: Id?) -> Bool { place is some(id) and group.has(id) }
 
 pub fn Report.is_crowded(self, room: Room) -> Bool {
   @bottlenecks.any(it => it.rooms.any(crowded => crowded.id == room.id))
