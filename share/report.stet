@@ -8,7 +8,7 @@ import ./evacuation {
   reaching_outside,
 }
 import ./evacuation_proof
-import ./plan { Door, Id, Plan, Room, max_occupants }
+import ./plan { Door, Id, Plan, Room, has_room, max_occupants }
 
 // Connected rooms that hold more people than the doors out of them serve. It's a matter of chance
 // which of those people are left, so the shortfall belongs to the rooms together.
@@ -25,6 +25,10 @@ pub type Report {
   pub readonly stuck: Int,
   pub readonly bottlenecks: List<Bottleneck>,
 }
+  // Some group of rooms lets no more out than this, and every door out of it is marked.
+  claim any group: List<Id> {
+    is_sealed(@floor, @bottlenecks, group) and most_past(@floor, @rule, group) <= @escaped
+  }
 
 pub fn Report.new(floor: Plan, rule: CapacityRule) -> Report {
   claim result.floor == floor and result.rule == rule
@@ -41,6 +45,11 @@ pub fn Report.new(floor: Plan, rule: CapacityRule) -> Report {
   claim if has_way_out_for_all(floor, rule) {
     floor.doors.all(door => not result.is_limiting(door))
       and floor.rooms.all(room => not result.is_crowded(room))
+  }
+
+  // A marked door leads out of its bottleneck, and not just to a dead end.
+  claim every it in result.bottlenecks {
+    every door in it.limiting_doors { leads_toward_the_outside(floor, it.rooms, door) }
   }
 
   // Whichever of the best routes people take, each marked door carries all that it can, and each
@@ -94,6 +103,7 @@ pub fn Report.new(floor: Plan, rule: CapacityRule) -> Report {
     evacuation_proof.a_tight_cut_is_full(floor, rule, routes, found.crowded)
   }
 
+  proof the_marked_doors_are_a_cut(floor, rule, bottlenecks, found.crowded)
   Report {
     floor,
     rule,
@@ -101,6 +111,20 @@ pub fn Report.new(floor: Plan, rule: CapacityRule) -> Report {
     escaped: found.escaped,
     stuck: found.stuck,
     bottlenecks,
+  }
+}
+
+// The door has just one side in these rooms. It isn't shut inside any pocket of rooms whose doors
+// out are all theirs.
+spec fn leads_toward_the_outside(floor: Plan, rooms: [Room], door: Door) -> Bool {
+  has_room(rooms, door.from) != has_room(rooms, door.to) and every pocket: List<Id> {
+    if is_in(pocket, door.from) and is_in(pocket, door.to) {
+      any way_on in floor.doors {
+        leads_out_of(way_on, pocket)
+          and not has_room(rooms, way_on.from)
+          and not has_room(rooms, way_on.to)
+      }
+    }
   }
 }
 
@@ -142,17 +166,39 @@ fn bottleneck(floor: Plan, rule: CapacityRule, group: [Id]) -> Bottleneck {
   claim result.rooms == floor.rooms.filter(room => group.has(room.id))
   claim every door in result.limiting_doors { floor.doors.has(door) and leads_out_of(door, group) }
   claim result.stuck() == shortfall(floor, rule, group)
+  claim any held: List<Id> { holds_in(floor, result, held) }
+  claim every door in result.limiting_doors { leads_toward_the_outside(floor, result.rooms, door) }
 
   doors_out = floor.doors.filter(door => leads_out_of(door, group))
 
   // An unmeasured door to a closet carries nobody, but it isn't what holds the crowd back.
   other_doors = floor.doors.filter(door => not group.any(id => door.touches(id)))
   ways_out = reachable(other_doors, none)
-  Bottleneck {
+  found = Bottleneck {
     rooms: floor.rooms.filter(room => group.has(room.id)),
     limiting_doors: doors_out.filter(door => ways_out.has(door.from) or ways_out.has(door.to)),
     capacity: doors_out.sum(door => rule.capacity(door.width)),
   }
+
+  spec held: List<Id> = floor.rooms.map(room => room.id).filter(id => not ways_out.has(id))
+  prove other_doors.all(door => not leads_out_of(door, group))
+  prove every id in group { not ways_out.has(id) }
+  prove every room in floor.rooms { held.has(room.id) == not ways_out.has(room.id) }
+  prove every door in floor.doors {
+    leads_out_of(door, held) == (ways_out.has(door.from) != ways_out.has(door.to))
+  }
+
+  prove holds_in(floor, found, held)
+  prove every door in floor.doors {
+    has_room(found.rooms, door.from) == group.has(door.from)
+      and has_room(found.rooms, door.to) == is_in(group, door.to)
+  }
+
+  prove every door in other_doors {
+    not has_room(found.rooms, door.from) and not has_room(found.rooms, door.to)
+  }
+
+  found
 }
 
 // Every place that these doors connect to `start`. None is the outside.
@@ -199,6 +245,32 @@ pub fn Report.is_crowded(self, room: Room) -> Bool {
 
 pub fn Report.is_limiting(self, door: Door) -> Bool {
   @bottlenecks.any(it => it.limiting_doors.any(limiting => limiting.id == door.id))
+}
+
+// No door that matters goes unmarked: whatever widths the others are given, no more get out.
+pub proof fn only_marked_doors_matter(report: Report, altered: Plan, routes: [Passage]) {
+  spec floor = report.floor
+
+  require altered.rooms == floor.rooms and altered.doors.size == floor.doors.size
+  require every i, door in floor.doors {
+    altered.doors[i] == door
+      or (not report.is_limiting(door) and Door { ..altered.doors[i], width: door.width } == door)
+  }
+
+  require is_possible(altered, report.rule, routes)
+
+  claim reaching_outside(routes) <= report.escaped
+
+  prove every group: List<Id> {
+    if is_sealed(floor, report.bottlenecks, group) {
+      reaching_outside(routes) <= most_past(floor, report.rule, group)
+    }
+  } by {
+    evacuation_proof.no_routes_beat_a_cut(altered, report.rule, routes, group)
+    prove altered.doors.map(door => serves_out_of(report.rule, door, group))
+      == floor.doors.map(door => serves_out_of(report.rule, door, group))
+    prove most_past(altered, report.rule, group) == most_past(floor, report.rule, group)
+  }
 }
 
 // ## What if

@@ -58,6 +58,73 @@ proof fn two_shortfalls_add_up(
     == shortfall(floor, rule, earlier) + shortfall(floor, rule, added)
 }
 
+spec fn serves_out_of(rule: CapacityRule, door: Door, group: [Id]) -> Int {
+  if leads_out_of(door, group) { rule.capacity(door.width) } else { 0 }
+}
+
+// Whether `held` has the bottleneck's rooms, and only its limiting doors lead out of there.
+spec fn holds_in(floor: Plan, bottleneck: Bottleneck, held: [Id]) -> Bool {
+  (every room in bottleneck.rooms { held.has(room.id) }) and every door in floor.doors {
+    if leads_out_of(door, held) { bottleneck.limiting_doors.has(door) }
+  }
+}
+
+// Whether every door out of these rooms is marked.
+spec fn is_sealed(floor: Plan, bottlenecks: [Bottleneck], group: [Id]) -> Bool {
+  every door in floor.doors {
+    if leads_out_of(door, group) { bottlenecks.any(it => it.limiting_doors.has(door)) }
+  }
+}
+
+// Take all the rooms that any bottleneck holds in. They include the crowded ones, and the doors out
+// of them serve no more than those out of the crowded ones do.
+proof fn the_marked_doors_are_a_cut(
+  floor: Plan,
+  rule: CapacityRule,
+  bottlenecks: [Bottleneck],
+  crowded: [Id],
+) {
+  require every it in bottlenecks {
+    any held: List<Id> { holds_in(floor, it, held) }
+  }
+
+  require every room in floor.rooms {
+    if crowded.has(room.id) { bottlenecks.any(it => it.rooms.has(room)) }
+  }
+
+  require every it in bottlenecks {
+    every door in it.limiting_doors {
+      leads_out_of(door, crowded) or rule.capacity(door.width) == 0
+    }
+  }
+
+  claim any group: List<Id> {
+    is_sealed(floor, bottlenecks, group)
+      and most_past(floor, rule, group) <= most_past(floor, rule, crowded)
+  }
+
+  spec all_held: List<Id> =
+    floor.rooms.map(room => room.id).filter(id => is_held(floor, bottlenecks, id))
+  prove every room in floor.rooms {
+    all_held.has(room.id) == is_held(floor, bottlenecks, room.id)
+  }
+
+  prove every room in floor.rooms {
+    if crowded.has(room.id) { all_held.has(room.id) }
+  }
+
+  prove is_sealed(floor, bottlenecks, all_held)
+  prove every door in floor.doors {
+    serves_out_of(rule, door, all_held) <= serves_out_of(rule, door, crowded)
+  }
+
+  prove most_past(floor, rule, all_held) <= most_past(floor, rule, crowded)
+}
+
+spec fn is_held(floor: Plan, bottlenecks: [Bottleneck], id: Id) -> Bool {
+  any group: List<Id> { group.has(id) and is_sealed(floor, bottlenecks, group) }
+}
+
 // Whether both sides of each door at this place have been found.
 spec fn has_neighbors(found: [Id?], doors: [Door], place: Id?) -> Bool {
   every door in doors {
