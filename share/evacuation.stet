@@ -35,6 +35,7 @@ pub fn evacuate(floor: Plan, rule: CapacityRule) -> Evacuation {
 
   // The crowded rooms show why: all the others get out, and as many as the doors out of them serve.
   claim result.escaped == most_past(floor, rule, result.crowded)
+  claim is_least_cut(floor, rule, result.escaped)
 
   // So the verdict is never wrong, in either direction.
   claim (result.stuck == 0) == has_way_out_for_all(floor, rule)
@@ -60,6 +61,7 @@ pub fn evacuate(floor: Plan, rule: CapacityRule) -> Evacuation {
     evacuation_proof.no_routes_beat_a_cut(floor, rule, other, crowded)
   }
 
+  proof evacuation_proof.a_tight_cut_is_least(floor, rule, passages)
   Evacuation { passages, crowded, escaped, stuck: floor.occupants() - escaped }
 }
 
@@ -115,6 +117,12 @@ pub fn reaching_outside(passages: [Passage]) -> Int {
 pub fn most_past(floor: Plan, rule: CapacityRule, group: [Id]) -> Int {
   floor.rooms.sum(room => if group.has(room.id) { 0 } else { room.occupants })
     + floor.doors.sum(door => if leads_out_of(door, group) { rule.capacity(door.width) } else { 0 })
+}
+
+// Whether this is the least that any group of rooms allows.
+pub spec fn is_least_cut(floor: Plan, rule: CapacityRule, people: Int) -> Bool {
+  (every group: List<Id> { people <= most_past(floor, rule, group) })
+    and any group: List<Id> { people == most_past(floor, rule, group) }
 }
 
 pub fn leads_out_of(door: Door, group: [Id]) -> Bool {

@@ -1,7 +1,9 @@
 // The lemmas behind evacuation.stet. They're the easy half of the max-flow min-cut theorem: whoever
 // gets out either began outside a group of rooms, or went through one of the doors out of it.
 import ./capacity { CapacityRule }
-import ./evacuation { Passage, is_possible, leads_out_of, leaving, most_past, reaching_outside }
+import ./evacuation {
+  Passage, is_least_cut, is_possible, leads_out_of, leaving, most_past, reaching_outside,
+}
 import ./plan { Door, Id, Plan, Room, has_distinct_rooms, has_room }
 
 // Those who reach the outside are just those who have left their own rooms.
@@ -32,6 +34,16 @@ pub proof fn no_routes_beat_a_cut(
       room => if group.has(room.id) { 0 } else { leaving(passages, room.id) },
       room => if group.has(room.id) { 0 } else { room.occupants },
     )
+  }
+}
+
+pub proof fn a_tight_cut_is_least(floor: Plan, rule: CapacityRule, passages: [Passage]) {
+  require is_possible(floor, rule, passages)
+  require any group: List<Id> { most_past(floor, rule, group) <= reaching_outside(passages) }
+  claim is_least_cut(floor, rule, reaching_outside(passages))
+
+  prove every group: List<Id> { reaching_outside(passages) <= most_past(floor, rule, group) } by {
+    no_routes_beat_a_cut(floor, rule, passages, group)
   }
 }
 

@@ -107,3 +107,11 @@ pub fn crowds(floor: Plan, rule: CapacityRule) -> List<Crowd> {
 
   found.sorted_by(it => it.rooms[0])
 }
+
+// Another person in the room adds to the shortfall of each group that it's in, and gets out so long
+// as none of those becomes worse than the worst.
+pub fn spare_places(floor: Plan, rule: CapacityRule, room: Room) -> Int {
+  groups = all_groups(floor).filter(group => group.has(room.id))
+  tightest = groups.map(group => shortfall(floor, rule, group)).max() else panic("it's in some")
+  min(stuck(floor, rule) - tightest, 9_999 - room.occupants)
+}

@@ -4,8 +4,8 @@ part report_proof
 
 import ./capacity { CapacityRule }
 import ./evacuation {
-  Passage, evacuate, has_way_out_for_all, is_possible, leads_out_of, leaving, most_past,
-  reaching_outside,
+  Passage, evacuate, has_way_out_for_all, is_possible, leads_out_of, leaving, is_least_cut,
+  most_past, reaching_outside,
 }
 import ./evacuation_proof
 import ./plan { Door, Id, Plan, Room, has_room, max_occupants }
@@ -25,6 +25,9 @@ pub type Report {
   pub readonly stuck: Int,
   pub readonly bottlenecks: List<Bottleneck>,
 }
+  claim is_possible(@floor, @rule, @passages) and @escaped == reaching_outside(@passages)
+  claim @escaped + @stuck == @floor.rooms.sum(room => room.occupants)
+
   // Some group of rooms lets no more out than this, and every door out of it is marked.
   claim any group: List<Id> {
     is_sealed(@floor, @bottlenecks, group) and most_past(@floor, @rule, group) <= @escaped
@@ -32,9 +35,6 @@ pub type Report {
 
 pub fn Report.new(floor: Plan, rule: CapacityRule) -> Report {
   claim result.floor == floor and result.rule == rule
-  claim is_possible(floor, rule, result.passages)
-    and result.escaped == reaching_outside(result.passages)
-  claim result.escaped + result.stuck == floor.rooms.sum(room => room.occupants)
 
   // Each bottleneck falls short, and between them they account for everyone who is stuck.
   claim every it in result.bottlenecks { it.stuck() > 0 }
@@ -74,6 +74,7 @@ pub fn Report.new(floor: Plan, rule: CapacityRule) -> Report {
     panic("the rooms that were found aren't all crowded")
   }
 
+  proof the_rest_get_out(floor, rule, found.crowded)
   prove bottlenecks.map(it => it.stuck()) == groups.map(group => shortfall(floor, rule, group))
   prove bottlenecks.sum(it => it.stuck()) == groups.sum(group => shortfall(floor, rule, group))
   prove every it in bottlenecks {
@@ -277,12 +278,37 @@ pub proof fn only_marked_doors_matter(report: Report, altered: Plan, routes: [Pa
 
 // How many more people this room could hold, with all of those getting out too.
 pub fn Report.room_for_more(self, room: Room) -> Int {
+  claim if @floor.rooms.has(room) { 0 <= result <= max_occupants - room.occupants }
+
+  // If she then adds people to the room, up to this many get out, and any more are left inside.
+  claim every later: Report {
+    every added in 0..=max_occupants {
+      if later.rule == @rule and has_more_people(@floor, room, added, later.floor) {
+        later.escaped == @escaped + min(added, result)
+      }
+    }
+  }
+
   var packed = copy @floor.rooms
   for edit other in packed {
     if other.id == room.id { other.occupants = max_occupants }
   }
 
-  evacuate(Plan { rooms: packed, doors: @floor.doors }, @rule).escaped - @escaped
+  fullest = Plan { rooms: packed, doors: @floor.doors }
+  most = evacuate(fullest, @rule).escaped
+  proof if @floor.rooms.has(room) { each_gets_out_until_full(self, room, fullest, most) }
+  most - @escaped
+}
+
+// Whether `altered` is this floor with that many more in one of its rooms.
+spec fn has_more_people(floor: Plan, room: Room, added: Int, altered: Plan) -> Bool {
+  floor.rooms.has(room)
+    and altered.doors == floor.doors
+    and altered.rooms.size == floor.rooms.size
+    and every i, it in floor.rooms {
+      altered.rooms[i].id == it.id
+        and altered.rooms[i].occupants == it.occupants + if it.id == room.id { added } else { 0 }
+    }
 }
 
 // How many more would be stuck if a fire cut off this door.

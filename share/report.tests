@@ -89,3 +89,19 @@ test "the search passes its check on floors of up to the largest size" (seed: In
     expect report.bottlenecks.sum(it => it.stuck()) == report.stuck
   }
 }
+
+test "a room's spare places agree with a slow model" (seed: Int) {
+  floor = drawn_floor(seed, max_rooms: 5, max_doors: 10)
+  for rule in drawn_rules {
+    report = Report(floor, rule)
+    for room in floor.rooms {
+      expect report.room_for_more(room) == model.spare_places(floor, rule, room)
+    }
+  }
+}
+
+test "spare places stop at the most that a room can hold" {
+  lavish = CapacityRule { ..one_an_inch, people: 1_000 }
+  report = Report(plan_of([9_990, 9_999], [(1, 0, 480), (2, 0, 480)]), lavish)
+  expect report.floor.rooms.map(room => report.room_for_more(room)) == [9, 0]
+}

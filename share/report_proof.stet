@@ -16,6 +16,11 @@ spec fn shortfall(floor: Plan, rule: CapacityRule, group: [Id]) -> Int {
     - floor.doors.sum(door => if leads_out_of(door, group) { rule.capacity(door.width) } else { 0 })
 }
 
+proof fn the_rest_get_out(floor: Plan, rule: CapacityRule, group: [Id]) {
+  claim shortfall(floor, rule, group) + most_past(floor, rule, group)
+    == floor.rooms.sum(room => room.occupants)
+}
+
 // The crowded rooms that are in one of these groups.
 spec fn covered(crowded: [Id], groups: [List<Id>]) -> [Id] {
   crowded.filter(id => groups.any(group => group.has(id)))
@@ -133,3 +138,71 @@ spec fn has_neighbors(found: [Id?], doors: [Door], place: Id?) -> Bool {
 }
 
 spec fn is_in(group: [Id], place: Id?) -> Bool { place is some(id) and group.has(id) }
+
+// ## What if
+// Each count is its floor's least cut, so these compare the cuts of two floors.
+
+proof fn is_a_least_cut(report: Report) {
+  claim is_least_cut(report.floor, report.rule, report.escaped)
+
+  evacuation_proof.a_tight_cut_is_least(report.floor, report.rule, report.passages)
+}
+
+// A room's occupants count toward just the cuts that leave it out.
+proof fn cuts_with_more_people(
+  floor: Plan,
+  rule: CapacityRule,
+  room: Room,
+  added: Int,
+  altered: Plan,
+) {
+  require has_more_people(floor, room, added, altered)
+  claim every group: List<Id> {
+    most_past(altered, rule, group)
+      == most_past(floor, rule, group) + if group.has(room.id) { 0 } else { added }
+  } by {
+    prove altered.rooms.map(it => if group.has(it.id) { 0 } else { Int(it.occupants) })
+      == floor.rooms.map(it => if group.has(it.id) {
+        0
+      } else if it.id == room.id {
+        it.occupants + added
+      } else {
+        it.occupants
+      })
+
+    sum_differs_at(
+      floor.rooms,
+      floor.rooms.find(room) else 0,
+      it => if group.has(it.id) { 0 } else { it.occupants },
+      it => if group.has(it.id) {
+        0
+      } else if it.id == room.id {
+        it.occupants + added
+      } else {
+        it.occupants
+      },
+    )
+  }
+}
+
+// `most` get out when the room is as full as it can be.
+proof fn each_gets_out_until_full(report: Report, room: Room, fullest: Plan, most: Int) {
+  spec (floor, rule, places) = (report.floor, report.rule, max_occupants - room.occupants)
+
+  require has_more_people(floor, room, places, fullest) and is_least_cut(fullest, rule, most)
+
+  claim report.escaped <= most <= report.escaped + places
+  claim every later: Report {
+    every added in 0..=max_occupants {
+      if later.rule == rule and has_more_people(floor, room, added, later.floor) {
+        later.escaped == min(report.escaped + added, most)
+      }
+    }
+  } by {
+    is_a_least_cut(later)
+    cuts_with_more_people(floor, rule, room, added, later.floor)
+  }
+
+  is_a_least_cut(report)
+  cuts_with_more_people(floor, rule, room, places, fullest)
+}
