@@ -73,6 +73,29 @@ pub proof fn a_tight_cut_is_full(
   no_term_exceeds_the_sum(passages, passage => unused(passage, rule, group))
 }
 
+// Routes fall short of a cut by at least what any door out of it has to spare.
+pub proof fn spare_capacity_is_in_the_gap(
+  floor: Plan,
+  rule: CapacityRule,
+  passages: [Passage],
+  group: [Id],
+) {
+  require is_possible(floor, rule, passages)
+  claim every it in passages {
+    spare = if leads_out_of(it.door, group) {
+      rule.capacity(it.door.width) - it.people.abs()
+    } else {
+      0
+    }
+
+    reaching_outside(passages) + spare <= most_past(floor, rule, group)
+  }
+
+  the_gap_is_what_is_spare(floor, rule, passages, group)
+  no_term_exceeds_the_sum(floor.rooms, room => left_behind(room, passages, group))
+  no_term_exceeds_the_sum(passages, passage => unused(passage, rule, group))
+}
+
 // How many stay in a room that isn't in `group`.
 spec fn left_behind(room: Room, passages: [Passage], group: [Id]) -> Int {
   if group.has(room.id) { 0 } else { room.occupants - leaving(passages, room.id) }

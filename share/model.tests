@@ -115,3 +115,8 @@ pub fn spare_places(floor: Plan, rule: CapacityRule, room: Room) -> Int {
   tightest = groups.map(group => shortfall(floor, rule, group)).max() else panic("it's in some")
   min(stuck(floor, rule) - tightest, 9_999 - room.occupants)
 }
+
+pub fn stuck_if_blocked(floor: Plan, rule: CapacityRule, door: Door) -> Int {
+  blocked = Plan { rooms: floor.rooms, doors: floor.doors.filter(it => it != door) }
+  stuck(blocked, rule) - stuck(floor, rule)
+}

@@ -313,5 +313,27 @@ spec fn has_more_people(floor: Plan, room: Room, added: Int, altered: Plan) -> B
 
 // How many more would be stuck if a fire cut off this door.
 pub fn Report.stuck_if_blocked(self, door: Door) -> Int {
-  evacuate(@floor.without_door(door.id), @rule).stuck - @stuck
+  // Just that many more are left inside if the door carries nobody.
+  claim every later: Report {
+    if later.rule == @rule and is_unmeasured_in(@floor, door, later.floor) {
+      later.stuck == @stuck + result
+    }
+  }
+
+  // Blocking a door never helps, and never strands more people than were using it.
+  claim every it in @passages {
+    if it.door == door { 0 <= result <= it.people.abs() }
+  }
+
+  blocked = @floor.without_door(door.id)
+  found = evacuate(blocked, @rule)
+  proof blocking_costs_what_is_lost(self, door, blocked, found.escaped)
+  found.stuck - @stuck
+}
+
+// Whether `altered` is this floor with one door's width rubbed out.
+spec fn is_unmeasured_in(floor: Plan, door: Door, altered: Plan) -> Bool {
+  altered.rooms == floor.rooms
+    and altered.doors
+      == floor.doors.map(it => if it.id == door.id { Door { ..it, width: none } } else { it })
 }

@@ -90,12 +90,16 @@ test "the search passes its check on floors of up to the largest size" (seed: In
   }
 }
 
-test "a room's spare places agree with a slow model" (seed: Int) {
+test "spare places and blocked doors agree with a slow model" (seed: Int) {
   floor = drawn_floor(seed, max_rooms: 5, max_doors: 10)
   for rule in drawn_rules {
     report = Report(floor, rule)
     for room in floor.rooms {
       expect report.room_for_more(room) == model.spare_places(floor, rule, room)
+    }
+
+    for door in floor.doors {
+      expect report.stuck_if_blocked(door) == model.stuck_if_blocked(floor, rule, door)
     }
   }
 }

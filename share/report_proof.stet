@@ -206,3 +206,55 @@ proof fn each_gets_out_until_full(report: Report, room: Room, fullest: Plan, mos
   is_a_least_cut(report)
   cuts_with_more_people(floor, rule, room, places, fullest)
 }
+
+proof fn cuts_without_a_door(floor: Plan, rule: CapacityRule, door: Door, blocked: Plan) {
+  require floor.doors.has(door) and blocked.rooms == floor.rooms
+  require blocked.doors == floor.doors.filter(it => it.id != door.id)
+  claim every group: List<Id> {
+    most_past(blocked, rule, group)
+      == most_past(floor, rule, group) - serves_out_of(rule, door, group)
+  } by {
+    spec at = floor.doors.find(door) else 0
+    prove every i, it in floor.doors { i == at or it.id != door.id }
+    sum_differs_at(
+      floor.doors,
+      at,
+      it => serves_out_of(rule, it, group),
+      it => if it.id != door.id { serves_out_of(rule, it, group) } else { 0 },
+    )
+  }
+}
+
+// `remaining` get out of `blocked`, which is the floor without that door.
+proof fn blocking_costs_what_is_lost(report: Report, door: Door, blocked: Plan, remaining: Int) {
+  spec (floor, rule) = (report.floor, report.rule)
+
+  require blocked.rooms == floor.rooms
+    and blocked.doors == floor.doors.filter(it => it.id != door.id)
+  require is_least_cut(blocked, rule, remaining)
+
+  claim every later: Report {
+    if later.rule == rule and is_unmeasured_in(floor, door, later.floor) {
+      later.escaped == remaining
+    }
+  } by {
+    is_a_least_cut(later)
+    prove every group: List<Id> {
+      most_past(later.floor, rule, group) == most_past(blocked, rule, group)
+    }
+  }
+
+  claim every it in report.passages {
+    if it.door == door {
+      report.escaped - it.people.abs() <= remaining <= report.escaped
+    }
+  } by {
+    prove floor.doors.has(door)
+    cuts_without_a_door(floor, rule, door, blocked)
+    prove every group: List<Id> {
+      report.escaped - it.people.abs() <= most_past(blocked, rule, group)
+    } by {
+      evacuation_proof.spare_capacity_is_in_the_gap(floor, rule, report.passages, group)
+    }
+  }
+}
