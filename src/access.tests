@@ -1,12 +1,14 @@
-import calls { Seen }
+import calls { Edit, Seen }
 import server/access_test { Customer }
-import server/scenarios { anonymous }
+import server/scenarios { Reply, TestClient, anonymous, checkpoint }
 import server/two_worlds
-import ./account { joined, signed_in }
+import ./account { joined, mailed_code, signed_in }
 import ./main { play }
 import ./office { Tray, filed, rule_on }
 import ./people { invited }
-import ./worksheets { application_of, drafted, hall_for, send_in }
+import ./reset
+import ./worksheet { Premises }
+import ./worksheets { application_of, drafted, hall_for, premises, send_in }
 
 // This fails if a user can see or change what's another's, or use what's only for staff. It finds
 // each export by itself. What the app is meant to share is listed here.
@@ -31,7 +33,15 @@ test "only staff can tell what a member's email address is" with scenarios {
       () => admin.post_call(Server.people.invite("Ann", "ann@example.com", :applicant)),
       () => admin.post_call(Server.people.invite("Ann", "amy@example.com", :applicant)),
     )
+
+    pry([bo, anonymous()], ["ann"])
   })
+}
+
+// Changes all that the trays show of a worksheet, or can be searched by.
+fn rework(client: TestClient, id: Str, edited: Premises, occupants: Int) -> Reply {
+  client.send(Server.worksheets.save_floor(id, hall_for(50), hall_for(occupants)))
+  client.post_call(Server.worksheets.set_premises(id, Edit.of(premises("Studio"), edited)))
 }
 
 test "nobody else can tell what's in a draft, not even an inspector" with scenarios {
@@ -48,11 +58,11 @@ test "nobody else can tell what's in a draft, not even an inspector" with scenar
     _ = worlds.secretly_either(
       owner: ann,
       outsiders: [bo, admin, anonymous()],
-      () => ann.post_call(Server.worksheets.save_floor(id, hall_for(50), hall_for(60))),
-      () => ann.post_call(Server.worksheets.save_floor(id, hall_for(50), hall_for(700))),
+      () => rework(ann, id, Premises { name: "Bakery", address: "2 Quay Street" }, occupants: 60),
+      () => rework(ann, id, Premises { name: "Casino", address: "9 High Road" }, occupants: 700),
     )
 
-    for tray in Tray.all { _ = admin.send(Server.office.list(tray, "", "")) }
+    pry([copy bo, copy admin, anonymous()], ["Bakery", "Quay", "60", "ann"])
     guess = application_of(admin, drafted(admin, hall_for(60)))
     for outsider in [bo, admin] {
       _ = outsider.post_call(Server.worksheets.submit(id, Seen.of(guess), ""))
@@ -71,7 +81,44 @@ test "another applicant can't tell that a worksheet has been submitted" with sce
       outsiders: [bo, anonymous()],
       () => ann.post_call(Server.worksheets.submit(id, seen, "")),
     )
+
+    pry([bo, anonymous()], ["Studio", "ann"])
   })
+}
+
+test "nobody else can tell that a draft exists" with scenarios {
+  set_time_limit(5m)
+  two_worlds.run(play, worlds => {
+    (ann, bo, admin) = (joined("ann"), joined("bo"), signed_in("admin"))
+    _ = drafted(bo, hall_for(50))
+    outsiders = [bo, admin, anonymous()]
+    _ = worlds.secretly(
+      owner: ann,
+      outsiders: outsiders,
+      () => ann.post_call(Server.worksheets.create(premises("Bakery"))),
+    )
+
+    pry(outsiders, ["Bakery", "ann"])
+  })
+}
+
+// two_worlds can't try every search of the trays, or guess a mailed code. So each outsider searches
+// for the words that would find the secret, and sets a password with a bad code and a good one.
+fn pry(outsiders: [TestClient], words: [Str]) {
+  admin = signed_in("admin")
+  for i, outsider in outsiders {
+    for tray in Tray.all {
+      _ = outsider.post_call(Server.office.list(tray, "", ""))
+      for word in words { _ = outsider.post_call(Server.office.list(tray, word, "")) }
+    }
+
+    // The code is for a spare account, since it would sign the outsider out of their own.
+    since = checkpoint()
+    admin.send(Server.people.invite("Spare", "spare-{i}@example.com", :applicant))
+    code = mailed_code("spare-{i}", since)
+    expect outsider.send(Server.reset.set_password("made-up", "a-password")) fails _
+    outsider.send(Server.reset.set_password(code, "a-password"))
+  }
 }
 
 // List what a lower role may use after `except`, so that a route that's added later is refused too.
