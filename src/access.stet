@@ -39,6 +39,8 @@ fn no_such_worksheet() -> calls.CallError { calls.not_found("There's no such wor
 
 // The user's worksheets, by id.
 pub fn own_worksheets(db: State, user: User) -> Map<Text, Worksheet> {
+  claim every id: Text { result.has(id) == (db.worksheets.row(id)?.owner == user.id) }
+
   var found = Map<Text, Worksheet>()
   for row in db.worksheets.all_with_key(it => it.owner, user.id) {
     found[row.key()] = read_own(user, row.value()) else panic("the index has only their rows")

@@ -1,20 +1,20 @@
 // A worksheet's submissions and their decisions, as both the applicant and the inspectors see them.
-import ./account
-import ./state { State }
+import server/store
+import ./state { UserName }
 import ./worksheet { Outcome, Submission }
 
 pub data ShownDecision { outcome: Outcome, note: Text, inspector: Text, decided_at: Moment }
 
 pub data Round { key number: Int, note: Text, submitted_at: Moment, decision: ShownDecision? }
 
-// Gives the latest first.
-pub fn rounds(db: State, submissions: [Submission]) -> List<Round> {
+// Gives the latest first. It isn't given the whole State, so it can't show any other worksheet.
+pub fn rounds(names: store.Table<Text, UserName>, submissions: [Submission]) -> List<Round> {
   var shown = List<Round>()
   for i, submission in reverse submissions {
     decision = submission.decision.map(it => ShownDecision {
       outcome: it.outcome,
       note: it.note,
-      inspector: account.name_of(db, it.inspector_id),
+      inspector: names.get(it.inspector_id) else "",
       decided_at: it.decided_at,
     })
 

@@ -48,7 +48,7 @@ export query list(staff: Staff, db: State, tray: Tray, search: Text, cursor: Tex
   CasePage { cases: page.items, next: page.next }
 }
 
-fn listed(
+pub fn listed(
   db: State,
   staff: Staff,
   id: Str,
@@ -97,7 +97,7 @@ export query open(staff: Staff, db: State, id: Text) -> Case {
     application: latest.application,
     previous: submissions.get(submissions.size - 2)?.application,
     status: latest.status(),
-    history: history.rounds(db, submissions),
+    history: history.rounds(db.names, submissions),
     rule_in_force: db.capacity_rule(),
     why_not_decide: access.why_not_decide(staff.id, applicant_id, latest),
     why_not_approve: why_not_approve(latest.application, db.capacity_rule()),

@@ -22,6 +22,10 @@ pub data ListedWorksheet {
 
 // Gives the most recently changed first.
 export query list(user: User, db: State) -> List<ListedWorksheet> {
+  claim if succeeds {
+    every it in result { db.worksheets.row(it.id)?.owner == user.id }
+  }
+
   listed = access.own_worksheets(db, user).map((id, sheet) => ListedWorksheet {
     id,
     application: sheet.application(db.capacity_rule()),
@@ -47,7 +51,7 @@ export query open(user: User, db: State, id: Text) -> OwnWorksheet {
     application: sheet.application(db.capacity_rule()),
     status: sheet.status(),
     is_editable: sheet.is_editable(),
-    history: history.rounds(db, sheet.submissions),
+    history: history.rounds(db.names, sheet.submissions),
   }
 }
 
