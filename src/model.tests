@@ -1,0 +1,160 @@
+// The rules in state.stet would hold on a server that refused everything. So this sends long runs
+// of requests, fair and unfair, and compares each answer with a plain model of NOTES.md.
+import calls { Seen }
+import random
+import server/scenarios { TestClient, kill, start }
+import ../share/capacity { CapacityRule, starting_rule }
+import ./account { joined, signed_in }
+import ./capacity_rules { set_rule, strict_rule }
+import ./main { play }
+import ./office { Tray }
+import ./people { invited }
+import ./worksheet { Application, Outcome, Status }
+import ./worksheets { OwnWorksheet, drafted, hall_for }
+
+type Person = ann | ida | admin  // Only Ann isn't an inspector.
+type Request = refloor(occupants: Int) | submit | decide(Outcome) | delete | set_rule(CapacityRule)
+
+// Each floor is a hall with one exit.
+data Filing { occupants: Int, rule: CapacityRule }
+
+data Sheet {
+  id: Text,
+  owner: Person,
+  occupants: Int,
+  status: Status = :draft,
+  filed: Filing? = none,
+}
+
+fn exit_serves(rule: CapacityRule) -> Int {
+  if rule == strict_rule { 81 } else { 180 }
+}
+
+fn Sheet.is_open(self) -> Bool { @status is :draft | :returned }
+fn Sheet.is_final(self) -> Bool { @status is :approved | :denied }
+
+fn is_fair(request: Request, who: Person, sheet: Sheet, rule: CapacityRule) -> Bool {
+  match request {
+    :refloor(_) => who == sheet.owner and sheet.is_open()
+    :submit => who == sheet.owner and sheet.is_open() and sheet.occupants > 0
+    :delete => who == sheet.owner and sheet.status is :draft
+    :set_rule(_) => who != :ann
+    :decide(outcome) => {
+      filed = sheet.filed else return false
+      all_get_out = filed.occupants <= min(exit_serves(filed.rule), exit_serves(rule))
+      who != :ann
+        and who != sheet.owner
+        and sheet.status is :submitted
+        and (outcome != :approved or all_get_out)
+    }
+  }
+}
+
+// Whoever sends it knows just what the owner sees, so it's never out of date.
+fn send(request: Request, client: TestClient, owner: TestClient, id: Str) {
+  OwnWorksheet { application, history, .. } = owner.send(Server.worksheets.open(id))
+  match request {
+    :refloor(occupants) =>
+      client.send(Server.worksheets.save_floor(id, application.floor, hall_for(occupants)))
+    :submit => client.send(Server.worksheets.submit(id, Seen.of(application), ""))
+    :decide(outcome) =>
+      client.send(Server.office.decide(id, Seen.of(history.size), outcome, "Noted."))
+    :delete => client.send(Server.worksheets.delete(id, Seen.of(application)))
+    :set_rule(rule) => set_rule(client, rule)
+  }
+}
+
+// Submitting and returning come up more often, so that a worksheet goes round several times.
+const requests: List<Request> = [
+  :refloor(0),
+  :refloor(81),
+  :refloor(82),
+  :refloor(181),
+  :submit,
+  :submit,
+  :submit,
+  :decide(:approved),
+  :decide(:approved),
+  :decide(:returned),
+  :decide(:returned),
+  :decide(:denied),
+  :delete,
+  :set_rule(strict_rule),
+  :set_rule(starting_rule),
+]
+
+fn expect_shown(clients: [TestClient], sheets: [Sheet], rule: CapacityRule) {
+  for who in Person.all {
+    listed = clients[Int(who)].send(Server.worksheets.list()).sorted_by(it => it.id[..])
+    own = sheets.filter(it => it.owner == who)
+    expect listed.map(it => (copy it.id, it.status)) == own.map(it => (copy it.id, it.status))
+    for i, sheet in own {
+      Application { floor, rule: applied, .. } = listed[i].application
+      expect floor == hall_for(sheet.occupants)
+      expect if sheet.is_open() { applied == rule } else { applied == sheet.filed?.rule }
+    }
+  }
+
+  for tray in Tray.all {
+    page = clients[Int(Person.ida)].send(Server.office.list(tray, "", ""))
+    cases = page.cases.sorted_by(it => it.id[..])
+    sent_in = sheets.filter(it => it.status is not :draft)
+    in_tray = sent_in.filter(it => (it.status is :submitted) == (tray is :waiting))
+    expect cases.map(it => (copy it.id, it.status)) == in_tray.map(it => (copy it.id, it.status))
+    for i, sheet in in_tray {
+      filed = sheet.filed else panic("it isn't a draft")
+      expect cases[i].stuck == max(filed.occupants - exit_serves(filed.rule), 0)
+    }
+  }
+}
+
+test "the server accepts just the requests that a plain model does" with scenarios {
+  set_time_limit(2m)
+  seed = each(0..4)
+  play(() => {
+    clients = [joined("ann"), invited("ida", :inspector).0, signed_in("admin")]
+    var rng = random.new(seed), sheets = List<Sheet>(), rule = starting_rule
+    for step in 1..=400 {
+      if sheets.count(it => not it.is_final()) < 2 {
+        owner = Person.all[rng.below(2)]
+        sheets.push(Sheet { id: drafted(clients[Int(owner)], hall_for(82)), owner, occupants: 82 })
+      }
+
+      // Most requests are about a worksheet that can still change.
+      var at = rng.below(sheets.size)
+      while sheets[at].is_final() and rng.below(20) > 0 { at = rng.below(sheets.size) }
+      (sheet, request) = (copy sheets[at], requests[rng.below(requests.size)])
+
+      // Half are sent by anyone at all, and half by someone whose job it is.
+      usual = if request is :decide(_) | :set_rule(_) { Person.admin } else { sheet.owner }
+      who = if rng.below(2) == 0 { Person.all[rng.below(3)] } else { usual }
+      is_accepted =
+        not (send(request, clients[Int(who)], clients[Int(sheet.owner)], sheet.id) fails _)
+      expect is_accepted == is_fair(request, who, sheet, rule)
+      if is_accepted {
+        match request {
+          :refloor(occupants) => sheets[at].occupants = occupants
+          :submit => sheets[at] = Sheet {
+            ..sheet,
+            status: :submitted,
+            filed: Filing { occupants: sheet.occupants, rule },
+          }
+          :decide(outcome) => sheets[at].status =
+            Status.from_name(outcome.name) else panic("each outcome is a status")
+          :delete => _ = sheets.remove(at)
+          :set_rule(new_rule) => rule = new_rule
+        }
+      }
+
+      if step % 100 == 0 {
+        kill()
+        start([])
+      }
+
+      expect_shown(clients, sheets, rule)
+    }
+
+    // A run that never got this far would have shown little.
+    expect sheets.any(it => it.status is :approved) and sheets.any(it => it.status is :denied)
+  })
+}
