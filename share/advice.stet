@@ -17,6 +17,11 @@ const measuring_cost: u32 = 200
 const widening_cost: u32 = 1_000
 
 pub fn Advice.new(floor: Plan, rule: CapacityRule) -> Advice {
+  // It never suggests a width that's no better than the door has now.
+  claim every it in result.suggestions {
+    floor.doors.has(it.door) and rule.capacity(it.width) > rule.capacity(it.door.width)
+  }
+
   lanes = routing.existing_lanes(floor, rule)
   extra_lanes = lanes.map(lane => Lane {
     door: lane.door,
@@ -38,6 +43,11 @@ pub fn Advice.new(floor: Plan, rule: CapacityRule) -> Advice {
 
 // The narrowest door, in whole inches, that serves this many.
 fn width_to_serve(rule: CapacityRule, people: Int) -> Width {
+  claim result.units % 100 == 0 and rule.capacity(result) >= people
+  claim every narrower: Width {
+    if people > 0 and narrower.units <= result.units - 100 { rule.capacity(narrower) < people }
+  }
+
   hundredths = max((people * rule.per_width.units).ceil_div(rule.people), rule.min_width.units)
   Inches.units(hundredths.ceil_div(100) * 100)
 }
