@@ -55,6 +55,8 @@ pub fn evacuate(floor: Plan, rule: CapacityRule) -> Evacuation {
   }
 
   proof evacuation_proof.nobody_is_lost(floor, rule, passages)
+
+  // No routes get more past the crowded rooms than these do.
   prove every other: List<Passage> {
     if is_possible(floor, rule, other) { reaching_outside(other) <= escaped }
   } by {

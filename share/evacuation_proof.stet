@@ -25,15 +25,7 @@ pub proof fn no_routes_beat_a_cut(
   }
 
   if is_possible(floor, rule, passages) {
-    rooms_and_doors_agree(floor, rule, passages, group)
-    the_rest_came_through_its_doors(floor.doors, rule, passages, group)
-
-    // No more leave a room than were in it.
-    sum_le(
-      floor.rooms,
-      room => if group.has(room.id) { 0 } else { leaving(passages, room.id) },
-      room => if group.has(room.id) { 0 } else { room.occupants },
-    )
+    what_is_spare_is_in_the_gap(floor, rule, passages, group)
   }
 }
 
@@ -68,32 +60,35 @@ pub proof fn a_tight_cut_is_full(
   require reaching_outside(passages) == most_past(floor, rule, group)
   claim is_full(floor, rule, passages, group)
 
-  the_gap_is_what_is_spare(floor, rule, passages, group)
-  no_term_exceeds_the_sum(floor.rooms, room => left_behind(room, passages, group))
-  no_term_exceeds_the_sum(passages, passage => unused(passage, rule, group))
+  what_is_spare_is_in_the_gap(floor, rule, passages, group)
 }
 
-// Routes fall short of a cut by at least what any door out of it has to spare.
-pub proof fn spare_capacity_is_in_the_gap(
+// Routes fall short of a cut by at least those left behind in any other room, and by at least what
+// any door out of it has to spare.
+pub proof fn what_is_spare_is_in_the_gap(
   floor: Plan,
   rule: CapacityRule,
   passages: [Passage],
   group: [Id],
 ) {
-  require is_possible(floor, rule, passages)
-  claim every it in passages {
-    spare = if leads_out_of(it.door, group) {
-      rule.capacity(it.door.width) - it.people.abs()
-    } else {
-      0
-    }
+  spec gap = most_past(floor, rule, group) - reaching_outside(passages)
 
-    reaching_outside(passages) + spare <= most_past(floor, rule, group)
+  require is_possible(floor, rule, passages)
+
+  claim gap >= 0
+  claim every room in floor.rooms {
+    group.has(room.id) or room.occupants - leaving(passages, room.id) <= gap
   }
+
+  claim every it in passages { serves_out_of(rule, it.door, group) - it.people.abs() <= gap }
 
   the_gap_is_what_is_spare(floor, rule, passages, group)
   no_term_exceeds_the_sum(floor.rooms, room => left_behind(room, passages, group))
   no_term_exceeds_the_sum(passages, passage => unused(passage, rule, group))
+}
+
+pub spec fn serves_out_of(rule: CapacityRule, door: Door, group: [Id]) -> Int {
+  if leads_out_of(door, group) { rule.capacity(door.width) } else { 0 }
 }
 
 // How many stay in a room that isn't in `group`.
@@ -103,7 +98,7 @@ spec fn left_behind(room: Room, passages: [Passage], group: [Id]) -> Int {
 
 // How many more a passage could take out of `group`.
 spec fn unused(passage: Passage, rule: CapacityRule, group: [Id]) -> Int {
-  (if leads_out_of(passage.door, group) { rule.capacity(passage.door.width) } else { 0 })
+  serves_out_of(rule, passage.door, group)
     + out_of_the_rest(passage, group)
     - (if passage.door.to is none { passage.people } else { 0 })
 }
@@ -120,26 +115,13 @@ proof fn the_gap_is_what_is_spare(
       + passages.sum(passage => unused(passage, rule, group))
 
   rooms_and_doors_agree(floor, rule, passages, group)
-  prove floor.doors.sum(door => if leads_out_of(door, group) {
-    rule.capacity(door.width)
-  } else {
-    0
-  })
-    == passages.sum(it => if leads_out_of(it.door, group) {
-      rule.capacity(it.door.width)
-    } else {
-      0
-    })
-
+  prove floor.doors.sum(door => serves_out_of(rule, door, group))
+    == passages.sum(it => serves_out_of(rule, it.door, group))
   prove floor.rooms.sum(room => left_behind(room, passages, group))
     == floor.rooms.sum(room => if group.has(room.id) { 0 } else { room.occupants })
       - floor.rooms.sum(room => if group.has(room.id) { 0 } else { leaving(passages, room.id) })
   prove passages.sum(passage => unused(passage, rule, group))
-    == passages.sum(it => if leads_out_of(it.door, group) {
-      rule.capacity(it.door.width)
-    } else {
-      0
-    })
+    == passages.sum(it => serves_out_of(rule, it.door, group))
       + passages.sum(passage => out_of_the_rest(passage, group))
       - reaching_outside(passages)
 }
@@ -148,27 +130,6 @@ proof fn no_term_exceeds_the_sum<T: Exact>(items: [T], term: fn(T) -> Int) {
   require every item in items { term(item) >= 0 }
   claim items.sum(term) >= 0
   claim every item in items { term(item) <= items.sum(term) }
-}
-
-// Whoever gets out, and didn't begin outside the group, went through one of the doors out of it.
-proof fn the_rest_came_through_its_doors(
-  doors: [Door],
-  rule: CapacityRule,
-  passages: [Passage],
-  group: [Id],
-) {
-  require passages.map(passage => passage.door) == doors
-  require every it in passages { it.people.abs() <= rule.capacity(it.door.width) }
-  claim reaching_outside(passages)
-    <= passages.sum(passage => out_of_the_rest(passage, group))
-      + doors.sum(door => if leads_out_of(door, group) { rule.capacity(door.width) } else { 0 })
-
-  prove doors.sum(door => if leads_out_of(door, group) { rule.capacity(door.width) } else { 0 })
-    == passages.sum(it => if leads_out_of(it.door, group) {
-      rule.capacity(it.door.width)
-    } else {
-      0
-    })
 }
 
 // How many a passage takes out of the rooms that aren't in `group`.

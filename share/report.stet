@@ -1,13 +1,15 @@
 // What a worksheet says about a floor: who gets out, where a crowd backs up, and which doors hold
 // it.
 part report_proof
+part what_if
 
 import ./capacity { CapacityRule }
 import ./evacuation {
-  Passage, evacuate, has_way_out_for_all, is_possible, leads_out_of, leaving, is_least_cut,
+  Passage, evacuate, has_way_out_for_all, is_least_cut, is_possible, leads_out_of, leaving,
   most_past, reaching_outside,
 }
 import ./evacuation_proof
+import ./evacuation_proof { serves_out_of }
 import ./plan { Door, Id, Plan, Room, has_room, max_occupants }
 
 // Connected rooms that hold more people than the doors out of them serve. It's a matter of chance
@@ -74,9 +76,13 @@ pub fn Report.new(floor: Plan, rule: CapacityRule) -> Report {
     panic("the rooms that were found aren't all crowded")
   }
 
+  // The bottlenecks' shortfalls add up to that of all the crowded rooms.
   proof the_rest_get_out(floor, rule, found.crowded)
   prove bottlenecks.map(it => it.stuck()) == groups.map(group => shortfall(floor, rule, group))
   prove bottlenecks.sum(it => it.stuck()) == groups.sum(group => shortfall(floor, rule, group))
+
+  // A marked door leads out of the crowded rooms or serves nobody, and each of those rooms is
+  // marked.
   prove every it in bottlenecks {
     every door in it.limiting_doors {
       floor.doors.has(door)
@@ -96,6 +102,7 @@ pub fn Report.new(floor: Plan, rule: CapacityRule) -> Report {
     }
   }
 
+  // Any best routes fill the doors out of the crowded rooms, and empty the other rooms.
   prove every routes: List<Passage> {
     if is_possible(floor, rule, routes) and reaching_outside(routes) == found.escaped {
       evacuation_proof.is_full(floor, rule, routes, found.crowded)
@@ -138,8 +145,7 @@ fn crowded_groups(floor: Plan, rule: CapacityRule, crowded: [Id]) -> List<List<I
   usable =
     floor.doors.filter(door => rule.capacity(door.width) > 0 and not leads_out_of(door, crowded))
   var groups = List<List<Id>>()
-  for done, id in crowded {
-    invariant every earlier in crowded[..done] { groups.any(group => group.has(earlier)) }
+  for id in crowded {
     invariant every group in groups { is_part_of(floor, rule, group, crowded) }
     invariant groups.sum(group => shortfall(floor, rule, group))
       == shortfall(floor, rule, covered(crowded, groups))
@@ -148,18 +154,13 @@ fn crowded_groups(floor: Plan, rule: CapacityRule, crowded: [Id]) -> List<List<I
     places = reachable(usable, id)
     joined = places.filter_map(side => side)
     prove every room_id: Id { joined.has(room_id) == places.has(room_id) }
-    prove every door in usable { not leads_out_of(door, joined) }
-    prove is_part_of(floor, rule, joined, crowded)
-    prove every group in groups { usable.all(door => not leads_out_of(door, group)) }
-    prove every group in groups {
-      every room_id in joined { not group.has(room_id) }
-    }
 
+    // No usable door leads into an earlier group, so this one shares no room with them.
+    prove every group in groups { usable.all(door => not leads_out_of(door, group)) }
     proof shortfalls_add_up(floor, rule, crowded, groups, joined)
     groups.push(joined)
   }
 
-  prove covered(crowded, groups) == crowded
   groups
 }
 
@@ -181,6 +182,7 @@ fn bottleneck(floor: Plan, rule: CapacityRule, group: [Id]) -> Bottleneck {
     capacity: doors_out.sum(door => rule.capacity(door.width)),
   }
 
+  // The limiting doors are those out of the group together with its dead ends.
   spec held: List<Id> = floor.rooms.map(room => room.id).filter(id => not ways_out.has(id))
   prove other_doors.all(door => not leads_out_of(door, group))
   prove every id in group { not ways_out.has(id) }
@@ -272,68 +274,4 @@ pub proof fn only_marked_doors_matter(report: Report, altered: Plan, routes: [Pa
       == floor.doors.map(door => serves_out_of(report.rule, door, group))
     prove most_past(altered, report.rule, group) == most_past(floor, report.rule, group)
   }
-}
-
-// ## What if
-
-// How many more people this room could hold, with all of those getting out too.
-pub fn Report.room_for_more(self, room: Room) -> Int {
-  claim if @floor.rooms.has(room) { 0 <= result <= max_occupants - room.occupants }
-
-  // If she then adds people to the room, up to this many get out, and any more are left inside.
-  claim every later: Report {
-    every added in 0..=max_occupants {
-      if later.rule == @rule and has_more_people(@floor, room, added, later.floor) {
-        later.escaped == @escaped + min(added, result)
-      }
-    }
-  }
-
-  var packed = copy @floor.rooms
-  for edit other in packed {
-    if other.id == room.id { other.occupants = max_occupants }
-  }
-
-  fullest = Plan { rooms: packed, doors: @floor.doors }
-  most = evacuate(fullest, @rule).escaped
-  proof if @floor.rooms.has(room) { each_gets_out_until_full(self, room, fullest, most) }
-  most - @escaped
-}
-
-// Whether `altered` is this floor with that many more in one of its rooms.
-spec fn has_more_people(floor: Plan, room: Room, added: Int, altered: Plan) -> Bool {
-  floor.rooms.has(room)
-    and altered.doors == floor.doors
-    and altered.rooms.size == floor.rooms.size
-    and every i, it in floor.rooms {
-      altered.rooms[i].id == it.id
-        and altered.rooms[i].occupants == it.occupants + if it.id == room.id { added } else { 0 }
-    }
-}
-
-// How many more would be stuck if a fire cut off this door.
-pub fn Report.stuck_if_blocked(self, door: Door) -> Int {
-  // Just that many more are left inside if the door carries nobody.
-  claim every later: Report {
-    if later.rule == @rule and is_unmeasured_in(@floor, door, later.floor) {
-      later.stuck == @stuck + result
-    }
-  }
-
-  // Blocking a door never helps, and never strands more people than were using it.
-  claim every it in @passages {
-    if it.door == door { 0 <= result <= it.people.abs() }
-  }
-
-  blocked = @floor.without_door(door.id)
-  found = evacuate(blocked, @rule)
-  proof blocking_costs_what_is_lost(self, door, blocked, found.escaped)
-  found.stuck - @stuck
-}
-
-// Whether `altered` is this floor with one door's width rubbed out.
-spec fn is_unmeasured_in(floor: Plan, door: Door, altered: Plan) -> Bool {
-  altered.rooms == floor.rooms
-    and altered.doors
-      == floor.doors.map(it => if it.id == door.id { Door { ..it, width: none } } else { it })
 }

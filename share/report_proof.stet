@@ -63,10 +63,6 @@ proof fn two_shortfalls_add_up(
     == shortfall(floor, rule, earlier) + shortfall(floor, rule, added)
 }
 
-spec fn serves_out_of(rule: CapacityRule, door: Door, group: [Id]) -> Int {
-  if leads_out_of(door, group) { rule.capacity(door.width) } else { 0 }
-}
-
 // Whether `held` has the bottleneck's rooms, and only its limiting doors lead out of there.
 spec fn holds_in(floor: Plan, bottleneck: Bottleneck, held: [Id]) -> Bool {
   (every room in bottleneck.rooms { held.has(room.id) }) and every door in floor.doors {
@@ -110,9 +106,6 @@ proof fn the_marked_doors_are_a_cut(
 
   spec all_held: List<Id> =
     floor.rooms.map(room => room.id).filter(id => is_held(floor, bottlenecks, id))
-  prove every room in floor.rooms {
-    all_held.has(room.id) == is_held(floor, bottlenecks, room.id)
-  }
 
   prove every room in floor.rooms {
     if crowded.has(room.id) { all_held.has(room.id) }
@@ -138,123 +131,3 @@ spec fn has_neighbors(found: [Id?], doors: [Door], place: Id?) -> Bool {
 }
 
 spec fn is_in(group: [Id], place: Id?) -> Bool { place is some(id) and group.has(id) }
-
-// ## What if
-// Each count is its floor's least cut, so these compare the cuts of two floors.
-
-proof fn is_a_least_cut(report: Report) {
-  claim is_least_cut(report.floor, report.rule, report.escaped)
-
-  evacuation_proof.a_tight_cut_is_least(report.floor, report.rule, report.passages)
-}
-
-// A room's occupants count toward just the cuts that leave it out.
-proof fn cuts_with_more_people(
-  floor: Plan,
-  rule: CapacityRule,
-  room: Room,
-  added: Int,
-  altered: Plan,
-) {
-  require has_more_people(floor, room, added, altered)
-  claim every group: List<Id> {
-    most_past(altered, rule, group)
-      == most_past(floor, rule, group) + if group.has(room.id) { 0 } else { added }
-  } by {
-    prove altered.rooms.map(it => if group.has(it.id) { 0 } else { Int(it.occupants) })
-      == floor.rooms.map(it => if group.has(it.id) {
-        0
-      } else if it.id == room.id {
-        it.occupants + added
-      } else {
-        it.occupants
-      })
-
-    sum_differs_at(
-      floor.rooms,
-      floor.rooms.find(room) else 0,
-      it => if group.has(it.id) { 0 } else { it.occupants },
-      it => if group.has(it.id) {
-        0
-      } else if it.id == room.id {
-        it.occupants + added
-      } else {
-        it.occupants
-      },
-    )
-  }
-}
-
-// `most` get out when the room is as full as it can be.
-proof fn each_gets_out_until_full(report: Report, room: Room, fullest: Plan, most: Int) {
-  spec (floor, rule, places) = (report.floor, report.rule, max_occupants - room.occupants)
-
-  require has_more_people(floor, room, places, fullest) and is_least_cut(fullest, rule, most)
-
-  claim report.escaped <= most <= report.escaped + places
-  claim every later: Report {
-    every added in 0..=max_occupants {
-      if later.rule == rule and has_more_people(floor, room, added, later.floor) {
-        later.escaped == min(report.escaped + added, most)
-      }
-    }
-  } by {
-    is_a_least_cut(later)
-    cuts_with_more_people(floor, rule, room, added, later.floor)
-  }
-
-  is_a_least_cut(report)
-  cuts_with_more_people(floor, rule, room, places, fullest)
-}
-
-proof fn cuts_without_a_door(floor: Plan, rule: CapacityRule, door: Door, blocked: Plan) {
-  require floor.doors.has(door) and blocked.rooms == floor.rooms
-  require blocked.doors == floor.doors.filter(it => it.id != door.id)
-  claim every group: List<Id> {
-    most_past(blocked, rule, group)
-      == most_past(floor, rule, group) - serves_out_of(rule, door, group)
-  } by {
-    spec at = floor.doors.find(door) else 0
-    prove every i, it in floor.doors { i == at or it.id != door.id }
-    sum_differs_at(
-      floor.doors,
-      at,
-      it => serves_out_of(rule, it, group),
-      it => if it.id != door.id { serves_out_of(rule, it, group) } else { 0 },
-    )
-  }
-}
-
-// `remaining` get out of `blocked`, which is the floor without that door.
-proof fn blocking_costs_what_is_lost(report: Report, door: Door, blocked: Plan, remaining: Int) {
-  spec (floor, rule) = (report.floor, report.rule)
-
-  require blocked.rooms == floor.rooms
-    and blocked.doors == floor.doors.filter(it => it.id != door.id)
-  require is_least_cut(blocked, rule, remaining)
-
-  claim every later: Report {
-    if later.rule == rule and is_unmeasured_in(floor, door, later.floor) {
-      later.escaped == remaining
-    }
-  } by {
-    is_a_least_cut(later)
-    prove every group: List<Id> {
-      most_past(later.floor, rule, group) == most_past(blocked, rule, group)
-    }
-  }
-
-  claim every it in report.passages {
-    if it.door == door {
-      report.escaped - it.people.abs() <= remaining <= report.escaped
-    }
-  } by {
-    prove floor.doors.has(door)
-    cuts_without_a_door(floor, rule, door, blocked)
-    prove every group: List<Id> {
-      report.escaped - it.people.abs() <= most_past(blocked, rule, group)
-    } by {
-      evacuation_proof.spare_capacity_is_in_the_gap(floor, rule, report.passages, group)
-    }
-  }
-}

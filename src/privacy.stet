@@ -91,9 +91,6 @@ pub fn a_case_shows_nothing_of_a_working_copy(
   after = answer(() => office.open(staff, db, asked_id))
   found_after = answer(() => access.submitted(db, staff, asked_id))
   prove identical(found_before, found_after)
-  prove if before is :replied(first) and after is :replied(second) {
-    identical(first.application, second.application) and identical(first.history, second.history)
-  }
 
   proof_only(identical(before, after))
 }
