@@ -17,6 +17,11 @@ The brief is silent on these. Each says what the app does today.
 - An unmeasured door carries nobody, and nor does one that's under the minimum width.
 - The number who get out is the most that any choice of routes could get out.
 
+### The marks and the what-if figures
+- A door that's marked as limiting carries all that it can, and widening the unmarked doors gets nobody else out.
+- A floor where everyone gets out has no marked door or room. Everyone gets out of a room that isn't marked.
+- A room's spare places, and the number left inside by a blocked door, are what she'd find by trying it.
+
 ### The capacity rule
 - The office's rules are numbered from 1 with no gap, in the order that they were set.
 - The one in force is the last that was set. Once there is one, the starting rule never comes back by itself.
