@@ -154,3 +154,20 @@ test "a floor that passes shows what it would lose with each exit" {
       == ["Exit 1", "40 left inside", "Exit 2", "All still get out"]
   })
 }
+
+test "she's told that other doors could take a door's people only if they'd all get out" {
+  play(() => {
+    ann = joined("ann")
+    tab = ann.open_tab("/worksheets/{drafted(ann, plan_of([100], [(1, 0, 36), (1, 0, 36)]))}")
+    tab.click(css("td button", text: "Exit 1"))
+    expect tab.has_text(css(".outlook"), "If it were blocked, other doors could take them.")
+
+    // Either studio could fill the hall's exit by itself, and each has just one door.
+    two_studios = plan_of([200, 200, 0], [(1, 3, 36), (2, 3, 36), (3, 0, 36)])
+    tab.visit("/worksheets/{drafted(ann, two_studios)}")
+    tab.click(css("td button", text: "Door 1"))
+    expect tab.texts(css(".outlook")) == [
+      "At 36 in it serves 180, and carries 180. If it were blocked, the same number would be left inside, but perhaps not the same people.",
+    ]
+  })
+}
