@@ -59,7 +59,7 @@ pub view RoomPanel(report: Report, room: Room, is_editable: Bool, on.change: Pla
 
 pub view DoorPanel(report: Report, passage: Passage, is_editable: Bool, on.change: Plan, on.close) {
   live door = passage.door
-  live if_blocked = report.stuck_if_blocked(@door)
+  live blocking = report.blocking(passage)
 
   <Panel title={@door.title()} on.close={on.close()}>
     <p><DoorBadge status={DoorStatus(report, passage)}/>" {door_status.route(report, passage)}"</p>
@@ -76,10 +76,10 @@ pub view DoorPanel(report: Report, passage: Passage, is_editable: Bool, on.chang
       } else {
         "It carries nobody until it's measured."
       }
-      if @if_blocked > 0 {
-        " If it were blocked, {@if_blocked.with_commas()} more would be left inside."
-      } else if passage.people != 0 {
-        " If it were blocked, other doors could take them."
+      match @blocking {
+        :leaves_more(more) => " If it were blocked, {more.with_commas()} more would be left inside."
+        :others_take_them => " If it were blocked, other doors could take them."
+        :unused => {}
       }
     </p>
     if is_editable {
