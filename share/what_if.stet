@@ -56,24 +56,30 @@ pub fn Report.stuck_if_blocked(self, door: Door) -> Int {
   found.stuck - @stuck
 }
 
-pub type Blocking = unused | others_take_them | leaves_more(people: Int)
+pub type Blocking = unused | others_take_them | leaves_as_many | leaves_more(people: Int)
 
 // What to tell someone who asks what would happen if this door were blocked.
 pub fn Report.blocking(self, passage: Passage) -> Blocking {
   // She's only told that other doors could take its people if nobody would be left inside.
   claim every later: Report {
-    if later.rule == @rule and is_unmeasured_in(@floor, passage.door, later.floor) {
+    if @passages.has(passage)
+        and later.rule == @rule
+        and is_unmeasured_in(@floor, passage.door, later.floor) {
       match result {
         :others_take_them => later.stuck == 0
+        :leaves_as_many => later.stuck == @stuck > 0
         :leaves_more(people) => people > 0 and later.stuck == @stuck + people
-        :unused => passage.people == 0 and later.stuck <= @stuck
+        :unused => passage.people == 0 and later.stuck == @stuck
       }
     }
   }
 
   more = @stuck_if_blocked(passage.door)
   if more > 0 { return :leaves_more(more) }
-  if passage.people == 0 { :unused } else { :others_take_them }
+  if passage.people == 0 { return :unused }
+
+  // On a floor that fails, those who were stuck may just take the places of those who are cut off.
+  if @stuck > 0 { :leaves_as_many } else { :others_take_them }
 }
 
 // Whether `altered` is this floor with one door's width rubbed out.

@@ -78,6 +78,7 @@ pub view DoorPanel(report: Report, passage: Passage, is_editable: Bool, on.chang
       }
       match @blocking {
         :leaves_more(more) => " If it were blocked, {more.with_commas()} more would be left inside."
+        :leaves_as_many => " If it were blocked, the same number would be left inside, but perhaps not the same people."
         :others_take_them => " If it were blocked, other doors could take them."
         :unused => {}
       }
