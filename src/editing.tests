@@ -154,6 +154,21 @@ test "a room is dragged and resized, but not onto another" {
   })
 }
 
+test "dropping a room doesn't undo the occupants that another window gave it meanwhile" {
+  play(() => {
+    ann = joined("ann")
+    id = drafted(ann, hall_for(50))
+    tab = ann.open_tab("/worksheets/{id}")
+    tab.point_at(css("#floor-plan"), 100.0, 30.0)
+    tab.pointer_down()
+    tab.point_at(css("#floor-plan"), 148.0, 30.0)
+    save(ann, id, hall_for(300))
+    wait(2s)
+    tab.pointer_up()
+    expect verdict(tab) == ["120 people can't get out", "300", "180", "120"]
+  })
+}
+
 test "the arrow keys move and resize a room" {
   play(() => {
     ann = joined("ann")
