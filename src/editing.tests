@@ -2,7 +2,7 @@
 import test_tabs { BrowserTab, css, role, wait }
 import server/scenarios
 import ../share/area { Area }
-import ../share/plan { Plan, plan_of }
+import ../share/plan { Door, Plan, Room, RoomName, Width, plan_of }
 import ./account { joined }
 import ./main { play }
 import ./workspace { open_example, verdict }
@@ -166,6 +166,80 @@ test "dropping a room doesn't undo the occupants that another window gave it mea
     wait(2s)
     tab.pointer_up()
     expect verdict(tab) == ["120 people can't get out", "300", "180", "120"]
+  })
+}
+
+// The edits that take a while, so that the floor can change under them. Each is about room 2.
+type Gesture = move | resize | rename | measure | add_door
+
+fn begin(tab: BrowserTab, gesture: Gesture) {
+  pick(tab, if gesture is :measure { "Door 2" } else { "Room 2" })
+  match gesture {
+    :move | :resize => {
+      (x, y) = if gesture is :move { (300.0, 30.0) } else { (384.0, 144.0) }
+      tab.point_at(css("#floor-plan"), x, y)
+      tab.pointer_down()
+      tab.point_at(css("#floor-plan"), x + 48.0, y)
+    }
+    :rename => tab.type(role(:field, "Name"), "Loft")
+    :measure => tab.type("Width (in)", "44")
+    :add_door => tab.click("Add a door")
+  }
+}
+
+fn finish(tab: BrowserTab, gesture: Gesture) {
+  match gesture {
+    :move | :resize => tab.pointer_up()
+    :rename | :measure => tab.press("enter")
+    :add_door => tab.click("Add door")
+  }
+}
+
+fn after_gesture(floor: Plan, gesture: Gesture) -> Plan {
+  (room, door) = (floor.rooms[1], floor.doors[1])
+  match gesture {
+    :move => floor.with_room(Room { ..room, area: room.area.moved(2, 0) })
+    :resize => floor.with_room(Room { ..room, area: room.area.stretched(2, 0) })
+    :rename => floor.with_room(Room { ..room, name: "Loft" })
+    :measure => floor.with_door(Door { ..door, width: 44 })
+    :add_door => floor.with_door(Door { id: 3, from: 2, to: none, width: none })
+  }
+}
+
+test "an edit that's under way keeps all that another window changes meanwhile" {
+  set_time_limit(2m)
+  gesture = each(Gesture.all)
+  play(() => {
+    (ann, first) = (joined("ann"), plan_of([5, 6], [(1, 0, 36), (2, 1, 36)]))
+    id = drafted(ann, first)
+    tab = ann.open_tab("/worksheets/{id}")
+    begin(tab, gesture)
+
+    // It changes every part of the room and its door that the gesture doesn't.
+    name: RoomName = if gesture is :rename { "Room 2" } else { "Attic" }
+    width: Width = if gesture is :measure { 36 } else { 40 }
+    changed = first.with_room(Room { id: 2, name, occupants: 300, area: Area(8, 1, 7, 5) })
+      .with_door(Door { id: 2, name: "Hatch", from: 2, to: none, width })
+
+    save(ann, id, changed)
+    wait(2s)
+    finish(tab, gesture)
+    expect application_of(ann, id).floor == after_gesture(changed, gesture)
+  })
+}
+
+test "an edit that's under way doesn't bring back a room that another window removes" {
+  set_time_limit(2m)
+  gesture = each(Gesture.move, Gesture.resize, Gesture.rename, Gesture.measure)
+  play(() => {
+    (ann, first) = (joined("ann"), plan_of([5, 6], [(1, 0, 36), (2, 1, 36)]))
+    id = drafted(ann, first)
+    tab = ann.open_tab("/worksheets/{id}")
+    begin(tab, gesture)
+    save(ann, id, first.without_room(2))
+    wait(2s)
+    finish(tab, gesture)
+    expect application_of(ann, id).floor == first.without_room(2)
   })
 }
 
