@@ -1,34 +1,39 @@
 // Moving and resizing a room, with a pointer or the arrow keys.
 import page
 import ../../../share/area { Area }
-import ../../../share/plan { Room }
+import ../../../share/plan { Id, Plan, Room }
 
 pub type Grip = body | corner
 
-data Held { room: Room, grip: Grip, start_x: F64, start_y: F64, pixels_a_square: F64, area: Area }
+// It has only the room's id, since the room may change while it's held. `across` and `down` are how
+// many squares the pointer has gone.
+data Held {
+  room_id: Id,
+  grip: Grip,
+  start_x: F64,
+  start_y: F64,
+  pixels_a_square: F64,
+  across: Int = 0,
+  down: Int = 0,
+}
 
 // `frame_width` is how many squares wide the drawing is.
-pub helper room_dragger(frame_width: F64, on.drop: Room) {
+pub helper room_dragger(floor: Plan, frame_width: F64, on.drop: Room) {
   var held: Held? = none
 
   // The room as it would be if it were dropped now, once it has moved.
-  pub live preview: Room? = if @held is some(it) and it.area != it.room.area {
-    Room { ..it.room, area: it.area }
-  } else {
-    none
-  }
+  pub live preview: Room? = if @held is some(it) { carried(floor, it) } else { none }
 
   pub fn press(room: Room, grip: Grip, event: PointerEvent) {
     if event.button != 0 { return }
     drawing = page.rect("#floor-plan") else return
     event.stop_propagation()  // Otherwise the whole drawing would pan.
     @held = Held {
-      room,
+      room_id: room.id,
       grip,
       start_x: event.client_x,
       start_y: event.client_y,
       pixels_a_square: drawing.width / frame_width,
-      area: room.area,
     }
   }
 
@@ -36,7 +41,7 @@ pub helper room_dragger(frame_width: F64, on.drop: Room) {
     it = @held else return
     across = squares(event.client_x - it.start_x, it.pixels_a_square)
     down = squares(event.client_y - it.start_y, it.pixels_a_square)
-    @held = Held { ..it, area: adjusted(it.room.area, it.grip, across, down) }
+    @held = Held { ..it, across, down }
   }
 
   pub fn release() {
@@ -56,6 +61,12 @@ pub helper room_dragger(frame_width: F64, on.drop: Room) {
       area: adjusted(room.area, if event.shift { :corner } else { :body }, across, down),
     })
   }
+}
+
+fn carried(floor: Plan, held: Held) -> Room? {
+  room = try floor.room(held.room_id)
+  area = adjusted(room.area, held.grip, held.across, held.down)
+  if area == room.area { none } else { Room { ..room, area } }
 }
 
 fn squares(pixels: F64, pixels_a_square: F64) -> Int {

@@ -20,7 +20,8 @@ pub view Drawing(
 ) {
   live frame = geometry.frame_for(report.floor.areas())
   live spots = door_spots(report.floor)
-  live dragger = room_dragger(@frame.width, on.drop: on.change(report.floor.with_room(value)))
+  live dragger =
+    room_dragger(report.floor, @frame.width, on.drop: on.change(report.floor.with_room(value)))
   live resizable = if is_editable and selected is some(:room(id)) {
     report.floor.room(id)
   } else {
