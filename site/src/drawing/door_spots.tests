@@ -47,3 +47,21 @@ test "every door gets a spot" (occupants: [Some; 5], doors: List<(Few, Few, Some
   floor = small_floor(occupants, doors)
   expect places(floor).count(((x, y)) => x.is_finite() and y.is_finite()) == floor.doors.size
 }
+
+// A door's tag is at least 52 by 34 of the drawing's units, and a square is 24.
+fn are_all_in_sight(floor: Plan) -> Bool {
+  spots = places(floor)
+  every i, (x, y) in spots {
+    spots[..i].all(((other_x, other_y)) => {
+      24.0 * (x - other_x).abs() >= 52.0 or 24.0 * (y - other_y).abs() >= 34.0
+    })
+  }
+}
+
+test "a door on a line isn't drawn on top of another" {
+  // The line from room 1 to room 4 has its middle at the door between rooms 2 and 3.
+  expect are_all_in_sight(plan_of([0, 0, 0, 0], [(2, 3, 36), (1, 4, 36)]))
+
+  // Rooms 10 and 18 have no outer wall, and one is below the other.
+  expect are_all_in_sight(plan_of(List.filled(32, 0), [(10, 0, 36), (18, 0, 36)]))
+}
