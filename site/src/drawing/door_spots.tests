@@ -1,4 +1,5 @@
 import ../../../share/evacuation { Few, Some, small_floor }
+import ../../../share/model { drawn_floor }
 import ../../../share/plan { Room, plan_of }
 
 // These rooms are 8 wide and 6 high, in rows of eight from (0, 0).
@@ -64,4 +65,25 @@ test "a door on a line isn't drawn on top of another" {
 
   // Rooms 10 and 18 have no outer wall, and one is below the other.
   expect are_all_in_sight(plan_of(List.filled(32, 0), [(10, 0, 36), (18, 0, 36)]))
+}
+
+test "no door hides another, or is off the edge of the drawing" (seed: Int) {
+  floor = drawn_floor(seed, max_rooms: 32, max_doors: 40)
+  expect are_all_in_sight(floor)
+  frame = geometry.frame_for(floor.areas())
+  for (x, y) in places(floor) {
+    expect frame.left + 1.0 <= x <= frame.left + frame.width - 1.0
+    expect frame.top + 0.5 <= y <= frame.top + frame.height - 0.5
+  }
+}
+
+test "each door is in its room's wall, or on a line that starts there" (seed: Int) {
+  // Few drawn floors have an inner room with this many exits.
+  many_exits = plan_of(List.filled(24, 0), List.filled(5, (10, 0, 36)))
+  floor = each(drawn_floor(seed, max_rooms: 32, max_doors: 120), many_exits)
+  for i, spot in door_spots(floor) {
+    (start, area) = (spot.link?.0 else spot.at, area_of(floor, floor.doors[i].from))
+    expect F64(area.left) - 0.01 <= start.x <= F64(area.right()) + 0.01
+    expect F64(area.top) - 0.01 <= start.y <= F64(area.bottom()) + 0.01
+  }
 }
