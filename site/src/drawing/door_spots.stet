@@ -2,7 +2,7 @@
 import ../../../share/area { Area, Wall }
 import ../../../share/plan { Door, Id, Plan }
 import ./geometry
-import ./geometry { Point }
+import ./geometry { Bounds, Point }
 
 // `heading` points from the door's `from` to its `to`. If it has no wall to be in, `link` has the
 // ends of a line that's drawn through it.
@@ -22,11 +22,13 @@ pub fn door_spots(floor: Plan) -> List<DoorSpot> {
     walls.push(chosen)
   }
 
-  List.filled_by(floor.doors.size, i => {
+  natural = List.filled_by(floor.doors.size, i => {
     (wall, stretch) = walls[i] else return linked_spot(floor, i)
     share = F64(2 * doors_in(stretch, walls[..i]) + 1) / F64(2 * doors_in(stretch, walls))
     DoorSpot { at: stretch.point_at(share), heading: geometry.outward(wall) }
   })
+
+  spread_out(natural, geometry.frame_for(floor.areas()))
 }
 
 fn doors_in(stretch: Stretch, walls: [(Wall, Stretch)?]) -> Int {
@@ -123,8 +125,12 @@ fn linked_spot(floor: Plan, position: Size) -> DoorSpot {
     F64(floor.doors[..position].count(other => other.touches(door.from) and joins(other, door.to)))
   to = door.to else {
     up = geometry.outward(:top)
-    start = Point { x: F64(area.left) + 1.0 + twins * link_spacing, y: F64(area.top) }
-    end = Point { x: start.x, y: geometry.bounds_of(floor.areas()).top - 1.0 }
+    start = Point { x: F64(area.left) + 1.0, y: F64(area.top) }
+    end = Point {
+      x: start.x + twins * link_spacing,
+      y: geometry.bounds_of(floor.areas()).top - 1.0,
+    }
+
     return DoorSpot { at: end, heading: up, link: (start, end) }
   }
 
@@ -139,3 +145,53 @@ fn linked_spot(floor: Plan, position: Size) -> DoorSpot {
 }
 
 fn joins(door: Door, side: Id?) -> Bool { door.to == side or side == door.from }
+
+// ## Keeping the doors' tags apart
+
+// The smallest tag, in squares.
+const tag_width = 2.2
+const tag_height = 1.45
+
+// The ways that a tag can be moved, shortest first. A step up or down counts `weight` times over.
+fn sidesteps(weight: F64) -> List<Point> {
+  steps = List.filled_by(13 * 25, i => Point {
+    x: F64(i % 13 - 6) * link_spacing,
+    y: F64(i / 13 - 12) * 1.5,
+  })
+
+  steps.sorted_by(step => step.x.abs() + weight * step.y.abs())
+}
+
+const any_way: List<Point> = sidesteps(1.0)
+const sideways: List<Point> = sidesteps(3.0)
+
+// Moves each tag that would cover another to the nearest free place, if there is one. The doors
+// that are in walls choose first.
+fn spread_out(take spots: List<DoorSpot>, frame: Bounds) -> List<DoorSpot> {
+  var taken = List<Point>()
+  for i in List.filled_by(spots.size, i => i).sorted_by(i => spots[i].link is not none) {
+    wanted = frame.nearest_inside(spots[i].at, inset: tag_width / 2.0)
+
+    // A tag that only moved along its line would have its arrow on the other tag.
+    is_upright = spots[i].link is not none and spots[i].heading.y.abs() > 0.7
+    steps = if is_upright { sideways[..] } else { any_way[..] }
+    step = steps.first_where(it => is_free(wanted.plus(it, 1.0), frame, taken))
+    at = step.map(it => wanted.plus(it, 1.0)) else wanted
+    spots[i] = spots[i].moved_to(at)
+    taken.push(at)
+  }
+
+  spots
+}
+
+fn is_free(at: Point, frame: Bounds, taken: [Point]) -> Bool {
+  frame.nearest_inside(at, inset: tag_width / 2.0) == at
+    and taken.all(it => (it.x - at.x).abs() >= tag_width or (it.y - at.y).abs() >= tag_height)
+}
+
+// A tag that leaves its wall gets a line back to it.
+fn DoorSpot.moved_to(self, at: Point) -> DoorSpot {
+  if at == @at { return self }
+  (start, end) = @link else (@at, @at)
+  DoorSpot { at, heading: @heading, link: (start, if end == @at { at } else { end }) }
+}

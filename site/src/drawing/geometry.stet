@@ -46,6 +46,14 @@ pub fn Bounds.view_box(self) -> Text {
   [@left, @top, @width, @height].map(it => "{it * square}").join(" ")
 }
 
+// The nearest point that's at least `inset` from every edge.
+pub fn Bounds.nearest_inside(self, point: Point, inset: F64) -> Point {
+  Point {
+    x: point.x.clamp(@left + inset, @left + @width - inset),
+    y: point.y.clamp(@top + inset, @top + @height - inset),
+  }
+}
+
 // The smallest box that holds every area.
 pub fn bounds_of(areas: [Area]) -> Bounds {
   left = areas.map(area => Int(area.left)).min() else 0
