@@ -68,6 +68,15 @@ test "an account holds up to 100 worksheets" with scenarios {
   })
 }
 
+test "an architect who has had 100 worksheets decided can start another" with scenarios {
+  play(() => {
+    (ann, admin) = (joined("ann"), signed_in("admin"))
+    for _ in 0..100 { rule_on(admin, filed(ann, 50), :approved) }
+    _ = ann.send(Server.worksheets.create(premises("Studio")))
+    expect listed_names(ann).size == 101
+  })
+}
+
 test "nobody else can open or change a draft, or tell that it exists" with scenarios {
   play(() => {
     ann = joined("ann")
