@@ -74,6 +74,16 @@ export mutation duplicate(user: User, edit db: State, edit tx: Tx, id: Text) -> 
 }
 
 fn add(user: User, edit db: State, edit tx: Tx, premises: Premises, floor: Plan) -> Text {
+  // She's never refused for good: one of the worksheets that are in the way can still be deleted or
+  // decided.
+  claim if fails {
+    any id: Text {
+      (old db).worksheets.row(id) is some(stored)
+        and access.read_own(user, stored) is some(sheet)
+        and sheet.status() is :draft | :submitted | :returned
+    }
+  }
+
   if db.worksheets.count_by(it => it.owner, user.id) >= max_worksheets {
     fail calls.invalid(
       "You have {max_worksheets} worksheets, which is the most. Delete a draft first."
