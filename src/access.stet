@@ -40,6 +40,9 @@ fn no_such_worksheet() -> calls.CallError { calls.not_found("There's no such wor
 // The user's worksheets, by id.
 pub fn own_worksheets(db: State, user: User) -> Map<Text, Worksheet> {
   claim every id: Text { result.has(id) == (db.worksheets.row(id)?.owner == user.id) }
+  claim every id, sheet in result {
+    db.worksheets.row(id) is some(stored) and read_own(user, stored) == sheet
+  }
 
   var found = Map<Text, Worksheet>()
   for row in db.worksheets.all_with_key(it => it.owner, user.id) {

@@ -50,6 +50,7 @@ pub fn Submission.status(self) -> Status {
 pub fn Worksheet.status(self) -> Status { @submissions.last()?.status() else :draft }
 
 pub fn Worksheet.is_editable(self) -> Bool { @status() is :draft | :returned }
+pub fn Worksheet.is_final(self) -> Bool { @status() is :approved | :denied }
 
 // A worksheet follows the rule that's in force only while it can be edited.
 pub fn Worksheet.application(self, rule_in_force: CapacityRule) -> Application {

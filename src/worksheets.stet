@@ -10,8 +10,9 @@ import ./history { Round }
 import ./state { State }
 import ./worksheet { Application, Note, Premises, PremisesName, Status, Submission, Worksheet }
 
-// Anyone can join, so this keeps one account from filling the server.
-const max_worksheets = 100
+// Anyone can join, so this keeps one account from filling the server. Those that have been approved
+// or denied don't count, since each took an inspector's decision and can never be removed.
+const max_unfinished = 100
 
 pub data ListedWorksheet {
   key id: Text,
@@ -84,9 +85,9 @@ fn add(user: User, edit db: State, edit tx: Tx, premises: Premises, floor: Plan)
     }
   }
 
-  if db.worksheets.count_by(it => it.owner, user.id) >= max_worksheets {
+  if access.own_worksheets(db, user).count((_, sheet) => not sheet.is_final()) >= max_unfinished {
     fail calls.invalid(
-      "You have {max_worksheets} worksheets, which is the most. Delete a draft first."
+      "You have {max_unfinished} worksheets in progress, which is the most. Delete a draft, or wait until one is approved or denied."
     )
   }
 

@@ -58,13 +58,20 @@ test "a worksheet is made once, even if it's sent again after a restart" with sc
   })
 }
 
-test "an account holds up to 100 worksheets" with scenarios {
+test "an account holds up to 100 worksheets that are in progress" with scenarios {
   play(() => {
-    ann = joined("ann")
-    for _ in 0..100 { _ = ann.send(Server.worksheets.create(premises("Studio"))) }
+    (ann, admin) = (joined("ann"), signed_in("admin"))
+    rule_on(admin, filed(ann, 50), :returned)
+    waiting = filed(ann, 50)
+    for _ in 2..100 { _ = ann.send(Server.worksheets.create(premises("Studio"))) }
     expect ann.send(Server.worksheets.create(premises("Studio"))) fails e
       and e.message.starts_with("You have 100 worksheets")
     _ = joined("bo").send(Server.worksheets.create(premises("Bakery")))
+
+    rule_on(admin, waiting, :denied)
+    _ = ann.send(Server.worksheets.duplicate(waiting))
+    expect ann.send(Server.worksheets.duplicate(waiting)) fails e
+      and e.message.starts_with("You have 100 worksheets")
   })
 }
 
