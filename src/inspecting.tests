@@ -1,6 +1,7 @@
 // An inspector reads and decides worksheets through the page.
 import test_tabs { css, wait }
 import server/scenarios
+import ../share/capacity { starting_rule }
 import ../share/plan { Door, Room, plan_of }
 import ./account { joined, signed_in }
 import ./capacity_rules { set_rule, strict_rule }
@@ -126,6 +127,24 @@ test "an approval that's overtaken by a return and a new submission isn't applie
     wait(20s)
     expect tab.has_text(css("body"), "submitted a new version")
     expect ann.send(Server.worksheets.open(id)).status is :submitted
+  })
+}
+
+test "a worksheet isn't denied for failing a rule that has since been taken back" {
+  play(() => {
+    (ann, admin) = (joined("ann"), signed_in("admin"))
+    id = filed(ann, 100)
+    set_rule(admin, strict_rule)
+    tab = invited("ida", :inspector).0.open_tab("/office/{id}")
+    expect tab.has_text(css(".why-not"), "19 people couldn't get out under the new one")
+    tab.type("Note for the applicant", "This fails the new rule.")
+    tab.click("Deny")
+    set_rule(admin, starting_rule)
+    wait(2s)
+    tab.click("Yes, deny")
+    expect ann.send(Server.worksheets.open(id)).status is :submitted
+    expect tab.has_text(css("body"), "The capacity rule has just changed")
+    expect tab.value("Note for the applicant") == "This fails the new rule."
   })
 }
 
