@@ -1,7 +1,7 @@
 // An inspector reads and decides worksheets through the page.
 import test_tabs { css, wait }
 import server/scenarios
-import ../share/capacity { starting_rule }
+import ../share/capacity { CapacityRule, starting_rule }
 import ../share/plan { Door, Room, plan_of }
 import ./account { joined, signed_in }
 import ./capacity_rules { set_rule, strict_rule }
@@ -9,6 +9,7 @@ import ./main { play }
 import ./office { filed, rule_on }
 import ./people { invited }
 import ./workspace { verdict }
+import ./worksheet { Outcome }
 import ./worksheets { drafted, hall_for, save, send_in }
 
 with scenarios, test_tabs
@@ -145,6 +146,44 @@ test "a worksheet isn't denied for failing a rule that has since been taken back
     expect ann.send(Server.worksheets.open(id)).status is :submitted
     expect tab.has_text(css("body"), "The capacity rule has just changed")
     expect tab.value("Note for the applicant") == "This fails the new rule."
+  })
+}
+
+// All that other people can do while an inspector's decision is on its way.
+type Meanwhile = nothing_much | resubmitted | decided | rule_eased | rule_tightened
+
+test "a decision is recorded just when the case is still as the inspector saw it" {
+  (outcome, meanwhile) = (each(Outcome.all), each(Meanwhile.all))
+  play(() => {
+    (ann, admin) = (joined("ann"), signed_in("admin"))
+    set_rule(admin, strict_rule)
+    id = filed(ann, 50)
+    tab = invited("ida", :inspector).0.open_tab("/office/{id}")
+    seen = admin.send(Server.office.open(id))
+    tab.type("Note for the applicant", "From Ida")
+    tab.set_network(:late_request(10s), only: "/_calls/office/decide")
+    presses: [Str] = match outcome {
+      :approved => ["Approve", "Yes, approve"]
+      :returned => ["Return for changes"]
+      :denied => ["Deny", "Yes, deny"]
+    }
+
+    for button in presses { tab.click(button) }
+    match meanwhile {
+      :nothing_much => _ = filed(ann, 60)
+      :resubmitted => {
+        rule_on(admin, id, :returned)
+        send_in(ann, id)
+      }
+      :decided => rule_on(admin, id, :denied)
+      :rule_eased => set_rule(admin, starting_rule)
+      :rule_tightened => set_rule(admin, CapacityRule { ..strict_rule, people: 49 })
+    }
+
+    is_as_seen = admin.send(Server.office.open(id)) == seen
+    wait(20s)
+    history = ann.send(Server.worksheets.open(id)).history
+    expect history.any(it => it.decision?.note == "From Ida") == is_as_seen
   })
 }
 
