@@ -144,7 +144,7 @@ test "a worksheet isn't denied for failing a rule that has since been taken back
     wait(2s)
     tab.click("Yes, deny")
     expect ann.send(Server.worksheets.open(id)).status is :submitted
-    expect tab.has_text(css("body"), "The capacity rule has just changed")
+    expect tab.has_text(css("body"), "this has changed since")
     expect tab.value("Note for the applicant") == "This fails the new rule."
   })
 }

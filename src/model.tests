@@ -7,7 +7,7 @@ import ../share/capacity { CapacityRule, starting_rule }
 import ./account { joined, signed_in }
 import ./capacity_rules { set_rule, strict_rule }
 import ./main { play }
-import ./office { Tray }
+import ./office { Reviewed, Tray }
 import ./people { invited }
 import ./worksheet { Application, Outcome, Status }
 import ./worksheets { OwnWorksheet, drafted, hall_for }
@@ -57,8 +57,11 @@ fn send(request: Request, client: TestClient, owner: TestClient, id: Str) {
     :refloor(occupants) =>
       client.send(Server.worksheets.save_floor(id, application.floor, hall_for(occupants)))
     :submit => client.send(Server.worksheets.submit(id, Seen.of(application), ""))
-    :decide(outcome) =>
-      client.send(Server.office.decide(id, Seen.of(history.size), outcome, "Noted."))
+    :decide(outcome) => {
+      rule_in_force = owner.send(Server.capacity_rules.book()).current
+      seen = Seen.of(Reviewed { round: history.size, rule_in_force })
+      client.send(Server.office.decide(id, seen, outcome, "Noted."))
+    }
     :delete => client.send(Server.worksheets.delete(id, Seen.of(application)))
     :set_rule(rule) => set_rule(client, rule)
   }

@@ -118,21 +118,29 @@ fn why_not_approve(application: Application, rule_in_force: CapacityRule) -> Tex
   "This can't be approved. The capacity rule has changed since it was submitted, and {stuck.with_noun("person", "people")} couldn't get out under the new one."
 }
 
-// `round` is the submission that the inspector was looking at.
+// What a decision rests on: the number of the submission, and the rule that was in force.
+pub data Reviewed { round: Int, rule_in_force: CapacityRule }
+
 export mutation decide(
   staff: Staff,
   edit db: State,
   edit tx: Tx,
   id: Text,
-  round: Seen<Int>,
+  seen: Seen<Reviewed>,
   outcome: Outcome,
   note: Note,
 ) {
   (applicant_id, submissions) = access.submitted(db, staff, id)
   latest = submissions[submissions.size - 1]
-  round.check_unchanged(
-    submissions.size,
-    message: "The applicant has submitted a new version. Look it over, and decide again.",
+  change = if seen.value.round != submissions.size {
+    "The applicant has submitted a new version."
+  } else {
+    "The capacity rule has just changed."
+  }
+
+  seen.check_unchanged(
+    Reviewed { round: submissions.size, rule_in_force: db.capacity_rule() },
+    message: "{change} Look it over, and decide again.",
   )
   if access.why_not_decide(tx.user_id, applicant_id, latest) is some(reason) {
     fail calls.forbidden(reason)

@@ -1,5 +1,6 @@
 import tasks
 import server/scenarios { TestClient, kill, start, wait }
+import ../share/capacity { starting_rule }
 import ./account { joined, signed_in }
 import ./capacity_rules { set_rule, strict_rule }
 import ./main { play }
@@ -17,8 +18,14 @@ pub fn filed(client: TestClient, occupants: Int, name: PremisesName = "Studio") 
 }
 
 pub fn rule_on(inspector: TestClient, id: Str, outcome: Outcome, note: Note = "Noted.") {
-  round = inspector.send(Server.office.open(id)).round
-  inspector.send(Server.office.decide(id, Seen.of(round), outcome, note))
+  Case { round, rule_in_force, .. } = inspector.send(Server.office.open(id))
+  inspector.send(
+    Server.office.decide(id, Seen.of(Reviewed { round, rule_in_force }), outcome, note)
+  )
+}
+
+fn seen_round(round: Int) -> Seen<Reviewed> {
+  Seen.of(Reviewed { round, rule_in_force: starting_rule })
 }
 
 fn status_of(client: TestClient, id: Str) -> Status {
@@ -64,7 +71,7 @@ test "an inspector can't find or decide a draft" {
     (id, admin) = (drafted(joined("ann"), hall_for(50)), signed_in("admin"))
     expect names_in(admin, :waiting).is_empty() and names_in(admin, :decided).is_empty()
     expect admin.send(Server.office.open(id)) fails e and e.message == "There's no such worksheet."
-    expect admin.send(Server.office.decide(id, Seen.of(0), :denied, "No.")) fails e
+    expect admin.send(Server.office.decide(id, seen_round(0), :denied, "No.")) fails e
       and e.kind is :not_found
   })
 }
@@ -73,12 +80,12 @@ test "nobody decides their own worksheet, and a demoted inspector decides none" 
   play(() => {
     (ann, (ida, ida_id)) = (joined("ann"), invited("ida", :inspector))
     (anns, idas) = (filed(ann, 50), filed(ida, 50))
-    expect ann.send(Server.office.decide(anns, Seen.of(1), :approved, "")) fails e
+    expect ann.send(Server.office.decide(anns, seen_round(1), :approved, "")) fails e
       and e.kind is :forbidden
     expect rule_on(ida, idas, :approved) fails e
       and e.message.starts_with("This is your own worksheet")
     signed_in("admin").send(Server.people.set_role(ida_id, :applicant))
-    expect ida.send(Server.office.decide(anns, Seen.of(1), :approved, "")) fails e
+    expect ida.send(Server.office.decide(anns, seen_round(1), :approved, "")) fails e
       and e.kind is :forbidden
   })
 }
@@ -116,8 +123,17 @@ test "a decision on an earlier submission isn't applied to a later one" {
     rule_on(admin, id, :returned)
     save(ann, id, hall_for(170))
     send_in(ann, id)
-    expect admin.send(Server.office.decide(id, Seen.of(1), :approved, "")) fails e
+    expect admin.send(Server.office.decide(id, seen_round(1), :approved, "")) fails e
       and e.message.contains("submitted a new version")
+  })
+}
+
+test "a decision that was made under an earlier rule isn't applied under a later one" {
+  play(() => {
+    (id, admin) = (filed(joined("ann"), 50), signed_in("admin"))
+    set_rule(admin, strict_rule)
+    expect admin.send(Server.office.decide(id, seen_round(1), :approved, "")) fails e
+      and e.message.starts_with("The capacity rule has just changed.")
   })
 }
 
@@ -126,8 +142,8 @@ test "of two inspectors who decide at once, just one is recorded" {
     (ann, admin, (ida, _)) = (joined("ann"), signed_in("admin"), invited("ida", :inspector))
     id = filed(ann, 50)
     (approved, denied) = tasks.all(
-      () => not (admin.send(Server.office.decide(id, Seen.of(1), :approved, "")) fails _),
-      () => not (ida.send(Server.office.decide(id, Seen.of(1), :denied, "No.")) fails _),
+      () => not (admin.send(Server.office.decide(id, seen_round(1), :approved, "")) fails _),
+      () => not (ida.send(Server.office.decide(id, seen_round(1), :denied, "No.")) fails _),
     )
 
     expect approved != denied

@@ -3,7 +3,7 @@ import calls
 import icons { Icon }
 import locale
 import widgets/dialog
-import ../../src/office { Case }
+import ../../src/office { Case, Reviewed }
 import ../../src/worksheet { Note, Outcome }
 import ./changes
 import ./layout { Shell }
@@ -66,7 +66,8 @@ view Cover(case: Case) {
 }
 
 view DecisionForm(id: Text, case: Case) {
-  live decision = calls.deciding_on(case.round)
+  live decision =
+    calls.deciding_on(Reviewed { round: case.round, rule_in_force: case.rule_in_force })
 
   if case.why_not_decide is some(reason) {
     <p class="muted">{reason}</p>
@@ -91,7 +92,7 @@ view DecisionForm(id: Text, case: Case) {
 }
 
 // An approval or a denial can't be taken back, so those are confirmed first.
-fn decide(id: Text, round: calls.Seen<Int>, outcome: Outcome, note: Note) {
+fn decide(id: Text, seen: calls.Seen<Reviewed>, outcome: Outcome, note: Note) {
   is_sure = match outcome {
     :returned => true
     :approved => await dialog.confirm(
@@ -107,5 +108,5 @@ fn decide(id: Text, round: calls.Seen<Int>, outcome: Outcome, note: Note) {
     )
   }
 
-  if is_sure { await Server.office.decide(id, round, outcome, note) }
+  if is_sure { await Server.office.decide(id, seen, outcome, note) }
 }
