@@ -44,6 +44,17 @@ test "an inspector starts at the waiting tray, approves a worksheet, and finds i
   })
 }
 
+test "an inspector is warned before deciding under a rule that no inspector has set" {
+  play(() => {
+    admin = signed_in("admin")
+    tab = admin.open_tab("/office/{filed(joined("ann"), 100)}")
+    expect tab.has_text(css(".cover"), "No inspector has set a capacity rule yet")
+    set_rule(admin, starting_rule)
+    wait(2s)
+    expect tab.count(css(".cover .alert")) == 0
+  })
+}
+
 test "a floor that fails can only be returned or denied, with a reason" {
   play(() => {
     tab = signed_in("admin").open_tab("/office/{filed(joined("ann"), 200)}")
