@@ -84,6 +84,7 @@ pub data Case {
   status: Status,
   history: List<Round>,
   rule_in_force: CapacityRule,
+  is_starting_rule: Bool,
   why_not_decide: Text?,
   why_not_approve: Text?,
 }
@@ -99,6 +100,7 @@ export query open(staff: Staff, db: State, id: Text) -> Case {
     status: latest.status(),
     history: history.rounds(db.names, submissions),
     rule_in_force: db.capacity_rule(),
+    is_starting_rule: db.rule_changes.size() == 0,
     why_not_decide: access.why_not_decide(staff.id, applicant_id, latest),
     why_not_approve: why_not_approve(latest.application, db.capacity_rule()),
   }

@@ -57,6 +57,14 @@ view Cover(case: Case) {
         </ul>
       </div>
     }
+    if case.is_starting_rule {
+      <p class="alert warning">
+        <span>
+          "No inspector has set a capacity rule yet, so the figures below use the app's starting rule. "
+          <a href="/capacity-rule">"Set the office's own"</a>" before you decide."
+        </span>
+      </p>
+    }
     if case.rule_in_force != case.application.rule {
       <p class="alert warning">
         "The figures below use the rule that this was submitted with. The rule is now {case.rule_in_force.describe()}."
