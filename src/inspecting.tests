@@ -44,6 +44,31 @@ test "an inspector starts at the waiting tray, approves a worksheet, and finds i
   })
 }
 
+test "a search finds a worksheet whatever spaces are typed around it" {
+  play(() => {
+    _ = filed(joined("ann"), 50)
+    tab = signed_in("admin").open_tab("/office")
+    tab.type("Name, address or applicant", each("  ", "ann ", " Studio", "\u{a0}Mill Lane\u{3000}"))
+    tab.click("Search")
+    expect tab.texts(css("tbody a")) == ["Studio"]
+  })
+}
+
+test "a later page that has been emptied doesn't say that nothing is waiting" {
+  play(() => {
+    (ann, admin) = (joined("ann"), signed_in("admin"))
+    for _ in 0..50 { _ = filed(ann, 50) }
+    wait(1s)
+    last = filed(ann, 50)
+    tab = admin.open_tab("/office")
+    tab.click("Next page")
+    rule_on(admin, last, :approved)
+    wait(2s)
+    expect not tab.is_visible("Nothing is waiting.")
+    expect tab.is_visible("There are no more. Go back to the first page for the rest.")
+  })
+}
+
 test "an inspector is warned before deciding under a rule that no inspector has set" {
   play(() => {
     admin = signed_in("admin")
