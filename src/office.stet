@@ -2,6 +2,7 @@
 import calls { Seen }
 import fields
 import text_search
+import unicode
 import server/backend { Staff, Tx }
 import server/private_rows { Private }
 import ../share/capacity { CapacityRule }
@@ -44,7 +45,8 @@ export query list(staff: Staff, db: State, tray: Tray, search: Text, cursor: Tex
     :decided => db.worksheets.all_by(it => it.decided).reversed()
   }
 
-  page = rows.page(cursor, page_size, (id, stored) => listed(db, staff, id, stored, search))
+  words = unicode.trim(search)
+  page = rows.page(cursor, page_size, (id, stored) => listed(db, staff, id, stored, words))
   CasePage { cases: page.items, next: page.next }
 }
 

@@ -50,7 +50,7 @@ view OfficeScreen(
     }
   </tabs.Tabs>
   <tabs.Panel id="trays">
-    <CaseTable cases={@page.cases} empty={empty_text(tray, search)}/>
+    <CaseTable cases={@page.cases} empty={empty_text(tray, search, cursor)}/>
   </tabs.Panel>
   <nav class="row" aria-label="Pages">
     if not cursor.is_empty() {
@@ -64,8 +64,12 @@ view OfficeScreen(
 
 fn find(tray: Tray, words: Text) { router.replace("/office?tray={tray.name}&search={words}") }
 
-fn empty_text(tray: Tray, search: Str) -> Str {
-  if not search.is_blank() { return "Nothing here matches that search." }
+fn empty_text(tray: Tray, search: Str, cursor: Str) -> Str {
+  if not cursor.is_empty() {
+    return "There are no more. Go back to the first page for the rest."
+  }
+
+  if not search.is_empty() { return "Nothing here matches that search." }
   if tray is :waiting { "Nothing is waiting." } else { "Nothing has been decided yet." }
 }
 
