@@ -113,6 +113,17 @@ test "a number that makes no sense isn't saved, and she's told why" {
   })
 }
 
+test "occupants that are still being typed aren't lost in silence by a reload" {
+  play(() => {
+    tab = open_example()
+    pick(tab, "Lobby")
+    tab.type(role(:field, "Occupants"), "400")
+    tab.reload()
+    wait(2s)
+    expect tab.has_text(css("#notices"), "You had typed: “400”")
+  })
+}
+
 test "removing a room takes its doors, and Undo brings them back" {
   play(() => {
     tab = open_example()
