@@ -124,6 +124,33 @@ test "occupants that are still being typed aren't lost in silence by a reload" {
   })
 }
 
+type Leaving = reload | back
+
+test "whatever she types in a panel is either saved or quoted back to her, and not both" {
+  set_time_limit(3m)
+  (room, door) = (css(".room", showing: "15 people"), css(".door", showing: "Door 2"))
+  (part, field): (Text, Str) =
+    each((room, "Name"), (room, "Occupants"), (door, "Name"), (door, "Width (in)"))
+  (last_key, leaving): (Str?, Leaving) = (each(none, "enter", "tab"), each(Leaving.all))
+  play(() => {
+    tab = open_example()
+    tab.click(part)
+    tab.type(role(:field, field), "77")
+    if last_key is some(key) { tab.press(key) }
+    if leaving is :reload {
+      tab.reload()
+    } else {
+      tab.back()
+      tab.forward()
+    }
+
+    wait(2s)
+    is_quoted = tab.screen().contains("You had typed: “77”")
+    is_saved = tab.texts(css("td")).any(it => it.contains("77"))
+    expect is_saved == (last_key is not none) and is_quoted == not is_saved
+  })
+}
+
 test "removing a room takes its doors, and Undo brings them back" {
   play(() => {
     tab = open_example()
