@@ -127,14 +127,12 @@ test "occupants that are still being typed aren't lost in silence by a reload" {
 type Leaving = reload | back
 
 test "whatever she types in a panel is either saved or quoted back to her, and not both" {
-  set_time_limit(3m)
-  (room, door) = (css(".room", showing: "15 people"), css(".door", showing: "Door 2"))
-  (part, field): (Text, Str) =
-    each((room, "Name"), (room, "Occupants"), (door, "Name"), (door, "Width (in)"))
+  (part, field): (Str, Str) =
+    each(("Lobby", "Name"), ("Lobby", "Occupants"), ("Door 2", "Name"), ("Door 2", "Width (in)"))
   (last_key, leaving): (Str?, Leaving) = (each(none, "enter", "tab"), each(Leaving.all))
   play(() => {
     tab = open_example()
-    tab.click(part)
+    pick(tab, part)
     tab.type(role(:field, field), "77")
     if last_key is some(key) { tab.press(key) }
     if leaving is :reload {

@@ -1,4 +1,4 @@
-// Reads what's typed in a field that saves by itself. Outside a form, Stet would only say that an
+// Reads what's typed in a field that saves by itself. With no submit, Stet would only say that an
 // entry isn't valid, so these say what's wanted.
 import calls
 import ../../share/plan { Inches, Occupants, RoomName, Width }

@@ -1,4 +1,5 @@
-// The panels for the room or the door that's selected. Each field saves as it's left.
+// The panels for the room or the door that's selected. Each field saves as it's left. They're in
+// forms only so that Stet quotes what's still being typed at a reload or Back.
 import icons { Icon }
 import ../../share/area { Wall }
 import ../../share/evacuation { Passage }
@@ -14,7 +15,7 @@ pub view RoomPanel(report: Report, room: Room, is_editable: Bool, on.change: Pla
 
   <Panel title={room.name} on.close={on.close()}>
     if is_editable {
-      <div class="fields">
+      <form class="fields" key={room.id}>
         <label>
           "Name"
           <input
@@ -31,7 +32,7 @@ pub view RoomPanel(report: Report, room: Room, is_editable: Bool, on.change: Pla
             on.change={save(Room { ..room, occupants: entries.occupants(value) })}
           />
         </label>
-      </div>
+      </form>
     }
     <p class="outlook">
       if report.is_crowded(room) {
@@ -98,7 +99,7 @@ pub view DoorPanel(report: Report, passage: Passage, is_editable: Bool, on.chang
 }
 
 view DoorFields(floor: Plan, door: Door, on.change: Door) {
-  <div class="fields">
+  <form class="fields" key={door.id}>
     <label>
       "Width (in)"
       <input
@@ -133,7 +134,7 @@ view DoorFields(floor: Plan, door: Door, on.change: Door) {
         </select>
       </label>
     }
-  </div>
+  </form>
 }
 
 view Panel(title: Str, on.close, children: view()) {
