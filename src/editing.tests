@@ -289,6 +289,16 @@ test "the arrow keys move and resize a room" {
   })
 }
 
+test "an arrow key with Alt, Ctrl or Command is left to the browser" {
+  chord = "{each("alt", "ctrl", "meta")}+{each("right", "down")}"
+  play(() => {
+    ann = joined("ann")
+    id = drafted(ann, hall_for(5))
+    ann.open_tab("/worksheets/{id}").press_in("Room 1, 5 people", chord)
+    expect application_of(ann, id).floor == hall_for(5)
+  })
+}
+
 test "changes that are made on a bad connection are each saved once" {
   play(() => {
     ann = joined("ann")
