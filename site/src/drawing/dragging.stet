@@ -54,6 +54,7 @@ pub helper room_dragger(floor: Plan, frame_width: F64, on.drop: Room) {
 
   // An arrow key moves the room by a square, or resizes it while Shift is held.
   pub fn nudge(room: Room, event: KeyEvent) {
+    if event.alt or event.ctrl or event.meta { return }  // Those are the browser's, as for Back.
     (across, down) = step_for(event.key) else return
     event.prevent_default()
     on.drop(Room {
