@@ -72,3 +72,6 @@ fn wrapped(name: Str, line_length: Int) -> List<Text> {
 expect wrapped("Studio B", 9) == ["Studio B"]
 expect wrapped("Changing  room", 9) == ["Changing", "room"]
 expect wrapped("Costume and prop store", 9) == ["Costume", "and prop…"]
+
+expect wrapped("Гардеробная", 9) == ["Гардероб…"]
+  and wrapped("第一舞蹈排练教室东侧", 9) == ["第一舞蹈排练教室…"]
