@@ -65,7 +65,7 @@ fn wrapped(name: Str, line_length: Int) -> List<Text> {
   lines.map(line => if line.char_count() <= line_length {
     copy line
   } else {
-    "{line.first_bytes(line_length - 1)}…"
+    "{line.first_chars(line_length - 1)}…"
   })
 }
 
