@@ -13,6 +13,7 @@ import server/http
 import server/private_rows
 import server/saved_state
 import ./access
+import ./office
 import ./people
 import ./privacy
 import ./routes
@@ -25,6 +26,10 @@ claim never uses private_rows.read_as except [
   access.record_decision,
   state.State.rules,
 ]
+
+// read_submissions takes a rank, which any code could make up. These two take theirs from a Staff,
+// which only the server can make.
+claim never uses access.read_submissions except [access.submitted, office.listed]
 
 fn main() {
   system.private_file_modes()  // so that this machine's other users can't read what it saves
