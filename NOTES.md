@@ -3,11 +3,15 @@
 ## Open questions
 The brief is silent on these. Each says what the app does today.
 
-1. **Which capacity rule judges a worksheet, if the rule changes while it waits?** It keeps the rule, and so the figures, that it was submitted with. To be approved, it has to pass under today's rule as well.
+1. **Which capacity rule judges a worksheet, if the rule changes while it waits?** It keeps the rule, and so the figures, that it was submitted with. To be approved, it has to pass under today's rule as well. Only the inspector's screen for it says so: the applicant and the tray still show "Everyone can get out" for a floor that a stricter rule has stopped. They could show today's verdict too.
 2. **May an inspector approve a floor that somebody can't get out of?** No. It can be submitted, after a warning, but only returned or denied.
-3. **What applies before any inspector has set a rule?** 5 people an inch, and nobody through a door under 32 inches. The app says that this is only a starting rule. The office should set its own.
+3. **What applies before any inspector has set a rule?** 5 people an inch, and nobody through a door under 32 inches. The rule's screen says that this is only a starting rule, and so does the screen where an inspector decides. They can still give a final approval under it. The safer choice is to refuse approvals until the office has set its own.
 4. **Is "how many people a width can serve" a head count or a rate?** A head count, in proportion to the width. Time, distance, stairs and the way that a door swings aren't counted, and every door works in both directions.
 5. **Which units?** Inches, to two decimal places.
+6. **Should a width that she's only trying be kept apart from a measured one?** It isn't. "Try those widths" saves over her measurements, Undo can't bring them back after a reload, and an inspector can't tell the two apart. She's reminded as she submits. Trial widths could instead be marked, and stop a submission.
+7. **Which doors are limiting, when no one door is to blame?** Those nearest the crowd. Of two equal doors in a row only the first is red, and widening it alone gets nobody else out. An unmeasured door between two crowded rooms can be red too, though measuring it alone wouldn't help. Every full door on the crowd's way out could be marked instead.
+8. **Should a removed room's or door's number be used again?** The next new one takes it. So if she removes one room and adds another, the inspector's list of changes says that it was renamed, with the right figures. Keeping numbers apart would change what's saved.
+9. **How alike may two rooms' names be?** Only case and the spaces at either end are ignored. "Studio B" can be entered again with two spaces, and a room can be called "Outside", which then reads like the real outside in a door's route. The count isn't affected.
 
 ## Rules that must always hold
 
@@ -40,7 +44,7 @@ The brief is silent on these. Each says what the app does today.
 - What's submitted is the worksheet as it stands, with the rule that's in force.
 - What was submitted and decided stays on the record. A decision is made once, and a worksheet that has ever been submitted can't be deleted.
 - No worksheet is approved if somebody couldn't get out.
-- Nobody submits, decides on or overwrites something that has changed since they saw it.
+- Nobody submits, decides on or overwrites something that has changed since they saw it. For a submission or a decision, that includes the capacity rule.
 
 ## Other rules that a user would notice
 - An approval or a denial is final. To try again, the applicant makes a copy.
@@ -50,8 +54,8 @@ The brief is silent on these. Each says what the app does today.
 - People left inside are counted for a group of connected rooms, and not room by room, since which of them are left is a matter of chance.
 - The number that each door carries is one best answer, using the fewest doors. Another might spread the same people differently.
 - Suggested widths are whole inches. Trying them never fills in an unmeasured door.
-- Each change to a floor is saved as it's made. Undo lasts until she leaves the screen, or the floor is changed in another window.
-- The drawing isn't to scale, and doesn't affect the count. Rooms can't overlap or share a name. Removing a room removes its doors.
-- A worksheet holds up to 60 rooms of 9,999 people, and 120 doors of 1 to 480 inches. An account holds up to 100 worksheets.
-- Inspectors can have worksheets of their own. They can also see every account's name and email address, and invite or disable applicants.
+- Each change to a floor is saved as it's made, and a field's when she leaves it or presses Enter. Escape drops what she was typing, and after a reload or Back it's quoted in a notice. Undo lasts until she leaves the screen, or the floor is changed in another window.
+- The drawing isn't to scale, and doesn't affect the count. Rooms can't overlap or share a name. Removing a room removes its doors. A door that would cover another is drawn aside, on a dashed line, if there's space.
+- A worksheet holds up to 60 rooms of 9,999 people, and 120 doors of 1 to 480 inches. An account holds up to 100 worksheets, not counting those that have been approved or denied.
+- Inspectors can have worksheets of their own. "Their own" goes by the account, so nothing stops one from deciding what they've sent from a second address. They can also see every account's name and email address, and invite or disable applicants.
 - No mail is sent about a submission or a decision. Each shows in the app as it happens.

@@ -250,7 +250,7 @@ pub fn Report.is_limiting(self, door: Door) -> Bool {
   @bottlenecks.any(it => it.limiting_doors.any(limiting => limiting.id == door.id))
 }
 
-// No door that matters goes unmarked: whatever widths the others are given, no more get out.
+// Whatever widths the unmarked doors are given, no more get out.
 pub proof fn only_marked_doors_matter(report: Report, altered: Plan, routes: [Passage]) {
   spec floor = report.floor
 
