@@ -6,6 +6,7 @@ import server/private_rows { Private }
 import ./roles { Role }
 import ./state { State }
 import ./worksheet { Decision, Submission, Worksheet }
+import ./worksheet_rules { is_edited, keeps_the_record, newly_decided }
 
 // ## Applicants
 
@@ -82,10 +83,37 @@ pub fn why_not_decide(inspector_id: Str, applicant_id: Str, latest: Submission) 
 
 // This has to open the whole worksheet to save it again, so it gives nothing back.
 pub fn record_decision(edit db: State, id: Str, take decision: Decision) {
+  // It puts this decision on this worksheet's latest submission, and changes nothing else.
+  claim if succeeds {
+    identical(db.names, old db.names)
+      and identical(db.rule_changes, old db.rule_changes)
+      and db.worksheets.differs_only_at(old db.worksheets, id)
+      and (old db).worksheets.row(id) is some(before)
+      and db.worksheets.row(id) is some(after)
+      and after.owner == before.owner
+      and gains(contents(before), contents(after), decision)
+  }
+
   stored = db.worksheets.get(id) else fail no_such_worksheet()
   var sheet: Worksheet =
     stored.read(private_rows.read_as(stored.owner)) else panic("that's its owner")
   latest = sheet.submissions.pop() else fail no_such_worksheet()
   sheet.submissions.push(Submission { ..latest, decision })
   db.worksheets.put(id, Private(stored.owner, sheet))
+}
+
+spec fn contents(stored: Private<Worksheet>) -> Worksheet? {
+  stored.read(private_rows.read_as(stored.owner))
+}
+
+// This is put in the terms of State.rules, which keeps their proofs short.
+spec fn gains(before: Worksheet?, after: Worksheet?, decision: Decision) -> Bool {
+  before?.submissions.last() is some(latest)
+    and not is_edited(before, after)
+    and if latest.decision is none {
+      keeps_the_record(before, after)
+        and newly_decided(before, after) is some(decided)
+        and identical(decided.application, latest.application)
+        and decided.decision == decision
+    }
 }
