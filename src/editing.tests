@@ -10,7 +10,7 @@ import ./worksheets { application_of, drafted, hall_for, save }
 
 with scenarios, test_tabs
 
-fn add_room(tab: BrowserTab, name: Str, occupants: Str, leads_to: Str, width: Str) {
+pub fn add_room(tab: BrowserTab, name: Str, occupants: Str, leads_to: Str, width: Str) {
   tab.click("Add a room")
   tab.type("Room name", name)
   tab.type("Most people in it at once", occupants)
