@@ -8,7 +8,6 @@ The brief is silent on these. Each says what the app does today.
 3. **What applies before any inspector has set a rule?** 5 people an inch, and nobody through a door under 32 inches. The rule's screen says that this is only a starting rule, and so does the screen where an inspector decides. They can still give a final approval under it. The safer choice is to refuse approvals until the office has set its own.
 4. **Is "how many people a width can serve" a head count or a rate?** A head count, in proportion to the width. Time, distance, stairs and the way that a door swings aren't counted, and every door works in both directions.
 5. **Which units?** Inches, to two decimal places.
-6. **Should a width that she's only trying be kept apart from a measured one?** It isn't. "Try those widths" saves over her measurements, Undo can't bring them back after a reload, and an inspector can't tell the two apart. She's reminded as she submits. Trial widths could instead be marked, and stop a submission.
 7. **Which doors are limiting, when no one door is to blame?** Those nearest the crowd. Of two equal doors in a row only the first is red, and widening it alone gets nobody else out. An unmeasured door between two crowded rooms can be red too, though measuring it alone wouldn't help. Every full door on the crowd's way out could be marked instead.
 8. **Should a removed room's or door's number be used again?** The next new one takes it. So if she removes one room and adds another, the inspector's list of changes says that it was renamed, with the right figures. Keeping numbers apart would change what's saved.
 9. **How alike may two rooms' names be?** Only case and the spaces at either end are ignored. "Studio B" can be entered again with two spaces, and a room can be called "Outside", which then reads like the real outside in a door's route. The count isn't affected.
@@ -25,6 +24,7 @@ The brief is silent on these. Each says what the app does today.
 - A door that's marked as limiting carries all that it can, and widening the unmarked doors gets nobody else out.
 - A floor where everyone gets out has no marked door or room. Everyone gets out of a room that isn't marked.
 - A room's spare places, and the number left inside by a blocked door, are what she'd find by trying it.
+- A width that she only tried is never saved, and never reaches an inspector.
 
 ### The capacity rule
 - The office's rules are numbered from 1 with no gap, in the order that they were set.
@@ -54,6 +54,8 @@ The brief is silent on these. Each says what the app does today.
 - People left inside are counted for a group of connected rooms, and not room by room, since which of them are left is a matter of chance.
 - The number that each door carries is one best answer, using the fewest doors. Another might spread the same people differently.
 - Suggested widths are whole inches. Trying them never fills in an unmeasured door.
+- During a trial of the suggested widths, the drawing, verdict and figures use them, and each is shown beside the measured one. She can't submit from that window. Her other edits are saved as usual, and her list and any copy use the measured widths.
+- A door's trial ends when she types its width, even the same one, or removes it, or when Undo or Redo changes its measurement. The whole trial ends when she presses "Stop trying", reloads or leaves, or another window changes or submits the floor. Undo neither starts nor stops one.
 - Each change to a floor is saved as it's made, and a field's when she leaves it or presses Enter. Escape drops what she was typing, and after a reload or Back it's quoted in a notice. Undo lasts until she leaves the screen, or the floor is changed in another window.
 - The drawing isn't to scale, and doesn't affect the count. Rooms can't overlap or share a name. Removing a room removes its doors. A door that would cover another is drawn aside, on a dashed line, if there's space.
 - A worksheet holds up to 60 rooms of 9,999 people, and 120 doors of 1 to 480 inches. An account holds up to 100 worksheets, not counting those that have been approved or denied.

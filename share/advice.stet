@@ -57,7 +57,7 @@ pub fn Advice.widenings(self) -> List<Suggestion> {
   @suggestions.filter(it => it.door.width is not none)
 }
 
-pub fn with_widths(floor: Plan, suggestions: [Suggestion]) -> Plan {
+fn with_widths(floor: Plan, suggestions: [Suggestion]) -> Plan {
   var doors = copy floor.doors
   for edit door in doors {
     if suggestions.first_where(it => it.door.id == door.id) is some(found) {

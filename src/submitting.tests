@@ -91,7 +91,8 @@ test "a returned worksheet shows the reason, and can be edited again" {
     expect tab.has_text(css(".decision"), "Returned by ida")
       and tab.has_text(css(".decision"), "Widen the exit.")
 
-    tab.click("Try that width")
+    pick(tab, "Exit 1")
+    enter(tab, "Width (in)", "40")
     tab.click("Submit for inspection")
     tab.click("Submit")
     expect verdict(tab)[0] == "Everyone can get out" and tab.count(css(".decision")) == 0

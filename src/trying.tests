@@ -1,30 +1,17 @@
 // An applicant tries the suggested widths through the page.
 import random
+import test_server { NetworkMode }
 import test_tabs { BrowserTab, css, wait }
-import server/scenarios
+import server/scenarios { TestClient }
 import ../share/plan { Plan, plan_of }
 import ./account { joined, signed_in }
 import ./editing { add_room, enter, pick }
 import ./main { play }
 import ./workspace { verdict }
-import ./worksheets { application_of, drafted, hall_for }
-import ./office
+import ./worksheets { application_of, drafted, hall_for, save, send_in }
+import ./office { rule_on }
 
 with scenarios, test_tabs
-
-test "trying a width leaves the measurement as it was" {
-  play(() => {
-    ann = joined("ann")
-    id = drafted(ann, hall_for(200))
-    tab = ann.open_tab("/worksheets/{id}")
-    tab.click("Try that width")
-    expect verdict(tab) == ["Everyone can get out", "200", "200", "0"]
-    wait(2s)
-    tab.reload()
-    expect verdict(tab) == ["20 people can't get out", "200", "180", "20"]
-    expect application_of(ann, id).floor == hall_for(200)
-  })
-}
 
 // A hall of 200, with a 36-inch door to an empty lobby that has a 36-inch exit.
 fn hall_and_lobby() -> Plan { plan_of([200, 0], [(1, 2, 36), (2, 0, 36)]) }
@@ -36,6 +23,174 @@ fn click_any(tab: BrowserTab, buttons: [Str]) {
   for button in buttons {
     if tab.is_visible(button) { return tab.click(button) }
   }
+}
+
+// Returns Ann, her worksheet's id, and a tab in which she has just started a trial.
+fn trying(floor: Plan) -> (TestClient, Text, BrowserTab) {
+  ann = joined("ann")
+  id = drafted(ann, floor)
+  tab = ann.open_tab("/worksheets/{id}")
+  click_any(tab, ["Try that width", "Try those widths"])
+  (ann, id, tab)
+}
+
+fn on_trial(tab: BrowserTab) -> List<Text> { tab.texts(css(".trial li")) }
+
+const door_at_40 = "Door 1: trying 40 in, measured at 36 in"
+const exit_at_40 = "Exit 2: trying 40 in, measured at 36 in"
+
+test "trying a width leaves the measurement as it was" {
+  play(() => {
+    (ann, id, tab) = trying(hall_for(200))
+    expect verdict(tab) == ["Everyone can get out", "200", "200", "0"]
+    expect tab.has_text(css(".trial"), "This is a trial.")
+    expect on_trial(tab) == ["Exit 1: trying 40 in, measured at 36 in"]
+    expect tab.texts(css(".door .load")) == ["200/200"]
+    expect tab.texts(css(".door-schedule tbody tr"))
+      == ["Exit 1 Room 1 → Outside trying 40 in, measured at 36 in 200 200 Full"]
+    expect tab.is_disabled("Submit for inspection") and tab.is_disabled("Undo")
+
+    wait(2s)
+    expect ann.open_tab("/worksheets").texts(css(".card .status")) == ["20 people can't get out"]
+    tab.reload()
+    expect verdict(tab) == ["20 people can't get out", "200", "180", "20"]
+    expect tab.count(css(".trial")) == 0 and tab.is_enabled("Submit for inspection")
+    expect application_of(ann, id).floor == hall_for(200)
+  })
+}
+
+test "her other edits are saved during a trial, which goes on" {
+  play(() => {
+    (ann, id, tab) = trying(hall_for(200))
+    pick(tab, "Room 1")
+    enter(tab, "Occupants", "210")
+    wait(2s)
+    expect verdict(tab) == ["10 people can't get out", "210", "200", "10"]
+    tab.click("Stop trying")
+    expect verdict(tab) == ["30 people can't get out", "210", "180", "30"]
+    tab.reload()
+    expect verdict(tab)[3] == "30" and application_of(ann, id).floor == hall_for(210)
+  })
+}
+
+test "trying again keeps the measurements, and the doors that are already on trial" {
+  play(() => {
+    (_, _, tab) = trying(plan_of([200, 200], [(1, 0, 36), (2, 0, 36)]))
+    pick(tab, "Room 1")
+    enter(tab, "Occupants", "210")
+    tab.click("Try that width")
+    expect on_trial(tab) == ["Exit 1: trying 42 in, measured at 36 in", exit_at_40]
+  })
+}
+
+test "typing a width records it and ends that door's trial, even if it's the tried or the old one" {
+  (typed, stuck_on_trial) = each((44, "0"), (40, "0"), (36, "20"))
+  last_key = each("enter", "tab")
+  play(() => {
+    (ann, id, tab) = trying(hall_and_lobby())
+    expect on_trial(tab) == [door_at_40, exit_at_40]
+    pick(tab, "Exit 2")
+    expect tab.value("Width (in)") == "36" and tab.has_text(css(".tried"), "trying 40 in")
+    tab.type("Width (in)", "{typed}")
+    tab.press(last_key)
+    wait(2s)
+    expect on_trial(tab) == [door_at_40] and verdict(tab)[3] == stuck_on_trial
+    tab.click("Stop trying")
+    expect verdict(tab)[3] == "20" and widths(application_of(ann, id).floor) == [36, typed]
+  })
+}
+
+test "a door's trial goes on if she only passes through its width, or the entry is refused" {
+  play(() => {
+    (_, _, tab) = trying(hall_and_lobby())
+    pick(tab, "Exit 2")
+    tab.press_in("Width (in)", "tab")
+    enter(tab, "Width (in)", "wide")
+    tab.press("tab")
+    expect on_trial(tab) == [door_at_40, exit_at_40]
+  })
+}
+
+test "removing a door ends its trial, and Undo brings it back as it was measured" {
+  (part, button) = each(("Door 1", "Remove door"), ("Room 1", "Remove room and its doors"))
+  play(() => {
+    (_, _, tab) = trying(hall_and_lobby())
+    pick(tab, part)
+    tab.click(button)
+    expect on_trial(tab) == [exit_at_40]
+    tab.click("Undo")
+    expect on_trial(tab) == [exit_at_40] and verdict(tab)[3] == "20"
+  })
+}
+
+test "undoing a measurement ends that door's trial" {
+  play(() => {
+    ann = joined("ann")
+    tab = ann.open_tab("/worksheets/{drafted(ann, plan_of([200], [(1, 0, 0)]))}")
+    pick(tab, "Exit 1")
+    enter(tab, "Width (in)", "36")
+    tab.click("Try that width")
+    tab.click("Undo")
+    expect verdict(tab)[3] == "200" and tab.count(css(".trial")) == 0
+    tab.click("Redo")
+    expect verdict(tab)[3] == "20"
+  })
+}
+
+type Ending = leave | make_a_copy | change_elsewhere | change_and_undo_elsewhere | submit_elsewhere
+
+test "a trial ends for good when she leaves, or another window changes or submits the floor" {
+  ending = each(Ending.all)
+  play(() => {
+    (ann, id, tab) = trying(hall_for(190))
+    pick(tab, "Room 1")
+    enter(tab, "Occupants", "200")
+    match ending {
+      :leave => {
+        tab.click("My worksheets")
+        tab.back()
+      }
+      :make_a_copy => {
+        tab.click("More")
+        tab.click("Make a copy")
+      }
+      :change_elsewhere => save(ann, id, plan_of([200, 0], [(1, 0, 36)]))
+      :change_and_undo_elsewhere => for occupants in [201, 200] {
+        save(ann, id, hall_for(occupants))
+        wait(2s)
+      }
+      :submit_elsewhere => {
+        send_in(ann, id)
+        wait(2s)
+        expect verdict(tab)[3] == "20"
+        rule_on(signed_in("admin"), id, :returned)
+      }
+    }
+
+    wait(2s)
+    expect verdict(tab)[3] == "20" and tab.count(css(".trial")) == 0
+  })
+}
+
+test "a trial outlasts her own saves, even if they're slow, repeated or fail" {
+  mode = each(
+    NetworkMode.lost_request(1),
+    NetworkMode.lost_reply(1),
+    NetworkMode.late_request(5s),
+    NetworkMode.late_reply(5s),
+    NetworkMode.repeat(5s),
+    NetworkMode.offline,
+  )
+
+  play(() => {
+    (_, _, tab) = trying(hall_for(200))
+    pick(tab, "Room 1")
+    tab.set_network(mode)
+    for occupants in ["205", "210", "215"] { enter(tab, "Occupants", occupants) }
+    wait(1m)
+    expect on_trial(tab) == ["Exit 1: trying 40 in, measured at 36 in"]
+    expect verdict(tab)[3] == if mode is :offline { "0" } else { "15" }
+  })
 }
 
 // Every way to edit a floor, apart from a drag, which ends as an arrow key does.

@@ -12,12 +12,9 @@ pub view AddRoomDialog(editor: floor_editor, near: Id?, on.close) {
   fn add(name: RoomName, occupants: Occupants, to: Id?, width: Width?) {
     id = editor.floor.new_room_id()
     area = placement.area_for(editor.floor, occupants, to)
-    var floor = editor.floor.with_room(Room { id, name: name.trim(), occupants, area })
-    if @has_door {
-      floor = floor.with_door(Door { id: floor.new_door_id(), from: id, to, width })
-    }
-
-    editor.change(floor)
+    door = Door { id: editor.floor.new_door_id(), from: id, to, width }
+    room = Room { id, name: name.trim(), occupants, area }
+    editor.change(:add_room(room, if @has_door { door } else { none }))
     on.close()
   }
 
@@ -53,7 +50,7 @@ pub view AddRoomDialog(editor: floor_editor, near: Id?, on.close) {
 pub view AddDoorDialog(editor: floor_editor, near: Id?, on.close) {
   fn add(from: Id, to: Id?, width: Width?, name: DoorName) {
     door = Door { id: editor.floor.new_door_id(), name: name.trim(), from, to, width }
-    editor.change(editor.floor.with_door(door))
+    editor.change(:add_door(door))
     on.close()
   }
 

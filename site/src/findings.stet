@@ -1,18 +1,23 @@
 // Says in words where a floor falls short, and what would mend it.
 import icons { Icon }
-import ../../share/advice { Advice, Suggestion, with_widths }
-import ../../share/plan { Plan, inches_text }
+import ../../share/advice { Advice, Suggestion }
+import ../../share/plan { inches_text }
 import ../../share/report { Bottleneck, Report }
 import ./drawing/drawing { Part }
 import ./verdict { people }
 
-pub view Findings(report: Report, is_editable: Bool, on.select: Part, on.change: Plan) {
+pub view Findings(
+  report: Report,
+  is_editable: Bool,
+  on.select: Part,
+  on.try_widths: List<Suggestion>,
+) {
   if report.stuck > 0 {
     <h2>"Where it bottlenecks"</h2>
     for bottleneck in report.bottlenecks key bottleneck.rooms.map(room => room.id) {
       <BottleneckCard bottleneck={bottleneck} on.select={on.select(value)}/>
     }
-    <AdviceCard report={report} is_editable={is_editable} on.change={on.change(value)}/>
+    <AdviceCard report={report} is_editable={is_editable} on.try_widths={on.try_widths(value)}/>
   } else if report.escaped > 0 {
     <h2>"No bottlenecks"</h2>
     <p class="muted screen-only">
@@ -57,7 +62,7 @@ fn room_names(bottleneck: Bottleneck) -> Text {
   }
 }
 
-view AdviceCard(report: Report, is_editable: Bool, on.change: Plan) {
+view AdviceCard(report: Report, is_editable: Bool, on.try_widths: List<Suggestion>) {
   live advice = Advice(report.floor, report.rule)
   live widenings = @advice.widenings()
 
@@ -72,7 +77,7 @@ view AdviceCard(report: Report, is_editable: Bool, on.change: Plan) {
       }
     </ul>
     if is_editable and not @widenings.is_empty() {
-      <button on.click={on.change(with_widths(report.floor, @widenings))}>
+      <button on.click={on.try_widths(@widenings)}>
         if @widenings.size == 1 { "Try that width" } else { "Try those widths" }
       </button>
     }

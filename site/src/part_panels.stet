@@ -3,15 +3,17 @@
 import icons { Icon }
 import ../../share/area { Wall }
 import ../../share/evacuation { Passage }
-import ../../share/plan { Door, Plan, Room, inches_number, inches_text }
+import ../../share/plan { Door, Plan, Room, Width, inches_number, inches_text }
 import ../../share/report { Report }
 import ./add_dialogs { PlaceOptions, RoomOptions }
 import ./door_status
 import ./door_status { DoorBadge, DoorStatus }
 import ./entries
+import ./floor_edit { FloorEdit }
+import ./trial { TriedDoor }
 
-pub view RoomPanel(report: Report, room: Room, is_editable: Bool, on.change: Plan, on.close) {
-  fn save(edited: Room) { on.change(report.floor.with_room(edited)) }
+pub view RoomPanel(report: Report, room: Room, is_editable: Bool, on.change: FloorEdit, on.close) {
+  fn save(edited: Room) { on.change(:set_room(edited)) }
 
   <Panel title={room.name} on.close={on.close()}>
     if is_editable {
@@ -48,7 +50,7 @@ pub view RoomPanel(report: Report, room: Room, is_editable: Bool, on.change: Pla
       <button
         class="ghost small"
         on.click={
-          on.change(report.floor.without_room(room.id))
+          on.change(:remove_room(room.id))
           on.close()
         }
       >
@@ -58,7 +60,14 @@ pub view RoomPanel(report: Report, room: Room, is_editable: Bool, on.change: Pla
   </Panel>
 }
 
-pub view DoorPanel(report: Report, passage: Passage, is_editable: Bool, on.change: Plan, on.close) {
+pub view DoorPanel(
+  report: Report,
+  passage: Passage,
+  tried: TriedDoor?,
+  is_editable: Bool,
+  on.change: FloorEdit,
+  on.close,
+) {
   live door = passage.door
   live blocking = report.blocking(passage)
 
@@ -68,8 +77,14 @@ pub view DoorPanel(report: Report, passage: Passage, is_editable: Bool, on.chang
       <DoorFields
         floor={report.floor}
         door={@door}
-        on.change={on.change(report.floor.with_door(value))}
+        measured={if tried is some(it) { it.measured } else { @door.width }}
+        on.change={on.change(value)}
       />
+    }
+    if tried is some(it) {
+      <p class="warning tried">
+        "You're {it.describe()}. Typing a width records a measurement."
+      </p>
     }
     <p class="outlook">
       if @door.width is some(width) {
@@ -88,7 +103,7 @@ pub view DoorPanel(report: Report, passage: Passage, is_editable: Bool, on.chang
       <button
         class="ghost small"
         on.click={
-          on.change(report.floor.without_door(@door.id))
+          on.change(:remove_door(@door.id))
           on.close()
         }
       >
@@ -98,37 +113,54 @@ pub view DoorPanel(report: Report, passage: Passage, is_editable: Bool, on.chang
   </Panel>
 }
 
-view DoorFields(floor: Plan, door: Door, on.change: Door) {
+view DoorFields(floor: Plan, door: Door, measured: Width?, on.change: FloorEdit) {
+  live width_text = measured.map(width => inches_number(width)) else ""
+  var has_typed_width = false
+
+  fn save(edited: Door) { on.change(:set_door(edited)) }
+
+  fn measure(typed: Str) {
+    @has_typed_width = false
+    on.change(:measure(door.id, entries.width(typed)))
+  }
+
+  // A browser reports no change if she types the same width again, but that ends a trial too.
+  fn measure_if_retyped(typed: Str) {
+    if @has_typed_width and typed == @width_text { measure(typed) }
+  }
+
   <form class="fields" key={door.id}>
-    <label>
+    <label on.input={@has_typed_width = true}>
       "Width (in)"
       <input
         inputmode="decimal"
         placeholder="Unmeasured"
-        value={door.width.map(width => inches_number(width)) else ""}
-        on.change={on.change(Door { ..door, width: entries.width(value) })}
+        value={@width_text}
+        on.change={measure(value)}
+        on.blur={measure_if_retyped(value)}
+        on.keydown.enter={measure_if_retyped(value)}
       />
     </label>
     <label>
       "Name"
-      <input value={door.name} maxlength="40" on.change={on.change(Door { ..door, name: value })}/>
+      <input value={door.name} maxlength="40" on.change={save(Door { ..door, name: value })}/>
     </label>
     <label>
       "Between"
-      <select value={door.from} on.change={on.change(Door { ..door, from: value })}>
+      <select value={door.from} on.change={save(Door { ..door, from: value })}>
         <RoomOptions floor={floor}/>
       </select>
     </label>
     <label>
       "And"
-      <select value={door.to} on.change={on.change(Door { ..door, to: value })}>
+      <select value={door.to} on.change={save(Door { ..door, to: value })}>
         <PlaceOptions floor={floor}/>
       </select>
     </label>
     if door.to is none {
       <label>
         "Drawn in wall"
-        <select value={door.wall} on.change={on.change(Door { ..door, wall: value })}>
+        <select value={door.wall} on.change={save(Door { ..door, wall: value })}>
           <option value="">"any"</option>
           for wall in Wall.all { <option value={wall.name}>{wall.name}</option> }
         </select>

@@ -7,6 +7,7 @@ import ../../share/report { Report }
 import ./door_status
 import ./door_status { DoorBadge, DoorStatus }
 import ./drawing/drawing { Part }
+import ./trial { Trial }
 
 // Every row is on one page, so that a printout has them all.
 const whole_floor = data_table.Query { page_size: plan.max_doors }
@@ -66,7 +67,7 @@ data DoorRow {
 
 DoorRow is fields.Fields
 
-pub view DoorSchedule(report: Report, on.select: Part) {
+pub view DoorSchedule(report: Report, trial: Trial, on.select: Part) {
   live rows = report.passages.map(passage => DoorRow {
     id: passage.door.id,
     title: passage.door.title(),
@@ -94,7 +95,13 @@ pub view DoorSchedule(report: Report, on.select: Part) {
     view cell(row, field) {
       match field {
         "title" => <button class="link" on.click={on.select(:door(row.id))}>{row.title}</button>
-        "width" => if row.width is some(width) { {plan.inches_text(width)} } else { "–" }
+        "width" => if trial.door(row.id) is some(it) {
+          <span class="warning">{it.describe()}</span>
+        } else if row.width is some(width) {
+          {plan.inches_text(width)}
+        } else {
+          "–"
+        }
         "status" => <DoorBadge status={row.status}/>
         else => "{@table.cell_text(row, field)}"
       }

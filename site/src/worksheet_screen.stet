@@ -13,7 +13,7 @@ import ./workspace { Workspace }
 
 view WorksheetScreen(id: Text) at "/worksheets/{id}" in Shell {
   live sheet = await Server.worksheets.open(id)
-  live editor = floor_editor(id, @sheet.application.floor)
+  live editor = floor_editor(id, @sheet.application.floor, @sheet.is_editable)
   live premises = @sheet.application.premises
 
   // A change that's still on its way is shown, unless it's too late for it to be saved.
@@ -36,7 +36,7 @@ view WorksheetScreen(id: Text) at "/worksheets/{id}" in Shell {
       if @sheet.is_editable {
         <button
           class="primary"
-          disabled={@shown.floor.occupants() == 0}
+          disabled={@shown.floor.occupants() == 0 or @editor.trial.is_on()}
           on.click={@is_submitting = true}
         >
           <Icon name={icons.send}/>"Submit for inspection"
@@ -51,11 +51,17 @@ view WorksheetScreen(id: Text) at "/worksheets/{id}" in Shell {
     </p>
   }
   <DecisionNotice history={@sheet.history}/>
+  if @editor.trial.is_on() { <TrialNotice editor={@editor}/> }
   <Workspace
     floor={@shown.floor}
     rule={@shown.rule}
     is_editable={@sheet.is_editable}
+    trial={@editor.trial}
     on.change={@editor.change(value)}
+    on.try_widths={
+      @editor.try_widths(value)
+      Window.scroll_into_view("trial")  // On a phone it's far above the button.
+    }
   >
     view toolbar(room) {
       if @sheet.is_editable { <Toolbar editor={@editor} selected_room={room}/> }
@@ -65,4 +71,19 @@ view WorksheetScreen(id: Text) at "/worksheets/{id}" in Shell {
   if @is_submitting {
     <SubmitDialog id={id} seen={@decision.seen} on.close={@is_submitting = false}/>
   }
+}
+
+view TrialNotice(editor: floor_editor) {
+  <div id="trial" class="alert warning trial" role="status">
+    <div>
+      <strong>"This is a trial."</strong>
+      " The drawing, verdict and figures use these widths, which aren't saved. You can't submit until you stop trying them."
+      <ul>
+        for door in editor.floor.doors {
+          if editor.trial.door(door.id) is some(it) { <li>"{door.title()}: {it.describe()}"</li> }
+        }
+      </ul>
+    </div>
+    <button on.click={editor.stop_trying()}>"Stop trying"</button>
+  </div>
 }

@@ -1,22 +1,27 @@
 // A floor and all that's worked out from it.
+import ../../share/advice { Suggestion }
 import ../../share/capacity { CapacityRule }
 import ../../share/plan { Id, Plan }
 import ../../share/report { Report }
 import ./drawing/drawing { Drawing, Legend, Part }
 import ./findings { Findings }
+import ./floor_edit { FloorEdit }
 import ./part_panels { DoorPanel, RoomPanel }
 import ./schedules { DoorSchedule, RoomSchedule }
+import ./trial { Trial }
 import ./verdict { Verdict }
 
-// `toolbar` is given the room that's selected.
+// `floor` has the measured widths. `toolbar` is given the room that's selected.
 pub view Workspace(
   floor: Plan,
   rule: CapacityRule,
   is_editable: Bool,
-  on.change: Plan,
+  trial: Trial = Trial {},
+  on.change: FloorEdit,
+  on.try_widths: List<Suggestion>,
   toolbar: view(Id?),
 ) {
-  live report = Report(floor, rule)
+  live report = Report(trial.over(floor), rule)
   var selected: Part? = none
   live selected_room = if @selected is some(:room(id)) { floor.room(id) } else { none }
   live selected_passage = @report.passages.first_where(it => @selected == :door(it.door.id))
@@ -55,6 +60,7 @@ pub view Workspace(
           key={passage.door.id}
           report={@report}
           passage={passage}
+          tried={trial.door(passage.door.id)}
           is_editable={is_editable}
           on.change={on.change(value)}
           on.close={@selected = none}
@@ -64,7 +70,7 @@ pub view Workspace(
         report={@report}
         is_editable={is_editable}
         on.select={pick(value)}
-        on.change={on.change(value)}
+        on.try_widths={on.try_widths(value)}
       />
     </aside>
   </div>
@@ -75,7 +81,7 @@ pub view Workspace(
         "At {rule.describe()}. The numbers carried are one best way out, and there may be others."
       </p>
     </hgroup>
-    <DoorSchedule report={@report} on.select={pick(value)}/>
+    <DoorSchedule report={@report} trial={trial} on.select={pick(value)}/>
   </section>
   <section>
     <h2>"Rooms"</h2>

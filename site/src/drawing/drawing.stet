@@ -1,7 +1,8 @@
 // The floor plan, with the flow through each door.
 import extra/zoomable { Zoomable }
-import ../../../share/plan { Id, Plan }
+import ../../../share/plan { Id }
 import ../../../share/report { Report }
+import ../floor_edit { FloorEdit }
 import ./door_shape { DoorShape }
 import ./door_spots { door_spots }
 import ./dragging { room_dragger }
@@ -16,12 +17,11 @@ pub view Drawing(
   selected: Part?,
   is_editable: Bool,
   on.select: Part,
-  on.change: Plan,
+  on.change: FloorEdit,
 ) {
   live frame = geometry.frame_for(report.floor.areas())
   live spots = door_spots(report.floor)
-  live dragger =
-    room_dragger(report.floor, @frame.width, on.drop: on.change(report.floor.with_room(value)))
+  live dragger = room_dragger(report.floor, @frame.width, on.drop: on.change(:set_room(value)))
   live resizable = if is_editable and selected is some(:room(id)) {
     report.floor.room(id)
   } else {
