@@ -108,6 +108,22 @@ test "a floor is approved only if everyone gets out, under its own rule and toda
   })
 }
 
+test "nothing is approved until an inspector has set a rule, even the starting one" {
+  play(() => {
+    (ann, admin) = (joined("ann"), signed_in("admin"))
+    (first, second, third) = (filed(ann, 150), filed(ann, 150), filed(ann, 150))
+    expect rule_on(admin, first, :approved) fails e
+      and e.message == "This can't be approved until an inspector has set a capacity rule."
+    expect status_of(ann, first) is :submitted
+    rule_on(admin, second, :returned)
+    rule_on(admin, third, :denied)
+
+    set_rule(admin, starting_rule)
+    rule_on(admin, first, :approved)
+    expect status_of(ann, first) is :approved
+  })
+}
+
 test "returning or denying takes a reason" {
   play(() => {
     id = filed(joined("ann"), 50)
