@@ -175,6 +175,17 @@ pub State is saved_state.Stored {
     kept_all_get_out =
       tx.keeps_rule("no worksheet is approved if somebody couldn't get out", all_get_out)
     proved require kept_all_get_out
+
+    under_a_set_rule = worksheets.all_changes(before.worksheets, (_, old_row, new_row) => {
+      decided = newly_decided(inside(old_row), inside(new_row)) else return true
+      decided.decision?.outcome != :approved or before.rule_changes.size() > 0
+    })
+
+    kept_under_a_set_rule = tx.keeps_rule(
+      "no worksheet is approved before an inspector has set a capacity rule",
+      under_a_set_rule,
+    )
+    proved require kept_under_a_set_rule
   }
 
   // A start runs this too, on rows that another release or a backup has left.

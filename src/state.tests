@@ -10,9 +10,13 @@ fn allows(user_id: Str, role: Role, before: State, after: State) -> Bool {
   tx.broken_rule is none
 }
 
-// A State with one worksheet, or with none.
-fn holding(sheet: Worksheet?, owner: Str = "ann") -> State {
+// A State with one worksheet, or with none, in which Ida has set `rule`.
+fn holding(sheet: Worksheet?, owner: Str = "ann", rule: CapacityRule? = starting_rule) -> State {
   var state = State {}
+  if rule is some(it) {
+    state.rule_changes.put(1, RuleChange { rule: it, inspector_id: "ida", set_at: Moment.epoch() })
+  }
+
   if sheet is some(row) { state.worksheets.insert("1", Private(owner, row)) }
   state
 }
@@ -156,9 +160,16 @@ test "no worksheet is approved if somebody couldn't get out" {
 
   // This one passes under the rule that it was submitted with, but not under the new one.
   waiting = submitted(draft(occupants: 82))
-  var before = holding(waiting), after = holding(decided(waiting, :approved))
-  change = RuleChange { rule: strict_rule, inspector_id: "ida", set_at: Moment.epoch() }
-  before.rule_changes.put(1, change)
-  after.rule_changes.put(1, change)
+  before = holding(waiting, rule: strict_rule)
+  after = holding(decided(waiting, :approved), rule: strict_rule)
   expect not allows("ida", :inspector, before, after)
+}
+
+test "no worksheet is approved before an inspector has set a capacity rule" {
+  (waiting, outcome) = (submitted(draft()), each(Outcome.all))
+  (before, after) = (holding(waiting, rule: none), holding(decided(waiting, outcome), rule: none))
+  expect allows("ida", :inspector, before, after) == (outcome != :approved)
+
+  // A decision that's already on the record doesn't stand in the way of setting one.
+  expect allows("ida", :inspector, after, holding(decided(waiting, outcome)))
 }
