@@ -1,6 +1,7 @@
 import tasks
 import test_tabs { css, role, wait }
 import server/scenarios { TestClient, kill, start }
+import ../share/capacity { starting_rule }
 import ./account { joined, signed_in }
 import ./main { play }
 import ./people { invited }
@@ -8,6 +9,12 @@ import ./people { invited }
 pub fn set_rule(inspector: TestClient, rule: CapacityRule) {
   current = inspector.send(Server.capacity_rules.book()).current
   _ = inspector.send(Server.capacity_rules.set(Edit.of(current, rule)))
+}
+
+// Sets the starting figures as the office's rule, so that worksheets can be approved.
+pub fn ready_to_approve(take inspector: TestClient) -> TestClient {
+  set_rule(inspector, starting_rule)
+  inspector
 }
 
 pub const strict_rule = CapacityRule { people: 50, per_width: 22, min_width: 30 }

@@ -4,7 +4,7 @@ import server/scenarios
 import ../share/capacity { CapacityRule, starting_rule }
 import ../share/plan { Door, Room, plan_of }
 import ./account { joined, signed_in }
-import ./capacity_rules { set_rule, strict_rule }
+import ./capacity_rules { ready_to_approve, set_rule, strict_rule }
 import ./main { play }
 import ./office { filed, rule_on }
 import ./people { invited }
@@ -17,7 +17,7 @@ with scenarios, test_tabs
 test "an inspector starts at the waiting tray, approves a worksheet, and finds it again" {
   play(() => {
     (ann, bo) = (joined("ann"), joined("bo"))
-    tab = invited("ida", :inspector).0.open_tab("/")
+    tab = ready_to_approve(invited("ida", :inspector).0).open_tab("/")
     expect tab.is_visible("Nothing is waiting.")
     _ = filed(ann, 150, name: "Studio")
     wait(2h)
@@ -56,7 +56,7 @@ test "a search finds a worksheet whatever spaces are typed around it" {
 
 test "a later page that has been emptied doesn't say that nothing is waiting" {
   play(() => {
-    (ann, admin) = (joined("ann"), signed_in("admin"))
+    (ann, admin) = (joined("ann"), ready_to_approve(signed_in("admin")))
     for _ in 0..50 { _ = filed(ann, 50) }
     wait(1s)
     last = filed(ann, 50)
@@ -69,14 +69,21 @@ test "a later page that has been emptied doesn't say that nothing is waiting" {
   })
 }
 
-test "an inspector is warned before deciding under a rule that no inspector has set" {
+test "an inspector is sent to set a rule before approving, and may keep the starting figures" {
   play(() => {
-    admin = signed_in("admin")
-    tab = admin.open_tab("/office/{filed(joined("ann"), 100)}")
+    id = filed(joined("ann"), 150)
+    tab = signed_in("admin").open_tab("/office/{id}")
     expect tab.has_text(css(".cover"), "No inspector has set a capacity rule yet")
-    set_rule(admin, starting_rule)
-    wait(2s)
+    expect tab.has_text(css(".why-not"), "until an inspector has set a capacity rule")
+    expect not tab.is_visible("Approve") and tab.is_visible("Return for changes")
+
+    tab.click("Set the office's own")
+    tab.click("Set the rule")
+    tab.back()
     expect tab.count(css(".cover .alert")) == 0
+    tab.click("Approve")
+    tab.click("Yes, approve")
+    expect tab.texts(css(".worksheet-status")) == ["Approved"]
   })
 }
 
@@ -137,7 +144,7 @@ test "a resubmission lists what has changed" {
 
 test "a stricter rule leaves the figures as they were, and stops the approval" {
   play(() => {
-    admin = signed_in("admin")
+    admin = ready_to_approve(signed_in("admin"))
     tab = admin.open_tab("/office/{filed(joined("ann"), 100)}")
     expect tab.is_visible("Approve")
     set_rule(admin, strict_rule)
@@ -152,7 +159,7 @@ test "a stricter rule leaves the figures as they were, and stops the approval" {
 
 test "an approval that's overtaken by a return and a new submission isn't applied" {
   play(() => {
-    (ann, admin) = (joined("ann"), signed_in("admin"))
+    (ann, admin) = (joined("ann"), ready_to_approve(signed_in("admin")))
     id = filed(ann, 50)
     tab = invited("ida", :inspector).0.open_tab("/office/{id}")
     tab.click("Approve")

@@ -33,7 +33,7 @@ fn exit_serves(rule: CapacityRule) -> Int {
 fn Sheet.is_open(self) -> Bool { @status is :draft | :returned }
 fn Sheet.is_final(self) -> Bool { @status is :approved | :denied }
 
-fn is_fair(request: Request, who: Person, sheet: Sheet, rule: CapacityRule) -> Bool {
+fn is_fair(request: Request, who: Person, sheet: Sheet, rule: CapacityRule, is_set: Bool) -> Bool {
   match request {
     :refloor(_) => who == sheet.owner and sheet.is_open()
     :submit => who == sheet.owner and sheet.is_open() and sheet.occupants > 0
@@ -45,7 +45,7 @@ fn is_fair(request: Request, who: Person, sheet: Sheet, rule: CapacityRule) -> B
       who != :ann
         and who != sheet.owner
         and sheet.status is :submitted
-        and (outcome != :approved or all_get_out)
+        and (outcome != :approved or (all_get_out and is_set))
     }
   }
 }
@@ -116,7 +116,7 @@ test "the server accepts just the requests that a plain model does" with scenari
   seed = each(0..4)
   play(() => {
     clients = [joined("ann"), invited("ida", :inspector).0, signed_in("admin")]
-    var rng = random.new(seed), sheets = List<Sheet>(), rule = starting_rule
+    var rng = random.new(seed), sheets = List<Sheet>(), rule = starting_rule, is_set = false
     for step in 1..=400 {
       if sheets.count(it => not it.is_final()) < 2 {
         owner = Person.all[rng.below(2)]
@@ -128,12 +128,15 @@ test "the server accepts just the requests that a plain model does" with scenari
       while sheets[at].is_final() and rng.below(20) > 0 { at = rng.below(sheets.size) }
       (sheet, request) = (copy sheets[at], requests[rng.below(requests.size)])
 
+      // The office takes a while to set its first rule.
+      if request is :set_rule(_) and step < 100 { continue }
+
       // Half are sent by anyone at all, and half by someone whose job it is.
       usual = if request is :decide(_) | :set_rule(_) { Person.admin } else { sheet.owner }
       who = if rng.below(2) == 0 { Person.all[rng.below(3)] } else { usual }
       is_accepted =
         not (send(request, clients[Int(who)], clients[Int(sheet.owner)], sheet.id) fails _)
-      expect is_accepted == is_fair(request, who, sheet, rule)
+      expect is_accepted == is_fair(request, who, sheet, rule, is_set)
       if is_accepted {
         match request {
           :refloor(occupants) => sheets[at].occupants = occupants
@@ -145,7 +148,10 @@ test "the server accepts just the requests that a plain model does" with scenari
           :decide(outcome) => sheets[at].status =
             Status.from_name(outcome.name) else panic("each outcome is a status")
           :delete => _ = sheets.remove(at)
-          :set_rule(new_rule) => rule = new_rule
+          :set_rule(new_rule) => {
+            rule = new_rule
+            is_set = true
+          }
         }
       }
 

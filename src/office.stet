@@ -104,20 +104,25 @@ export query open(staff: Staff, db: State, id: Text) -> Case {
     rule_in_force: db.capacity_rule(),
     is_starting_rule: db.rule_changes.size() == 0,
     why_not_decide: access.why_not_decide(staff.id, applicant_id, latest),
-    why_not_approve: why_not_approve(latest.application, db.capacity_rule()),
+    why_not_approve: why_not_approve(latest.application, db),
   }
 }
 
-fn why_not_approve(application: Application, rule_in_force: CapacityRule) -> Text? {
+fn why_not_approve(application: Application, db: State) -> Text? {
   claim (result is none)
-    == (has_way_out_for_all(application.floor, application.rule)
-      and has_way_out_for_all(application.floor, rule_in_force))
+    == (db.rule_changes.size() > 0
+      and has_way_out_for_all(application.floor, application.rule)
+      and has_way_out_for_all(application.floor, db.capacity_rule()))
 
   if evacuate(application.floor, application.rule).stuck > 0 {
     return "This can't be approved, since not everyone can get out."
   }
 
-  stuck = evacuate(application.floor, rule_in_force).stuck
+  if db.rule_changes.size() == 0 {
+    return "This can't be approved until an inspector has set a capacity rule."
+  }
+
+  stuck = evacuate(application.floor, db.capacity_rule()).stuck
   if stuck == 0 { return none }
   "This can't be approved. The capacity rule has changed since it was submitted, and {stuck.with_noun("person", "people")} couldn't get out under the new one."
 }
@@ -151,9 +156,7 @@ export mutation decide(
   }
 
   if outcome is :approved {
-    if why_not_approve(latest.application, db.capacity_rule()) is some(reason) {
-      fail calls.invalid(reason)
-    }
+    if why_not_approve(latest.application, db) is some(reason) { fail calls.invalid(reason) }
   } else if note.is_blank() {
     fail calls.invalid("Tell the applicant why.", field: "note")
   }

@@ -2,7 +2,7 @@ import tasks
 import server/scenarios { TestClient, kill, start, wait }
 import ../share/capacity { starting_rule }
 import ./account { joined, signed_in }
-import ./capacity_rules { set_rule, strict_rule }
+import ./capacity_rules { ready_to_approve, set_rule, strict_rule }
 import ./main { play }
 import ./people { invited }
 import ./worksheet { PremisesName }
@@ -39,6 +39,7 @@ fn names_in(inspector: TestClient, tray: Tray, search: Str = "") -> List<Text> {
 test "a returned worksheet is changed in private, submitted again and approved" {
   play(() => {
     (ann, (ida, _)) = (joined("ann"), invited("ida", :inspector))
+    set_rule(ida, starting_rule)
     id = filed(ann, 200)
     rule_on(ida, id, :returned)
     save(ann, id, hall_for(150))
@@ -57,7 +58,7 @@ test "a returned worksheet is changed in private, submitted again and approved" 
 
 test "an approval or a denial is final" {
   play(() => {
-    (ann, admin) = (joined("ann"), signed_in("admin"))
+    (ann, admin) = (joined("ann"), ready_to_approve(signed_in("admin")))
     id = filed(ann, 50)
     rule_on(admin, id, each(:approved, :denied))
     expect save(ann, id, hall_for(60)) fails e and e.message.ends_with("Make a copy to work on.")
@@ -155,7 +156,8 @@ test "a decision that was made under an earlier rule isn't applied under a later
 
 test "of two inspectors who decide at once, just one is recorded" {
   play(() => {
-    (ann, admin, (ida, _)) = (joined("ann"), signed_in("admin"), invited("ida", :inspector))
+    (ann, admin, (ida, _)) =
+      (joined("ann"), ready_to_approve(signed_in("admin")), invited("ida", :inspector))
     id = filed(ann, 50)
     (approved, denied) = tasks.all(
       () => not (admin.send(Server.office.decide(id, seen_round(1), :approved, "")) fails _),
@@ -184,7 +186,7 @@ test "of a change and a submission that are sent at once, just one is saved" {
 
 test "the trays are in order, and can be searched and paged through" {
   play(() => {
-    (ann, admin) = (joined("ann"), signed_in("admin"))
+    (ann, admin) = (joined("ann"), ready_to_approve(signed_in("admin")))
     var ids = List<Text>()
     for number in 1..=53 {
       ids.push(filed(ann, 50, name: "Hall {number}"))

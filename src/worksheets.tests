@@ -2,7 +2,7 @@ import test_tabs { css, wait }
 import server/scenarios { TestClient, anonymous, kill, start }
 import ../share/plan { plan_of }
 import ./account { joined, signed_in }
-import ./capacity_rules { set_rule, strict_rule }
+import ./capacity_rules { ready_to_approve, set_rule, strict_rule }
 import ./main { play }
 import ./office { filed, rule_on }
 import ./worksheet { Outcome }
@@ -77,7 +77,7 @@ test "an account holds up to 100 worksheets that are in progress" with scenarios
 
 test "an architect who has had 100 worksheets decided can start another" with scenarios {
   play(() => {
-    (ann, admin) = (joined("ann"), signed_in("admin"))
+    (ann, admin) = (joined("ann"), ready_to_approve(signed_in("admin")))
     for _ in 0..100 { rule_on(admin, filed(ann, 50), :approved) }
     _ = ann.send(Server.worksheets.create(premises("Studio")))
     expect listed_names(ann).size == 101
@@ -232,7 +232,7 @@ test "an applicant starts worksheets, and the newest is listed first" with scena
 
 test "each card has its own status and verdict, by its own rule" with scenarios, test_tabs {
   play(() => {
-    (ann, admin) = (joined("ann"), signed_in("admin"))
+    (ann, admin) = (joined("ann"), ready_to_approve(signed_in("admin")))
     for outcome in Outcome.all {
       rule_on(admin, filed(ann, 100), outcome)
       wait(1s)

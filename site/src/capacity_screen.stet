@@ -25,7 +25,9 @@ view CapacityScreen() at "/capacity-rule" in Shell {
     <p>"How many people the permit office lets a door serve."</p>
   </hgroup>
   if @book.changes.is_empty() {
-    <p class="alert warning">"This is the app's starting rule. No inspector has set one yet."</p>
+    <p class="alert warning">
+      "This is the app's starting rule. No inspector has set one yet, and nothing can be approved until one does."
+    </p>
   }
   <div class="columns">
     <div class="stack">

@@ -60,8 +60,8 @@ view Cover(case: Case) {
     if case.is_starting_rule {
       <p class="alert warning">
         <span>
-          "No inspector has set a capacity rule yet, so the figures below use the app's starting rule. "
-          <a href="/capacity-rule">"Set the office's own"</a>" before you decide."
+          "No inspector has set a capacity rule yet, so nothing can be approved, and the figures below use the app's starting rule. "
+          <a href="/capacity-rule">"Set the office's own"</a>"."
         </span>
       </p>
     }

@@ -82,9 +82,7 @@ pub view DoorPanel(
       />
     }
     if tried is some(it) {
-      <p class="warning tried">
-        "You're {it.describe()}. Typing a width records a measurement."
-      </p>
+      <p class="warning tried">"You're {it.describe()}. Typing a width records a measurement."</p>
     }
     <p class="outlook">
       if @door.width is some(width) {
