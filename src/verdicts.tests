@@ -1,11 +1,12 @@
 // A worksheet's verdict is shown in four places, which have to agree as the capacity rule changes.
 import test_tabs { css }
 import server/scenarios { TestClient }
-import ../share/capacity { starting_rule }
+import ../share/capacity { CapacityRule, starting_rule }
 import ./account { joined, signed_in }
 import ./capacity_rules { ready_to_approve, set_rule, strict_rule }
 import ./main { play }
 import ./office { Tray, filed, rule_on }
+import ./worksheet { Outcome }
 
 with scenarios, test_tabs
 
@@ -15,14 +16,14 @@ type Shown = (Text, Bool)
 // Her list, her worksheet, the tray and the inspector's screen. It has to be her only worksheet.
 fn shown_for(applicant: TestClient, inspector: TestClient, id: Str, tray: Tray) -> List<Shown> {
   var shown = List<Shown>()
-  for (client, address, words, failing) in [
+  for (client, address, words, red) in [
     (copy applicant, "/worksheets", ".card .status", ".card .status.danger"),
     (copy applicant, "/worksheets/{id}", ".verdict h2", ".verdict.fails"),
     (copy inspector, "/office?tray={tray.name}", "tbody .status", "tbody .status.danger"),
     (copy inspector, "/office/{id}", ".verdict h2", ".verdict.fails"),
   ] {
     tab = client.open_tab(address)
-    shown.push((tab.texts(css(words)).join(", "), tab.count(css(failing)) > 0))
+    shown.push((tab.texts(css(words)).join(", "), tab.count(css(red)) > 0))
     tab.close()
   }
 
@@ -43,5 +44,41 @@ test "a waiting worksheet that a new rule stops says so, until the rule is taken
 
     set_rule(admin, starting_rule)
     expect shown_for(ann, admin, second, :waiting) == List.filled(4, passing)
+  })
+}
+
+// Each floor here is a hall with one 36-inch exit.
+fn left_inside(occupants: Int, rule: CapacityRule) -> Int {
+  max(occupants - if rule == strict_rule { 81 } else { 180 }, 0)
+}
+
+fn failing(stuck: Int, under: Str = "") -> Shown {
+  if stuck == 0 { passing } else { ("{stuck} people can't get out{under}", true) }
+}
+
+test "each place has the right verdict, for every status and pair of rules" {
+  set_time_limit(2m)
+  (occupants, outcome): (Int, Outcome?) =
+    (each(81, 150, 200), each(none, :approved, :returned, :denied))
+  (own, todays) = (each(starting_rule, strict_rule), each(starting_rule, strict_rule))
+  (stuck_then, stuck_now) = (left_inside(occupants, own), left_inside(occupants, todays))
+  if outcome == :approved and stuck_then > 0 { return }
+  play(() => {
+    (ann, admin) = (joined("ann"), signed_in("admin"))
+    set_rule(admin, own)
+    id = filed(ann, occupants)
+    if outcome is some(it) { rule_on(admin, id, it) }
+    set_rule(admin, todays)
+
+    as_filed = if outcome is none and stuck_then == 0 {
+      failing(stuck_now, under: " under today's rule")
+    } else {
+      failing(stuck_then)
+    }
+
+    // A returned worksheet is hers to edit, so on her side it follows the rule in force.
+    hers = if outcome == :returned { failing(stuck_now) } else { copy as_filed }
+    expect shown_for(ann, admin, id, if outcome is none { :waiting } else { :decided })
+      == List.filled(2, hers) + List.filled(2, as_filed)
   })
 }
