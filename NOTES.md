@@ -3,7 +3,6 @@
 ## Open questions
 The brief is silent on these. Each says what the app does today.
 
-1. **Which capacity rule judges a worksheet, if the rule changes while it waits?** It keeps the rule, and so the figures, that it was submitted with. To be approved, it has to pass under today's rule as well. Only the inspector's screen for it says so: the applicant and the tray still show "Everyone can get out" for a floor that a stricter rule has stopped. They could show today's verdict too.
 2. **May an inspector approve a floor that somebody can't get out of?** No. It can be submitted, after a warning, but only returned or denied.
 4. **Is "how many people a width can serve" a head count or a rate?** A head count, in proportion to the width. Time, distance, stairs and the way that a door swings aren't counted, and every door works in both directions.
 5. **Which units?** Inches, to two decimal places.
@@ -43,11 +42,13 @@ The brief is silent on these. Each says what the app does today.
 - What's submitted is the worksheet as it stands, with the rule that's in force.
 - What was submitted and decided stays on the record. A decision is made once, and a worksheet that has ever been submitted can't be deleted.
 - No worksheet is approved if somebody couldn't get out.
+- A waiting worksheet says "Everyone can get out" only if that's so under both its own rule and today's.
 - No approval is given before an inspector has set a capacity rule.
 - Nobody submits, decides on or overwrites something that has changed since they saw it. For a submission or a decision, that includes the capacity rule.
 
 ## Other rules that a user would notice
 - Until an inspector saves a rule, the figures use 5 people an inch, and nobody through a door under 32 inches. Worksheets can be submitted, returned and denied meanwhile. Saving those figures unchanged counts as setting a rule, and an approval that's already on the record stands.
+- A submitted worksheet keeps the rule, and so the figures, that it was submitted with. To be approved, it has to pass under today's rule as well. While it waits, if only today's rule fails it, its verdict says how many can't get out under that. Any other keeps its own verdict, even one that fails under both.
 - An approval or a denial is final. To try again, the applicant makes a copy.
 - Returning or denying a worksheet takes a reason.
 - A worksheet with no occupants can't be submitted.

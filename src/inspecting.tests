@@ -149,11 +149,12 @@ test "a stricter rule leaves the figures as they were, and stops the approval" {
     expect tab.is_visible("Approve")
     set_rule(admin, strict_rule)
     wait(2s)
-    expect verdict(tab)[0] == "Everyone can get out" and not tab.is_visible("Approve")
+    expect verdict(tab) == ["19 people can't get out under today's rule", "100", "100", "0"]
+    expect not tab.is_visible("Approve")
     expect tab.has_text(css(".why-not"), "19 people couldn't get out under the new one")
     expect tab.has_text(css(".cover"), "The rule is now 50 people per 22 in of width")
     tab.visit("/office")
-    expect tab.texts(css("tbody .status")) == ["Everyone can get out"]
+    expect tab.texts(css("tbody .status")) == ["19 people can't get out under today's rule"]
   })
 }
 

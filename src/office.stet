@@ -24,6 +24,7 @@ pub data ListedCase {
   round: Int,
   occupants: Int,
   stuck: Int,
+  stuck_today: Int,
   status: Status,
 }
 
@@ -73,6 +74,7 @@ pub fn listed(
     round: submissions.size,
     occupants: floor.occupants(),
     stuck: evacuate(floor, rule).stuck,
+    stuck_today: latest.stuck_today(db.capacity_rule()),
     status: latest.status(),
   }
 }
@@ -82,6 +84,7 @@ pub data Case {
   applicant: Text,
   round: Int,
   application: Application,
+  stuck_today: Int,
   previous: Application?,
   status: Status,
   history: List<Round>,
@@ -98,6 +101,7 @@ export query open(staff: Staff, db: State, id: Text) -> Case {
     applicant: account.name_of(db, applicant_id),
     round: submissions.size,
     application: latest.application,
+    stuck_today: latest.stuck_today(db.capacity_rule()),
     previous: submissions.get(submissions.size - 2)?.application,
     status: latest.status(),
     history: history.rounds(db.names, submissions),

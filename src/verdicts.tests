@@ -1,5 +1,5 @@
 // A worksheet's verdict is shown in four places, which have to agree as the capacity rule changes.
-import test_tabs { css }
+import test_tabs { css, wait }
 import server/scenarios { TestClient }
 import ../share/capacity { CapacityRule, starting_rule }
 import ./account { joined, signed_in }
@@ -42,7 +42,21 @@ test "a waiting worksheet that a new rule stops says so, until the rule is taken
     expect shown_for(ann, admin, second, :waiting) == List.filled(4, stopped)
     expect shown_for(bo, admin, first, :decided) == List.filled(4, passing)
 
+    tabs = [ann.open_tab("/worksheets/{second}"), admin.open_tab("/office/{second}")]
+    for tab in tabs {
+      expect tab.texts(css(".door-schedule tbody tr"))
+        == ["Exit 1 Room 1 → Outside 36 in 180 150 Clear"]
+      expect tab.texts(css(".verdict p")) == [
+        "The figures here and below are as submitted, at 5 people per 1 in of width, in doors of at least 32 in.",
+      ]
+
+      expect tab.attribute(css(".verdict .bar"), "style") is some(style) and style.contains("54")
+      expect tab.is_visible("No bottlenecks under the submitted rule")
+    }
+
     set_rule(admin, starting_rule)
+    wait(2s)
+    expect tabs.all(tab => tab.texts(css(".verdict :is(h2, p)")) == ["Everyone can get out"])
     expect shown_for(ann, admin, second, :waiting) == List.filled(4, passing)
   })
 }
@@ -80,5 +94,19 @@ test "each place has the right verdict, for every status and pair of rules" {
     hers = if outcome == :returned { failing(stuck_now) } else { copy as_filed }
     expect shown_for(ann, admin, id, if outcome is none { :waiting } else { :decided })
       == List.filled(2, hers) + List.filled(2, as_filed)
+  })
+}
+
+test "the longest verdict fits its card and the tray on a phone" {
+  play(() => {
+    (ann, admin) = (joined("ann"), signed_in("admin"))
+    _ = filed(ann, 180)
+    set_rule(admin, strict_rule)
+    wait(20m)
+    (list, tray) = (ann.open_tab("/worksheets"), admin.open_tab("/office"))
+    for tab in [list, tray] { tab.resize(320, 740) }
+    expect not list.overflows_horizontally(css(".card"))
+    expect not tray.overflows_horizontally(css("tbody tr"))
+    for tab in [list, tray] { expect not tab.overflows_horizontally(css("html")) }
   })
 }

@@ -1,5 +1,6 @@
 // A worksheet, as it's saved.
 import ../share/capacity { CapacityRule }
+import ../share/evacuation { evacuate, has_way_out_for_all }
 import ../share/plan { Plan }
 
 // A form shows the message that follows each `where`.
@@ -45,6 +46,24 @@ pub fn Submission.status(self) -> Status {
     some(:approved) => :approved
     some(:denied) => :denied
   }
+}
+
+// How many couldn't get out under the rule in force, if this is waiting and passes under its own.
+// It's 0 for any other submission, which keeps its own verdict.
+pub fn Submission.stuck_today(self, rule_in_force: CapacityRule) -> Int {
+  spec floor = @application.floor
+  claim (result == 0)
+    == (@decision is not none
+      or not has_way_out_for_all(floor, @application.rule)
+      or has_way_out_for_all(floor, rule_in_force))
+
+  if @decision is not none or @application.rule == rule_in_force { return 0 }
+  if evacuate(@application.floor, @application.rule).stuck > 0 { return 0 }
+  evacuate(@application.floor, rule_in_force).stuck
+}
+
+pub fn Worksheet.stuck_today(self, rule_in_force: CapacityRule) -> Int {
+  @submissions.last()?.stuck_today(rule_in_force) else 0
 }
 
 pub fn Worksheet.status(self) -> Status { @submissions.last()?.status() else :draft }

@@ -17,6 +17,7 @@ const max_unfinished = 100
 pub data ListedWorksheet {
   key id: Text,
   application: Application,
+  stuck_today: Int,
   status: Status,
   changed_at: Moment,
 }
@@ -30,6 +31,7 @@ export query list(user: User, db: State) -> List<ListedWorksheet> {
   listed = access.own_worksheets(db, user).map((id, sheet) => ListedWorksheet {
     id,
     application: sheet.application(db.capacity_rule()),
+    stuck_today: sheet.stuck_today(db.capacity_rule()),
     status: sheet.status(),
     changed_at: sheet.changed_at,
   })
@@ -40,6 +42,7 @@ export query list(user: User, db: State) -> List<ListedWorksheet> {
 pub data OwnWorksheet {
   id: Text,
   application: Application,
+  stuck_today: Int,
   status: Status,
   is_editable: Bool,
   history: List<Round>,
@@ -50,6 +53,7 @@ export query open(user: User, db: State, id: Text) -> OwnWorksheet {
   OwnWorksheet {
     id,
     application: sheet.application(db.capacity_rule()),
+    stuck_today: sheet.stuck_today(db.capacity_rule()),
     status: sheet.status(),
     is_editable: sheet.is_editable(),
     history: history.rounds(db.names, sheet.submissions),

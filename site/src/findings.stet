@@ -6,8 +6,10 @@ import ../../share/report { Bottleneck, Report }
 import ./drawing/drawing { Part }
 import ./verdict { people }
 
+// `is_outdated` means that the floor passes under the report's rule, and fails under today's.
 pub view Findings(
   report: Report,
+  is_outdated: Bool,
   is_editable: Bool,
   on.select: Part,
   on.try_widths: List<Suggestion>,
@@ -19,7 +21,7 @@ pub view Findings(
     }
     <AdviceCard report={report} is_editable={is_editable} on.try_widths={on.try_widths(value)}/>
   } else if report.escaped > 0 {
-    <h2>"No bottlenecks"</h2>
+    <h2>if is_outdated { "No bottlenecks under the submitted rule" } else { "No bottlenecks" }</h2>
     <p class="muted screen-only">
       "Pick a room to see how many more it could hold, or a door to see what happens if it's blocked."
     </p>

@@ -78,7 +78,7 @@ const columns = [
   data_table.column("applicant", "Applicant", sortable: false, cell_class: "wrap"),
   data_table.column("submitted_at", "Submitted", sortable: false),
   data_table.column("occupants", "Occupants", sortable: false),
-  data_table.column("verdict", "Verdict", has_data: false),
+  data_table.column("verdict", "Verdict", cell_class: "wrap", has_data: false),
   data_table.column("status", "Status", sortable: false, cell_class: "card-top"),
 ]
 
@@ -95,7 +95,7 @@ view CaseTable(cases: List<ListedCase>, empty: Str) {
           <small class="address muted">{listed.premises.address}</small>
         </div>
         "submitted_at" => <RelativeTime at={listed.submitted_at} is_past={true}/>
-        "verdict" => <VerdictLine occupants={listed.occupants} stuck={listed.stuck}/>
+        "verdict" => <VerdictLine occupants={listed.occupants} stuck={listed.stuck} stuck_today={listed.stuck_today}/>
         "status" => if listed.status is :submitted and listed.round > 1 {
           <span class="badge hue-2">"Resubmitted"</span>
         } else {

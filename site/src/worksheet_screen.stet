@@ -55,6 +55,7 @@ view WorksheetScreen(id: Text) at "/worksheets/{id}" in Shell {
   <Workspace
     floor={@shown.floor}
     rule={@shown.rule}
+    stuck_today={@sheet.stuck_today}
     is_editable={@sheet.is_editable}
     trial={@editor.trial}
     on.change={@editor.change(value)}

@@ -15,6 +15,7 @@ import ./verdict { Verdict }
 pub view Workspace(
   floor: Plan,
   rule: CapacityRule,
+  stuck_today: Int,
   is_editable: Bool,
   trial: Trial = Trial {},
   on.change: FloorEdit,
@@ -32,7 +33,7 @@ pub view Workspace(
     Window.scroll_into_view("selection")
   }
 
-  <Verdict report={@report}/>
+  <Verdict report={@report} stuck_today={stuck_today}/>
   <div class="desk">
     <div class="board">
       toolbar(@selected_room?.id)
@@ -68,6 +69,7 @@ pub view Workspace(
       }
       <Findings
         report={@report}
+        is_outdated={stuck_today > 0}
         is_editable={is_editable}
         on.select={pick(value)}
         on.try_widths={on.try_widths(value)}
