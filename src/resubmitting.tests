@@ -1,5 +1,6 @@
 // After a return, an applicant edits her floor through the page, and an inspector reads the
 // changes.
+import random
 import test_tabs { BrowserTab, css }
 import server/scenarios { TestClient, wait }
 import ../share/plan { plan_of }
@@ -55,5 +56,104 @@ test "a room that takes a removed one's place isn't reported as renamed" {
       "Removed Door 2, between Room 2 and Room 1.",
       "Added Exit 2, between Kitchen and Outside, 36 in.",
     ]
+  })
+}
+
+// A room of one person, with at most one exit. Each is known by the step that added it.
+data Made { step: Int, name: Text, exit: Int? }
+
+// The lines for the rooms and their exits, in order of their text and with no door numbers.
+fn true_changes(before: [Made], after: [Made]) -> List<Text> {
+  var lines = List<Text>()
+  for was in before {
+    now = after.first_where(it => it.step == was.step)
+    if now is none { lines.push("Removed {was.name}, which had 1 person.") }
+    if now is some(it) and it.name != was.name { lines.push("{was.name} is now called {it.name}.") }
+    if was.exit is not none and was.exit != now?.exit {
+      lines.push("Removed Exit, between {was.name} and Outside.")
+    }
+  }
+
+  for now in after {
+    was = before.first_where(it => it.step == now.step)
+    if was is none { lines.push("Added {now.name}, with 1 person.") }
+    if now.exit is not none and now.exit != was?.exit {
+      lines.push("Added Exit, between {now.name} and Outside, 36 in.")
+    }
+  }
+
+  if lines.is_empty() { ["No room, occupant or door has changed."] } else { lines.sorted() }
+}
+
+fn without_door_number(line: Str) -> Text {
+  (start, some(rest)) = line.cut_text(" Exit ") else return line
+  "{start} Exit,{rest.cut(',').1 else rest}"
+}
+
+// Adds, removes or renames something, both on the page and in `rooms`.
+fn edit_at_random(tab: BrowserTab, edit rooms: List<Made>, edit rng: random.Rng, step: Int) {
+  at = rng.below(rooms.size)
+  name = copy rooms[at].name
+  match rng.below(4) {
+    0 | 1 if rooms.size > 1 + rng.below(2) => {
+      remove_room(tab, name)
+      _ = rooms.remove(at)
+    }
+    0 | 1 => {
+      add_room(tab, "Store {step}", "1", leads_to: "Outside", width: "36")
+      rooms.push(Made { step, name: "Store {step}", exit: step })
+    }
+    2 => {
+      rename(tab, name, "Hall {step}")
+      rooms[at].name = "Hall {step}"
+    }
+    _ if rooms[at].exit is none => {
+      tab.click("Add a door")
+      tab.type("Between", name)
+      tab.type("Clear width in inches", "36")
+      tab.click("Add door")
+      rooms[at].exit = step
+    }
+    else => {
+      row = tab.texts(css(".door-schedule tbody tr")).first_where(it => it.contains("{name} →"))
+      pick(tab, (row else panic("it has an exit")).cut_text(" {name}").0)
+      tab.click("Remove door")
+      rooms[at].exit = none
+    }
+  }
+}
+
+test "the list is just what she did, whatever she undoes, and however often it's returned" {
+  set_time_limit(3m)
+  seed = each(0..4)
+  play(() => {
+    (ann, admin) = (joined("ann"), signed_in("admin"))
+    id = drafted(ann, plan_of([1], [(1, 0, 36)]))
+    tab = ann.open_tab("/worksheets/{id}")
+    _ = go_round(ann, admin, id)
+    var rng = random.new(seed), rooms: List<Made> = [Made { step: 0, name: "Room 1", exit: 0 }]
+    var submitted = copy rooms, earlier = List<List<Made>>()
+    for step in 1..=40 {
+      match rng.below(12) {
+        0 => {
+          tab.reload()
+          earlier.clear()
+        }
+        1..=3 => for _ in 0..=rng.below(3) {
+          rooms = earlier.pop() else break
+          tab.click("Undo")
+        }
+        else => {
+          earlier.push(rooms)
+          edit_at_random(tab, edit rooms, edit rng, step)
+        }
+      }
+
+      if step % 4 == 0 {
+        lines = go_round(ann, admin, id).map(line => without_door_number(line))
+        expect lines.sorted() == true_changes(submitted, rooms)
+        submitted = rooms
+      }
+    }
   })
 }
