@@ -7,7 +7,6 @@ The brief is silent on these. Each says what the app does today.
 4. **Is "how many people a width can serve" a head count or a rate?** A head count, in proportion to the width. Time, distance, stairs and the way that a door swings aren't counted, and every door works in both directions.
 5. **Which units?** Inches, to two decimal places.
 7. **Which doors are limiting, when no one door is to blame?** Those nearest the crowd. Of two equal doors in a row only the first is red, and widening it alone gets nobody else out. An unmeasured door between two crowded rooms can be red too, though measuring it alone wouldn't help. Every full door on the crowd's way out could be marked instead.
-8. **Should a removed room's or door's number be used again?** The next new one takes it. So if she removes one room and adds another, the inspector's list of changes says that it was renamed, with the right figures. Keeping numbers apart would change what's saved.
 9. **How alike may two rooms' names be?** Only case and the spaces at either end are ignored. "Studio B" can be entered again with two spaces, and a room can be called "Outside", which then reads like the real outside in a door's route. The count isn't affected.
 
 ## Rules that must always hold
@@ -51,6 +50,7 @@ The brief is silent on these. Each says what the app does today.
 - A submitted worksheet keeps the rule, and so the figures, that it was submitted with. To be approved, it has to pass under today's rule as well. While it waits, if only today's rule fails it, its verdict says how many can't get out under that. Any other keeps its own verdict, even one that fails under both.
 - An approval or a denial is final. To try again, the applicant makes a copy.
 - Returning or denying a worksheet takes a reason.
+- The inspector's list of changes follows each room and door itself, and not its name or number. A new door takes the first free number, so the list can say that one Door 2 was removed and another added. A removal that was undone isn't listed.
 - A worksheet with no occupants can't be submitted.
 - A door is marked as limiting if it leads out of the rooms where a crowd backs up, and toward the outside. A door further along that's also at capacity is marked as full, and the suggested widths cover both.
 - People left inside are counted for a group of connected rooms, and not room by room, since which of them are left is a matter of chance.

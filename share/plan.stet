@@ -11,6 +11,11 @@ pub const max_width: Inches = 480
 
 pub type Id = Int where 1 <= it <= 999
 
+// A removed room's or door's id is used again. So each also gets a random stamp as it's added, by
+// which it's told from another that has had its id. A count wouldn't do, since Undo takes it back.
+// It's 0 in the example, and in a floor that was saved without stamps.
+pub type Stamp = u32
+
 // A form shows the message that follows each `where`.
 pub type RoomName = Text
   where not it.is_blank() and it.char_count() <= 40, "Enter a name of up to 40 characters."
@@ -21,7 +26,7 @@ pub type Occupants = Int where 0 <= it <= max_occupants, "Enter a number of peop
 pub type Inches = Decimal(2)
 pub type Width = Inches where 1 <= it <= max_width, "Enter a width from 1 to 480 inches."
 
-pub data Room { key id: Id, name: RoomName, occupants: Occupants, area: Area }
+pub data Room { key id: Id, name: RoomName, occupants: Occupants, area: Area, stamp: Stamp = 0 }
 
 // People can go through a door in either direction. Its id is the number that it's shown with.
 pub data Door {
@@ -31,6 +36,7 @@ pub data Door {
   to: Id?,             // None is the outside.
   width: Width?,       // None until it's measured.
   wall: Wall? = none,  // Where an exit is drawn, if the applicant has chosen.
+  stamp: Stamp = 0,
 }
 
 pub data Plan { rooms: List<Room> = [], doors: List<Door> = [] }
@@ -83,6 +89,10 @@ pub fn Door.label(self) -> Text {
 pub fn Door.title(self) -> Text {
   if @name.is_blank() { @label() } else { "{@label()} ({@name})" }
 }
+
+// Whether these are one room, or one door, in two versions of a floor.
+pub fn Room.is_same(self, other: Room) -> Bool { @id == other.id and @stamp == other.stamp }
+pub fn Door.is_same(self, other: Door) -> Bool { @id == other.id and @stamp == other.stamp }
 
 pub fn Door.touches(self, room_id: Id) -> Bool { @from == room_id or @to == room_id }
 

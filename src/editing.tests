@@ -2,7 +2,7 @@
 import test_tabs { BrowserTab, css, role, wait }
 import server/scenarios
 import ../share/area { Area }
-import ../share/plan { Door, Plan, Room, RoomName, Width, plan_of }
+import ../share/plan { Door, Plan, Room, RoomName, Stamp, Width, plan_of }
 import ./account { joined }
 import ./main { play }
 import ./workspace { open_example, verdict }
@@ -231,14 +231,15 @@ fn finish(tab: BrowserTab, gesture: Gesture) {
   }
 }
 
-fn after_gesture(floor: Plan, gesture: Gesture) -> Plan {
+// `stamp` is the one that the page drew for a new door.
+fn after_gesture(floor: Plan, gesture: Gesture, stamp: Stamp) -> Plan {
   (room, door) = (floor.rooms[1], floor.doors[1])
   match gesture {
     :move => floor.with_room(Room { ..room, area: room.area.moved(2, 0) })
     :resize => floor.with_room(Room { ..room, area: room.area.stretched(2, 0) })
     :rename => floor.with_room(Room { ..room, name: "Loft" })
     :measure => floor.with_door(Door { ..door, width: 44 })
-    :add_door => floor.with_door(Door { id: 3, from: 2, to: none, width: none })
+    :add_door => floor.with_door(Door { id: 3, from: 2, to: none, width: none, stamp })
   }
 }
 
@@ -260,7 +261,8 @@ test "an edit that's under way keeps all that another window changes meanwhile" 
     save(ann, id, changed)
     wait(2s)
     finish(tab, gesture)
-    expect application_of(ann, id).floor == after_gesture(changed, gesture)
+    saved = application_of(ann, id).floor
+    expect saved == after_gesture(changed, gesture, saved.door(3)?.stamp else 0)
   })
 }
 

@@ -59,6 +59,31 @@ test "a room that takes a removed one's place isn't reported as renamed" {
   })
 }
 
+test "a removal that she undid isn't reported, even after she added another in its place" {
+  play(() => {
+    (ann, admin, id, tab) = returned()
+    remove_room(tab, "Room 2")
+    add_room(tab, "Kitchen", "2", leads_to: "Outside", width: "36")
+    for _ in 0..2 { tab.click("Undo") }
+    expect go_round(ann, admin, id) == ["No room, occupant or door has changed."]
+  })
+}
+
+test "a door that's moved to the room that took its old room's place is reported as moved" {
+  play(() => {
+    (ann, admin, id, tab) = returned()
+    pick(tab, "Door 2")
+    tab.type("And", "Outside")
+    tab.type("Between", "Room 1")
+    remove_room(tab, "Room 2")
+    add_room(tab, "Kitchen", "2", leads_to: "Outside", width: "36")
+    pick(tab, "Exit 2")
+    tab.type("Between", "Kitchen")
+    tab.type("And", "Room 1")
+    expect go_round(ann, admin, id).has("Door 2 is now between Kitchen and Room 1.")
+  })
+}
+
 // A room of one person, with at most one exit. Each is known by the step that added it.
 data Made { step: Int, name: Text, exit: Int? }
 

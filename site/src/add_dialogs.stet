@@ -1,6 +1,6 @@
 // The forms that add a room or a door.
 import widgets/dialog
-import ../../share/plan { Door, DoorName, Id, Occupants, Plan, Room, RoomName, Width }
+import ../../share/plan { Door, DoorName, Id, Occupants, Plan, Room, RoomName, Stamp, Width }
 import ./drawing/placement
 import ./floor_editor { floor_editor }
 import ./layout { Field }
@@ -12,8 +12,8 @@ pub view AddRoomDialog(editor: floor_editor, near: Id?, on.close) {
   fn add(name: RoomName, occupants: Occupants, to: Id?, width: Width?) {
     id = editor.floor.new_room_id()
     area = placement.area_for(editor.floor, occupants, to)
-    door = Door { id: editor.floor.new_door_id(), from: id, to, width }
-    room = Room { id, name: name.trim(), occupants, area }
+    door = Door { id: editor.floor.new_door_id(), from: id, to, width, stamp: new_stamp() }
+    room = Room { id, name: name.trim(), occupants, area, stamp: new_stamp() }
     editor.change(:add_room(room, if @has_door { door } else { none }))
     on.close()
   }
@@ -49,7 +49,7 @@ pub view AddRoomDialog(editor: floor_editor, near: Id?, on.close) {
 
 pub view AddDoorDialog(editor: floor_editor, near: Id?, on.close) {
   fn add(from: Id, to: Id?, width: Width?, name: DoorName) {
-    door = Door { id: editor.floor.new_door_id(), name: name.trim(), from, to, width }
+    door = Door { id: editor.floor.new_door_id(), name: name.trim(), from, to, width, stamp: new_stamp() }
     editor.change(:add_door(door))
     on.close()
   }
@@ -76,6 +76,8 @@ pub view AddDoorDialog(editor: floor_editor, near: Id?, on.close) {
     </form>
   </dialog.Dialog>
 }
+
+fn new_stamp() -> Stamp { u32(Random.below(1 << 32)) }
 
 view NewWidthField() {
   <Field

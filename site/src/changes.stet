@@ -1,6 +1,6 @@
 // Says what differs between two submissions, so that an inspector needn't check everything again.
 // Where the rooms are drawn is left out, since it plays no part in the count.
-import ../../share/plan { Door, Plan, inches_text }
+import ../../share/plan { Door, Id, Plan, Stamp, inches_text }
 import ../../src/worksheet { Application }
 import ./verdict { people }
 
@@ -16,13 +16,13 @@ pub fn describe(before: Application, after: Application) -> List<Text> {
 fn room_changes(before: Plan, after: Plan) -> List<Text> {
   var lines = List<Text>()
   for room in before.rooms {
-    if after.room(room.id) is none {
+    if not after.rooms.any(it => it.is_same(room)) {
       lines.push("Removed {room.name}, which had {people(room.occupants)}.")
     }
   }
 
   for room in after.rooms {
-    was = before.room(room.id) else {
+    was = before.rooms.first_where(it => it.is_same(room)) else {
       lines.push("Added {room.name}, with {people(room.occupants)}.")
       continue
     }
@@ -39,17 +39,17 @@ fn room_changes(before: Plan, after: Plan) -> List<Text> {
 fn door_changes(before: Plan, after: Plan) -> List<Text> {
   var lines = List<Text>()
   for door in before.doors {
-    if after.door(door.id) is none { lines.push("Removed {door.title()}, {sides(before, door)}.") }
+    if not after.doors.any(it => it.is_same(door)) { lines.push("Removed {door.title()}, {sides(before, door)}.") }
   }
 
   for door in after.doors {
-    was = before.door(door.id) else {
+    was = before.doors.first_where(it => it.is_same(door)) else {
       lines.push("Added {door.title()}, {sides(after, door)}, {width_of(door)}.")
       continue
     }
 
     if was.name != door.name { lines.push("{was.title()} is now called {door.title()}.") }
-    if (was.from, was.to) != (door.from, door.to) {
+    if places(before, was) != places(after, door) {
       lines.push("{door.title()} is now {sides(after, door)}.")
     }
 
@@ -59,6 +59,11 @@ fn door_changes(before: Plan, after: Plan) -> List<Text> {
   }
 
   lines
+}
+
+// Which two places a door joins, whatever they're called.
+fn places(floor: Plan, door: Door) -> List<(Id, Stamp)?> {
+  [some(door.from), door.to].map(side => floor.room(try side).map(room => (room.id, room.stamp)))
 }
 
 fn sides(floor: Plan, door: Door) -> Text {
