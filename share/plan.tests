@@ -1,3 +1,5 @@
+import random
+
 // Builds a plan from each room's occupants, and each door's two rooms and width in inches. Rooms
 // and doors are numbered from 1, and room 0 is the outside. A width of 0 is unmeasured.
 pub fn plan_of(occupants: [Int], doors: [(Int, Int, Int)]) -> Plan {
@@ -55,4 +57,40 @@ test "a full plan can still be edited, but not added to" {
   expect full.with_room(extra) fails e and e.message == "A worksheet holds up to 60 rooms."
   expect full.with_door(Door { ..full.doors[0], id: 121 }) fails e
     and e.message == "A worksheet holds up to 120 doors."
+}
+
+// Each of Unicode's spaces, including those that have no width.
+const spaces =
+  " \t\n\u{b}\u{c}\r\u{85}\u{a0}\u{1680}\u{2000}\u{2001}\u{2002}\u{2003}\u{2004}\u{2005}"
+    + "\u{2006}\u{2007}\u{2008}\u{2009}\u{200a}\u{200b}\u{2028}\u{2029}\u{202f}\u{205f}\u{3000}\u{feff}"
+
+// Writes the words in any case, with any runs of spaces between and around them.
+fn spelled(words: [Str], edit rng: random.Rng) -> RoomName {
+  kinds = spaces.chars.list()
+  var name = ""
+  for at in 0..=words.size {
+    least = if 0 < at < words.size { 1 } else { 0 }
+    for _ in 0..(least + rng.below(3)) { name.push_char(kinds[rng.below(kinds.size)]) }
+    if words.get(at) is some(word) {
+      name.add(if rng.below(2) == 0 { unicode.upper(word) } else { unicode.lower(word) })
+    }
+  }
+
+  name
+}
+
+const names = ["Outside", "Outside store", "Out side", "Studio B", "StudioB", "Café B 2", "Café B"]
+
+test "a new name is refused just when its words are another room's, or are Outside" (seed: u32) {
+  var rng = random.new(seed)
+  for taken in names[1..] {
+    for typed in names {
+      var floor = plan_of([5, 6, 7], [])
+      floor.rooms[1].name = spelled(taken.words().list(), edit rng)
+      room = Room { ..floor.rooms[0], name: spelled(typed.words().list(), edit rng) }
+      for before in [copy floor, floor.without_room(room.id)] {
+        expect (before.with_room(room) fails _) == (typed == taken or typed == "Outside")
+      }
+    }
+  }
 }
