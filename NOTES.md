@@ -7,7 +7,6 @@ The brief is silent on these. Each says what the app does today.
 4. **Is "how many people a width can serve" a head count or a rate?** A head count, in proportion to the width. Time, distance, stairs and the way that a door swings aren't counted, and every door works in both directions.
 5. **Which units?** Inches, to two decimal places.
 7. **Which doors are limiting, when no one door is to blame?** Those nearest the crowd. Of two equal doors in a row only the first is red, and widening it alone gets nobody else out. An unmeasured door between two crowded rooms can be red too, though measuring it alone wouldn't help. Every full door on the crowd's way out could be marked instead.
-9. **How alike may two rooms' names be?** Only case and the spaces at either end are ignored. "Studio B" can be entered again with two spaces, and a room can be called "Outside", which then reads like the real outside in a door's route. The count isn't affected.
 
 ## Rules that must always hold
 
@@ -59,7 +58,8 @@ The brief is silent on these. Each says what the app does today.
 - During a trial of the suggested widths, the drawing, verdict and figures use them, and each is shown beside the measured one. She can't submit from that window. Her other edits are saved as usual, and her list and any copy use the measured widths.
 - A door's trial ends when she types its width, even the same one, or removes it, or when Undo or Redo changes its measurement. The whole trial ends when she presses "Stop trying", reloads or leaves, or another window changes or submits the floor. Undo neither starts nor stops one.
 - Each change to a floor is saved as it's made, and a field's when she leaves it or presses Enter. Escape drops what she was typing, and after a reload or Back it's quoted in a notice. Undo lasts until she leaves the screen, or the floor is changed in another window.
-- The drawing isn't to scale, and doesn't affect the count. Rooms can't overlap or share a name. Removing a room removes its doors. A door that would cover another is drawn aside, on a dashed line, if there's space.
+- The drawing isn't to scale, and doesn't affect the count. Rooms can't overlap. Removing a room removes its doors. A door that would cover another is drawn aside, on a dashed line, if there's space.
+- A room can't be added or renamed with another room's name, or with "Outside". Case and the spaces at either end are ignored, and any run of spaces, of any kind, counts as one. A worksheet that already has such names keeps them, and can be edited, copied, submitted and decided.
 - A worksheet holds up to 60 rooms of 9,999 people, and 120 doors of 1 to 480 inches. An account holds up to 100 worksheets, not counting those that have been approved or denied.
 - Inspectors can have worksheets of their own. "Their own" goes by the account, so nothing stops one from deciding what they've sent from a second address. They can also see every account's name and email address, and invite or disable applicants.
 - No mail is sent about a submission or a decision. Each shows in the app as it happens.

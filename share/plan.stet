@@ -101,9 +101,11 @@ pub fn Plan.door(self, id: Id) -> Door? { @doors.first_where(door => door.id == 
 pub fn Plan.areas(self) -> List<Area> { @rooms.map(room => room.area) }
 pub fn Plan.occupants(self) -> Int { @rooms.sum(room => room.occupants) }
 
+const outside = "Outside"
+
 // The name of what's on one side of a door.
 pub fn Plan.place_name(self, side: Id?) -> Text {
-  id = side else return "Outside"
+  id = side else return outside
   @room(id)?.name else panic("a door's rooms are in its plan")
 }
 
@@ -138,19 +140,40 @@ pub fn Plan.with_room(self, room: Room) -> Plan {
   }
 
   edited = Plan { rooms, doors: @doors }
-  edited.check_names()
+  edited.check_names(excused: @misnamed_rooms())
   edited
 }
 
-// A room that's entered twice would have its people counted twice. This isn't a `where`, since a
-// later version of Unicode could then make a saved plan unreadable.
-pub fn Plan.check_names(self) {
-  var seen = Set<Text>()
-  for room in @rooms {
-    if not seen.add(unicode.name_key(room.name)) {
-      fail calls.invalid("There's already a room called {room.name}.", field: "name")
-    }
+// A room that's entered twice would have its people counted twice, and a door to one that's called
+// Outside would read like an exit. This isn't a `where`, since a saved plan may have such names. A
+// room that's `excused` may keep the name that it has there.
+pub fn Plan.check_names(self, excused: [Room]) {
+  room = @misnamed_rooms(except: excused).last() else return
+  reason = if name_key(room.name) == name_key(outside) {
+    "A room can't be called {outside}, since its doors would read like exits."
+  } else {
+    "There's already a room called {room.name}."
   }
+
+  fail calls.invalid(reason, field: "name")
+}
+
+// The rooms that share a name with another, or with the outside.
+pub fn Plan.misnamed_rooms(self, except: [Room] = []) -> List<Room> {
+  keys = @rooms.map(room => name_key(room.name))
+  taken = keys + [name_key(outside)]
+  var found = List<Room>()
+  for i, room in @rooms {
+    is_excepted = except.any(it => it.is_same(room) and it.name == room.name)
+    if not is_excepted and taken.count(it => it == keys[i]) > 1 { found.push(room) }
+  }
+
+  found
+}
+
+// Any run of spaces counts as one. `unicode.words` knows every kind but the zero-width space.
+fn name_key(name: Str) -> Text {
+  unicode.words(unicode.name_key(name.replace("\u{200b}", " "))).join(" ")
 }
 
 // Adds the door, or replaces the one that has its id.

@@ -1,20 +1,16 @@
 // Which names a room may be given, through the page and by a direct call.
 import test_tabs { css }
 import server/scenarios
-import ../share/plan { Plan, RoomName, plan_of }
-import ./account { joined }
+import ../share/plan { Plan, RoomName }
+import ./account { joined, signed_in }
+import ./capacity_rules { ready_to_approve }
 import ./editing { add_room, enter, pick }
 import ./main { play }
-import ./worksheets { application_of, drafted, save }
+import ./office { rule_on }
+import ./old_rows { drafted_earlier, floor_with, play_with_old_rows }
+import ./worksheets { application_of, drafted, save, send_in }
 
 with scenarios, test_tabs
-
-// Each room has 10 people and a 36-inch exit.
-fn floor_with(names: [RoomName]) -> Plan {
-  var floor = plan_of(List.filled(names.size, 10), List.filled_by(names.size, i => (i + 1, 0, 36)))
-  for i, name in names { floor.rooms[i].name = name }
-  floor
-}
 
 fn names_in(floor: Plan) -> List<Text> { floor.rooms.map(room => "{room.name}") }
 
@@ -43,5 +39,30 @@ test "a room can't be entered twice with other spaces, or be called Outside" {
     add_room(tab, "StudioB", "5", leads_to: "Outside", width: "36")
     enter(tab, "Name", "Outside store")
     expect names_in(application_of(ann, id).floor) == ["Studio B", "Outside store", "StudioB"]
+  })
+}
+
+test "a worksheet that already has such names can be edited, copied, submitted and decided" {
+  names: List<RoomName> = each(["Outside"], ["Studio B", "Studio  B"])
+  play_with_old_rows(() => {
+    (ann, admin) = (joined("ann"), ready_to_approve(signed_in("admin")))
+    id = drafted_earlier(ann, names)
+    tab = ann.open_tab("/worksheets/{id}")
+    tab.click(css(".room-schedule tbody tr:first-child button"))
+    enter(tab, "Occupants", "12")
+    add_room(tab, "Hall", "5", leads_to: "Outside", width: "36")
+    floor = application_of(ann, id).floor
+    expect floor.rooms[0].occupants == 12
+      and floor.rooms.map(it => copy it.name) == names + ["Hall"]
+
+    // Those names excuse no other room.
+    expect save(ann, id, floor_with(names + [names[0]])) fails e and e.field == "name"
+
+    copy_id = ann.send(Server.worksheets.duplicate(id))
+    save(ann, copy_id, floor_with(names))
+    for sent in [copy id, copy_id] {
+      send_in(ann, sent)
+      rule_on(admin, sent, :approved)
+    }
   })
 }

@@ -119,7 +119,7 @@ export mutation save_floor(
     )
   }
 
-  edited.check_names()
+  edited.check_names(excused: sheet.floor.misnamed_rooms())
   db.worksheets.put(id, Private(user.id, Worksheet { ..sheet, floor: edited, changed_at: tx.now }))
 }
 

@@ -49,7 +49,15 @@ pub view AddRoomDialog(editor: floor_editor, near: Id?, on.close) {
 
 pub view AddDoorDialog(editor: floor_editor, near: Id?, on.close) {
   fn add(from: Id, to: Id?, width: Width?, name: DoorName) {
-    door = Door { id: editor.floor.new_door_id(), name: name.trim(), from, to, width, stamp: new_stamp() }
+    door = Door {
+      id: editor.floor.new_door_id(),
+      name: name.trim(),
+      from,
+      to,
+      width,
+      stamp: new_stamp(),
+    }
+
     editor.change(:add_door(door))
     on.close()
   }

@@ -33,7 +33,13 @@ view CaseScreen(id: Text) at "/office/{id}" in Shell {
   } else {
     <p class="muted">"Submitted by {@case.applicant}."</p>
   }
-  <Workspace floor={@application.floor} rule={@application.rule} stuck_today={@case.stuck_today} is_editable={false} on.change={}/>
+  <Workspace
+    floor={@application.floor}
+    rule={@application.rule}
+    stuck_today={@case.stuck_today}
+    is_editable={false}
+    on.change={}
+  />
   <History history={@case.history}/>
 }
 

@@ -39,7 +39,9 @@ fn room_changes(before: Plan, after: Plan) -> List<Text> {
 fn door_changes(before: Plan, after: Plan) -> List<Text> {
   var lines = List<Text>()
   for door in before.doors {
-    if not after.doors.any(it => it.is_same(door)) { lines.push("Removed {door.title()}, {sides(before, door)}.") }
+    if not after.doors.any(it => it.is_same(door)) {
+      lines.push("Removed {door.title()}, {sides(before, door)}.")
+    }
   }
 
   for door in after.doors {

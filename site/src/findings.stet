@@ -21,7 +21,9 @@ pub view Findings(
     }
     <AdviceCard report={report} is_editable={is_editable} on.try_widths={on.try_widths(value)}/>
   } else if report.escaped > 0 {
-    <h2>if is_outdated { "No bottlenecks under the submitted rule" } else { "No bottlenecks" }</h2>
+    <h2>
+      if is_outdated { "No bottlenecks under the submitted rule" } else { "No bottlenecks" }
+    </h2>
     <p class="muted screen-only">
       "Pick a room to see how many more it could hold, or a door to see what happens if it's blocked."
     </p>

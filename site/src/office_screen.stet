@@ -95,7 +95,11 @@ view CaseTable(cases: List<ListedCase>, empty: Str) {
           <small class="address muted">{listed.premises.address}</small>
         </div>
         "submitted_at" => <RelativeTime at={listed.submitted_at} is_past={true}/>
-        "verdict" => <VerdictLine occupants={listed.occupants} stuck={listed.stuck} stuck_today={listed.stuck_today}/>
+        "verdict" => <VerdictLine
+          occupants={listed.occupants}
+          stuck={listed.stuck}
+          stuck_today={listed.stuck_today}
+        />
         "status" => if listed.status is :submitted and listed.round > 1 {
           <span class="badge hue-2">"Resubmitted"</span>
         } else {

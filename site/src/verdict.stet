@@ -9,11 +9,7 @@ pub view Verdict(report: Report, stuck_today: Int) {
   live occupants = report.floor.occupants()
   live stuck = if stuck_today > 0 { stuck_today } else { report.stuck }
 
-  <div
-    class="verdict"
-    class.passes={@occupants > 0 and @stuck == 0}
-    class.fails={@stuck > 0}
-  >
+  <div class="verdict" class.passes={@occupants > 0 and @stuck == 0} class.fails={@stuck > 0}>
     <Icon
       name={
         if @stuck > 0 {
@@ -51,6 +47,9 @@ pub view VerdictLine(occupants: Int, stuck: Int, stuck_today: Int) {
 
 fn headline(occupants: Int, stuck: Int, stuck_today: Int) -> Text {
   if occupants == 0 { return "No occupants yet" }
-  if stuck_today > 0 { return "{people(stuck_today)} can't get out under today's rule" }
+  if stuck_today > 0 {
+    return "{people(stuck_today)} can't get out under today's rule"
+  }
+
   if stuck == 0 { "Everyone can get out" } else { "{people(stuck)} can't get out" }
 }

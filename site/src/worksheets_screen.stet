@@ -57,7 +57,11 @@ view WorksheetCard(sheet: ListedWorksheet) {
     </div>
     <p class="muted">{@premises.address}</p>
     <div class="ends">
-      <VerdictLine occupants={@report.floor.occupants()} stuck={@report.stuck} stuck_today={sheet.stuck_today}/>
+      <VerdictLine
+        occupants={@report.floor.occupants()}
+        stuck={@report.stuck}
+        stuck_today={sheet.stuck_today}
+      />
       <small class="muted"><RelativeTime at={sheet.changed_at} is_past={true}/></small>
     </div>
   </li>
