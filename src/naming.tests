@@ -66,3 +66,25 @@ test "a worksheet that already has such names can be edited, copied, submitted a
     }
   })
 }
+
+test "Undo brings back a room that had such a name, though she couldn't type it again" {
+  (names, is_removed): (List<RoomName>, Bool) =
+    (each(["Outside"], ["Studio B", "Studio  B"]), each(true, false))
+  play_with_old_rows(() => {
+    ann = joined("ann")
+    id = drafted_earlier(ann, names)
+    tab = ann.open_tab("/worksheets/{id}")
+    tab.click(css(".room-schedule tbody tr:first-child button"))
+    if is_removed {
+      tab.click("Remove room and its doors")
+      add_room(tab, names[0], "10", leads_to: "Outside", width: "36")
+      tab.click("Cancel")
+    } else {
+      for name in ["Patio", copy names[0]] { enter(tab, "Name", name) }
+    }
+
+    expect not application_of(ann, id).floor.rooms.any(room => room.name == names[0])
+    tab.click("Undo")
+    expect application_of(ann, id).floor == floor_with(names)
+  })
+}

@@ -1,7 +1,7 @@
 // A worksheet, as it's saved.
 import ../share/capacity { CapacityRule }
 import ../share/evacuation { evacuate, has_way_out_for_all }
-import ../share/plan { Plan }
+import ../share/plan { Plan, Room }
 
 // A form shows the message that follows each `where`.
 pub type PremisesName = Text
@@ -35,6 +35,9 @@ pub data Worksheet {
   floor: Plan = Plan {},
   changed_at: Moment,
   submissions: List<Submission> = [],
+
+  // Its rooms whose names would now be refused. They stay here, so that Undo can bring one back.
+  excused_rooms: List<Room> = [],
 }
 
 pub type Status = draft | submitted | returned | approved | denied

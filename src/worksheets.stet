@@ -119,8 +119,9 @@ export mutation save_floor(
     )
   }
 
-  edited.check_names(excused: sheet.floor.misnamed_rooms())
-  db.worksheets.put(id, Private(user.id, Worksheet { ..sheet, floor: edited, changed_at: tx.now }))
+  excused_rooms = sheet.excused_rooms + sheet.floor.misnamed_rooms(except: sheet.excused_rooms)
+  edited.check_names(excused: excused_rooms)
+  db.worksheets.put(id, Private(user.id, Worksheet { ..sheet, floor: edited, excused_rooms, changed_at: tx.now }))
 }
 
 export mutation set_premises(
