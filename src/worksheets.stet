@@ -121,7 +121,12 @@ export mutation save_floor(
 
   excused_rooms = sheet.excused_rooms + sheet.floor.misnamed_rooms(except: sheet.excused_rooms)
   edited.check_names(excused: excused_rooms)
-  db.worksheets.put(id, Private(user.id, Worksheet { ..sheet, floor: edited, excused_rooms, changed_at: tx.now }))
+  db.worksheets.put(id, Private(user.id, Worksheet {
+    ..sheet,
+    floor: edited,
+    excused_rooms,
+    changed_at: tx.now,
+  }))
 }
 
 export mutation set_premises(

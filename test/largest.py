@@ -43,24 +43,52 @@ def largest_floor():
             "name": "🩰" * 38 + f"{i:02}",
             "occupants": 9999,
             "area": {"left": i % 8 * 8, "top": i // 8 * 6, "width": 8, "height": 6},
+            "stamp": 2**32 - 1,
         }
         for i in range(60)
     ]
     doors = [
-        {"id": i + 1, "name": "🚪" * 40, "from": i // 2 + 1, "to": i // 2 or None, "width": 480}
+        {
+            "id": i + 1,
+            "name": "🚪" * 40,
+            "from": i // 2 + 1,
+            "to": i // 2 or None,
+            "width": 480,
+            "stamp": 2**32 - 1,
+        }
         for i in range(120)
     ]
     return {"rooms": rooms, "doors": doors}
 
 
+def set_people_an_inch(people):
+    rule = call("capacity_rules/book")["current"]
+    call("capacity_rules/set", change={"was": rule, "now": dict(rule, people=people)})
+
+
 def fill_account():
+    """The first 50 fail under their own rule. The rest pass under theirs, which is then taken back."""
     floor = largest_floor()
-    for _ in range(100):
+    for number in range(100):
+        if number == 50:
+            set_people_an_inch(1000)
         id = call("worksheets/create", premises={"name": "🩰" * 80, "address": "🚪" * 160})
         call("worksheets/save_floor", id=id, seen={}, edited=floor)
         call("worksheets/save_floor", id=id, seen=floor, edited=floor)
         application = call("worksheets/open", id=id)["application"]
         call("worksheets/submit", id=id, seen=application, note="🩰" * 2000)
+    set_people_an_inch(5)
+
+
+def timed(what, name, **arguments):
+    began = time.monotonic()
+    reply = call(name, **arguments)
+    print(f"{what} took {time.monotonic() - began:.3f} s")
+    return reply
+
+
+def counts(page):
+    return [(case["occupants"], case["stuck"], case["stuck_today"]) for case in page["cases"]]
 
 
 server = start()
@@ -71,13 +99,14 @@ try:
     server.wait()
     server = start()
 
-    assert len(call("worksheets/list")) == 100
-    began = time.monotonic()
-    cases = call("office/list", tray="waiting", search="", cursor="")["cases"]
-    print(f"a full page of the waiting tray took {time.monotonic() - began:.3f} s")
+    listed = timed("a full list", "worksheets/list")
+    first = timed("a full page of the tray", "office/list", tray="waiting", search="", cursor="")
+    second = timed("one under two rules", "office/list", tray="waiting", search="", cursor=first["next"])
 
     # The two exits serve 480 * 5 people each.
-    assert [(case["occupants"], case["stuck"]) for case in cases] == [(599_940, 595_140)] * 50
+    assert counts(first) == [(599_940, 595_140, 0)] * 50
+    assert counts(second) == [(599_940, 0, 595_140)] * 50
+    assert sorted(sheet["stuck_today"] for sheet in listed) == [0] * 50 + [595_140] * 50
 finally:
     server.kill()
     server.wait()
