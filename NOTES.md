@@ -1,12 +1,7 @@
 # Notes
 
 ## Open questions
-The brief is silent on these. Each says what the app does today.
-
-2. **May an inspector approve a floor that somebody can't get out of?** No. It can be submitted, after a warning, but only returned or denied.
-4. **Is "how many people a width can serve" a head count or a rate?** A head count, in proportion to the width. Time, distance, stairs and the way that a door swings aren't counted, and every door works in both directions.
-5. **Which units?** Inches, to two decimal places.
-7. **Which doors are limiting, when no one door is to blame?** Those nearest the crowd. Of two equal doors in a row only the first is red, and widening it alone gets nobody else out. An unmeasured door between two crowded rooms can be red too, though measuring it alone wouldn't help. Every full door on the crowd's way out could be marked instead.
+None.
 
 ## Rules that must always hold
 
@@ -45,6 +40,9 @@ The brief is silent on these. Each says what the app does today.
 - Nobody submits, decides on or overwrites something that has changed since they saw it. For a submission or a decision, that includes the capacity rule.
 
 ## Other rules that a user would notice
+- What a width serves is a head count, in proportion to the width, and not a rate. Time, distance, stairs and the way that a door swings aren't counted, and every door works in both directions.
+- Widths are in inches, to two decimal places.
+- A floor that somebody can't get out of can be submitted, after a warning, but only returned or denied.
 - Until an inspector saves a rule, the figures use 5 people an inch, and nobody through a door under 32 inches. Worksheets can be submitted, returned and denied meanwhile. Saving those figures unchanged counts as setting a rule, and an approval that's already on the record stands.
 - A submitted worksheet keeps the rule, and so the figures, that it was submitted with. To be approved, it has to pass under today's rule as well. While it waits, if only today's rule fails it, its verdict says how many can't get out under that. Any other keeps its own verdict, even one that fails under both.
 - An approval or a denial is final. To try again, the applicant makes a copy.
@@ -52,6 +50,7 @@ The brief is silent on these. Each says what the app does today.
 - The inspector's list of changes follows each room and door itself, and not its name or number. A new door takes the first free number, so the list can say that one Door 2 was removed and another added. A removal that was undone isn't listed.
 - A worksheet with no occupants can't be submitted.
 - A door is marked as limiting if it leads out of the rooms where a crowd backs up, and toward the outside. A door further along that's also at capacity is marked as full, and the suggested widths cover both.
+- When no one door is to blame, the limiting doors are those nearest the crowd. Of two equal doors in a row only the first is red, and widening it alone gets nobody else out. An unmeasured door between two crowded rooms can be red too, though measuring it alone wouldn't help.
 - People left inside are counted for a group of connected rooms, and not room by room, since which of them are left is a matter of chance.
 - The number that each door carries is one best answer, using the fewest doors. Another might spread the same people differently.
 - Suggested widths are whole inches. Trying them never fills in an unmeasured door.
@@ -61,5 +60,5 @@ The brief is silent on these. Each says what the app does today.
 - The drawing isn't to scale, and doesn't affect the count. Rooms can't overlap. Removing a room removes its doors. A door that would cover another is drawn aside, on a dashed line, if there's space.
 - A room can't be added or renamed with another room's name, or with "Outside". Case and the spaces at either end are ignored, and any run of spaces, of any kind, counts as one. A worksheet that already has such names keeps them, and can be edited, copied, submitted and decided. If she removes or renames such a room, Undo can bring it back.
 - A worksheet holds up to 60 rooms of 9,999 people, and 120 doors of 1 to 480 inches. An account holds up to 100 worksheets, not counting those that have been approved or denied.
-- Inspectors can have worksheets of their own. "Their own" goes by the account, so nothing stops one from deciding what they've sent from a second address. They can also see every account's name and email address, and invite or disable applicants.
+- Inspectors can have worksheets of their own. They can also see every account's name and email address, and invite or disable applicants.
 - No mail is sent about a submission or a decision. Each shows in the app as it happens.
