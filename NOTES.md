@@ -13,11 +13,18 @@ None.
 
 ### The marks and the what-if figures
 - A door that's marked as limiting carries all that it can, and widening the unmarked doors gets nobody else out.
-- A floor where everyone gets out has no marked door or room. Everyone gets out of a room that isn't marked.
+- A floor where everyone gets out has no limiting door, and no room that's marked as backing up. Everyone gets out of a room that isn't marked.
 - A room's spare places, and the number left inside by a blocked door, are what she'd find by trying it.
 - A width that she only tried is never saved, and never reaches an inspector.
 
+### A second way out
+- A door is critical if, with just that door blocked, more than the rule's allowance would be left inside, and somebody would be even if each room held only the rule's share of its occupants, rounded up room by room.
+- No door is critical if the rule has no allowance and share, or if the floor leaves people inside with nothing blocked.
+- A door is marked critical just when that's so, and its count is what she'd find by removing it.
+- A floor passes when everyone gets out and no door is critical. Widening or adding a door, or taking people out of a room, never makes a passing floor fail.
+
 ### The capacity rule
+- A rule has both an allowance of 0 to 9,999 people and a share of 1 to 100 percent, or neither.
 - The office's rules are numbered from 1 with no gap, in the order that they were set.
 - The one in force is the last that was set. Once there is one, the starting rule never comes back by itself.
 
@@ -35,16 +42,18 @@ None.
 - What's submitted is the worksheet as it stands, with the rule that's in force.
 - What was submitted and decided stays on the record. A decision is made once, and a worksheet that has ever been submitted can't be deleted.
 - No worksheet is approved if somebody couldn't get out.
-- A waiting worksheet says "Everyone can get out" only if that's so under both its own rule and today's.
+- No worksheet is approved with a door that's critical under its own rule or today's.
+- A waiting worksheet says "Everyone can get out" only if it passes under both its own rule and today's.
 - No approval is given before an inspector has set a capacity rule.
 - Nobody submits, decides on or overwrites something that has changed since they saw it. For a submission or a decision, that includes the capacity rule.
 
 ## Other rules that a user would notice
 - What a width serves is a head count, in proportion to the width, and not a rate. Time, distance, stairs and the way that a door swings aren't counted, and every door works in both directions.
 - Widths are in inches, to two decimal places.
-- A floor that somebody can't get out of can be submitted, after a warning, but only returned or denied.
-- Until an inspector saves a rule, the figures use 5 people an inch, and nobody through a door under 32 inches. Worksheets can be submitted, returned and denied meanwhile. Saving those figures unchanged counts as setting a rule, and an approval that's already on the record stands.
-- A submitted worksheet keeps the rule, and so the figures, that it was submitted with. To be approved, it has to pass under today's rule as well. While it waits, if only today's rule fails it, its verdict says how many can't get out under that. Any other keeps its own verdict, even one that fails under both.
+- A floor with a critical door has the verdict "Too many depend on one door", though its figures show everyone getting out.
+- A floor that doesn't pass can be submitted, after a warning, but only returned or denied.
+- Until an inspector saves a rule, the figures use 5 people an inch, and nobody through a door under 32 inches, with no allowance or share. Worksheets can be submitted, returned and denied meanwhile. Saving those figures unchanged counts as setting a rule, and an approval that's already on the record stands.
+- A submitted worksheet keeps the rule, and so the figures, that it was submitted with. To be approved, it has to pass under today's rule as well. While it waits, if only today's rule fails it, its verdict says how many can't get out under that, or that too many depend on one door. Its two screens then name those doors, but mark only what its own rule finds. Any other keeps its own verdict, even one that fails under both.
 - An approval or a denial is final. To try again, the applicant makes a copy.
 - Returning or denying a worksheet takes a reason.
 - The inspector's list of changes follows each room and door itself, and not its name or number. A new door takes the first free number, so the list can say that one Door 2 was removed and another added. A removal that was undone isn't listed.
@@ -53,11 +62,15 @@ None.
 - When no one door is to blame, the limiting doors are those nearest the crowd. Of two equal doors in a row only the first is red, and widening it alone gets nobody else out. An unmeasured door between two crowded rooms can be red too, though measuring it alone wouldn't help.
 - People left inside are counted for a group of connected rooms, and not room by room, since which of them are left is a matter of chance.
 - The number that each door carries is one best answer, using the fewest doors. Another might spread the same people differently.
+- A critical door is listed with how many it would leave inside at full occupancy, and the rooms that would back up, which include any empty ones that the crowd could reach. Picking the door, anywhere on the screen, shades them.
+- The widths that are suggested for critical doors together clear each one that any widths could. A lone suggestion is the fewest whole inches at which that door would do. Several may add more width than is needed.
+- If no widths could clear a critical door, the rooms that need another way out are those of its rooms that would still back up with every other door at 480 inches.
+- If the rule has an allowance and a share, and the floor passes, a room's panel also says how many more it could hold with the floor still passing, up to 9,999 in all.
 - Suggested widths are whole inches. Trying them never fills in an unmeasured door.
 - During a trial of the suggested widths, the drawing, verdict and figures use them, and each is shown beside the measured one. She can't submit from that window. Her other edits are saved as usual, and her list and any copy use the measured widths.
 - A door's trial ends when she types its width, even the same one, or removes it, or when Undo or Redo changes its measurement. The whole trial ends when she presses "Stop trying", reloads or leaves, or another window changes or submits the floor. Undo neither starts nor stops one.
 - Each change to a floor is saved as it's made, and a field's when she leaves it or presses Enter. Escape drops what she was typing, and after a reload or Back it's quoted in a notice. Undo lasts until she leaves the screen, or the floor is changed in another window.
-- The drawing isn't to scale, and doesn't affect the count. Rooms can't overlap. Removing a room removes its doors. A door that would cover another is drawn aside, on a dashed line, if there's space.
+- The drawing isn't to scale, and doesn't affect the count. Rooms can't overlap. Removing a room removes its doors. A door that would cover another is drawn aside, on a dashed line, if there's space. A door on a dashed line, and its line, keep clear of rooms' names and occupants and of other doors' figures, where there's space nearby.
 - A room can't be added or renamed with another room's name, or with "Outside". Case and the spaces at either end are ignored, and any run of spaces, of any kind, counts as one. A worksheet that already has such names keeps them, and can be edited, copied, submitted and decided. If she removes or renames such a room, Undo can bring it back.
 - A worksheet holds up to 60 rooms of 9,999 people, and 120 doors of 1 to 480 inches. An account holds up to 100 worksheets, not counting those that have been approved or denied.
 - Inspectors can have worksheets of their own. They can also see every account's name and email address, and invite or disable applicants.
