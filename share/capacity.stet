@@ -4,9 +4,20 @@ import ./plan { Inches, Width }
 
 pub type People = Int where 1 <= it <= 1_000, "Enter a number of people from 1 to 1,000."
 pub type MinWidth = Inches where 0 <= it <= 120, "Enter a width from 0 to 120 inches."
+pub type Allowance = Int where 0 <= it <= 9_999, "Enter a number of people from 0 to 9,999."
+pub type Share = Int where 1 <= it <= 100, "Enter a whole percentage from 1 to 100."
 
 // A door serves `people` for each `per_width` of its width, unless it's narrower than `min_width`.
-pub data CapacityRule { people: People, per_width: Width, min_width: MinWidth }
+// `allowance` and `share` say how far a floor may depend on one door. If they're none, that isn't
+// checked.
+pub data CapacityRule {
+  people: People,
+  per_width: Width,
+  min_width: MinWidth,
+  allowance: Allowance? = none,
+  share: Share? = none,
+}
+  where (allowance is none) == (share is none), "Give both an allowance and a share, or leave both blank."
 
 // This applies until an inspector sets a rule.
 pub const starting_rule = CapacityRule { people: 5, per_width: 1, min_width: 32 }
@@ -37,12 +48,14 @@ pub proof fn wider_serves_no_fewer(rule: CapacityRule, narrow: Width, wide: Widt
 
 // As in "5 people per 1 in of width, in doors of at least 32 in".
 pub fn CapacityRule.describe(self) -> Text {
-  rate = "{@people.with_noun("person", "people")} per {plan.inches_text(@per_width)} of width"
-  if @min_width == 0 {
-    rate
-  } else {
-    "{rate}, in doors of at least {plan.inches_text(@min_width)}"
+  var text = "{@people.with_noun("person", "people")} per {plan.inches_text(@per_width)} of width"
+  if @min_width > 0 { text.add(", in doors of at least {plan.inches_text(@min_width)}") }
+  if @allowance is some(allowance) and @share is some(share) {
+    text.add(", with an allowance of {allowance.with_noun("person", "people")}")
+    text.add(" and a share of {share} percent")
   }
+
+  text
 }
 
 test "a door's capacity is rounded down, and starts at the minimum width" {

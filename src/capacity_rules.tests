@@ -19,6 +19,9 @@ pub fn ready_to_approve(take inspector: TestClient) -> TestClient {
 
 pub const strict_rule = CapacityRule { people: 50, per_width: 22, min_width: 30 }
 
+// The starting figures, with the check for a second way out.
+pub const checking_rule = CapacityRule { ..starting_rule, allowance: 49, share: 50 }
+
 test "an applicant can read the rule, but not set it" with scenarios, test_tabs {
   play(() => {
     ann = joined("ann")
@@ -105,4 +108,64 @@ test "of two inspectors who set the rule at once, just one is recorded" with sce
     RuleBook { current, changes } = admin.send(Server.capacity_rules.book())
     expect changes.size == 1 and current == if is_strict { strict_rule } else { lax_rule }
   })
+}
+
+test "adding or blanking just the allowance and the share makes a new rule"
+    with scenarios, test_tabs {
+  play(() => {
+    admin = ready_to_approve(signed_in("admin"))
+    tab = admin.open_tab("/capacity-rule")
+    expect tab.has_text(css(".second-way-out"), "there's no such check")
+    tab.type("Allowance (people)", "49")
+    tab.type("Share (percent)", "50")
+    tab.click("Set the rule")
+    expect tab.texts(css(".rule")) == [
+      "5 people per 1 in of width, in doors of at least 32 in, with an allowance of 49 people and a share of 50 percent",
+    ]
+    expect not tab.has_text(css(".second-way-out"), "there's no such check")
+
+    tab.type("Allowance (people)", "")
+    tab.type("Share (percent)", "")
+    tab.click("Set the rule")
+    expect tab.has_text(css(".list"), "an allowance of 49 people and a share of 50 percent")
+    kill()
+    start([])
+    expect admin.send(Server.capacity_rules.book()).changes.map(it => (it.number, it.rule))
+      == [(3, starting_rule), (2, checking_rule), (1, starting_rule)]
+  })
+}
+
+test "the form and the server refuse an allowance or a share that's alone or out of range"
+    with scenarios, test_tabs {
+  (allowance, share, reason) = each(
+    ("49", "", "Give both an allowance and a share, or leave both blank."),
+    ("", "50", "Give both an allowance and a share, or leave both blank."),
+    ("49", "0", "Enter a whole percentage from 1 to 100."),
+    ("49", "101", "Enter a whole percentage from 1 to 100."),
+    ("49", "50.5", "Enter a whole number."),
+    ("-1", "50", "Enter a number of people from 0 to 9,999."),
+    ("10000", "50", "Enter a number of people from 0 to 9,999."),
+  )
+
+  play(() => {
+    admin = signed_in("admin")
+    tab = admin.open_tab("/capacity-rule")
+    tab.type("Allowance (people)", allowance)
+    tab.type("Share (percent)", share)
+    tab.click("Set the rule")
+    expect tab.is_visible(reason)
+    expect status_of_setting(admin, allowance, share) == 400
+    expect admin.send(Server.capacity_rules.book()).changes.is_empty()
+    expect status_of_setting(admin, "0", "100") == 200
+  })
+}
+
+// Sends figures that needn't fit their types.
+fn status_of_setting(inspector: TestClient, allowance: Str, share: Str) -> Int {
+  was = `"people": 5, "per_width": 1, "min_width": 32`
+  var now = Text(was)
+  if not allowance.is_empty() { now.add(`, "allowance": ` + allowance) }
+  if not share.is_empty() { now.add(`, "share": ` + share) }
+  body = `{"change": {"was": {` + was + `}, "now": {` + now + `}}}`
+  inspector.post("/_calls/capacity_rules/set", body).status()
 }

@@ -35,6 +35,7 @@ view CapacityScreen() at "/capacity-rule" in Shell {
       <p class="muted">
         "Capacity is rounded down to whole people. A door that's unmeasured or too narrow carries nobody."
       </p>
+      <SecondWayOut rule={@book.current}/>
       if @may_set {
         <form
           class="card"
@@ -60,6 +61,11 @@ view CapacityScreen() at "/capacity-rule" in Shell {
               required
             />
           </div>
+          <div class="rule-fields">
+            <Field label="Allowance (people)" inputmode="numeric" value={edit @draft.allowance}/>
+            <Field label="Share (percent)" inputmode="numeric" value={edit @draft.share}/>
+          </div>
+          <p class="muted">"Give both to require a second way out, or leave both blank for no check."</p>
           <p class="muted">
             "Drafts follow a new rule at once. A submitted worksheet keeps its figures, but has to pass under both rules to be approved."
           </p>
@@ -70,6 +76,13 @@ view CapacityScreen() at "/capacity-rule" in Shell {
     </div>
     <CommonWidths current={@book.current} proposed={@proposed}/>
   </div>
+}
+
+view SecondWayOut(rule: CapacityRule) {
+  <p class="muted second-way-out">
+    "An allowance and a share require a second way out. A floor then fails if it has a critical door: one that, if it alone were blocked, would leave more than the allowance inside, and would leave somebody inside even if each room held only that share of its occupants, rounded up."
+    if rule.allowance is none { " This rule has neither, so there's no such check." }
+  </p>
 }
 
 view RuleHistory(changes: List<ListedChange>) {
