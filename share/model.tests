@@ -32,6 +32,31 @@ pub const drawn_rules: List<CapacityRule> = [
   CapacityRule { people: 3, per_width: 2, min_width: 2 },
 ]
 
+// One of those rules, with a small allowance and any share.
+pub fn drawn_check(seed: Int) -> CapacityRule {
+  var rng = random.new(seed ^ 1)
+  CapacityRule { ..drawn_rules[rng.below(2)], allowance: rng.below(5), share: 1 + rng.below(100) }
+}
+
+// Few drawn floors let everyone out. In this one, each room has a door to an earlier one or to the
+// outside that's wide enough under both rules, and another of any kind.
+pub fn drawn_open_floor(seed: Int, max_rooms: Int) -> Plan {
+  var rng = random.new(seed)
+  var occupants = List<Int>(), doors = List<(Int, Int, Int)>()
+  for _ in 0..=rng.below(max_rooms) { occupants.push(rng.below(8)) }
+  var loads = List.filled(occupants.size + 1, 0)
+  for room in reverse 1..=occupants.size {
+    (next, other) = (rng.below(room), rng.below(occupants.size + 1))
+    loads[room] += occupants[room - 1]
+    loads[next] += loads[room]
+    doors.push((room, next, max(loads[room], 2) + rng.below(4)))
+    doors.push((room, if other == room { 0 } else { other }, rng.below(7)))
+  }
+
+  floor = plan_of(occupants, doors)
+  Plan { rooms: floor.rooms.reversed(), doors: floor.doors.reversed() }
+}
+
 fn serves(rule: CapacityRule, door: Door) -> Int {
   hundredths = door.width?.units else 0
   if hundredths < rule.min_width.units {
@@ -119,4 +144,26 @@ pub fn spare_places(floor: Plan, rule: CapacityRule, room: Room) -> Int {
 pub fn stuck_if_blocked(floor: Plan, rule: CapacityRule, door: Door) -> Int {
   blocked = Plan { rooms: floor.rooms, doors: floor.doors.filter(it => it != door) }
   stuck(blocked, rule) - stuck(floor, rule)
+}
+
+// Each critical door, how many it would leave inside, and the rooms that would back up.
+pub fn critical_doors(floor: Plan, rule: CapacityRule) -> List<(Id, Int, List<Id>)> {
+  (some(allowance), some(share)) = (rule.allowance, rule.share) else return []
+  if stuck(floor, rule) > 0 { return [] }
+  thinned = floor.rooms.map(room => {
+    var occupants = 0
+    while 100 * occupants < share * room.occupants { occupants += 1 }
+    Room { ..room, occupants }
+  })
+
+  var found = List<(Id, Int, List<Id>)>()
+  for door in floor.doors {
+    blocked = Plan { rooms: floor.rooms, doors: floor.doors.filter(it => it != door) }
+    left = stuck(blocked, rule)
+    if left > allowance and stuck(Plan { rooms: thinned, doors: blocked.doors }, rule) > 0 {
+      found.push((door.id, left, crowded(blocked, rule)))
+    }
+  }
+
+  found
 }

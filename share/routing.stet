@@ -60,7 +60,7 @@ pub fn search(floor: Plan, lanes: [Lane]) -> Routes {
   }
 }
 
-fn node_of(floor: Plan, side: Id?) -> Int {
+pub fn node_of(floor: Plan, side: Id?) -> Int {
   id = side else return floor.rooms.size
   floor.rooms.find_where(room => room.id == id) else panic("a door's rooms are in its plan")
 }

@@ -2,6 +2,7 @@ import tasks
 import test_tabs { css, role, wait }
 import server/scenarios { TestClient, kill, start }
 import ../share/capacity { starting_rule }
+import ../share/critical { checking_rule }
 import ./account { joined, signed_in }
 import ./main { play }
 import ./people { invited }
@@ -18,9 +19,6 @@ pub fn ready_to_approve(take inspector: TestClient) -> TestClient {
 }
 
 pub const strict_rule = CapacityRule { people: 50, per_width: 22, min_width: 30 }
-
-// The starting figures, with the check for a second way out.
-pub const checking_rule = CapacityRule { ..starting_rule, allowance: 49, share: 50 }
 
 test "an applicant can read the rule, but not set it" with scenarios, test_tabs {
   play(() => {

@@ -1,0 +1,61 @@
+// The doors that too many people depend on.
+import ./capacity { CapacityRule, Share }
+import ./detours { Detours }
+import ./evacuation { Passage, evacuate, is_possible, leads_out_of, most_past, reaching_outside }
+import ./plan { Id, Plan }
+import ./routing { Routes }
+
+// With just this door blocked, `stuck` would be left inside, and `rooms` would back up.
+pub data CriticalDoor { key id: Id, stuck: Int, rooms: List<Id> }
+
+pub fn critical_doors(floor: Plan, rule: CapacityRule) -> List<CriticalDoor> {
+  (some(allowance), some(share)) = (rule.allowance, rule.share) else return []
+  everyone = evacuate(floor, rule)
+  if everyone.stuck > 0 { return [] }
+
+  thinned = with_share(floor, share)
+  detours = Detours(floor, rule, everyone.passages)
+  thinned_detours = Detours(thinned, rule, evacuate(thinned, rule).passages)
+  var found = List<CriticalDoor>()
+  for position, door in floor.doors {
+    (stuck, rooms) = block(floor, rule, detours, position)
+    if stuck > allowance and block(thinned, rule, thinned_detours, position).0 > 0 {
+      found.push(CriticalDoor { id: door.id, stuck, rooms })
+    }
+  }
+
+  found
+}
+
+pub fn has_critical_door(floor: Plan, rule: CapacityRule) -> Bool {
+  not critical_doors(floor, rule).is_empty()
+}
+
+pub fn passes(floor: Plan, rule: CapacityRule) -> Bool {
+  evacuate(floor, rule).stuck == 0 and not has_critical_door(floor, rule)
+}
+
+fn with_share(floor: Plan, share: Share) -> Plan {
+  var rooms = copy floor.rooms
+  for edit room in rooms { room.occupants = (room.occupants * share).ceil_div(100) }
+  Plan { rooms, doors: floor.doors }
+}
+
+// Gives how many are left inside if the door at this position carries nobody, and the rooms that
+// back up. As in `evacuate`, the routes have to be possible, and those rooms have to show that
+// nothing better is.
+fn block(floor: Plan, rule: CapacityRule, detours: Detours, position: Size) -> (Int, List<Id>) {
+  door = floor.doors[position]
+  Routes { people, crowded } = detours.around(position)
+  passages =
+    List.filled_by(floor.doors.size, i => Passage { door: floor.doors[i], people: people[i] })
+  escaped = reaching_outside(passages)
+  lost = if leads_out_of(door, crowded) { rule.capacity(door.width) } else { 0 }
+  if people[position] != 0
+      or not is_possible(floor, rule, passages)
+      or escaped != most_past(floor, rule, crowded) - lost {
+    panic("the routes that were found don't pass their check")
+  }
+
+  (floor.occupants() - escaped, crowded)
+}
