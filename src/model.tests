@@ -4,6 +4,7 @@ import calls { Seen }
 import random
 import server/scenarios { TestClient, kill, start }
 import ../share/capacity { CapacityRule, starting_rule }
+import ../share/critical { checking_rule }
 import ./account { joined, signed_in }
 import ./capacity_rules { set_rule, strict_rule }
 import ./main { play }
@@ -30,6 +31,11 @@ fn exit_serves(rule: CapacityRule) -> Int {
   if rule == strict_rule { 81 } else { 180 }
 }
 
+// With its one exit blocked, everyone would be left inside.
+fn passes(occupants: Int, rule: CapacityRule) -> Bool {
+  occupants <= exit_serves(rule) and not (rule.allowance is some(most) and occupants > most)
+}
+
 fn Sheet.is_open(self) -> Bool { @status is :draft | :returned }
 fn Sheet.is_final(self) -> Bool { @status is :approved | :denied }
 
@@ -41,11 +47,11 @@ fn is_fair(request: Request, who: Person, sheet: Sheet, rule: CapacityRule, is_s
     :set_rule(_) => who != :ann
     :decide(outcome) => {
       filed = sheet.filed else return false
-      all_get_out = filed.occupants <= min(exit_serves(filed.rule), exit_serves(rule))
+      passes_both = passes(filed.occupants, filed.rule) and passes(filed.occupants, rule)
       who != :ann
         and who != sheet.owner
         and sheet.status is :submitted
-        and (outcome != :approved or (all_get_out and is_set))
+        and (outcome != :approved or (passes_both and is_set))
     }
   }
 }
@@ -67,7 +73,8 @@ fn send(request: Request, client: TestClient, owner: TestClient, id: Str) {
   }
 }
 
-// Submitting and returning come up more often, so that a worksheet goes round several times.
+// Submitting and returning come up more often, so that a worksheet goes round several times. So
+// does the starting rule, since a new worksheet passes under no other.
 const requests: List<Request> = [
   :refloor(0),
   :refloor(81),
@@ -84,6 +91,8 @@ const requests: List<Request> = [
   :delete,
   :set_rule(strict_rule),
   :set_rule(starting_rule),
+  :set_rule(starting_rule),
+  :set_rule(CapacityRule { ..checking_rule, allowance: 81 }),
 ]
 
 fn expect_shown(clients: [TestClient], sheets: [Sheet], rule: CapacityRule) {

@@ -6,6 +6,7 @@ import unicode
 import server/backend { Staff, Tx }
 import server/private_rows { Private }
 import ../share/capacity { CapacityRule }
+import ../share/critical { has_critical_door }
 import ../share/evacuation { evacuate, has_way_out_for_all }
 import ./access
 import ./account
@@ -116,14 +117,24 @@ fn why_not_approve(application: Application, db: State) -> Text? {
   claim (result is none)
     == (db.rule_changes.size() > 0
       and has_way_out_for_all(application.floor, application.rule)
-      and has_way_out_for_all(application.floor, db.capacity_rule()))
+      and has_way_out_for_all(application.floor, db.capacity_rule())
+      and not has_critical_door(application.floor, application.rule)
+      and not has_critical_door(application.floor, db.capacity_rule()))
 
   if evacuate(application.floor, application.rule).stuck > 0 {
     return "This can't be approved, since not everyone can get out."
   }
 
+  if has_critical_door(application.floor, application.rule) {
+    return "This can't be approved, since too many depend on one door."
+  }
+
   if db.rule_changes.size() == 0 {
     return "This can't be approved until an inspector has set a capacity rule."
+  }
+
+  if has_critical_door(application.floor, db.capacity_rule()) {
+    return "This can't be approved. The capacity rule has changed since it was submitted, and too many depend on one door under the new one."
   }
 
   stuck = evacuate(application.floor, db.capacity_rule()).stuck

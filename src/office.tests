@@ -1,6 +1,7 @@
 import tasks
 import server/scenarios { TestClient, kill, start, wait }
 import ../share/capacity { starting_rule }
+import ../share/critical { checking_rule }
 import ./account { joined, signed_in }
 import ./capacity_rules { ready_to_approve, set_rule, strict_rule }
 import ./main { play }
@@ -205,5 +206,35 @@ test "the trays are in order, and can be searched and paged through" {
     first = admin.send(Server.office.list(:waiting, "", ""))
     second = admin.send(Server.office.list(:waiting, "", first.next else ""))
     expect first.cases[0].id == ids[2] and second.cases.map(it => copy it.id) == [copy ids[52]]
+  })
+}
+
+test "a worksheet with a critical door can only be returned or denied, even once the check is off" {
+  play(() => {
+    (ann, admin) = (joined("ann"), signed_in("admin"))
+    set_rule(admin, checking_rule)
+    rule_on(admin, filed(ann, 49), :approved)
+    id = filed(ann, 50)
+    set_rule(admin, each(checking_rule, starting_rule))
+    expect rule_on(admin, id, :approved) fails e
+      and e.message == "This can't be approved, since too many depend on one door."
+    rule_on(admin, id, each(:returned, :denied))
+  })
+}
+
+test "turning the check on stops a waiting worksheet, and any decision that hasn't seen it" {
+  play(() => {
+    (ann, admin) = (joined("ann"), ready_to_approve(signed_in("admin")))
+    id = filed(ann, 150)
+    set_rule(admin, checking_rule)
+    for outcome in Outcome.all {
+      expect admin.send(Server.office.decide(id, seen_round(1), outcome, "Noted.")) fails e
+        and e.message.starts_with("The capacity rule has just changed.")
+    }
+
+    expect rule_on(admin, id, :approved) fails e
+      and e.message.ends_with("too many depend on one door under the new one.")
+    set_rule(admin, CapacityRule { ..checking_rule, allowance: 150 })
+    rule_on(admin, id, :approved)
   })
 }

@@ -10,7 +10,8 @@ import ./roles { Role }
 import ./state_proof
 import ./worksheet { Worksheet }
 import ./worksheet_rules {
-  newly_decided, passes_both_rules, is_edited, is_locked, keeps_the_record, submits_what_stands,
+  has_no_critical_door, newly_decided, passes_both_rules, is_edited, is_locked, keeps_the_record,
+  submits_what_stands,
 }
 
 // A form shows the message that follows each `where`.
@@ -175,6 +176,16 @@ pub State is saved_state.Stored {
     kept_all_get_out =
       tx.keeps_rule("no worksheet is approved if somebody couldn't get out", all_get_out)
     proved require kept_all_get_out
+
+    none_critical = worksheets.all_changes(before.worksheets, (_, old_row, new_row) => {
+      decided = newly_decided(inside(old_row), inside(new_row)) else return true
+      decided.decision?.outcome != :approved
+        or has_no_critical_door(decided.application, before.capacity_rule())
+    })
+
+    kept_none_critical =
+      tx.keeps_rule("no worksheet is approved with a critical door", none_critical)
+    proved require kept_none_critical
 
     under_a_set_rule = worksheets.all_changes(before.worksheets, (_, old_row, new_row) => {
       decided = newly_decided(inside(old_row), inside(new_row)) else return true

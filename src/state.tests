@@ -1,5 +1,6 @@
 // These tests break each rule in `State.rules` on purpose. The mutations never do, so nothing else
 // would notice if a rule were weakened or removed.
+import ../share/critical { checking_rule }
 import ./capacity_rules { strict_rule }
 import ./worksheet { Decision, Outcome, Submission }
 import ./worksheets { hall_for, premises }
@@ -163,6 +164,19 @@ test "no worksheet is approved if somebody couldn't get out" {
   before = holding(waiting, rule: strict_rule)
   after = holding(decided(waiting, :approved), rule: strict_rule)
   expect not allows("ida", :inspector, before, after)
+}
+
+test "no worksheet is approved with a critical door" {
+  (own, todays) = (each(starting_rule, checking_rule), each(starting_rule, checking_rule))
+  (occupants, outcome) = (each(49, 50), each(Outcome.all))
+  var waiting = submitted(draft(occupants: occupants))
+  waiting.submissions[0].application.rule = own
+  (before, after) =
+    (holding(waiting, rule: todays), holding(decided(waiting, outcome), rule: todays))
+  expect allows("ida", :inspector, before, after)
+    == (outcome != :approved
+      or occupants == 49
+      or (own == starting_rule and todays == starting_rule))
 }
 
 test "no worksheet is approved before an inspector has set a capacity rule" {

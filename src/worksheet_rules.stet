@@ -3,6 +3,7 @@
 //
 // They don't call the helpers that the mutations use, so that one slip can't be in both.
 import ../share/capacity { CapacityRule }
+import ../share/critical { has_critical_door }
 import ../share/evacuation { evacuate, has_way_out_for_all }
 import ./worksheet { Application, Submission, Worksheet }
 
@@ -52,4 +53,9 @@ pub fn passes_both_rules(application: Application, rule_in_force: CapacityRule) 
 
   evacuate(application.floor, application.rule).stuck == 0
     and evacuate(application.floor, rule_in_force).stuck == 0
+}
+
+pub fn has_no_critical_door(application: Application, rule_in_force: CapacityRule) -> Bool {
+  not has_critical_door(application.floor, application.rule)
+    and not has_critical_door(application.floor, rule_in_force)
 }
