@@ -17,7 +17,8 @@ pub data CapacityRule {
   allowance: Allowance? = none,
   share: Share? = none,
 }
-  where (allowance is none) == (share is none), "Give both an allowance and a share, or leave both blank."
+  where (allowance is none) == (share is none),
+    "Give both an allowance and a share, or leave both blank."
 
 // This applies until an inspector sets a rule.
 pub const starting_rule = CapacityRule { people: 5, per_width: 1, min_width: 32 }
@@ -49,7 +50,10 @@ pub proof fn wider_serves_no_fewer(rule: CapacityRule, narrow: Width, wide: Widt
 // As in "5 people per 1 in of width, in doors of at least 32 in".
 pub fn CapacityRule.describe(self) -> Text {
   var text = "{@people.with_noun("person", "people")} per {plan.inches_text(@per_width)} of width"
-  if @min_width > 0 { text.add(", in doors of at least {plan.inches_text(@min_width)}") }
+  if @min_width > 0 {
+    text.add(", in doors of at least {plan.inches_text(@min_width)}")
+  }
+
   if @allowance is some(allowance) and @share is some(share) {
     text.add(", with an allowance of {allowance.with_noun("person", "people")}")
     text.add(" and a share of {share} percent")

@@ -8,6 +8,7 @@ import server/private_rows { Private }
 import ../share/capacity { CapacityRule }
 import ../share/critical { has_critical_door }
 import ../share/evacuation { evacuate, has_way_out_for_all }
+import ../share/plan { Id }
 import ./access
 import ./account
 import ./history
@@ -25,7 +26,9 @@ pub data ListedCase {
   round: Int,
   occupants: Int,
   stuck: Int,
+  critical: List<Id>,
   stuck_today: Int,
+  critical_today: List<Id>,
   status: Status,
 }
 
@@ -67,6 +70,7 @@ pub fn listed(
     return none
   }
 
+  (stuck_today, critical_today) = latest.faults_today(db.capacity_rule())
   ListedCase {
     id,
     premises,
@@ -75,7 +79,9 @@ pub fn listed(
     round: submissions.size,
     occupants: floor.occupants(),
     stuck: evacuate(floor, rule).stuck,
-    stuck_today: latest.stuck_today(db.capacity_rule()),
+    critical: latest.application.critical(),
+    stuck_today,
+    critical_today,
     status: latest.status(),
   }
 }
@@ -86,6 +92,7 @@ pub data Case {
   round: Int,
   application: Application,
   stuck_today: Int,
+  critical_today: List<Id>,
   previous: Application?,
   status: Status,
   history: List<Round>,
@@ -98,11 +105,13 @@ pub data Case {
 export query open(staff: Staff, db: State, id: Text) -> Case {
   (applicant_id, submissions) = access.submitted(db, staff, id)
   latest = submissions[submissions.size - 1]
+  (stuck_today, critical_today) = latest.faults_today(db.capacity_rule())
   Case {
     applicant: account.name_of(db, applicant_id),
     round: submissions.size,
     application: latest.application,
-    stuck_today: latest.stuck_today(db.capacity_rule()),
+    stuck_today,
+    critical_today,
     previous: submissions.get(submissions.size - 2)?.application,
     status: latest.status(),
     history: history.rounds(db.names, submissions),

@@ -2,11 +2,14 @@
 import test_tabs { css, wait }
 import server/scenarios { TestClient }
 import ../share/capacity { CapacityRule, starting_rule }
+import ../share/critical { checking_rule }
 import ./account { joined, signed_in }
 import ./capacity_rules { ready_to_approve, set_rule, strict_rule }
 import ./main { play }
 import ./office { Tray, filed, rule_on }
 import ./worksheet { Outcome }
+import ./worksheets { drafted, hall_for }
+import ./workspace { verdict }
 
 with scenarios, test_tabs
 
@@ -97,11 +100,80 @@ test "each place has the right verdict, for every status and pair of rules" {
   })
 }
 
+const one_door: Shown = ("Too many depend on one door", true)
+const one_door_today: Shown = ("Too many depend on one door under today's rule", true)
+
+test "a floor with a critical door fails though all get out, and she's warned as she submits it" {
+  play(() => {
+    (ann, admin) = (joined("ann"), signed_in("admin"))
+    set_rule(admin, checking_rule)
+    id = drafted(ann, hall_for(50))
+    tab = ann.open_tab("/worksheets/{id}")
+    expect verdict(tab) == [one_door.0, "50", "50", "0"]
+    tab.click("Submit for inspection")
+    expect tab.texts(css("dialog .alert"))
+      == ["Too many depend on one door, so an inspector can only return it or deny it."]
+    tab.click("Submit")
+    expect shown_for(ann, admin, id, :waiting) == List.filled(4, one_door)
+    case = admin.open_tab("/office/{id}")
+    expect case.is_visible("Return for changes") and not case.is_visible("Approve")
+  })
+}
+
+test "turning the check on names a waiting worksheet's critical doors on both its screens" {
+  play(() => {
+    (ann, admin) = (joined("ann"), ready_to_approve(signed_in("admin")))
+    id = filed(ann, 150)
+    tabs = [ann.open_tab("/worksheets/{id}"), admin.open_tab("/office/{id}")]
+    set_rule(admin, checking_rule)
+    wait(2s)
+    for tab in tabs {
+      expect tab.texts(css(".verdict :is(h2, p)")) == [
+        one_door_today.0,
+        "Critical under today's rule: Exit 1. The figures here and below are as submitted, at 5 people per 1 in of width, in doors of at least 32 in.",
+      ]
+    }
+
+    set_rule(admin, CapacityRule { ..checking_rule, allowance: 150 })
+    expect shown_for(ann, admin, id, :waiting) == List.filled(4, passing)
+  })
+}
+
+test "each place has the right verdict as the check is turned on or off, for every status" {
+  set_time_limit(2m)
+  strict_check = CapacityRule { ..strict_rule, allowance: 49, share: 50 }
+
+  // Its own rule and today's, its verdict under each, and its verdict while it waits.
+  (own, todays, then, now, waiting) = each(
+    (starting_rule, checking_rule, passing, one_door, one_door_today),
+    (starting_rule, strict_check, passing, failing(69), failing(69, under: " under today's rule")),
+    (checking_rule, starting_rule, one_door, passing, one_door),
+    (checking_rule, strict_rule, one_door, failing(69), one_door),
+    (checking_rule, CapacityRule { ..checking_rule, share: 60 }, one_door, one_door, one_door),
+    (strict_check, checking_rule, failing(69), one_door, failing(69)),
+  )
+
+  outcome: Outcome? = each(none, :approved, :returned, :denied)
+  if outcome == :approved and then != passing { return }
+  play(() => {
+    (ann, admin) = (joined("ann"), signed_in("admin"))
+    set_rule(admin, own)
+    id = filed(ann, 150)
+    if outcome is some(it) { rule_on(admin, id, it) }
+    set_rule(admin, todays)
+
+    as_filed = if outcome is none { copy waiting } else { copy then }
+    hers = if outcome == :returned { copy now } else { copy as_filed }
+    expect shown_for(ann, admin, id, if outcome is none { :waiting } else { :decided })
+      == List.filled(2, hers) + List.filled(2, as_filed)
+  })
+}
+
 test "the longest verdict fits its card and the tray on a phone" {
   play(() => {
     (ann, admin) = (joined("ann"), signed_in("admin"))
     _ = filed(ann, 180)
-    set_rule(admin, strict_rule)
+    set_rule(admin, each(strict_rule, checking_rule))
     wait(20m)
     (list, tray) = (ann.open_tab("/worksheets"), admin.open_tab("/office"))
     for tab in [list, tray] { tab.resize(320, 740) }

@@ -1,7 +1,8 @@
 // A worksheet, as it's saved.
 import ../share/capacity { CapacityRule }
+import ../share/critical { critical_doors, has_critical_door, passes }
 import ../share/evacuation { evacuate, has_way_out_for_all }
-import ../share/plan { Plan, Room }
+import ../share/plan { Id, Plan, Room }
 
 // A form shows the message that follows each `where`.
 pub type PremisesName = Text
@@ -16,6 +17,8 @@ pub data Premises { name: PremisesName, address: Address }
 
 // All that a worksheet's figures are worked out from, and whose floor they're about.
 pub data Application { premises: Premises, floor: Plan, rule: CapacityRule }
+
+pub fn Application.critical(self) -> List<Id> { critical_doors(@floor, @rule).map(it => it.id) }
 
 pub type Outcome = approved | returned | denied
 
@@ -51,22 +54,25 @@ pub fn Submission.status(self) -> Status {
   }
 }
 
-// How many couldn't get out under the rule in force, if this is waiting and passes under its own.
-// It's 0 for any other submission, which keeps its own verdict.
-pub fn Submission.stuck_today(self, rule_in_force: CapacityRule) -> Int {
+// How many couldn't get out under the rule in force, and which doors would be critical, if this is
+// waiting and passes under its own. Any other submission has neither, and keeps its own verdict.
+pub fn Submission.faults_today(self, rule_in_force: CapacityRule) -> (Int, List<Id>) {
   spec floor = @application.floor
-  claim (result == 0)
-    == (@decision is not none
-      or not has_way_out_for_all(floor, @application.rule)
-      or has_way_out_for_all(floor, rule_in_force))
+  spec keeps_own_verdict = @decision is not none
+    or not has_way_out_for_all(floor, @application.rule)
+    or has_critical_door(floor, @application.rule)
 
-  if @decision is not none or @application.rule == rule_in_force { return 0 }
-  if evacuate(@application.floor, @application.rule).stuck > 0 { return 0 }
-  evacuate(@application.floor, rule_in_force).stuck
+  claim (result.0 == 0) == (keeps_own_verdict or has_way_out_for_all(floor, rule_in_force))
+  claim result.1.is_empty() == (keeps_own_verdict or not has_critical_door(floor, rule_in_force))
+
+  if @decision is not none or @application.rule == rule_in_force { return (0, []) }
+  if not passes(@application.floor, @application.rule) { return (0, []) }
+  today = Application { ..@application, rule: rule_in_force }
+  (evacuate(today.floor, today.rule).stuck, today.critical())
 }
 
-pub fn Worksheet.stuck_today(self, rule_in_force: CapacityRule) -> Int {
-  @submissions.last()?.stuck_today(rule_in_force) else 0
+pub fn Worksheet.faults_today(self, rule_in_force: CapacityRule) -> (Int, List<Id>) {
+  @submissions.last()?.faults_today(rule_in_force) else (0, [])
 }
 
 pub fn Worksheet.status(self) -> Status { @submissions.last()?.status() else :draft }

@@ -2,7 +2,7 @@
 import calls { Edit, Seen }
 import server/backend { Tx, User }
 import server/private_rows { Private }
-import ../share/plan { Plan }
+import ../share/plan { Id, Plan }
 import ./access
 import ./example
 import ./history
@@ -17,7 +17,9 @@ const max_unfinished = 100
 pub data ListedWorksheet {
   key id: Text,
   application: Application,
+  critical: List<Id>,  // The page would be slow to find these for a whole list.
   stuck_today: Int,
+  critical_today: List<Id>,
   status: Status,
   changed_at: Moment,
 }
@@ -28,12 +30,18 @@ export query list(user: User, db: State) -> List<ListedWorksheet> {
     every it in result { db.worksheets.row(it.id)?.owner == user.id }
   }
 
-  listed = access.own_worksheets(db, user).map((id, sheet) => ListedWorksheet {
-    id,
-    application: sheet.application(db.capacity_rule()),
-    stuck_today: sheet.stuck_today(db.capacity_rule()),
-    status: sheet.status(),
-    changed_at: sheet.changed_at,
+  listed = access.own_worksheets(db, user).map((id, sheet) => {
+    application = sheet.application(db.capacity_rule())
+    (stuck_today, critical_today) = sheet.faults_today(db.capacity_rule())
+    ListedWorksheet {
+      id,
+      critical: application.critical(),
+      application,
+      stuck_today,
+      critical_today,
+      status: sheet.status(),
+      changed_at: sheet.changed_at,
+    }
   })
 
   listed.sorted_by(it => it.changed_at).reversed()
@@ -43,6 +51,7 @@ pub data OwnWorksheet {
   id: Text,
   application: Application,
   stuck_today: Int,
+  critical_today: List<Id>,
   status: Status,
   is_editable: Bool,
   history: List<Round>,
@@ -50,10 +59,12 @@ pub data OwnWorksheet {
 
 export query open(user: User, db: State, id: Text) -> OwnWorksheet {
   sheet = access.own_worksheet(db, user, id)
+  (stuck_today, critical_today) = sheet.faults_today(db.capacity_rule())
   OwnWorksheet {
     id,
     application: sheet.application(db.capacity_rule()),
-    stuck_today: sheet.stuck_today(db.capacity_rule()),
+    stuck_today,
+    critical_today,
     status: sheet.status(),
     is_editable: sheet.is_editable(),
     history: history.rounds(db.names, sheet.submissions),

@@ -65,7 +65,9 @@ view CapacityScreen() at "/capacity-rule" in Shell {
             <Field label="Allowance (people)" inputmode="numeric" value={edit @draft.allowance}/>
             <Field label="Share (percent)" inputmode="numeric" value={edit @draft.share}/>
           </div>
-          <p class="muted">"Give both to require a second way out, or leave both blank for no check."</p>
+          <p class="muted">
+            "Give both to require a second way out, or leave both blank for no check."
+          </p>
           <p class="muted">
             "Drafts follow a new rule at once. A submitted worksheet keeps its figures, but has to pass under both rules to be approved."
           </p>

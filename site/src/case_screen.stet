@@ -37,6 +37,7 @@ view CaseScreen(id: Text) at "/office/{id}" in Shell {
     floor={@application.floor}
     rule={@application.rule}
     stuck_today={@case.stuck_today}
+    critical_today={@case.critical_today}
     is_editable={false}
     on.change={}
   />

@@ -98,7 +98,9 @@ view CaseTable(cases: List<ListedCase>, empty: Str) {
         "verdict" => <VerdictLine
           occupants={listed.occupants}
           stuck={listed.stuck}
+          critical={listed.critical}
           stuck_today={listed.stuck_today}
+          critical_today={listed.critical_today}
         />
         "status" => if listed.status is :submitted and listed.round > 1 {
           <span class="badge hue-2">"Resubmitted"</span>

@@ -1,6 +1,7 @@
 // Asks before a worksheet is sent in, since the applicant can't take it back.
 import calls { Seen }
 import widgets/dialog
+import ../../share/critical { has_critical_door }
 import ../../share/evacuation { evacuate }
 import ../../src/worksheet { Application }
 import ../../src/worksheets
@@ -21,6 +22,11 @@ pub view SubmitDialog(id: Text, seen: Seen<Application>, on.close) {
       if @found.stuck > 0 {
         <p class="alert danger">
           "{people(@found.stuck)} can't get out, so an inspector can only return it or deny it."
+        </p>
+      }
+      if has_critical_door(seen.value.floor, seen.value.rule) {
+        <p class="alert danger">
+          "Too many depend on one door, so an inspector can only return it or deny it."
         </p>
       }
       if @unmeasured > 0 {

@@ -17,7 +17,7 @@
 .verdict > :global(svg) { width: 1.75rem; height: 1.75rem }
 h2 { flex: 1 1 14rem; margin: 0; color: inherit; font-size: 1.4rem }
 h2:has(+ p) { flex-basis: calc(100% - 2.5rem) }
-p { flex: 1 1 16rem; max-width: none; margin: 0; color: var(--foreground) }
+p { flex: 1 1 16rem; max-width: none; margin: 0; color: var(--foreground); overflow-wrap: anywhere }
 .status { white-space: normal }
 dl { display: flex; gap: 2rem; margin: 0 }
 dt { color: var(--muted-foreground); font-size: 0.8rem; font-weight: 400 }

@@ -1,18 +1,25 @@
 // The answer to the worksheet's question.
 import icons { Icon }
+import ../../share/plan { Id }
 import ../../share/report { Report }
 
 pub fn people(count: Int) -> Text { count.with_noun("person", "people") }
 
-// `stuck_today` is 0 unless a waiting worksheet passes under its own rule, and fails under today's.
-pub view Verdict(report: Report, stuck_today: Int) {
+// `stuck_today` is 0 and `critical_today` is empty, unless a waiting worksheet passes under its own
+// rule, and fails under today's.
+pub view Verdict(report: Report, critical: List<Id>, stuck_today: Int, critical_today: List<Id>) {
   live occupants = report.floor.occupants()
   live stuck = if stuck_today > 0 { stuck_today } else { report.stuck }
+  live failure = why_it_fails(report.stuck, critical, stuck_today, critical_today)
 
-  <div class="verdict" class.passes={@occupants > 0 and @stuck == 0} class.fails={@stuck > 0}>
+  <div
+    class="verdict"
+    class.passes={@occupants > 0 and @failure is none}
+    class.fails={@failure is not none}
+  >
     <Icon
       name={
-        if @stuck > 0 {
+        if @failure is not none {
           icons.triangle_alert
         } else if @occupants > 0 {
           icons.circle_check
@@ -21,9 +28,15 @@ pub view Verdict(report: Report, stuck_today: Int) {
         }
       }
     />
-    <h2 role="status">{headline(@occupants, report.stuck, stuck_today)}</h2>
-    if stuck_today > 0 {
-      <p>"The figures here and below are as submitted, at {report.rule.describe()}."</p>
+    <h2 role="status">{headline(@occupants, @failure)}</h2>
+    if stuck_today > 0 or not critical_today.is_empty() {
+      <p>
+        if not critical_today.is_empty() {
+          doors = report.floor.doors.filter(door => critical_today.has(door.id))
+          "Critical under today's rule: {doors.map(door => door.title()).join(", ")}. "
+        }
+        "The figures here and below are as submitted, at {report.rule.describe()}."
+      </p>
     }
     <dl>
       <div><dt>"Occupants"</dt> <dd>{@occupants.with_commas()}</dd></div>
@@ -37,19 +50,34 @@ pub view Verdict(report: Report, stuck_today: Int) {
 }
 
 // The same answer, for a row in a list.
-pub view VerdictLine(occupants: Int, stuck: Int, stuck_today: Int) {
-  live is_failing = stuck > 0 or stuck_today > 0
+pub view VerdictLine(
+  occupants: Int,
+  stuck: Int,
+  critical: List<Id>,
+  stuck_today: Int,
+  critical_today: List<Id>,
+) {
+  live failure = why_it_fails(stuck, critical, stuck_today, critical_today)
 
-  <span class="status" class.success={occupants > 0 and not @is_failing} class.danger={@is_failing}>
-    {headline(occupants, stuck, stuck_today)}
+  <span
+    class="status"
+    class.success={occupants > 0 and @failure is none}
+    class.danger={@failure is not none}
+  >
+    {headline(occupants, @failure)}
   </span>
 }
 
-fn headline(occupants: Int, stuck: Int, stuck_today: Int) -> Text {
-  if occupants == 0 { return "No occupants yet" }
+fn why_it_fails(stuck: Int, critical: [Id], stuck_today: Int, critical_today: [Id]) -> Text? {
+  if stuck > 0 { return "{people(stuck)} can't get out" }
+  if not critical.is_empty() { return "Too many depend on one door" }
   if stuck_today > 0 {
     return "{people(stuck_today)} can't get out under today's rule"
   }
 
-  if stuck == 0 { "Everyone can get out" } else { "{people(stuck)} can't get out" }
+  if critical_today.is_empty() { none } else { "Too many depend on one door under today's rule" }
+}
+
+fn headline(occupants: Int, failure: Text?) -> Text {
+  if occupants == 0 { "No occupants yet" } else { failure else "Everyone can get out" }
 }

@@ -56,6 +56,7 @@ view WorksheetScreen(id: Text) at "/worksheets/{id}" in Shell {
     floor={@shown.floor}
     rule={@shown.rule}
     stuck_today={@sheet.stuck_today}
+    critical_today={@sheet.critical_today}
     is_editable={@sheet.is_editable}
     trial={@editor.trial}
     on.change={@editor.change(value)}

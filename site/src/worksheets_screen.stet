@@ -60,7 +60,9 @@ view WorksheetCard(sheet: ListedWorksheet) {
       <VerdictLine
         occupants={@report.floor.occupants()}
         stuck={@report.stuck}
+        critical={sheet.critical}
         stuck_today={sheet.stuck_today}
+        critical_today={sheet.critical_today}
       />
       <small class="muted"><RelativeTime at={sheet.changed_at} is_past={true}/></small>
     </div>

@@ -1,6 +1,7 @@
 // A floor and all that's worked out from it.
 import ../../share/advice { Suggestion }
 import ../../share/capacity { CapacityRule }
+import ../../share/critical { critical_doors }
 import ../../share/plan { Id, Plan }
 import ../../share/report { Report }
 import ./drawing/drawing { Drawing, Legend, Part }
@@ -16,6 +17,7 @@ pub view Workspace(
   floor: Plan,
   rule: CapacityRule,
   stuck_today: Int,
+  critical_today: List<Id>,
   is_editable: Bool,
   trial: Trial = Trial {},
   on.change: FloorEdit,
@@ -23,6 +25,7 @@ pub view Workspace(
   toolbar: view(Id?),
 ) {
   live report = Report(trial.over(floor), rule)
+  live critical = critical_doors(@report.floor, rule)
   var selected: Part? = none
   live selected_room = if @selected is some(:room(id)) { floor.room(id) } else { none }
   live selected_passage = @report.passages.first_where(it => @selected == :door(it.door.id))
@@ -33,7 +36,12 @@ pub view Workspace(
     Window.scroll_into_view("selection")
   }
 
-  <Verdict report={@report} stuck_today={stuck_today}/>
+  <Verdict
+    report={@report}
+    critical={@critical.map(it => it.id)}
+    stuck_today={stuck_today}
+    critical_today={critical_today}
+  />
   <div class="desk">
     <div class="board">
       toolbar(@selected_room?.id)
@@ -69,7 +77,7 @@ pub view Workspace(
       }
       <Findings
         report={@report}
-        is_outdated={stuck_today > 0}
+        is_outdated={stuck_today > 0 or not critical_today.is_empty()}
         is_editable={is_editable}
         on.select={pick(value)}
         on.try_widths={on.try_widths(value)}
