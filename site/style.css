@@ -3,6 +3,14 @@
 /* The green of an exit sign. */
 @palette { color: #0b7a45; gray: neutral }
 
+/* Critical doors are violet, since red is for limiting ones. */
+:root {
+  --critical: light-dark(#6d28d9, #c4b5fd);
+  --critical-soft: light-dark(#e9e0fd, #372862);
+}
+
+.badge.critical { background: var(--critical-soft); color: var(--critical) }
+
 .exit-sign {
   display: inline-grid;
   place-items: center;

@@ -2,6 +2,7 @@
 import calls { Edit, Seen }
 import server/backend { Tx, User }
 import server/private_rows { Private }
+import ../share/capacity { CapacityRule }
 import ../share/plan { Id, Plan }
 import ./access
 import ./example
@@ -55,6 +56,7 @@ pub data OwnWorksheet {
   status: Status,
   is_editable: Bool,
   history: List<Round>,
+  rule_in_force: CapacityRule,
 }
 
 export query open(user: User, db: State, id: Text) -> OwnWorksheet {
@@ -68,6 +70,7 @@ export query open(user: User, db: State, id: Text) -> OwnWorksheet {
     status: sheet.status(),
     is_editable: sheet.is_editable(),
     history: history.rounds(db.names, sheet.submissions),
+    rule_in_force: db.capacity_rule(),
   }
 }
 

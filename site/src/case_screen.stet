@@ -38,6 +38,7 @@ view CaseScreen(id: Text) at "/office/{id}" in Shell {
     rule={@application.rule}
     stuck_today={@case.stuck_today}
     critical_today={@case.critical_today}
+    is_checked_today={@case.status is :submitted and @case.rule_in_force.allowance is not none}
     is_editable={false}
     on.change={}
   />

@@ -6,19 +6,26 @@ pub table DoorStatus  | label: Str             | tone: Literal {
   limiting            | "Limiting"             | "danger"
   limiting_unmeasured | "Limiting: unmeasured" | "danger"
   limiting_narrow     | "Limiting: too narrow" | "danger"
+  critical            | "Critical"             | "critical"
   unmeasured          | "Unmeasured"           | "warning"
   narrow              | "Too narrow"           | "warning"
   full                | "Full"                 | "warning"
   clear               | "Clear"                | "success"
 }
 
-pub fn DoorStatus.new(report: Report, passage: Passage) -> DoorStatus {
+pub fn DoorStatus.new(report: Report, passage: Passage, is_critical: Bool) -> DoorStatus {
   spec serves = report.rule.capacity(passage.door.width)
 
   // The doors in red are just those that the report marks.
   claim (result is :limiting | :limiting_unmeasured | :limiting_narrow)
     == report.is_limiting(passage.door)
   claim (result.tone == "danger") == report.is_limiting(passage.door)
+
+  // A critical door has a word and a color of its own. Such a door serves someone, and isn't
+  // limiting.
+  claim (result is :critical)
+    == (is_critical and serves > 0 and not report.is_limiting(passage.door))
+  claim (result.tone == "critical") == (result is :critical)
 
   // No other word says anything untrue about a door.
   claim (result is :unmeasured | :limiting_unmeasured) == (passage.door.width is none)
@@ -31,6 +38,7 @@ pub fn DoorStatus.new(report: Report, passage: Passage) -> DoorStatus {
     is_limiting: report.is_limiting(passage.door),
     is_measured: passage.door.width is not none,
     serves_anyone: capacity > 0,
+    is_critical: is_critical,
     is_full: passage.people.abs() == capacity,
   )
 }
@@ -39,15 +47,17 @@ table status_for(
   is_limiting: Bool,
   is_measured: Bool,
   serves_anyone: Bool,
+  is_critical: Bool,
   is_full: Bool,
 ) -> DoorStatus {
-  true  | false | _     | _     => :limiting_unmeasured
-  true  | true  | false | _     => :limiting_narrow
-  true  | true  | true  | _     => :limiting
-  false | false | _     | _     => :unmeasured
-  false | true  | false | _     => :narrow
-  false | true  | true  | true  => :full
-  false | true  | true  | false => :clear
+  true  | false | _     | _     | _     => :limiting_unmeasured
+  true  | true  | false | _     | _     => :limiting_narrow
+  true  | true  | true  | _     | _     => :limiting
+  false | false | _     | _     | _     => :unmeasured
+  false | true  | false | _     | _     => :narrow
+  false | true  | true  | true  | _     => :critical
+  false | true  | true  | false | true  => :full
+  false | true  | true  | false | false => :clear
 }
 
 pub view DoorBadge(status: DoorStatus) { <span class="badge {status.tone}">{status.label}</span> }

@@ -15,6 +15,8 @@ li { margin: 0 }
 }
 
 .bottleneck strong { display: block; color: var(--destructive) }
+.critical-door strong { color: var(--critical) }
+.critical-door button { font: inherit; text-align: start; white-space: normal }
 .doors { display: flex; flex-wrap: wrap; gap: 0.4rem }
 .doors:empty { display: none }
 .doors button { white-space: normal }

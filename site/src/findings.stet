@@ -1,7 +1,8 @@
 // Says in words where a floor falls short, and what would mend it.
 import icons { Icon }
 import ../../share/advice { Advice, Suggestion }
-import ../../share/plan { inches_text }
+import ../../share/critical { CriticalDoor }
+import ../../share/plan { Id, Plan, inches_text }
 import ../../share/report { Bottleneck, Report }
 import ./drawing/drawing { Part }
 import ./verdict { people }
@@ -9,6 +10,8 @@ import ./verdict { people }
 // `is_outdated` means that the floor passes under the report's rule, and fails under today's.
 pub view Findings(
   report: Report,
+  critical: List<CriticalDoor>,
+  is_checked_today: Bool,
   is_outdated: Bool,
   is_editable: Bool,
   on.select: Part,
@@ -20,6 +23,13 @@ pub view Findings(
       <BottleneckCard bottleneck={bottleneck} on.select={on.select(value)}/>
     }
     <AdviceCard report={report} is_editable={is_editable} on.try_widths={on.try_widths(value)}/>
+  } else if not critical.is_empty() {
+    <h2>"Critical doors"</h2>
+    <p class="muted screen-only">"Pick one to shade the rooms that would back up."</p>
+    for door in critical {
+      <CriticalCard floor={report.floor} door={door} on.select={on.select(:door(door.id))}/>
+    }
+    <BlockedExits report={report} is_checked_today={is_checked_today} on.select={on.select(value)}/>
   } else if report.escaped > 0 {
     <h2>
       if is_outdated { "No bottlenecks under the submitted rule" } else { "No bottlenecks" }
@@ -27,7 +37,7 @@ pub view Findings(
     <p class="muted screen-only">
       "Pick a room to see how many more it could hold, or a door to see what happens if it's blocked."
     </p>
-    <BlockedExits report={report} on.select={on.select(value)}/>
+    <BlockedExits report={report} is_checked_today={is_checked_today} on.select={on.select(value)}/>
   } else if is_editable {
     <h2>"How it works"</h2>
     <ol class="muted">
@@ -66,6 +76,25 @@ fn room_names(bottleneck: Bottleneck) -> Text {
   }
 }
 
+view CriticalCard(floor: Plan, door: CriticalDoor, on.select) {
+  <div class="finding critical-door">
+    <h3><button class="link" on.click={on.select()}>{title_of(floor, door)}</button></h3>
+    <p>"If it were blocked, " <strong>"{people(door.stuck)} would be left inside."</strong></p>
+    <p>"{listed_rooms(floor, door.rooms)} would back up."</p>
+  </div>
+}
+
+fn title_of(floor: Plan, door: CriticalDoor) -> Text {
+  floor.door(door.id)?.title() else panic("a critical door is in its plan")
+}
+
+// As in "Studio B, Hallway and Office".
+fn listed_rooms(floor: Plan, rooms: [Id]) -> Text {
+  var names = rooms.map(id => floor.place_name(id))
+  last = names.pop() else panic("those who are left inside are in some room")
+  if names.is_empty() { last } else { "{names.join(", ")} and {last}" }
+}
+
 view AdviceCard(report: Report, is_editable: Bool, on.try_widths: List<Suggestion>) {
   live advice = Advice(report.floor, report.rule)
   live widenings = @advice.widenings()
@@ -95,7 +124,7 @@ fn describe(suggestion: Suggestion) -> Text {
 }
 
 // A floor can pass and still depend on one exit, which an inspector will want to know.
-view BlockedExits(report: Report, on.select: Part) {
+view BlockedExits(report: Report, is_checked_today: Bool, on.select: Part) {
   live exits = report.floor.doors
     .filter(door => door.to is none and report.rule.capacity(door.width) > 0)
     .map(door => (copy door, report.stuck_if_blocked(door)))
@@ -112,6 +141,14 @@ view BlockedExits(report: Report, on.select: Part) {
         }
       </p>
     }
-    <small class="muted">"This is for your information, and doesn't change the verdict."</small>
+    <small class="muted">
+      if report.rule.allowance is some(allowance) and report.rule.share is some(share) {
+        "A floor fails if blocking any one door would leave more than {people(allowance)} inside, and would leave somebody inside even at {share} percent of each room's occupants."
+      } else if is_checked_today {
+        "The submitted rule doesn't check for blocked doors, but today's does, and the verdict depends on both."
+      } else {
+        "This is for your information, and doesn't change the verdict."
+      }
+    </small>
   </div>
 }

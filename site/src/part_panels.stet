@@ -2,6 +2,7 @@
 // forms only so that Stet quotes what's still being typed at a reload or Back.
 import icons { Icon }
 import ../../share/area { Wall }
+import ../../share/critical { CriticalDoor }
 import ../../share/evacuation { Passage }
 import ../../share/plan { Door, Plan, Room, Width, inches_number, inches_text }
 import ../../share/report { Report }
@@ -63,6 +64,7 @@ pub view RoomPanel(report: Report, room: Room, is_editable: Bool, on.change: Flo
 pub view DoorPanel(
   report: Report,
   passage: Passage,
+  critical: List<CriticalDoor>,
   tried: TriedDoor?,
   is_editable: Bool,
   on.change: FloorEdit,
@@ -70,9 +72,13 @@ pub view DoorPanel(
 ) {
   live door = passage.door
   live blocking = report.blocking(passage)
+  live is_critical = critical.any(it => it.id == passage.door.id)
 
   <Panel title={@door.title()} on.close={on.close()}>
-    <p><DoorBadge status={DoorStatus(report, passage)}/>" {door_status.route(report, passage)}"</p>
+    <p>
+      <DoorBadge status={DoorStatus(report, passage, @is_critical)}/>
+      " {door_status.route(report, passage)}"
+    </p>
     if is_editable {
       <DoorFields
         floor={report.floor}
@@ -96,6 +102,7 @@ pub view DoorPanel(
         :others_take_them => " If it were blocked, other doors could take them."
         :unused => {}
       }
+      if @is_critical { " The shaded rooms would back up." }
     </p>
     if is_editable {
       <button

@@ -1,6 +1,7 @@
 // The tables of rooms and doors, which architects call schedules.
 import fields
 import extra/data_table
+import ../../share/critical { CriticalDoor }
 import ../../share/plan
 import ../../share/plan { Id, Inches }
 import ../../share/report { Report }
@@ -67,7 +68,7 @@ data DoorRow {
 
 DoorRow is fields.Fields
 
-pub view DoorSchedule(report: Report, trial: Trial, on.select: Part) {
+pub view DoorSchedule(report: Report, critical: List<CriticalDoor>, trial: Trial, on.select: Part) {
   live rows = report.passages.map(passage => DoorRow {
     id: passage.door.id,
     title: passage.door.title(),
@@ -75,7 +76,7 @@ pub view DoorSchedule(report: Report, trial: Trial, on.select: Part) {
     width: passage.door.width,
     capacity: report.rule.capacity(passage.door.width),
     people: passage.people.abs(),
-    status: DoorStatus(report, passage),
+    status: DoorStatus(report, passage, is_critical: critical.any(it => it.id == passage.door.id)),
   })
 
   live columns = [

@@ -50,7 +50,7 @@ view WorksheetCard(sheet: ListedWorksheet) {
   live report = Report(sheet.application.floor, sheet.application.rule)
 
   <li class="card">
-    <Thumbnail report={@report}/>
+    <Thumbnail report={@report} critical={sheet.critical}/>
     <div class="ends">
       <h2><a href="/worksheets/{sheet.id}">{@premises.name}</a></h2>
       <StatusBadge status={sheet.status}/>

@@ -13,11 +13,13 @@ import ./trial { Trial }
 import ./verdict { Verdict }
 
 // `floor` has the measured widths. `toolbar` is given the room that's selected.
+// `is_checked_today` means that it's waiting, and today's rule has the check for critical doors.
 pub view Workspace(
   floor: Plan,
   rule: CapacityRule,
   stuck_today: Int,
   critical_today: List<Id>,
+  is_checked_today: Bool,
   is_editable: Bool,
   trial: Trial = Trial {},
   on.change: FloorEdit,
@@ -47,12 +49,13 @@ pub view Workspace(
       toolbar(@selected_room?.id)
       <Drawing
         report={@report}
+        critical={@critical}
         selected={@selected}
         is_editable={is_editable}
         on.select={pick(value)}
         on.change={on.change(value)}
       />
-      <Legend/>
+      <Legend has_critical={rule.allowance is not none}/>
     </div>
     <aside tabindex="-1">
       if @selected_room is some(room) {
@@ -69,6 +72,7 @@ pub view Workspace(
           key={passage.door.id}
           report={@report}
           passage={passage}
+          critical={@critical}
           tried={trial.door(passage.door.id)}
           is_editable={is_editable}
           on.change={on.change(value)}
@@ -77,6 +81,8 @@ pub view Workspace(
       }
       <Findings
         report={@report}
+        critical={@critical}
+        is_checked_today={is_checked_today}
         is_outdated={stuck_today > 0 or not critical_today.is_empty()}
         is_editable={is_editable}
         on.select={pick(value)}
@@ -91,7 +97,7 @@ pub view Workspace(
         "At {rule.describe()}. The numbers carried are one best way out, and there may be others."
       </p>
     </hgroup>
-    <DoorSchedule report={@report} trial={trial} on.select={pick(value)}/>
+    <DoorSchedule report={@report} critical={@critical} trial={trial} on.select={pick(value)}/>
   </section>
   <section>
     <h2>"Rooms"</h2>

@@ -7,6 +7,7 @@
 }
 
 .door.warning { --edge: var(--warning-mark); --face: var(--warning-soft) }
+.door.critical { --edge: var(--critical); --face: var(--critical-soft) }
 
 .door.danger {
   --edge: var(--destructive-fill);

@@ -7,8 +7,15 @@ import ./geometry { Point, square }
 
 const tag_height = 34.0
 
-pub view DoorShape(report: Report, passage: Passage, spot: DoorSpot, is_selected: Bool, on.select) {
-  live status = DoorStatus(report, passage)
+pub view DoorShape(
+  report: Report,
+  passage: Passage,
+  spot: DoorSpot,
+  is_critical: Bool,
+  is_selected: Bool,
+  on.select,
+) {
+  live status = DoorStatus(report, passage, is_critical)
   live load = match @status {
     :unmeasured | :limiting_unmeasured => "no width"
     :narrow | :limiting_narrow => "narrow"
@@ -37,6 +44,15 @@ pub view DoorShape(report: Report, passage: Passage, spot: DoorSpot, is_selected
           is_reversed={passage.people < 0}
           tag_width={@tag_width}
           is_long={passage.door.to is none}
+        />
+      }
+      // A second, square outline tells it from a limiting door, even without color.
+      if is_critical {
+        <rect
+          x={-@tag_width / 2.0 - 3.0}
+          y={-tag_height / 2.0 - 3.0}
+          width={@tag_width + 6.0}
+          height={tag_height + 6.0}
         />
       }
       <rect

@@ -57,3 +57,5 @@ pattern path { fill: none; stroke: var(--border) }
 
 .swatch.limiting { border-color: var(--destructive-fill); background: var(--destructive-fill) }
 .swatch.full { border-color: var(--warning-mark); background: var(--warning-soft) }
+.swatch.critical { border: 3px double var(--critical); border-radius: 0; background: var(--critical-soft) }
+.swatch.shaded { border-color: var(--foreground); border-radius: 0; background: var(--critical-soft) }

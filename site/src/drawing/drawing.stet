@@ -1,5 +1,6 @@
 // The floor plan, with the flow through each door.
 import extra/zoomable { Zoomable }
+import ../../../share/critical { CriticalDoor }
 import ../../../share/plan { Id }
 import ../../../share/report { Report }
 import ../floor_edit { FloorEdit }
@@ -14,6 +15,7 @@ pub type Part = room(Id) | door(Id)
 
 pub view Drawing(
   report: Report,
+  critical: List<CriticalDoor>,
   selected: Part?,
   is_editable: Bool,
   on.select: Part,
@@ -21,6 +23,7 @@ pub view Drawing(
 ) {
   live frame = geometry.frame_for(report.floor.areas())
   live spots = door_spots(report.floor)
+  live shaded_rooms: List<Id> = critical.first_where(it => selected == :door(it.id))?.rooms else []
   live dragger = room_dragger(report.floor, @frame.width, on.drop: on.change(:set_room(value)))
   live resizable = if is_editable and selected is some(:room(id)) {
     report.floor.room(id)
@@ -60,6 +63,7 @@ pub view Drawing(
         <RoomShape
           room={room}
           is_crowded={report.is_crowded(room)}
+          is_shaded={@shaded_rooms.has(room.id)}
           is_selected={selected == :room(room.id)}
           on.select={on.select(:room(room.id))}
           on.pointerdown={
@@ -78,6 +82,7 @@ pub view Drawing(
             report={report}
             passage={passage}
             spot={spot}
+            is_critical={critical.any(it => it.id == passage.door.id)}
             is_selected={selected == :door(passage.door.id)}
             on.select={on.select(:door(passage.door.id))}
           />
@@ -102,10 +107,14 @@ pub view Drawing(
   </Zoomable>
 }
 
-pub view Legend() {
+pub view Legend(has_critical: Bool) {
   <ul class="legend">
     <li><span class="swatch crowded"></span>"Crowd backs up"</li>
     <li><span class="swatch limiting"></span>"Limiting door"</li>
+    if has_critical {
+      <li><span class="swatch critical"></span>"Critical door"</li>
+      <li><span class="swatch shaded"></span>"Would back up without the picked door"</li>
+    }
     <li><span class="swatch full"></span>"Full, or carries nobody"</li>
     <li><b>"53/180"</b>"Carries 53, serves 180"</li>
   </ul>

@@ -7,6 +7,7 @@
 }
 
 .crowded .walls { fill: var(--destructive-soft) }
+.shaded .walls { fill: var(--critical-soft) }
 
 .highlight { fill: none; stroke-width: 3 }
 .room:hover .highlight { stroke: var(--accent) }

@@ -7,7 +7,14 @@ import ./geometry { square }
 
 const line_height = 18.0
 
-pub view RoomShape(room: Room, is_crowded: Bool, is_selected: Bool, on.select, ...g) {
+pub view RoomShape(
+  room: Room,
+  is_crowded: Bool,
+  is_shaded: Bool,
+  is_selected: Bool,
+  on.select,
+  ...g,
+) {
   live area = room.area
   live middle = geometry.middle(@area)
 
@@ -18,6 +25,7 @@ pub view RoomShape(room: Room, is_crowded: Bool, is_selected: Bool, on.select, .
   <g
     class="room"
     class.crowded={is_crowded}
+    class.shaded={is_shaded}
     role="button"
     tabindex="0"
     aria-label="{room.name}, {people(room.occupants)}"

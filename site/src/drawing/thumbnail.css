@@ -12,3 +12,4 @@ svg {
 circle { fill: var(--success-mark); stroke: var(--card); stroke-width: 5 }
 circle.warning { fill: var(--warning-mark) }
 circle.danger { fill: var(--destructive-fill) }
+circle.critical { fill: var(--critical) }

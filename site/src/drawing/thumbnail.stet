@@ -1,4 +1,5 @@
 // A floor in miniature, with no words.
+import ../../../share/plan { Id }
 import ../../../share/report { Report }
 import ../door_status { DoorStatus }
 import ./door_spots { door_spots }
@@ -6,7 +7,7 @@ import ./geometry
 import ./geometry { square }
 import ./room_shape { AreaBox }
 
-pub view Thumbnail(report: Report) {
+pub view Thumbnail(report: Report, critical: List<Id>) {
   live spots = door_spots(report.floor)
 
   <svg viewBox={geometry.frame_for(report.floor.areas()).view_box()} aria-hidden="true">
@@ -16,7 +17,7 @@ pub view Thumbnail(report: Report) {
     for i, passage in report.passages key passage.door.id {
       if @spots.get(i) is some(spot) {
         <circle
-          class={DoorStatus(report, passage).tone}
+          class={DoorStatus(report, passage, is_critical: critical.has(passage.door.id)).tone}
           cx={spot.at.x * square}
           cy={spot.at.y * square}
           r="16"

@@ -1,0 +1,100 @@
+// These read back what a worksheet shows of its critical doors.
+import test_tabs { BrowserTab, css, wait }
+import server/scenarios
+import ../share/capacity { starting_rule }
+import ../share/critical { checking_rule }
+import ../share/plan { Door, Plan, plan_of }
+import ./account { joined, signed_in }
+import ./capacity_rules { set_rule }
+import ./editing { enter, pick }
+import ./example
+import ./main { play }
+import ./office { filed, rule_on }
+import ./workspace { verdict }
+import ./worksheets { drafted, hall_for }
+
+with scenarios, test_tabs
+
+fn open_checked(floor: Plan) -> BrowserTab {
+  set_rule(signed_in("admin"), checking_rule)
+  ann = joined("ann")
+  ann.open_tab("/worksheets/{drafted(ann, floor)}")
+}
+
+// Exit 3 and Door 7 are 32 inches wide, so that all 301 get out.
+fn measured_example() -> Plan {
+  doors = example.floor.doors
+  example.floor.with_door(Door { ..doors[2], width: 32 }).with_door(Door { ..doors[6], width: 32 })
+}
+
+test "the example's critical doors are marked and listed, until it has another exit" {
+  play(() => {
+    tab = open_checked(measured_example())
+    expect verdict(tab) == ["Too many depend on one door", "301", "301", "0"]
+    expect tab.texts(css(".door.critical .number-line")) == ["Door 4", "Door 5"]
+    expect tab.count(css(".door.danger, .room.crowded, .room.shaded")) == 0
+    expect tab.has_text(css(".legend"), "Critical door")
+    expect tab.texts(css(".door-schedule .badge"))
+      == ["Clear", "Clear", "Full", "Critical", "Critical", "Clear", "Clear"]
+    expect tab.texts(css(".critical-door :is(h3, p)")) == [
+      "Door 4",
+      "If it were blocked, 56 people would be left inside.",
+      "Studio B, Changing room, Hallway and Office would back up.",
+      "Door 5",
+      "If it were blocked, 53 people would be left inside.",
+      "Studio B and Changing room would back up.",
+    ]
+
+    expect tab.texts(css(".exit > *"))[..2] == ["Exit 1 (Front doors)", "141 left inside"]
+
+    tab.click("Add a door")
+    tab.type("Between", "Studio B")
+    tab.type("Clear width in inches", "32")
+    tab.click("Add door")
+    expect verdict(tab)[0] == "Everyone can get out"
+    expect tab.count(css(".door.critical, .badge.critical, .critical-door")) == 0
+  })
+}
+
+test "picking a critical door shades its rooms, from the list, the table or the drawing" {
+  play(() => {
+    tab = open_checked(measured_example())
+    shaded = css(".room.shaded .count")
+    tab.click(css(".critical-door button", text: "Door 4"))
+    expect tab.texts(shaded) == ["35 people", "18 people", "0 people", "3 people"]
+    expect tab.texts(css(".panel .badge")) == ["Critical"]
+    tab.click(each("Door 5, Critical", css("td button", text: "Door 5")))
+    expect tab.texts(shaded) == ["35 people", "18 people"]
+    pick(tab, "Exit 1 (Front doors)")
+    expect tab.count(shaded) == 0 and not tab.has_text(css(".outlook"), "shaded")
+  })
+}
+
+test "a floor that leaves people inside has a limiting door, and no critical one" {
+  play(() => {
+    tab = open_checked(hall_for(50))
+    expect tab.texts(css(".door-schedule .badge")) == ["Critical"]
+    pick(tab, "Room 1")
+    enter(tab, "Occupants", "200")
+    expect verdict(tab)[0] == "20 people can't get out"
+    expect tab.texts(css(".door-schedule .badge")) == ["Limiting"]
+    expect tab.count(css(".door.critical, .critical-door")) == 0
+    expect tab.texts(css(".advice li")) == ["Widen Exit 1 from 36 in to 40 in."]
+  })
+}
+
+test "blocking is said not to change the verdict only if no rule that applies checks it" {
+  (own, todays) = (each(starting_rule, checking_rule), each(starting_rule, checking_rule))
+  is_waiting = each(true, false)
+  play(() => {
+    (ann, admin) = (joined("ann"), signed_in("admin"))
+    set_rule(admin, own)
+    id = filed(ann, 40)
+    if not is_waiting { rule_on(admin, id, :approved) }
+    set_rule(admin, todays)
+    for tab in [ann.open_tab("/worksheets/{id}"), admin.open_tab("/office/{id}")] {
+      expect tab.has_text(css(".blocked-exits"), "doesn't change the verdict")
+        == (own == starting_rule and (todays == starting_rule or not is_waiting))
+    }
+  })
+}
