@@ -1,6 +1,7 @@
-// Suggests door widths that would let more people out. It tries to add little width in all, but
-// doesn't promise the least.
+// Suggests door widths that would let more people out, or clear critical doors. It tries to add
+// little width in all, but doesn't promise the least.
 import ./capacity { CapacityRule }
+import ./critical { CriticalDoor, critical_doors, with_share }
 import ./evacuation { evacuate }
 import ./plan { Door, Inches, Plan, Width, max_width }
 import ./routing
@@ -22,6 +23,12 @@ pub fn Advice.new(floor: Plan, rule: CapacityRule) -> Advice {
     floor.doors.has(it.door) and rule.capacity(it.width) > rule.capacity(it.door.width)
   }
 
+  suggestions = widths_to_let_out(floor, rule, floor.occupants())
+  Advice { still_stuck: evacuate(with_widths(floor, suggestions), rule).stuck, suggestions }
+}
+
+// Widths that get this many out, or else as many as any could.
+fn widths_to_let_out(floor: Plan, rule: CapacityRule, wanted: Int) -> List<Suggestion> {
   lanes = routing.existing_lanes(floor, rule)
   extra_lanes = lanes.map(lane => Lane {
     door: lane.door,
@@ -29,7 +36,7 @@ pub fn Advice.new(floor: Plan, rule: CapacityRule) -> Advice {
     cost: if floor.doors[lane.door].width is none { measuring_cost } else { widening_cost },
   })
 
-  people = routing.search(floor, lanes + extra_lanes).people
+  people = routing.search(floor, lanes + extra_lanes, wanted).people
   var suggestions = List<Suggestion>()
   for i, door in floor.doors {
     needed = (people[i] + people[lanes.size + i]).abs()
@@ -38,7 +45,7 @@ pub fn Advice.new(floor: Plan, rule: CapacityRule) -> Advice {
     }
   }
 
-  Advice { still_stuck: evacuate(with_widths(floor, suggestions), rule).stuck, suggestions }
+  suggestions
 }
 
 // The narrowest door, in whole inches, that serves this many.
@@ -53,8 +60,8 @@ fn width_to_serve(rule: CapacityRule, people: Int) -> Width {
 }
 
 // Leaves the unmeasured doors as they are, since only a tape measure can fill those in.
-pub fn Advice.widenings(self) -> List<Suggestion> {
-  @suggestions.filter(it => it.door.width is not none)
+pub fn widenings(suggestions: [Suggestion]) -> List<Suggestion> {
+  suggestions.filter(it => it.door.width is not none)
 }
 
 fn with_widths(floor: Plan, suggestions: [Suggestion]) -> Plan {
@@ -66,4 +73,71 @@ fn with_widths(floor: Plan, suggestions: [Suggestion]) -> Plan {
   }
 
   Plan { rooms: floor.rooms, doors }
+}
+
+// ## Critical doors
+
+// `beyond_widths` has the doors that no widths could clear, with the rooms that would still back
+// up.
+pub data Relief { suggestions: List<Suggestion>, beyond_widths: List<CriticalDoor> }
+
+// `critical` has the floor's critical doors.
+pub fn Relief.new(floor: Plan, rule: CapacityRule, critical: [CriticalDoor]) -> Relief {
+  widest = with_widths(floor, floor.doors.map(door => Suggestion { door, width: max_width }))
+  lasting = critical_doors(widest, rule)
+  var widened = copy floor, beyond_widths = List<CriticalDoor>()
+  for door in critical {
+    if lasting.first_where(it => it.id == door.id) is some(still) {
+      // The widest doors also open up rooms that nobody can reach now, such as a shut closet.
+      beyond_widths.push(CriticalDoor {
+        ..still,
+        rooms: door.rooms.filter(id => still.rooms.has(id)),
+      })
+    } else {
+      widened = with_widths(widened, widths_to_clear(widened.without_door(door.id), rule))
+    }
+  }
+
+  var suggestions = List<Suggestion>()
+  for i, door in floor.doors {
+    if widened.doors[i].width is some(width) and door.width != width {
+      suggestions.push(Suggestion { door, width })
+    }
+  }
+
+  if suggestions.size == 1 {
+    suggestions[0].width = fewest_inches(floor, rule, suggestions[0], lasting.size)
+  }
+
+  Relief { suggestions, beyond_widths }
+}
+
+// `blocked` is a floor without a door that widths could clear. That takes getting out either the
+// share, or all but the allowance, and this picks the one that needs less rebuilding.
+fn widths_to_clear(blocked: Plan, rule: CapacityRule) -> List<Suggestion> {
+  (some(allowance), some(share)) =
+    (rule.allowance, rule.share) else panic("only a rule that has the check finds a critical door")
+  var options = List<List<Suggestion>>()
+  for (floor, may_stay) in [(with_share(blocked, share), 0), (copy blocked, Int(allowance))] {
+    widths = widths_to_let_out(floor, rule, floor.occupants() - may_stay)
+    if evacuate(with_widths(floor, widths), rule).stuck <= may_stay { options.push(widths) }
+  }
+
+  options.min_by(widths => (added_width(widenings(widths)), added_width(widths)))
+    else panic("the widest doors would clear it")
+}
+
+fn added_width(suggestions: [Suggestion]) -> Int {
+  suggestions.sum(it => it.width.units - (it.door.width?.units else 0))
+}
+
+// The narrowest that this door could be, in whole inches, with only `lasting` doors still critical.
+fn fewest_inches(floor: Plan, rule: CapacityRule, enough: Suggestion, lasting: Int) -> Width {
+  widths = List.filled_by(enough.width.units / 100, i => Width(Inches.units(100 * (i + 1))))
+  too_narrow = widths.partition_point(width => {
+    critical_doors(with_widths(floor, [Suggestion { ..enough, width }]), rule).size > lasting
+      or width <= (enough.door.width else 0)
+  })
+
+  widths[too_narrow]
 }

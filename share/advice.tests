@@ -1,5 +1,8 @@
 import ./capacity { starting_rule }
+import ./critical { checking_rule }
 import ./evacuation { Few, Some, one_an_inch, small_floor }
+import ./model
+import ./model { drawn_check, drawn_open_floor }
 import ./plan { plan_of }
 
 fn widths_for(floor: Plan, rule: CapacityRule) -> List<(Int, Int)> {
@@ -22,7 +25,7 @@ test "a door for a few people still has to reach the minimum width" {
 test "measuring a door comes before widening one, and isn't done for the applicant" {
   floor = plan_of([200], [(1, 0, 36), (1, 0, 0)])
   expect widths_for(floor, starting_rule) == [(2, 32)]
-  expect Advice(floor, starting_rule).widenings().is_empty()
+  expect widenings(Advice(floor, starting_rule).suggestions).is_empty()
 }
 
 test "no width helps a room that has no door" {
@@ -39,4 +42,60 @@ test "the advice gets out as many as the widest doors would, and narrows nothing
   widest = with_widths(floor, floor.doors.map(door => Suggestion { door, width: 480 }))
   expect advice.still_stuck == evacuate(widest, rule).stuck
   expect advice.suggestions.all(it => it.width > (it.door.width else 0))
+}
+
+fn relief_for(floor: Plan, rule: CapacityRule) -> Relief {
+  Relief(floor, rule, critical_doors(floor, rule))
+}
+
+test "a critical door is cleared by the share or the allowance, whichever takes less width" {
+  (share, inches): (Int, Width) = each((50, 40), (90, 71))
+  floor = plan_of([400], [(1, 0, 72), (1, 0, 32)])
+  expect relief_for(floor, CapacityRule { ..checking_rule, share }).suggestions
+    == [Suggestion { door: floor.doors[1], width: inches }]
+}
+
+test "two critical doors can each be widened for the other" {
+  relief = relief_for(plan_of([360], [(1, 0, 36), (1, 0, 36)]), CapacityRule {
+    ..checking_rule,
+    share: 60,
+  })
+
+  expect relief.suggestions.map(it => it.width.units / 100) == [44, 44]
+}
+
+test "an empty closet behind an unmeasured door isn't said to need another way out" {
+  rule = CapacityRule { ..one_an_inch, allowance: 0, share: 100 }
+  expect relief_for(plan_of([50, 0], [(1, 0, 60), (2, 1, 0)]), rule).beyond_widths
+    == [CriticalDoor { id: 1, stuck: 50, rooms: [1] }]
+}
+
+test "by a slow model, the widths clear all that any could, and a lone one is the least" {
+  set_time_limit(2m)
+  for seed in 0..400 {
+    (floor, rule) = (drawn_open_floor(seed, max_rooms: 4), drawn_check(seed))
+    Relief { suggestions, beyond_widths } = relief_for(floor, rule)
+    lasting = left_critical(floor, rule, floor.doors.map(door => Suggestion { door, width: 480 }))
+    expect left_critical(floor, rule, suggestions) == lasting
+    expect beyond_widths.map(it => it.id) == lasting
+    expect beyond_widths.all(it => not it.rooms.is_empty())
+    expect suggestions.all(it => it.width > (it.door.width else 0) and it.width.units % 100 == 0)
+    if suggestions is [lone]
+        and Width.of(lone.width - 1) is some(width)
+        and width > (lone.door.width else 0) {
+      expect left_critical(floor, rule, [Suggestion { ..lone, width }]) != lasting
+    }
+  }
+}
+
+fn left_critical(floor: Plan, rule: CapacityRule, widths: [Suggestion]) -> List<plan.Id> {
+  model.critical_doors(with_widths(floor, widths), rule).map(it => it.0)
+}
+
+test "the widths clear all that any could, on floors of up to the largest size" {
+  seed = each(0..6)
+  (floor, rule) = (drawn_open_floor(seed, max_rooms: 60), drawn_check(seed))
+  Relief { suggestions, beyond_widths } = relief_for(floor, rule)
+  expect critical_doors(with_widths(floor, suggestions), rule).map(it => it.id)
+    == beyond_widths.map(it => it.id)
 }

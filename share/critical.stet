@@ -35,7 +35,7 @@ pub fn passes(floor: Plan, rule: CapacityRule) -> Bool {
   evacuate(floor, rule).stuck == 0 and not has_critical_door(floor, rule)
 }
 
-fn with_share(floor: Plan, share: Share) -> Plan {
+pub fn with_share(floor: Plan, share: Share) -> Plan {
   var rooms = copy floor.rooms
   for edit room in rooms { room.occupants = (room.occupants * share).ceil_div(100) }
   Plan { rooms, doors: floor.doors }

@@ -14,7 +14,7 @@ pub data Routes { people: List<Int>, crowded: List<Id> }
 
 // Gets as many people out as it can, through as few doors as it can.
 pub fn best_routes(floor: Plan, rule: CapacityRule) -> (List<Passage>, List<Id>) {
-  Routes { people, crowded } = search(floor, existing_lanes(floor, rule))
+  Routes { people, crowded } = search(floor, existing_lanes(floor, rule), floor.occupants())
   passages =
     List.filled_by(floor.doors.size, i => Passage { door: floor.doors[i], people: people[i] })
   (passages, crowded)
@@ -29,7 +29,8 @@ pub fn existing_lanes(floor: Plan, rule: CapacityRule) -> List<Lane> {
   })
 }
 
-pub fn search(floor: Plan, lanes: [Lane]) -> Routes {
+// It stops once `wanted` people have got out.
+pub fn search(floor: Plan, lanes: [Lane], wanted: Int) -> Routes {
   // The network's nodes are the rooms, then the outside, and then a source of every occupant.
   (outside, source) = (floor.rooms.size, floor.rooms.size + 1)
   var edges = List<(Int, Int)>(), capacities = List<u32>(), costs = List<u32>()
@@ -48,7 +49,7 @@ pub fn search(floor: Plan, lanes: [Lane]) -> Routes {
   }
 
   network = graph.Network.from_edges(source + 1, edges) else panic("every edge is between nodes")
-  flow = network.min_cost_flow(source, outside, capacities, costs, floor.occupants())
+  flow = network.min_cost_flow(source, outside, capacities, costs, wanted)
   Routes {
     people: List.filled_by(
       lanes.size,

@@ -6,7 +6,7 @@ import ../share/critical { checking_rule }
 import ../share/plan { Door, Plan, plan_of }
 import ./account { joined, signed_in }
 import ./capacity_rules { set_rule }
-import ./editing { enter, pick }
+import ./editing { add_room, enter, pick }
 import ./example
 import ./main { play }
 import ./office { filed, rule_on }
@@ -46,6 +46,10 @@ test "the example's critical doors are marked and listed, until it has another e
     ]
 
     expect tab.texts(css(".exit > *"))[..2] == ["Exit 1 (Front doors)", "141 left inside"]
+    expect tab.texts(css(".advice :is(li, button)")) == [
+      "Studio B, Changing room, Hallway and Office need another way out, since no widths would make up for Door 4.",
+      "Studio B and Changing room need another way out, since no widths would make up for Door 5.",
+    ]
 
     tab.click("Add a door")
     tab.type("Between", "Studio B")
@@ -74,6 +78,7 @@ test "a floor that leaves people inside has a limiting door, and no critical one
   play(() => {
     tab = open_checked(hall_for(50))
     expect tab.texts(css(".door-schedule .badge")) == ["Critical"]
+    expect tab.has_text(css(".advice"), "Room 1 needs another way out")
     pick(tab, "Room 1")
     enter(tab, "Occupants", "200")
     expect verdict(tab)[0] == "20 people can't get out"
@@ -96,5 +101,55 @@ test "blocking is said not to change the verdict only if no rule that applies ch
       expect tab.has_text(css(".blocked-exits"), "doesn't change the verdict")
         == (own == starting_rule and (todays == starting_rule or not is_waiting))
     }
+  })
+}
+
+test "a second exit has to be measured, and then wide enough" {
+  play(() => {
+    tab = open_checked(plan_of([50], [(1, 0, 36), (1, 0, 0)]))
+    advice = css(".advice :is(li, button)")
+    expect tab.texts(advice) == ["Measure Exit 2. It has to be at least 32 in."]
+    pick(tab, "Exit 2")
+    enter(tab, "Width (in)", "30")
+    expect tab.texts(advice) == ["Widen Exit 2 from 30 in to 32 in.", "Try that width"]
+    enter(tab, "Width (in)", "32")
+    expect verdict(tab)[0] == "Everyone can get out" and tab.count(advice) == 0
+  })
+}
+
+test "the check follows a trial of the suggested width, and her list doesn't" {
+  play(() => {
+    set_rule(signed_in("admin"), checking_rule)
+    ann = joined("ann")
+    tab = ann.open_tab("/worksheets/{drafted(ann, plan_of([400], [(1, 0, 72), (1, 0, 32)]))}")
+    listed = css(".critical-door :is(h3, strong)")
+    expect tab.texts(listed) == ["Exit 1", "240 people would be left inside."]
+    expect tab.texts(css(".advice li")) == ["Widen Exit 2 from 32 in to 40 in."]
+    tab.click("Try that width")
+    expect verdict(tab)[0] == "Everyone can get out" and tab.count(css(".door.critical")) == 0
+    expect tab.is_disabled("Submit for inspection")
+    wait(2s)
+    expect ann.open_tab("/worksheets").texts(css(".card .status"))
+      == ["Too many depend on one door"]
+
+    tab.click("Stop trying")
+    add_room(tab, "Arena", "600", leads_to: "Outside", width: "72")
+    tab.click("Add a door")
+    tab.type("Between", "Arena")
+    tab.type("Clear width in inches", "72")
+    tab.click("Add door")
+    expect tab.texts(listed) == ["Exit 1", "240 people would be left inside."]
+  })
+}
+
+test "a critical door, or one of its rooms, can be removed while it's listed" {
+  play(() => {
+    tab = open_checked(measured_example())
+    pick(tab, "Office")
+    tab.click("Remove room and its doors")
+    expect tab.is_visible("Studio B, Changing room and Hallway would back up.")
+    pick(tab, "Door 5")
+    tab.click("Remove door")
+    expect verdict(tab)[0] == "53 people can't get out"
   })
 }

@@ -1,6 +1,6 @@
 // Says in words where a floor falls short, and what would mend it.
 import icons { Icon }
-import ../../share/advice { Advice, Suggestion }
+import ../../share/advice { Advice, Relief, Suggestion, widenings }
 import ../../share/critical { CriticalDoor }
 import ../../share/plan { Id, Plan, inches_text }
 import ../../share/report { Bottleneck, Report }
@@ -29,6 +29,12 @@ pub view Findings(
     for door in critical {
       <CriticalCard floor={report.floor} door={door} on.select={on.select(:door(door.id))}/>
     }
+    <ReliefCard
+      report={report}
+      critical={critical}
+      is_editable={is_editable}
+      on.try_widths={on.try_widths(value)}
+    />
     <BlockedExits report={report} is_checked_today={is_checked_today} on.select={on.select(value)}/>
   } else if report.escaped > 0 {
     <h2>
@@ -97,21 +103,60 @@ fn listed_rooms(floor: Plan, rooms: [Id]) -> Text {
 
 view AdviceCard(report: Report, is_editable: Bool, on.try_widths: List<Suggestion>) {
   live advice = Advice(report.floor, report.rule)
-  live widenings = @advice.widenings()
+
+  <Fixes
+    suggestions={@advice.suggestions}
+    is_editable={is_editable}
+    on.try_widths={on.try_widths(value)}
+  >
+    if @advice.still_stuck > 0 {
+      <li>"Add a way out for {people(@advice.still_stuck)}, whom no wider door would help."</li>
+    }
+  </Fixes>
+}
+
+view ReliefCard(
+  report: Report,
+  critical: List<CriticalDoor>,
+  is_editable: Bool,
+  on.try_widths: List<Suggestion>,
+) {
+  live relief = Relief(report.floor, report.rule, critical)
+
+  <Fixes
+    suggestions={@relief.suggestions}
+    is_editable={is_editable}
+    on.try_widths={on.try_widths(value)}
+  >
+    for door in @relief.beyond_widths {
+      need = if door.rooms.size == 1 { "needs" } else { "need" }
+      <li>
+        "{listed_rooms(report.floor, door.rooms)} {need} another way out, since no widths would make up for {title_of(report.floor, door)}."
+      </li>
+    }
+  </Fixes>
+}
+
+// `children` are the items that no width would mend.
+view Fixes(
+  suggestions: List<Suggestion>,
+  is_editable: Bool,
+  on.try_widths: List<Suggestion>,
+  children: view(),
+) {
+  live to_try = widenings(suggestions)
 
   <div class="finding advice">
     <h3><Icon name={icons.lightbulb}/>"One way to fix it"</h3>
     <ul>
-      for suggestion in @advice.suggestions key suggestion.door.id {
+      for suggestion in suggestions key suggestion.door.id {
         <li>{describe(suggestion)}</li>
       }
-      if @advice.still_stuck > 0 {
-        <li>"Add a way out for {people(@advice.still_stuck)}, whom no wider door would help."</li>
-      }
+      children()
     </ul>
-    if is_editable and not @widenings.is_empty() {
-      <button on.click={on.try_widths(@widenings)}>
-        if @widenings.size == 1 { "Try that width" } else { "Try those widths" }
+    if is_editable and not @to_try.is_empty() {
+      <button on.click={on.try_widths(@to_try)}>
+        if @to_try.size == 1 { "Try that width" } else { "Try those widths" }
       </button>
     }
   </div>
