@@ -2,7 +2,7 @@
 import ./capacity { CapacityRule, Share }
 import ./detours { Detours }
 import ./evacuation { Passage, evacuate, is_possible, leads_out_of, most_past, reaching_outside }
-import ./plan { Id, Plan }
+import ./plan { Id, Occupants, Plan, Room, max_occupants }
 import ./routing { Routes }
 
 // With just this door blocked, `stuck` would be left inside, and `rooms` would back up.
@@ -33,6 +33,30 @@ pub fn has_critical_door(floor: Plan, rule: CapacityRule) -> Bool {
 
 pub fn passes(floor: Plan, rule: CapacityRule) -> Bool {
   evacuate(floor, rule).stuck == 0 and not has_critical_door(floor, rule)
+}
+
+// How many more people a room of a passing floor could hold, with the floor still passing.
+pub fn room_while_passing(floor: Plan, rule: CapacityRule, room: Room) -> Int {
+  var most: Occupants = room.occupants, too_many: Int = max_occupants + 1
+  while too_many - most > 1 {
+    middle: Occupants = (most + too_many) / 2
+    if passes(with_occupants(floor, room.id, middle), rule) {
+      most = middle
+    } else {
+      too_many = middle
+    }
+  }
+
+  most - room.occupants
+}
+
+fn with_occupants(floor: Plan, room_id: Id, occupants: Occupants) -> Plan {
+  var rooms = copy floor.rooms
+  for edit room in rooms {
+    if room.id == room_id { room.occupants = occupants }
+  }
+
+  Plan { rooms, doors: floor.doors }
 }
 
 pub fn with_share(floor: Plan, share: Share) -> Plan {

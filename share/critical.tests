@@ -2,7 +2,7 @@ import random
 import ./capacity { starting_rule }
 import ./model
 import ./model { drawn_check, drawn_floor, drawn_open_floor }
-import ./plan { Door, Inches, Room, plan_of }
+import ./plan { Door, Inches, plan_of }
 
 // The starting figures, with the check for a second way out.
 pub const checking_rule = CapacityRule { ..starting_rule, allowance: 49, share: 50 }
@@ -90,4 +90,23 @@ test "a wider door, another door or fewer people never make a passing floor fail
 
     expect passes(floor.with_door(added), rule)
   }
+}
+
+test "by a slow model, a room could hold just that many more with the floor passing" (seed: Int) {
+  (floor, rule) = (drawn_open_floor(seed, max_rooms: 3), drawn_check(seed))
+  if not passes(floor, rule) { return }
+  for room in floor.rooms {
+    most = room.occupants + room_while_passing(floor, rule, room)
+    for occupants in [most, most + 1] {
+      fuller = floor.with_room(Room { ..room, occupants })
+      expect (model.stuck(fuller, rule) == 0 and model.critical_doors(fuller, rule).is_empty())
+        == (occupants == most)
+    }
+  }
+}
+
+test "the places with the floor passing stop at the most that a room can hold" {
+  rule = CapacityRule { ..checking_rule, people: 1_000, allowance: 9_999 }
+  floor = plan_of([9_990, 9_999], [(1, 0, 480), (2, 0, 480)])
+  expect floor.rooms.map(room => room_while_passing(floor, rule, room)) == [9, 0]
 }

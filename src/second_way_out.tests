@@ -153,3 +153,23 @@ test "a critical door, or one of its rooms, can be removed while it's listed" {
     expect verdict(tab)[0] == "53 people can't get out"
   })
 }
+
+test "a room's panel says how many more it could hold, only while the floor passes" {
+  (floor, spare, more) =
+    each((hall_for(40), 140, 9), (plan_of([300], [(1, 0, 72), (1, 0, 32)]), 220, 20))
+  play(() => {
+    tab = open_checked(floor)
+    pick(tab, "Room 1")
+    expect tab.texts(css(".outlook")) == [
+      "Everyone here gets out, with room for {spare} more. It could hold {more} more with the floor still passing.",
+    ]
+
+    enter(tab, "Occupants", "{floor.occupants() + more}")
+    expect verdict(tab)[0] == "Everyone can get out"
+      and tab.has_text(css(".outlook"), "hold 0 more")
+    enter(tab, "Occupants", "{floor.occupants() + more + 1}")
+    expect verdict(tab)[0] == "Too many depend on one door"
+    expect tab.texts(css(".outlook"))
+      == ["Everyone here gets out, with room for {spare - more - 1} more."]
+  })
+}

@@ -2,7 +2,7 @@
 // forms only so that Stet quotes what's still being typed at a reload or Back.
 import icons { Icon }
 import ../../share/area { Wall }
-import ../../share/critical { CriticalDoor }
+import ../../share/critical { CriticalDoor, room_while_passing }
 import ../../share/evacuation { Passage }
 import ../../share/plan { Door, Plan, Room, Width, inches_number, inches_text }
 import ../../share/report { Report }
@@ -13,7 +13,17 @@ import ./entries
 import ./floor_edit { FloorEdit }
 import ./trial { TriedDoor }
 
-pub view RoomPanel(report: Report, room: Room, is_editable: Bool, on.change: FloorEdit, on.close) {
+pub view RoomPanel(
+  report: Report,
+  room: Room,
+  critical: List<CriticalDoor>,
+  is_editable: Bool,
+  on.change: FloorEdit,
+  on.close,
+) {
+  live passes_the_check =
+    report.rule.allowance is not none and report.stuck == 0 and critical.is_empty()
+
   fn save(edited: Room) { on.change(:set_room(edited)) }
 
   <Panel title={room.name} on.close={on.close()}>
@@ -42,6 +52,10 @@ pub view RoomPanel(report: Report, room: Room, is_editable: Bool, on.change: Flo
         <span class="danger">"A crowd backs up here."</span>
       } else {
         "Everyone here gets out, with room for {report.room_for_more(room).with_commas()} more."
+        if @passes_the_check {
+          more = room_while_passing(report.floor, report.rule, room)
+          " It could hold {more.with_commas()} more with the floor still passing."
+        }
       }
     </p>
     if is_editable {

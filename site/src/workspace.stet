@@ -63,6 +63,7 @@ pub view Workspace(
           key={room.id}
           report={@report}
           room={room}
+          critical={@critical}
           is_editable={is_editable}
           on.change={on.change(value)}
           on.close={@selected = none}
