@@ -72,7 +72,7 @@ fn with_widths(floor: Plan, suggestions: [Suggestion]) -> Plan {
     }
   }
 
-  Plan { rooms: floor.rooms, doors }
+  Plan { rooms: copy floor.rooms, doors }
 }
 
 // ## Critical doors

@@ -1,9 +1,9 @@
 // These read back what a worksheet shows of its critical doors.
-import test_tabs { BrowserTab, css, wait }
+import test_tabs { BoundingBox, BrowserTab, css, wait }
 import server/scenarios
 import ../share/capacity { starting_rule }
 import ../share/critical { checking_rule }
-import ../share/plan { Door, Plan, plan_of }
+import ../share/plan { Door, Id, Plan, plan_of }
 import ./account { joined, signed_in }
 import ./capacity_rules { set_rule }
 import ./editing { add_room, enter, pick }
@@ -171,5 +171,37 @@ test "a room's panel says how many more it could hold, only while the floor pass
     expect verdict(tab)[0] == "Too many depend on one door"
     expect tab.texts(css(".outlook"))
       == ["Everyone here gets out, with room for {spare - more - 1} more."]
+  })
+}
+
+// Small boxes along the drawing's one dashed line, on the screen.
+fn along_the_line(tab: BrowserTab) -> List<BoundingBox> {
+  path = tab.attribute(css(".link-line"), "d") else panic("there's a line")
+  numbers = path.words().list().filter_map(word => word.to_float())
+
+  // Door 2 is at (168, 240) in the drawing, and Door 6 is at (552, 120).
+  tags = [2, 6].map(id => tab.bounding_box(css(".door[aria-label^='Door {id}'] rect[rx]")))
+  (x, y) = (tags[0].x + tags[0].width / 2.0, tags[0].y + tags[0].height / 2.0)
+  scale = (tags[1].x + tags[1].width / 2.0 - x) / 384.0
+  List.filled_by(100, i => {
+    (at, part) = (i / 50 * 2, F64(i % 50) / 49.0)
+    BoundingBox {
+      x: x + scale * (numbers[at] + part * (numbers[at + 2] - numbers[at]) - 168.0),
+      y: y + scale * (numbers[at + 1] + part * (numbers[at + 3] - numbers[at + 1]) - 240.0),
+      width: 1.0,
+      height: 1.0,
+    }
+  })
+}
+
+test "in a browser, a door between rooms that don't touch hides no words, and nor does its line" {
+  set_time_limit(2m)
+  (from, to): (Id, Id) = each((1, 3), (3, 1), (1, 6), (3, 4), (4, 6))
+  play(() => {
+    tab = open_checked(measured_example().with_door(Door { id: 8, from, to, width: 36 }))
+    drawn = tab.bounding_boxes(css(".door[aria-label^='Door 8'] rect")) + along_the_line(tab)
+    words = tab.bounding_boxes(css(".room text, .door:not([aria-label^='Door 8']) text"))
+    expect words.size == 27 and drawn.size == 101
+    expect not words.any(word => drawn.any(it => it.overlaps(word)))
   })
 }

@@ -1,4 +1,4 @@
-.door {
+.door, .link-line {
   --edge: var(--success-mark);
   --face: var(--card);
   --ink: var(--foreground);
@@ -6,10 +6,10 @@
   outline: none;
 }
 
-.door.warning { --edge: var(--warning-mark); --face: var(--warning-soft) }
-.door.critical { --edge: var(--critical); --face: var(--critical-soft) }
+:is(.door, .link-line).warning { --edge: var(--warning-mark); --face: var(--warning-soft) }
+:is(.door, .link-line).critical { --edge: var(--critical); --face: var(--critical-soft) }
 
-.door.danger {
+:is(.door, .link-line).danger {
   --edge: var(--destructive-fill);
   --face: var(--destructive-fill);
   --ink: var(--destructive-foreground);

@@ -3,9 +3,10 @@ import ../../../share/evacuation { Passage }
 import ../../../share/report { Report }
 import ../door_status { DoorStatus }
 import ./door_spots { DoorSpot }
-import ./geometry { Point, square }
+import ./geometry { Bounds, Point, square }
 
 const tag_height = 34.0
+const outline_gap = 3.0
 
 pub view DoorShape(
   report: Report,
@@ -22,7 +23,7 @@ pub view DoorShape(
     else => "{passage.people.abs()}/{report.rule.capacity(passage.door.width)}"
   }
 
-  live tag_width = max(52.0, 12.0 + 7.5 * F64(@load.size))
+  live tag_width = width_for(@load)
 
   <g
     class="door {@status.tone}"
@@ -34,9 +35,6 @@ pub view DoorShape(
     on.keydown.enter.prevent={on.select()}
     on.keydown.space.prevent={on.select()}
   >
-    if spot.link is some((start, end)) {
-      <path class="link-line" d="M {drawn(start)} L {drawn(spot.at)} L {drawn(end)}"/>
-    }
     <g class="tag" transform="translate({drawn(spot.at)})">
       if passage.people != 0 {
         <Arrow
@@ -49,10 +47,10 @@ pub view DoorShape(
       // A second, square outline tells it from a limiting door, even without color.
       if is_critical {
         <rect
-          x={-@tag_width / 2.0 - 3.0}
-          y={-tag_height / 2.0 - 3.0}
-          width={@tag_width + 6.0}
-          height={tag_height + 6.0}
+          x={-@tag_width / 2.0 - outline_gap}
+          y={-tag_height / 2.0 - outline_gap}
+          width={@tag_width + 2.0 * outline_gap}
+          height={tag_height + 2.0 * outline_gap}
         />
       }
       <rect
@@ -66,6 +64,36 @@ pub view DoorShape(
       <text class="load" y="7">{@load}</text>
     </g>
   </g>
+}
+
+// It's apart from its door's tag, so that every tag can be drawn over every line.
+pub view DoorLine(status: DoorStatus, spot: DoorSpot, on.select) {
+  (start, end) = spot.link else return
+
+  <path
+    class="link-line {status.tone}"
+    d="M {drawn(start)} L {drawn(spot.at)} L {drawn(end)}"
+    role="presentation"
+    on.click={on.select()}
+  />
+}
+
+fn width_for(load: Str) -> F64 { max(52.0, 12.0 + 7.5 * F64(load.size)) }
+
+// In squares, whatever the door carries, so that a tag doesn't move as the occupants change.
+pub fn widest_tag(capacity: Int) -> F64 {
+  load = if capacity == 0 { "no width" } else { "{capacity}/{capacity}" }
+  (width_for(load) + 2.0 * outline_gap) / square
+}
+
+pub fn tag_bounds(at: Point, width: F64) -> Bounds {
+  Bounds.around(at, width, (tag_height + 2.0 * outline_gap) / square)
+}
+
+// About where the tip of a tag's arrow would be, for each way that people could go.
+pub fn arrow_reach(at: Point, heading: Point, width: F64) -> (Point, Point) {
+  reach = (heading.x.abs() * width + heading.y.abs() * tag_height / square) / 2.0 + 0.7
+  (at.plus(heading, -reach), at.plus(heading, reach))
 }
 
 fn drawn(point: Point) -> Text { "{point.x * square} {point.y * square}" }

@@ -35,7 +35,7 @@ fn doors_in(stretch: Stretch, walls: [(Wall, Stretch)?]) -> Int {
   walls.count(it => it is some((_, taken)) and taken == stretch)
 }
 
-fn area_of(floor: Plan, id: Id) -> Area {
+pub fn area_of(floor: Plan, id: Id) -> Area {
   floor.room(id)?.area else panic("a door's rooms are in its plan")
 }
 

@@ -3,12 +3,13 @@ import extra/zoomable { Zoomable }
 import ../../../share/critical { CriticalDoor }
 import ../../../share/plan { Id }
 import ../../../share/report { Report }
+import ../door_status { DoorStatus }
 import ../floor_edit { FloorEdit }
-import ./door_shape { DoorShape }
-import ./door_spots { door_spots }
+import ./door_shape { DoorLine, DoorShape }
 import ./dragging { room_dragger }
 import ./geometry
 import ./geometry { square }
+import ./readable { readable_spots }
 import ./room_shape { AreaBox, RoomShape }
 
 pub type Part = room(Id) | door(Id)
@@ -22,7 +23,7 @@ pub view Drawing(
   on.change: FloorEdit,
 ) {
   live frame = geometry.frame_for(report.floor.areas())
-  live spots = door_spots(report.floor)
+  live spots = readable_spots(report.floor, report.rule)
   live shaded_rooms: List<Id> = critical.first_where(it => selected == :door(it.id))?.rooms else []
   live dragger = room_dragger(report.floor, @frame.width, on.drop: on.change(:set_room(value)))
   live resizable = if is_editable and selected is some(:room(id)) {
@@ -75,6 +76,15 @@ pub view Drawing(
           on.pointermove={}
           on.keydown={if is_editable { @dragger.nudge(room, event) }}
         />
+      }
+      for i, passage in report.passages key passage.door.id {
+        if @spots.get(i) is some(spot) {
+          <DoorLine
+            status={DoorStatus(report, passage, critical.any(it => it.id == passage.door.id))}
+            spot={spot}
+            on.select={on.select(:door(passage.door.id))}
+          />
+        }
       }
       for i, passage in report.passages key passage.door.id {
         if @spots.get(i) is some(spot) {

@@ -42,6 +42,29 @@ pub table outward(wall: Wall) -> Point {
 
 pub data Bounds { left: F64, top: F64, width: F64, height: F64 }
 
+pub fn Bounds.around(center: Point, width: F64, height: F64) -> Bounds {
+  Bounds { left: center.x - width / 2.0, top: center.y - height / 2.0, width, height }
+}
+
+pub fn Bounds.overlaps(self, other: Bounds) -> Bool {
+  @left < other.left + other.width
+    and other.left < @left + @width
+    and @top < other.top + other.height
+    and other.top < @top + @height
+}
+
+// Whether a straight line between these points goes through the box.
+pub fn Bounds.is_crossed(self, from: Point, to: Point) -> Bool {
+  (right, bottom) = (@left + @width, @top + @height)
+  if (from.x <= @left and to.x <= @left) or (from.x >= right and to.x >= right) { return false }
+  if (from.y <= @top and to.y <= @top) or (from.y >= bottom and to.y >= bottom) { return false }
+
+  // It does if it passes closer to the box's middle than the corners reach on that side.
+  (across, down) = (to.x - from.x, to.y - from.y)
+  offset = (@left + right - 2.0 * from.x) * down - (@top + bottom - 2.0 * from.y) * across
+  offset.abs() < @width * down.abs() + @height * across.abs()
+}
+
 pub fn Bounds.view_box(self) -> Text {
   [@left, @top, @width, @height].map(it => "{it * square}").join(" ")
 }

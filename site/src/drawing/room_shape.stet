@@ -3,7 +3,7 @@ import ../../../share/area { Area }
 import ../../../share/plan { Room }
 import ../verdict { people }
 import ./geometry
-import ./geometry { square }
+import ./geometry { Bounds, square }
 
 const line_height = 18.0
 
@@ -17,9 +17,7 @@ pub view RoomShape(
 ) {
   live area = room.area
   live middle = geometry.middle(@area)
-
-  // About three letters fit in a square, and the doors in the side walls take up four squares.
-  live lines = wrapped(room.name, max(9, 3 * (@area.width - 4)))
+  live lines = name_lines(room)
   live first_line = @middle.y * square - F64(@lines.size) * line_height / 2.0
 
   <g
@@ -54,6 +52,30 @@ pub view AreaBox(area: Area, inset: F64 = 0.0, ...rect) {
     height={F64(area.height) * square - 2.0 * inset}
     ...
   />
+}
+
+// About three letters fit in a square, and the doors in the side walls take up four squares.
+fn name_lines(room: Room) -> List<Text> { wrapped(room.name, max(9, 3 * (room.area.width - 4))) }
+
+// The space that a room's name and occupants take, in squares.
+pub fn label_bounds(room: Room) -> Bounds {
+  lines = name_lines(room) + [people(room.occupants)]
+  width = lines.map(line => line.chars.list().sum(letter_width)).max() else 0
+  Bounds.around(
+    geometry.middle(room.area),
+    F64(width) / square,
+    F64(lines.size) * line_height / square,
+  )
+}
+
+// Fonts differ, so this is a guess.
+table letter_width(letter: Char) -> Int {
+  ' ' or 'i' or 'l'        => 5
+  'm' or 'w' or 'M' or 'W' => 15
+  'A'..='Z'                => 11
+  '!'..='~'                => 9
+  '\u{80}'..='\u{1fff}'    => 11
+  else                     => 16
 }
 
 // Breaks a name into at most two lines, since an SVG's text doesn't wrap.
