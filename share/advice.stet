@@ -23,12 +23,12 @@ pub fn Advice.new(floor: Plan, rule: CapacityRule) -> Advice {
     floor.doors.has(it.door) and rule.capacity(it.width) > rule.capacity(it.door.width)
   }
 
-  suggestions = widths_to_let_out(floor, rule, floor.occupants())
+  (suggestions, _) = widths_to_let_out(floor, rule, floor.occupants())
   Advice { still_stuck: evacuate(with_widths(floor, suggestions), rule).stuck, suggestions }
 }
 
-// Widths that get this many out, or else as many as any could.
-fn widths_to_let_out(floor: Plan, rule: CapacityRule, wanted: Int) -> List<Suggestion> {
+// Gives widths that get this many out, or else as many as any could, and whether that's enough.
+fn widths_to_let_out(floor: Plan, rule: CapacityRule, wanted: Int) -> (List<Suggestion>, Bool) {
   lanes = routing.existing_lanes(floor, rule)
   extra_lanes = lanes.map(lane => Lane {
     door: lane.door,
@@ -37,15 +37,16 @@ fn widths_to_let_out(floor: Plan, rule: CapacityRule, wanted: Int) -> List<Sugge
   })
 
   people = routing.search(floor, lanes + extra_lanes, wanted).people
-  var suggestions = List<Suggestion>()
+  var suggestions = List<Suggestion>(), escaped = 0
   for i, door in floor.doors {
     needed = (people[i] + people[lanes.size + i]).abs()
+    if door.to is none { escaped += needed }
     if needed > rule.capacity(door.width) {
       suggestions.push(Suggestion { door, width: width_to_serve(rule, needed) })
     }
   }
 
-  suggestions
+  (suggestions, escaped >= wanted)
 }
 
 // The narrowest door, in whole inches, that serves this many.
@@ -119,8 +120,8 @@ fn widths_to_clear(blocked: Plan, rule: CapacityRule) -> List<Suggestion> {
     (rule.allowance, rule.share) else panic("only a rule that has the check finds a critical door")
   var options = List<List<Suggestion>>()
   for (floor, may_stay) in [(with_share(blocked, share), 0), (copy blocked, Int(allowance))] {
-    widths = widths_to_let_out(floor, rule, floor.occupants() - may_stay)
-    if evacuate(with_widths(floor, widths), rule).stuck <= may_stay { options.push(widths) }
+    (widths, is_enough) = widths_to_let_out(floor, rule, floor.occupants() - may_stay)
+    if is_enough { options.push(widths) }
   }
 
   options.min_by(widths => (added_width(widenings(widths)), added_width(widths)))

@@ -1,7 +1,7 @@
 // The doors that too many people depend on.
 import ./capacity { CapacityRule, Share }
 import ./detours { Detours }
-import ./evacuation { Passage, evacuate, is_possible, leads_out_of, most_past, reaching_outside }
+import ./evacuation { Passage, evacuate, leads_out_of, most_past, reaching_outside }
 import ./plan { Id, Occupants, Plan, Room, max_occupants }
 import ./routing { Routes }
 
@@ -16,10 +16,10 @@ pub fn critical_doors(floor: Plan, rule: CapacityRule) -> List<CriticalDoor> {
   thinned = with_share(floor, share)
   detours = Detours(floor, rule, everyone.passages)
   thinned_detours = Detours(thinned, rule, evacuate(thinned, rule).passages)
-  var found = List<CriticalDoor>()
+  var found = List<CriticalDoor>(), passages = copy everyone.passages
   for position, door in floor.doors {
-    (stuck, rooms) = block(floor, rule, detours, position)
-    if stuck > allowance and block(thinned, rule, thinned_detours, position).0 > 0 {
+    (stuck, rooms) = block(floor, rule, detours, position, edit passages)
+    if stuck > allowance and block(thinned, rule, thinned_detours, position, edit passages).0 > 0 {
       found.push(CriticalDoor { id: door.id, stuck, rooms })
     }
   }
@@ -67,19 +67,36 @@ pub fn with_share(floor: Plan, share: Share) -> Plan {
 
 // Gives how many are left inside if the door at this position carries nobody, and the rooms that
 // back up. As in `evacuate`, the routes have to be possible, and those rooms have to show that
-// nothing better is.
-fn block(floor: Plan, rule: CapacityRule, detours: Detours, position: Size) -> (Int, List<Id>) {
+// nothing better is. They're written over `passages`, which saves copying every door.
+fn block(
+  floor: Plan,
+  rule: CapacityRule,
+  detours: Detours,
+  position: Size,
+  edit passages: List<Passage>,
+) -> (Int, List<Id>) {
   door = floor.doors[position]
   Routes { people, crowded } = detours.around(position)
-  passages =
-    List.filled_by(floor.doors.size, i => Passage { door: floor.doors[i], people: people[i] })
+  for i in 0..passages.size { passages[i].people = people[i] }
   escaped = reaching_outside(passages)
   lost = if leads_out_of(door, crowded) { rule.capacity(door.width) } else { 0 }
   if people[position] != 0
-      or not is_possible(floor, rule, passages)
+      or not fits(floor, rule, passages)
       or escaped != most_past(floor, rule, crowded) - lost {
     panic("the routes that were found don't pass their check")
   }
 
   (floor.occupants() - escaped, crowded)
+}
+
+// This is `is_possible` in one pass over the doors, since it's asked again for each of them.
+fn fits(floor: Plan, rule: CapacityRule, passages: [Passage]) -> Bool {
+  var leaving_room = List.filled(1_000, 0)  // by id
+  for it in passages {
+    leaving_room[it.door.from] += it.people
+    if it.door.to is some(to) { leaving_room[to] -= it.people }
+  }
+
+  passages.all(it => it.people.abs() <= rule.capacity(it.door.width))
+    and floor.rooms.all(room => 0 <= leaving_room[room.id] <= room.occupants)
 }

@@ -63,9 +63,10 @@ test "on floors of up to the largest size, blocking a door is like removing it" 
   everyone = evacuate(floor, rule)
   expect everyone.stuck == 0
   detours = Detours(floor, rule, everyone.passages)
+  var passages = copy everyone.passages
   for position, door in floor.doors {
     removed = evacuate(floor.without_door(door.id), rule)
-    expect block(floor, rule, detours, position) == (removed.stuck, removed.crowded)
+    expect block(floor, rule, detours, position, edit passages) == (removed.stuck, removed.crowded)
   }
 }
 

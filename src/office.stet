@@ -14,7 +14,7 @@ import ./account
 import ./history
 import ./history { Round }
 import ./state { State }
-import ./worksheet { Application, Decision, Note, Outcome, Premises, Status, Worksheet }
+import ./worksheet { Application, Decision, Faults, Note, Outcome, Premises, Status, Worksheet }
 
 pub type Tray = waiting | decided
 
@@ -70,7 +70,7 @@ pub fn listed(
     return none
   }
 
-  (stuck_today, critical_today) = latest.faults_today(db.capacity_rule())
+  Faults { critical, stuck_today, critical_today } = latest.faults(db.capacity_rule())
   ListedCase {
     id,
     premises,
@@ -79,7 +79,7 @@ pub fn listed(
     round: submissions.size,
     occupants: floor.occupants(),
     stuck: evacuate(floor, rule).stuck,
-    critical: latest.application.critical(),
+    critical,
     stuck_today,
     critical_today,
     status: latest.status(),
@@ -105,7 +105,7 @@ pub data Case {
 export query open(staff: Staff, db: State, id: Text) -> Case {
   (applicant_id, submissions) = access.submitted(db, staff, id)
   latest = submissions[submissions.size - 1]
-  (stuck_today, critical_today) = latest.faults_today(db.capacity_rule())
+  Faults { stuck_today, critical_today, .. } = latest.faults(db.capacity_rule())
   Case {
     applicant: account.name_of(db, applicant_id),
     round: submissions.size,

@@ -1,6 +1,6 @@
 // A worksheet, as it's saved.
 import ../share/capacity { CapacityRule }
-import ../share/critical { critical_doors, has_critical_door, passes }
+import ../share/critical { critical_doors, has_critical_door }
 import ../share/evacuation { evacuate, has_way_out_for_all }
 import ../share/plan { Id, Plan, Room }
 
@@ -17,8 +17,6 @@ pub data Premises { name: PremisesName, address: Address }
 
 // All that a worksheet's figures are worked out from, and whose floor they're about.
 pub data Application { premises: Premises, floor: Plan, rule: CapacityRule }
-
-pub fn Application.critical(self) -> List<Id> { critical_doors(@floor, @rule).map(it => it.id) }
 
 pub type Outcome = approved | returned | denied
 
@@ -54,25 +52,50 @@ pub fn Submission.status(self) -> Status {
   }
 }
 
-// How many couldn't get out under the rule in force, and which doors would be critical, if this is
-// waiting and passes under its own. Any other submission has neither, and keeps its own verdict.
-pub fn Submission.faults_today(self, rule_in_force: CapacityRule) -> (Int, List<Id>) {
-  spec floor = @application.floor
+// `critical` has the doors that are critical under a worksheet's own rule. If it's waiting and
+// passes under that, the rest say how many couldn't get out under the rule in force, and which
+// doors would be critical. Any other worksheet keeps its own verdict.
+pub data Faults { critical: List<Id>, stuck_today: Int = 0, critical_today: List<Id> = [] }
+
+pub fn Submission.faults(self, rule_in_force: CapacityRule) -> Faults {
+  spec submitted = @application.floor
+  spec own_rule = @application.rule
   spec keeps_own_verdict = @decision is not none
-    or not has_way_out_for_all(floor, @application.rule)
-    or has_critical_door(floor, @application.rule)
+    or not has_way_out_for_all(submitted, own_rule)
+    or has_critical_door(submitted, own_rule)
 
-  claim (result.0 == 0) == (keeps_own_verdict or has_way_out_for_all(floor, rule_in_force))
-  claim result.1.is_empty() == (keeps_own_verdict or not has_critical_door(floor, rule_in_force))
+  claim result.critical.is_empty() != has_critical_door(submitted, own_rule)
+  claim (result.stuck_today == 0)
+    == (keeps_own_verdict or has_way_out_for_all(submitted, rule_in_force))
+  claim result.critical_today.is_empty()
+    == (keeps_own_verdict or not has_critical_door(submitted, rule_in_force))
 
-  if @decision is not none or @application.rule == rule_in_force { return (0, []) }
-  if not passes(@application.floor, @application.rule) { return (0, []) }
-  today = Application { ..@application, rule: rule_in_force }
-  (evacuate(today.floor, today.rule).stuck, today.critical())
+  Application { floor, rule, .. } = @application
+  critical = critical_ids(floor, rule)
+  if @decision is not none
+      or rule == rule_in_force
+      or not critical.is_empty()
+      or evacuate(floor, rule).stuck > 0 {
+    return Faults { critical }
+  }
+
+  Faults {
+    critical,
+    stuck_today: evacuate(floor, rule_in_force).stuck,
+    critical_today: critical_ids(floor, rule_in_force),
+  }
 }
 
-pub fn Worksheet.faults_today(self, rule_in_force: CapacityRule) -> (Int, List<Id>) {
-  @submissions.last()?.faults_today(rule_in_force) else (0, [])
+pub fn Worksheet.faults(self, rule_in_force: CapacityRule) -> Faults {
+  if not @is_editable() and @submissions.last() is some(latest) {
+    return latest.faults(rule_in_force)
+  }
+
+  Faults { critical: critical_ids(@floor, rule_in_force) }
+}
+
+fn critical_ids(floor: Plan, rule: CapacityRule) -> List<Id> {
+  critical_doors(floor, rule).map(it => it.id)
 }
 
 pub fn Worksheet.status(self) -> Status { @submissions.last()?.status() else :draft }

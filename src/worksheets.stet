@@ -3,22 +3,27 @@ import calls { Edit, Seen }
 import server/backend { Tx, User }
 import server/private_rows { Private }
 import ../share/capacity { CapacityRule }
+import ../share/evacuation { evacuate }
 import ../share/plan { Id, Plan }
 import ./access
 import ./example
 import ./history
 import ./history { Round }
 import ./state { State }
-import ./worksheet { Application, Note, Premises, PremisesName, Status, Submission, Worksheet }
+import ./worksheet {
+  Application, Faults, Note, Premises, PremisesName, Status, Submission, Worksheet,
+}
 
 // Anyone can join, so this keeps one account from filling the server. Those that have been approved
 // or denied don't count, since each took an inspector's decision and can never be removed.
 const max_unfinished = 100
 
+// It has all that its verdict needs, which the page would be slow to work out for a whole list.
 pub data ListedWorksheet {
   key id: Text,
   application: Application,
-  critical: List<Id>,  // The page would be slow to find these for a whole list.
+  stuck: Int,
+  critical: List<Id>,
   stuck_today: Int,
   critical_today: List<Id>,
   status: Status,
@@ -33,11 +38,12 @@ export query list(user: User, db: State) -> List<ListedWorksheet> {
 
   listed = access.own_worksheets(db, user).map((id, sheet) => {
     application = sheet.application(db.capacity_rule())
-    (stuck_today, critical_today) = sheet.faults_today(db.capacity_rule())
+    Faults { critical, stuck_today, critical_today } = sheet.faults(db.capacity_rule())
     ListedWorksheet {
       id,
-      critical: application.critical(),
+      stuck: evacuate(application.floor, application.rule).stuck,
       application,
+      critical,
       stuck_today,
       critical_today,
       status: sheet.status(),
@@ -61,7 +67,7 @@ pub data OwnWorksheet {
 
 export query open(user: User, db: State, id: Text) -> OwnWorksheet {
   sheet = access.own_worksheet(db, user, id)
-  (stuck_today, critical_today) = sheet.faults_today(db.capacity_rule())
+  Faults { stuck_today, critical_today, .. } = sheet.faults(db.capacity_rule())
   OwnWorksheet {
     id,
     application: sheet.application(db.capacity_rule()),

@@ -272,3 +272,15 @@ test "she copies a worksheet, renames the copy and deletes it" with scenarios, t
     expect tab.address() == "/worksheets" and tab.texts(css(".worksheets h2")) == ["Studio"]
   })
 }
+
+test "a long list has every verdict at once, and every picture soon after"
+    with scenarios, test_tabs {
+  play(() => {
+    ann = joined("ann")
+    for _ in 0..30 { _ = drafted(ann, hall_for(200)) }
+    tab = ann.open_tab("/worksheets")
+    expect tab.texts(css(".card .status")) == List.filled(30, Text("20 people can't get out"))
+    wait(1s)
+    expect tab.count(css(".small-room")) == 30
+  })
+}

@@ -4,6 +4,7 @@ import http.cookiejar
 import json
 import os
 import subprocess
+import tempfile
 import time
 import urllib.request
 import uuid
@@ -15,8 +16,8 @@ browser = urllib.request.build_opener(
 )
 
 
-def start():
-    settings = dict(os.environ, ADMIN_EMAIL=EMAIL, ADMIN_PASSWORD=PASSWORD)
+def start(**more):
+    settings = dict(os.environ, ADMIN_EMAIL=EMAIL, ADMIN_PASSWORD=PASSWORD, **more)
     server = subprocess.Popen([os.environ["PROGRAM"]], env=settings, stderr=subprocess.DEVNULL)
     for _ in range(300):
         try:
@@ -61,9 +62,17 @@ def largest_floor():
     return {"rooms": rooms, "doors": doors}
 
 
-def set_people_an_inch(people):
+def change_rule(**figures):
     rule = call("capacity_rules/book")["current"]
-    call("capacity_rules/set", change={"was": rule, "now": dict(rule, people=people)})
+    call("capacity_rules/set", change={"was": rule, "now": dict(rule, **figures)})
+
+
+def submit(floor):
+    id = call("worksheets/create", premises={"name": "🩰" * 80, "address": "🚪" * 160})
+    call("worksheets/save_floor", id=id, seen={}, edited=floor)
+    call("worksheets/save_floor", id=id, seen=floor, edited=floor)
+    application = call("worksheets/open", id=id)["application"]
+    call("worksheets/submit", id=id, seen=application, note="🩰" * 2000)
 
 
 def fill_account():
@@ -71,13 +80,23 @@ def fill_account():
     floor = largest_floor()
     for number in range(100):
         if number == 50:
-            set_people_an_inch(1000)
-        id = call("worksheets/create", premises={"name": "🩰" * 80, "address": "🚪" * 160})
-        call("worksheets/save_floor", id=id, seen={}, edited=floor)
-        call("worksheets/save_floor", id=id, seen=floor, edited=floor)
-        application = call("worksheets/open", id=id)["application"]
-        call("worksheets/submit", id=id, seen=application, note="🩰" * 2000)
-    set_people_an_inch(5)
+            change_rule(people=1000)
+        submit(floor)
+    change_rule(people=5)
+
+
+def fill_account_under_the_check():
+    """Every door is full, so each has to be tried at the share too, and under two rules."""
+    floor = largest_floor()
+    for room in floor["rooms"]:
+        room["occupants"] = 80
+    for door in floor["doors"]:
+        door["width"] = 8 * (61 - door["from"])
+
+    change_rule(min_width=0, allowance=0, share=50)
+    for _ in range(100):
+        submit(floor)
+    change_rule(share=51)
 
 
 def timed(what, name, **arguments):
@@ -92,6 +111,7 @@ def counts(page):
 
 
 server = start()
+scratch = tempfile.TemporaryDirectory()
 try:
     call("account/sign_in", email=EMAIL, password=PASSWORD)
     fill_account()
@@ -107,6 +127,19 @@ try:
     assert counts(first) == [(599_940, 595_140, 0)] * 50
     assert counts(second) == [(599_940, 0, 595_140)] * 50
     assert sorted(sheet["stuck_today"] for sheet in listed) == [0] * 50 + [595_140] * 50
+
+    server.kill()
+    server.wait()
+    server = start(DATA=os.path.join(scratch.name, "data"))
+    call("account/sign_in", email=EMAIL, password=PASSWORD)
+    fill_account_under_the_check()
+    listed = timed("a full list with the check", "worksheets/list")
+    page = timed("a page of the tray with it", "office/list", tray="waiting", search="", cursor="")
+
+    # Either door of a pair serves just half of those behind it.
+    critical = [(it["critical"], it["critical_today"]) for it in listed + page["cases"]]
+    assert critical == [([], list(range(1, 121)))] * 150
 finally:
     server.kill()
     server.wait()
+    scratch.cleanup()

@@ -5,14 +5,27 @@ import widgets/dialog
 import widgets/relative_time { RelativeTime }
 import ../../share/report { Report }
 import ../../src/worksheets { ListedWorksheet }
-import ./drawing/thumbnail { Thumbnail }
+import ./drawing/thumbnail { BlankThumbnail, Thumbnail }
 import ./layout { Field, Shell }
 import ./status { StatusBadge }
 import ./verdict { VerdictLine }
 
+const pictures_at_once = 12
+
 view WorksheetsScreen() at "/worksheets" in Shell {
   live sheets = await Server.worksheets.list()
   var is_creating = false
+  var pictured = pictures_at_once
+
+  // A full list has some 18,000 shapes, so it opens before those further down are drawn.
+  task draw_more {
+    restart on @sheets.size
+
+    while @pictured < @sheets.size {
+      await sleep(50ms)
+      @pictured += pictures_at_once
+    }
+  }
 
   <title>"My worksheets"</title>
   <header>
@@ -40,17 +53,27 @@ view WorksheetsScreen() at "/worksheets" in Shell {
     </div>
   }
   <ul class="worksheets">
-    for sheet in @sheets { <WorksheetCard sheet={sheet}/> }
+    for i, sheet in @sheets {
+      <WorksheetCard sheet={sheet} is_pictured={i < @pictured}/>
+    }
   </ul>
   if @is_creating { <NewWorksheetDialog on.close={@is_creating = false}/> }
 }
 
-view WorksheetCard(sheet: ListedWorksheet) {
+view WorksheetCard(sheet: ListedWorksheet, is_pictured: Bool) {
   live premises = sheet.application.premises
-  live report = Report(sheet.application.floor, sheet.application.rule)
+  live report: Report? = if is_pictured {
+    Report(sheet.application.floor, sheet.application.rule)
+  } else {
+    none
+  }
 
   <li class="card">
-    <Thumbnail report={@report} critical={sheet.critical}/>
+    if @report is some(report) {
+      <Thumbnail report={report} critical={sheet.critical}/>
+    } else {
+      <BlankThumbnail/>
+    }
     <div class="ends">
       <h2><a href="/worksheets/{sheet.id}">{@premises.name}</a></h2>
       <StatusBadge status={sheet.status}/>
@@ -58,8 +81,8 @@ view WorksheetCard(sheet: ListedWorksheet) {
     <p class="muted">{@premises.address}</p>
     <div class="ends">
       <VerdictLine
-        occupants={@report.floor.occupants()}
-        stuck={@report.stuck}
+        occupants={sheet.application.floor.occupants()}
+        stuck={sheet.stuck}
         critical={sheet.critical}
         stuck_today={sheet.stuck_today}
         critical_today={sheet.critical_today}

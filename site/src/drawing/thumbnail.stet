@@ -26,3 +26,5 @@ pub view Thumbnail(report: Report, critical: List<Id>) {
     }
   </svg>
 }
+
+pub view BlankThumbnail() { <svg aria-hidden="true"></svg> }
