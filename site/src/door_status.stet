@@ -25,7 +25,8 @@ pub fn DoorStatus.new(report: Report, passage: Passage, is_critical: Bool) -> Do
   // limiting.
   claim (result is :critical)
     == (is_critical and serves > 0 and not report.is_limiting(passage.door))
-  claim (result.tone == "critical") == (result is :critical)
+  claim (result.tone == "critical")
+    == (is_critical and serves > 0 and not report.is_limiting(passage.door))
 
   // No other word says anything untrue about a door.
   claim (result is :unmeasured | :limiting_unmeasured) == (passage.door.width is none)
