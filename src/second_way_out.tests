@@ -205,3 +205,17 @@ test "in a browser, a door between rooms that don't touch hides no words, and no
     expect not words.any(word => drawn.any(it => it.overlaps(word)))
   })
 }
+
+test "a worksheet with critical doors fits a phone" {
+  play(() => {
+    tab = open_checked(measured_example())
+    tab.resize(360, 740)
+    pick(tab, "Door 4")
+    expect not tab.overflows_horizontally(css("html"))
+  })
+}
+
+test "no sequence of presses breaks a worksheet that has critical doors" {
+  set_time_limit(3m)
+  play(() => open_checked(measured_example()).run_random_steps(60))
+}

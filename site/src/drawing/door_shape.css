@@ -23,6 +23,7 @@ rect { fill: var(--face); stroke: var(--edge); stroke-width: 2 }
   stroke-width: 4;
 }
 
+.door .tag rect.outline { stroke: var(--edge); stroke-width: 2 }
 .arrow { fill: var(--edge) }
 .link-line { fill: none; stroke: var(--edge); stroke-width: 2.5; stroke-dasharray: 6 5 }
 

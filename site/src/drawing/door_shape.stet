@@ -47,6 +47,7 @@ pub view DoorShape(
       // A second, square outline tells it from a limiting door, even without color.
       if is_critical {
         <rect
+          class="outline"
           x={-@tag_width / 2.0 - outline_gap}
           y={-tag_height / 2.0 - outline_gap}
           width={@tag_width + 2.0 * outline_gap}
