@@ -73,5 +73,6 @@ None.
 - The drawing isn't to scale, and doesn't affect the count. Rooms can't overlap. Removing a room removes its doors. A door that would cover another is drawn aside, on a dashed line, if there's space. A door on a dashed line, and its line, keep clear of rooms' names and occupants and of other doors' figures, where there's space nearby.
 - A room can't be added or renamed with another room's name, or with "Outside". Case and the spaces at either end are ignored, and any run of spaces, of any kind, counts as one. A worksheet that already has such names keeps them, and can be edited, copied, submitted and decided. If she removes or renames such a room, Undo can bring it back.
 - A worksheet holds up to 60 rooms of 9,999 people, and 120 doors of 1 to 480 inches. An account holds up to 100 worksheets, not counting those that have been approved or denied.
+- A long list of worksheets opens with every verdict, and the pictures further down follow a moment later.
 - Inspectors can have worksheets of their own. They can also see every account's name and email address, and invite or disable applicants.
 - No mail is sent about a submission or a decision. Each shows in the app as it happens.
