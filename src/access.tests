@@ -2,7 +2,9 @@ import calls { Edit, Seen }
 import server/access_test { Customer }
 import server/scenarios { Reply, TestClient, anonymous, checkpoint }
 import server/two_worlds
+import ../share/critical { checking_rule }
 import ./account { joined, mailed_code, signed_in }
+import ./capacity_rules { set_rule }
 import ./main { play }
 import ./office { Tray, filed, rule_on }
 import ./people { invited }
@@ -134,6 +136,7 @@ fn set_up_users(name: Str) -> Customer {
   expect signed_out.post("/_calls/sign_out", "").status() == 204
   ((clerk, _), (leaver, leaver_id)) =
     (invited("clerk-{name}", :inspector), invited("left-{name}", :inspector))
+  set_rule(admin, checking_rule)
   _ = drafted(user, hall_for(40), name: "{name}'s draft")
   send_in(user, drafted(user, hall_for(50), name: "{name}'s studio"), note: "From {name}")
   rule_on(clerk, filed(user, 60, name: "{name}'s hall"), :returned, note: "For {name}")
