@@ -140,6 +140,7 @@ fn set_up_users(name: Str) -> Customer {
   _ = drafted(user, hall_for(40), name: "{name}'s draft")
   send_in(user, drafted(user, hall_for(50), name: "{name}'s studio"), note: "From {name}")
   rule_on(clerk, filed(user, 60, name: "{name}'s hall"), :returned, note: "For {name}")
+  rule_on(clerk, filed(user, 70, name: "{name}'s loft"), :denied, note: "Not for {name}")
   Customer {
     people: [user],
     staff: [copy admin, copy clerk],  // They may see every user's data.
