@@ -47,6 +47,12 @@ None.
 - No approval is given before an inspector has set a capacity rule.
 - Nobody submits, decides on or overwrites something that has changed since they saw it. For a submission or a decision, that includes the capacity rule.
 
+### Other worksheets for the same address
+- A worksheet never lists itself, or one for another address.
+- Other worksheets never change a worksheet's figures or verdict, or whether it can be submitted or approved.
+- On an applicant's screen, the list, its "and 2 more" and the warning before she submits cover only her own worksheets, even if she's an inspector. So she isn't warned that someone else's is waiting.
+- On an inspector's screen, the list covers only what has been submitted, by anyone. Each worksheet, like the one that's open, goes by the address, name and occupants that it was last submitted with.
+
 ## Other rules that a user would notice
 - What a width serves is a head count, in proportion to the width, and not a rate. Time, distance, stairs and the way that a door swings aren't counted, and every door works in both directions.
 - Widths are in inches, to two decimal places.
@@ -73,6 +79,9 @@ None.
 - The drawing isn't to scale, and doesn't affect the count. Rooms can't overlap. Removing a room removes its doors. A door that would cover another is drawn aside, on a dashed line, if there's space. A door on a dashed line, and its line, keep clear of rooms' names and occupants and of other doors' figures, where there's space nearby.
 - A room can't be added or renamed with another room's name, or with "Outside". Case and the spaces at either end are ignored, and any run of spaces, of any kind, counts as one. A worksheet that already has such names keeps them, and can be edited, copied, submitted and decided. If she removes or renames such a room, Undo can bring it back.
 - A worksheet holds up to 60 rooms of 9,999 people, and 120 doors of 1 to 480 inches. An account holds up to 100 worksheets, not counting those that have been approved or denied.
+- "Also at this address" gives the ten most recently changed, and counts the rest. It keeps up without a reload, isn't printed, and is left out if there are none. Her screen has them in the order of "My worksheets", where a decision isn't a change. The inspector's goes by when each was last submitted or decided.
+- She's warned before submitting if another of hers for the address is waiting, even one that's past the first ten. She can still submit.
+- If everyone gets out, an exit that would leave more than the allowance inside, but isn't critical, adds "All get out at 50 percent" to its line, with the rule's share. Like the figure beside it, that goes by a submitted worksheet's own rule, and follows a trial.
 - A long list of worksheets opens with every verdict, and the pictures further down follow a moment later.
 - Inspectors can have worksheets of their own. They can also see every account's name and email address, and invite or disable applicants.
 - No mail is sent about a submission or a decision. Each shows in the app as it happens.
