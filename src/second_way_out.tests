@@ -1,7 +1,7 @@
 // These read back what a worksheet shows of its critical doors.
 import test_tabs { BoundingBox, BrowserTab, css, wait }
 import server/scenarios
-import ../share/capacity { starting_rule }
+import ../share/capacity { CapacityRule, starting_rule }
 import ../share/critical { checking_rule }
 import ../share/plan { Door, Id, Plan, plan_of }
 import ./account { joined, signed_in }
@@ -11,7 +11,7 @@ import ./example
 import ./main { play }
 import ./office { filed, rule_on }
 import ./workspace { verdict }
-import ./worksheets { drafted, hall_for }
+import ./worksheets { drafted, hall_for, send_in }
 
 with scenarios, test_tabs
 
@@ -101,6 +101,62 @@ test "blocking is said not to change the verdict only if no rule that applies ch
       expect tab.has_text(css(".blocked-exits"), "doesn't change the verdict")
         == (own == starting_rule and (todays == starting_rule or not is_waiting))
     }
+  })
+}
+
+fn exit_lines(tab: BrowserTab) -> List<Text> { tab.texts(css(".exit > *")) }
+
+test "the example's exits say that all get out at the share, once all get out" {
+  play(() => {
+    tab = open_checked(example.floor)
+    expect exit_lines(tab).is_empty()
+    for door in ["Exit 3 (Stage door)", "Door 7"] {
+      pick(tab, door)
+      enter(tab, "Width (in)", "32")
+    }
+
+    expect exit_lines(tab) == [
+      "Exit 1 (Front doors)", "141 left inside", "All get out at 50 percent",
+      "Exit 3 (Stage door)", "50 left inside", "All get out at 50 percent",
+    ]
+
+    set_rule(signed_in("admin"), starting_rule)
+    wait(2s)
+    expect exit_lines(tab)
+      == ["Exit 1 (Front doors)", "141 left inside", "Exit 3 (Stage door)", "50 left inside"]
+  })
+}
+
+test "an exit that's within the allowance, or is critical, says nothing of the share" {
+  occupants = each(49, 50)
+  play(() => {
+    tab = open_checked(hall_for(occupants))
+    expect exit_lines(tab) == ["Exit 1", "{occupants} left inside"]
+    expect tab.count(css(".critical-door")) == occupants - 49
+  })
+}
+
+test "an exit's share follows a trial, and once it's submitted is that of its own rule" {
+  play(() => {
+    (ann, admin) = (joined("ann"), signed_in("admin"))
+    set_rule(admin, CapacityRule { ..checking_rule, share: 40 })
+    id = drafted(ann, plan_of([450], [(1, 0, 72), (1, 0, 32)]))
+    tab = ann.open_tab("/worksheets/{id}")
+    measured: List<Text> = [
+      "Exit 1",
+      "290 left inside",
+      "Exit 2",
+      "90 left inside",
+      "All get out at 40 percent",
+    ]
+    expect exit_lines(tab) == measured
+    tab.click("Try that width")
+    expect exit_lines(tab)[..3] == ["Exit 1", "270 left inside", "All get out at 40 percent"]
+
+    send_in(ann, id)
+    set_rule(admin, each(checking_rule, starting_rule))
+    wait(2s)
+    expect exit_lines(tab) == measured and exit_lines(admin.open_tab("/office/{id}")) == measured
   })
 }
 

@@ -22,6 +22,7 @@ li { margin: 0 }
 .doors button { white-space: normal }
 .advice { border-color: transparent; background: var(--muted) }
 .advice button { border: 1px solid var(--input); background: var(--card) }
-.exit { max-width: none; display: flex; justify-content: space-between; gap: 1rem }
-.exit button { text-align: start; white-space: normal }
+.exit { max-width: none; display: grid; grid-template-columns: 1fr auto; column-gap: 1rem }
+.exit button { justify-self: start; text-align: start; white-space: normal }
 .exit span { white-space: nowrap }
+.exit small { grid-column: 1 / -1; text-align: end }

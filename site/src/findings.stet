@@ -35,7 +35,12 @@ pub view Findings(
       is_editable={is_editable}
       on.try_widths={on.try_widths(value)}
     />
-    <BlockedExits report={report} is_checked_today={is_checked_today} on.select={on.select(value)}/>
+    <BlockedExits
+      report={report}
+      critical={critical}
+      is_checked_today={is_checked_today}
+      on.select={on.select(value)}
+    />
   } else if report.escaped > 0 {
     <h2>
       if is_outdated { "No bottlenecks under the submitted rule" } else { "No bottlenecks" }
@@ -43,7 +48,12 @@ pub view Findings(
     <p class="muted screen-only">
       "Pick a room to see how many more it could hold, or a door to see what happens if it's blocked."
     </p>
-    <BlockedExits report={report} is_checked_today={is_checked_today} on.select={on.select(value)}/>
+    <BlockedExits
+      report={report}
+      critical={critical}
+      is_checked_today={is_checked_today}
+      on.select={on.select(value)}
+    />
   } else if is_editable {
     <h2>"How it works"</h2>
     <ol class="muted">
@@ -169,7 +179,13 @@ fn describe(suggestion: Suggestion) -> Text {
 }
 
 // A floor can pass and still depend on one exit, which an inspector will want to know.
-view BlockedExits(report: Report, is_checked_today: Bool, on.select: Part) {
+// It's only shown if everyone gets out.
+view BlockedExits(
+  report: Report,
+  critical: List<CriticalDoor>,
+  is_checked_today: Bool,
+  on.select: Part,
+) {
   live exits = report.floor.doors
     .filter(door => door.to is none and report.rule.capacity(door.width) > 0)
     .map(door => (copy door, report.stuck_if_blocked(door)))
@@ -183,6 +199,13 @@ view BlockedExits(report: Report, is_checked_today: Bool, on.select: Part) {
           <span class="success">"All still get out"</span>
         } else {
           <span class="warning">"{stuck.with_commas()} left inside"</span>
+        }
+        // Past the allowance, only the share can keep a door from being critical.
+        if report.rule.allowance is some(allowance)
+            and report.rule.share is some(share)
+            and stuck > allowance
+            and not critical.any(it => it.id == door.id) {
+          <small class="success">"All get out at {share} percent"</small>
         }
       </p>
     }
