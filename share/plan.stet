@@ -172,7 +172,7 @@ pub fn Plan.misnamed_rooms(self, except: [Room] = []) -> List<Room> {
 }
 
 // Any run of spaces counts as one. `unicode.words` knows every kind but the zero-width space.
-fn name_key(name: Str) -> Text {
+pub fn name_key(name: Str) -> Text {
   unicode.words(unicode.name_key(name.replace("\u{200b}", " "))).join(" ")
 }
 

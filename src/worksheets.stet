@@ -9,6 +9,7 @@ import ./access
 import ./example
 import ./history
 import ./history { Round }
+import ./same_address { OtherWorksheet, Others, address_key }
 import ./state { State }
 import ./worksheet {
   Application, Faults, Note, Premises, PremisesName, Status, Submission, Worksheet,
@@ -78,6 +79,24 @@ export query open(user: User, db: State, id: Text) -> OwnWorksheet {
     history: history.rounds(db.names, sheet.submissions),
     rule_in_force: db.capacity_rule(),
   }
+}
+
+// Her other worksheets for this one's address. Anyone else's would tell her that they exist.
+export query others(user: User, db: State, id: Text) -> Others {
+  address = address_key(access.own_worksheet(db, user, id).premises.address)
+  var found = List<OtherWorksheet>()
+  for other_id, sheet in access.own_worksheets(db, user) {
+    if other_id == id or address_key(sheet.premises.address) != address { continue }
+    found.push(OtherWorksheet {
+      id: other_id,
+      name: sheet.premises.name,
+      status: sheet.status(),
+      occupants: sheet.floor.occupants(),
+      changed_at: sheet.changed_at,
+    })
+  }
+
+  Others(found)
 }
 
 // ## Starting one

@@ -5,6 +5,7 @@ import ../../src/worksheet { Application }
 import ../../src/worksheets
 import ./floor_editor { floor_editor }
 import ./layout { Shell }
+import ./same_address { AlsoAtThisAddress }
 import ./status { DecisionNotice, History, StatusBadge }
 import ./submit_dialog { SubmitDialog }
 import ./toolbar { Toolbar }
@@ -13,6 +14,7 @@ import ./workspace { Workspace }
 
 view WorksheetScreen(id: Text) at "/worksheets/{id}" in Shell {
   live sheet = await Server.worksheets.open(id)
+  live others = await Server.worksheets.others(id)
   live editor = floor_editor(id, @sheet.application.floor, @sheet.is_editable)
   live premises = @sheet.application.premises
 
@@ -70,6 +72,7 @@ view WorksheetScreen(id: Text) at "/worksheets/{id}" in Shell {
       if @sheet.is_editable { <Toolbar editor={@editor} selected_room={room}/> }
     }
   </Workspace>
+  <AlsoAtThisAddress others={@others}/>
   <History history={@sheet.history}/>
   if @is_submitting {
     <SubmitDialog id={id} seen={@decision.seen} on.close={@is_submitting = false}/>

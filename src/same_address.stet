@@ -1,0 +1,26 @@
+// The other worksheets for an address. Nothing here is given the State, so each screen lists and
+// counts only what its query could open.
+import ../share/plan { name_key }
+import ./worksheet { Status }
+
+// Two addresses are the same if they have the same key.
+pub fn address_key(address: Str) -> Text { name_key(address.replace(",", " ").replace(".", " ")) }
+
+pub data OtherWorksheet {
+  key id: Text,
+  name: Text,
+  status: Status,
+  occupants: Int,
+  changed_at: Moment,
+}
+
+// `more` is how many didn't fit in `latest`.
+pub data Others { latest: List<OtherWorksheet>, more: Int }
+
+const max_listed = 10
+
+pub fn Others.new(found: [OtherWorksheet]) -> Others {
+  var latest = found.sorted_by(it => it.changed_at).reversed()
+  latest.truncate(max_listed)
+  Others { more: found.size - latest.size, latest }
+}

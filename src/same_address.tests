@@ -1,0 +1,221 @@
+import calls { Edit }
+import random
+import test_tabs { BrowserTab, css, wait }
+import server/scenarios { TestClient }
+import ../share/critical { checking_rule }
+import ../share/plan { Plan, plan_of }
+import ./account { joined, signed_in }
+import ./capacity_rules { set_rule }
+import ./editing { enter, pick }
+import ./main { play }
+import ./office { rule_on }
+import ./worksheet { Address, Premises, PremisesName }
+import ./worksheets { application_of, save, send_in }
+
+const mill_lane: Address = "14 Mill Lane, ground floor"
+
+// ## Which addresses are the same
+
+test "case doesn't matter in any alphabet, and other marks do" {
+  expect address_key("Hauptstraße 3, Étage") == address_key("HAUPTSTRASSE 3 e\u{301}tage")
+  for other in [
+    "1-4 Mill Lane", "1/4 Mill Lane", "1;4 Mill Lane", "14 Mill Lane", "1 4 Míll Lane",
+  ] {
+    expect address_key(other) != address_key("1.4 Mill Lane")
+  }
+}
+
+const words: [Str] = ["1", "4", "14", "mill", "lane", "milllane", "ln"]
+
+const separators: [Str] = [
+  ",",
+  ".",
+  " ",
+  "\t",
+  "\n",
+  "\u{a0}",
+  "\u{2009}",
+  "\u{200b}",
+  "\u{202f}",
+  "\u{3000}",
+  "\u{feff}",
+]
+
+// Writes the words in any case, with any separators between them and at either end.
+fn spelled(chosen: [Str], seed: Int) -> Text {
+  var rng = random.new(seed), address = ""
+  for i in 0..=chosen.size {
+    least = if 0 < i < chosen.size { 1 } else { 0 }
+    for _ in 0..least + rng.below(3) { address.add(separators[rng.below(separators.size)]) }
+    word = chosen.get(i) else break
+    address.add(if rng.below(2) == 0 { word.upper_ascii() } else { Text(word) })
+  }
+
+  address
+}
+
+test "addresses are the same just when their words are" (a: List<u8>, b: List<u8>, seed: u32) {
+  (first, second) = (a.map(n => words[n % words.size]), b.map(n => words[n % words.size]))
+  key = address_key(spelled(first, seed))
+  for other in [copy first, first.reversed(), second] {
+    expect (address_key(spelled(other, Int(seed) + 1)) == key) == (other == first)
+  }
+}
+
+// ## Through the page
+
+// One room with two 36-inch exits.
+fn hall_of(occupants: Int) -> Plan { plan_of([occupants], [(1, 0, 36), (1, 0, 36)]) }
+
+// Plays a scene with Ann and an inspector, who has set the rule.
+fn play_with_ann(scene: fn(TestClient, TestClient)) {
+  play(() => {
+    admin = signed_in("admin")
+    set_rule(admin, checking_rule)
+    scene(joined("ann"), admin)
+  })
+}
+
+fn started(
+  client: TestClient,
+  name: PremisesName,
+  occupants: Int = 40,
+  address: Address = mill_lane,
+) -> Text {
+  id = client.send(Server.worksheets.create(Premises { name, address }))
+  save(client, id, hall_of(occupants))
+  id
+}
+
+fn move_to(client: TestClient, id: Str, address: Address) {
+  premises = application_of(client, id).premises
+  change = Edit.of(premises, Premises { ..premises, address })
+  _ = client.send(Server.worksheets.set_premises(id, change))
+}
+
+// Each line under the heading, which is there just when there are some.
+fn listed(tab: BrowserTab) -> List<Text> {
+  lines = tab.texts(css(".same-address :is(li, p)"))
+  expect tab.is_visible("Also at this address") != lines.is_empty()
+  lines
+}
+
+fn choose(tab: BrowserTab, item: Str) {
+  tab.click("More")
+  tab.click(item)
+}
+
+test "a worksheet and its copy list each other, but not on paper" with scenarios, test_tabs {
+  play_with_ann((ann, _) => {
+    id = started(ann, "Tango Hall")
+    tab = ann.open_tab("/worksheets/{id}")
+    expect listed(tab).is_empty()
+
+    choose(tab, "Make a copy")
+    pick(tab, "Room 1")
+    enter(tab, "Occupants", "45")
+    expect listed(tab) == ["Tango Hall Draft 40 people"]
+    tab.set_printing(true)
+    expect not tab.is_visible(css(".same-address")) and tab.is_visible(css(".verdict"))
+    tab.set_printing(false)
+
+    tab.click(css(".same-address a"))
+    expect tab.address() == "/worksheets/{id}" and tab.texts(css("h1")) == ["Tango Hall"]
+    expect listed(tab) == ["Tango Hall (copy) Draft 45 people"]
+    tab.set_printing(true)
+    expect not tab.is_visible(css(".same-address"))
+  })
+}
+
+test "only an address with the same words in the same order is listed" with scenarios, test_tabs {
+  play_with_ann((ann, _) => {
+    id = started(ann, "Tango Hall")
+    addresses: List<Address> = [
+      "14 MILL LANE ground floor.",
+      "14  Mill Lane,ground floor",
+      "14 Mill Ln, ground floor",
+      "14 Mill Lane",
+      "114 Mill Lane, ground floor",
+      "14 MillLane, ground floor",
+      "Ground floor, 14 Mill Lane",
+    ]
+
+    for i, address in addresses { _ = started(ann, "Hall {i + 1}", address: address) }
+    expect listed(ann.open_tab("/worksheets/{id}"))
+      == ["Hall 2 Draft 40 people", "Hall 1 Draft 40 people"]
+  })
+}
+
+test "two windows keep up as a copy moves away, comes back and is deleted"
+    with scenarios, test_tabs {
+  play_with_ann((ann, _) => {
+    id = started(ann, "Tango Hall")
+    original = ann.open_tab("/worksheets/{id}")
+    copied = ann.open_tab("/worksheets/{ann.send(Server.worksheets.duplicate(id))}")
+    for (address, count) in [("14 Mill Lane, first floor", 0), ("14 Mill Lane, ground floor", 1)] {
+      choose(copied, "Change name or address")
+      copied.type("Address and floor", address)
+      copied.click("Save")
+      wait(2s)
+      expect listed(original).size == count and listed(copied).size == count
+    }
+
+    choose(copied, "Delete draft")
+    copied.click("Delete")
+    wait(2s)
+    expect listed(original).is_empty()
+  })
+}
+
+test "her list has her own working copies, in the order that she changed them"
+    with scenarios, test_tabs {
+  play_with_ann((ann, admin) => {
+    (returned, denied) = (started(ann, "Returned hall"), started(ann, "Denied hall", 150))
+    for id in [copy returned, copy denied] { send_in(ann, id) }
+    _ = started(ann, "Empty hall", 0)
+    rule_on(admin, returned, :returned)
+    save(ann, returned, plan_of([1_200, 34], []))
+    rule_on(admin, denied, :denied)
+    tab = ann.open_tab("/worksheets/{started(ann, "Tango Hall")}")
+    expect listed(tab) == [
+      "Returned hall Returned 1,234 people",
+      "Empty hall Draft 0 people",
+      "Denied hall Denied 150 people",
+    ]
+
+    move_to(ann, returned, "2 Quay Street")
+    wait(2s)
+    expect listed(tab) == ["Empty hall Draft 0 people", "Denied hall Denied 150 people"]
+  })
+}
+
+test "her screen has nobody else's worksheet, even if she's an inspector"
+    with scenarios, test_tabs {
+  play_with_ann((ann, admin) => {
+    bo = joined("bo")
+    _ = started(bo, "Rumba Room")
+    send_in(bo, started(bo, "Salsa Loft"))
+    for client in [ann, admin] {
+      expect listed(client.open_tab("/worksheets/{started(client, "Tango Hall")}")).is_empty()
+    }
+  })
+}
+
+fn halls_down(from: Int, to: Int) -> List<Text> {
+  List.filled_by(from - to + 1, i => "Hall {from - i} Submitted 40 people")
+}
+
+test "the latest ten are listed, and the rest are counted" with scenarios, test_tabs {
+  play_with_ann((ann, _) => {
+    id = started(ann, "Hall 1")
+    send_in(ann, id)
+    tab = ann.open_tab("/worksheets/{id}")
+    for number in 2..=11 { send_in(ann, started(ann, "Hall {number}")) }
+    wait(2s)
+    expect listed(tab) == halls_down(11, 2)
+
+    for number in 12..=13 { send_in(ann, started(ann, "Hall {number}")) }
+    wait(2s)
+    expect listed(tab) == halls_down(13, 4) + ["and 2 more"]
+  })
+}
