@@ -14,13 +14,17 @@ pub data OtherWorksheet {
   changed_at: Moment,
 }
 
-// `more` is how many didn't fit in `latest`.
-pub data Others { latest: List<OtherWorksheet>, more: Int }
+// `more` is how many didn't fit in `latest`. The one that's waiting may be among those.
+pub data Others { latest: List<OtherWorksheet>, more: Int, is_one_waiting: Bool }
 
 const max_listed = 10
 
 pub fn Others.new(found: [OtherWorksheet]) -> Others {
   var latest = found.sorted_by(it => it.changed_at).reversed()
   latest.truncate(max_listed)
-  Others { more: found.size - latest.size, latest }
+  Others {
+    more: found.size - latest.size,
+    latest,
+    is_one_waiting: found.any(it => it.status is :submitted),
+  }
 }

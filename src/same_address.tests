@@ -9,7 +9,8 @@ import ./capacity_rules { set_rule }
 import ./editing { enter, pick }
 import ./main { play }
 import ./office { rule_on }
-import ./worksheet { Address, Premises, PremisesName }
+import ./worksheet { Address, Outcome, Premises, PremisesName }
+import ./workspace { verdict }
 import ./worksheets { application_of, save, send_in }
 
 const mill_lane: Address = "14 Mill Lane, ground floor"
@@ -100,6 +101,8 @@ fn listed(tab: BrowserTab) -> List<Text> {
   lines
 }
 
+fn warnings(tab: BrowserTab) -> List<Text> { tab.texts(css("dialog .alert")) }
+
 fn choose(tab: BrowserTab, item: Str) {
   tab.click("More")
   tab.click(item)
@@ -189,14 +192,17 @@ test "her list has her own working copies, in the order that she changed them"
   })
 }
 
-test "her screen has nobody else's worksheet, even if she's an inspector"
+test "she isn't told of anyone else's worksheet, even if she's an inspector"
     with scenarios, test_tabs {
   play_with_ann((ann, admin) => {
     bo = joined("bo")
     _ = started(bo, "Rumba Room")
     send_in(bo, started(bo, "Salsa Loft"))
     for client in [ann, admin] {
-      expect listed(client.open_tab("/worksheets/{started(client, "Tango Hall")}")).is_empty()
+      tab = client.open_tab("/worksheets/{started(client, "Tango Hall")}")
+      expect listed(tab).is_empty()
+      tab.click("Submit for inspection")
+      expect warnings(tab).is_empty()
     }
   })
 }
@@ -217,5 +223,59 @@ test "the latest ten are listed, and the rest are counted" with scenarios, test_
     for number in 12..=13 { send_in(ann, started(ann, "Hall {number}")) }
     wait(2s)
     expect listed(tab) == halls_down(13, 4) + ["and 2 more"]
+  })
+}
+
+// ## Submitting
+
+const already_waiting = "Another worksheet for this address is already waiting for an inspector."
+
+test "she's warned that another is waiting, and both can still be approved"
+    with scenarios, test_tabs {
+  play_with_ann((ann, admin) => {
+    tab = ann.open_tab("/worksheets/{started(ann, "Tango Hall")}")
+    tab.click("Submit for inspection")
+    expect warnings(tab).is_empty()
+    tab.click("Submit")
+
+    choose(tab, "Make a copy")
+    expect listed(tab) == ["Tango Hall Submitted 40 people"]
+    tab.click("Submit for inspection")
+    expect warnings(tab) == [already_waiting]
+    tab.click("Submit")
+
+    sheets = ann.send(Server.worksheets.list())
+    expect sheets.map(it => it.status) == [Status.submitted, :submitted]
+    for sheet in sheets {
+      expect verdict(ann.open_tab("/worksheets/{sheet.id}"))
+        == ["Everyone can get out", "40", "40", "0"]
+      rule_on(admin, sheet.id, :approved)
+    }
+
+    choose(tab, "Make a copy")
+    expect listed(tab) == ["Tango Hall (copy) Approved 40 people", "Tango Hall Approved 40 people"]
+    tab.click("Submit for inspection")
+    expect warnings(tab).is_empty()
+  })
+}
+
+test "the warning covers one that's past the first ten, until it's decided"
+    with scenarios, test_tabs {
+  outcome = each(Outcome.approved, :returned, :denied)
+  play_with_ann((ann, admin) => {
+    send_in(ann, started(ann, "Elsewhere", address: "2 Quay Street"))
+    waiting = started(ann, "Oldest")
+    send_in(ann, waiting)
+    for _ in 0..10 { _ = started(ann, "Hall") }
+    tab = ann.open_tab("/worksheets/{started(ann, "Tango Hall")}")
+    expect listed(tab) == List.filled(10, Text("Hall Draft 40 people")) + ["and 1 more"]
+    tab.click("Submit for inspection")
+    expect warnings(tab) == [already_waiting]
+
+    rule_on(admin, waiting, outcome)
+    wait(2s)
+    expect warnings(tab).is_empty()
+    tab.click("Submit")
+    expect tab.texts(css(".sheet-header .badge")) == ["Submitted"]
   })
 }

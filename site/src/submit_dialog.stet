@@ -7,7 +7,7 @@ import ../../src/worksheet { Application }
 import ../../src/worksheets
 import ./verdict { people }
 
-pub view SubmitDialog(id: Text, seen: Seen<Application>, on.close) {
+pub view SubmitDialog(id: Text, seen: Seen<Application>, is_another_waiting: Bool, on.close) {
   live found = evacuate(seen.value.floor, seen.value.rule)
   live unmeasured = seen.value.floor.doors.count(door => door.width is none)
 
@@ -32,6 +32,11 @@ pub view SubmitDialog(id: Text, seen: Seen<Application>, on.close) {
       if @unmeasured > 0 {
         <p class="alert warning">
           "{@unmeasured.with_noun("unmeasured door counts", "unmeasured doors count")} for nobody."
+        </p>
+      }
+      if is_another_waiting {
+        <p class="alert warning">
+          "Another worksheet for this address is already waiting for an inspector."
         </p>
       }
       <p>

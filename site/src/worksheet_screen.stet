@@ -75,7 +75,12 @@ view WorksheetScreen(id: Text) at "/worksheets/{id}" in Shell {
   <AlsoAtThisAddress others={@others}/>
   <History history={@sheet.history}/>
   if @is_submitting {
-    <SubmitDialog id={id} seen={@decision.seen} on.close={@is_submitting = false}/>
+    <SubmitDialog
+      id={id}
+      seen={@decision.seen}
+      is_another_waiting={@others.is_one_waiting}
+      on.close={@is_submitting = false}
+    />
   }
 }
 
