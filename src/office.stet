@@ -13,6 +13,7 @@ import ./access
 import ./account
 import ./history
 import ./history { Round }
+import ./same_address { OtherWorksheet, Others, address_key }
 import ./state { State }
 import ./worksheet { Application, Decision, Faults, Note, Outcome, Premises, Status, Worksheet }
 
@@ -120,6 +121,29 @@ export query open(staff: Staff, db: State, id: Text) -> Case {
     why_not_decide: access.why_not_decide(staff.id, applicant_id, latest),
     why_not_approve: why_not_approve(latest.application, db),
   }
+}
+
+// The other worksheets that were last submitted for this one's address. Even their order goes by
+// what's on the record, so that it doesn't show an edit to one that has been returned.
+export query others(staff: Staff, db: State, id: Text) -> Others {
+  (_, opened) = access.submitted(db, staff, id)
+  address = address_key(opened[opened.size - 1].application.premises.address)
+  var found = List<OtherWorksheet>()
+  for other_id in db.worksheets.all_with_key(it => it.address, address).keys() {
+    if other_id == id { continue }
+    (applicant_id, submissions) = access.submitted(db, staff, other_id)
+    latest = submissions[submissions.size - 1]
+    found.push(OtherWorksheet {
+      id: other_id,
+      name: latest.application.premises.name,
+      applicant: account.name_of(db, applicant_id),
+      status: latest.status(),
+      occupants: latest.application.floor.occupants(),
+      changed_at: latest.decision?.decided_at else latest.submitted_at,
+    })
+  }
+
+  Others(found)
 }
 
 fn why_not_approve(application: Application, db: State) -> Text? {

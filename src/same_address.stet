@@ -9,6 +9,7 @@ pub fn address_key(address: Str) -> Text { name_key(address.replace(",", " ").re
 pub data OtherWorksheet {
   key id: Text,
   name: Text,
+  applicant: Text? = none,  // Only on an inspector's screen.
   status: Status,
   occupants: Int,
   changed_at: Moment,

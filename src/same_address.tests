@@ -1,7 +1,7 @@
 import calls { Edit }
 import random
 import test_tabs { BrowserTab, css, wait }
-import server/scenarios { TestClient }
+import server/scenarios { TestClient, kill, start }
 import ../share/critical { checking_rule }
 import ../share/plan { Plan, plan_of }
 import ./account { joined, signed_in }
@@ -207,22 +207,24 @@ test "she isn't told of anyone else's worksheet, even if she's an inspector"
   })
 }
 
-fn halls_down(from: Int, to: Int) -> List<Text> {
-  List.filled_by(from - to + 1, i => "Hall {from - i} Submitted 40 people")
+fn halls_down(from: Int, to: Int, details: Str) -> List<Text> {
+  List.filled_by(from - to + 1, i => "Hall {from - i} {details} 40 people")
 }
 
 test "the latest ten are listed, and the rest are counted" with scenarios, test_tabs {
-  play_with_ann((ann, _) => {
+  play_with_ann((ann, admin) => {
     id = started(ann, "Hall 1")
     send_in(ann, id)
-    tab = ann.open_tab("/worksheets/{id}")
+    (tab, case) = (ann.open_tab("/worksheets/{id}"), admin.open_tab("/office/{id}"))
     for number in 2..=11 { send_in(ann, started(ann, "Hall {number}")) }
     wait(2s)
-    expect listed(tab) == halls_down(11, 2)
+    expect listed(tab) == halls_down(11, 2, "Submitted")
+    expect listed(case) == halls_down(11, 2, "ann Submitted")
 
     for number in 12..=13 { send_in(ann, started(ann, "Hall {number}")) }
     wait(2s)
-    expect listed(tab) == halls_down(13, 4) + ["and 2 more"]
+    expect listed(tab) == halls_down(13, 4, "Submitted") + ["and 2 more"]
+    expect listed(case) == halls_down(13, 4, "ann Submitted") + ["and 2 more"]
   })
 }
 
@@ -277,5 +279,88 @@ test "the warning covers one that's past the first ten, until it's decided"
     expect warnings(tab).is_empty()
     tab.click("Submit")
     expect tab.texts(css(".sheet-header .badge")) == ["Submitted"]
+  })
+}
+
+// ## The inspector's screen
+
+test "an inspector sees that another applicant was denied, and can still approve"
+    with scenarios, test_tabs {
+  play_with_ann((ann, admin) => {
+    bo = joined("bo")
+    tango = started(ann, "Tango Hall", 150)
+    send_in(ann, tango)
+    rule_on(admin, tango, :denied)
+    salsa = started(bo, "Salsa Loft", address: "14 mill lane ground floor")
+    send_in(bo, salsa)
+    kill()
+    start([])
+
+    tab = admin.open_tab("/office/{salsa}")
+    expect listed(tab) == ["Tango Hall ann Denied 150 people"]
+    tab.click(css(".same-address a"))
+    expect tab.address() == "/office/{tango}" and tab.texts(css("h1")) == ["Tango Hall"]
+    expect listed(tab) == ["Salsa Loft bo Submitted 40 people"]
+    tab.set_printing(true)
+    expect not tab.is_visible(css(".same-address")) and tab.is_visible(css(".verdict"))
+    tab.set_printing(false)
+
+    tab.click(css(".same-address a"))
+    tab.click("Approve")
+    tab.click("Yes, approve")
+    expect tab.texts(css(".sheet-header .badge")) == ["Approved"]
+  })
+}
+
+test "an inspector's list has no draft, and a returned worksheet as it was submitted"
+    with scenarios, test_tabs {
+  play_with_ann((ann, admin) => {
+    (returned, waiting) = (started(ann, "Tango Hall", 150), started(ann, "Salsa Loft"))
+    for id in [copy returned, copy waiting] { send_in(ann, id) }
+    for client in [copy ann, copy admin] { _ = started(client, "Rumba Room") }
+    rule_on(admin, returned, :returned)
+    tabs = [admin.open_tab("/office/{waiting}"), admin.open_tab("/office/{returned}")]
+
+    save(ann, returned, hall_of(45))
+    move_to(ann, returned, "2 Quay Street")
+    wait(2s)
+    expect listed(tabs[0]) == ["Tango Hall ann Returned 150 people"]
+    expect listed(tabs[1]) == ["Salsa Loft ann Submitted 40 people"]
+
+    send_in(ann, returned)
+    wait(2s)
+    expect listed(tabs[0]).is_empty() and listed(tabs[1]).is_empty()
+  })
+}
+
+test "an inspector's list is ordered by submissions and decisions, and not by edits"
+    with scenarios, test_tabs {
+  play_with_ann((ann, admin) => {
+    ids = ["A", "B", "C", "D"].map(name => started(ann, name))
+    for id in ids.reversed() { send_in(ann, id) }
+    tab = admin.open_tab("/office/{ids[0]}")
+    names = css(".same-address a")
+    expect tab.texts(names) == ["B", "C", "D"]
+
+    rule_on(admin, ids[2], :returned)
+    rule_on(admin, ids[3], :denied)
+    save(ann, ids[2], hall_of(45))
+    wait(2s)
+    expect tab.texts(names) == ["D", "C", "B"]
+
+    send_in(ann, ids[2])
+    wait(2s)
+    expect tab.texts(names) == ["C", "D", "B"]
+  })
+}
+
+test "both lists fit a phone, with the longest name" with scenarios, test_tabs {
+  play_with_ann((ann, admin) => {
+    ids = ["Tango Hall", "W".repeat(80)].map(name => started(ann, name, 9_999))
+    for id in ids { send_in(ann, id) }
+    for tab in [ann.open_tab("/worksheets/{ids[0]}"), admin.open_tab("/office/{ids[0]}")] {
+      tab.resize(360, 740)
+      expect listed(tab).size == 1 and not tab.overflows_horizontally(css("html"))
+    }
   })
 }

@@ -7,6 +7,7 @@ import server/saved_state
 import server/store
 import ../share/capacity { CapacityRule, starting_rule }
 import ./roles { Role }
+import ./same_address { address_key }
 import ./state_proof
 import ./worksheet { Worksheet }
 import ./worksheet_rules {
@@ -21,17 +22,19 @@ pub type UserName = Text
 pub data RuleChange { rule: CapacityRule, inspector_id: Text, set_at: Moment }
 
 // A worksheet that has been submitted is in `waiting` or `decided`, under the time that it got
-// there.
+// there. It's also in `address`, under the one that it was last submitted with.
 pub data WorksheetIndexes {
   owner: store.Index<Text>,
   waiting: store.Index<Moment>,
   decided: store.Index<Moment>,
+  address: store.Index<Text>,
 }
 
 pub WorksheetIndexes is store.Indexes<Text, Private<Worksheet>> {
   fn add_keys(edit self, _id: Text, stored: Private<Worksheet>) {
     @owner.add(stored.owner)
     latest = stored.read_for_index(@waiting).submissions.last() else return
+    @address.add(address_key(latest.application.premises.address))
     if latest.decision is some(decision) {
       @decided.add(decision.decided_at)
     } else {

@@ -7,11 +7,13 @@ import ../../src/office { Case, Reviewed }
 import ../../src/worksheet { Note, Outcome }
 import ./changes
 import ./layout { Shell }
+import ./same_address { AlsoAtThisAddress }
 import ./status { DecisionNotice, History, Quoted, StatusBadge }
 import ./workspace { Workspace }
 
 view CaseScreen(id: Text) at "/office/{id}" in Shell {
   live case = await Server.office.open(id)
+  live others = await Server.office.others(id)
   live application = @case.application
 
   <title>{@application.premises.name}</title>
@@ -33,6 +35,7 @@ view CaseScreen(id: Text) at "/office/{id}" in Shell {
   } else {
     <p class="muted">"Submitted by {@case.applicant}."</p>
   }
+  <AlsoAtThisAddress others={@others} is_office={true}/>
   <Workspace
     floor={@application.floor}
     rule={@application.rule}

@@ -3,19 +3,26 @@ import ../../src/same_address { Others }
 import ./status { StatusBadge }
 import ./verdict { people }
 
-pub view AlsoAtThisAddress(others: Others) {
+pub view AlsoAtThisAddress(others: Others, is_office: Bool) {
   if others.latest.is_empty() { return }
-  <section class="same-address screen-only">
+  <div class="same-address card screen-only">
     <h2>"Also at this address"</h2>
     <ul class="list">
       for other in others.latest {
         <li>
-          <div><a href="/worksheets/{other.id}">{other.name}</a></div>
+          <div>
+            if is_office {
+              <a href="/office/{other.id}">{other.name}</a>
+            } else {
+              <a href="/worksheets/{other.id}">{other.name}</a>
+            }
+            if other.applicant is some(applicant) { <small>{applicant}</small> }
+          </div>
           <StatusBadge status={other.status}/>
           <span class="number">{people(other.occupants)}</span>
         </li>
       }
     </ul>
     if others.more > 0 { <p class="muted">"and {others.more.with_commas()} more"</p> }
-  </section>
+  </div>
 }

@@ -72,7 +72,7 @@ view WorksheetScreen(id: Text) at "/worksheets/{id}" in Shell {
       if @sheet.is_editable { <Toolbar editor={@editor} selected_room={room}/> }
     }
   </Workspace>
-  <AlsoAtThisAddress others={@others}/>
+  <AlsoAtThisAddress others={@others} is_office={false}/>
   <History history={@sheet.history}/>
   if @is_submitting {
     <SubmitDialog
