@@ -1,8 +1,9 @@
 #!/usr/bin/env python3
-"""Fills an account with the largest worksheets on the built server, and reads them after a restart."""
+"""Fills the built server with the largest worksheets, and reads them after a restart."""
 import http.cookiejar
 import json
 import os
+import re
 import subprocess
 import tempfile
 import time
@@ -16,9 +17,9 @@ browser = urllib.request.build_opener(
 )
 
 
-def start(**more):
+def start(log=subprocess.DEVNULL, **more):
     settings = dict(os.environ, ADMIN_EMAIL=EMAIL, ADMIN_PASSWORD=PASSWORD, **more)
-    server = subprocess.Popen([os.environ["PROGRAM"]], env=settings, stderr=subprocess.DEVNULL)
+    server = subprocess.Popen([os.environ["PROGRAM"]], env=settings, stderr=log)
     for _ in range(300):
         try:
             browser.open(URL + "/healthz", timeout=5)
@@ -29,7 +30,7 @@ def start(**more):
     raise SystemExit("the server didn't start")
 
 
-def call(name, **arguments):
+def call(name, /, **arguments):
     headers = {"content-type": "application/json", "origin": URL, "idempotency-key": uuid.uuid4().hex}
     body = json.dumps(arguments, ensure_ascii=False).encode()
     request = urllib.request.Request(f"{URL}/_calls/{name}", body, headers)
@@ -73,6 +74,7 @@ def submit(floor):
     call("worksheets/save_floor", id=id, seen=floor, edited=floor)
     application = call("worksheets/open", id=id)["application"]
     call("worksheets/submit", id=id, seen=application, note="🩰" * 2000)
+    return id
 
 
 def fill_account():
@@ -97,6 +99,29 @@ def fill_account_under_the_check():
     for _ in range(100):
         submit(floor)
     change_rule(share=51)
+
+
+def join(email, log):
+    """Signs in as a new applicant, by the code in the mail that the server logs."""
+    person = dict(name="🩰" * 100, email=email, password=PASSWORD)
+    log.seek(0, os.SEEK_END)
+    call("account/join", **person, code=None)
+    logged = ""
+    for _ in range(300):
+        logged += log.read()
+        if found := re.search(r"mail: +(\w+-\w+-\w+)\n", logged):
+            return call("account/join", **person, code=found[1])
+        time.sleep(0.1)
+    raise SystemExit("no code was mailed")
+
+
+def fill_address(log):
+    """Twenty applicants submit 100 worksheets each, all for one address."""
+    floor, ids = largest_floor(), []
+    for number in range(20):
+        join(f"applicant-{number}@example.com", log)
+        ids += [submit(floor) for _ in range(100)]
+    return ids
 
 
 def timed(what, name, **arguments):
@@ -139,6 +164,24 @@ try:
     # Either door of a pair serves just half of those behind it.
     critical = [(it["critical"], it["critical_today"]) for it in listed + page["cases"]]
     assert critical == [([], list(range(1, 121)))] * 150
+
+    server.kill()
+    server.wait()
+    data, path = os.path.join(scratch.name, "one-address"), os.path.join(scratch.name, "log")
+    with open(path, "a") as written, open(path, errors="replace") as log:
+        server = start(log=written, DATA=data, SMTP="log")
+        ids = fill_address(log)
+    server.kill()
+    server.wait()
+    server = start(DATA=data)
+
+    timed("her worksheet, of 2,000", "worksheets/open", id=ids[-1])
+    hers = timed("her others at its address", "worksheets/others", id=ids[-1])
+    call("account/sign_in", email=EMAIL, password=PASSWORD)
+    timed("the inspector's", "office/open", id=ids[-1])
+    everyones = timed("everyone's at its address", "office/others", id=ids[-1])
+    for others, more in [(hers, 89), (everyones, 1989)]:
+        assert [it["id"] for it in others["latest"]] == ids[-2:-12:-1] and others["more"] == more
 finally:
     server.kill()
     server.wait()
