@@ -53,6 +53,11 @@ pub fn own_worksheets(db: State, user: User) -> Map<Text, Worksheet> {
   found
 }
 
+// For opening them one at a time, since a copy of thousands at once is slow.
+pub fn own_ids(db: State, user: User) -> List<Text> {
+  db.worksheets.all_with_key(it => it.owner, user.id).keys()
+}
+
 // ## Inspectors
 
 // An inspector gets what has been submitted, and never the working copy.

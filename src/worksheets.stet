@@ -85,7 +85,8 @@ export query open(user: User, db: State, id: Text) -> OwnWorksheet {
 export query others(user: User, db: State, id: Text) -> Others {
   address = address_key(access.own_worksheet(db, user, id).premises.address)
   var found = List<OtherWorksheet>()
-  for other_id, sheet in access.own_worksheets(db, user) {
+  for other_id in access.own_ids(db, user) {
+    sheet = access.own_worksheet(db, user, other_id)
     if other_id == id or address_key(sheet.premises.address) != address { continue }
     found.push(OtherWorksheet {
       id: other_id,
