@@ -77,6 +77,7 @@ test "another applicant can't tell that a worksheet has been submitted" with sce
   two_worlds.run(play, worlds => {
     (ann, bo) = (joined("ann"), joined("bo"))
     id = drafted(ann, hall_for(50))
+    _ = drafted(bo, hall_for(60))  // It's at the same address.
     seen = Seen.of(application_of(ann, id))
     _ = worlds.secretly(
       owner: ann,
@@ -93,6 +94,7 @@ test "nobody else can tell that a draft exists" with scenarios {
   two_worlds.run(play, worlds => {
     (ann, bo, admin) = (joined("ann"), joined("bo"), signed_in("admin"))
     _ = drafted(bo, hall_for(50))
+    _ = filed(bo, 60)  // An inspector can ask what else is at its address.
     outsiders = [bo, admin, anonymous()]
     _ = worlds.secretly(
       owner: ann,
@@ -101,6 +103,35 @@ test "nobody else can tell that a draft exists" with scenarios {
     )
 
     pry(outsiders, ["Bakery", "ann"])
+  })
+}
+
+test "the worksheets at an address show nothing of an edit to one that was returned"
+    with scenarios {
+  set_time_limit(5m)
+  two_worlds.run(play, worlds => {
+    (ann, bo, admin) = (joined("ann"), joined("bo"), signed_in("admin"))
+    returned = filed(ann, 50)
+    rule_on(admin, returned, :returned)
+    ids = [filed(bo, 60), filed(bo, 70), copy returned]
+    _ = worlds.secretly_either(
+      owner: ann,
+      outsiders: [bo, admin],
+      () => rework(ann, returned, premises("Bakery"), occupants: 80),
+      () => rework(
+        ann,
+        returned,
+        Premises { name: "Casino", address: "9 High Road" },
+        occupants: 700,
+      ),
+    )
+
+    for id in ids {
+      _ = bo.post_call(Server.worksheets.others(id))
+      _ = admin.post_call(Server.office.others(id))
+    }
+
+    pry([bo, admin], ["Bakery"])
   })
 }
 

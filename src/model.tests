@@ -1,6 +1,6 @@
 // The rules in state.stet would hold on a server that refused everything. So this sends long runs
 // of requests, fair and unfair, and compares each answer with a plain model of NOTES.md.
-import calls { Seen }
+import calls { Edit, Seen }
 import random
 import server/scenarios { TestClient, kill, start }
 import ../share/capacity { CapacityRule, starting_rule }
@@ -10,19 +10,37 @@ import ./capacity_rules { set_rule, strict_rule }
 import ./main { play }
 import ./office { Reviewed, Tray }
 import ./people { invited }
-import ./worksheet { Application, Outcome, Status }
+import ./same_address { Others }
+import ./worksheet { Application, Outcome, Premises, Status }
 import ./worksheets { OwnWorksheet, drafted, hall_for }
 
 type Person = ann | ida | admin  // Only Ann isn't an inspector.
-type Request = refloor(occupants: Int) | submit | decide(Outcome) | delete | set_rule(CapacityRule)
 
-// Each floor is a hall with one exit.
-data Filing { occupants: Int, rule: CapacityRule }
+type Request =
+  | refloor(occupants: Int)
+  | move(Spelling)
+  | submit
+  | decide(Outcome)
+  | delete
+  | set_rule(CapacityRule)
+
+// Those with the same `place` are the same address.
+table Spelling | address: Str      | place: Int {
+  usual        | "14 Mill Lane"    | 1
+  shouted      | " 14,MILL  LANE." | 1
+  short        | "14 Mill Ln"      | 2
+}
+
+// Each floor is a hall with one exit. `changed` counts half steps, since a step may add a worksheet
+// and then change another.
+data Filing { occupants: Int, rule: CapacityRule, place: Int, changed: Int }
 
 data Sheet {
   id: Text,
   owner: Person,
   occupants: Int,
+  changed: Int,
+  place: Int = 1,
   status: Status = :draft,
   filed: Filing? = none,
 }
@@ -41,7 +59,7 @@ fn Sheet.is_final(self) -> Bool { @status is :approved | :denied }
 
 fn is_fair(request: Request, who: Person, sheet: Sheet, rule: CapacityRule, is_set: Bool) -> Bool {
   match request {
-    :refloor(_) => who == sheet.owner and sheet.is_open()
+    :refloor(_) | :move(_) => who == sheet.owner and sheet.is_open()
     :submit => who == sheet.owner and sheet.is_open() and sheet.occupants > 0
     :delete => who == sheet.owner and sheet.status is :draft
     :set_rule(_) => who != :ann
@@ -62,6 +80,10 @@ fn send(request: Request, client: TestClient, owner: TestClient, id: Str) {
   match request {
     :refloor(occupants) =>
       client.send(Server.worksheets.save_floor(id, application.floor, hall_for(occupants)))
+    :move(spelling) => {
+      moved = Premises { ..application.premises, address: spelling.address }
+      _ = client.send(Server.worksheets.set_premises(id, Edit.of(application.premises, moved)))
+    }
     :submit => client.send(Server.worksheets.submit(id, Seen.of(application), ""))
     :decide(outcome) => {
       rule_in_force = owner.send(Server.capacity_rules.book()).current
@@ -80,6 +102,8 @@ const requests: List<Request> = [
   :refloor(81),
   :refloor(82),
   :refloor(181),
+  :move(:shouted),
+  :move(:short),
   :submit,
   :submit,
   :submit,
@@ -120,6 +144,35 @@ fn expect_shown(clients: [TestClient], sheets: [Sheet], rule: CapacityRule) {
   }
 }
 
+// When it last changed, its id, its status and its occupants.
+type Line = (Int, Text, Status, Int)
+
+fn expect_lines(others: Others, lines: [Line]) {
+  newest = lines.sorted_by(it => -it.0).map(it => (copy it.1, it.2, it.3))
+  shown = min(newest.size, 10)
+  expect others.latest.map(it => (copy it.id, it.status, it.occupants)) == newest[..shown]
+  expect others.more == newest.size - shown
+  expect others.is_one_waiting == lines.any(it => it.2 is :submitted)
+}
+
+fn expect_others(clients: [TestClient], sheets: [Sheet], opened: Sheet) {
+  var hers = List<Line>(), submitted = List<Line>()
+  for it in sheets.filter(it => it.id != opened.id) {
+    if it.owner == opened.owner and it.place == opened.place {
+      hers.push((it.changed, copy it.id, it.status, it.occupants))
+    }
+
+    if it.filed is some(filed) and filed.place == opened.filed?.place {
+      submitted.push((filed.changed, copy it.id, it.status, filed.occupants))
+    }
+  }
+
+  expect_lines(clients[Int(opened.owner)].send(Server.worksheets.others(opened.id)), hers)
+  if opened.filed is not none {
+    expect_lines(clients[Int(Person.ida)].send(Server.office.others(opened.id)), submitted)
+  }
+}
+
 test "the server accepts just the requests that a plain model does" with scenarios {
   set_time_limit(2m)
   seed = each(0..4)
@@ -129,7 +182,8 @@ test "the server accepts just the requests that a plain model does" with scenari
     for step in 1..=400 {
       if sheets.count(it => not it.is_final()) < 2 {
         owner = Person.all[rng.below(2)]
-        sheets.push(Sheet { id: drafted(clients[Int(owner)], hall_for(82)), owner, occupants: 82 })
+        id = drafted(clients[Int(owner)], hall_for(82))
+        sheets.push(Sheet { id, owner, occupants: 82, changed: 2 * step - 1 })
       }
 
       // Most requests are about a worksheet that can still change.
@@ -147,15 +201,21 @@ test "the server accepts just the requests that a plain model does" with scenari
         not (send(request, clients[Int(who)], clients[Int(sheet.owner)], sheet.id) fails _)
       expect is_accepted == is_fair(request, who, sheet, rule, is_set)
       if is_accepted {
+        now = 2 * step
         match request {
-          :refloor(occupants) => sheets[at].occupants = occupants
+          :refloor(occupants) => sheets[at] = Sheet { ..sheet, occupants, changed: now }
+          :move(spelling) => sheets[at] = Sheet { ..sheet, place: spelling.place, changed: now }
           :submit => sheets[at] = Sheet {
             ..sheet,
             status: :submitted,
-            filed: Filing { occupants: sheet.occupants, rule },
+            changed: now,
+            filed: Filing { occupants: sheet.occupants, rule, place: sheet.place, changed: now },
           }
-          :decide(outcome) => sheets[at].status =
-            Status.from_name(outcome.name) else panic("each outcome is a status")
+          :decide(outcome) => sheets[at] = Sheet {
+            ..sheet,
+            status: Status.from_name(outcome.name) else panic("each outcome is a status"),
+            filed: sheet.filed.map(it => Filing { ..it, changed: now }),
+          }
           :delete => _ = sheets.remove(at)
           :set_rule(new_rule) => {
             rule = new_rule
@@ -170,6 +230,9 @@ test "the server accepts just the requests that a plain model does" with scenari
       }
 
       expect_shown(clients, sheets, rule)
+      if not sheets.is_empty() {
+        expect_others(clients, sheets, sheets[rng.below(sheets.size)])
+      }
     }
 
     // A run that never got this far would have shown little.
