@@ -4,6 +4,7 @@ import calls
 import server/backend { Staff, User }
 import server/private_rows { Private }
 import ./roles { Role }
+import ./same_address { address_key }
 import ./state { State }
 import ./worksheet { Decision, Submission, Worksheet }
 import ./worksheet_rules { is_edited, keeps_the_record, newly_decided }
@@ -55,6 +56,8 @@ pub fn own_worksheets(db: State, user: User) -> Map<Text, Worksheet> {
 
 // For opening them one at a time, since a copy of thousands at once is slow.
 pub fn own_ids(db: State, user: User) -> List<Text> {
+  claim every id: Text { result.has(id) == (db.worksheets.row(id)?.owner == user.id) }
+
   db.worksheets.all_with_key(it => it.owner, user.id).keys()
 }
 
@@ -71,10 +74,25 @@ pub fn read_submissions(rank: Int, stored: Private<Worksheet>) -> List<Submissio
 // Returns the applicant's id, and at least one submission. A draft gets the same answer as a
 // worksheet that doesn't exist.
 pub fn submitted(db: State, staff: Staff, id: Str) -> (Text, List<Submission>) {
+  claim if succeeds {
+    result.1.size > 0 and identical(result.1.last(), last_submitted(db, id))
+  }
+
   stored = db.worksheets.get(id) else fail no_such_worksheet()
   submissions = read_submissions(staff.role, stored)
   if submissions.is_empty() { fail no_such_worksheet() }
   (stored.owner, submissions)
+}
+
+// The worksheets that were last submitted for the address that has this key.
+pub fn submitted_ids(db: State, _: Staff, key: Text) -> List<Text> {
+  claim every id: Text {
+    result.has(id)
+      == (last_submitted(db, id) is some(latest)
+        and address_key(latest.application.premises.address) == key)
+  }
+
+  db.worksheets.all_with_key(it => it.address, key).keys()
 }
 
 pub fn why_not_decide(inspector_id: Str, applicant_id: Str, latest: Submission) -> Text? {
@@ -109,6 +127,10 @@ pub fn record_decision(edit db: State, id: Str, take decision: Decision) {
 
 spec fn contents(stored: Private<Worksheet>) -> Worksheet? {
   stored.read(private_rows.read_as(stored.owner))
+}
+
+pub spec fn last_submitted(db: State, id: Text) -> Submission? {
+  contents(try db.worksheets.row(id))?.submissions.last()
 }
 
 // This is put in the terms of State.rules, which keeps their proofs short.

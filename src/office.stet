@@ -126,10 +126,29 @@ export query open(staff: Staff, db: State, id: Text) -> Case {
 // The other worksheets that were last submitted for this one's address. Even their order goes by
 // what's on the record, so that it doesn't show an edit to one that has been returned.
 export query others(staff: Staff, db: State, id: Text) -> Others {
+  claim if succeeds {
+    every it in result.latest { is_beside(db, id, it.id) and is_as_submitted(db, it) }
+  }
+
+  // Unless it says that there are more, none is missing.
+  claim if succeeds and result.more == 0 {
+    every other_id: Text {
+      if access.last_submitted(db, other_id) is some(other)
+          and address_key(other.application.premises.address) returns _
+          and is_beside(db, id, other_id) {
+        result.latest.any(it => it.id == other_id)
+      }
+    }
+  }
+
   (_, opened) = access.submitted(db, staff, id)
   address = address_key(opened[opened.size - 1].application.premises.address)
   var found = List<OtherWorksheet>()
-  for other_id in db.worksheets.all_with_key(it => it.address, address).keys() {
+  ids = access.submitted_ids(db, staff, address)
+  for done, other_id in ids {
+    invariant every passed in ids[..done] { passed == id or found.any(it => it.id == passed) }
+    invariant every it in found { it.id != id and ids.has(it.id) and is_as_submitted(db, it) }
+
     if other_id == id { continue }
     (applicant_id, submissions) = access.submitted(db, staff, other_id)
     latest = submissions[submissions.size - 1]
@@ -144,6 +163,23 @@ export query others(staff: Staff, db: State, id: Text) -> Others {
   }
 
   Others(found)
+}
+
+// Whether these are two worksheets, both last submitted for one address.
+spec fn is_beside(db: State, id: Text, other_id: Text) -> Bool {
+  other_id != id
+    and access.last_submitted(db, id) is some(opened)
+    and access.last_submitted(db, other_id) is some(other)
+    and address_key(other.application.premises.address)
+      == address_key(opened.application.premises.address)
+}
+
+spec fn is_as_submitted(db: State, listed: OtherWorksheet) -> Bool {
+  access.last_submitted(db, listed.id) is some(latest)
+    and listed.name == latest.application.premises.name
+    and listed.occupants == latest.application.floor.occupants()
+    and listed.status == latest.status()
+    and listed.changed_at == (latest.decision?.decided_at else latest.submitted_at)
 }
 
 fn why_not_approve(application: Application, db: State) -> Text? {

@@ -10,9 +10,9 @@ import ./state { State }
 import ./worksheet { Application, Note, Premises, Worksheet }
 import ./worksheets
 
-type Answer<T, E> = replied(T) | refused(E)
+pub type Answer<T, E> = replied(T) | refused(E)
 
-fn answer<T, E>(call: fn() -> T fails E) -> Answer<T, E> {
+pub fn answer<T, E>(call: fn() -> T fails E) -> Answer<T, E> {
   :replied(call() catch refusal { return :refused(refusal) })
 }
 
@@ -127,7 +127,11 @@ pub fn a_case_shows_nothing_of_a_draft(
   if not draft.submissions.is_empty() { return proof_only(true) }
   db.worksheets.put(hidden_id, Private(owner, draft))
   with_it = answer(() => office.open(staff, db, asked_id))
+  found_with_it = answer(() => access.submitted(db, staff, asked_id))
   db.worksheets.remove(hidden_id)
   without_it = answer(() => office.open(staff, db, asked_id))
+  found_without_it = answer(() => access.submitted(db, staff, asked_id))
+  prove identical(found_with_it, found_without_it)
+
   proof_only(identical(with_it, without_it))
 }

@@ -21,6 +21,21 @@ pub data Others { latest: List<OtherWorksheet>, more: Int, is_one_waiting: Bool 
 const max_listed = 10
 
 pub fn Others.new(found: [OtherWorksheet]) -> Others {
+  claim result.latest.size == min(found.size, 10) and result.more == found.size - result.latest.size
+  claim every it in result.latest { found.has(it) }
+  claim if result.more == 0 {
+    every it in found { result.latest.has(it) }
+  }
+
+  claim every i in 1..result.latest.size {
+    result.latest[i - 1].changed_at >= result.latest[i].changed_at
+  }
+
+  // None that's left out was changed later than one that's listed.
+  claim every it in found {
+    result.latest.has(it) or result.latest.all(listed => listed.changed_at >= it.changed_at)
+  }
+
   var latest = found.sorted_by(it => it.changed_at).reversed()
   latest.truncate(max_listed)
   Others {

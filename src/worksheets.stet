@@ -83,9 +83,26 @@ export query open(user: User, db: State, id: Text) -> OwnWorksheet {
 
 // Her other worksheets for this one's address. Anyone else's would tell her that they exist.
 export query others(user: User, db: State, id: Text) -> Others {
+  claim if succeeds {
+    every it in result.latest { is_beside(db, user, id, it.id) }
+  }
+
+  // Unless it says that there are more, none is missing.
+  claim if succeeds and result.more == 0 {
+    every other_id: Text {
+      if is_beside(db, user, id, other_id) { result.latest.any(it => it.id == other_id) }
+    }
+  }
+
   address = address_key(access.own_worksheet(db, user, id).premises.address)
   var found = List<OtherWorksheet>()
-  for other_id in access.own_ids(db, user) {
+  ids = access.own_ids(db, user)
+  for done, other_id in ids {
+    invariant every it in found { is_beside(db, user, id, it.id) }
+    invariant every passed in ids[..done] {
+      if is_beside(db, user, id, passed) { found.any(it => it.id == passed) }
+    }
+
     sheet = access.own_worksheet(db, user, other_id)
     if other_id == id or address_key(sheet.premises.address) != address { continue }
     found.push(OtherWorksheet {
@@ -98,6 +115,16 @@ export query others(user: User, db: State, id: Text) -> Others {
   }
 
   Others(found)
+}
+
+// Whether these are two worksheets, both hers and for one address.
+spec fn is_beside(db: State, user: User, id: Text, other_id: Text) -> Bool {
+  other_id != id
+    and db.worksheets.row(id) is some(opened_row)
+    and db.worksheets.row(other_id) is some(other_row)
+    and access.read_own(user, opened_row) is some(opened)
+    and access.read_own(user, other_row) is some(other)
+    and address_key(other.premises.address) == address_key(opened.premises.address)
 }
 
 // ## Starting one
