@@ -1,5 +1,35 @@
 # Reviews
 
+## 2027-01-09, of 2640508
+
+A second look, where the review below didn't go. One new bug, which is minor. I found no wrong count, verdict or approval, and no leak. The code hasn't changed since that review, so its two bugs are still open.
+
+### What I tried
+All of it was on the built server, and the page in Chromium. The rule was 5 people an inch, a minimum of 32 in, an allowance of 49 and a share of 50 percent.
+- 600 random floors, reading the page's words back against a separate count of my own: each bottleneck's figures, "No door leads from here", the routes and loads in the table of doors, the rooms that a critical door would back up, and who needs another way out. All agreed.
+- Leaving a half-typed field by a link, another room, a drag, Undo, Submit or Sign out. A reload or a copy with saves on their way, and 60 quick edits and their Undo at five network speeds.
+- A touch screen, the keyboard in a door's panel, nine tabs at once, numbers written in other countries' ways, and a PDF printed from dark mode.
+- Invitations that are repeated, withdrawn, or from an admin who is then disabled. A demotion in the middle of an approval, a session that ends while she types, and a rule that changes under an inspector's form.
+- Data saved by the release before 8f1d7cc, which carries over. A journal that's cut short or has a flipped bit, and a second server on one folder, which are each refused at the start.
+
+I didn't try `stet release`, a backup, or a real mail relay.
+
+### Bugs
+**1. Case matters in an address that has a Turkish İ.** This is minor.
+- Input: Ann submits Tango Hall, a hall of 150 at "5 Bağdat Caddesi", and it's denied. Bo submits Salsa Loft at "5 BAĞDAT CADDESİ", which is the same address in capitals.
+- Right answer: the inspector's screen for Salsa Loft lists Tango Hall, Ann, Denied, 150 people. README.md and the ticket say that case doesn't matter, with no exception.
+- What it did: the screen has no "Also at this address". It does with the misspelling "CADDESI". One applicant's "12 İstiklal Caddesi" and "12 istiklal caddesi" don't match either.
+
+**The earlier review's bug 1 needs no outage.** Remove Studio B from the example, pick the Lobby, and type 66 in Occupants without leaving the field. Change the account's password on another device, and sign in again where the page asks. The 66 is quoted back, but Undo is disabled, so Studio B is lost. If nothing was being typed, Undo stays on.
+
+### For the owner to decide
+1. **A suggestion can have her rebuild a door for nothing.** A studio of 20 and a lobby of 10 are joined by a 36 in door, and each has a 30 in exit. "One way to fix it" says to widen both exits to 32 in, but the floor passes once Exit 1 alone is. Of my 600 floors' suggestions, 8 could be dropped like that. NOTES.md warns of extra width only for critical doors.
+2. **She can resubmit without having seen that it was returned.** She leaves "Submit this worksheet?" open in one window, and submits from elsewhere. An inspector returns it with "Measure Exit 2 again". The dialog stays open and says nothing of that, and its Submit sends the same floor again, which locks it. The floor hasn't changed, so NOTES.md's rule about submitting what has changed may not cover this.
+3. **Two applicants with one name look like one person.** If a second account is also called Ann, the inspector's screen says "From Ann" and lists the other's worksheet under "Ann", with no email address for either.
+4. **The capacity rule's history stops at the latest 50,** and doesn't say that there are more.
+5. **The arrow keys can't get past a door's own room in its closed "And" list.** On Door 5 in the example, Up saves Lobby and then Changing room, and each further press is refused, so it never reaches Main studio or Outside.
+6. **A long door name runs off a phone's screen** under "Critical doors". "Double doors beside the sound desk, east" makes a 360 px page 420 px wide.
+
 ## 2027-01-09, of b837806
 
 Two bugs, both in Undo. I found no wrong count, verdict or approval, and no way to see or change someone else's worksheet.
