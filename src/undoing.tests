@@ -1,13 +1,15 @@
 // Undo and Redo, when some changes can't be saved.
+import random
+import test_server
 import test_tabs { BrowserTab, css, role, wait }
-import server/scenarios { TestClient }
+import server/scenarios { TestClient, kill, start }
 import ../share/plan { Room }
 import ./account { joined, sign_in_by_form, signed_in }
 import ./editing { enter, pick }
 import ./example
 import ./main { play }
 import ./workspace { verdict }
-import ./worksheets { application_of, save }
+import ./worksheets { application_of, drafted, hall_for, save }
 
 with scenarios, test_tabs
 
@@ -24,15 +26,25 @@ fn without_studio_b() -> (TestClient, Text, BrowserTab) {
 
 fn occupants(tab: BrowserTab) -> Text { verdict(tab)[1] }
 
-fn reconnect(tab: BrowserTab) {
-  tab.set_network(:ok)
-  wait(1m)
+// Presses Undo until it's disabled, and expects these occupants on the way.
+fn expect_undoes(tab: BrowserTab, expected: [Text]) {
+  var shown: List<Text> = [occupants(tab)]
+  while tab.is_enabled("Undo") {
+    tab.click("Undo")
+    shown.push(occupants(tab))
+  }
+
+  expect shown == expected
 }
 
-// Changing her password on another device ends her other sessions. Returns that device.
-fn end_her_session() -> TestClient {
-  phone = signed_in("ann")
-  phone.with_login(phone.post_call(Server.account.change_password("a-password", "a-new-password")))
+fn reconnect(tab: BrowserTab) {
+  tab.set_network(:ok)
+  wait(20s)
+}
+
+// Setting her password on another device ends her other sessions, even if it's the same one.
+fn end_her_session() {
+  signed_in("ann").send(Server.account.change_password("a-password", "a-password"))
 }
 
 test "an Undo that can't be saved can be pressed again" {
@@ -64,9 +76,9 @@ test "an edit that isn't saved, in an outage or as her session ends, leaves Undo
       reconnect(tab)
     } else {
       tab.type(role(:field, "Occupants"), "66")
-      _ = end_her_session()
+      end_her_session()
       wait(1m)
-      sign_in_by_form(tab, "ann", "a-new-password")
+      sign_in_by_form(tab, "ann", "a-password")
     }
 
     expect tab.is_visible("Lobby, 15 people")
@@ -91,5 +103,167 @@ test "another window's change ends Undo while hers is failing, even if it's the 
     reconnect(tab)
     expect tab.is_visible("Lobby, {elsewhere} people")
     expect tab.is_disabled("Undo") and tab.is_disabled("Redo")
+  })
+}
+
+test "a change that was saved can be undone, though her session ended before its answer came" {
+  play(() => {
+    (_, _, tab) = without_studio_b()
+    pick(tab, "Lobby")
+    tab.set_network(:lost_reply(test_server.every_time))
+    enter(tab, "Occupants", "16")
+    wait(each(0s, 1s))
+    end_her_session()
+    reconnect(tab)
+    sign_in_by_form(tab, "ann", "a-password")
+    expect_undoes(tab, ["267", "266", "301"])
+  })
+}
+
+test "if an edit and its Undo fail, and its Redo is saved, that's one step" {
+  play(() => {
+    (_, _, tab) = without_studio_b()
+    pick(tab, "Lobby")
+    tab.set_network(:offline)
+    enter(tab, "Occupants", "16")
+    wait(25s)
+    for button in ["Undo", "Redo"] { tab.click(button) }
+    wait(20s)
+    reconnect(tab)
+    expect tab.has_text(css("#notices"), "the worksheet has changed")
+    expect_undoes(tab, ["267", "266", "301"])
+  })
+}
+
+// ## A plain model
+// It has the hall's occupants in each version that was saved, and knows nothing of a failure.
+
+type Press = set(occupants: Int) | undo | redo
+
+data Versions { occupants: List<Int>, at: Int = 0 }
+
+fn Versions.current(self) -> Int { @occupants[@at] }
+fn Versions.can_undo(self) -> Bool { @at > 0 }
+fn Versions.can_redo(self) -> Bool { @at + 1 < @occupants.size }
+
+fn Versions.after(self, press: Press) -> Versions {
+  match press {
+    :set(occupants) => Versions { occupants: @occupants[..=@at] + [occupants], at: @at + 1 }
+    :undo => Versions { ..self, at: @at - 1 }
+    :redo => Versions { ..self, at: @at + 1 }
+  }
+}
+
+// There are few numbers, so that an edit often makes a floor that she has had before.
+fn drawn_press(edit rng: random.Rng, versions: Versions) -> Press {
+  var presses: List<Press> = [:set(10 + (versions.current() + 1 + rng.below(3)) % 5)]
+  if versions.can_undo() { presses.push(:undo) }
+  if versions.can_redo() { presses.push(:redo) }
+  presses[rng.below(presses.size)]
+}
+
+fn make(tab: BrowserTab, press: Press) {
+  match press {
+    :set(occupants) => enter(tab, "Occupants", "{occupants}")
+    :undo => tab.click("Undo")
+    :redo => tab.click("Redo")
+  }
+}
+
+fn expect_shown(tab: BrowserTab, versions: Versions) {
+  expect occupants(tab) == "{versions.current()}"
+  expect tab.is_enabled("Undo") == versions.can_undo()
+  expect tab.is_enabled("Redo") == versions.can_redo()
+}
+
+// What a few presses in a row can meet, and whether they're then saved.
+table Trouble       | is_saved: Bool {
+  nothing           | true
+  late_request      | true
+  late_reply        | true
+  lost_reply        | true
+  short_outage      | true
+  long_outage       | false
+  server_down       | false
+  lost_requests     | false
+  session_end       | false
+  changed_elsewhere | false
+}
+
+fn begin(tab: BrowserTab, trouble: Trouble) {
+  match trouble {
+    :nothing => {}
+    :late_request => tab.set_network(:late_request(5s))
+    :late_reply => tab.set_network(:late_reply(5s))
+    :lost_reply => tab.set_network(:lost_reply(1))
+    :lost_requests => tab.set_network(:lost_request(test_server.every_time))
+    :server_down => kill()
+    :short_outage | :long_outage | :session_end | :changed_elsewhere => tab.set_network(:offline)
+  }
+}
+
+fn finish(tab: BrowserTab, trouble: Trouble) {
+  if trouble is :long_outage | :server_down | :lost_requests { wait(90s) }
+  if trouble is :server_down { start([]) }
+  if trouble is :session_end { end_her_session() }
+  reconnect(tab)
+  if trouble is :session_end { sign_in_by_form(tab, "ann", "a-password") }
+}
+
+test "whatever fails to save, Undo and Redo go through just her saved changes" {
+  set_time_limit(3m)
+  seed = each(0..3)
+  play(() => {
+    ann = joined("ann")
+    id = drafted(ann, hall_for(10))
+    tab = ann.open_tab("/worksheets/{id}")
+    pick(tab, "Room 1")
+    var rng = random.new(seed), saved = Versions { occupants: [10] }
+    var troubles = Trouble.all[..] + Trouble.all
+    rng.shuffle(edit troubles)
+    for number, trouble in troubles {
+      begin(tab, trouble)
+      var shown = copy saved
+      for _ in 0..=rng.below(3) {
+        press = drawn_press(edit rng, shown)
+        make(tab, press)
+        shown = shown.after(press)
+        expect_shown(tab, shown)
+      }
+
+      if trouble.is_saved { saved = shown }
+      if trouble is :changed_elsewhere {
+        save(signed_in("ann"), id, hall_for(100 + number))
+        saved = Versions { occupants: [100 + number] }
+      }
+
+      finish(tab, trouble)
+      expect_shown(tab, saved)
+    }
+
+    while saved.can_undo() {
+      tab.click("Undo")
+      saved = saved.after(:undo)
+      expect_shown(tab, saved)
+    }
+
+    expect application_of(signed_in("ann"), id).floor == hall_for(saved.current())
+  })
+}
+
+test "Undo keeps the last 100 steps that were saved, and one that failed pushes none out" {
+  set_time_limit(2m)
+  play(() => {
+    ann = joined("ann")
+    id = drafted(ann, hall_for(5))
+    tab = ann.open_tab("/worksheets/{id}")
+    for _ in 0..101 { tab.press_in("Room 1, 5 people", "right") }
+    tab.set_network(:offline)
+    tab.press_in("Room 1, 5 people", "down")
+    wait(1m)
+    reconnect(tab)
+    for _ in 0..100 { tab.click("Undo") }
+    expect tab.is_disabled("Undo")
+    expect application_of(ann, id).floor.rooms[0].area == hall_for(5).rooms[0].area.moved(1, 0)
   })
 }
