@@ -47,6 +47,10 @@ None.
 - No approval is given before an inspector has set a capacity rule.
 - Nobody submits, decides on or overwrites something that has changed since they saw it. For a submission or a decision, that includes the capacity rule.
 
+### Undo
+- Until she leaves the screen or another window changes the floor, Undo takes back her saved changes one by one, up to 100, whatever failed to save in between.
+- A change that isn't saved, even an Undo or a Redo, leaves both as they were before it.
+
 ### Other worksheets for the same address
 - A worksheet never lists itself, or one for another address.
 - Other worksheets never change a worksheet's figures or verdict, or whether it can be submitted or approved.
@@ -75,7 +79,8 @@ None.
 - Suggested widths are whole inches. Trying them never fills in an unmeasured door.
 - During a trial of the suggested widths, the drawing, verdict and figures use them, and each is shown beside the measured one. She can't submit from that window. Her other edits are saved as usual, and her list and any copy use the measured widths.
 - A door's trial ends when she types its width, even the same one, or removes it, or when Undo or Redo changes its measurement. The whole trial ends when she presses "Stop trying", reloads or leaves, or another window changes or submits the floor. Undo neither starts nor stops one.
-- Each change to a floor is saved as it's made, and a field's when she leaves it or presses Enter. Escape drops what she was typing, and after a reload or Back it's quoted in a notice. Undo lasts until she leaves the screen, or the floor is changed in another window.
+- Each change to a floor is saved as it's made, and a field's when she leaves it or presses Enter. Escape drops what she was typing, and after a reload or Back it's quoted in a notice.
+- If she's told that a change may or may not have been saved, and it was, Undo can take it back. Her next change from the same field or button is stopped once, with a notice that the earlier one was saved.
 - The drawing isn't to scale, and doesn't affect the count. Rooms can't overlap. Removing a room removes its doors. A door that would cover another is drawn aside, on a dashed line, if there's space. A door on a dashed line, and its line, keep clear of rooms' names and occupants and of other doors' figures, where there's space nearby.
 - A room can't be added or renamed with another room's name, or with "Outside". Case and the spaces at either end are ignored, and any run of spaces, of any kind, counts as one. A worksheet that already has such names keeps them, and can be edited, copied, submitted and decided. If she removes or renames such a room, Undo can bring it back.
 - A worksheet holds up to 60 rooms of 9,999 people, and 120 doors of 1 to 480 inches. An account holds up to 100 worksheets, not counting those that have been approved or denied.
