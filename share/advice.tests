@@ -28,6 +28,18 @@ test "measuring a door comes before widening one, and isn't done for the applica
   expect widenings(Advice(floor, starting_rule).suggestions).is_empty()
 }
 
+test "of two narrow or unmeasured exits, just one is suggested if it would do" {
+  exit = each(30, 0)
+  floor = plan_of([20, 10], [(1, 2, 36), (1, 0, exit), (2, 0, exit)])
+  expect widths_for(floor, checking_rule) is [(2 | 3, 32)]
+}
+
+test "both exits are suggested if no door joins their rooms, or one alone would be critical" {
+  exits = [(1, 0, 30), (2, 0, 30)]
+  expect widths_for(plan_of([20, 10], exits), checking_rule) == [(1, 32), (2, 32)]
+  expect widths_for(plan_of([60, 60], exits + [(1, 2, 36)]), checking_rule) == [(1, 32), (2, 32)]
+}
+
 test "no width helps a room that has no door" {
   expect Advice(plan_of([50, 4], [(1, 0, 40)]), one_an_inch).still_stuck == 4
 }
@@ -62,6 +74,12 @@ test "two critical doors can each be widened for the other" {
   })
 
   expect relief.suggestions.map(it => it.width.units / 100) == [44, 44]
+}
+
+test "a door that clears two critical doors is the only one suggested" {
+  floor = plan_of([100, 60], [(1, 0, 36), (1, 2, 30), (1, 0, 30), (2, 0, 36)])
+  expect relief_for(floor, checking_rule).suggestions
+    == [Suggestion { door: floor.doors[1], width: 32 }]
 }
 
 test "an empty closet behind an unmeasured door isn't said to need another way out" {

@@ -198,6 +198,23 @@ test "the check follows a trial of the suggested width, and her list doesn't" {
   })
 }
 
+test "she's told to widen only the door that's needed, and trying it is enough" {
+  (floor, line) = each(
+    (plan_of([20, 10], [(1, 0, 30), (2, 0, 30), (1, 2, 36)]), "Widen Exit 1 from 30 in to 32 in."),
+    (
+      plan_of([100, 60], [(1, 0, 36), (1, 2, 30), (1, 0, 30), (2, 0, 36)]),
+      "Widen Door 2 from 30 in to 32 in.",
+    ),
+  )
+
+  play(() => {
+    tab = open_checked(floor)
+    expect tab.texts(css(".advice li")) == [line]
+    tab.click("Try that width")
+    expect verdict(tab)[0] == "Everyone can get out"
+  })
+}
+
 test "a critical door, or one of its rooms, can be removed while it's listed" {
   play(() => {
     tab = open_checked(measured_example())
