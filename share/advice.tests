@@ -2,7 +2,7 @@ import ./capacity { starting_rule }
 import ./critical { checking_rule }
 import ./evacuation { Few, Some, one_an_inch, small_floor }
 import ./model
-import ./model { drawn_check, drawn_open_floor }
+import ./model { drawn_check, drawn_floor, drawn_open_floor }
 import ./plan { plan_of }
 
 fn widths_for(floor: Plan, rule: CapacityRule) -> List<(Int, Int)> {
@@ -116,4 +116,59 @@ test "the widths clear all that any could, on floors of up to the largest size" 
   Relief { suggestions, beyond_widths } = relief_for(floor, rule)
   expect critical_doors(with_widths(floor, suggestions), rule).map(it => it.id)
     == beyond_widths.map(it => it.id)
+}
+
+// ## Each suggested door is needed
+
+// How many are left inside, and how many doors are critical. Less is better.
+type Score = (Int, Int)
+
+fn slow_score(floor: Plan, rule: CapacityRule) -> Score {
+  (model.stuck(floor, rule), model.critical_doors(floor, rule).size)
+}
+
+fn quick_score(floor: Plan, rule: CapacityRule) -> Score {
+  (evacuate(floor, rule).stuck, critical_doors(floor, rule).size)
+}
+
+// The suggestions that the page shows do as well as a plain answer, and worse without any one of
+// them. That answer is the search's own if people are stuck, and otherwise the widest doors.
+fn expect_just_enough(floor: Plan, rule: CapacityRule, score: fn(Plan, CapacityRule) -> Score) {
+  (suggestions, plain) = if score(floor, rule).0 > 0 {
+    (Advice(floor, rule).suggestions, widths_to_let_out(floor, rule, floor.occupants()).0)
+  } else {
+    (relief_for(floor, rule).suggestions, floor.doors.map(door => Suggestion { door, width: 480 }))
+  }
+
+  with_all = score(with_widths(floor, suggestions), rule)
+  expect with_all == score(with_widths(floor, plain), rule)
+  for left_alone in suggestions {
+    expect score(with_widths(floor, suggestions.filter(it => it != left_alone)), rule) > with_all
+  }
+}
+
+// A door that's widened to a high minimum serves more than was asked of it, and may relieve others.
+fn drawn_minimums(seed: Int) -> List<CapacityRule> {
+  rule = drawn_check(seed)
+  strict = CapacityRule { ..rule, min_width: 5 }
+  [copy rule, copy strict, CapacityRule { ..strict, allowance: none, share: none }]
+}
+
+test "by a slow model, every suggested door is needed, given the others" {
+  set_time_limit(3m)
+  for seed in 0..300 {
+    for rule in drawn_minimums(seed) {
+      expect_just_enough(drawn_floor(seed, max_rooms: 4, max_doors: 8), rule, slow_score)
+      expect_just_enough(drawn_open_floor(seed, max_rooms: 4), rule, slow_score)
+    }
+  }
+}
+
+test "every suggested door is needed, on floors of up to the largest size" {
+  set_time_limit(3m)
+  seed = each(0..8)
+  for rule in drawn_minimums(seed) {
+    expect_just_enough(drawn_floor(seed, max_rooms: 30, max_doors: 120), rule, quick_score)
+    expect_just_enough(drawn_open_floor(seed, max_rooms: 60), rule, quick_score)
+  }
 }
