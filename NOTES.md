@@ -15,6 +15,7 @@ None.
 - A door that's marked as limiting carries all that it can, and widening the unmarked doors gets nobody else out.
 - A floor where everyone gets out has no limiting door, and no room that's marked as backing up. Everyone gets out of a room that isn't marked.
 - A room's spare places, and the number left inside by a blocked door, are what she'd find by trying it.
+- Every suggested door is needed, given the others: with it left alone, fewer would get out or more doors would be critical.
 - A width that she only tried is never saved, and never reaches an inspector.
 
 ### A second way out
@@ -76,6 +77,7 @@ None.
 - The widths that are suggested for critical doors together clear each one that any widths could. A lone suggestion is the fewest whole inches at which that door would do. Several may add more width than is needed.
 - If no widths could clear a critical door, the rooms that need another way out are those of its rooms that would still back up with every other door at 480 inches.
 - If the rule has an allowance and a share, and the floor passes, a room's panel also says how many more it could hold with the floor still passing, up to 9,999 in all.
+- Where either of two suggested doors would do, the one that takes less rebuilding is kept, and measuring comes before widening.
 - Suggested widths are whole inches. Trying them never fills in an unmeasured door.
 - During a trial of the suggested widths, the drawing, verdict and figures use them, and each is shown beside the measured one. She can't submit from that window. Her other edits are saved as usual, and her list and any copy use the measured widths.
 - A door's trial ends when she types its width, even the same one, or removes it, or when Undo or Redo changes its measurement. The whole trial ends when she presses "Stop trying", reloads or leaves, or another window changes or submits the floor. Undo neither starts nor stops one.

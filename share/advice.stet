@@ -1,9 +1,10 @@
 // Suggests door widths that would let more people out, or clear critical doors. It tries to add
-// little width in all, but doesn't promise the least.
+// little width in all, but doesn't promise the least. Every door that it names is needed.
 import ./capacity { CapacityRule }
 import ./critical { CriticalDoor, critical_doors, with_share }
 import ./evacuation { evacuate }
-import ./plan { Door, Inches, Plan, Width, max_width }
+import ./outlook { Outlook }
+import ./plan { Door, Id, Inches, Plan, Width, max_width }
 import ./routing
 import ./routing { Lane }
 
@@ -23,7 +24,7 @@ pub fn Advice.new(floor: Plan, rule: CapacityRule) -> Advice {
     floor.doors.has(it.door) and rule.capacity(it.width) > rule.capacity(it.door.width)
   }
 
-  (suggestions, _) = widths_to_let_out(floor, rule, floor.occupants())
+  suggestions = only_needed(floor, rule, widths_to_let_out(floor, rule, floor.occupants()).0)
   Advice { still_stuck: evacuate(with_widths(floor, suggestions), rule).stuck, suggestions }
 }
 
@@ -76,6 +77,20 @@ fn with_widths(floor: Plan, suggestions: [Suggestion]) -> Plan {
   Plan { rooms: copy floor.rooms, doors }
 }
 
+// Leaves each door alone if as many would still get out, and no more doors would be critical. One
+// pass will do, since leaving a door alone never makes another less needed.
+fn only_needed(floor: Plan, rule: CapacityRule, suggestions: [Suggestion]) -> List<Suggestion> {
+  var outlook = Outlook(with_widths(floor, suggestions), rule), left_alone = List<Id>()
+
+  // The most rebuilding is the first to go, and measuring is the last.
+  for it in suggestions.sorted_by(it => (it.door.width is not none, added_width([it]))).reversed() {
+    position = floor.doors.find(it.door) else panic("a suggested door is in its plan")
+    if outlook.narrow(position, rule.capacity(it.door.width)) { left_alone.push(it.door.id) }
+  }
+
+  suggestions.filter(it => not left_alone.has(it.door.id))
+}
+
 // ## Critical doors
 
 // `beyond_widths` has the doors that no widths could clear, with the rooms that would still back
@@ -106,6 +121,7 @@ pub fn Relief.new(floor: Plan, rule: CapacityRule, critical: [CriticalDoor]) -> 
     }
   }
 
+  suggestions = only_needed(floor, rule, suggestions)
   if suggestions.size == 1 {
     suggestions[0].width = fewest_inches(floor, rule, suggestions[0], lasting.size)
   }

@@ -34,6 +34,12 @@ test "of two narrow or unmeasured exits, just one is suggested if it would do" {
   expect widths_for(floor, checking_rule) is [(2 | 3, 32)]
 }
 
+test "of two exits that would each do, the one that takes less rebuilding is suggested" {
+  (first, second, wider) = each((28, 30, 3), (30, 28, 2))
+  floor = plan_of([20, 10], [(1, 2, 36), (1, 0, first), (2, 0, second)])
+  expect widths_for(floor, checking_rule) == [(wider, 32)]
+}
+
 test "both exits are suggested if no door joins their rooms, or one alone would be critical" {
   exits = [(1, 0, 30), (2, 0, 30)]
   expect widths_for(plan_of([20, 10], exits), checking_rule) == [(1, 32), (2, 32)]

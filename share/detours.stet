@@ -1,5 +1,6 @@
-// Searches for routes that avoid one door. It moves just the people who were using that door, which
-// is far quicker than starting again. Nothing here is proved, so critical.stet checks each answer.
+// Searches for routes that avoid one door, or use it less. It moves just the people who were using
+// that door, which is far quicker than starting again. Nothing here is proved, so critical.stet
+// checks each answer. outlook.stet doesn't, since it gives no count.
 import ./capacity { CapacityRule }
 import ./evacuation { Passage }
 import ./plan { Id, Plan }
@@ -15,7 +16,7 @@ pub type Detours {
   spare: List<Int> = [],  // How many more each arc could take.
 }
 
-// `passages` have to get everyone out.
+// `passages` have to get out as many as any could.
 pub fn Detours.new(floor: Plan, rule: CapacityRule, passages: [Passage]) -> Detours {
   var detours = Detours {
     room_ids: floor.rooms.map(room => room.id),
@@ -23,15 +24,18 @@ pub fn Detours.new(floor: Plan, rule: CapacityRule, passages: [Passage]) -> Deto
     arcs_from: List.filled(floor.rooms.size + 2, List<Size>()),
   }
 
+  var leaving = List.filled(floor.rooms.size + 1, 0)
   for it in passages {
     (from, to) = (node_of(floor, it.door.from), node_of(floor, it.door.to))
     detours.add_arc(from, to, rule.capacity(it.door.width) - it.people)
     detours.add_arc(to, from, rule.capacity(it.door.width) + it.people)
+    leaving[from] += it.people
+    leaving[to] -= it.people
   }
 
   for node, room in floor.rooms {
-    detours.add_arc(node, floor.rooms.size + 1, room.occupants)
-    detours.add_arc(floor.rooms.size + 1, node, 0)
+    detours.add_arc(node, floor.rooms.size + 1, leaving[node])
+    detours.add_arc(floor.rooms.size + 1, node, room.occupants - leaving[node])
   }
 
   detours
@@ -43,17 +47,17 @@ fn Detours.add_arc(edit self, from: Size, to: Size, spare: Int) {
   @spare.push(spare)
 }
 
-// The best routes that send nobody through the door at this position in the plan.
+// The best routes that send nobody through the door at this position in the plan, for a floor where
+// everyone gets out.
 pub fn Detours.around(self, position: Size) -> Routes {
   (outside, staying) = (@room_ids.size, @room_ids.size + 1)
-  carried = crossing(@spare, position)
-  arc = if carried > 0 { 2 * position } else { 2 * position + 1 }
+  (arc, carried) = @in_use(position)
   (near, far) = (@leads_to[arc ^ 1], @leads_to[arc])
   var spare = copy @spare, crowded = List<Id>()
   spare[arc] = 0
   spare[arc ^ 1] = 0
 
-  stuck = @send(edit spare, near, far, carried.abs())
+  stuck = @send(edit spare, near, far, carried)
   if stuck > 0 {
     arrivals = @explore(spare, near, far)
     for node, id in @room_ids {
@@ -66,6 +70,36 @@ pub fn Detours.around(self, position: Size) -> Routes {
   }
 
   Routes { people: List.filled_by(@door_count, i => crossing(spare, i)), crowded }
+}
+
+// Whether blocking the door at this position would leave more than this many inside.
+pub fn Detours.strands(self, position: Size, allowed: Int) -> Bool {
+  (arc, carried) = @in_use(position)
+  carried > allowed and @rerouted(arc, carried - allowed) is none
+}
+
+// Has the door at this position serve only `capacity`. It's none if fewer would then get out.
+pub fn Detours.narrowed(self, position: Size, capacity: Int) -> Detours? {
+  (arc, carried) = @in_use(position)
+  staying_on = min(carried, capacity)
+  var spare = try @rerouted(arc, carried - staying_on)
+  spare[arc] = capacity - staying_on
+  spare[arc ^ 1] = capacity + staying_on
+  Detours { ..self, spare }
+}
+
+// What's spare once this many have gone round the arc's door, or none if they can't.
+fn Detours.rerouted(self, arc: Size, people: Int) -> List<Int>? {
+  var spare = copy @spare
+  spare[arc] = 0
+  spare[arc ^ 1] = 0
+  if @send(edit spare, @leads_to[arc ^ 1], @leads_to[arc], people) == 0 { spare } else { none }
+}
+
+// The arc by which people go through the door at this position, and how many do.
+fn Detours.in_use(self, position: Size) -> (Size, Int) {
+  carried = crossing(@spare, position)
+  (if carried > 0 { 2 * position } else { 2 * position + 1 }, carried.abs())
 }
 
 fn crossing(spare: [Int], position: Size) -> Int {
