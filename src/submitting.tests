@@ -1,6 +1,7 @@
 // An applicant submits a worksheet through the page, and hears back.
-import test_tabs { css, wait }
+import test_tabs { BrowserTab, css, wait }
 import server/scenarios
+import ../share/plan { plan_of }
 import ./account { joined, signed_in }
 import ./capacity_rules { set_rule, strict_rule }
 import ./editing { enter, pick }
@@ -97,5 +98,39 @@ test "a returned worksheet shows the reason, and can be edited again" {
     tab.click("Submit")
     expect verdict(tab)[0] == "Everyone can get out" and tab.count(css(".decision")) == 0
     expect tab.texts(css(".history strong")) == ["Submitted again", "Returned by ida", "Submitted"]
+  })
+}
+
+// ## A dialog that has been left open
+
+fn is_asking(tab: BrowserTab) -> Bool { tab.is_visible("Submit this worksheet?") }
+
+fn events(tab: BrowserTab) -> List<Text> { tab.texts(css(".history strong")) }
+
+test "a dialog from before a return submits nothing, and a new one does" {
+  is_offline = each(false, true)
+  play(() => {
+    ann = joined("ann")
+    id = drafted(ann, plan_of([40], [(1, 0, 36), (1, 0, 36)]))
+    tab = ann.open_tab("/worksheets/{id}")
+    tab.click("Submit for inspection")
+    if is_offline {
+      tab.set_network(:offline)
+      tab.click("Submit")
+    }
+
+    send_in(ann, id)
+    rule_on(invited("ida", :inspector).0, id, :returned, note: "Measure Exit 2 again")
+    tab.set_network(:ok)
+    wait(20s)
+
+    if is_asking(tab) { tab.click("Submit") }
+    expect events(tab) == ["Returned by ida", "Submitted"] and not is_asking(tab)
+    expect tab.texts(css(".worksheet-status")) == ["Returned"]
+    expect tab.has_text(css(".decision"), "Measure Exit 2 again")
+
+    tab.click("Submit for inspection")
+    tab.click("Submit")
+    expect events(tab) == ["Submitted again", "Returned by ida", "Submitted"]
   })
 }
