@@ -1,6 +1,6 @@
 // An applicant submits a worksheet through the page, and hears back.
 import test_tabs { BrowserTab, css, wait }
-import server/scenarios
+import server/scenarios { TestClient }
 import ../share/plan { plan_of }
 import ./account { joined, signed_in }
 import ./capacity_rules { set_rule, strict_rule }
@@ -132,5 +132,51 @@ test "a dialog from before a return submits nothing, and a new one does" {
     tab.click("Submit for inspection")
     tab.click("Submit")
     expect events(tab) == ["Submitted again", "Returned by ida", "Submitted"]
+  })
+}
+
+// Has this many events happen elsewhere. They're submissions and returns, by turns.
+fn go_round(ann: TestClient, admin: TestClient, id: Str, count: Int) {
+  for _ in 0..count {
+    if ann.send(Server.worksheets.open(id)).is_editable {
+      send_in(ann, id)
+    } else {
+      rule_on(admin, id, :returned)
+    }
+
+    wait(2s)
+  }
+}
+
+// While it's offline, a window hears of nothing, and can still open its dialog.
+type Link = online | lost_after_opening | lost_before_opening
+
+test "whatever has happened elsewhere, a dialog submits just when it was opened over all of it" {
+  set_time_limit(2m)
+  (shown, missed, link) = (each(0, 2), each(0..=4), each(Link.all))
+  play(() => {
+    (ann, admin) = (joined("ann"), signed_in("admin"))
+    id = drafted(ann, hall_for(40))
+    go_round(ann, admin, id, shown)
+    tab = ann.open_tab("/worksheets/{id}")
+    if link is not :lost_before_opening { tab.click("Submit for inspection") }
+    if link is not :online {
+      tab.set_network(:offline)
+      wait(30s)  // Until then, a request that was already waiting for news could bring some.
+    }
+
+    go_round(ann, admin, id, missed)
+    if link is :lost_before_opening { tab.click("Submit for inspection") }
+    if is_asking(tab) { tab.click("Submit") }
+    tab.set_network(:ok)
+    wait(20s)
+    happened = shown + if missed == 0 { 1 } else { missed }
+    expect events(tab).size == happened and not is_asking(tab)
+
+    if happened % 2 == 0 {
+      tab.click("Submit for inspection")
+      tab.click("Submit")
+      expect events(tab).size == happened + 1
+    }
   })
 }
