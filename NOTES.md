@@ -46,6 +46,7 @@ None.
 - No worksheet is approved with a door that's critical under its own rule or today's.
 - A waiting worksheet says "Everyone can get out" only if it passes under both its own rule and today's.
 - No approval is given before an inspector has set a capacity rule.
+- A worksheet is never submitted again by someone who hasn't been shown that it was returned.
 - Nobody submits, decides on or overwrites something that has changed since they saw it. For a submission or a decision, that includes the capacity rule.
 
 ### Undo
@@ -68,6 +69,7 @@ None.
 - An approval or a denial is final. To try again, the applicant makes a copy.
 - Returning or denying a worksheet takes a reason.
 - The inspector's list of changes follows each room and door itself, and not its name or number. A new door takes the first free number, so the list can say that one Door 2 was removed and another added. A removal that was undone isn't listed.
+- "Submit this worksheet?" closes when its window hears of another submission. If the window hasn't heard, its Submit is refused, and she's told why. Once she has been shown a return, she can submit again without changing anything.
 - A worksheet with no occupants can't be submitted.
 - A door is marked as limiting if it leads out of the rooms where a crowd backs up, and toward the outside. A door further along that's also at capacity is marked as full, and the suggested widths cover both.
 - When no one door is to blame, the limiting doors are those nearest the crowd. Of two equal doors in a row only the first is red, and widening it alone gets nobody else out. An unmeasured door between two crowded rooms can be red too, though measuring it alone wouldn't help.

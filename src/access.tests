@@ -67,7 +67,7 @@ test "nobody else can tell what's in a draft, not even an inspector" with scenar
     pry([copy bo, copy admin, anonymous()], ["Bakery", "Quay", "60", "ann"])
     guess = application_of(admin, drafted(admin, hall_for(60)))
     for outsider in [bo, admin] {
-      _ = outsider.post_call(Server.worksheets.submit(id, Seen.of(guess), ""))
+      _ = outsider.post_call(Server.worksheets.submit(id, Seen.of(guess), 0, ""))
     }
   })
 }
@@ -82,7 +82,7 @@ test "another applicant can't tell that a worksheet has been submitted" with sce
     _ = worlds.secretly(
       owner: ann,
       outsiders: [bo, anonymous()],
-      () => ann.post_call(Server.worksheets.submit(id, seen, "")),
+      () => ann.post_call(Server.worksheets.submit(id, seen, 0, "")),
     )
 
     pry([bo, anonymous()], ["Studio", "ann"])

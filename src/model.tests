@@ -84,7 +84,7 @@ fn send(request: Request, client: TestClient, owner: TestClient, id: Str) {
       moved = Premises { ..application.premises, address: spelling.address }
       _ = client.send(Server.worksheets.set_premises(id, Edit.of(application.premises, moved)))
     }
-    :submit => client.send(Server.worksheets.submit(id, Seen.of(application), ""))
+    :submit => client.send(Server.worksheets.submit(id, Seen.of(application), history.size, ""))
     :decide(outcome) => {
       rule_in_force = owner.send(Server.capacity_rules.book()).current
       seen = Seen.of(Reviewed { round: history.size, rule_in_force })

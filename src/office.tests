@@ -177,7 +177,7 @@ test "of a change and a submission that are sent at once, just one is saved" {
     seen = Seen.of(application_of(ann, id))
     (changed, submitted) = tasks.all(
       () => not (ann.send(Server.worksheets.save_floor(id, hall_for(50), hall_for(900))) fails _),
-      () => not (ann.send(Server.worksheets.submit(id, seen, "")) fails _),
+      () => not (ann.send(Server.worksheets.submit(id, seen, 0, "")) fails _),
     )
 
     expect changed != submitted

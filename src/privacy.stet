@@ -40,7 +40,7 @@ pub type Change =
   | set_premises(Edit<Premises>)
   | duplicate
   | delete(Seen<Application>)
-  | submit(seen: Seen<Application>, note: Note)
+  | submit(seen: Seen<Application>, rounds_seen: Int, note: Note)
 
 fn attempt(user: User, edit db: State, edit tx: Tx, id: Text, change: Change) {
   match change {
@@ -48,7 +48,7 @@ fn attempt(user: User, edit db: State, edit tx: Tx, id: Text, change: Change) {
     :set_premises(edited) => _ = worksheets.set_premises(user, edit db, edit tx, id, edited)
     :duplicate => _ = worksheets.duplicate(user, edit db, edit tx, id)
     :delete(seen) => worksheets.delete(user, edit db, id, seen)
-    :submit(seen, note) => worksheets.submit(user, edit db, edit tx, id, seen, note)
+    :submit(seen, rounds_seen, note) => worksheets.submit(user, edit db, edit tx, id, seen, rounds_seen, note)
   }
 }
 

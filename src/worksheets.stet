@@ -219,15 +219,30 @@ export mutation delete(user: User, edit db: State, id: Text, seen: Seen<Applicat
   db.worksheets.remove(id)
 }
 
+// `rounds_seen` is how many submissions her screen was showing when she was asked. A return changes
+// nothing in `seen`, so that alone wouldn't show that she had missed one.
 export mutation submit(
   user: User,
   edit db: State,
   edit tx: Tx,
   id: Text,
   seen: Seen<Application>,
+  rounds_seen: Int,
   note: Note,
 ) {
+  // There's no submission, and so no return, beyond those that she was shown.
+  claim if succeeds {
+    (old db).worksheets.row(id) is some(stored)
+      and access.read_own(user, stored)?.submissions.size == rounds_seen
+  }
+
   var sheet = access.worksheet_to_edit(db, user, id)
+  if sheet.submissions.size != rounds_seen {
+    fail calls.invalid(
+      "The worksheet has changed, since an inspector has returned it. Read why, and then submit it again."
+    )
+  }
+
   application = sheet.application(db.capacity_rule())
   seen.check_unchanged(
     application,

@@ -25,7 +25,8 @@ pub fn drafted(client: TestClient, floor: Plan, name: PremisesName = "Studio") -
 }
 
 pub fn send_in(client: TestClient, id: Str, note: Note = "") {
-  client.send(Server.worksheets.submit(id, Seen.of(application_of(client, id)), note))
+  OwnWorksheet { application, history: rounds, .. } = client.send(Server.worksheets.open(id))
+  client.send(Server.worksheets.submit(id, Seen.of(application), rounds.size, note))
 }
 
 // A room with one 36-inch exit, which serves 180 under the starting rule.
@@ -168,7 +169,7 @@ test "a worksheet isn't submitted if it's empty, or not as she saw it" with scen
 
     save(ann, id, hall_for(50))
     seen = Seen.of(application_of(ann, id))
-    expect joined("bo").send(Server.worksheets.submit(id, seen, "")) fails e
+    expect joined("bo").send(Server.worksheets.submit(id, seen, 0, "")) fails e
       and e.kind is :not_found
     if each(true, false) {
       save(ann, id, hall_for(60))
@@ -176,9 +177,25 @@ test "a worksheet isn't submitted if it's empty, or not as she saw it" with scen
       set_rule(signed_in("admin"), strict_rule)
     }
 
-    expect ann.send(Server.worksheets.submit(id, seen, "")) fails e
+    expect ann.send(Server.worksheets.submit(id, seen, 0, "")) fails e
       and e.message.contains("has just changed")
     expect ann.send(Server.worksheets.open(id)).status is :draft
+  })
+}
+
+test "a submission is refused unless her screen had every return" with scenarios {
+  play(() => {
+    (ann, admin) = (joined("ann"), signed_in("admin"))
+    id = drafted(ann, hall_for(50))
+    seen = Seen.of(application_of(ann, id))
+    for returns in 1..=3 {
+      ann.send(Server.worksheets.submit(id, seen, returns - 1, ""))
+      rule_on(admin, id, :returned)
+      for rounds_seen in 0..returns {
+        expect ann.send(Server.worksheets.submit(id, seen, rounds_seen, "")) fails e
+          and e.message.contains("an inspector has returned it")
+      }
+    }
   })
 }
 

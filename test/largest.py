@@ -73,7 +73,7 @@ def submit(floor):
     call("worksheets/save_floor", id=id, seen={}, edited=floor)
     call("worksheets/save_floor", id=id, seen=floor, edited=floor)
     application = call("worksheets/open", id=id)["application"]
-    call("worksheets/submit", id=id, seen=application, note="🩰" * 2000)
+    call("worksheets/submit", id=id, seen=application, rounds_seen=0, note="🩰" * 2000)
     return id
 
 

@@ -7,7 +7,7 @@ import ../../src/worksheet { Application }
 import ../../src/worksheets
 import ./verdict { people }
 
-pub view SubmitDialog(id: Text, seen: Seen<Application>, is_another_waiting: Bool, on.close) {
+pub view SubmitDialog(id: Text, seen: Seen<Application>, rounds_seen: Int, is_another_waiting: Bool, on.close) {
   live found = evacuate(seen.value.floor, seen.value.rule)
   live unmeasured = seen.value.floor.doors.count(door => door.width is none)
 
@@ -15,7 +15,7 @@ pub view SubmitDialog(id: Text, seen: Seen<Application>, is_another_waiting: Boo
     <h2>"Submit this worksheet?"</h2>
     <form
       on.submit={
-        await Server.worksheets.submit(id, seen, form)
+        await Server.worksheets.submit(id, seen, rounds_seen, form)
         on.close()
       }
     >

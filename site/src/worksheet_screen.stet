@@ -26,7 +26,9 @@ view WorksheetScreen(id: Text) at "/worksheets/{id}" in Shell {
   }
 
   live decision = calls.deciding_on(@shown)
-  var is_submitting = false
+
+  // How many submissions there were when she opened the dialog. It closes if there's another.
+  var asked_after: Int? = none
 
   <title>{@premises.name}</title>
   <header class="sheet-header">
@@ -39,7 +41,7 @@ view WorksheetScreen(id: Text) at "/worksheets/{id}" in Shell {
         <button
           class="primary"
           disabled={@shown.floor.occupants() == 0 or @editor.trial.is_on()}
-          on.click={@is_submitting = true}
+          on.click={@asked_after = @sheet.history.size}
         >
           <Icon name={icons.send}/>"Submit for inspection"
         </button>
@@ -74,12 +76,13 @@ view WorksheetScreen(id: Text) at "/worksheets/{id}" in Shell {
   </Workspace>
   <AlsoAtThisAddress others={@others} is_office={false}/>
   <History history={@sheet.history}/>
-  if @is_submitting {
+  if @asked_after is some(rounds) and rounds == @sheet.history.size {
     <SubmitDialog
       id={id}
       seen={@decision.seen}
+      rounds_seen={rounds}
       is_another_waiting={@others.is_one_waiting}
-      on.close={@is_submitting = false}
+      on.close={@asked_after = none}
     />
   }
 }
