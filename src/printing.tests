@@ -1,4 +1,5 @@
 // A printout of a drawing that's zoomed or panned. These run in Chromium.
+import random
 import test_tabs { BrowserTab, css, wait }
 import server/scenarios
 import ./account { joined, signed_in }
@@ -64,5 +65,53 @@ test "a zoomed drawing prints its six rooms and seven doors, and stays zoomed" {
     zoomed = places(tab)
     expect zoomed != centered and zoomed.count(it => it.is_in_frame) < 13
     expect printed(tab) == whole and places(tab) == zoomed
+  })
+}
+
+// Every way to change what's in view.
+type Gesture = zoom_in | double_click | pinch | key | drag | focus_on_a_door
+
+fn make(tab: BrowserTab, gesture: Gesture, edit rng: random.Rng) {
+  match gesture {
+    :zoom_in => if tab.is_enabled("Zoom in") { tab.click("Zoom in") }
+    :double_click => {
+      tab.double_click(css(".drawing"))
+
+      // That may have picked a room, which a finger would then move.
+      if tab.is_visible("Close") { tab.click("Close") }
+    }
+    :pinch => {
+      tab.finger_down(css(".drawing"), 100.0, 100.0)
+      tab.finger_down(css(".drawing"), 150.0, 100.0, finger: 2)
+      tab.finger_move(css(".drawing"), F64(160 + rng.below(100)), 100.0, finger: 2)
+      for finger in [1, 2] { tab.finger_up(finger) }
+    }
+    :key => {
+      keys: [Str] = ["+", "-", "left", "right", "up", "down"]
+      tab.press_in(css(".drawing [tabindex]:has(svg)"), keys[rng.below(keys.size)])
+    }
+    :drag => pan(tab, across: F64(rng.below(200) - 100), down: F64(rng.below(200) - 100))
+    :focus_on_a_door => tab.focus(css(".door[aria-label^='Door {4 + rng.below(4)}']"))
+  }
+
+  wait(1s)
+}
+
+test "however the drawing is zoomed or panned, it prints as it does at first" {
+  set_time_limit(3m)
+  (screen, width) = (each(Screen.all), each(1_280, 390))
+  play(() => {
+    tab = example_on(screen)
+    tab.resize(width, 900)
+    whole = printed(tab)
+    expect whole.all(it => it.is_in_frame)
+
+    var rng = random.new(width + Int(screen)), gestures = Gesture.all.map(it => it)
+    rng.shuffle(edit gestures)
+    for gesture in [Gesture.zoom_in][..] + gestures {
+      make(tab, gesture, edit rng)
+      on_screen = places(tab)
+      expect printed(tab) == whole and places(tab) == on_screen
+    }
   })
 }
