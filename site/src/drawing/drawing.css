@@ -14,6 +14,16 @@ pattern path { fill: none; stroke: var(--border) }
   svg { padding-bottom: 2rem }
 }
 
+/* Paper gets the whole floor, and the zoom itself is left as it is. It's set on the element, so
+   overriding it takes !important, and its glide would otherwise be printed halfway. */
+@media print {
+  .drawing :global(:is(.zoomable-fit, .zoomable-picture)) {
+    scale: none !important;
+    translate: none !important;
+    transition: none !important;
+  }
+}
+
 .editable :global(.room) { cursor: grab }
 .holds-touches { touch-action: none }
 .corner { fill: var(--ring); stroke: var(--card); stroke-width: 3; cursor: nwse-resize }
