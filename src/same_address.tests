@@ -149,6 +149,30 @@ test "only an address with the same words in the same order is listed" with scen
   })
 }
 
+test "in an address, the Turkish i's are one letter, and other accents still count"
+    with scenarios, test_tabs {
+  play_with_ann((ann, admin) => {
+    bo = joined("bo")
+    tango = started(ann, "Tango Hall", 150, address: "5 Bağdat Caddesi")
+    send_in(ann, tango)
+    rule_on(admin, tango, :denied)
+    salsa = started(bo, "Salsa Loft", address: "5 BAĞDAT CADDESİ")
+    send_in(bo, salsa)
+    expect listed(admin.open_tab("/office/{salsa}")) == ["Tango Hall ann Denied 150 people"]
+
+    _ = started(ann, "Plain", address: "3 Isik Sokak")
+    pairs: List<(Address, Address)> = [
+      ("12 İstiklal Caddesi", "12 istiklal caddesi"),
+      ("3 Işık Sokak", "3 IŞIK SOKAK"),
+    ]
+    for (first, second) in pairs {
+      (a, b) = (started(ann, "A", address: first), started(ann, "B", address: second))
+      expect listed(ann.open_tab("/worksheets/{a}")) == ["B Draft 40 people"]
+      expect listed(ann.open_tab("/worksheets/{b}")) == ["A Draft 40 people"]
+    }
+  })
+}
+
 test "two windows keep up as a copy moves away, comes back and is deleted"
     with scenarios, test_tabs {
   play_with_ann((ann, _) => {
