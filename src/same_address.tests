@@ -1,9 +1,10 @@
 import calls { Edit }
 import random
 import test_tabs { BrowserTab, css, wait }
+import unicode
 import server/scenarios { TestClient, kill, start }
 import ../share/critical { checking_rule }
-import ../share/plan { Plan, plan_of }
+import ../share/plan { Plan, name_key, plan_of }
 import ./account { joined, signed_in }
 import ./capacity_rules { set_rule }
 import ./editing { enter, pick }
@@ -24,6 +25,36 @@ test "case doesn't matter in any alphabet, and other marks do" {
   ] {
     expect address_key(other) != address_key("1.4 Mill Lane")
   }
+
+  expect address_key("St John's") != address_key("St John’s")
+}
+
+test "every letter is the same as its capital and its small form, by any language's rules" {
+  // Turkish and Azerbaijani pair these. Unicode's own pairs are for the other languages.
+  var pairs: List<(Text, Text)> = [("i", "İ"), ("ı", "I")]
+  for code in 0..0x2_0000 {
+    letter = Char.of(code) else continue
+    if not unicode.is_upper(letter) and not unicode.is_lower(letter) { continue }
+    for other in [unicode.upper("{letter}"), unicode.lower("{letter}")] {
+      pairs.push(("{letter}", copy other))
+    }
+  }
+
+  for (a, b) in pairs {
+    for written in [copy b, unicode.nfd(b)] {
+      expect address_key("1 x{a}x") == address_key("1 x{written}x")
+    }
+  }
+}
+
+test "of the Latin letters, only the four i's are i, and rooms' names still tell them apart" {
+  var same = ""
+  for code in 0x41..0x250 {
+    if address_key("{Char(code)}") == address_key("i") { same.push_char(Char(code)) }
+  }
+
+  expect same == "Iiİı"
+  expect name_key("İ") != name_key("i") and name_key("ı") != name_key("I")
 }
 
 const words: [Str] = ["1", "4", "14", "mill", "lane", "milllane", "ln"]
