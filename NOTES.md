@@ -87,7 +87,7 @@ None.
 - If she's told that a change may or may not have been saved, and it was, Undo can take it back. Her next change from the same field or button is stopped once, with a notice that the earlier one was saved.
 - The drawing isn't to scale, and doesn't affect the count. Rooms can't overlap. Removing a room removes its doors. A door that would cover another is drawn aside, on a dashed line, if there's space. A door on a dashed line, and its line, keep clear of rooms' names and occupants and of other doors' figures, where there's space nearby.
 - A printout has the whole floor, however the drawing is zoomed or panned, and the screen stays zoomed as it was.
-- A room can't be added or renamed with another room's name, or with "Outside". Case and the spaces at either end are ignored, and any run of spaces, of any kind, counts as one. A worksheet that already has such names keeps them, and can be edited, copied, submitted and decided. If she removes or renames such a room, Undo can bring it back.
+- A room can't be added or renamed with another room's name, or with "Outside". Case and the spaces at either end are ignored, and any run of spaces, of any kind, counts as one. Unlike in an address, ı and İ aren't i. A worksheet that already has such names keeps them, and can be edited, copied, submitted and decided. If she removes or renames such a room, Undo can bring it back.
 - A worksheet holds up to 60 rooms of 9,999 people, and 120 doors of 1 to 480 inches. An account holds up to 100 worksheets, not counting those that have been approved or denied.
 - "Also at this address" gives the ten most recently changed, and counts the rest. It keeps up without a reload, isn't printed, and is left out if there are none. Her screen has them in the order of "My worksheets", where a decision isn't a change. The inspector's goes by when each was last submitted or decided.
 - She's warned before submitting if another of hers for the address is waiting, even one that's past the first ten. She can still submit.

@@ -1,10 +1,17 @@
 // The other worksheets for an address. Nothing here is given the State, so each screen lists and
 // counts only what its query could open.
+import unicode
 import ../share/plan { name_key }
 import ./worksheet { Status }
 
 // Two addresses are the same if they have the same key.
-pub fn address_key(address: Str) -> Text { name_key(address.replace(",", " ").replace(".", " ")) }
+pub fn address_key(address: Str) -> Text {
+  key = unicode.nfd(name_key(address.replace(",", " ").replace(".", " ")))
+
+  // Which of i, ı, I and İ are a pair depends on the language, so they're all one letter. By now an
+  // İ is an i and then a dot.
+  key.replace("ı", "i").replace("i\u{307}", "i")
+}
 
 pub data OtherWorksheet {
   key id: Text,
