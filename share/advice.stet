@@ -40,6 +40,10 @@ fn widths_to_let_out(floor: Plan, rule: CapacityRule, wanted: Int) -> (List<Sugg
   people = routing.search(floor, lanes + extra_lanes, wanted).people
   var suggestions = List<Suggestion>(), escaped = 0
   for i, door in floor.doors {
+    invariant every it in suggestions {
+      floor.doors.has(it.door) and rule.capacity(it.width) > rule.capacity(it.door.width)
+    }
+
     needed = (people[i] + people[lanes.size + i]).abs()
     if door.to is none { escaped += needed }
     if needed > rule.capacity(door.width) {
@@ -80,6 +84,8 @@ fn with_widths(floor: Plan, suggestions: [Suggestion]) -> Plan {
 // Leaves each door alone if as many would still get out, and no more doors would be critical. One
 // pass will do, since leaving a door alone never makes another less needed.
 fn only_needed(floor: Plan, rule: CapacityRule, suggestions: [Suggestion]) -> List<Suggestion> {
+  claim every it in result { suggestions.has(it) }
+
   var outlook = Outlook(with_widths(floor, suggestions), rule), left_alone = List<Id>()
 
   // The most rebuilding is the first to go, and measuring is the last.

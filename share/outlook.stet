@@ -1,5 +1,6 @@
-// Says whether a floor would do as well with a door narrower. Asking `evacuate` and `critical_doors`
-// about each of 120 doors would hold up every edit, so this keeps its routes and adjusts them.
+// Says whether a floor would do as well with a door narrower. Asking `evacuate` and
+// `critical_doors` about each of 120 doors would hold up every edit, so this keeps its routes and
+// adjusts them.
 import ./capacity { CapacityRule }
 import ./critical { with_share }
 import ./detours { Detours }
@@ -15,8 +16,8 @@ type Check { allowance: Int, at_share: Detours, clear: List<Size> }
 pub fn Outlook.new(floor: Plan, rule: CapacityRule) -> Outlook {
   found = evacuate(floor, rule)
   everyone = Detours(floor, rule, found.passages)
-  (some(allowance), some(share), 0) =
-    (rule.allowance, rule.share, found.stuck) else return Outlook { everyone }
+  (some(allowance), some(share), 0) = (rule.allowance, rule.share, found.stuck)
+    else return Outlook { everyone }
   thinned = with_share(floor, share)
   at_share = Detours(thinned, rule, evacuate(thinned, rule).passages)
   var clear = List<Size>()

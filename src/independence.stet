@@ -54,10 +54,12 @@ pub fn submitting_ignores_others(
   var crowded = with_row(copy db, other_id, other), alone = with_row(copy db, other_id, none)
 
   // allow(lost-edit): It's a dry run, and only the answer matters.
-  with_it = answer(() => worksheets.submit(user, edit crowded, edit tx, id, seen, rounds_seen, note))
+  with_it =
+    answer(() => worksheets.submit(user, edit crowded, edit tx, id, seen, rounds_seen, note))
 
   // allow(lost-edit): So is this.
-  without_it = answer(() => worksheets.submit(user, edit alone, edit tx, id, seen, rounds_seen, note))
+  without_it =
+    answer(() => worksheets.submit(user, edit alone, edit tx, id, seen, rounds_seen, note))
   proof_only(identical(with_it, without_it))
 }
 

@@ -48,7 +48,8 @@ fn attempt(user: User, edit db: State, edit tx: Tx, id: Text, change: Change) {
     :set_premises(edited) => _ = worksheets.set_premises(user, edit db, edit tx, id, edited)
     :duplicate => _ = worksheets.duplicate(user, edit db, edit tx, id)
     :delete(seen) => worksheets.delete(user, edit db, id, seen)
-    :submit(seen, rounds_seen, note) => worksheets.submit(user, edit db, edit tx, id, seen, rounds_seen, note)
+    :submit(seen, rounds_seen, note) =>
+      worksheets.submit(user, edit db, edit tx, id, seen, rounds_seen, note)
   }
 }
 

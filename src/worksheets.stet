@@ -14,6 +14,7 @@ import ./state { State }
 import ./worksheet {
   Application, Faults, Note, Premises, PremisesName, Status, Submission, Worksheet,
 }
+import ./worksheet_rules { newly_decided }
 
 // Anyone can join, so this keeps one account from filling the server. Those that have been approved
 // or denied don't count, since each took an inspector's decision and can never be removed.
@@ -230,10 +231,12 @@ export mutation submit(
   rounds_seen: Int,
   note: Note,
 ) {
-  // There's no submission, and so no return, beyond those that she was shown.
+  // There's no submission, and so no return, beyond those that she was shown. It decides nothing.
   claim if succeeds {
-    (old db).worksheets.row(id) is some(stored)
-      and access.read_own(user, stored)?.submissions.size == rounds_seen
+    (old db).worksheets.row(id) is some(before)
+      and db.worksheets.row(id) is some(after)
+      and access.read_own(user, before)?.submissions.size == rounds_seen
+      and newly_decided(access.read_own(user, before), access.read_own(user, after)) is none
   }
 
   var sheet = access.worksheet_to_edit(db, user, id)

@@ -9,8 +9,8 @@ import ./trail { Step, Trail }
 import ./trial { Trial }
 
 pub helper floor_editor(id: Text, saved: Plan, is_editable: Bool) {
-  // `kept` has only the steps that were saved, so one that fails leaves no trace in it. `hoped` also
-  // has those that are on their way, and is only used while there are some.
+  // `kept` has only the steps that were saved, so one that fails leaves no trace in it. `hoped`
+  // also has those that are on their way, and is only used while there are some.
   var kept = Trail(saved)
   var hoped = Trail(saved)
   var tried = Trial {}
@@ -41,7 +41,9 @@ pub helper floor_editor(id: Text, saved: Plan, is_editable: Bool) {
   pub fn change(made: FloorEdit) {
     edited = made.apply(@floor)
     if made is :measure(door_id, _) { @tried = @tried.without(door_id) }
-    if edited != @floor { take_step(Step { cause: :new_edit, from: @floor, to: edited }) }
+    if edited != @floor {
+      take_step(Step { cause: :new_edit, from: @floor, to: edited })
+    }
   }
 
   pub fn undo() {

@@ -7,7 +7,13 @@ import ../../src/worksheet { Application }
 import ../../src/worksheets
 import ./verdict { people }
 
-pub view SubmitDialog(id: Text, seen: Seen<Application>, rounds_seen: Int, is_another_waiting: Bool, on.close) {
+pub view SubmitDialog(
+  id: Text,
+  seen: Seen<Application>,
+  rounds_seen: Int,
+  is_another_waiting: Bool,
+  on.close,
+) {
   live found = evacuate(seen.value.floor, seen.value.rule)
   live unmeasured = seen.value.floor.doors.count(door => door.width is none)
 
