@@ -12,7 +12,7 @@ pub data Lane { door: Size, capacity: u32, cost: u32 }
 // `people` has a number for each lane, which is signed as in a Passage.
 pub data Routes { people: List<Int>, crowded: List<Id> }
 
-// Gets as many people out as it can, through as few doors as it can.
+// Gets as many people out as it can, with as few crossings of a door as it can.
 pub fn best_routes(floor: Plan, rule: CapacityRule) -> (List<Passage>, List<Id>) {
   Routes { people, crowded } = search(floor, existing_lanes(floor, rule), floor.occupants())
   passages =
