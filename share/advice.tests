@@ -1,9 +1,9 @@
 import ./capacity { starting_rule }
-import ./critical { checking_rule }
-import ./evacuation { Few, Some, one_an_inch, small_floor }
 import ./model
-import ./model { drawn_check, drawn_floor, drawn_open_floor }
-import ./plan { plan_of }
+import ./samples {
+  Few, Some, checking_rule, drawn_check, drawn_floor, drawn_open_floor, one_an_inch, plan_of,
+  small_floor,
+}
 
 fn widths_for(floor: Plan, rule: CapacityRule) -> List<(Int, Int)> {
   Advice(floor, rule).suggestions.map(it => (Int(it.door.id), it.width.units / 100))

@@ -1,11 +1,8 @@
 import random
 import ./capacity { starting_rule }
 import ./model
-import ./model { drawn_check, drawn_floor, drawn_open_floor }
-import ./plan { Door, Inches, plan_of }
-
-// The starting figures, with the check for a second way out.
-pub const checking_rule = CapacityRule { ..starting_rule, allowance: 49, share: 50 }
+import ./plan { Door, Inches }
+import ./samples { checking_rule, drawn_check, drawn_floor, drawn_open_floor, plan_of }
 
 // Each critical door, and how many it would leave inside.
 fn counts(floor: Plan, rule: CapacityRule = checking_rule) -> List<(Int, Int)> {

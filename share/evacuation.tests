@@ -1,7 +1,4 @@
-import ./plan { plan_of }
-
-// Under this rule, a door's width in inches is its capacity.
-pub const one_an_inch = CapacityRule { people: 1, per_width: 1, min_width: 0 }
+import ./samples { Few, Some, one_an_inch, plan_of, small_floor }
 
 fn people_at_each_door(found: Evacuation) -> List<Int> { found.passages.map(it => it.people) }
 
@@ -35,18 +32,6 @@ test "the largest floor is worked out under the most generous rule" {
   doors = List.filled_by(120, i => (i / 2 + 1, i / 2, 480))
   rule = CapacityRule { people: 1_000, per_width: 1, min_width: 0 }
   expect evacuate(plan_of(List.filled(60, 9_999), doors), rule).escaped == 599_940
-}
-
-pub type Few = Int where 0 <= it <= 5
-pub type Some = Int where 0 <= it <= 40
-
-// Makes a floor of five rooms from generated numbers, leaving out any door that makes no sense.
-pub fn small_floor(occupants: [Some; 5], doors: [(Few, Few, Some)]) -> Plan {
-  sensible = doors[..min(doors.size, 12)].filter(((from, to, _)) => from != 0 and from != to)
-  plan_of(
-    occupants.map(it => Int(it)),
-    sensible.map(((from, to, width)) => (Int(from), Int(to), Int(width))),
-  )
 }
 
 // The slow model tries every group of rooms, and finds the one whose doors fall furthest short.

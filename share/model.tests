@@ -1,61 +1,7 @@
 // A slow model of a report, written from NOTES.md. It searches for no routes, and calls none of the
 // code that it checks. It just tries every group of rooms.
-import random
 import ./capacity { CapacityRule }
-import ./plan { Door, Id, Inches, Plan, Room, Width, plan_of }
-
-// Draws a floor whose ids are in no order. The numbers are small, so that doors are often just
-// full.
-pub fn drawn_floor(seed: Int, max_rooms: Int, max_doors: Int) -> Plan {
-  var rng = random.new(seed)
-  var ids = List.filled_by(120, i => Id(i + 1))
-  rng.shuffle(edit ids)
-  blank = plan_of(List.filled(1 + rng.below(max_rooms), 0), [])
-  var rooms = List<Room>(), doors = List<Door>()
-  for i, room in blank.rooms {
-    rooms.push(Room { ..room, id: ids[i], occupants: rng.below(9) })
-  }
-
-  for i in 0..rng.below(max_doors + 1) {
-    from = rooms[rng.below(rooms.size)].id
-    to = rooms.get(rng.below(rooms.size + 1))?.id
-    width = Width.of(Inches.units(50 * rng.below(12)))
-    doors.push(Door { id: ids[119 - i], from, to: if to == from { none } else { to }, width })
-  }
-
-  Plan { rooms, doors }
-}
-
-// Under the second, some doors are too narrow, and most capacities are rounded down.
-pub const drawn_rules: List<CapacityRule> = [
-  CapacityRule { people: 1, per_width: 1, min_width: 0 },
-  CapacityRule { people: 3, per_width: 2, min_width: 2 },
-]
-
-// One of those rules, with a small allowance and any share.
-pub fn drawn_check(seed: Int) -> CapacityRule {
-  var rng = random.new(seed ^ 1)
-  CapacityRule { ..drawn_rules[rng.below(2)], allowance: rng.below(5), share: 1 + rng.below(100) }
-}
-
-// Few drawn floors let everyone out. In this one, each room has a door to an earlier one or to the
-// outside that's wide enough under both rules, and another of any kind.
-pub fn drawn_open_floor(seed: Int, max_rooms: Int) -> Plan {
-  var rng = random.new(seed)
-  var occupants = List<Int>(), doors = List<(Int, Int, Int)>()
-  for _ in 0..=rng.below(max_rooms) { occupants.push(rng.below(8)) }
-  var loads = List.filled(occupants.size + 1, 0)
-  for room in reverse 1..=occupants.size {
-    (next, other) = (rng.below(room), rng.below(occupants.size + 1))
-    loads[room] += occupants[room - 1]
-    loads[next] += loads[room]
-    doors.push((room, next, max(loads[room], 2) + rng.below(4)))
-    doors.push((room, if other == room { 0 } else { other }, rng.below(7)))
-  }
-
-  floor = plan_of(occupants, doors)
-  Plan { rooms: floor.rooms.reversed(), doors: floor.doors.reversed() }
-}
+import ./plan { Door, Id, Inches, Plan, Room, Width }
 
 fn serves(rule: CapacityRule, door: Door) -> Int {
   hundredths = door.width?.units else 0

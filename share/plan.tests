@@ -1,25 +1,5 @@
 import random
-
-// Builds a plan from each room's occupants, and each door's two rooms and width in inches. Rooms
-// and doors are numbered from 1, and room 0 is the outside. A width of 0 is unmeasured.
-pub fn plan_of(occupants: [Int], doors: [(Int, Int, Int)]) -> Plan {
-  var built = Plan {}
-  for i, count in occupants {
-    area = Area { left: i % 8 * 8, top: i / 8 * 6, width: 8, height: 6 }
-    built.rooms.push(Room { id: i + 1, name: "Room {i + 1}", occupants: count, area })
-  }
-
-  for i, (from, to, inches) in doors {
-    built.doors.push(Door {
-      id: i + 1,
-      from,
-      to: Id.of(to),
-      width: Width.of(Inches.units(inches * 100)),
-    })
-  }
-
-  built
-}
+import ./samples { plan_of }
 
 expect inches_text(30) == "30 in"
   and inches_text(35.5) == "35.5 in"

@@ -1,7 +1,6 @@
-import ./evacuation { Few, Some, one_an_inch, small_floor }
 import ./model
-import ./model { Crowd, drawn_floor, drawn_rules }
-import ./plan { plan_of }
+import ./model { Crowd }
+import ./samples { Few, Some, drawn_floor, drawn_rules, one_an_inch, plan_of, small_floor }
 
 // Gives each bottleneck's rooms, its limiting doors and its shortfall.
 fn bottlenecks_of(floor: Plan) -> List<(List<Int>, List<Int>, Int)> {

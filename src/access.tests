@@ -2,7 +2,7 @@ import calls { Edit, Seen }
 import server/access_test { Customer }
 import server/scenarios { Reply, TestClient, anonymous, checkpoint }
 import server/two_worlds
-import ../share/critical { checking_rule }
+import ../share/samples { checking_rule, hall_for }
 import ./account { joined, mailed_code, signed_in }
 import ./capacity_rules { set_rule }
 import ./main { play }
@@ -10,7 +10,7 @@ import ./office { Tray, filed, rule_on }
 import ./people { invited }
 import ./reset
 import ./worksheet { Premises }
-import ./worksheets { application_of, drafted, hall_for, premises, send_in }
+import ./worksheets { application_of, drafted, premises, send_in }
 
 // This fails if a user can see or change what's another's, or use what's only for staff. It finds
 // each export by itself. What the app is meant to share is listed here.

@@ -2,7 +2,7 @@ import tasks
 import test_tabs { css, role, wait }
 import server/scenarios { TestClient, kill, start }
 import ../share/capacity { starting_rule }
-import ../share/critical { checking_rule }
+import ../share/samples { checking_rule, strict_rule }
 import ./account { joined, signed_in }
 import ./main { play }
 import ./people { invited }
@@ -17,8 +17,6 @@ pub fn ready_to_approve(take inspector: TestClient) -> TestClient {
   set_rule(inspector, starting_rule)
   inspector
 }
-
-pub const strict_rule = CapacityRule { people: 50, per_width: 22, min_width: 30 }
 
 test "an applicant can read the rule, but not set it" with scenarios, test_tabs {
   play(() => {

@@ -2,11 +2,12 @@
 import test_tabs { BrowserTab, css, role, wait }
 import server/scenarios
 import ../share/area { Area }
-import ../share/plan { Door, Plan, Room, RoomName, Stamp, Width, plan_of }
+import ../share/plan { Door, Plan, Room, RoomName, Stamp, Width }
+import ../share/samples { hall_for, plan_of }
 import ./account { joined }
 import ./main { play }
+import ./worksheets { application_of, drafted, save }
 import ./workspace { open_example, verdict }
-import ./worksheets { application_of, drafted, hall_for, save }
 
 with scenarios, test_tabs
 

@@ -2,15 +2,16 @@
 import test_tabs { css, wait }
 import server/scenarios
 import ../share/capacity { CapacityRule, starting_rule }
-import ../share/plan { Door, Room, plan_of }
+import ../share/plan { Door, Room }
+import ../share/samples { hall_for, plan_of, strict_rule }
 import ./account { joined, signed_in }
-import ./capacity_rules { ready_to_approve, set_rule, strict_rule }
+import ./capacity_rules { ready_to_approve, set_rule }
 import ./main { play }
 import ./office { filed, rule_on }
 import ./people { invited }
-import ./workspace { verdict }
 import ./worksheet { Outcome }
-import ./worksheets { drafted, hall_for, save, send_in }
+import ./worksheets { drafted, save, send_in }
+import ./workspace { verdict }
 
 with scenarios, test_tabs
 

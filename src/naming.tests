@@ -2,12 +2,13 @@
 import test_tabs { css }
 import server/scenarios
 import ../share/plan { Plan, RoomName }
+import ../share/samples { floor_with }
 import ./account { joined, signed_in }
 import ./capacity_rules { ready_to_approve }
 import ./editing { add_room, enter, pick }
 import ./main { play }
 import ./office { rule_on }
-import ./old_rows { drafted_earlier, floor_with, play_with_old_rows }
+import ./old_rows { drafted_earlier, play_with_old_rows }
 import ./worksheets { application_of, drafted, save, send_in }
 
 with scenarios, test_tabs

@@ -1,13 +1,13 @@
 import tasks
 import server/scenarios { TestClient, kill, start, wait }
 import ../share/capacity { starting_rule }
-import ../share/critical { checking_rule }
+import ../share/samples { checking_rule, hall_for, strict_rule }
 import ./account { joined, signed_in }
-import ./capacity_rules { ready_to_approve, set_rule, strict_rule }
+import ./capacity_rules { ready_to_approve, set_rule }
 import ./main { play }
 import ./people { invited }
 import ./worksheet { PremisesName }
-import ./worksheets { application_of, drafted, hall_for, save, send_in }
+import ./worksheets { application_of, drafted, save, send_in }
 
 with scenarios
 

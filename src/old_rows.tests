@@ -6,19 +6,13 @@ import server/private_rows { Private }
 import server/saved_state
 import server/scenarios { TestClient, start }
 import server/verbs { Verbs }
-import ../share/plan { Plan, RoomName, plan_of }
+import ../share/plan { Plan, RoomName }
+import ../share/samples { floor_with }
 import ./main
 import ./routes
 import ./state { database }
 import ./worksheet { Worksheet }
 import ./worksheets { premises }
-
-// Each room has 10 people and a 36-inch exit.
-pub fn floor_with(names: [RoomName]) -> Plan {
-  var floor = plan_of(List.filled(names.size, 10), List.filled_by(names.size, i => (i + 1, 0, 36)))
-  for i, name in names { floor.rooms[i].name = name }
-  floor
-}
 
 data Planted is Json { names: List<RoomName> }
 

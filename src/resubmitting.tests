@@ -3,7 +3,7 @@
 import random
 import test_tabs { BrowserTab, css }
 import server/scenarios { TestClient, wait }
-import ../share/plan { plan_of }
+import ../share/samples { plan_of }
 import ./account { joined, signed_in }
 import ./editing { add_room, enter, pick }
 import ./main { play }

@@ -3,16 +3,16 @@ import random
 import test_tabs { BrowserTab, css, wait }
 import unicode
 import server/scenarios { TestClient, kill, start }
-import ../share/critical { checking_rule }
-import ../share/plan { Plan, name_key, plan_of }
+import ../share/plan { Plan, name_key }
+import ../share/samples { checking_rule, plan_of }
 import ./account { joined, signed_in }
 import ./capacity_rules { set_rule }
 import ./editing { enter, pick }
 import ./main { play }
 import ./office { rule_on }
 import ./worksheet { Address, Outcome, Premises, PremisesName }
-import ./workspace { verdict }
 import ./worksheets { application_of, save, send_in }
+import ./workspace { verdict }
 
 const mill_lane: Address = "14 Mill Lane, ground floor"
 

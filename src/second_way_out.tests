@@ -2,16 +2,16 @@
 import test_tabs { BoundingBox, BrowserTab, css, wait }
 import server/scenarios
 import ../share/capacity { CapacityRule, starting_rule }
-import ../share/critical { checking_rule }
-import ../share/plan { Door, Id, Plan, plan_of }
+import ../share/plan { Door, Id, Plan }
+import ../share/samples { checking_rule, hall_for, plan_of }
 import ./account { joined, signed_in }
 import ./capacity_rules { set_rule }
 import ./editing { add_room, enter, pick }
 import ./example
 import ./main { play }
 import ./office { filed, rule_on }
+import ./worksheets { drafted, send_in }
 import ./workspace { verdict }
-import ./worksheets { drafted, hall_for, send_in }
 
 with scenarios, test_tabs
 

@@ -1,9 +1,8 @@
 // These tests break each rule in `State.rules` on purpose. The mutations never do, so nothing else
 // would notice if a rule were weakened or removed.
-import ../share/critical { checking_rule }
-import ./capacity_rules { strict_rule }
+import ../share/samples { checking_rule, hall_for, strict_rule }
 import ./worksheet { Decision, Outcome, Submission }
-import ./worksheets { hall_for, premises }
+import ./worksheets { premises }
 
 fn allows(user_id: Str, role: Role, before: State, after: State) -> Bool {
   var tx = saved_state.fake_tx(user_id, Moment.epoch(), role.rank())

@@ -1,15 +1,15 @@
 // An applicant submits a worksheet through the page, and hears back.
 import test_tabs { BrowserTab, css, wait }
 import server/scenarios { TestClient }
-import ../share/plan { plan_of }
+import ../share/samples { hall_for, plan_of, strict_rule }
 import ./account { joined, signed_in }
-import ./capacity_rules { set_rule, strict_rule }
+import ./capacity_rules { set_rule }
 import ./editing { enter, pick }
 import ./main { play }
 import ./office { filed, rule_on }
 import ./people { invited }
+import ./worksheets { application_of, drafted, send_in }
 import ./workspace { open_example, verdict }
-import ./worksheets { application_of, drafted, hall_for, send_in }
 
 with scenarios, test_tabs
 

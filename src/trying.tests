@@ -3,13 +3,14 @@ import random
 import test_server { NetworkMode }
 import test_tabs { BrowserTab, css, wait }
 import server/scenarios { TestClient }
-import ../share/plan { Plan, plan_of }
+import ../share/plan { Plan }
+import ../share/samples { hall_for, plan_of }
 import ./account { joined, signed_in }
 import ./editing { add_room, enter, pick }
 import ./main { play }
-import ./workspace { verdict }
-import ./worksheets { application_of, drafted, hall_for, save, send_in }
 import ./office { rule_on }
+import ./worksheets { application_of, drafted, save, send_in }
+import ./workspace { verdict }
 
 with scenarios, test_tabs
 

@@ -4,12 +4,13 @@ import test_server
 import test_tabs { BrowserTab, css, role, wait }
 import server/scenarios { TestClient, kill, start }
 import ../share/plan { Room }
+import ../share/samples { hall_for }
 import ./account { joined, sign_in_by_form, signed_in }
 import ./editing { enter, pick }
 import ./example
 import ./main { play }
+import ./worksheets { application_of, drafted, save }
 import ./workspace { verdict }
-import ./worksheets { application_of, drafted, hall_for, save }
 
 with scenarios, test_tabs
 

@@ -2,13 +2,13 @@
 import test_tabs { css, wait }
 import server/scenarios { TestClient }
 import ../share/capacity { CapacityRule, starting_rule }
-import ../share/critical { checking_rule }
+import ../share/samples { checking_rule, hall_for, strict_rule }
 import ./account { joined, signed_in }
-import ./capacity_rules { ready_to_approve, set_rule, strict_rule }
+import ./capacity_rules { ready_to_approve, set_rule }
 import ./main { play }
 import ./office { Tray, filed, rule_on }
 import ./worksheet { Outcome }
-import ./worksheets { drafted, hall_for }
+import ./worksheets { drafted }
 import ./workspace { verdict }
 
 with scenarios, test_tabs

@@ -1,8 +1,8 @@
 import test_tabs { css, wait }
 import server/scenarios { TestClient, anonymous, kill, start }
-import ../share/plan { plan_of }
+import ../share/samples { hall_for, strict_rule }
 import ./account { joined, signed_in }
-import ./capacity_rules { ready_to_approve, set_rule, strict_rule }
+import ./capacity_rules { ready_to_approve, set_rule }
 import ./main { play }
 import ./office { filed, rule_on }
 import ./worksheet { Outcome }
@@ -28,9 +28,6 @@ pub fn send_in(client: TestClient, id: Str, note: Note = "") {
   OwnWorksheet { application, history: rounds, .. } = client.send(Server.worksheets.open(id))
   client.send(Server.worksheets.submit(id, Seen.of(application), rounds.size, note))
 }
-
-// A room with one 36-inch exit, which serves 180 under the starting rule.
-pub fn hall_for(occupants: Int) -> Plan { plan_of([occupants], [(1, 0, 36)]) }
 
 fn listed_names(client: TestClient) -> List<Text> {
   client.send(Server.worksheets.list()).map(it => "{it.application.premises.name}")

@@ -1,11 +1,11 @@
 // These read back what a worksheet shows, and compare it with figures that were worked out by hand.
 import test_tabs { BrowserTab, css, wait }
 import server/scenarios
-import ../share/plan { plan_of }
+import ../share/samples { hall_for, plan_of, strict_rule }
 import ./account { joined, signed_in }
-import ./capacity_rules { set_rule, strict_rule }
+import ./capacity_rules { set_rule }
 import ./main { play }
-import ./worksheets { drafted, hall_for }
+import ./worksheets { drafted }
 
 with scenarios, test_tabs
 

@@ -1,6 +1,5 @@
-import ../../../share/evacuation { Few, Some, small_floor }
-import ../../../share/model { drawn_floor }
-import ../../../share/plan { Room, plan_of }
+import ../../../share/plan { Room }
+import ../../../share/samples { Few, Some, drawn_floor, plan_of, small_floor }
 
 // These rooms are 8 wide and 6 high, in rows of eight from (0, 0).
 fn places(floor: Plan) -> List<(F64, F64)> { door_spots(floor).map(it => (it.at.x, it.at.y)) }

@@ -1,6 +1,5 @@
 import ../../../share/capacity { starting_rule }
-import ../../../share/model { drawn_floor }
-import ../../../share/plan { plan_of }
+import ../../../share/samples { drawn_floor, plan_of }
 
 // How many times a tag or a line is on a room's label or another tag.
 fn obscured(floor: Plan, spots: [DoorSpot]) -> Int {
