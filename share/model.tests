@@ -1,7 +1,7 @@
 // A slow model of a report, written from NOTES.md. It searches for no routes, and calls none of the
 // code that it checks. It just tries every group of rooms.
 import ./capacity { CapacityRule }
-import ./plan { Door, Id, Inches, Plan, Room, Width }
+import ./plan { Door, Id, Plan, Room }
 
 fn serves(rule: CapacityRule, door: Door) -> Int {
   hundredths = door.width?.units else 0

@@ -3,14 +3,16 @@ import server/access_test { Customer }
 import server/scenarios { Reply, TestClient, anonymous, checkpoint }
 import server/two_worlds
 import ../share/samples { checking_rule, hall_for }
-import ./account { joined, mailed_code, signed_in }
-import ./capacity_rules { set_rule }
+import ./helpers/accounts { invited, joined, mailed_code, signed_in }
+import ./helpers/server_calls {
+  application_of, drafted, filed, premises, rule_on, send_in, set_rule,
+}
 import ./main { play }
-import ./office { Tray, filed, rule_on }
-import ./people { invited }
+import ./office { Tray }
+import ./people
 import ./reset
 import ./worksheet { Premises }
-import ./worksheets { application_of, drafted, premises, send_in }
+import ./worksheets
 
 // This fails if a user can see or change what's another's, or use what's only for staff. It finds
 // each export by itself. What the app is meant to share is listed here.

@@ -3,20 +3,9 @@ import test_tabs { css, role, wait }
 import server/scenarios { TestClient, kill, start }
 import ../share/capacity { starting_rule }
 import ../share/samples { checking_rule, strict_rule }
-import ./account { joined, signed_in }
+import ./helpers/accounts { invited, joined, signed_in }
+import ./helpers/server_calls { ready_to_approve, set_rule }
 import ./main { play }
-import ./people { invited }
-
-pub fn set_rule(inspector: TestClient, rule: CapacityRule) {
-  current = inspector.send(Server.capacity_rules.book()).current
-  _ = inspector.send(Server.capacity_rules.set(Edit.of(current, rule)))
-}
-
-// Sets the starting figures as the office's rule, so that worksheets can be approved.
-pub fn ready_to_approve(take inspector: TestClient) -> TestClient {
-  set_rule(inspector, starting_rule)
-  inspector
-}
 
 test "an applicant can read the rule, but not set it" with scenarios, test_tabs {
   play(() => {

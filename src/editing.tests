@@ -4,28 +4,12 @@ import server/scenarios
 import ../share/area { Area }
 import ../share/plan { Door, Plan, Room, RoomName, Stamp, Width }
 import ../share/samples { hall_for, plan_of }
-import ./account { joined }
+import ./helpers/accounts { joined }
+import ./helpers/screens { add_room, enter, open_example, pick, verdict }
+import ./helpers/server_calls { application_of, drafted, save }
 import ./main { play }
-import ./worksheets { application_of, drafted, save }
-import ./workspace { open_example, verdict }
 
 with scenarios, test_tabs
-
-pub fn add_room(tab: BrowserTab, name: Str, occupants: Str, leads_to: Str, width: Str) {
-  tab.click("Add a room")
-  tab.type("Room name", name)
-  tab.type("Most people in it at once", occupants)
-  tab.type("Door leads to", leads_to)
-  tab.type("Clear width in inches", width)
-  tab.click("Add room")
-}
-
-pub fn enter(tab: BrowserTab, field: Str, text: Str) {
-  tab.type(role(:field, field), text)
-  tab.press("enter")
-}
-
-pub fn pick(tab: BrowserTab, name: Str) { tab.click(css("td button", text: name)) }
 
 test "an applicant enters a floor from nothing, and it's saved as she goes" {
   play(() => {

@@ -4,14 +4,13 @@ import server/scenarios
 import ../share/capacity { CapacityRule, starting_rule }
 import ../share/plan { Door, Room }
 import ../share/samples { hall_for, plan_of, strict_rule }
-import ./account { joined, signed_in }
-import ./capacity_rules { ready_to_approve, set_rule }
+import ./helpers/accounts { invited, joined, signed_in }
+import ./helpers/screens { verdict }
+import ./helpers/server_calls { drafted, filed, ready_to_approve, rule_on, save, send_in, set_rule }
 import ./main { play }
-import ./office { filed, rule_on }
-import ./people { invited }
+import ./office
 import ./worksheet { Outcome }
-import ./worksheets { drafted, save, send_in }
-import ./workspace { verdict }
+import ./worksheets
 
 with scenarios, test_tabs
 

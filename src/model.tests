@@ -5,14 +5,14 @@ import random
 import server/scenarios { TestClient, kill, start }
 import ../share/capacity { CapacityRule, starting_rule }
 import ../share/samples { checking_rule, hall_for, strict_rule }
-import ./account { joined, signed_in }
-import ./capacity_rules { set_rule }
+import ./capacity_rules
+import ./helpers/accounts { invited, joined, signed_in }
+import ./helpers/server_calls { drafted, set_rule }
 import ./main { play }
 import ./office { Reviewed, Tray }
-import ./people { invited }
 import ./same_address { Others }
 import ./worksheet { Application, Outcome, Premises, Status }
-import ./worksheets { OwnWorksheet, drafted }
+import ./worksheets { OwnWorksheet }
 
 type Person = ann | ida | admin  // Only Ann isn't an inspector.
 

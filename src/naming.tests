@@ -3,13 +3,12 @@ import test_tabs { css }
 import server/scenarios
 import ../share/plan { Plan, RoomName }
 import ../share/samples { floor_with }
-import ./account { joined, signed_in }
-import ./capacity_rules { ready_to_approve }
-import ./editing { add_room, enter, pick }
+import ./helpers/accounts { joined, signed_in }
+import ./helpers/old_rows { drafted_earlier, play_with_old_rows }
+import ./helpers/screens { add_room, enter, pick }
+import ./helpers/server_calls { application_of, drafted, ready_to_approve, rule_on, save, send_in }
 import ./main { play }
-import ./office { rule_on }
-import ./old_rows { drafted_earlier, play_with_old_rows }
-import ./worksheets { application_of, drafted, save, send_in }
+import ./worksheets
 
 with scenarios, test_tabs
 

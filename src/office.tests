@@ -2,28 +2,15 @@ import tasks
 import server/scenarios { TestClient, kill, start, wait }
 import ../share/capacity { starting_rule }
 import ../share/samples { checking_rule, hall_for, strict_rule }
-import ./account { joined, signed_in }
-import ./capacity_rules { ready_to_approve, set_rule }
+import ./helpers/accounts { invited, joined, signed_in }
+import ./helpers/server_calls {
+  application_of, drafted, filed, ready_to_approve, rule_on, save, send_in, set_rule,
+}
 import ./main { play }
-import ./people { invited }
-import ./worksheet { PremisesName }
-import ./worksheets { application_of, drafted, save, send_in }
+import ./people
+import ./worksheets
 
 with scenarios
-
-// Returns the id of a worksheet that's waiting. Its one exit serves 180, or 81 under `strict_rule`.
-pub fn filed(client: TestClient, occupants: Int, name: PremisesName = "Studio") -> Text {
-  id = drafted(client, hall_for(occupants), name: name)
-  send_in(client, id)
-  id
-}
-
-pub fn rule_on(inspector: TestClient, id: Str, outcome: Outcome, note: Note = "Noted.") {
-  Case { round, rule_in_force, .. } = inspector.send(Server.office.open(id))
-  inspector.send(
-    Server.office.decide(id, Seen.of(Reviewed { round, rule_in_force }), outcome, note)
-  )
-}
 
 fn seen_round(round: Int) -> Seen<Reviewed> {
   Seen.of(Reviewed { round, rule_in_force: starting_rule })

@@ -2,9 +2,10 @@
 import random
 import test_tabs { BrowserTab, css, wait }
 import server/scenarios
-import ./account { joined, signed_in }
+import ./helpers/accounts { joined, signed_in }
+import ./helpers/server_calls { send_in }
 import ./main { play }
-import ./worksheets { send_in }
+import ./worksheets
 
 with scenarios, test_tabs
 

@@ -4,11 +4,10 @@ import random
 import test_tabs { BrowserTab, css }
 import server/scenarios { TestClient, wait }
 import ../share/samples { plan_of }
-import ./account { joined, signed_in }
-import ./editing { add_room, enter, pick }
+import ./helpers/accounts { joined, signed_in }
+import ./helpers/screens { add_room, enter, pick }
+import ./helpers/server_calls { drafted, rule_on, send_in }
 import ./main { play }
-import ./office { rule_on }
-import ./worksheets { drafted, send_in }
 
 with scenarios, test_tabs
 

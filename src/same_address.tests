@@ -5,14 +5,12 @@ import unicode
 import server/scenarios { TestClient, kill, start }
 import ../share/plan { Plan, name_key }
 import ../share/samples { checking_rule, plan_of }
-import ./account { joined, signed_in }
-import ./capacity_rules { set_rule }
-import ./editing { enter, pick }
+import ./helpers/accounts { joined, signed_in }
+import ./helpers/screens { enter, pick, verdict }
+import ./helpers/server_calls { application_of, rule_on, save, send_in, set_rule }
 import ./main { play }
-import ./office { rule_on }
 import ./worksheet { Address, Outcome, Premises, PremisesName }
-import ./worksheets { application_of, save, send_in }
-import ./workspace { verdict }
+import ./worksheets
 
 const mill_lane: Address = "14 Mill Lane, ground floor"
 

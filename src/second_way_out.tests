@@ -4,14 +4,11 @@ import server/scenarios
 import ../share/capacity { CapacityRule, starting_rule }
 import ../share/plan { Door, Id, Plan }
 import ../share/samples { checking_rule, hall_for, plan_of }
-import ./account { joined, signed_in }
-import ./capacity_rules { set_rule }
-import ./editing { add_room, enter, pick }
 import ./example
+import ./helpers/accounts { joined, signed_in }
+import ./helpers/screens { add_room, enter, pick, verdict }
+import ./helpers/server_calls { drafted, filed, rule_on, send_in, set_rule }
 import ./main { play }
-import ./office { filed, rule_on }
-import ./worksheets { drafted, send_in }
-import ./workspace { verdict }
 
 with scenarios, test_tabs
 

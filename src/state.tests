@@ -1,8 +1,8 @@
 // These tests break each rule in `State.rules` on purpose. The mutations never do, so nothing else
 // would notice if a rule were weakened or removed.
 import ../share/samples { checking_rule, hall_for, strict_rule }
+import ./helpers/server_calls { premises }
 import ./worksheet { Decision, Outcome, Submission }
-import ./worksheets { premises }
 
 fn allows(user_id: Str, role: Role, before: State, after: State) -> Bool {
   var tx = saved_state.fake_tx(user_id, Moment.epoch(), role.rank())

@@ -2,14 +2,12 @@
 import test_tabs { BrowserTab, css, wait }
 import server/scenarios { TestClient }
 import ../share/samples { hall_for, plan_of, strict_rule }
-import ./account { joined, signed_in }
-import ./capacity_rules { set_rule }
-import ./editing { enter, pick }
+import ./helpers/accounts { invited, joined, signed_in }
+import ./helpers/screens { enter, open_example, pick, verdict }
+import ./helpers/server_calls { application_of, drafted, filed, rule_on, send_in, set_rule }
 import ./main { play }
-import ./office { filed, rule_on }
-import ./people { invited }
-import ./worksheets { application_of, drafted, send_in }
-import ./workspace { open_example, verdict }
+import ./office
+import ./worksheets
 
 with scenarios, test_tabs
 

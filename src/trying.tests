@@ -5,12 +5,11 @@ import test_tabs { BrowserTab, css, wait }
 import server/scenarios { TestClient }
 import ../share/plan { Plan }
 import ../share/samples { hall_for, plan_of }
-import ./account { joined, signed_in }
-import ./editing { add_room, enter, pick }
+import ./helpers/accounts { joined, signed_in }
+import ./helpers/screens { add_room, enter, pick, verdict }
+import ./helpers/server_calls { application_of, drafted, rule_on, save, send_in }
 import ./main { play }
-import ./office { rule_on }
-import ./worksheets { application_of, drafted, save, send_in }
-import ./workspace { verdict }
+import ./office
 
 with scenarios, test_tabs
 

@@ -5,12 +5,13 @@ import test_tabs { BrowserTab, css, role, wait }
 import server/scenarios { TestClient, kill, start }
 import ../share/plan { Room }
 import ../share/samples { hall_for }
-import ./account { joined, sign_in_by_form, signed_in }
-import ./editing { enter, pick }
+import ./account
 import ./example
+import ./helpers/accounts { joined, sign_in_by_form, signed_in }
+import ./helpers/screens { enter, pick, verdict }
+import ./helpers/server_calls { application_of, drafted, save }
 import ./main { play }
-import ./worksheets { application_of, drafted, save }
-import ./workspace { verdict }
+import ./worksheets
 
 with scenarios, test_tabs
 

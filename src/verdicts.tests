@@ -3,13 +3,12 @@ import test_tabs { css, wait }
 import server/scenarios { TestClient }
 import ../share/capacity { CapacityRule, starting_rule }
 import ../share/samples { checking_rule, hall_for, strict_rule }
-import ./account { joined, signed_in }
-import ./capacity_rules { ready_to_approve, set_rule }
+import ./helpers/accounts { joined, signed_in }
+import ./helpers/screens { verdict }
+import ./helpers/server_calls { drafted, filed, ready_to_approve, rule_on, set_rule }
 import ./main { play }
-import ./office { Tray, filed, rule_on }
+import ./office { Tray }
 import ./worksheet { Outcome }
-import ./worksheets { drafted }
-import ./workspace { verdict }
 
 with scenarios, test_tabs
 

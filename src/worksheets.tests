@@ -1,33 +1,12 @@
 import test_tabs { css, wait }
 import server/scenarios { TestClient, anonymous, kill, start }
 import ../share/samples { hall_for, strict_rule }
-import ./account { joined, signed_in }
-import ./capacity_rules { ready_to_approve, set_rule }
+import ./helpers/accounts { joined, signed_in }
+import ./helpers/server_calls {
+  application_of, drafted, filed, premises, ready_to_approve, rule_on, save, send_in, set_rule,
+}
 import ./main { play }
-import ./office { filed, rule_on }
 import ./worksheet { Outcome }
-
-pub fn premises(name: PremisesName) -> Premises { Premises { name, address: "14 Mill Lane" } }
-
-pub fn application_of(client: TestClient, id: Str) -> Application {
-  client.send(Server.worksheets.open(id)).application
-}
-
-pub fn save(client: TestClient, id: Str, floor: Plan) {
-  client.send(Server.worksheets.save_floor(id, application_of(client, id).floor, floor))
-}
-
-// Returns the id of a new worksheet that has this floor.
-pub fn drafted(client: TestClient, floor: Plan, name: PremisesName = "Studio") -> Text {
-  id = client.send(Server.worksheets.create(premises(name)))
-  save(client, id, floor)
-  id
-}
-
-pub fn send_in(client: TestClient, id: Str, note: Note = "") {
-  OwnWorksheet { application, history: rounds, .. } = client.send(Server.worksheets.open(id))
-  client.send(Server.worksheets.submit(id, Seen.of(application), rounds.size, note))
-}
 
 fn listed_names(client: TestClient) -> List<Text> {
   client.send(Server.worksheets.list()).map(it => "{it.application.premises.name}")

@@ -1,22 +1,13 @@
 // These read back what a worksheet shows, and compare it with figures that were worked out by hand.
-import test_tabs { BrowserTab, css, wait }
+import test_tabs { css, wait }
 import server/scenarios
 import ../share/samples { hall_for, plan_of, strict_rule }
-import ./account { joined, signed_in }
-import ./capacity_rules { set_rule }
+import ./helpers/accounts { joined, signed_in }
+import ./helpers/screens { open_example, verdict }
+import ./helpers/server_calls { drafted, set_rule }
 import ./main { play }
-import ./worksheets { drafted }
 
 with scenarios, test_tabs
-
-pub fn open_example() -> BrowserTab {
-  tab = joined("ann").open_tab("/")
-  tab.click("Try an example studio")
-  tab
-}
-
-// The headline, and then the occupants, those who get out and those who are left.
-pub fn verdict(tab: BrowserTab) -> List<Text> { tab.texts(css(".verdict h2, .verdict dd")) }
 
 test "the example's figures are right for every door and room" {
   play(() => {

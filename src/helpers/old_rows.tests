@@ -6,13 +6,13 @@ import server/private_rows { Private }
 import server/saved_state
 import server/scenarios { TestClient, start }
 import server/verbs { Verbs }
-import ../share/plan { Plan, RoomName }
-import ../share/samples { floor_with }
-import ./main
-import ./routes
-import ./state { database }
-import ./worksheet { Worksheet }
-import ./worksheets { premises }
+import ../../share/plan { RoomName }
+import ../../share/samples { floor_with }
+import ../main
+import ../routes
+import ../state { database }
+import ../worksheet { Worksheet }
+import ./server_calls { premises }
 
 data Planted is Json { names: List<RoomName> }
 

@@ -1,0 +1,35 @@
+// Opening a worksheet's screen, using it and reading it.
+import test_tabs { BrowserTab, css, role }
+import server/scenarios
+import ./accounts { joined }
+
+// ## Opening
+
+pub fn open_example() -> BrowserTab {
+  tab = joined("ann").open_tab("/")
+  tab.click("Try an example studio")
+  tab
+}
+
+// ## Using
+
+pub fn pick(tab: BrowserTab, name: Str) { tab.click(css("td button", text: name)) }
+
+pub fn enter(tab: BrowserTab, field: Str, text: Str) {
+  tab.type(role(:field, field), text)
+  tab.press("enter")
+}
+
+pub fn add_room(tab: BrowserTab, name: Str, occupants: Str, leads_to: Str, width: Str) {
+  tab.click("Add a room")
+  tab.type("Room name", name)
+  tab.type("Most people in it at once", occupants)
+  tab.type("Door leads to", leads_to)
+  tab.type("Clear width in inches", width)
+  tab.click("Add room")
+}
+
+// ## Reading
+
+// The headline, and then the occupants, those who get out and those who are left.
+pub fn verdict(tab: BrowserTab) -> List<Text> { tab.texts(css(".verdict h2, .verdict dd")) }

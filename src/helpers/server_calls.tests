@@ -1,0 +1,61 @@
+// What applicants and inspectors do, as calls to the server with no page.
+import calls { Edit, Seen }
+import server/scenarios { TestClient }
+import ../../share/capacity { CapacityRule, starting_rule }
+import ../../share/plan { Plan }
+import ../../share/samples { hall_for }
+import ../capacity_rules
+import ../office { Case, Reviewed }
+import ../worksheet { Application, Note, Outcome, Premises, PremisesName }
+import ../worksheets { OwnWorksheet }
+
+// ## Applicants
+
+pub fn premises(name: PremisesName) -> Premises { Premises { name, address: "14 Mill Lane" } }
+
+pub fn application_of(client: TestClient, id: Str) -> Application {
+  client.send(Server.worksheets.open(id)).application
+}
+
+pub fn save(client: TestClient, id: Str, floor: Plan) {
+  client.send(Server.worksheets.save_floor(id, application_of(client, id).floor, floor))
+}
+
+// Returns the id of a new worksheet that has this floor.
+pub fn drafted(client: TestClient, floor: Plan, name: PremisesName = "Studio") -> Text {
+  id = client.send(Server.worksheets.create(premises(name)))
+  save(client, id, floor)
+  id
+}
+
+pub fn send_in(client: TestClient, id: Str, note: Note = "") {
+  OwnWorksheet { application, history: rounds, .. } = client.send(Server.worksheets.open(id))
+  client.send(Server.worksheets.submit(id, Seen.of(application), rounds.size, note))
+}
+
+// Returns the id of a worksheet that's waiting. Its one exit serves 180, or 81 under `strict_rule`.
+pub fn filed(client: TestClient, occupants: Int, name: PremisesName = "Studio") -> Text {
+  id = drafted(client, hall_for(occupants), name: name)
+  send_in(client, id)
+  id
+}
+
+// ## Inspectors
+
+pub fn rule_on(inspector: TestClient, id: Str, outcome: Outcome, note: Note = "Noted.") {
+  Case { round, rule_in_force, .. } = inspector.send(Server.office.open(id))
+  inspector.send(
+    Server.office.decide(id, Seen.of(Reviewed { round, rule_in_force }), outcome, note)
+  )
+}
+
+pub fn set_rule(inspector: TestClient, rule: CapacityRule) {
+  current = inspector.send(Server.capacity_rules.book()).current
+  _ = inspector.send(Server.capacity_rules.set(Edit.of(current, rule)))
+}
+
+// Sets the starting figures as the office's rule, so that worksheets can be approved.
+pub fn ready_to_approve(take inspector: TestClient) -> TestClient {
+  set_rule(inspector, starting_rule)
+  inspector
+}
