@@ -51,7 +51,10 @@ pub fn plan_of(occupants: [Int], doors: [(Int, Int, Int)]) -> Plan {
 }
 
 // A room with one 36-inch exit, which serves 180 under the starting rule.
-pub fn hall_for(occupants: Int) -> Plan { plan_of([occupants], [(1, 0, 36)]) }
+pub fn one_exit_hall(occupants: Int) -> Plan { plan_of([occupants], [(1, 0, 36)]) }
+
+// With two such exits, neither is critical for up to 360 under `checking_rule`.
+pub fn two_exit_hall(occupants: Int) -> Plan { plan_of([occupants], [(1, 0, 36), (1, 0, 36)]) }
 
 // Each room has 10 people and a 36-inch exit.
 pub fn floor_with(names: [RoomName]) -> Plan {

@@ -2,7 +2,7 @@ import calls { Edit, Seen }
 import server/access_test { Customer }
 import server/scenarios { Reply, TestClient, anonymous, checkpoint }
 import server/two_worlds
-import ../share/samples { checking_rule, hall_for }
+import ../share/samples { checking_rule, one_exit_hall }
 import ./helpers/accounts { invited, joined, mailed_code, signed_in }
 import ./helpers/server_calls {
   application_of, drafted, filed, premises, rule_on, send_in, set_rule,
@@ -44,7 +44,7 @@ test "only staff can tell what a member's email address is" with scenarios {
 
 // Changes all that the trays show of a worksheet, or can be searched by.
 fn rework(client: TestClient, id: Str, edited: Premises, occupants: Int) -> Reply {
-  client.send(Server.worksheets.save_floor(id, hall_for(50), hall_for(occupants)))
+  client.send(Server.worksheets.save_floor(id, one_exit_hall(50), one_exit_hall(occupants)))
   client.post_call(Server.worksheets.set_premises(id, Edit.of(premises("Studio"), edited)))
 }
 
@@ -53,7 +53,7 @@ test "nobody else can tell what's in a draft, not even an inspector" with scenar
   is_returned = each(false, true)
   two_worlds.run(play, worlds => {
     (ann, bo, admin) = (joined("ann"), joined("bo"), signed_in("admin"))
-    id = drafted(ann, hall_for(50))
+    id = drafted(ann, one_exit_hall(50))
     if is_returned {
       send_in(ann, id)
       rule_on(admin, id, :returned)
@@ -67,7 +67,7 @@ test "nobody else can tell what's in a draft, not even an inspector" with scenar
     )
 
     pry([copy bo, copy admin, anonymous()], ["Bakery", "Quay", "60", "ann"])
-    guess = application_of(admin, drafted(admin, hall_for(60)))
+    guess = application_of(admin, drafted(admin, one_exit_hall(60)))
     for outsider in [bo, admin] {
       _ = outsider.post_call(Server.worksheets.submit(id, Seen.of(guess), 0, ""))
     }
@@ -78,8 +78,8 @@ test "another applicant can't tell that a worksheet has been submitted" with sce
   set_time_limit(5m)
   two_worlds.run(play, worlds => {
     (ann, bo) = (joined("ann"), joined("bo"))
-    id = drafted(ann, hall_for(50))
-    _ = drafted(bo, hall_for(60))  // It's at the same address.
+    id = drafted(ann, one_exit_hall(50))
+    _ = drafted(bo, one_exit_hall(60))  // It's at the same address.
     seen = Seen.of(application_of(ann, id))
     _ = worlds.secretly(
       owner: ann,
@@ -95,7 +95,7 @@ test "nobody else can tell that a draft exists" with scenarios {
   set_time_limit(5m)
   two_worlds.run(play, worlds => {
     (ann, bo, admin) = (joined("ann"), joined("bo"), signed_in("admin"))
-    _ = drafted(bo, hall_for(50))
+    _ = drafted(bo, one_exit_hall(50))
     _ = filed(bo, 60)  // An inspector can ask what else is at its address.
     outsiders = [bo, admin, anonymous()]
     _ = worlds.secretly(
@@ -170,8 +170,8 @@ fn set_up_users(name: Str) -> Customer {
   ((clerk, _), (leaver, leaver_id)) =
     (invited("clerk-{name}", :inspector), invited("left-{name}", :inspector))
   set_rule(admin, checking_rule)
-  _ = drafted(user, hall_for(40), name: "{name}'s draft")
-  send_in(user, drafted(user, hall_for(50), name: "{name}'s studio"), note: "From {name}")
+  _ = drafted(user, one_exit_hall(40), name: "{name}'s draft")
+  send_in(user, drafted(user, one_exit_hall(50), name: "{name}'s studio"), note: "From {name}")
   rule_on(clerk, filed(user, 60, name: "{name}'s hall"), :returned, note: "For {name}")
   rule_on(clerk, filed(user, 70, name: "{name}'s loft"), :denied, note: "Not for {name}")
   Customer {

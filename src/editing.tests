@@ -3,9 +3,9 @@ import test_tabs { BrowserTab, css, role, wait }
 import server/scenarios
 import ../share/area { Area }
 import ../share/plan { Door, Plan, Room, RoomName, Stamp, Width }
-import ../share/samples { hall_for, plan_of }
+import ../share/samples { one_exit_hall, plan_of }
 import ./helpers/accounts { joined }
-import ./helpers/screens { add_room, enter, open_example, pick, verdict }
+import ./helpers/screens { add_room, enter, open_example, pick, remove_door, remove_room, verdict }
 import ./helpers/server_calls { application_of, drafted, save }
 import ./main { play }
 
@@ -35,7 +35,7 @@ test "an applicant enters a floor from nothing, and it's saved as she goes" {
 test "a mistake in a new room or door is explained, and nothing is added" {
   play(() => {
     ann = joined("ann")
-    id = drafted(ann, hall_for(50))
+    id = drafted(ann, one_exit_hall(50))
     tab = ann.open_tab("/worksheets/{id}")
     add_room(tab, "room 1", "5", leads_to: "Outside", width: "36")
     expect tab.is_visible("There's already a room called room 1.")
@@ -48,7 +48,7 @@ test "a mistake in a new room or door is explained, and nothing is added" {
     tab.type("And", "Room 1")
     tab.click("Add door")
     expect tab.is_visible("A door has to join two different places.")
-    expect application_of(ann, id).floor == hall_for(50)
+    expect application_of(ann, id).floor == one_exit_hall(50)
   })
 }
 
@@ -137,13 +137,11 @@ test "whatever she types in a panel is either saved or quoted back to her, and n
 test "removing a room takes its doors, and Undo brings them back" {
   play(() => {
     tab = open_example()
-    pick(tab, "Studio B")
-    tab.click("Remove room and its doors")
+    remove_room(tab, "Studio B")
     expect verdict(tab) == ["71 people can't get out", "266", "195", "71"]
       and tab.count(css(".door")) == 5
     tab.click("Undo")
-    pick(tab, "Door 2")
-    tab.click("Remove door")
+    remove_door(tab, "Door 2")
     expect verdict(tab) == ["233 people can't get out", "301", "68", "233"]
   })
 }
@@ -178,12 +176,12 @@ test "a room is dragged and resized, but not onto another" {
 test "dropping a room doesn't undo the occupants that another window gave it meanwhile" {
   play(() => {
     ann = joined("ann")
-    id = drafted(ann, hall_for(50))
+    id = drafted(ann, one_exit_hall(50))
     tab = ann.open_tab("/worksheets/{id}")
     tab.point_at(css("#floor-plan"), 100.0, 30.0)
     tab.pointer_down()
     tab.point_at(css("#floor-plan"), 148.0, 30.0)
-    save(ann, id, hall_for(300))
+    save(ann, id, one_exit_hall(300))
     wait(2s)
     tab.pointer_up()
     expect verdict(tab) == ["120 people can't get out", "300", "180", "120"]
@@ -269,7 +267,7 @@ test "an edit that's under way doesn't bring back a room that another window rem
 test "the arrow keys move and resize a room" {
   play(() => {
     ann = joined("ann")
-    id = drafted(ann, hall_for(5))
+    id = drafted(ann, one_exit_hall(5))
     tab = ann.open_tab("/worksheets/{id}")
     for key in ["right", "up", "shift+down"] { tab.press_in("Room 1, 5 people", key) }
     expect application_of(ann, id).floor.rooms[0].area == Area(1, -1, 8, 7)
@@ -280,16 +278,16 @@ test "an arrow key with Alt, Ctrl or Command is left to the browser" {
   chord = "{each("alt", "ctrl", "meta")}+{each("right", "down")}"
   play(() => {
     ann = joined("ann")
-    id = drafted(ann, hall_for(5))
+    id = drafted(ann, one_exit_hall(5))
     ann.open_tab("/worksheets/{id}").press_in("Room 1, 5 people", chord)
-    expect application_of(ann, id).floor == hall_for(5)
+    expect application_of(ann, id).floor == one_exit_hall(5)
   })
 }
 
 test "changes that are made on a bad connection are each saved once" {
   play(() => {
     ann = joined("ann")
-    id = drafted(ann, hall_for(50))
+    id = drafted(ann, one_exit_hall(50))
     tab = ann.open_tab("/worksheets/{id}")
     tab.set_network(each(:lost_request(1), :lost_reply(1), :late_request(5s), :repeat(5s)))
     add_room(tab, "Loft", "7", leads_to: "Room 1", width: "36")
@@ -303,7 +301,7 @@ test "changes that are made on a bad connection are each saved once" {
 test "a change that can't be saved is taken back, and she's told" {
   play(() => {
     ann = joined("ann")
-    tab = ann.open_tab("/worksheets/{drafted(ann, hall_for(50))}")
+    tab = ann.open_tab("/worksheets/{drafted(ann, one_exit_hall(50))}")
     tab.set_network(:offline)
     add_room(tab, "Loft", "7", leads_to: "Room 1", width: "36")
     expect verdict(tab)[1] == "57" and tab.is_visible("Saving…")
@@ -315,11 +313,11 @@ test "a change that can't be saved is taken back, and she's told" {
 test "of two windows that change a floor at once, the later is told" {
   play(() => {
     ann = joined("ann")
-    id = drafted(ann, hall_for(50))
+    id = drafted(ann, one_exit_hall(50))
     tab = ann.open_tab("/worksheets/{id}")
     tab.set_network(:late_request(5s))
     add_room(tab, "Loft", "7", leads_to: "Room 1", width: "36")
-    save(ann, id, hall_for(60))
+    save(ann, id, one_exit_hall(60))
     wait(10s)
     expect verdict(tab)[1] == "60" and tab.has_text(css("#notices"), "That change wasn't saved")
   })
@@ -328,15 +326,15 @@ test "of two windows that change a floor at once, the later is told" {
 test "undo and redo are saved, and never take back another window's change" {
   play(() => {
     ann = joined("ann")
-    id = drafted(ann, hall_for(50))
+    id = drafted(ann, one_exit_hall(50))
     tab = ann.open_tab("/worksheets/{id}")
     add_room(tab, "Loft", "7", leads_to: "Room 1", width: "36")
     tab.click("Undo")
-    expect application_of(ann, id).floor == hall_for(50) and tab.is_disabled("Undo")
+    expect application_of(ann, id).floor == one_exit_hall(50) and tab.is_disabled("Undo")
     tab.click("Redo")
     expect application_of(ann, id).floor.occupants() == 57 and tab.is_enabled("Undo")
 
-    save(ann, id, hall_for(60))
+    save(ann, id, one_exit_hall(60))
     wait(2s)
     expect verdict(tab)[1] == "60" and tab.is_disabled("Undo")
   })

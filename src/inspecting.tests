@@ -3,7 +3,7 @@ import test_tabs { css, wait }
 import server/scenarios
 import ../share/capacity { CapacityRule, starting_rule }
 import ../share/plan { Door, Room }
-import ../share/samples { hall_for, plan_of, strict_rule }
+import ../share/samples { one_exit_hall, plan_of, strict_rule }
 import ./helpers/accounts { invited, joined, signed_in }
 import ./helpers/screens { verdict }
 import ./helpers/server_calls { drafted, filed, ready_to_approve, rule_on, save, send_in, set_rule }
@@ -167,7 +167,7 @@ test "an approval that's overtaken by a return and a new submission isn't applie
     tab.set_network(:late_request(10s))
     tab.click("Yes, approve")
     rule_on(admin, id, :returned)
-    save(ann, id, hall_for(170))
+    save(ann, id, one_exit_hall(170))
     send_in(ann, id)
     wait(20s)
     expect tab.has_text(css("body"), "submitted a new version")

@@ -4,7 +4,7 @@ import calls { Edit, Seen }
 import random
 import server/scenarios { TestClient, kill, start }
 import ../share/capacity { CapacityRule, starting_rule }
-import ../share/samples { checking_rule, hall_for, strict_rule }
+import ../share/samples { checking_rule, one_exit_hall, strict_rule }
 import ./capacity_rules
 import ./helpers/accounts { invited, joined, signed_in }
 import ./helpers/server_calls { drafted, set_rule }
@@ -79,7 +79,7 @@ fn send(request: Request, client: TestClient, owner: TestClient, id: Str) {
   OwnWorksheet { application, history, .. } = owner.send(Server.worksheets.open(id))
   match request {
     :refloor(occupants) =>
-      client.send(Server.worksheets.save_floor(id, application.floor, hall_for(occupants)))
+      client.send(Server.worksheets.save_floor(id, application.floor, one_exit_hall(occupants)))
     :move(spelling) => {
       moved = Premises { ..application.premises, address: spelling.address }
       _ = client.send(Server.worksheets.set_premises(id, Edit.of(application.premises, moved)))
@@ -126,7 +126,7 @@ fn expect_shown(clients: [TestClient], sheets: [Sheet], rule: CapacityRule) {
     expect listed.map(it => (copy it.id, it.status)) == own.map(it => (copy it.id, it.status))
     for i, sheet in own {
       Application { floor, rule: applied, .. } = listed[i].application
-      expect floor == hall_for(sheet.occupants)
+      expect floor == one_exit_hall(sheet.occupants)
       expect if sheet.is_open() { applied == rule } else { applied == sheet.filed?.rule }
     }
   }
@@ -182,7 +182,7 @@ test "the server accepts just the requests that a plain model does" with scenari
     for step in 1..=400 {
       if sheets.count(it => not it.is_final()) < 2 {
         owner = Person.all[rng.below(2)]
-        id = drafted(clients[Int(owner)], hall_for(82))
+        id = drafted(clients[Int(owner)], one_exit_hall(82))
         sheets.push(Sheet { id, owner, occupants: 82, changed: 2 * step - 1 })
       }
 

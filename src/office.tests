@@ -1,7 +1,7 @@
 import tasks
 import server/scenarios { TestClient, kill, start, wait }
 import ../share/capacity { starting_rule }
-import ../share/samples { checking_rule, hall_for, strict_rule }
+import ../share/samples { checking_rule, one_exit_hall, strict_rule }
 import ./helpers/accounts { invited, joined, signed_in }
 import ./helpers/server_calls {
   application_of, drafted, filed, ready_to_approve, rule_on, save, send_in, set_rule,
@@ -30,12 +30,13 @@ test "a returned worksheet is changed in private, submitted again and approved" 
     set_rule(ida, starting_rule)
     id = filed(ann, 200)
     rule_on(ida, id, :returned)
-    save(ann, id, hall_for(150))
-    expect ida.send(Server.office.open(id)).application.floor == hall_for(200)
+    save(ann, id, one_exit_hall(150))
+    expect ida.send(Server.office.open(id)).application.floor == one_exit_hall(200)
 
     send_in(ann, id)
     second = ida.send(Server.office.open(id))
-    expect second.application.floor == hall_for(150) and second.previous?.floor == hall_for(200)
+    expect second.application.floor == one_exit_hall(150)
+      and second.previous?.floor == one_exit_hall(200)
     rule_on(ida, id, :approved, note: "")
     kill()
     start([])
@@ -49,7 +50,8 @@ test "an approval or a denial is final" {
     (ann, admin) = (joined("ann"), ready_to_approve(signed_in("admin")))
     id = filed(ann, 50)
     rule_on(admin, id, each(:approved, :denied))
-    expect save(ann, id, hall_for(60)) fails e and e.message.ends_with("Make a copy to work on.")
+    expect save(ann, id, one_exit_hall(60)) fails e
+      and e.message.ends_with("Make a copy to work on.")
     expect send_in(ann, id) fails e and e.kind is :forbidden
     expect rule_on(admin, id, :returned) fails e and e.message == "This has already been decided."
   })
@@ -57,7 +59,7 @@ test "an approval or a denial is final" {
 
 test "an inspector can't find or decide a draft" {
   play(() => {
-    (id, admin) = (drafted(joined("ann"), hall_for(50)), signed_in("admin"))
+    (id, admin) = (drafted(joined("ann"), one_exit_hall(50)), signed_in("admin"))
     expect names_in(admin, :waiting).is_empty() and names_in(admin, :decided).is_empty()
     expect admin.send(Server.office.open(id)) fails e and e.message == "There's no such worksheet."
     expect admin.send(Server.office.decide(id, seen_round(0), :denied, "No.")) fails e
@@ -126,7 +128,7 @@ test "a decision on an earlier submission isn't applied to a later one" {
     (ann, admin) = (joined("ann"), signed_in("admin"))
     id = filed(ann, 50)
     rule_on(admin, id, :returned)
-    save(ann, id, hall_for(170))
+    save(ann, id, one_exit_hall(170))
     send_in(ann, id)
     expect admin.send(Server.office.decide(id, seen_round(1), :approved, "")) fails e
       and e.message.contains("submitted a new version")
@@ -160,15 +162,17 @@ test "of two inspectors who decide at once, just one is recorded" {
 test "of a change and a submission that are sent at once, just one is saved" {
   play(() => {
     ann = joined("ann")
-    id = drafted(ann, hall_for(50))
+    id = drafted(ann, one_exit_hall(50))
     seen = Seen.of(application_of(ann, id))
     (changed, submitted) = tasks.all(
-      () => not (ann.send(Server.worksheets.save_floor(id, hall_for(50), hall_for(900))) fails _),
+      () => not (ann.send(
+        Server.worksheets.save_floor(id, one_exit_hall(50), one_exit_hall(900))
+      ) fails _),
       () => not (ann.send(Server.worksheets.submit(id, seen, 0, "")) fails _),
     )
 
     expect changed != submitted
-    expect application_of(ann, id).floor == hall_for(if changed { 900 } else { 50 })
+    expect application_of(ann, id).floor == one_exit_hall(if changed { 900 } else { 50 })
   })
 }
 

@@ -5,14 +5,14 @@ import test_tabs { BrowserTab, css }
 import server/scenarios { TestClient, wait }
 import ../share/samples { plan_of }
 import ./helpers/accounts { joined, signed_in }
-import ./helpers/screens { add_room, enter, pick }
+import ./helpers/screens { add_exit, add_room, enter, pick, remove_door, remove_room }
 import ./helpers/server_calls { drafted, rule_on, send_in }
 import ./main { play }
 
 with scenarios, test_tabs
 
-// Submits the worksheet and returns it again. Gives the list that the inspector saw.
-fn go_round(applicant: TestClient, inspector: TestClient, id: Str) -> List<Text> {
+// Submits the worksheet, and gives the list that the inspector reads. They then return it again.
+fn changes_shown(applicant: TestClient, inspector: TestClient, id: Str) -> List<Text> {
   send_in(applicant, id)
   tab = inspector.open_tab("/office/{id}")
   lines = tab.texts(css(".changes li"))
@@ -20,11 +20,6 @@ fn go_round(applicant: TestClient, inspector: TestClient, id: Str) -> List<Text>
   rule_on(inspector, id, :returned)
   wait(2s)
   lines
-}
-
-fn remove_room(tab: BrowserTab, name: Str) {
-  pick(tab, name)
-  tab.click("Remove room and its doors")
 }
 
 fn rename(tab: BrowserTab, name: Str, new_name: Str) {
@@ -36,7 +31,7 @@ fn rename(tab: BrowserTab, name: Str, new_name: Str) {
 fn returned() -> (TestClient, TestClient, Text, BrowserTab) {
   (ann, admin) = (joined("ann"), signed_in("admin"))
   id = drafted(ann, plan_of([20, 5], [(1, 0, 36), (2, 1, 32)]))
-  _ = go_round(ann, admin, id)
+  _ = changes_shown(ann, admin, id)
   tab = ann.open_tab("/worksheets/{id}")
   (ann, admin, id, tab)
 }
@@ -48,7 +43,7 @@ test "a room that takes a removed one's place isn't reported as renamed" {
     tab.reload()
     add_room(tab, "Kitchen", "2", leads_to: "Outside", width: "36")
     rename(tab, "Room 1", "Hall")
-    expect go_round(ann, admin, id) == [
+    expect changes_shown(ann, admin, id) == [
       "Removed Room 2, which had 5 people.",
       "Room 1 is now called Hall.",
       "Added Kitchen, with 2 people.",
@@ -64,7 +59,7 @@ test "a removal that she undid isn't reported, even after she added another in i
     remove_room(tab, "Room 2")
     add_room(tab, "Kitchen", "2", leads_to: "Outside", width: "36")
     for _ in 0..2 { tab.click("Undo") }
-    expect go_round(ann, admin, id) == ["No room, occupant or door has changed."]
+    expect changes_shown(ann, admin, id) == ["No room, occupant or door has changed."]
   })
 }
 
@@ -79,7 +74,7 @@ test "a door that's moved to the room that took its old room's place is reported
     pick(tab, "Exit 2")
     tab.type("Between", "Kitchen")
     tab.type("And", "Room 1")
-    expect go_round(ann, admin, id).has("Door 2 is now between Kitchen and Room 1.")
+    expect changes_shown(ann, admin, id).has("Door 2 is now between Kitchen and Room 1.")
   })
 }
 
@@ -132,16 +127,12 @@ fn edit_at_random(tab: BrowserTab, edit rooms: List<Made>, edit rng: random.Rng,
       rooms[at].name = "Hall {step}"
     }
     _ if rooms[at].exit is none => {
-      tab.click("Add a door")
-      tab.type("Between", name)
-      tab.type("Clear width in inches", "36")
-      tab.click("Add door")
+      add_exit(tab, name, width: "36")
       rooms[at].exit = step
     }
     else => {
       row = tab.texts(css(".door-schedule tbody tr")).first_where(it => it.contains("{name} →"))
-      pick(tab, (row else panic("it has an exit")).cut_text(" {name}").0)
-      tab.click("Remove door")
+      remove_door(tab, (row else panic("it has an exit")).cut_text(" {name}").0)
       rooms[at].exit = none
     }
   }
@@ -154,7 +145,7 @@ test "the list is just what she did, whatever she undoes, and however often it's
     (ann, admin) = (joined("ann"), signed_in("admin"))
     id = drafted(ann, plan_of([1], [(1, 0, 36)]))
     tab = ann.open_tab("/worksheets/{id}")
-    _ = go_round(ann, admin, id)
+    _ = changes_shown(ann, admin, id)
     var rng = random.new(seed), rooms: List<Made> = [Made { step: 0, name: "Room 1", exit: 0 }]
     var submitted = copy rooms, earlier = List<List<Made>>()
     for step in 1..=40 {
@@ -174,7 +165,7 @@ test "the list is just what she did, whatever she undoes, and however often it's
       }
 
       if step % 4 == 0 {
-        lines = go_round(ann, admin, id).map(line => without_door_number(line))
+        lines = changes_shown(ann, admin, id).map(line => without_door_number(line))
         expect lines.sorted() == true_changes(submitted, rooms)
         submitted = rooms
       }

@@ -3,16 +3,14 @@ import random
 import test_tabs { BrowserTab, css, wait }
 import unicode
 import server/scenarios { TestClient, kill, start }
-import ../share/plan { Plan, name_key }
-import ../share/samples { checking_rule, plan_of }
+import ../share/plan { name_key }
+import ../share/samples { checking_rule, plan_of, two_exit_hall }
 import ./helpers/accounts { joined, signed_in }
-import ./helpers/screens { enter, pick, verdict }
-import ./helpers/server_calls { application_of, rule_on, save, send_in, set_rule }
+import ./helpers/screens { choose_from_menu, enter, pick, verdict, warnings }
+import ./helpers/server_calls { application_of, drafted, rule_on, save, send_in, set_rule }
 import ./main { play }
-import ./worksheet { Address, Outcome, Premises, PremisesName }
+import ./worksheet { Address, Outcome, Premises }
 import ./worksheets
-
-const mill_lane: Address = "14 Mill Lane, ground floor"
 
 // ## Which addresses are the same
 
@@ -94,8 +92,8 @@ test "addresses are the same just when their words are" (a: List<u8>, b: List<u8
 
 // ## Through the page
 
-// One room with two 36-inch exits.
-fn hall_of(occupants: Int) -> Plan { plan_of([occupants], [(1, 0, 36), (1, 0, 36)]) }
+// It passes, so it can be approved.
+const hall = two_exit_hall(40)
 
 // Plays a scene with Ann and an inspector, who has set the rule.
 fn play_with_ann(scene: fn(TestClient, TestClient)) {
@@ -104,17 +102,6 @@ fn play_with_ann(scene: fn(TestClient, TestClient)) {
     set_rule(admin, checking_rule)
     scene(joined("ann"), admin)
   })
-}
-
-fn started(
-  client: TestClient,
-  name: PremisesName,
-  occupants: Int = 40,
-  address: Address = mill_lane,
-) -> Text {
-  id = client.send(Server.worksheets.create(Premises { name, address }))
-  save(client, id, hall_of(occupants))
-  id
 }
 
 fn move_to(client: TestClient, id: Str, address: Address) {
@@ -130,20 +117,13 @@ fn listed(tab: BrowserTab) -> List<Text> {
   lines
 }
 
-fn warnings(tab: BrowserTab) -> List<Text> { tab.texts(css("dialog .alert")) }
-
-fn choose(tab: BrowserTab, item: Str) {
-  tab.click("More")
-  tab.click(item)
-}
-
 test "a worksheet and its copy list each other, but not on paper" with scenarios, test_tabs {
   play_with_ann((ann, _) => {
-    id = started(ann, "Tango Hall")
+    id = drafted(ann, hall, name: "Tango Hall")
     tab = ann.open_tab("/worksheets/{id}")
     expect listed(tab).is_empty()
 
-    choose(tab, "Make a copy")
+    choose_from_menu(tab, "Make a copy")
     pick(tab, "Room 1")
     enter(tab, "Occupants", "45")
     expect listed(tab) == ["Tango Hall Draft 40 people"]
@@ -161,7 +141,7 @@ test "a worksheet and its copy list each other, but not on paper" with scenarios
 
 test "only an address with the same words in the same order is listed" with scenarios, test_tabs {
   play_with_ann((ann, _) => {
-    id = started(ann, "Tango Hall")
+    id = drafted(ann, hall, name: "Tango Hall", address: "14 Mill Lane, ground floor")
     addresses: List<Address> = [
       "14 MILL LANE ground floor.",
       "14  Mill Lane,ground floor",
@@ -172,7 +152,10 @@ test "only an address with the same words in the same order is listed" with scen
       "Ground floor, 14 Mill Lane",
     ]
 
-    for i, address in addresses { _ = started(ann, "Hall {i + 1}", address: address) }
+    for i, address in addresses {
+      _ = drafted(ann, hall, name: "Hall {i + 1}", address: address)
+    }
+
     expect listed(ann.open_tab("/worksheets/{id}"))
       == ["Hall 2 Draft 40 people", "Hall 1 Draft 40 people"]
   })
@@ -182,20 +165,23 @@ test "in an address, the Turkish i's are one letter, and other accents still cou
     with scenarios, test_tabs {
   play_with_ann((ann, admin) => {
     bo = joined("bo")
-    tango = started(ann, "Tango Hall", 150, address: "5 Bağdat Caddesi")
+    tango = drafted(ann, two_exit_hall(150), name: "Tango Hall", address: "5 Bağdat Caddesi")
     send_in(ann, tango)
     rule_on(admin, tango, :denied)
-    salsa = started(bo, "Salsa Loft", address: "5 BAĞDAT CADDESİ")
+    salsa = drafted(bo, hall, name: "Salsa Loft", address: "5 BAĞDAT CADDESİ")
     send_in(bo, salsa)
     expect listed(admin.open_tab("/office/{salsa}")) == ["Tango Hall ann Denied 150 people"]
 
-    _ = started(ann, "Plain", address: "3 Isik Sokak")
+    _ = drafted(ann, hall, name: "Plain", address: "3 Isik Sokak")
     pairs: List<(Address, Address)> = [
       ("12 İstiklal Caddesi", "12 istiklal caddesi"),
       ("3 Işık Sokak", "3 IŞIK SOKAK"),
     ]
     for (first, second) in pairs {
-      (a, b) = (started(ann, "A", address: first), started(ann, "B", address: second))
+      (a, b) = (
+        drafted(ann, hall, name: "A", address: first),
+        drafted(ann, hall, name: "B", address: second),
+      )
       expect listed(ann.open_tab("/worksheets/{a}")) == ["B Draft 40 people"]
       expect listed(ann.open_tab("/worksheets/{b}")) == ["A Draft 40 people"]
     }
@@ -205,18 +191,18 @@ test "in an address, the Turkish i's are one letter, and other accents still cou
 test "two windows keep up as a copy moves away, comes back and is deleted"
     with scenarios, test_tabs {
   play_with_ann((ann, _) => {
-    id = started(ann, "Tango Hall")
+    id = drafted(ann, hall, name: "Tango Hall", address: "14 Mill Lane, ground floor")
     original = ann.open_tab("/worksheets/{id}")
     copied = ann.open_tab("/worksheets/{ann.send(Server.worksheets.duplicate(id))}")
     for (address, count) in [("14 Mill Lane, first floor", 0), ("14 Mill Lane, ground floor", 1)] {
-      choose(copied, "Change name or address")
+      choose_from_menu(copied, "Change name or address")
       copied.type("Address and floor", address)
       copied.click("Save")
       wait(2s)
       expect listed(original).size == count and listed(copied).size == count
     }
 
-    choose(copied, "Delete draft")
+    choose_from_menu(copied, "Delete draft")
     copied.click("Delete")
     wait(2s)
     expect listed(original).is_empty()
@@ -226,13 +212,16 @@ test "two windows keep up as a copy moves away, comes back and is deleted"
 test "her list has her own working copies, in the order that she changed them"
     with scenarios, test_tabs {
   play_with_ann((ann, admin) => {
-    (returned, denied) = (started(ann, "Returned hall"), started(ann, "Denied hall", 150))
+    (returned, denied) = (
+      drafted(ann, hall, name: "Returned hall"),
+      drafted(ann, two_exit_hall(150), name: "Denied hall"),
+    )
     for id in [copy returned, copy denied] { send_in(ann, id) }
-    _ = started(ann, "Empty hall", 0)
+    _ = drafted(ann, two_exit_hall(0), name: "Empty hall")
     rule_on(admin, returned, :returned)
     save(ann, returned, plan_of([1_200, 34], []))
     rule_on(admin, denied, :denied)
-    tab = ann.open_tab("/worksheets/{started(ann, "Tango Hall")}")
+    tab = ann.open_tab("/worksheets/{drafted(ann, hall, name: "Tango Hall")}")
     expect listed(tab) == [
       "Returned hall Returned 1,234 people",
       "Empty hall Draft 0 people",
@@ -249,10 +238,10 @@ test "she isn't told of anyone else's worksheet, even if she's an inspector"
     with scenarios, test_tabs {
   play_with_ann((ann, admin) => {
     bo = joined("bo")
-    _ = started(bo, "Rumba Room")
-    send_in(bo, started(bo, "Salsa Loft"))
+    _ = drafted(bo, hall, name: "Rumba Room")
+    send_in(bo, drafted(bo, hall, name: "Salsa Loft"))
     for client in [ann, admin] {
-      tab = client.open_tab("/worksheets/{started(client, "Tango Hall")}")
+      tab = client.open_tab("/worksheets/{drafted(client, hall, name: "Tango Hall")}")
       expect listed(tab).is_empty()
       tab.click("Submit for inspection")
       expect warnings(tab).is_empty()
@@ -266,15 +255,15 @@ fn halls_down(from: Int, to: Int, details: Str) -> List<Text> {
 
 test "the latest ten are listed, and the rest are counted" with scenarios, test_tabs {
   play_with_ann((ann, admin) => {
-    id = started(ann, "Hall 1")
+    id = drafted(ann, hall, name: "Hall 1")
     send_in(ann, id)
     (tab, case) = (ann.open_tab("/worksheets/{id}"), admin.open_tab("/office/{id}"))
-    for number in 2..=11 { send_in(ann, started(ann, "Hall {number}")) }
+    for number in 2..=11 { send_in(ann, drafted(ann, hall, name: "Hall {number}")) }
     wait(2s)
     expect listed(tab) == halls_down(11, 2, "Submitted")
     expect listed(case) == halls_down(11, 2, "ann Submitted")
 
-    for number in 12..=13 { send_in(ann, started(ann, "Hall {number}")) }
+    for number in 12..=13 { send_in(ann, drafted(ann, hall, name: "Hall {number}")) }
     wait(2s)
     expect listed(tab) == halls_down(13, 4, "Submitted") + ["and 2 more"]
     expect listed(case) == halls_down(13, 4, "ann Submitted") + ["and 2 more"]
@@ -288,12 +277,12 @@ const already_waiting = "Another worksheet for this address is already waiting f
 test "she's warned that another is waiting, and both can still be approved"
     with scenarios, test_tabs {
   play_with_ann((ann, admin) => {
-    tab = ann.open_tab("/worksheets/{started(ann, "Tango Hall")}")
+    tab = ann.open_tab("/worksheets/{drafted(ann, hall, name: "Tango Hall")}")
     tab.click("Submit for inspection")
     expect warnings(tab).is_empty()
     tab.click("Submit")
 
-    choose(tab, "Make a copy")
+    choose_from_menu(tab, "Make a copy")
     expect listed(tab) == ["Tango Hall Submitted 40 people"]
     tab.click("Submit for inspection")
     expect warnings(tab) == [already_waiting]
@@ -307,7 +296,7 @@ test "she's warned that another is waiting, and both can still be approved"
       rule_on(admin, sheet.id, :approved)
     }
 
-    choose(tab, "Make a copy")
+    choose_from_menu(tab, "Make a copy")
     expect listed(tab) == ["Tango Hall (copy) Approved 40 people", "Tango Hall Approved 40 people"]
     tab.click("Submit for inspection")
     expect warnings(tab).is_empty()
@@ -318,11 +307,11 @@ test "the warning covers one that's past the first ten, until it's decided"
     with scenarios, test_tabs {
   outcome = each(Outcome.approved, :returned, :denied)
   play_with_ann((ann, admin) => {
-    send_in(ann, started(ann, "Elsewhere", address: "2 Quay Street"))
-    waiting = started(ann, "Oldest")
+    send_in(ann, drafted(ann, hall, name: "Elsewhere", address: "2 Quay Street"))
+    waiting = drafted(ann, hall, name: "Oldest")
     send_in(ann, waiting)
-    for _ in 0..10 { _ = started(ann, "Hall") }
-    tab = ann.open_tab("/worksheets/{started(ann, "Tango Hall")}")
+    for _ in 0..10 { _ = drafted(ann, hall, name: "Hall") }
+    tab = ann.open_tab("/worksheets/{drafted(ann, hall, name: "Tango Hall")}")
     expect listed(tab) == List.filled(10, Text("Hall Draft 40 people")) + ["and 1 more"]
     tab.click("Submit for inspection")
     expect warnings(tab) == [already_waiting]
@@ -341,10 +330,11 @@ test "an inspector sees that another applicant was denied, and can still approve
     with scenarios, test_tabs {
   play_with_ann((ann, admin) => {
     bo = joined("bo")
-    tango = started(ann, "Tango Hall", 150)
+    tango =
+      drafted(ann, two_exit_hall(150), name: "Tango Hall", address: "14 Mill Lane, ground floor")
     send_in(ann, tango)
     rule_on(admin, tango, :denied)
-    salsa = started(bo, "Salsa Loft", address: "14 mill lane ground floor")
+    salsa = drafted(bo, hall, name: "Salsa Loft", address: "14 mill lane ground floor")
     send_in(bo, salsa)
     kill()
     start([])
@@ -368,13 +358,14 @@ test "an inspector sees that another applicant was denied, and can still approve
 test "an inspector's list has no draft, and a returned worksheet as it was submitted"
     with scenarios, test_tabs {
   play_with_ann((ann, admin) => {
-    (returned, waiting) = (started(ann, "Tango Hall", 150), started(ann, "Salsa Loft"))
+    (returned, waiting) =
+      (drafted(ann, two_exit_hall(150), name: "Tango Hall"), drafted(ann, hall, name: "Salsa Loft"))
     for id in [copy returned, copy waiting] { send_in(ann, id) }
-    for client in [copy ann, copy admin] { _ = started(client, "Rumba Room") }
+    for client in [copy ann, copy admin] { _ = drafted(client, hall, name: "Rumba Room") }
     rule_on(admin, returned, :returned)
     tabs = [admin.open_tab("/office/{waiting}"), admin.open_tab("/office/{returned}")]
 
-    save(ann, returned, hall_of(45))
+    save(ann, returned, two_exit_hall(45))
     move_to(ann, returned, "2 Quay Street")
     wait(2s)
     expect listed(tabs[0]) == ["Tango Hall ann Returned 150 people"]
@@ -389,7 +380,7 @@ test "an inspector's list has no draft, and a returned worksheet as it was submi
 test "an inspector's list is ordered by submissions and decisions, and not by edits"
     with scenarios, test_tabs {
   play_with_ann((ann, admin) => {
-    ids = ["A", "B", "C", "D"].map(name => started(ann, name))
+    ids = ["A", "B", "C", "D"].map(name => drafted(ann, hall, name: name))
     for id in ids.reversed() { send_in(ann, id) }
     tab = admin.open_tab("/office/{ids[0]}")
     names = css(".same-address a")
@@ -397,7 +388,7 @@ test "an inspector's list is ordered by submissions and decisions, and not by ed
 
     rule_on(admin, ids[2], :returned)
     rule_on(admin, ids[3], :denied)
-    save(ann, ids[2], hall_of(45))
+    save(ann, ids[2], two_exit_hall(45))
     wait(2s)
     expect tab.texts(names) == ["D", "C", "B"]
 
@@ -409,7 +400,7 @@ test "an inspector's list is ordered by submissions and decisions, and not by ed
 
 test "both lists fit a phone, with the longest name" with scenarios, test_tabs {
   play_with_ann((ann, admin) => {
-    ids = ["Tango Hall", "W".repeat(80)].map(name => started(ann, name, 9_999))
+    ids = ["Tango Hall", "W".repeat(80)].map(name => drafted(ann, two_exit_hall(9_999), name: name))
     for id in ids { send_in(ann, id) }
     for tab in [ann.open_tab("/worksheets/{ids[0]}"), admin.open_tab("/office/{ids[0]}")] {
       tab.resize(360, 740)

@@ -3,10 +3,10 @@ import test_tabs { BoundingBox, BrowserTab, css, wait }
 import server/scenarios
 import ../share/capacity { CapacityRule, starting_rule }
 import ../share/plan { Door, Id, Plan }
-import ../share/samples { checking_rule, hall_for, plan_of }
+import ../share/samples { checking_rule, one_exit_hall, plan_of }
 import ./example
 import ./helpers/accounts { joined, signed_in }
-import ./helpers/screens { add_room, enter, pick, verdict }
+import ./helpers/screens { add_exit, add_room, enter, pick, remove_door, remove_room, verdict }
 import ./helpers/server_calls { drafted, filed, rule_on, send_in, set_rule }
 import ./main { play }
 
@@ -48,10 +48,7 @@ test "the example's critical doors are marked and listed, until it has another e
       "Studio B and Changing room need another way out, since no widths would make up for Door 5.",
     ]
 
-    tab.click("Add a door")
-    tab.type("Between", "Studio B")
-    tab.type("Clear width in inches", "32")
-    tab.click("Add door")
+    add_exit(tab, "Studio B", width: "32")
     expect verdict(tab)[0] == "Everyone can get out"
     expect tab.count(css(".door.critical, .badge.critical, .critical-door")) == 0
   })
@@ -73,7 +70,7 @@ test "picking a critical door shades its rooms, from the list, the table or the 
 
 test "a floor that leaves people inside has a limiting door, and no critical one" {
   play(() => {
-    tab = open_checked(hall_for(50))
+    tab = open_checked(one_exit_hall(50))
     expect tab.texts(css(".door-schedule .badge")) == ["Critical"]
     expect tab.has_text(css(".advice"), "Room 1 needs another way out")
     pick(tab, "Room 1")
@@ -127,7 +124,7 @@ test "the example's exits say that all get out at the share, once all get out" {
 test "an exit that's within the allowance, or is critical, says nothing of the share" {
   occupants = each(49, 50)
   play(() => {
-    tab = open_checked(hall_for(occupants))
+    tab = open_checked(one_exit_hall(occupants))
     expect exit_lines(tab) == ["Exit 1", "{occupants} left inside"]
     expect tab.count(css(".critical-door")) == occupants - 49
   })
@@ -187,10 +184,7 @@ test "the check follows a trial of the suggested width, and her list doesn't" {
 
     tab.click("Stop trying")
     add_room(tab, "Arena", "600", leads_to: "Outside", width: "72")
-    tab.click("Add a door")
-    tab.type("Between", "Arena")
-    tab.type("Clear width in inches", "72")
-    tab.click("Add door")
+    add_exit(tab, "Arena", width: "72")
     expect tab.texts(listed) == ["Exit 1", "240 people would be left inside."]
   })
 }
@@ -215,18 +209,16 @@ test "she's told to widen only the door that's needed, and trying it is enough" 
 test "a critical door, or one of its rooms, can be removed while it's listed" {
   play(() => {
     tab = open_checked(measured_example())
-    pick(tab, "Office")
-    tab.click("Remove room and its doors")
+    remove_room(tab, "Office")
     expect tab.is_visible("Studio B, Changing room and Hallway would back up.")
-    pick(tab, "Door 5")
-    tab.click("Remove door")
+    remove_door(tab, "Door 5")
     expect verdict(tab)[0] == "53 people can't get out"
   })
 }
 
 test "a room's panel says how many more it could hold, only while the floor passes" {
   (floor, spare, more) =
-    each((hall_for(40), 140, 9), (plan_of([300], [(1, 0, 72), (1, 0, 32)]), 220, 20))
+    each((one_exit_hall(40), 140, 9), (plan_of([300], [(1, 0, 72), (1, 0, 32)]), 220, 20))
   play(() => {
     tab = open_checked(floor)
     pick(tab, "Room 1")

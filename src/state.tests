@@ -1,6 +1,6 @@
 // These tests break each rule in `State.rules` on purpose. The mutations never do, so nothing else
 // would notice if a rule were weakened or removed.
-import ../share/samples { checking_rule, hall_for, strict_rule }
+import ../share/samples { checking_rule, one_exit_hall, strict_rule }
 import ./helpers/server_calls { premises }
 import ./worksheet { Decision, Outcome, Submission }
 
@@ -22,7 +22,11 @@ fn holding(sheet: Worksheet?, owner: Str = "ann", rule: CapacityRule? = starting
 }
 
 fn draft(occupants: Int = 100) -> Worksheet {
-  Worksheet { premises: premises("Studio"), floor: hall_for(occupants), changed_at: Moment.epoch() }
+  Worksheet {
+    premises: premises("Studio"),
+    floor: one_exit_hall(occupants),
+    changed_at: Moment.epoch(),
+  }
 }
 
 fn submitted(take sheet: Worksheet) -> Worksheet {
@@ -37,7 +41,7 @@ fn decided(take sheet: Worksheet, outcome: Outcome, by_whom: Str = "ida") -> Wor
   sheet
 }
 
-fn refloored(sheet: Worksheet) -> Worksheet { Worksheet { ..sheet, floor: hall_for(7) } }
+fn refloored(sheet: Worksheet) -> Worksheet { Worksheet { ..sheet, floor: one_exit_hall(7) } }
 fn renamed(sheet: Worksheet) -> Worksheet { Worksheet { ..sheet, premises: premises("Bakery") } }
 
 test "only staff can set someone else's name" {
@@ -126,7 +130,7 @@ test "a submitted worksheet can't be changed unless it's returned" {
 test "what was submitted and decided stays on the record" {
   returned = decided(submitted(draft()), :returned)
   var rewritten = copy returned
-  rewritten.submissions[0].application.floor = hall_for(7)
+  rewritten.submissions[0].application.floor = one_exit_hall(7)
   for changed in [none, some(draft()), some(submitted(draft())), some(rewritten)] {
     expect not allows("ann", :applicant, holding(returned), holding(changed))
   }

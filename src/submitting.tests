@@ -1,9 +1,9 @@
 // An applicant submits a worksheet through the page, and hears back.
 import test_tabs { BrowserTab, css, wait }
 import server/scenarios { TestClient }
-import ../share/samples { hall_for, plan_of, strict_rule }
+import ../share/samples { one_exit_hall, strict_rule, two_exit_hall }
 import ./helpers/accounts { invited, joined, signed_in }
-import ./helpers/screens { enter, open_example, pick, verdict }
+import ./helpers/screens { enter, open_example, pick, submit, verdict, warnings }
 import ./helpers/server_calls { application_of, drafted, filed, rule_on, send_in, set_rule }
 import ./main { play }
 import ./office
@@ -15,7 +15,7 @@ test "she's warned before submitting a floor that fails, and then can't edit it"
   play(() => {
     tab = open_example()
     tab.click("Submit for inspection")
-    expect tab.texts(css("dialog .alert")) == [
+    expect warnings(tab) == [
       "53 people can't get out, so an inspector can only return it or deny it.",
       "1 unmeasured door counts for nobody.",
     ]
@@ -39,22 +39,21 @@ test "she's warned before submitting a floor that fails, and then can't edit it"
 test "a change that's still being saved is part of what's submitted" {
   play(() => {
     ann = joined("ann")
-    id = drafted(ann, hall_for(50))
+    id = drafted(ann, one_exit_hall(50))
     tab = ann.open_tab("/worksheets/{id}")
     pick(tab, "Room 1")
     tab.set_network(:late_request(5s))
     enter(tab, "Occupants", "70")
-    tab.click("Submit for inspection")
-    tab.click("Submit")
+    submit(tab)
     wait(15s)
-    expect signed_in("admin").send(Server.office.open(id)).application.floor == hall_for(70)
+    expect signed_in("admin").send(Server.office.open(id)).application.floor == one_exit_hall(70)
   })
 }
 
 test "a change that arrives after another window has submitted is refused" {
   play(() => {
     ann = joined("ann")
-    id = drafted(ann, hall_for(50))
+    id = drafted(ann, one_exit_hall(50))
     tab = ann.open_tab("/worksheets/{id}")
     pick(tab, "Room 1")
     tab.set_network(:late_request(5s))
@@ -62,14 +61,14 @@ test "a change that arrives after another window has submitted is refused" {
     send_in(ann, id)
     wait(10s)
     expect tab.has_text(css("#notices"), "This worksheet has been submitted.")
-    expect verdict(tab)[1] == "50" and application_of(ann, id).floor == hall_for(50)
+    expect verdict(tab)[1] == "50" and application_of(ann, id).floor == one_exit_hall(50)
   })
 }
 
 test "if the rule changes while she's being asked, she has to look again" {
   play(() => {
     ann = joined("ann")
-    tab = ann.open_tab("/worksheets/{drafted(ann, hall_for(100))}")
+    tab = ann.open_tab("/worksheets/{drafted(ann, one_exit_hall(100))}")
     tab.click("Submit for inspection")
     set_rule(signed_in("admin"), strict_rule)
     wait(2s)
@@ -92,8 +91,7 @@ test "a returned worksheet shows the reason, and can be edited again" {
 
     pick(tab, "Exit 1")
     enter(tab, "Width (in)", "40")
-    tab.click("Submit for inspection")
-    tab.click("Submit")
+    submit(tab)
     expect verdict(tab)[0] == "Everyone can get out" and tab.count(css(".decision")) == 0
     expect tab.texts(css(".history strong")) == ["Submitted again", "Returned by ida", "Submitted"]
   })
@@ -109,7 +107,7 @@ test "a dialog from before a return submits nothing, and a new one does" {
   is_offline = each(false, true)
   play(() => {
     ann = joined("ann")
-    id = drafted(ann, plan_of([40], [(1, 0, 36), (1, 0, 36)]))
+    id = drafted(ann, two_exit_hall(40))
     tab = ann.open_tab("/worksheets/{id}")
     tab.click("Submit for inspection")
     if is_offline {
@@ -127,14 +125,13 @@ test "a dialog from before a return submits nothing, and a new one does" {
     expect tab.texts(css(".worksheet-status")) == ["Returned"]
     expect tab.has_text(css(".decision"), "Measure Exit 2 again")
 
-    tab.click("Submit for inspection")
-    tab.click("Submit")
+    submit(tab)
     expect events(tab) == ["Submitted again", "Returned by ida", "Submitted"]
   })
 }
 
-// Has this many events happen elsewhere. They're submissions and returns, by turns.
-fn go_round(ann: TestClient, admin: TestClient, id: Str, count: Int) {
+// Has this many submissions and returns happen elsewhere.
+fn submit_and_return_by_turns(ann: TestClient, admin: TestClient, id: Str, count: Int) {
   for _ in 0..count {
     if ann.send(Server.worksheets.open(id)).is_editable {
       send_in(ann, id)
@@ -154,8 +151,8 @@ test "whatever has happened elsewhere, a dialog submits just when it was opened 
   (shown, missed, link) = (each(0, 2), each(0..=4), each(Link.all))
   play(() => {
     (ann, admin) = (joined("ann"), signed_in("admin"))
-    id = drafted(ann, hall_for(40))
-    go_round(ann, admin, id, shown)
+    id = drafted(ann, one_exit_hall(40))
+    submit_and_return_by_turns(ann, admin, id, shown)
     tab = ann.open_tab("/worksheets/{id}")
     if link is not :lost_before_opening { tab.click("Submit for inspection") }
     if link is not :online {
@@ -163,7 +160,7 @@ test "whatever has happened elsewhere, a dialog submits just when it was opened 
       wait(30s)  // Until then, a request that was already waiting for news could bring some.
     }
 
-    go_round(ann, admin, id, missed)
+    submit_and_return_by_turns(ann, admin, id, missed)
     if link is :lost_before_opening { tab.click("Submit for inspection") }
     if is_asking(tab) { tab.click("Submit") }
     tab.set_network(:ok)
@@ -172,8 +169,7 @@ test "whatever has happened elsewhere, a dialog submits just when it was opened 
     expect events(tab).size == happened and not is_asking(tab)
 
     if happened % 2 == 0 {
-      tab.click("Submit for inspection")
-      tab.click("Submit")
+      submit(tab)
       expect events(tab).size == happened + 1
     }
   })

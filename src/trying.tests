@@ -4,9 +4,11 @@ import test_server { NetworkMode }
 import test_tabs { BrowserTab, css, wait }
 import server/scenarios { TestClient }
 import ../share/plan { Plan }
-import ../share/samples { hall_for, plan_of }
+import ../share/samples { one_exit_hall, plan_of }
 import ./helpers/accounts { joined, signed_in }
-import ./helpers/screens { add_room, enter, pick, verdict }
+import ./helpers/screens {
+  add_room, choose_from_menu, enter, pick, remove_door, remove_room, submit, verdict,
+}
 import ./helpers/server_calls { application_of, drafted, rule_on, save, send_in }
 import ./main { play }
 import ./office
@@ -41,7 +43,7 @@ const exit_at_40 = "Exit 2: trying 40 in, measured at 36 in"
 
 test "trying a width leaves the measurement as it was" {
   play(() => {
-    (ann, id, tab) = trying(hall_for(200))
+    (ann, id, tab) = trying(one_exit_hall(200))
     expect verdict(tab) == ["Everyone can get out", "200", "200", "0"]
     expect tab.has_text(css(".trial"), "This is a trial.")
     expect on_trial(tab) == ["Exit 1: trying 40 in, measured at 36 in"]
@@ -55,13 +57,13 @@ test "trying a width leaves the measurement as it was" {
     tab.reload()
     expect verdict(tab) == ["20 people can't get out", "200", "180", "20"]
     expect tab.count(css(".trial")) == 0 and tab.is_enabled("Submit for inspection")
-    expect application_of(ann, id).floor == hall_for(200)
+    expect application_of(ann, id).floor == one_exit_hall(200)
   })
 }
 
 test "her other edits are saved during a trial, which goes on" {
   play(() => {
-    (ann, id, tab) = trying(hall_for(200))
+    (ann, id, tab) = trying(one_exit_hall(200))
     pick(tab, "Room 1")
     enter(tab, "Occupants", "210")
     wait(2s)
@@ -69,7 +71,7 @@ test "her other edits are saved during a trial, which goes on" {
     tab.click("Stop trying")
     expect verdict(tab) == ["30 people can't get out", "210", "180", "30"]
     tab.reload()
-    expect verdict(tab)[3] == "30" and application_of(ann, id).floor == hall_for(210)
+    expect verdict(tab)[3] == "30" and application_of(ann, id).floor == one_exit_hall(210)
   })
 }
 
@@ -142,7 +144,7 @@ type Ending = leave | make_a_copy | change_elsewhere | change_and_undo_elsewhere
 test "a trial ends for good when she leaves, or another window changes or submits the floor" {
   ending = each(Ending.all)
   play(() => {
-    (ann, id, tab) = trying(hall_for(190))
+    (ann, id, tab) = trying(one_exit_hall(190))
     pick(tab, "Room 1")
     enter(tab, "Occupants", "200")
     match ending {
@@ -150,13 +152,10 @@ test "a trial ends for good when she leaves, or another window changes or submit
         tab.click("My worksheets")
         tab.back()
       }
-      :make_a_copy => {
-        tab.click("More")
-        tab.click("Make a copy")
-      }
+      :make_a_copy => { choose_from_menu(tab, "Make a copy") }
       :change_elsewhere => save(ann, id, plan_of([200, 0], [(1, 0, 36)]))
       :change_and_undo_elsewhere => for occupants in [201, 200] {
-        save(ann, id, hall_for(occupants))
+        save(ann, id, one_exit_hall(occupants))
         wait(2s)
       }
       :submit_elsewhere => {
@@ -183,7 +182,7 @@ test "a trial outlasts her own saves, even if they're slow, repeated or fail" {
   )
 
   play(() => {
-    (_, _, tab) = trying(hall_for(200))
+    (_, _, tab) = trying(one_exit_hall(200))
     pick(tab, "Room 1")
     tab.set_network(mode)
     for occupants in ["205", "210", "215"] { enter(tab, "Occupants", occupants) }
@@ -233,14 +232,12 @@ fn take_step(tab: BrowserTab, step: Step, number: Int, take typed: List<Int>) ->
     }
     :add_and_remove_room => {
       add_room(tab, "Store", "0", leads_to: "Room 2", width: "32")
-      pick(tab, "Store")
-      tab.click("Remove room and its doors")
+      remove_room(tab, "Store")
     }
     :add_and_remove_door => {
       tab.click("Add a door")
       tab.click("Add door")
-      pick(tab, "Exit 3")
-      tab.click("Remove door")
+      remove_door(tab, "Exit 3")
     }
   }
 
@@ -268,8 +265,7 @@ test "whatever she tries and edits, each width that's saved or submitted is one 
     }
 
     click_any(tab, ["Stop trying"])
-    tab.click("Submit for inspection")
-    tab.click("Submit")
+    submit(tab)
     expect widths(signed_in("admin").send(Server.office.open(id)).application.floor) == typed
   })
 }

@@ -4,11 +4,11 @@ import test_server
 import test_tabs { BrowserTab, css, role, wait }
 import server/scenarios { TestClient, kill, start }
 import ../share/plan { Room }
-import ../share/samples { hall_for }
+import ../share/samples { one_exit_hall }
 import ./account
 import ./example
 import ./helpers/accounts { joined, sign_in_by_form, signed_in }
-import ./helpers/screens { enter, pick, verdict }
+import ./helpers/screens { enter, pick, remove_room, verdict }
 import ./helpers/server_calls { application_of, drafted, save }
 import ./main { play }
 import ./worksheets
@@ -20,8 +20,7 @@ fn without_studio_b() -> (TestClient, Text, BrowserTab) {
   ann = joined("ann")
   id = ann.send(Server.worksheets.create_example())
   tab = ann.open_tab("/worksheets/{id}")
-  pick(tab, "Studio B")
-  tab.click("Remove room and its doors")
+  remove_room(tab, "Studio B")
   expect occupants(tab) == "266" and tab.is_visible("Saved")
   (ann, id, tab)
 }
@@ -217,7 +216,7 @@ test "whatever fails to save, Undo and Redo go through just her saved changes" {
   seed = each(0..3)
   play(() => {
     ann = joined("ann")
-    id = drafted(ann, hall_for(10))
+    id = drafted(ann, one_exit_hall(10))
     tab = ann.open_tab("/worksheets/{id}")
     pick(tab, "Room 1")
     var rng = random.new(seed), saved = Versions { occupants: [10] }
@@ -235,7 +234,7 @@ test "whatever fails to save, Undo and Redo go through just her saved changes" {
 
       if trouble.is_saved { saved = shown }
       if trouble is :changed_elsewhere {
-        save(signed_in("ann"), id, hall_for(100 + number))
+        save(signed_in("ann"), id, one_exit_hall(100 + number))
         saved = Versions { occupants: [100 + number] }
       }
 
@@ -249,7 +248,7 @@ test "whatever fails to save, Undo and Redo go through just her saved changes" {
       expect_shown(tab, saved)
     }
 
-    expect application_of(signed_in("ann"), id).floor == hall_for(saved.current())
+    expect application_of(signed_in("ann"), id).floor == one_exit_hall(saved.current())
   })
 }
 
@@ -257,7 +256,7 @@ test "Undo keeps the last 100 steps that were saved, and one that failed pushes 
   set_time_limit(2m)
   play(() => {
     ann = joined("ann")
-    id = drafted(ann, hall_for(5))
+    id = drafted(ann, one_exit_hall(5))
     tab = ann.open_tab("/worksheets/{id}")
     for _ in 0..101 { tab.press_in("Room 1, 5 people", "right") }
     tab.set_network(:offline)
@@ -266,6 +265,6 @@ test "Undo keeps the last 100 steps that were saved, and one that failed pushes 
     reconnect(tab)
     for _ in 0..100 { tab.click("Undo") }
     expect tab.is_disabled("Undo")
-    expect application_of(ann, id).floor.rooms[0].area == hall_for(5).rooms[0].area.moved(1, 0)
+    expect application_of(ann, id).floor.rooms[0].area == one_exit_hall(5).rooms[0].area.moved(1, 0)
   })
 }

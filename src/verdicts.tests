@@ -2,9 +2,9 @@
 import test_tabs { css, wait }
 import server/scenarios { TestClient }
 import ../share/capacity { CapacityRule, starting_rule }
-import ../share/samples { checking_rule, hall_for, strict_rule }
+import ../share/samples { checking_rule, one_exit_hall, strict_rule }
 import ./helpers/accounts { joined, signed_in }
-import ./helpers/screens { verdict }
+import ./helpers/screens { verdict, warnings }
 import ./helpers/server_calls { drafted, filed, ready_to_approve, rule_on, set_rule }
 import ./main { play }
 import ./office { Tray }
@@ -106,11 +106,11 @@ test "a floor with a critical door fails though all get out, and she's warned as
   play(() => {
     (ann, admin) = (joined("ann"), signed_in("admin"))
     set_rule(admin, checking_rule)
-    id = drafted(ann, hall_for(50))
+    id = drafted(ann, one_exit_hall(50))
     tab = ann.open_tab("/worksheets/{id}")
     expect verdict(tab) == [one_door.0, "50", "50", "0"]
     tab.click("Submit for inspection")
-    expect tab.texts(css("dialog .alert"))
+    expect warnings(tab)
       == ["Too many depend on one door, so an inspector can only return it or deny it."]
     tab.click("Submit")
     expect shown_for(ann, admin, id, :waiting) == List.filled(4, one_door)

@@ -1,7 +1,8 @@
 import test_tabs { css, wait }
 import server/scenarios { TestClient, anonymous, kill, start }
-import ../share/samples { hall_for, strict_rule }
+import ../share/samples { one_exit_hall, strict_rule }
 import ./helpers/accounts { joined, signed_in }
+import ./helpers/screens { choose_from_menu }
 import ./helpers/server_calls {
   application_of, drafted, filed, premises, ready_to_approve, rule_on, save, send_in, set_rule,
 }
@@ -64,30 +65,31 @@ test "an architect who has had 100 worksheets decided can start another" with sc
 test "nobody else can open or change a draft, or tell that it exists" with scenarios {
   play(() => {
     ann = joined("ann")
-    id = drafted(ann, hall_for(50))
+    id = drafted(ann, one_exit_hall(50))
     for stranger in [joined("bo"), signed_in("admin")] {
       for asked in [copy id, "made-up"] {
         expect stranger.send(Server.worksheets.open(asked)) fails e
           and e.message == "There's no such worksheet."
-        expect stranger.send(Server.worksheets.save_floor(asked, hall_for(50), hall_for(1))) fails e
-          and e.message == "There's no such worksheet."
+        expect stranger.send(
+          Server.worksheets.save_floor(asked, one_exit_hall(50), one_exit_hall(1))
+        ) fails e and e.message == "There's no such worksheet."
       }
     }
 
-    expect application_of(ann, id).floor == hall_for(50)
+    expect application_of(ann, id).floor == one_exit_hall(50)
   })
 }
 
 test "a save from an out-of-date window doesn't undo another" with scenarios {
   play(() => {
     ann = joined("ann")
-    id = drafted(ann, hall_for(50))
-    save(ann, id, hall_for(60))
-    expect ann.send(Server.worksheets.save_floor(id, hall_for(50), hall_for(70))) fails e
+    id = drafted(ann, one_exit_hall(50))
+    save(ann, id, one_exit_hall(60))
+    expect ann.send(Server.worksheets.save_floor(id, one_exit_hall(50), one_exit_hall(70))) fails e
       and e.message.starts_with("That change wasn't saved")
     kill()
     start([])
-    expect application_of(ann, id).floor == hall_for(60)
+    expect application_of(ann, id).floor == one_exit_hall(60)
   })
 }
 
@@ -126,11 +128,11 @@ test "a submitted worksheet can't be changed or submitted again, and keeps its r
     with scenarios {
   play(() => {
     ann = joined("ann")
-    id = drafted(ann, hall_for(50))
+    id = drafted(ann, one_exit_hall(50))
     send_in(ann, id)
     before = application_of(ann, id)
     set_rule(signed_in("admin"), strict_rule)
-    expect save(ann, id, hall_for(60)) fails e
+    expect save(ann, id, one_exit_hall(60)) fails e
       and e.message.ends_with("unless an inspector returns it.")
     expect send_in(ann, id) fails e and e.kind is :forbidden
     expect application_of(ann, id) == before and before.rule != strict_rule
@@ -140,15 +142,15 @@ test "a submitted worksheet can't be changed or submitted again, and keeps its r
 test "a worksheet isn't submitted if it's empty, or not as she saw it" with scenarios {
   play(() => {
     ann = joined("ann")
-    id = drafted(ann, hall_for(0))
+    id = drafted(ann, one_exit_hall(0))
     expect send_in(ann, id) fails e and e.message == "Enter the rooms and their occupants first."
 
-    save(ann, id, hall_for(50))
+    save(ann, id, one_exit_hall(50))
     seen = Seen.of(application_of(ann, id))
     expect joined("bo").send(Server.worksheets.submit(id, seen, 0, "")) fails e
       and e.kind is :not_found
     if each(true, false) {
-      save(ann, id, hall_for(60))
+      save(ann, id, one_exit_hall(60))
     } else {
       set_rule(signed_in("admin"), strict_rule)
     }
@@ -162,7 +164,7 @@ test "a worksheet isn't submitted if it's empty, or not as she saw it" with scen
 test "a submission is refused unless her screen had every return" with scenarios {
   play(() => {
     (ann, admin) = (joined("ann"), signed_in("admin"))
-    id = drafted(ann, hall_for(50))
+    id = drafted(ann, one_exit_hall(50))
     seen = Seen.of(application_of(ann, id))
     for returns in 1..=3 {
       ann.send(Server.worksheets.submit(id, seen, returns - 1, ""))
@@ -178,10 +180,10 @@ test "a submission is refused unless her screen had every return" with scenarios
 test "only a draft can be deleted, by its applicant, as she saw it" with scenarios {
   play(() => {
     (ann, admin) = (joined("ann"), signed_in("admin"))
-    id = drafted(ann, hall_for(50))
+    id = drafted(ann, one_exit_hall(50))
     stale = Seen.of(application_of(ann, id))
     expect admin.send(Server.worksheets.delete(id, stale)) fails e and e.kind is :not_found
-    save(ann, id, hall_for(60))
+    save(ann, id, one_exit_hall(60))
     expect ann.send(Server.worksheets.delete(id, stale)) fails e and e.message.contains("changed")
 
     send_in(ann, id)
@@ -194,7 +196,7 @@ test "only a draft can be deleted, by its applicant, as she saw it" with scenari
 test "a submitted worksheet can be copied by its applicant, but not renamed" with scenarios {
   play(() => {
     ann = joined("ann")
-    id = drafted(ann, hall_for(50), name: "x".repeat(80))
+    id = drafted(ann, one_exit_hall(50), name: "x".repeat(80))
     send_in(ann, id)
     change = Edit.of(application_of(ann, id).premises, premises("Bakery"))
     expect ann.send(Server.worksheets.set_premises(id, change)) fails e and e.kind is :forbidden
@@ -231,7 +233,7 @@ test "each card has its own status and verdict, by its own rule" with scenarios,
       wait(1s)
     }
 
-    _ = drafted(ann, hall_for(90))
+    _ = drafted(ann, one_exit_hall(90))
     set_rule(admin, strict_rule)
     tab = ann.open_tab("/worksheets")
     expect tab.texts(css(".worksheet-status")) == ["Draft", "Denied", "Returned", "Approved"]
@@ -248,19 +250,16 @@ test "each card has its own status and verdict, by its own rule" with scenarios,
 test "she copies a worksheet, renames the copy and deletes it" with scenarios, test_tabs {
   play(() => {
     ann = joined("ann")
-    tab = ann.open_tab("/worksheets/{drafted(ann, hall_for(50))}")
-    tab.click("More")
-    tab.click("Make a copy")
+    tab = ann.open_tab("/worksheets/{drafted(ann, one_exit_hall(50))}")
+    choose_from_menu(tab, "Make a copy")
     expect tab.texts(css("h1")) == ["Studio (copy)"]
 
-    tab.click("More")
-    tab.click("Change name or address")
+    choose_from_menu(tab, "Change name or address")
     tab.type("Business or venue", "Plan B")
     tab.click("Save")
     expect listed_names(ann) == ["Plan B", "Studio"]
 
-    tab.click("More")
-    tab.click("Delete draft")
+    choose_from_menu(tab, "Delete draft")
     tab.click("Delete")
     expect tab.address() == "/worksheets" and tab.texts(css(".worksheets h2")) == ["Studio"]
   })
@@ -270,7 +269,7 @@ test "a long list has every verdict at once, and every picture soon after"
     with scenarios, test_tabs {
   play(() => {
     ann = joined("ann")
-    for _ in 0..30 { _ = drafted(ann, hall_for(200)) }
+    for _ in 0..30 { _ = drafted(ann, one_exit_hall(200)) }
     tab = ann.open_tab("/worksheets")
     expect tab.texts(css(".card .status")) == List.filled(30, Text("20 people can't get out"))
     wait(1s)

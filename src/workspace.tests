@@ -1,9 +1,9 @@
 // These read back what a worksheet shows, and compare it with figures that were worked out by hand.
 import test_tabs { css, wait }
 import server/scenarios
-import ../share/samples { hall_for, plan_of, strict_rule }
+import ../share/samples { one_exit_hall, plan_of, strict_rule, two_exit_hall }
 import ./helpers/accounts { joined, signed_in }
-import ./helpers/screens { open_example, verdict }
+import ./helpers/screens { open_example, pick, verdict }
 import ./helpers/server_calls { drafted, set_rule }
 import ./main { play }
 
@@ -65,7 +65,7 @@ test "doors that hold nobody back aren't called limiting" {
     expect tab.texts(css(".door-schedule tbody tr"))[0]
       == "Door 1 Room 2 → Room 1 40 in 200 180 Clear"
     expect tab.texts(css(".door .load"))[0] == "180/200"
-    tab.click(css("td button", text: "Door 1"))
+    pick(tab, "Door 1")
     expect tab.has_text(css(".outlook"), "it serves 200, and carries 180.")
     expect tab.attribute(css(".door[aria-label^='Door 1'] .arrow"), "transform") == "rotate(180)"
   })
@@ -88,7 +88,7 @@ test "the largest floor shows every row" {
 test "the verdict's bar is the share who get out" {
   play(() => {
     ann = joined("ann")
-    tab = ann.open_tab("/worksheets/{drafted(ann, hall_for(240))}")
+    tab = ann.open_tab("/worksheets/{drafted(ann, one_exit_hall(240))}")
     expect tab.attribute(css(".verdict .bar"), "style") is some(style) and style.contains("75")
   })
 }
@@ -96,7 +96,7 @@ test "the verdict's bar is the share who get out" {
 test "an open draft follows a new capacity rule" {
   play(() => {
     ann = joined("ann")
-    tab = ann.open_tab("/worksheets/{drafted(ann, hall_for(82))}")
+    tab = ann.open_tab("/worksheets/{drafted(ann, one_exit_hall(82))}")
     set_rule(signed_in("admin"), strict_rule)
     wait(2s)
     expect verdict(tab) == ["1 person can't get out", "82", "81", "1"]
@@ -149,14 +149,14 @@ test "a floor that passes shows what it would lose with each exit" {
 test "she's told that other doors could take a door's people only if they'd all get out" {
   play(() => {
     ann = joined("ann")
-    tab = ann.open_tab("/worksheets/{drafted(ann, plan_of([100], [(1, 0, 36), (1, 0, 36)]))}")
-    tab.click(css("td button", text: "Exit 1"))
+    tab = ann.open_tab("/worksheets/{drafted(ann, two_exit_hall(100))}")
+    pick(tab, "Exit 1")
     expect tab.has_text(css(".outlook"), "If it were blocked, other doors could take them.")
 
     // Either studio could fill the hall's exit by itself, and each has just one door.
     two_studios = plan_of([200, 200, 0], [(1, 3, 36), (2, 3, 36), (3, 0, 36)])
     tab.visit("/worksheets/{drafted(ann, two_studios)}")
-    tab.click(css("td button", text: "Door 1"))
+    pick(tab, "Door 1")
     expect tab.texts(css(".outlook")) == [
       "At 36 in it serves 180, and carries 180. If it were blocked, the same number would be left inside, but perhaps not the same people.",
     ]

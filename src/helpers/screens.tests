@@ -13,6 +13,7 @@ pub fn open_example() -> BrowserTab {
 
 // ## Using
 
+// Selects a room or a door in its table.
 pub fn pick(tab: BrowserTab, name: Str) { tab.click(css("td button", text: name)) }
 
 pub fn enter(tab: BrowserTab, field: Str, text: Str) {
@@ -29,7 +30,37 @@ pub fn add_room(tab: BrowserTab, name: Str, occupants: Str, leads_to: Str, width
   tab.click("Add room")
 }
 
+pub fn add_exit(tab: BrowserTab, room: Str, width: Str) {
+  tab.click("Add a door")
+  tab.type("Between", room)
+  tab.type("Clear width in inches", width)
+  tab.click("Add door")
+}
+
+pub fn remove_room(tab: BrowserTab, name: Str) {
+  pick(tab, name)
+  tab.click("Remove room and its doors")
+}
+
+pub fn remove_door(tab: BrowserTab, title: Str) {
+  pick(tab, title)
+  tab.click("Remove door")
+}
+
+pub fn choose_from_menu(tab: BrowserTab, item: Str) {
+  tab.click("More")
+  tab.click(item)
+}
+
+pub fn submit(tab: BrowserTab) {
+  tab.click("Submit for inspection")
+  tab.click("Submit")
+}
+
 // ## Reading
 
 // The headline, and then the occupants, those who get out and those who are left.
 pub fn verdict(tab: BrowserTab) -> List<Text> { tab.texts(css(".verdict h2, .verdict dd")) }
+
+// Those in the submit dialog.
+pub fn warnings(tab: BrowserTab) -> List<Text> { tab.texts(css("dialog .alert")) }

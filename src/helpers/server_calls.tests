@@ -3,15 +3,17 @@ import calls { Edit, Seen }
 import server/scenarios { TestClient }
 import ../../share/capacity { CapacityRule, starting_rule }
 import ../../share/plan { Plan }
-import ../../share/samples { hall_for }
+import ../../share/samples { one_exit_hall }
 import ../capacity_rules
 import ../office { Case, Reviewed }
-import ../worksheet { Application, Note, Outcome, Premises, PremisesName }
+import ../worksheet { Address, Application, Note, Outcome, Premises, PremisesName }
 import ../worksheets { OwnWorksheet }
 
 // ## Applicants
 
-pub fn premises(name: PremisesName) -> Premises { Premises { name, address: "14 Mill Lane" } }
+const mill_lane: Address = "14 Mill Lane"
+
+pub fn premises(name: PremisesName) -> Premises { Premises { name, address: mill_lane } }
 
 pub fn application_of(client: TestClient, id: Str) -> Application {
   client.send(Server.worksheets.open(id)).application
@@ -22,8 +24,13 @@ pub fn save(client: TestClient, id: Str, floor: Plan) {
 }
 
 // Returns the id of a new worksheet that has this floor.
-pub fn drafted(client: TestClient, floor: Plan, name: PremisesName = "Studio") -> Text {
-  id = client.send(Server.worksheets.create(premises(name)))
+pub fn drafted(
+  client: TestClient,
+  floor: Plan,
+  name: PremisesName = "Studio",
+  address: Address = mill_lane,
+) -> Text {
+  id = client.send(Server.worksheets.create(Premises { name, address }))
   save(client, id, floor)
   id
 }
@@ -35,7 +42,7 @@ pub fn send_in(client: TestClient, id: Str, note: Note = "") {
 
 // Returns the id of a worksheet that's waiting. Its one exit serves 180, or 81 under `strict_rule`.
 pub fn filed(client: TestClient, occupants: Int, name: PremisesName = "Studio") -> Text {
-  id = drafted(client, hall_for(occupants), name: name)
+  id = drafted(client, one_exit_hall(occupants), name: name)
   send_in(client, id)
   id
 }
