@@ -4,17 +4,15 @@ import server/scenarios
 import ../share/area { Area }
 import ../share/plan { Door, Plan, Room, RoomName, Stamp, Width }
 import ../share/samples { one_exit_hall, plan_of }
-import ./helpers/accounts { joined }
-import ./helpers/screens { add_room, enter, open_example, pick, remove_door, remove_room, verdict }
-import ./helpers/server_calls { application_of, drafted, save }
+import ./helpers/screens { add_room, ann_opens, enter, open_draft, open_example, pick, verdict }
+import ./helpers/server_calls { application_of, save }
 import ./main { play }
 
 with scenarios, test_tabs
 
 test "an applicant enters a floor from nothing, and it's saved as she goes" {
   play(() => {
-    ann = joined("ann")
-    tab = ann.open_tab("/worksheets/{drafted(ann, Plan {})}")
+    tab = open_draft(Plan {})
     expect verdict(tab) == ["No occupants yet", "0", "0", "0"] and tab.is_disabled("Add a door")
     add_room(tab, "Lobby", "10", leads_to: "Outside", width: "44")
     add_room(tab, "Studio", "200", leads_to: "Lobby", width: "35.5")
@@ -34,9 +32,7 @@ test "an applicant enters a floor from nothing, and it's saved as she goes" {
 
 test "a mistake in a new room or door is explained, and nothing is added" {
   play(() => {
-    ann = joined("ann")
-    id = drafted(ann, one_exit_hall(50))
-    tab = ann.open_tab("/worksheets/{id}")
+    (ann, id, tab) = ann_opens(one_exit_hall(50))
     add_room(tab, "room 1", "5", leads_to: "Outside", width: "36")
     expect tab.is_visible("There's already a room called room 1.")
     tab.type("Most people in it at once", "-5")
@@ -134,18 +130,6 @@ test "whatever she types in a panel is either saved or quoted back to her, and n
   })
 }
 
-test "removing a room takes its doors, and Undo brings them back" {
-  play(() => {
-    tab = open_example()
-    remove_room(tab, "Studio B")
-    expect verdict(tab) == ["71 people can't get out", "266", "195", "71"]
-      and tab.count(css(".door")) == 5
-    tab.click("Undo")
-    remove_door(tab, "Door 2")
-    expect verdict(tab) == ["233 people can't get out", "301", "68", "233"]
-  })
-}
-
 // The points are in the drawing's own units, of which a square has 24.
 fn drag(tab: BrowserTab, from: (F64, F64), to: (F64, F64)) {
   tab.point_at(css("#floor-plan"), from.0, from.1)
@@ -156,9 +140,7 @@ fn drag(tab: BrowserTab, from: (F64, F64), to: (F64, F64)) {
 
 test "a room is dragged and resized, but not onto another" {
   play(() => {
-    ann = joined("ann")
-    id = drafted(ann, plan_of([5, 6], [(1, 2, 36)]))
-    tab = ann.open_tab("/worksheets/{id}")
+    (ann, id, tab) = ann_opens(plan_of([5, 6], [(1, 2, 36)]))
     drag(tab, from: (300.0, 30.0), to: (350.0, 52.0))
     expect application_of(ann, id).floor.rooms[1].area == Area(10, 1, 8, 6)
     expect tab.count(css(".link-line")) == 1
@@ -175,9 +157,7 @@ test "a room is dragged and resized, but not onto another" {
 
 test "dropping a room doesn't undo the occupants that another window gave it meanwhile" {
   play(() => {
-    ann = joined("ann")
-    id = drafted(ann, one_exit_hall(50))
-    tab = ann.open_tab("/worksheets/{id}")
+    (ann, id, tab) = ann_opens(one_exit_hall(50))
     tab.point_at(css("#floor-plan"), 100.0, 30.0)
     tab.pointer_down()
     tab.point_at(css("#floor-plan"), 148.0, 30.0)
@@ -230,9 +210,8 @@ test "an edit that's under way keeps all that another window changes meanwhile" 
   set_time_limit(2m)
   gesture = each(Gesture.all)
   play(() => {
-    (ann, first) = (joined("ann"), plan_of([5, 6], [(1, 0, 36), (2, 1, 36)]))
-    id = drafted(ann, first)
-    tab = ann.open_tab("/worksheets/{id}")
+    first = plan_of([5, 6], [(1, 0, 36), (2, 1, 36)])
+    (ann, id, tab) = ann_opens(first)
     begin(tab, gesture)
 
     // It changes every part of the room and its door that the gesture doesn't.
@@ -253,9 +232,8 @@ test "an edit that's under way doesn't bring back a room that another window rem
   set_time_limit(2m)
   gesture = each(Gesture.move, Gesture.resize, Gesture.rename, Gesture.measure)
   play(() => {
-    (ann, first) = (joined("ann"), plan_of([5, 6], [(1, 0, 36), (2, 1, 36)]))
-    id = drafted(ann, first)
-    tab = ann.open_tab("/worksheets/{id}")
+    first = plan_of([5, 6], [(1, 0, 36), (2, 1, 36)])
+    (ann, id, tab) = ann_opens(first)
     begin(tab, gesture)
     save(ann, id, first.without_room(2))
     wait(2s)
@@ -266,9 +244,7 @@ test "an edit that's under way doesn't bring back a room that another window rem
 
 test "the arrow keys move and resize a room" {
   play(() => {
-    ann = joined("ann")
-    id = drafted(ann, one_exit_hall(5))
-    tab = ann.open_tab("/worksheets/{id}")
+    (ann, id, tab) = ann_opens(one_exit_hall(5))
     for key in ["right", "up", "shift+down"] { tab.press_in("Room 1, 5 people", key) }
     expect application_of(ann, id).floor.rooms[0].area == Area(1, -1, 8, 7)
   })
@@ -277,18 +253,15 @@ test "the arrow keys move and resize a room" {
 test "an arrow key with Alt, Ctrl or Command is left to the browser" {
   chord = "{each("alt", "ctrl", "meta")}+{each("right", "down")}"
   play(() => {
-    ann = joined("ann")
-    id = drafted(ann, one_exit_hall(5))
-    ann.open_tab("/worksheets/{id}").press_in("Room 1, 5 people", chord)
+    (ann, id, tab) = ann_opens(one_exit_hall(5))
+    tab.press_in("Room 1, 5 people", chord)
     expect application_of(ann, id).floor == one_exit_hall(5)
   })
 }
 
 test "changes that are made on a bad connection are each saved once" {
   play(() => {
-    ann = joined("ann")
-    id = drafted(ann, one_exit_hall(50))
-    tab = ann.open_tab("/worksheets/{id}")
+    (ann, id, tab) = ann_opens(one_exit_hall(50))
     tab.set_network(each(:lost_request(1), :lost_reply(1), :late_request(5s), :repeat(5s)))
     add_room(tab, "Loft", "7", leads_to: "Room 1", width: "36")
     add_room(tab, "Office", "2", leads_to: "Loft", width: "36")
@@ -300,8 +273,7 @@ test "changes that are made on a bad connection are each saved once" {
 
 test "a change that can't be saved is taken back, and she's told" {
   play(() => {
-    ann = joined("ann")
-    tab = ann.open_tab("/worksheets/{drafted(ann, one_exit_hall(50))}")
+    tab = open_draft(one_exit_hall(50))
     tab.set_network(:offline)
     add_room(tab, "Loft", "7", leads_to: "Room 1", width: "36")
     expect verdict(tab)[1] == "57" and tab.is_visible("Saving…")
@@ -312,31 +284,12 @@ test "a change that can't be saved is taken back, and she's told" {
 
 test "of two windows that change a floor at once, the later is told" {
   play(() => {
-    ann = joined("ann")
-    id = drafted(ann, one_exit_hall(50))
-    tab = ann.open_tab("/worksheets/{id}")
+    (ann, id, tab) = ann_opens(one_exit_hall(50))
     tab.set_network(:late_request(5s))
     add_room(tab, "Loft", "7", leads_to: "Room 1", width: "36")
     save(ann, id, one_exit_hall(60))
     wait(10s)
     expect verdict(tab)[1] == "60" and tab.has_text(css("#notices"), "That change wasn't saved")
-  })
-}
-
-test "undo and redo are saved, and never take back another window's change" {
-  play(() => {
-    ann = joined("ann")
-    id = drafted(ann, one_exit_hall(50))
-    tab = ann.open_tab("/worksheets/{id}")
-    add_room(tab, "Loft", "7", leads_to: "Room 1", width: "36")
-    tab.click("Undo")
-    expect application_of(ann, id).floor == one_exit_hall(50) and tab.is_disabled("Undo")
-    tab.click("Redo")
-    expect application_of(ann, id).floor.occupants() == 57 and tab.is_enabled("Undo")
-
-    save(ann, id, one_exit_hall(60))
-    wait(2s)
-    expect verdict(tab)[1] == "60" and tab.is_disabled("Undo")
   })
 }
 

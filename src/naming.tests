@@ -5,8 +5,8 @@ import ../share/plan { Plan, RoomName }
 import ../share/samples { floor_with }
 import ./helpers/accounts { joined, signed_in }
 import ./helpers/old_rows { drafted_earlier, play_with_old_rows }
-import ./helpers/screens { add_room, enter, pick }
-import ./helpers/server_calls { application_of, drafted, ready_to_approve, rule_on, save, send_in }
+import ./helpers/screens { add_room, ann_opens, enter, pick }
+import ./helpers/server_calls { application_of, ready_to_approve, rule_on, save, send_in }
 import ./main { play }
 import ./worksheets
 
@@ -22,9 +22,8 @@ test "a room can't be entered twice with other spaces, or be called Outside" {
   )
 
   play(() => {
-    (ann, floor) = (joined("ann"), floor_with(["Studio B", "Loft"]))
-    id = drafted(ann, floor)
-    tab = ann.open_tab("/worksheets/{id}")
+    floor = floor_with(["Studio B", "Loft"])
+    (ann, id, tab) = ann_opens(floor)
     add_room(tab, name, "5", leads_to: "Outside", width: "36")
     expect tab.has_text(css("dialog"), reason)
     tab.click("Cancel")

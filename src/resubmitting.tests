@@ -3,9 +3,9 @@
 import random
 import test_tabs { BrowserTab, css }
 import server/scenarios { TestClient, wait }
-import ../share/samples { plan_of }
+import ../share/samples { one_exit_hall, plan_of }
 import ./helpers/accounts { joined, signed_in }
-import ./helpers/screens { add_exit, add_room, enter, pick, remove_door, remove_room }
+import ./helpers/screens { add_exit, add_room, ann_opens, enter, pick, remove_door, remove_room }
 import ./helpers/server_calls { drafted, rule_on, send_in }
 import ./main { play }
 
@@ -142,9 +142,8 @@ test "the list is just what she did, whatever she undoes, and however often it's
   set_time_limit(3m)
   seed = each(0..4)
   play(() => {
-    (ann, admin) = (joined("ann"), signed_in("admin"))
-    id = drafted(ann, plan_of([1], [(1, 0, 36)]))
-    tab = ann.open_tab("/worksheets/{id}")
+    (ann, id, tab) = ann_opens(one_exit_hall(1))
+    admin = signed_in("admin")
     _ = changes_shown(ann, admin, id)
     var rng = random.new(seed), rooms: List<Made> = [Made { step: 0, name: "Room 1", exit: 0 }]
     var submitted = copy rooms, earlier = List<List<Made>>()

@@ -6,17 +6,13 @@ import ../share/plan { Door, Id, Plan }
 import ../share/samples { checking_rule, one_exit_hall, plan_of }
 import ./example
 import ./helpers/accounts { joined, signed_in }
-import ./helpers/screens { add_exit, add_room, enter, pick, remove_door, remove_room, verdict }
-import ./helpers/server_calls { drafted, filed, rule_on, send_in, set_rule }
+import ./helpers/screens {
+  add_exit, add_room, ann_opens, enter, open_checked, pick, remove_door, remove_room, verdict,
+}
+import ./helpers/server_calls { filed, rule_on, send_in, set_rule }
 import ./main { play }
 
 with scenarios, test_tabs
-
-fn open_checked(floor: Plan) -> BrowserTab {
-  set_rule(signed_in("admin"), checking_rule)
-  ann = joined("ann")
-  ann.open_tab("/worksheets/{drafted(ann, floor)}")
-}
 
 // Exit 3 and Door 7 are 32 inches wide, so that all 301 get out.
 fn measured_example() -> Plan {
@@ -132,10 +128,9 @@ test "an exit that's within the allowance, or is critical, says nothing of the s
 
 test "an exit's share follows a trial, and once it's submitted is that of its own rule" {
   play(() => {
-    (ann, admin) = (joined("ann"), signed_in("admin"))
+    admin = signed_in("admin")
     set_rule(admin, CapacityRule { ..checking_rule, share: 40 })
-    id = drafted(ann, plan_of([450], [(1, 0, 72), (1, 0, 32)]))
-    tab = ann.open_tab("/worksheets/{id}")
+    (ann, id, tab) = ann_opens(plan_of([450], [(1, 0, 72), (1, 0, 32)]))
     measured: List<Text> = [
       "Exit 1",
       "290 left inside",
@@ -170,8 +165,7 @@ test "a second exit has to be measured, and then wide enough" {
 test "the check follows a trial of the suggested width, and her list doesn't" {
   play(() => {
     set_rule(signed_in("admin"), checking_rule)
-    ann = joined("ann")
-    tab = ann.open_tab("/worksheets/{drafted(ann, plan_of([400], [(1, 0, 72), (1, 0, 32)]))}")
+    (ann, _, tab) = ann_opens(plan_of([400], [(1, 0, 72), (1, 0, 32)]))
     listed = css(".critical-door :is(h3, strong)")
     expect tab.texts(listed) == ["Exit 1", "240 people would be left inside."]
     expect tab.texts(css(".advice li")) == ["Widen Exit 2 from 32 in to 40 in."]

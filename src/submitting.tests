@@ -3,7 +3,9 @@ import test_tabs { BrowserTab, css, wait }
 import server/scenarios { TestClient }
 import ../share/samples { one_exit_hall, strict_rule, two_exit_hall }
 import ./helpers/accounts { invited, joined, signed_in }
-import ./helpers/screens { enter, open_example, pick, submit, verdict, warnings }
+import ./helpers/screens {
+  ann_opens, enter, open_draft, open_example, pick, submit, verdict, warnings,
+}
 import ./helpers/server_calls { application_of, drafted, filed, rule_on, send_in, set_rule }
 import ./main { play }
 import ./office
@@ -38,9 +40,7 @@ test "she's warned before submitting a floor that fails, and then can't edit it"
 
 test "a change that's still being saved is part of what's submitted" {
   play(() => {
-    ann = joined("ann")
-    id = drafted(ann, one_exit_hall(50))
-    tab = ann.open_tab("/worksheets/{id}")
+    (_, id, tab) = ann_opens(one_exit_hall(50))
     pick(tab, "Room 1")
     tab.set_network(:late_request(5s))
     enter(tab, "Occupants", "70")
@@ -52,9 +52,7 @@ test "a change that's still being saved is part of what's submitted" {
 
 test "a change that arrives after another window has submitted is refused" {
   play(() => {
-    ann = joined("ann")
-    id = drafted(ann, one_exit_hall(50))
-    tab = ann.open_tab("/worksheets/{id}")
+    (ann, id, tab) = ann_opens(one_exit_hall(50))
     pick(tab, "Room 1")
     tab.set_network(:late_request(5s))
     enter(tab, "Occupants", "70")
@@ -67,8 +65,7 @@ test "a change that arrives after another window has submitted is refused" {
 
 test "if the rule changes while she's being asked, she has to look again" {
   play(() => {
-    ann = joined("ann")
-    tab = ann.open_tab("/worksheets/{drafted(ann, one_exit_hall(100))}")
+    tab = open_draft(one_exit_hall(100))
     tab.click("Submit for inspection")
     set_rule(signed_in("admin"), strict_rule)
     wait(2s)
@@ -106,9 +103,7 @@ fn events(tab: BrowserTab) -> List<Text> { tab.texts(css(".history strong")) }
 test "a dialog from before a return submits nothing, and a new one does" {
   is_offline = each(false, true)
   play(() => {
-    ann = joined("ann")
-    id = drafted(ann, two_exit_hall(40))
-    tab = ann.open_tab("/worksheets/{id}")
+    (ann, id, tab) = ann_opens(two_exit_hall(40))
     tab.click("Submit for inspection")
     if is_offline {
       tab.set_network(:offline)

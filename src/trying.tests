@@ -5,11 +5,12 @@ import test_tabs { BrowserTab, css, wait }
 import server/scenarios { TestClient }
 import ../share/plan { Plan }
 import ../share/samples { one_exit_hall, plan_of }
-import ./helpers/accounts { joined, signed_in }
+import ./helpers/accounts { signed_in }
 import ./helpers/screens {
-  add_room, choose_from_menu, enter, pick, remove_door, remove_room, submit, verdict,
+  add_room, ann_opens, choose_from_menu, enter, open_draft, pick, remove_door, remove_room, submit,
+  verdict,
 }
-import ./helpers/server_calls { application_of, drafted, rule_on, save, send_in }
+import ./helpers/server_calls { application_of, rule_on, save, send_in }
 import ./main { play }
 import ./office
 
@@ -29,9 +30,7 @@ fn click_any(tab: BrowserTab, buttons: [Str]) {
 
 // Returns Ann, her worksheet's id, and a tab in which she has just started a trial.
 fn trying(floor: Plan) -> (TestClient, Text, BrowserTab) {
-  ann = joined("ann")
-  id = drafted(ann, floor)
-  tab = ann.open_tab("/worksheets/{id}")
+  (ann, id, tab) = ann_opens(floor)
   click_any(tab, ["Try that width", "Try those widths"])
   (ann, id, tab)
 }
@@ -127,8 +126,7 @@ test "removing a door ends its trial, and Undo brings it back as it was measured
 
 test "undoing a measurement ends that door's trial" {
   play(() => {
-    ann = joined("ann")
-    tab = ann.open_tab("/worksheets/{drafted(ann, plan_of([200], [(1, 0, 0)]))}")
+    tab = open_draft(plan_of([200], [(1, 0, 0)]))
     pick(tab, "Exit 1")
     enter(tab, "Width (in)", "36")
     tab.click("Try that width")
@@ -248,9 +246,7 @@ test "whatever she tries and edits, each width that's saved or submitted is one 
   set_time_limit(2m)
   seed = each(0..4)
   play(() => {
-    ann = joined("ann")
-    id = drafted(ann, hall_and_lobby())
-    tab = ann.open_tab("/worksheets/{id}")
+    (ann, id, tab) = ann_opens(hall_and_lobby())
     var rng = random.new(seed), typed: List<Int> = [36, 36], steps = Step.all[..] + Step.all
     rng.shuffle(edit steps)
     for number, step in steps {

@@ -1,4 +1,4 @@
-// Undo and Redo, when some changes can't be saved.
+// Undo and Redo, through the page.
 import random
 import test_server
 import test_tabs { BrowserTab, css, role, wait }
@@ -8,12 +8,43 @@ import ../share/samples { one_exit_hall }
 import ./account
 import ./example
 import ./helpers/accounts { joined, sign_in_by_form, signed_in }
-import ./helpers/screens { enter, pick, remove_room, verdict }
-import ./helpers/server_calls { application_of, drafted, save }
+import ./helpers/screens {
+  add_room, ann_opens, enter, open_example, pick, remove_door, remove_room, verdict,
+}
+import ./helpers/server_calls { application_of, save }
 import ./main { play }
 import ./worksheets
 
 with scenarios, test_tabs
+
+test "removing a room takes its doors, and Undo brings them back" {
+  play(() => {
+    tab = open_example()
+    remove_room(tab, "Studio B")
+    expect verdict(tab) == ["71 people can't get out", "266", "195", "71"]
+      and tab.count(css(".door")) == 5
+    tab.click("Undo")
+    remove_door(tab, "Door 2")
+    expect verdict(tab) == ["233 people can't get out", "301", "68", "233"]
+  })
+}
+
+test "undo and redo are saved, and never take back another window's change" {
+  play(() => {
+    (ann, id, tab) = ann_opens(one_exit_hall(50))
+    add_room(tab, "Loft", "7", leads_to: "Room 1", width: "36")
+    tab.click("Undo")
+    expect application_of(ann, id).floor == one_exit_hall(50) and tab.is_disabled("Undo")
+    tab.click("Redo")
+    expect application_of(ann, id).floor.occupants() == 57 and tab.is_enabled("Undo")
+
+    save(ann, id, one_exit_hall(60))
+    wait(2s)
+    expect verdict(tab)[1] == "60" and tab.is_disabled("Undo")
+  })
+}
+
+// ## When a change can't be saved
 
 // Returns Ann, the example's id, and a tab in which she has removed Studio B.
 fn without_studio_b() -> (TestClient, Text, BrowserTab) {
@@ -215,9 +246,7 @@ test "whatever fails to save, Undo and Redo go through just her saved changes" {
   set_time_limit(3m)
   seed = each(0..3)
   play(() => {
-    ann = joined("ann")
-    id = drafted(ann, one_exit_hall(10))
-    tab = ann.open_tab("/worksheets/{id}")
+    (ann, id, tab) = ann_opens(one_exit_hall(10))
     pick(tab, "Room 1")
     var rng = random.new(seed), saved = Versions { occupants: [10] }
     var troubles = Trouble.all[..] + Trouble.all
@@ -255,9 +284,7 @@ test "whatever fails to save, Undo and Redo go through just her saved changes" {
 test "Undo keeps the last 100 steps that were saved, and one that failed pushes none out" {
   set_time_limit(2m)
   play(() => {
-    ann = joined("ann")
-    id = drafted(ann, one_exit_hall(5))
-    tab = ann.open_tab("/worksheets/{id}")
+    (ann, id, tab) = ann_opens(one_exit_hall(5))
     for _ in 0..101 { tab.press_in("Room 1, 5 people", "right") }
     tab.set_network(:offline)
     tab.press_in("Room 1, 5 people", "down")

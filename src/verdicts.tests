@@ -4,8 +4,8 @@ import server/scenarios { TestClient }
 import ../share/capacity { CapacityRule, starting_rule }
 import ../share/samples { checking_rule, one_exit_hall, strict_rule }
 import ./helpers/accounts { joined, signed_in }
-import ./helpers/screens { verdict, warnings }
-import ./helpers/server_calls { drafted, filed, ready_to_approve, rule_on, set_rule }
+import ./helpers/screens { ann_opens, verdict, warnings }
+import ./helpers/server_calls { filed, ready_to_approve, rule_on, set_rule }
 import ./main { play }
 import ./office { Tray }
 import ./worksheet { Outcome }
@@ -104,10 +104,9 @@ const one_door_today: Shown = ("Too many depend on one door under today's rule",
 
 test "a floor with a critical door fails though all get out, and she's warned as she submits it" {
   play(() => {
-    (ann, admin) = (joined("ann"), signed_in("admin"))
+    admin = signed_in("admin")
     set_rule(admin, checking_rule)
-    id = drafted(ann, one_exit_hall(50))
-    tab = ann.open_tab("/worksheets/{id}")
+    (ann, id, tab) = ann_opens(one_exit_hall(50))
     expect verdict(tab) == [one_door.0, "50", "50", "0"]
     tab.click("Submit for inspection")
     expect warnings(tab)

@@ -2,7 +2,7 @@ import test_tabs { css, wait }
 import server/scenarios { TestClient, anonymous, kill, start }
 import ../share/samples { one_exit_hall, strict_rule }
 import ./helpers/accounts { joined, signed_in }
-import ./helpers/screens { choose_from_menu }
+import ./helpers/screens { ann_opens, choose_from_menu }
 import ./helpers/server_calls {
   application_of, drafted, filed, premises, ready_to_approve, rule_on, save, send_in, set_rule,
 }
@@ -249,8 +249,7 @@ test "each card has its own status and verdict, by its own rule" with scenarios,
 
 test "she copies a worksheet, renames the copy and deletes it" with scenarios, test_tabs {
   play(() => {
-    ann = joined("ann")
-    tab = ann.open_tab("/worksheets/{drafted(ann, one_exit_hall(50))}")
+    (ann, _, tab) = ann_opens(one_exit_hall(50))
     choose_from_menu(tab, "Make a copy")
     expect tab.texts(css("h1")) == ["Studio (copy)"]
 

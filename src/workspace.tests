@@ -2,8 +2,8 @@
 import test_tabs { css, wait }
 import server/scenarios
 import ../share/samples { one_exit_hall, plan_of, strict_rule, two_exit_hall }
-import ./helpers/accounts { joined, signed_in }
-import ./helpers/screens { open_example, pick, verdict }
+import ./helpers/accounts { signed_in }
+import ./helpers/screens { ann_opens, open_draft, open_example, pick, verdict }
 import ./helpers/server_calls { drafted, set_rule }
 import ./main { play }
 
@@ -55,9 +55,7 @@ test "the drawing has each room, and each door's load and direction" {
 
 test "doors that hold nobody back aren't called limiting" {
   play(() => {
-    ann = joined("ann")
-    id = drafted(ann, plan_of([0, 180], [(1, 2, 40), (1, 0, 36), (2, 0, 0), (2, 0, 31)]))
-    tab = ann.open_tab("/worksheets/{id}")
+    tab = open_draft(plan_of([0, 180], [(1, 2, 40), (1, 0, 36), (2, 0, 0), (2, 0, 31)]))
     expect verdict(tab) == ["Everyone can get out", "180", "180", "0"]
     expect tab.texts(css(".door-schedule .badge")) == ["Clear", "Full", "Unmeasured", "Too narrow"]
 
@@ -73,12 +71,7 @@ test "doors that hold nobody back aren't called limiting" {
 
 test "the largest floor shows every row" {
   play(() => {
-    ann = joined("ann")
-    id = drafted(
-      ann,
-      plan_of(List.filled(60, 10), List.filled_by(120, i => (i / 2 + 1, i / 2, 36))),
-    )
-    tab = ann.open_tab("/worksheets/{id}")
+    tab = open_draft(plan_of(List.filled(60, 10), List.filled_by(120, i => (i / 2 + 1, i / 2, 36))))
     expect verdict(tab) == ["240 people can't get out", "600", "360", "240"]
     expect tab.count(css(".door-schedule tbody tr")) == 120
     expect tab.count(css(".room-schedule tbody tr")) == 60
@@ -87,16 +80,14 @@ test "the largest floor shows every row" {
 
 test "the verdict's bar is the share who get out" {
   play(() => {
-    ann = joined("ann")
-    tab = ann.open_tab("/worksheets/{drafted(ann, one_exit_hall(240))}")
+    tab = open_draft(one_exit_hall(240))
     expect tab.attribute(css(".verdict .bar"), "style") is some(style) and style.contains("75")
   })
 }
 
 test "an open draft follows a new capacity rule" {
   play(() => {
-    ann = joined("ann")
-    tab = ann.open_tab("/worksheets/{drafted(ann, one_exit_hall(82))}")
+    tab = open_draft(one_exit_hall(82))
     set_rule(signed_in("admin"), strict_rule)
     wait(2s)
     expect verdict(tab) == ["1 person can't get out", "82", "81", "1"]
@@ -129,8 +120,7 @@ test "each bottleneck is explained, and trying the advice clears what a width ca
 
 test "a room that has no way out needs a door, and not a width" {
   play(() => {
-    ann = joined("ann")
-    tab = ann.open_tab("/worksheets/{drafted(ann, plan_of([9, 4], [(1, 0, 36)]))}")
+    tab = open_draft(plan_of([9, 4], [(1, 0, 36)]))
     expect tab.is_visible("No door leads from here to the outside.")
     expect tab.texts(css(".advice li"))
       == ["Add a way out for 4 people, whom no wider door would help."]
@@ -139,8 +129,7 @@ test "a room that has no way out needs a door, and not a width" {
 
 test "a floor that passes shows what it would lose with each exit" {
   play(() => {
-    ann = joined("ann")
-    tab = ann.open_tab("/worksheets/{drafted(ann, plan_of([200], [(1, 0, 72), (1, 0, 32)]))}")
+    tab = open_draft(plan_of([200], [(1, 0, 72), (1, 0, 32)]))
     expect tab.texts(css(".exit > *"))
       == ["Exit 1", "40 left inside", "Exit 2", "All still get out"]
   })
@@ -148,8 +137,7 @@ test "a floor that passes shows what it would lose with each exit" {
 
 test "she's told that other doors could take a door's people only if they'd all get out" {
   play(() => {
-    ann = joined("ann")
-    tab = ann.open_tab("/worksheets/{drafted(ann, two_exit_hall(100))}")
+    (ann, _, tab) = ann_opens(two_exit_hall(100))
     pick(tab, "Exit 1")
     expect tab.has_text(css(".outlook"), "If it were blocked, other doors could take them.")
 

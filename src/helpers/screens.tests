@@ -1,9 +1,29 @@
 // Opening a worksheet's screen, using it and reading it.
 import test_tabs { BrowserTab, css, role }
-import server/scenarios
-import ./accounts { joined }
+import server/scenarios { TestClient }
+import ../../share/plan { Plan }
+import ../../share/samples { checking_rule }
+import ./accounts { joined, signed_in }
+import ./server_calls { drafted, set_rule }
 
 // ## Opening
+
+// Ann joins, drafts this floor and opens it. Returns her, the worksheet's id and her tab.
+pub fn ann_opens(floor: Plan) -> (TestClient, Text, BrowserTab) {
+  ann = joined("ann")
+  id = drafted(ann, floor)
+  tab = ann.open_tab("/worksheets/{id}")
+  (ann, id, tab)
+}
+
+// The same, for a scene that needs only the tab.
+pub fn open_draft(floor: Plan) -> BrowserTab { ann_opens(floor).2 }
+
+// An inspector first sets the rule that checks for critical doors.
+pub fn open_checked(floor: Plan) -> BrowserTab {
+  set_rule(signed_in("admin"), checking_rule)
+  open_draft(floor)
+}
 
 pub fn open_example() -> BrowserTab {
   tab = joined("ann").open_tab("/")
