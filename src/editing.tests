@@ -3,9 +3,10 @@ import test_tabs { BrowserTab, css, role, wait }
 import server/scenarios
 import ../share/area { Area }
 import ../share/plan { Door, Plan, Room, RoomName, Stamp, Width }
-import ../share/samples { one_exit_hall, plan_of }
+import ../share/samples { checking_rule, one_exit_hall, plan_of }
+import ./helpers/accounts { signed_in }
 import ./helpers/screens { add_room, ann_opens, enter, open_draft, open_example, pick, verdict }
-import ./helpers/server_calls { application_of, save }
+import ./helpers/server_calls { application_of, save, set_rule }
 import ./main { play }
 
 with scenarios, test_tabs
@@ -152,6 +153,25 @@ test "a room is dragged and resized, but not onto another" {
     expect tab.has_text(css("#notices"), "Room 2 would overlap Room 1.")
     expect application_of(ann, id).floor.rooms[1].area == Area(10, 1, 10, 5)
     expect tab.count(css(".preview")) == 0
+  })
+}
+
+test "neither a blank name nor a drag that Escape ends changes a room" {
+  play(() => {
+    set_rule(signed_in("admin"), checking_rule)
+    (ann, id, tab) = ann_opens(one_exit_hall(40))
+    pick(tab, "Room 1")
+    enter(tab, "Name", "   ")
+    expect tab.has_text(css("#notices"), "Enter a name of up to 40 characters.")
+
+    tab.point_at(css("#floor-plan"), 100.0, 30.0)
+    tab.pointer_down()
+    tab.point_at(css("#floor-plan"), 148.0, 30.0)
+    expect tab.count(css(".preview")) == 1
+    tab.press("escape")
+    expect tab.count(css(".preview")) == 0
+    tab.pointer_up()
+    expect application_of(ann, id).floor == one_exit_hall(40) and tab.is_disabled("Undo")
   })
 }
 

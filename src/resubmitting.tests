@@ -3,10 +3,12 @@
 import random
 import test_tabs { BrowserTab, css }
 import server/scenarios { TestClient, wait }
-import ../share/samples { one_exit_hall, plan_of }
+import ../share/samples { checking_rule, one_exit_hall, plan_of }
 import ./helpers/accounts { joined, signed_in }
-import ./helpers/screens { add_exit, add_room, ann_opens, enter, pick, remove_door, remove_room }
-import ./helpers/server_calls { drafted, rule_on, send_in }
+import ./helpers/screens {
+  add_exit, add_room, ann_opens, choose_from_menu, enter, pick, remove_door, remove_room,
+}
+import ./helpers/server_calls { drafted, filed, rule_on, send_in, set_rule }
 import ./main { play }
 
 with scenarios, test_tabs
@@ -75,6 +77,22 @@ test "a door that's moved to the room that took its old room's place is reported
     tab.type("Between", "Kitchen")
     tab.type("And", "Room 1")
     expect changes_shown(ann, admin, id).has("Door 2 is now between Kitchen and Room 1.")
+  })
+}
+
+test "a new name for the worksheet, and one for a door, are each listed" {
+  play(() => {
+    (ann, admin) = (joined("ann"), signed_in("admin"))
+    set_rule(admin, checking_rule)
+    id = filed(ann, 40)
+    rule_on(admin, id, :returned)
+    tab = ann.open_tab("/worksheets/{id}")
+    choose_from_menu(tab, "Change name or address")
+    tab.type("Business or venue", "Tango Hall")
+    tab.click("Save")
+    rename(tab, "Exit 1", "Front")
+    expect changes_shown(ann, admin, id)
+      == ["It was for Studio, 14 Mill Lane.", "Exit 1 is now called Exit 1 (Front)."]
   })
 }
 

@@ -7,7 +7,8 @@ import ../share/samples { checking_rule, one_exit_hall, plan_of }
 import ./example
 import ./helpers/accounts { joined, signed_in }
 import ./helpers/screens {
-  add_exit, add_room, ann_opens, enter, open_checked, pick, remove_door, remove_room, verdict,
+  add_exit, add_room, ann_opens, enter, open_checked, open_draft, pick, remove_door, remove_room,
+  verdict, warnings,
 }
 import ./helpers/server_calls { filed, rule_on, send_in, set_rule }
 import ./main { play }
@@ -159,6 +160,35 @@ test "a second exit has to be measured, and then wide enough" {
     expect tab.texts(advice) == ["Widen Exit 2 from 30 in to 32 in.", "Try that width"]
     enter(tab, "Width (in)", "32")
     expect verdict(tab)[0] == "Everyone can get out" and tab.count(advice) == 0
+  })
+}
+
+test "a critical exit and unmeasured ones each get a warning, and a color in her list" {
+  play(() => {
+    tab = open_checked(plan_of([60], [(1, 0, 36), (1, 0, 0), (1, 0, 0)]))
+    tab.click("Submit for inspection")
+    expect warnings(tab) == [
+      "Too many depend on one door, so an inspector can only return it or deny it.",
+      "2 unmeasured doors count for nobody.",
+    ]
+
+    tab.visit("/worksheets")
+    counts =
+      ["", ".critical", ".warning"].map(tone => tab.count(css(".worksheets li > svg circle{tone}")))
+    expect counts == [3, 1, 2]
+  })
+}
+
+test "a rule of one person, with no minimum width, reads in the singular" {
+  play(() => {
+    rule = CapacityRule { people: 1, per_width: 2, min_width: 0, allowance: 1, share: 100 }
+    set_rule(signed_in("admin"), rule)
+    tab = open_draft(plan_of([1], [(1, 0, 3)]))
+    expect verdict(tab)[0] == "Everyone can get out" and tab.texts(css(".door .load")) == ["1/1"]
+    expect exit_lines(tab) == ["Exit 1", "1 left inside"]
+    tab.click("Capacity rule")
+    expect tab.texts(css(".rule"))
+      == ["1 person per 2 in of width, with an allowance of 1 person and a share of 100 percent"]
   })
 }
 

@@ -9,7 +9,7 @@ import ./account
 import ./example
 import ./helpers/accounts { joined, sign_in_by_form, signed_in }
 import ./helpers/screens {
-  add_room, ann_opens, enter, open_example, pick, remove_door, remove_room, verdict,
+  add_room, ann_opens, enter, open_checked, open_example, pick, remove_door, remove_room, verdict,
 }
 import ./helpers/server_calls { application_of, save }
 import ./main { play }
@@ -26,6 +26,24 @@ test "removing a room takes its doors, and Undo brings them back" {
     tab.click("Undo")
     remove_door(tab, "Door 2")
     expect verdict(tab) == ["233 people can't get out", "301", "68", "233"]
+  })
+}
+
+test "a room can be added with no door, and one Undo takes it away" {
+  play(() => {
+    tab = open_checked(one_exit_hall(40))
+    tab.click("Add a room")
+    tab.type("Room name", "Store")
+    tab.type("Most people in it at once", "2")
+    tab.click("Add its first door")
+    tab.click("Add room")
+    expect verdict(tab)[0] == "2 people can't get out" and tab.count(css(".door")) == 1
+    expect tab.texts(css(".room-schedule tbody tr"))[1] == "Store 2 None Backs up"
+    expect tab.texts(css(".advice li"))
+      == ["Add a way out for 2 people, whom no wider door would help."]
+
+    tab.click("Undo")
+    expect verdict(tab) == ["Everyone can get out", "40", "40", "0"]
   })
 }
 

@@ -2,10 +2,10 @@
 import test_tabs { css, wait }
 import server/scenarios { TestClient }
 import ../share/capacity { CapacityRule, starting_rule }
-import ../share/samples { checking_rule, one_exit_hall, strict_rule }
+import ../share/samples { checking_rule, one_exit_hall, plan_of, strict_rule }
 import ./helpers/accounts { joined, signed_in }
 import ./helpers/screens { ann_opens, verdict, warnings }
-import ./helpers/server_calls { filed, ready_to_approve, rule_on, set_rule }
+import ./helpers/server_calls { drafted, filed, ready_to_approve, rule_on, send_in, set_rule }
 import ./main { play }
 import ./office { Tray }
 import ./worksheet { Outcome }
@@ -134,6 +134,31 @@ test "turning the check on names a waiting worksheet's critical doors on both it
 
     set_rule(admin, CapacityRule { ..checking_rule, allowance: 150 })
     expect shown_for(ann, admin, id, :waiting) == List.filled(4, passing)
+  })
+}
+
+test "doors that only today's rule makes critical are named, and aren't marked" {
+  play(() => {
+    (ann, admin) = (joined("ann"), ready_to_approve(signed_in("admin")))
+    id = drafted(ann, plan_of([60, 60], [(1, 0, 36), (2, 1, 36)]))
+    send_in(ann, id)
+    set_rule(admin, checking_rule)
+    for tab in [ann.open_tab("/worksheets/{id}"), admin.open_tab("/office/{id}")] {
+      expect verdict(tab)[0] == one_door_today.0
+      expect tab.has_text(css(".verdict p"), "Critical under today's rule: Exit 1, Door 2.")
+      expect tab.texts(css("aside :is(h2, .exit > *, .blocked-exits > small)")) == [
+        "No bottlenecks under the submitted rule",
+        "Exit 1",
+        "120 left inside",
+        "The submitted rule doesn't check for blocked doors, but today's does, and the verdict depends on both.",
+      ]
+
+      expect tab.texts(css(".door-schedule .badge")) == ["Clear", "Clear"]
+      expect tab.count(css(".door")) == 2 and tab.count(css(".door.critical, .door .outline")) == 0
+    }
+
+    list = ann.open_tab("/worksheets")
+    expect list.count(css(".card circle.success")) == 2
   })
 }
 

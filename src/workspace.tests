@@ -3,7 +3,9 @@ import test_tabs { css, wait }
 import server/scenarios
 import ../share/samples { one_exit_hall, plan_of, strict_rule, two_exit_hall }
 import ./helpers/accounts { signed_in }
-import ./helpers/screens { ann_opens, open_draft, open_example, pick, verdict }
+import ./helpers/screens {
+  ann_opens, open_checked, open_draft, open_example, pick, remove_room, verdict,
+}
 import ./helpers/server_calls { drafted, set_rule }
 import ./main { play }
 
@@ -115,6 +117,26 @@ test "each bottleneck is explained, and trying the advice clears what a width ca
     tab.click("Try that width")
     expect verdict(tab) == ["3 people can't get out", "301", "298", "3"]
     expect tab.texts(css(".bottleneck h3")) == ["Office"] and not tab.is_visible("Try that width")
+  })
+}
+
+test "a bottleneck's heading names up to four rooms, or else three and how many more" {
+  play(() => {
+    inner_doors = List.filled_by(4, i => (i + 2, 1, 72))
+    tab = open_checked(plan_of(List.filled(5, 50), [(1, 0, 36)][..] + inner_doors))
+    findings = css(".bottleneck :is(h3, strong), .advice li")
+    expect tab.texts(findings) == [
+      "Room 1, Room 2, Room 3 and 2 more rooms",
+      "70 can't get out.",
+      "Widen Exit 1 from 36 in to 50 in.",
+    ]
+
+    remove_room(tab, "Room 5")
+    expect tab.texts(findings) == [
+      "Room 1, Room 2, Room 3, Room 4",
+      "20 can't get out.",
+      "Widen Exit 1 from 36 in to 40 in.",
+    ]
   })
 }
 
