@@ -139,7 +139,8 @@ fn expect_shown(clients: [TestClient], sheets: [Sheet], rule: CapacityRule) {
     expect cases.map(it => (copy it.id, it.status)) == in_tray.map(it => (copy it.id, it.status))
     for i, sheet in in_tray {
       filed = sheet.filed else panic("it isn't a draft")
-      expect cases[i].stuck == max(filed.occupants - exit_serves(filed.rule), 0)
+      stuck = if cases[i].verdict.fault is some(:stuck(count)) { count } else { 0 }
+      expect stuck == max(filed.occupants - exit_serves(filed.rule), 0)
     }
   }
 }

@@ -8,14 +8,14 @@ import server/private_rows { Private }
 import ../share/capacity { CapacityRule }
 import ../share/critical { has_critical_door }
 import ../share/evacuation { evacuate, has_way_out_for_all }
-import ../share/plan { Id }
+import ../share/verdict { Recheck, Verdict }
 import ./access
 import ./account
 import ./history
 import ./history { Round }
 import ./same_address { OtherWorksheet, Others, address_key }
 import ./state { State }
-import ./worksheet { Application, Decision, Faults, Note, Outcome, Premises, Status, Worksheet }
+import ./worksheet { Application, Decision, Note, Outcome, Premises, Status, Worksheet }
 
 pub type Tray = waiting | decided
 
@@ -26,10 +26,7 @@ pub data ListedCase {
   submitted_at: Moment,
   round: Int,
   occupants: Int,
-  stuck: Int,
-  critical: List<Id>,
-  stuck_today: Int,
-  critical_today: List<Id>,
+  verdict: Verdict,
   status: Status,
 }
 
@@ -65,13 +62,12 @@ pub fn listed(
 ) -> ListedCase? {
   submissions = access.read_submissions(staff.role, stored)
   latest = try submissions.last()
-  Application { premises, floor, rule } = latest.application
+  Application { premises, floor, .. } = latest.application
   applicant = account.name_of(db, stored.owner)
   if not text_search.contains("{premises.name} {premises.address} {applicant}", search) {
     return none
   }
 
-  Faults { critical, stuck_today, critical_today } = latest.faults(db.capacity_rule())
   ListedCase {
     id,
     premises,
@@ -79,10 +75,7 @@ pub fn listed(
     submitted_at: latest.submitted_at,
     round: submissions.size,
     occupants: floor.occupants(),
-    stuck: evacuate(floor, rule).stuck,
-    critical,
-    stuck_today,
-    critical_today,
+    verdict: latest.verdict(db.capacity_rule()),
     status: latest.status(),
   }
 }
@@ -92,8 +85,7 @@ pub data Case {
   applicant: Text,
   round: Int,
   application: Application,
-  stuck_today: Int,
-  critical_today: List<Id>,
+  recheck: Recheck?,
   previous: Application?,
   status: Status,
   history: List<Round>,
@@ -106,13 +98,11 @@ pub data Case {
 export query open(staff: Staff, db: State, id: Text) -> Case {
   (applicant_id, submissions) = access.submitted(db, staff, id)
   latest = submissions[submissions.size - 1]
-  Faults { stuck_today, critical_today, .. } = latest.faults(db.capacity_rule())
   Case {
     applicant: account.name_of(db, applicant_id),
     round: submissions.size,
     application: latest.application,
-    stuck_today,
-    critical_today,
+    recheck: latest.recheck(db.capacity_rule()),
     previous: submissions.get(submissions.size - 2)?.application,
     status: latest.status(),
     history: history.rounds(db.names, submissions),

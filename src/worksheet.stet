@@ -1,8 +1,9 @@
 // A worksheet, as it's saved.
 import ../share/capacity { CapacityRule }
-import ../share/critical { critical_doors, has_critical_door }
-import ../share/evacuation { evacuate, has_way_out_for_all }
-import ../share/plan { Id, Plan, Room }
+import ../share/critical { has_critical_door }
+import ../share/evacuation { has_way_out_for_all }
+import ../share/plan { Plan, Room }
+import ../share/verdict { Recheck, Verdict }
 
 // A form shows the message that follows each `where`.
 pub type PremisesName = Text
@@ -52,50 +53,40 @@ pub fn Submission.status(self) -> Status {
   }
 }
 
-// `critical` has the doors that are critical under a worksheet's own rule. If it's waiting and
-// passes under that, the rest say how many couldn't get out under the rule in force, and which
-// doors would be critical. Any other worksheet keeps its own verdict.
-pub data Faults { critical: List<Id>, stuck_today: Int = 0, critical_today: List<Id> = [] }
-
-pub fn Submission.faults(self, rule_in_force: CapacityRule) -> Faults {
+pub fn Submission.verdict(self, rule_in_force: CapacityRule) -> Verdict {
   spec submitted = @application.floor
   spec own_rule = @application.rule
   spec keeps_own_verdict = @decision is not none
     or not has_way_out_for_all(submitted, own_rule)
     or has_critical_door(submitted, own_rule)
 
-  claim result.critical.is_empty() != has_critical_door(submitted, own_rule)
-  claim (result.stuck_today == 0)
+  claim (result.fault is some(:stuck(_))) != has_way_out_for_all(submitted, own_rule)
+  claim (result.fault is some(:critical(_))) == has_critical_door(submitted, own_rule)
+  claim (result.todays_fault() is not some(:stuck(_)))
     == (keeps_own_verdict or has_way_out_for_all(submitted, rule_in_force))
-  claim result.critical_today.is_empty()
+  claim (result.todays_fault() is not some(:critical(_)))
     == (keeps_own_verdict or not has_critical_door(submitted, rule_in_force))
 
-  Application { floor, rule, .. } = @application
-  critical = critical_ids(floor, rule)
-  if @decision is not none
-      or rule == rule_in_force
-      or not critical.is_empty()
-      or evacuate(floor, rule).stuck > 0 {
-    return Faults { critical }
-  }
-
-  Faults {
-    critical,
-    stuck_today: evacuate(floor, rule_in_force).stuck,
-    critical_today: critical_ids(floor, rule_in_force),
-  }
+  Verdict(@application.floor, @application.rule, new_rule: @new_rule(rule_in_force))
 }
 
-pub fn Worksheet.faults(self, rule_in_force: CapacityRule) -> Faults {
+// The part of the verdict that a screen is sent. It works out the rest from the floor that it
+// shows.
+pub fn Submission.recheck(self, rule_in_force: CapacityRule) -> Recheck? {
+  if @new_rule(rule_in_force) is none { none } else { @verdict(rule_in_force).recheck }
+}
+
+// The rule in force, if this is still waiting and was submitted with another.
+fn Submission.new_rule(self, rule_in_force: CapacityRule) -> CapacityRule? {
+  if @decision is none and @application.rule != rule_in_force { rule_in_force } else { none }
+}
+
+pub fn Worksheet.verdict(self, rule_in_force: CapacityRule) -> Verdict {
   if not @is_editable() and @submissions.last() is some(latest) {
-    return latest.faults(rule_in_force)
+    return latest.verdict(rule_in_force)
   }
 
-  Faults { critical: critical_ids(@floor, rule_in_force) }
-}
-
-fn critical_ids(floor: Plan, rule: CapacityRule) -> List<Id> {
-  critical_doors(floor, rule).map(it => it.id)
+  Verdict(@floor, rule_in_force)
 }
 
 pub fn Worksheet.status(self) -> Status { @submissions.last()?.status() else :draft }

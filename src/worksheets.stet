@@ -2,32 +2,26 @@
 import calls { Edit, Seen }
 import server/backend { Tx, User }
 import server/private_rows { Private }
-import ../share/capacity { CapacityRule }
-import ../share/evacuation { evacuate }
-import ../share/plan { Id, Plan }
+import ../share/plan { Plan }
+import ../share/verdict { Recheck, Verdict }
 import ./access
 import ./example
 import ./history
 import ./history { Round }
 import ./same_address { OtherWorksheet, Others, address_key }
 import ./state { State }
-import ./worksheet {
-  Application, Faults, Note, Premises, PremisesName, Status, Submission, Worksheet,
-}
+import ./worksheet { Application, Note, Premises, PremisesName, Status, Submission, Worksheet }
 import ./worksheet_rules { newly_decided }
 
 // Anyone can join, so this keeps one account from filling the server. Those that have been approved
 // or denied don't count, since each took an inspector's decision and can never be removed.
 const max_unfinished = 100
 
-// It has all that its verdict needs, which the page would be slow to work out for a whole list.
+// The page would be slow to work out the verdicts of a whole list.
 pub data ListedWorksheet {
   key id: Text,
   application: Application,
-  stuck: Int,
-  critical: List<Id>,
-  stuck_today: Int,
-  critical_today: List<Id>,
+  verdict: Verdict,
   status: Status,
   changed_at: Moment,
 }
@@ -38,19 +32,12 @@ export query list(user: User, db: State) -> List<ListedWorksheet> {
     every it in result { db.worksheets.row(it.id)?.owner == user.id }
   }
 
-  listed = access.own_worksheets(db, user).map((id, sheet) => {
-    application = sheet.application(db.capacity_rule())
-    Faults { critical, stuck_today, critical_today } = sheet.faults(db.capacity_rule())
-    ListedWorksheet {
-      id,
-      stuck: evacuate(application.floor, application.rule).stuck,
-      application,
-      critical,
-      stuck_today,
-      critical_today,
-      status: sheet.status(),
-      changed_at: sheet.changed_at,
-    }
+  listed = access.own_worksheets(db, user).map((id, sheet) => ListedWorksheet {
+    id,
+    application: sheet.application(db.capacity_rule()),
+    verdict: sheet.verdict(db.capacity_rule()),
+    status: sheet.status(),
+    changed_at: sheet.changed_at,
   })
 
   listed.sorted_by(it => it.changed_at).reversed()
@@ -59,26 +46,21 @@ export query list(user: User, db: State) -> List<ListedWorksheet> {
 pub data OwnWorksheet {
   id: Text,
   application: Application,
-  stuck_today: Int,
-  critical_today: List<Id>,
+  recheck: Recheck?,
   status: Status,
   is_editable: Bool,
   history: List<Round>,
-  rule_in_force: CapacityRule,
 }
 
 export query open(user: User, db: State, id: Text) -> OwnWorksheet {
   sheet = access.own_worksheet(db, user, id)
-  Faults { stuck_today, critical_today, .. } = sheet.faults(db.capacity_rule())
   OwnWorksheet {
     id,
     application: sheet.application(db.capacity_rule()),
-    stuck_today,
-    critical_today,
+    recheck: sheet.submissions.last()?.recheck(db.capacity_rule()),
     status: sheet.status(),
     is_editable: sheet.is_editable(),
     history: history.rounds(db.names, sheet.submissions),
-    rule_in_force: db.capacity_rule(),
   }
 }
 

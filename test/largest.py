@@ -131,8 +131,14 @@ def timed(what, name, **arguments):
     return reply
 
 
+def faults(listed):
+    """Why a worksheet fails under its own rule, and under today's."""
+    verdict = listed["verdict"]
+    return verdict.get("fault"), verdict.get("recheck", {}).get("fault")
+
+
 def counts(page):
-    return [(case["occupants"], case["stuck"], case["stuck_today"]) for case in page["cases"]]
+    return [(case["occupants"], *faults(case)) for case in page["cases"]]
 
 
 server = start()
@@ -149,9 +155,10 @@ try:
     second = timed("one under two rules", "office/list", tray="waiting", search="", cursor=first["next"])
 
     # The two exits serve 480 * 5 people each.
-    assert counts(first) == [(599_940, 595_140, 0)] * 50
-    assert counts(second) == [(599_940, 0, 595_140)] * 50
-    assert sorted(sheet["stuck_today"] for sheet in listed) == [0] * 50 + [595_140] * 50
+    stuck = {"stuck": 595_140}
+    assert counts(first) == [(599_940, stuck, None)] * 50
+    assert counts(second) == [(599_940, None, stuck)] * 50
+    assert [faults(sheet) for sheet in listed] == [(None, stuck)] * 50 + [(stuck, None)] * 50
 
     server.kill()
     server.wait()
@@ -162,8 +169,8 @@ try:
     page = timed("a page of the tray with it", "office/list", tray="waiting", search="", cursor="")
 
     # Either door of a pair serves just half of those behind it.
-    critical = [(it["critical"], it["critical_today"]) for it in listed + page["cases"]]
-    assert critical == [([], list(range(1, 121)))] * 150
+    critical = {"critical": list(range(1, 121))}
+    assert [faults(it) for it in listed + page["cases"]] == [(None, critical)] * 150
 
     server.kill()
     server.wait()

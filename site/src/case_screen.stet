@@ -39,9 +39,7 @@ view CaseScreen(id: Text) at "/office/{id}" in Shell {
   <Workspace
     floor={@application.floor}
     rule={@application.rule}
-    stuck_today={@case.stuck_today}
-    critical_today={@case.critical_today}
-    is_checked_today={@case.status is :submitted and @case.rule_in_force.allowance is not none}
+    recheck={@case.recheck}
     is_editable={false}
     on.change={}
   />

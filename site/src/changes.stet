@@ -2,7 +2,7 @@
 // Where the rooms are drawn is left out, since it plays no part in the count.
 import ../../share/plan { Door, Id, Plan, Stamp, inches_text }
 import ../../src/worksheet { Application }
-import ./verdict { people }
+import ./verdict_views { people }
 
 pub fn describe(before: Application, after: Application) -> List<Text> {
   var lines = List<Text>()

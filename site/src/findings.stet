@@ -4,15 +4,14 @@ import ../../share/advice { Advice, Relief, Suggestion, widenings }
 import ../../share/critical { CriticalDoor }
 import ../../share/plan { Id, Plan, inches_text }
 import ../../share/report { Bottleneck, Report }
+import ../../share/verdict { Verdict }
 import ./drawing/drawing { Part }
-import ./verdict { people }
+import ./verdict_views { people }
 
-// `is_outdated` means that the floor passes under the report's rule, and fails under today's.
 pub view Findings(
   report: Report,
   critical: List<CriticalDoor>,
-  is_checked_today: Bool,
-  is_outdated: Bool,
+  verdict: Verdict,
   is_editable: Bool,
   on.select: Part,
   on.try_widths: List<Suggestion>,
@@ -38,12 +37,16 @@ pub view Findings(
     <BlockedExits
       report={report}
       critical={critical}
-      is_checked_today={is_checked_today}
+      verdict={verdict}
       on.select={on.select(value)}
     />
   } else if report.escaped > 0 {
     <h2>
-      if is_outdated { "No bottlenecks under the submitted rule" } else { "No bottlenecks" }
+      if verdict.todays_fault() is none {
+        "No bottlenecks"
+      } else {
+        "No bottlenecks under the submitted rule"
+      }
     </h2>
     <p class="muted screen-only">
       "Pick a room to see how many more it could hold, or a door to see what happens if it's blocked."
@@ -51,7 +54,7 @@ pub view Findings(
     <BlockedExits
       report={report}
       critical={critical}
-      is_checked_today={is_checked_today}
+      verdict={verdict}
       on.select={on.select(value)}
     />
   } else if is_editable {
@@ -180,12 +183,7 @@ fn describe(suggestion: Suggestion) -> Text {
 
 // A floor can pass and still depend on one exit, which an inspector will want to know.
 // It's only shown if everyone gets out.
-view BlockedExits(
-  report: Report,
-  critical: List<CriticalDoor>,
-  is_checked_today: Bool,
-  on.select: Part,
-) {
+view BlockedExits(report: Report, critical: List<CriticalDoor>, verdict: Verdict, on.select: Part) {
   live exits = report.floor.doors
     .filter(door => door.to is none and report.rule.capacity(door.width) > 0)
     .map(door => (copy door, report.stuck_if_blocked(door)))
@@ -212,7 +210,7 @@ view BlockedExits(
     <small class="muted">
       if report.rule.allowance is some(allowance) and report.rule.share is some(share) {
         "A floor fails if blocking any one door would leave more than {people(allowance)} inside, and would leave somebody inside even at {share} percent of each room's occupants."
-      } else if is_checked_today {
+      } else if verdict.recheck?.todays_rule.allowance is not none {
         "The submitted rule doesn't check for blocked doors, but today's does, and the verdict depends on both."
       } else {
         "This is for your information, and doesn't change the verdict."

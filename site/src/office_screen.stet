@@ -6,7 +6,7 @@ import widgets/tabs
 import ../../src/office { ListedCase, Tray }
 import ./layout { Shell }
 import ./status { StatusBadge }
-import ./verdict { VerdictLine }
+import ./verdict_views { VerdictLine }
 
 view OfficeScreen(
   tray: Tray = :waiting,
@@ -95,13 +95,7 @@ view CaseTable(cases: List<ListedCase>, empty: Str) {
           <small class="address muted">{listed.premises.address}</small>
         </div>
         "submitted_at" => <RelativeTime at={listed.submitted_at} is_past={true}/>
-        "verdict" => <VerdictLine
-          occupants={listed.occupants}
-          stuck={listed.stuck}
-          critical={listed.critical}
-          stuck_today={listed.stuck_today}
-          critical_today={listed.critical_today}
-        />
+        "verdict" => <VerdictLine verdict={listed.verdict} occupants={listed.occupants}/>
         "status" => if listed.status is :submitted and listed.round > 1 {
           <span class="badge hue-2">"Resubmitted"</span>
         } else {

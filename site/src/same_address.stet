@@ -1,7 +1,7 @@
 // Links a worksheet's screen to the other worksheets for its address.
 import ../../src/same_address { Others }
 import ./status { StatusBadge }
-import ./verdict { people }
+import ./verdict_views { people }
 
 pub view AlsoAtThisAddress(others: Others, is_office: Bool) {
   if others.latest.is_empty() { return }

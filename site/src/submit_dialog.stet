@@ -5,7 +5,7 @@ import ../../share/critical { has_critical_door }
 import ../../share/evacuation { evacuate }
 import ../../src/worksheet { Application }
 import ../../src/worksheets
-import ./verdict { people }
+import ./verdict_views { people }
 
 pub view SubmitDialog(
   id: Text,

@@ -59,9 +59,7 @@ view WorksheetScreen(id: Text) at "/worksheets/{id}" in Shell {
   <Workspace
     floor={@shown.floor}
     rule={@shown.rule}
-    stuck_today={@sheet.stuck_today}
-    critical_today={@sheet.critical_today}
-    is_checked_today={@sheet.status is :submitted and @sheet.rule_in_force.allowance is not none}
+    recheck={@sheet.recheck}
     is_editable={@sheet.is_editable}
     trial={@editor.trial}
     on.change={@editor.change(value)}

@@ -8,7 +8,7 @@ import ../../src/worksheets { ListedWorksheet }
 import ./drawing/thumbnail { BlankThumbnail, Thumbnail }
 import ./layout { Field, Shell }
 import ./status { StatusBadge }
-import ./verdict { VerdictLine }
+import ./verdict_views { VerdictLine }
 
 const pictures_at_once = 12
 
@@ -70,7 +70,7 @@ view WorksheetCard(sheet: ListedWorksheet, is_pictured: Bool) {
 
   <li class="card">
     if @report is some(report) {
-      <Thumbnail report={report} critical={sheet.critical}/>
+      <Thumbnail report={report} verdict={sheet.verdict}/>
     } else {
       <BlankThumbnail/>
     }
@@ -80,13 +80,7 @@ view WorksheetCard(sheet: ListedWorksheet, is_pictured: Bool) {
     </div>
     <p class="muted">{@premises.address}</p>
     <div class="ends">
-      <VerdictLine
-        occupants={sheet.application.floor.occupants()}
-        stuck={sheet.stuck}
-        critical={sheet.critical}
-        stuck_today={sheet.stuck_today}
-        critical_today={sheet.critical_today}
-      />
+      <VerdictLine verdict={sheet.verdict} occupants={sheet.application.floor.occupants()}/>
       <small class="muted"><RelativeTime at={sheet.changed_at} is_past={true}/></small>
     </div>
   </li>

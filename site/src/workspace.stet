@@ -4,22 +4,20 @@ import ../../share/capacity { CapacityRule }
 import ../../share/critical { critical_doors }
 import ../../share/plan { Id, Plan }
 import ../../share/report { Report }
+import ../../share/verdict { Recheck, Verdict, fault_from }
 import ./drawing/drawing { Drawing, Legend, Part }
 import ./findings { Findings }
 import ./floor_edit { FloorEdit }
 import ./part_panels { DoorPanel, RoomPanel }
 import ./schedules { DoorSchedule, RoomSchedule }
 import ./trial { Trial }
-import ./verdict { Verdict }
+import ./verdict_views { VerdictBanner }
 
 // `floor` has the measured widths. `toolbar` is given the room that's selected.
-// `is_checked_today` means that it's waiting, and today's rule has the check for critical doors.
 pub view Workspace(
   floor: Plan,
   rule: CapacityRule,
-  stuck_today: Int,
-  critical_today: List<Id>,
-  is_checked_today: Bool,
+  recheck: Recheck?,
   is_editable: Bool,
   trial: Trial = Trial {},
   on.change: FloorEdit,
@@ -28,6 +26,7 @@ pub view Workspace(
 ) {
   live report = Report(trial.over(floor), rule)
   live critical = critical_doors(@report.floor, rule)
+  live verdict = Verdict { fault: fault_from(@report.stuck, @critical), recheck }
   var selected: Part? = none
   live selected_room = if @selected is some(:room(id)) { floor.room(id) } else { none }
   live selected_passage = @report.passages.first_where(it => @selected == :door(it.door.id))
@@ -38,12 +37,7 @@ pub view Workspace(
     Window.scroll_into_view("selection")
   }
 
-  <Verdict
-    report={@report}
-    critical={@critical.map(it => it.id)}
-    stuck_today={stuck_today}
-    critical_today={critical_today}
-  />
+  <VerdictBanner report={@report} verdict={@verdict}/>
   <div class="desk">
     <div class="board">
       toolbar(@selected_room?.id)
@@ -83,8 +77,7 @@ pub view Workspace(
       <Findings
         report={@report}
         critical={@critical}
-        is_checked_today={is_checked_today}
-        is_outdated={stuck_today > 0 or not critical_today.is_empty()}
+        verdict={@verdict}
         is_editable={is_editable}
         on.select={pick(value)}
         on.try_widths={on.try_widths(value)}

@@ -1,7 +1,7 @@
 // A room in the drawing.
 import ../../../share/area { Area }
 import ../../../share/plan { Room }
-import ../verdict { people }
+import ../verdict_views { people }
 import ./geometry
 import ./geometry { Bounds, square }
 

@@ -1,13 +1,13 @@
 // A floor in miniature, with no words.
-import ../../../share/plan { Id }
 import ../../../share/report { Report }
+import ../../../share/verdict { Verdict }
 import ../door_status { DoorStatus }
 import ./door_spots { door_spots }
 import ./geometry
 import ./geometry { square }
 import ./room_shape { AreaBox }
 
-pub view Thumbnail(report: Report, critical: List<Id>) {
+pub view Thumbnail(report: Report, verdict: Verdict) {
   live spots = door_spots(report.floor)
 
   <svg viewBox={geometry.frame_for(report.floor.areas()).view_box()} aria-hidden="true">
@@ -17,7 +17,7 @@ pub view Thumbnail(report: Report, critical: List<Id>) {
     for i, passage in report.passages key passage.door.id {
       if @spots.get(i) is some(spot) {
         <circle
-          class={DoorStatus(report, passage, is_critical: critical.has(passage.door.id)).tone}
+          class={DoorStatus(report, passage, verdict.is_critical(passage.door)).tone}
           cx={spot.at.x * square}
           cy={spot.at.y * square}
           r="16"

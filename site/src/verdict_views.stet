@@ -1,16 +1,14 @@
 // The answer to the worksheet's question.
 import icons { Icon }
-import ../../share/plan { Id }
 import ../../share/report { Report }
+import ../../share/verdict { Fault, Verdict }
 
 pub fn people(count: Int) -> Text { count.with_noun("person", "people") }
 
-// `stuck_today` is 0 and `critical_today` is empty, unless a waiting worksheet passes under its own
-// rule, and fails under today's.
-pub view Verdict(report: Report, critical: List<Id>, stuck_today: Int, critical_today: List<Id>) {
+pub view VerdictBanner(report: Report, verdict: Verdict) {
   live occupants = report.floor.occupants()
-  live stuck = if stuck_today > 0 { stuck_today } else { report.stuck }
-  live failure = why_it_fails(report.stuck, critical, stuck_today, critical_today)
+  live stuck = if verdict.todays_fault() is some(:stuck(count)) { count } else { report.stuck }
+  live failure = why_it_fails(verdict)
 
   <div
     class="verdict"
@@ -29,10 +27,10 @@ pub view Verdict(report: Report, critical: List<Id>, stuck_today: Int, critical_
       }
     />
     <h2 role="status">{headline(@occupants, @failure)}</h2>
-    if stuck_today > 0 or not critical_today.is_empty() {
+    if verdict.todays_fault() is some(fault) {
       <p>
-        if not critical_today.is_empty() {
-          doors = report.floor.doors.filter(door => critical_today.has(door.id))
+        if fault is :critical(ids) {
+          doors = report.floor.doors.filter(door => ids.has(door.id))
           "Critical under today's rule: {doors.map(door => door.title()).join(", ")}. "
         }
         "The figures here and below are as submitted, at {report.rule.describe()}."
@@ -50,14 +48,8 @@ pub view Verdict(report: Report, critical: List<Id>, stuck_today: Int, critical_
 }
 
 // The same answer, for a row in a list.
-pub view VerdictLine(
-  occupants: Int,
-  stuck: Int,
-  critical: List<Id>,
-  stuck_today: Int,
-  critical_today: List<Id>,
-) {
-  live failure = why_it_fails(stuck, critical, stuck_today, critical_today)
+pub view VerdictLine(verdict: Verdict, occupants: Int) {
+  live failure = why_it_fails(verdict)
 
   <span
     class="status"
@@ -68,14 +60,16 @@ pub view VerdictLine(
   </span>
 }
 
-fn why_it_fails(stuck: Int, critical: [Id], stuck_today: Int, critical_today: [Id]) -> Text? {
-  if stuck > 0 { return "{people(stuck)} can't get out" }
-  if not critical.is_empty() { return "Too many depend on one door" }
-  if stuck_today > 0 {
-    return "{people(stuck_today)} can't get out under today's rule"
-  }
+fn why_it_fails(verdict: Verdict) -> Text? {
+  if verdict.fault is some(fault) { return describe(fault) }
+  "{describe(try verdict.todays_fault())} under today's rule"
+}
 
-  if critical_today.is_empty() { none } else { "Too many depend on one door under today's rule" }
+fn describe(fault: Fault) -> Text {
+  match fault {
+    :stuck(count) => "{people(count)} can't get out"
+    :critical(_) => "Too many depend on one door"
+  }
 }
 
 fn headline(occupants: Int, failure: Text?) -> Text {
