@@ -1,4 +1,5 @@
 // The word and the color that a door is shown with.
+import ../../share/assessment { Assessment }
 import ../../share/evacuation { Passage }
 import ../../share/report { Report }
 
@@ -42,6 +43,10 @@ pub fn DoorStatus.new(report: Report, passage: Passage, is_critical: Bool) -> Do
     is_critical: is_critical,
     is_full: passage.people.abs() == capacity,
   )
+}
+
+pub fn of(assessment: Assessment, passage: Passage) -> DoorStatus {
+  DoorStatus(assessment.report, passage, assessment.is_critical(passage.door))
 }
 
 table status_for(

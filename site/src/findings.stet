@@ -1,62 +1,49 @@
 // Says in words where a floor falls short, and what would mend it.
 import icons { Icon }
 import ../../share/advice { Advice, Relief, Suggestion, widenings }
+import ../../share/assessment { Assessment }
 import ../../share/critical { CriticalDoor }
 import ../../share/plan { Id, Plan, inches_text }
 import ../../share/report { Bottleneck, Report }
-import ../../share/verdict { Verdict }
 import ./drawing/drawing { Part }
 import ./verdict_views { people }
 
 pub view Findings(
-  report: Report,
-  critical: List<CriticalDoor>,
-  verdict: Verdict,
+  assessment: Assessment,
   is_editable: Bool,
   on.select: Part,
   on.try_widths: List<Suggestion>,
 ) {
-  if report.stuck > 0 {
+  live report = assessment.report
+
+  if @report.stuck > 0 {
     <h2>"Where it bottlenecks"</h2>
-    for bottleneck in report.bottlenecks key bottleneck.rooms.map(room => room.id) {
+    for bottleneck in @report.bottlenecks key bottleneck.rooms.map(room => room.id) {
       <BottleneckCard bottleneck={bottleneck} on.select={on.select(value)}/>
     }
-    <AdviceCard report={report} is_editable={is_editable} on.try_widths={on.try_widths(value)}/>
-  } else if not critical.is_empty() {
-    <h2>"Critical doors"</h2>
-    <p class="muted screen-only">"Pick one to shade the rooms that would back up."</p>
-    for door in critical {
-      <CriticalCard floor={report.floor} door={door} on.select={on.select(:door(door.id))}/>
-    }
-    <ReliefCard
-      report={report}
-      critical={critical}
-      is_editable={is_editable}
-      on.try_widths={on.try_widths(value)}
-    />
-    <BlockedExits
-      report={report}
-      critical={critical}
-      verdict={verdict}
-      on.select={on.select(value)}
-    />
-  } else if report.escaped > 0 {
-    <h2>
-      if verdict.todays_fault() is none {
+    <AdviceCard report={@report} is_editable={is_editable} on.try_widths={on.try_widths(value)}/>
+  } else if @report.escaped > 0 {
+    if assessment.critical.is_empty() {
+      <h2>
         "No bottlenecks"
-      } else {
-        "No bottlenecks under the submitted rule"
+        if assessment.verdict.todays_fault() is not none { " under the submitted rule" }
+      </h2>
+      <p class="muted screen-only">
+        "Pick a room to see how many more it could hold, or a door to see what happens if it's blocked."
+      </p>
+    } else {
+      <h2>"Critical doors"</h2>
+      <p class="muted screen-only">"Pick one to shade the rooms that would back up."</p>
+      for door in assessment.critical {
+        <CriticalCard floor={@report.floor} door={door} on.select={on.select(:door(door.id))}/>
       }
-    </h2>
-    <p class="muted screen-only">
-      "Pick a room to see how many more it could hold, or a door to see what happens if it's blocked."
-    </p>
-    <BlockedExits
-      report={report}
-      critical={critical}
-      verdict={verdict}
-      on.select={on.select(value)}
-    />
+      <ReliefCard
+        assessment={assessment}
+        is_editable={is_editable}
+        on.try_widths={on.try_widths(value)}
+      />
+    }
+    <BlockedExits assessment={assessment} on.select={on.select(value)}/>
   } else if is_editable {
     <h2>"How it works"</h2>
     <ol class="muted">
@@ -128,13 +115,9 @@ view AdviceCard(report: Report, is_editable: Bool, on.try_widths: List<Suggestio
   </Fixes>
 }
 
-view ReliefCard(
-  report: Report,
-  critical: List<CriticalDoor>,
-  is_editable: Bool,
-  on.try_widths: List<Suggestion>,
-) {
-  live relief = Relief(report.floor, report.rule, critical)
+view ReliefCard(assessment: Assessment, is_editable: Bool, on.try_widths: List<Suggestion>) {
+  live floor = assessment.report.floor
+  live relief = Relief(@floor, assessment.report.rule, assessment.critical)
 
   <Fixes
     suggestions={@relief.suggestions}
@@ -144,7 +127,7 @@ view ReliefCard(
     for door in @relief.beyond_widths {
       need = if door.rooms.size == 1 { "needs" } else { "need" }
       <li>
-        "{listed_rooms(report.floor, door.rooms)} {need} another way out, since no widths would make up for {title_of(report.floor, door)}."
+        "{listed_rooms(@floor, door.rooms)} {need} another way out, since no widths would make up for {title_of(@floor, door)}."
       </li>
     }
   </Fixes>
@@ -183,10 +166,11 @@ fn describe(suggestion: Suggestion) -> Text {
 
 // A floor can pass and still depend on one exit, which an inspector will want to know.
 // It's only shown if everyone gets out.
-view BlockedExits(report: Report, critical: List<CriticalDoor>, verdict: Verdict, on.select: Part) {
-  live exits = report.floor.doors
-    .filter(door => door.to is none and report.rule.capacity(door.width) > 0)
-    .map(door => (copy door, report.stuck_if_blocked(door)))
+view BlockedExits(assessment: Assessment, on.select: Part) {
+  live report = assessment.report
+  live exits = @report.floor.doors
+    .filter(door => door.to is none and @report.rule.capacity(door.width) > 0)
+    .map(door => (copy door, @report.stuck_if_blocked(door)))
 
   <div class="finding blocked-exits">
     <h3>"If one exit were blocked"</h3>
@@ -199,18 +183,18 @@ view BlockedExits(report: Report, critical: List<CriticalDoor>, verdict: Verdict
           <span class="warning">"{stuck.with_commas()} left inside"</span>
         }
         // Past the allowance, only the share can keep a door from being critical.
-        if report.rule.allowance is some(allowance)
-            and report.rule.share is some(share)
+        if @report.rule.allowance is some(allowance)
+            and @report.rule.share is some(share)
             and stuck > allowance
-            and not critical.any(it => it.id == door.id) {
+            and not assessment.is_critical(door) {
           <small class="success">"All get out at {share} percent"</small>
         }
       </p>
     }
     <small class="muted">
-      if report.rule.allowance is some(allowance) and report.rule.share is some(share) {
+      if @report.rule.allowance is some(allowance) and @report.rule.share is some(share) {
         "A floor fails if blocking any one door would leave more than {people(allowance)} inside, and would leave somebody inside even at {share} percent of each room's occupants."
-      } else if verdict.recheck?.todays_rule.allowance is not none {
+      } else if assessment.verdict.recheck?.todays_rule.allowance is not none {
         "The submitted rule doesn't check for blocked doors, but today's does, and the verdict depends on both."
       } else {
         "This is for your information, and doesn't change the verdict."

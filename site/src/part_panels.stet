@@ -2,27 +2,26 @@
 // forms only so that Stet quotes what's still being typed at a reload or Back.
 import icons { Icon }
 import ../../share/area { Wall }
-import ../../share/critical { CriticalDoor, room_while_passing }
+import ../../share/assessment { Assessment }
+import ../../share/critical { room_while_passing }
 import ../../share/evacuation { Passage }
 import ../../share/plan { Door, Plan, Room, Width, inches_number, inches_text }
-import ../../share/report { Report }
 import ./add_dialogs { PlaceOptions, RoomOptions }
 import ./door_status
-import ./door_status { DoorBadge, DoorStatus }
+import ./door_status { DoorBadge }
 import ./entries
 import ./floor_edit { FloorEdit }
 import ./trial { TriedDoor }
 
 pub view RoomPanel(
-  report: Report,
+  assessment: Assessment,
   room: Room,
-  critical: List<CriticalDoor>,
   is_editable: Bool,
   on.change: FloorEdit,
   on.close,
 ) {
-  live passes_the_check =
-    report.rule.allowance is not none and report.stuck == 0 and critical.is_empty()
+  live report = assessment.report
+  live passes_the_check = @report.rule.allowance is not none and assessment.verdict.fault is none
 
   fn save(edited: Room) { on.change(:set_room(edited)) }
 
@@ -48,12 +47,12 @@ pub view RoomPanel(
       </form>
     }
     <p class="outlook">
-      if report.is_crowded(room) {
+      if @report.is_crowded(room) {
         <span class="danger">"A crowd backs up here."</span>
       } else {
-        "Everyone here gets out, with room for {report.room_for_more(room).with_commas()} more."
+        "Everyone here gets out, with room for {@report.room_for_more(room).with_commas()} more."
         if @passes_the_check {
-          more = room_while_passing(report.floor, report.rule, room)
+          more = room_while_passing(@report.floor, @report.rule, room)
           " It could hold {more.with_commas()} more with the floor still passing."
         }
       }
@@ -76,26 +75,25 @@ pub view RoomPanel(
 }
 
 pub view DoorPanel(
-  report: Report,
+  assessment: Assessment,
   passage: Passage,
-  critical: List<CriticalDoor>,
   tried: TriedDoor?,
   is_editable: Bool,
   on.change: FloorEdit,
   on.close,
 ) {
+  live report = assessment.report
   live door = passage.door
-  live blocking = report.blocking(passage)
-  live is_critical = critical.any(it => it.id == passage.door.id)
+  live blocking = @report.blocking(passage)
 
   <Panel title={@door.title()} on.close={on.close()}>
     <p>
-      <DoorBadge status={DoorStatus(report, passage, @is_critical)}/>
-      " {door_status.route(report, passage)}"
+      <DoorBadge status={door_status.of(assessment, passage)}/>
+      " {door_status.route(@report, passage)}"
     </p>
     if is_editable {
       <DoorFields
-        floor={report.floor}
+        floor={@report.floor}
         door={@door}
         measured={if tried is some(it) { it.measured } else { @door.width }}
         on.change={on.change(value)}
@@ -106,7 +104,7 @@ pub view DoorPanel(
     }
     <p class="outlook">
       if @door.width is some(width) {
-        "At {inches_text(width)} it serves {report.rule.capacity(width).with_commas()}, and carries {passage.people.abs().with_commas()}."
+        "At {inches_text(width)} it serves {@report.rule.capacity(width).with_commas()}, and carries {passage.people.abs().with_commas()}."
       } else {
         "It carries nobody until it's measured."
       }
@@ -116,7 +114,7 @@ pub view DoorPanel(
         :others_take_them => " If it were blocked, other doors could take them."
         :unused => {}
       }
-      if @is_critical { " The shaded rooms would back up." }
+      if assessment.is_critical(@door) { " The shaded rooms would back up." }
     </p>
     if is_editable {
       <button

@@ -1,7 +1,7 @@
 // The tables of rooms and doors, which architects call schedules.
 import fields
 import extra/data_table
-import ../../share/critical { CriticalDoor }
+import ../../share/assessment { Assessment }
 import ../../share/plan
 import ../../share/plan { Id, Inches }
 import ../../share/report { Report }
@@ -68,15 +68,15 @@ data DoorRow {
 
 DoorRow is fields.Fields
 
-pub view DoorSchedule(report: Report, critical: List<CriticalDoor>, trial: Trial, on.select: Part) {
-  live rows = report.passages.map(passage => DoorRow {
+pub view DoorSchedule(assessment: Assessment, trial: Trial, on.select: Part) {
+  live rows = assessment.report.passages.map(passage => DoorRow {
     id: passage.door.id,
     title: passage.door.title(),
-    route: door_status.route(report, passage),
+    route: door_status.route(assessment.report, passage),
     width: passage.door.width,
-    capacity: report.rule.capacity(passage.door.width),
+    capacity: assessment.report.rule.capacity(passage.door.width),
     people: passage.people.abs(),
-    status: DoorStatus(report, passage, is_critical: critical.any(it => it.id == passage.door.id)),
+    status: door_status.of(assessment, passage),
   })
 
   live columns = [

@@ -1,14 +1,16 @@
 // The answer to the worksheet's question.
 import icons { Icon }
-import ../../share/report { Report }
+import ../../share/assessment { Assessment }
 import ../../share/verdict { Fault, Verdict }
 
 pub fn people(count: Int) -> Text { count.with_noun("person", "people") }
 
-pub view VerdictBanner(report: Report, verdict: Verdict) {
-  live occupants = report.floor.occupants()
-  live stuck = if verdict.todays_fault() is some(:stuck(count)) { count } else { report.stuck }
-  live failure = why_it_fails(verdict)
+pub view VerdictBanner(assessment: Assessment) {
+  live report = assessment.report
+  live todays_fault = assessment.verdict.todays_fault()
+  live occupants = @report.floor.occupants()
+  live stuck = if @todays_fault is some(:stuck(count)) { count } else { @report.stuck }
+  live failure = why_it_fails(assessment.verdict)
 
   <div
     class="verdict"
@@ -27,19 +29,19 @@ pub view VerdictBanner(report: Report, verdict: Verdict) {
       }
     />
     <h2 role="status">{headline(@occupants, @failure)}</h2>
-    if verdict.todays_fault() is some(fault) {
+    if @todays_fault is some(fault) {
       <p>
         if fault is :critical(ids) {
-          doors = report.floor.doors.filter(door => ids.has(door.id))
+          doors = @report.floor.doors.filter(door => ids.has(door.id))
           "Critical under today's rule: {doors.map(door => door.title()).join(", ")}. "
         }
-        "The figures here and below are as submitted, at {report.rule.describe()}."
+        "The figures here and below are as submitted, at {@report.rule.describe()}."
       </p>
     }
     <dl>
       <div><dt>"Occupants"</dt> <dd>{@occupants.with_commas()}</dd></div>
-      <div><dt>"Get out"</dt> <dd>{report.escaped.with_commas()}</dd></div>
-      <div><dt>"Left inside"</dt> <dd>{report.stuck.with_commas()}</dd></div>
+      <div><dt>"Get out"</dt> <dd>{@report.escaped.with_commas()}</dd></div>
+      <div><dt>"Left inside"</dt> <dd>{@report.stuck.with_commas()}</dd></div>
     </dl>
     if @occupants > 0 {
       <div class="bar" style.width="{F64(@occupants - @stuck) * 100.0 / F64(@occupants)}%"></div>

@@ -1,10 +1,9 @@
 // A floor and all that's worked out from it.
 import ../../share/advice { Suggestion }
+import ../../share/assessment { Assessment }
 import ../../share/capacity { CapacityRule }
-import ../../share/critical { critical_doors }
 import ../../share/plan { Id, Plan }
-import ../../share/report { Report }
-import ../../share/verdict { Recheck, Verdict, fault_from }
+import ../../share/verdict { Recheck }
 import ./drawing/drawing { Drawing, Legend, Part }
 import ./findings { Findings }
 import ./floor_edit { FloorEdit }
@@ -24,12 +23,11 @@ pub view Workspace(
   on.try_widths: List<Suggestion>,
   toolbar: view(Id?),
 ) {
-  live report = Report(trial.over(floor), rule)
-  live critical = critical_doors(@report.floor, rule)
-  live verdict = Verdict { fault: fault_from(@report.stuck, @critical), recheck }
+  live assessment = Assessment(trial.over(floor), rule, recheck)
   var selected: Part? = none
   live selected_room = if @selected is some(:room(id)) { floor.room(id) } else { none }
-  live selected_passage = @report.passages.first_where(it => @selected == :door(it.door.id))
+  live selected_passage =
+    @assessment.report.passages.first_where(it => @selected == :door(it.door.id))
 
   // The panel may be off the screen, as it is from a table or on a phone.
   fn pick(part: Part) {
@@ -37,13 +35,12 @@ pub view Workspace(
     Window.scroll_into_view("selection")
   }
 
-  <VerdictBanner report={@report} verdict={@verdict}/>
+  <VerdictBanner assessment={@assessment}/>
   <div class="desk">
     <div class="board">
       toolbar(@selected_room?.id)
       <Drawing
-        report={@report}
-        critical={@critical}
+        assessment={@assessment}
         selected={@selected}
         is_editable={is_editable}
         on.select={pick(value)}
@@ -55,9 +52,8 @@ pub view Workspace(
       if @selected_room is some(room) {
         <RoomPanel
           key={room.id}
-          report={@report}
+          assessment={@assessment}
           room={room}
-          critical={@critical}
           is_editable={is_editable}
           on.change={on.change(value)}
           on.close={@selected = none}
@@ -65,9 +61,8 @@ pub view Workspace(
       } else if @selected_passage is some(passage) {
         <DoorPanel
           key={passage.door.id}
-          report={@report}
+          assessment={@assessment}
           passage={passage}
-          critical={@critical}
           tried={trial.door(passage.door.id)}
           is_editable={is_editable}
           on.change={on.change(value)}
@@ -75,9 +70,7 @@ pub view Workspace(
         />
       }
       <Findings
-        report={@report}
-        critical={@critical}
-        verdict={@verdict}
+        assessment={@assessment}
         is_editable={is_editable}
         on.select={pick(value)}
         on.try_widths={on.try_widths(value)}
@@ -91,10 +84,10 @@ pub view Workspace(
         "At {rule.describe()}. The numbers carried are one best way out, and there may be others."
       </p>
     </hgroup>
-    <DoorSchedule report={@report} critical={@critical} trial={trial} on.select={pick(value)}/>
+    <DoorSchedule assessment={@assessment} trial={trial} on.select={pick(value)}/>
   </section>
   <section>
     <h2>"Rooms"</h2>
-    <RoomSchedule report={@report} on.select={pick(value)}/>
+    <RoomSchedule report={@assessment.report} on.select={pick(value)}/>
   </section>
 }

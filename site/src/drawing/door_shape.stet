@@ -1,6 +1,7 @@
 // A door in the drawing: a tag with its numbers, and an arrow for the way that people go.
+import ../../../share/assessment { Assessment }
 import ../../../share/evacuation { Passage }
-import ../../../share/report { Report }
+import ../door_status
 import ../door_status { DoorStatus }
 import ./door_spots { DoorSpot }
 import ./geometry { Bounds, Point, square }
@@ -9,18 +10,17 @@ const tag_height = 34.0
 const outline_gap = 3.0
 
 pub view DoorShape(
-  report: Report,
+  assessment: Assessment,
   passage: Passage,
   spot: DoorSpot,
-  is_critical: Bool,
   is_selected: Bool,
   on.select,
 ) {
-  live status = DoorStatus(report, passage, is_critical)
+  live status = door_status.of(assessment, passage)
   live load = match @status {
     :unmeasured | :limiting_unmeasured => "no width"
     :narrow | :limiting_narrow => "narrow"
-    else => "{passage.people.abs()}/{report.rule.capacity(passage.door.width)}"
+    else => "{passage.people.abs()}/{assessment.report.rule.capacity(passage.door.width)}"
   }
 
   live tag_width = width_for(@load)
@@ -45,7 +45,7 @@ pub view DoorShape(
         />
       }
       // A second, square outline tells it from a limiting door, even without color.
-      if is_critical {
+      if @status is :critical {
         <rect
           class="outline"
           x={-@tag_width / 2.0 - outline_gap}

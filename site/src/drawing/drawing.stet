@@ -1,9 +1,8 @@
 // The floor plan, with the flow through each door.
 import extra/zoomable { Zoomable }
-import ../../../share/critical { CriticalDoor }
+import ../../../share/assessment { Assessment }
 import ../../../share/plan { Id }
-import ../../../share/report { Report }
-import ../door_status { DoorStatus }
+import ../door_status
 import ../floor_edit { FloorEdit }
 import ./door_shape { DoorLine, DoorShape }
 import ./dragging { room_dragger }
@@ -15,19 +14,24 @@ import ./room_shape { AreaBox, RoomShape }
 pub type Part = room(Id) | door(Id)
 
 pub view Drawing(
-  report: Report,
-  critical: List<CriticalDoor>,
+  assessment: Assessment,
   selected: Part?,
   is_editable: Bool,
   on.select: Part,
   on.change: FloorEdit,
 ) {
-  live frame = geometry.frame_for(report.floor.areas())
-  live spots = readable_spots(report.floor, report.rule)
-  live shaded_rooms: List<Id> = critical.first_where(it => selected == :door(it.id))?.rooms else []
-  live dragger = room_dragger(report.floor, @frame.width, on.drop: on.change(:set_room(value)))
+  live report = assessment.report
+  live frame = geometry.frame_for(@report.floor.areas())
+  live spots = readable_spots(@report.floor, @report.rule)
+  live shaded_rooms: List<Id> = if selected is some(:door(id)) {
+    assessment.rooms_behind(id)
+  } else {
+    []
+  }
+
+  live dragger = room_dragger(@report.floor, @frame.width, on.drop: on.change(:set_room(value)))
   live resizable = if is_editable and selected is some(:room(id)) {
-    report.floor.room(id)
+    @report.floor.room(id)
   } else {
     none
   }
@@ -57,13 +61,13 @@ pub view Drawing(
         height={@frame.height * square}
         fill="url(#squares)"
       />
-      if report.floor.rooms.is_empty() {
+      if @report.floor.rooms.is_empty() {
         <text class="blank">"Add a room, and it's drawn here."</text>
       }
-      for room in report.floor.rooms {
+      for room in @report.floor.rooms {
         <RoomShape
           room={room}
-          is_crowded={report.is_crowded(room)}
+          is_crowded={@report.is_crowded(room)}
           is_shaded={@shaded_rooms.has(room.id)}
           is_selected={selected == :room(room.id)}
           on.select={on.select(:room(room.id))}
@@ -77,22 +81,21 @@ pub view Drawing(
           on.keydown={if is_editable { @dragger.nudge(room, event) }}
         />
       }
-      for i, passage in report.passages key passage.door.id {
+      for i, passage in @report.passages key passage.door.id {
         if @spots.get(i) is some(spot) {
           <DoorLine
-            status={DoorStatus(report, passage, critical.any(it => it.id == passage.door.id))}
+            status={door_status.of(assessment, passage)}
             spot={spot}
             on.select={on.select(:door(passage.door.id))}
           />
         }
       }
-      for i, passage in report.passages key passage.door.id {
+      for i, passage in @report.passages key passage.door.id {
         if @spots.get(i) is some(spot) {
           <DoorShape
-            report={report}
+            assessment={assessment}
             passage={passage}
             spot={spot}
-            is_critical={critical.any(it => it.id == passage.door.id)}
             is_selected={selected == :door(passage.door.id)}
             on.select={on.select(:door(passage.door.id))}
           />
@@ -110,7 +113,7 @@ pub view Drawing(
       }
       if @dragger.preview is some(moved) {
         is_blocked =
-          report.floor.rooms.any(room => room.id != moved.id and room.area.overlaps(moved.area))
+          @report.floor.rooms.any(room => room.id != moved.id and room.area.overlaps(moved.area))
         <AreaBox class="preview" class.blocked={is_blocked} area={moved.area}/>
       }
     </svg>
