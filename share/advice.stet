@@ -1,9 +1,9 @@
 // Suggests door widths that would let more people out, or clear critical doors. It tries to add
 // little width in all, but doesn't promise the least. Every door that it names is needed.
-import ./capacity { CapacityRule }
+import ./capacity { CapacityRule, CriticalCheck }
 import ./critical { CriticalDoor, critical_doors, with_share }
 import ./evacuation { evacuate }
-import ./outlook { Outlook }
+import ./narrowing { Narrowing }
 import ./plan { Door, Id, Inches, Plan, Width, max_width }
 import ./routing
 import ./routing { Lane }
@@ -86,12 +86,12 @@ fn with_widths(floor: Plan, suggestions: [Suggestion]) -> Plan {
 fn only_needed(floor: Plan, rule: CapacityRule, suggestions: [Suggestion]) -> List<Suggestion> {
   claim every it in result { suggestions.has(it) }
 
-  var outlook = Outlook(with_widths(floor, suggestions), rule), left_alone = List<Id>()
+  var narrowing = Narrowing(with_widths(floor, suggestions), rule), left_alone = List<Id>()
 
   // The most rebuilding is the first to go, and measuring is the last.
   for it in suggestions.sorted_by(it => (it.door.width is not none, added_width([it]))).reversed() {
     position = floor.doors.find(it.door) else panic("a suggested door is in its plan")
-    if outlook.narrow(position, rule.capacity(it.door.width)) { left_alone.push(it.door.id) }
+    if narrowing.try_door(position, rule.capacity(it.door.width)) { left_alone.push(it.door.id) }
   }
 
   suggestions.filter(it => not left_alone.has(it.door.id))
@@ -138,8 +138,8 @@ pub fn Relief.new(floor: Plan, rule: CapacityRule, critical: [CriticalDoor]) -> 
 // `blocked` is a floor without a door that widths could clear. That takes getting out either the
 // share, or all but the allowance, and this picks the one that needs less rebuilding.
 fn widths_to_clear(blocked: Plan, rule: CapacityRule) -> List<Suggestion> {
-  (some(allowance), some(share)) =
-    (rule.allowance, rule.share) else panic("only a rule that has the check finds a critical door")
+  CriticalCheck { allowance, share } =
+    rule.critical_check() else panic("only a rule that has the check finds a critical door")
   var options = List<List<Suggestion>>()
   for (floor, may_stay) in [(with_share(blocked, share), 0), (copy blocked, Int(allowance))] {
     (widths, is_enough) = widths_to_let_out(floor, rule, floor.occupants() - may_stay)

@@ -8,8 +8,8 @@ pub type Allowance = Int where 0 <= it <= 9_999, "Enter a number of people from 
 pub type Share = Int where 1 <= it <= 100, "Enter a whole percentage from 1 to 100."
 
 // A door serves `people` for each `per_width` of its width, unless it's narrower than `min_width`.
-// `allowance` and `share` say how far a floor may depend on one door. If they're none, that isn't
-// checked.
+// Read `allowance` and `share` with `critical_check`. They're apart since that's how they're saved,
+// and typed in the form.
 pub data CapacityRule {
   people: People,
   per_width: Width,
@@ -19,6 +19,14 @@ pub data CapacityRule {
 }
   where (allowance is none) == (share is none),
     "Give both an allowance and a share, or leave both blank."
+
+// How far a floor may depend on one door before that door is critical.
+pub data CriticalCheck { allowance: Allowance, share: Share }
+
+// It's none if the rule doesn't check for critical doors.
+pub fn CapacityRule.critical_check(self) -> CriticalCheck? {
+  CriticalCheck { allowance: try @allowance, share: try @share }
+}
 
 // This applies until an inspector sets a rule.
 pub const starting_rule = CapacityRule { people: 5, per_width: 1, min_width: 32 }
@@ -54,9 +62,9 @@ pub fn CapacityRule.describe(self) -> Text {
     text.add(", in doors of at least {plan.inches_text(@min_width)}")
   }
 
-  if @allowance is some(allowance) and @share is some(share) {
-    text.add(", with an allowance of {allowance.with_noun("person", "people")}")
-    text.add(" and a share of {share} percent")
+  if @critical_check() is some(check) {
+    text.add(", with an allowance of {check.allowance.with_noun("person", "people")}")
+    text.add(" and a share of {check.share} percent")
   }
 
   text

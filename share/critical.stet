@@ -1,7 +1,7 @@
 // The doors that too many people depend on.
 part critical_proof
 
-import ./capacity { CapacityRule, Share }
+import ./capacity { CapacityRule, CriticalCheck, Share }
 import ./detours { Detours }
 import ./evacuation { Passage, evacuate, is_possible, leads_out_of, most_past, reaching_outside }
 import ./evacuation_proof
@@ -21,7 +21,7 @@ pub fn critical_doors(floor: Plan, rule: CapacityRule) -> List<CriticalDoor> {
 
   claim every it in result { is_listed_rightly(floor, rule, it) }
 
-  (some(allowance), some(share)) = (rule.allowance, rule.share) else return []
+  CriticalCheck { allowance, share } = rule.critical_check() else return []
   everyone = evacuate(floor, rule)
   proof cuts_and_overflows(floor, rule)
   if everyone.stuck > 0 { return [] }

@@ -1,6 +1,6 @@
 // Searches for routes that avoid one door, or use it less. It moves just the people who were using
 // that door, which is far quicker than starting again. Nothing here is proved, so critical.stet
-// checks each answer. outlook.stet doesn't, since it gives no count.
+// checks each answer. narrowing.stet doesn't, since it gives no count.
 import ./capacity { CapacityRule }
 import ./evacuation { Passage }
 import ./plan { Id, Plan }

@@ -83,7 +83,7 @@ view CapacityScreen() at "/capacity-rule" in Shell {
 view SecondWayOut(rule: CapacityRule) {
   <p class="muted second-way-out">
     "An allowance and a share require a second way out. A floor then fails if it has a critical door: one that, if it alone were blocked, would leave more than the allowance inside, and would leave somebody inside even if each room held only that share of its occupants, rounded up."
-    if rule.allowance is none { " This rule has neither, so there's no such check." }
+    if rule.critical_check() is none { " This rule has neither, so there's no such check." }
   </p>
 }
 

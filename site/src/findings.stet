@@ -168,6 +168,7 @@ fn describe(suggestion: Suggestion) -> Text {
 // It's only shown if everyone gets out.
 view BlockedExits(assessment: Assessment, on.select: Part) {
   live report = assessment.report
+  live check = @report.rule.critical_check()
   live exits = @report.floor.doors
     .filter(door => door.to is none and @report.rule.capacity(door.width) > 0)
     .map(door => (copy door, @report.stuck_if_blocked(door)))
@@ -183,18 +184,15 @@ view BlockedExits(assessment: Assessment, on.select: Part) {
           <span class="warning">"{stuck.with_commas()} left inside"</span>
         }
         // Past the allowance, only the share can keep a door from being critical.
-        if @report.rule.allowance is some(allowance)
-            and @report.rule.share is some(share)
-            and stuck > allowance
-            and not assessment.is_critical(door) {
-          <small class="success">"All get out at {share} percent"</small>
+        if @check is some(check) and stuck > check.allowance and not assessment.is_critical(door) {
+          <small class="success">"All get out at {check.share} percent"</small>
         }
       </p>
     }
     <small class="muted">
-      if @report.rule.allowance is some(allowance) and @report.rule.share is some(share) {
-        "A floor fails if blocking any one door would leave more than {people(allowance)} inside, and would leave somebody inside even at {share} percent of each room's occupants."
-      } else if assessment.verdict.recheck?.todays_rule.allowance is not none {
+      if @check is some(check) {
+        "A floor fails if blocking any one door would leave more than {people(check.allowance)} inside, and would leave somebody inside even at {check.share} percent of each room's occupants."
+      } else if assessment.verdict.recheck?.todays_rule.critical_check() is not none {
         "The submitted rule doesn't check for blocked doors, but today's does, and the verdict depends on both."
       } else {
         "This is for your information, and doesn't change the verdict."

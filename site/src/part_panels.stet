@@ -21,7 +21,8 @@ pub view RoomPanel(
   on.close,
 ) {
   live report = assessment.report
-  live passes_the_check = @report.rule.allowance is not none and assessment.verdict.fault is none
+  live passes_the_check =
+    @report.rule.critical_check() is not none and assessment.verdict.fault is none
 
   fn save(edited: Room) { on.change(:set_room(edited)) }
 

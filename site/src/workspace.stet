@@ -46,7 +46,7 @@ pub view Workspace(
         on.select={pick(value)}
         on.change={on.change(value)}
       />
-      <Legend has_critical={rule.allowance is not none}/>
+      <Legend has_critical={rule.critical_check() is not none}/>
     </div>
     <aside tabindex="-1">
       if @selected_room is some(room) {
