@@ -4,10 +4,8 @@ import ../../../share/evacuation { Passage }
 import ../door_status
 import ../door_status { DoorStatus }
 import ./door_spots { DoorSpot }
-import ./geometry { Bounds, Point, square }
-
-const tag_height = 34.0
-const outline_gap = 3.0
+import ./geometry { Point, square }
+import ./tags
 
 pub view DoorShape(
   assessment: Assessment,
@@ -23,7 +21,7 @@ pub view DoorShape(
     else => "{passage.people.abs()}/{assessment.report.rule.capacity(passage.door.width)}"
   }
 
-  live tag_width = width_for(@load)
+  live tag_width = tags.width_for(@load)
 
   <g
     class="door {@status.tone}"
@@ -48,17 +46,17 @@ pub view DoorShape(
       if @status is :critical {
         <rect
           class="outline"
-          x={-@tag_width / 2.0 - outline_gap}
-          y={-tag_height / 2.0 - outline_gap}
-          width={@tag_width + 2.0 * outline_gap}
-          height={tag_height + 2.0 * outline_gap}
+          x={-@tag_width / 2.0 - tags.outline_gap}
+          y={-tags.height / 2.0 - tags.outline_gap}
+          width={@tag_width + 2.0 * tags.outline_gap}
+          height={tags.height + 2.0 * tags.outline_gap}
         />
       }
       <rect
         x={-@tag_width / 2.0}
-        y={-tag_height / 2.0}
+        y={-tags.height / 2.0}
         width={@tag_width}
-        height={tag_height}
+        height={tags.height}
         rx="6"
       />
       <text class="number-line" y="-7">{passage.door.label()}</text>
@@ -79,30 +77,12 @@ pub view DoorLine(status: DoorStatus, spot: DoorSpot, on.select) {
   />
 }
 
-fn width_for(load: Str) -> F64 { max(52.0, 12.0 + 7.5 * F64(load.size)) }
-
-// In squares, whatever the door carries, so that a tag doesn't move as the occupants change.
-pub fn widest_tag(capacity: Int) -> F64 {
-  load = if capacity == 0 { "no width" } else { "{capacity}/{capacity}" }
-  (width_for(load) + 2.0 * outline_gap) / square
-}
-
-pub fn tag_bounds(at: Point, width: F64) -> Bounds {
-  Bounds.around(at, width, (tag_height + 2.0 * outline_gap) / square)
-}
-
-// About where the tip of a tag's arrow would be, for each way that people could go.
-pub fn arrow_reach(at: Point, heading: Point, width: F64) -> (Point, Point) {
-  reach = (heading.x.abs() * width + heading.y.abs() * tag_height / square) / 2.0 + 0.7
-  (at.plus(heading, -reach), at.plus(heading, reach))
-}
-
 fn drawn(point: Point) -> Text { "{point.x * square} {point.y * square}" }
 
 // It's drawn pointing right from the tag's edge, and then turned.
 view Arrow(heading: Point, is_reversed: Bool, tag_width: F64, is_long: Bool) {
   live degrees = heading.y.atan2(heading.x).to_degrees() + if is_reversed { 180.0 } else { 0.0 }
-  live edge = (heading.x.abs() * tag_width + heading.y.abs() * tag_height) / 2.0
+  live edge = (heading.x.abs() * tag_width + heading.y.abs() * tags.height) / 2.0
   live neck = @edge + if is_long { 22.0 } else { 5.0 }
 
   <path

@@ -3,6 +3,7 @@ import ../../../share/area { Area, Wall }
 import ../../../share/plan { Door, Id, Plan }
 import ./geometry
 import ./geometry { Bounds, Point }
+import ./tags
 
 // `heading` points from the door's `from` to its `to`. If it has no wall to be in, `link` has the
 // ends of a line that's drawn through it.
@@ -147,19 +148,12 @@ fn linked_spot(floor: Plan, position: Size) -> DoorSpot {
 fn joins(door: Door, side: Id?) -> Bool { door.to == side or side == door.from }
 
 // ## Keeping the doors' tags apart
+// This is the first of the two passes that tags.stet describes.
 
-// The smallest tag, in squares.
-const tag_width = 2.2
-const tag_height = 1.45
-
-// The ways that a tag can be moved, shortest first. A step up or down counts `weight` times over.
+// Each stride clears a whole tag. A step up or down counts `weight` times over.
 fn sidesteps(weight: F64) -> List<Point> {
-  steps = List.filled_by(13 * 25, i => Point {
-    x: F64(i % 13 - 6) * link_spacing,
-    y: F64(i / 13 - 12) * 1.5,
-  })
-
-  steps.sorted_by(step => step.x.abs() + weight * step.y.abs())
+  stride = Point { x: link_spacing, y: 1.5 }
+  tags.steps(across: 6, down: 12, stride: stride, cost: it => it.x.abs() + weight * it.y.abs())
 }
 
 const any_way: List<Point> = sidesteps(1.0)
@@ -170,7 +164,7 @@ const sideways: List<Point> = sidesteps(3.0)
 fn spread_out(take spots: List<DoorSpot>, frame: Bounds) -> List<DoorSpot> {
   var taken = List<Point>()
   for i in List.filled_by(spots.size, i => i).sorted_by(i => spots[i].link is not none) {
-    wanted = frame.nearest_inside(spots[i].at, inset: tag_width / 2.0)
+    wanted = frame.nearest_inside(spots[i].at, inset: tags.smallest.width / 2.0)
 
     // A tag that only moved along its line would have its arrow on the other tag.
     is_upright = spots[i].link is not none and spots[i].heading.y.abs() > 0.7
@@ -185,8 +179,8 @@ fn spread_out(take spots: List<DoorSpot>, frame: Bounds) -> List<DoorSpot> {
 }
 
 fn is_free(at: Point, frame: Bounds, taken: [Point]) -> Bool {
-  frame.nearest_inside(at, inset: tag_width / 2.0) == at
-    and taken.all(it => (it.x - at.x).abs() >= tag_width or (it.y - at.y).abs() >= tag_height)
+  frame.nearest_inside(at, inset: tags.smallest.width / 2.0) == at
+    and taken.all(it => not tags.are_too_close(it, at))
 }
 
 // A tag that leaves its wall gets a line back to it.

@@ -46,7 +46,12 @@ pub fn Bounds.around(center: Point, width: F64, height: F64) -> Bounds {
   Bounds { left: center.x - width / 2.0, top: center.y - height / 2.0, width, height }
 }
 
-pub fn Bounds.overlaps(self, other: Bounds) -> Bool {
+pub fn Bounds.moved(self, across: F64, down: F64) -> Bounds {
+  Bounds { ..self, left: @left + across, top: @top + down }
+}
+
+// It's inline since each edit of a tangled floor asks it a great many times.
+pub inline fn Bounds.overlaps(self, other: Bounds) -> Bool {
   @left < other.left + other.width
     and other.left < @left + @width
     and @top < other.top + other.height

@@ -1,12 +1,13 @@
 // Moves the doors that are drawn on lines, so that neither they nor their lines hide any words.
+// This is the second of the two passes that tags.stet describes.
 import ../../../share/area { Area }
 import ../../../share/capacity { CapacityRule }
 import ../../../share/plan { Door, Plan }
-import ./door_shape
 import ./door_spots { DoorSpot, area_of, door_spots }
 import ./geometry
 import ./geometry { Bounds, Point }
 import ./room_shape
+import ./tags
 
 // What one door has to keep clear of. `words` has the rooms' labels and the other doors' tags, and
 // `strokes` has those doors' arrows and lines.
@@ -15,14 +16,14 @@ data Clutter { words: List<Bounds>, strokes: List<(Point, Point)> = [] }
 // Gives a spot for each door, in the plan's order.
 pub fn readable_spots(floor: Plan, rule: CapacityRule) -> List<DoorSpot> {
   labels = floor.rooms.map(room => room_shape.label_bounds(room))
-  widths = floor.doors.map(door => door_shape.widest_tag(rule.capacity(door.width)))
+  widths = floor.doors.map(door => tags.widest(rule.capacity(door.width)))
   var spots = door_spots(floor)
   for i, door in floor.doors {
     if spots[i].link is none { continue }
     var clutter = Clutter { words: copy labels }
     for j, other in spots {
       if j == i { continue }
-      clutter.words.push(door_shape.tag_bounds(other.at, widths[j]))
+      clutter.words.push(tags.bounds(other.at, widths[j]))
       clutter.strokes.extend(strokes_of(other, widths[j]))
     }
 
@@ -33,15 +34,17 @@ pub fn readable_spots(floor: Plan, rule: CapacityRule) -> List<DoorSpot> {
 }
 
 fn strokes_of(spot: DoorSpot, width: F64) -> List<(Point, Point)> {
-  arrow = door_shape.arrow_reach(spot.at, spot.heading, width)
+  arrow = tags.arrow_reach(spot.at, spot.heading, width)
   (start, end) = spot.link else return [arrow]
   [arrow, (start, spot.at), (spot.at, end)]
 }
 
-// The ways that a tag can be moved, shortest first.
-const steps: List<Point> = List
-  .filled_by(25 * 25, i => Point { x: F64(i % 25 - 12), y: F64(i / 25 - 12) })
-  .sorted_by(step => step.x * step.x + step.y * step.y)
+const steps: List<Point> = tags.steps(
+  across: 12,
+  down: 12,
+  stride: Point { x: 1.0, y: 1.0 },
+  cost: it => it.x * it.x + it.y * it.y,
+)
 
 // On a tangled floor, most lines have no clear way. Giving up keeps each edit quick.
 const max_places_tried = 40
@@ -69,13 +72,13 @@ fn Clutter.clearest_spot(self, floor: Plan, door: Door, spot: DoorSpot, width: F
 }
 
 fn Clutter.is_covered(self, at: Point, width: F64) -> Bool {
-  tag = door_shape.tag_bounds(at, width)
+  tag = tags.bounds(at, width)
   @words.any(it => it.overlaps(tag))
 }
 
 // How often this door's strokes cross other words, and other strokes cross its tag.
 fn Clutter.crossings(self, spot: DoorSpot, width: F64) -> Int {
-  tag = door_shape.tag_bounds(spot.at, width)
+  tag = tags.bounds(spot.at, width)
   strokes_of(spot, width).sum(((from, to)) => @words_between(from, to))
     + @strokes.count(((from, to)) => tag.is_crossed(from, to))
 }

@@ -3,19 +3,16 @@ import ../../../share/samples { drawn_floor, plan_of }
 
 // How many times a tag or a line is on a room's label or another tag.
 fn obscured(floor: Plan, spots: [DoorSpot]) -> Int {
-  tags = List.filled_by(spots.size, i => {
-    door_shape.tag_bounds(
-      spots[i].at,
-      door_shape.widest_tag(starting_rule.capacity(floor.doors[i].width)),
-    )
+  boxes = List.filled_by(spots.size, i => {
+    tags.bounds(spots[i].at, tags.widest(starting_rule.capacity(floor.doors[i].width)))
   })
 
   var count = 0
   for i, spot in spots {
-    for j, words in tags + floor.rooms.map(room => room_shape.label_bounds(room)) {
+    for j, words in boxes + floor.rooms.map(room => room_shape.label_bounds(room)) {
       is_crossed = spot.link is some((start, end))
         and (words.is_crossed(start, spot.at) or words.is_crossed(spot.at, end))
-      if i != j and (is_crossed or words.overlaps(tags[i])) { count += 1 }
+      if i != j and (is_crossed or words.overlaps(boxes[i])) { count += 1 }
     }
   }
 
