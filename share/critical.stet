@@ -3,7 +3,9 @@ part critical_proof
 
 import ./capacity { CapacityRule, CriticalCheck, Share }
 import ./detours { Detours }
-import ./evacuation { Passage, evacuate, is_possible, leads_out_of, most_past, reaching_outside }
+import ./evacuation {
+  Passage, evacuate, has_way_out_for_all, is_possible, leads_out_of, most_past, reaching_outside,
+}
 import ./evacuation_proof
 import ./evacuation_proof { serves_out_of }
 import ./plan { Door, Id, Occupants, Plan, Room, max_occupants }
@@ -20,6 +22,7 @@ pub fn critical_doors(floor: Plan, rule: CapacityRule) -> List<CriticalDoor> {
   }
 
   claim every it in result { is_listed_rightly(floor, rule, it) }
+  claim has_way_out_for_all(floor, rule) or result.is_empty()
 
   CriticalCheck { allowance, share } = rule.critical_check() else return []
   everyone = evacuate(floor, rule)

@@ -73,6 +73,8 @@ pub fn Submission.verdict(self, rule_in_force: CapacityRule) -> Verdict {
 // The part of the verdict that a screen is sent. It works out the rest from the floor that it
 // shows.
 pub fn Submission.recheck(self, rule_in_force: CapacityRule) -> Recheck? {
+  claim if @verdict(rule_in_force) returns whole { result == whole.recheck }
+
   if @new_rule(rule_in_force) is none { none } else { @verdict(rule_in_force).recheck }
 }
 
