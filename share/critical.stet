@@ -8,6 +8,7 @@ import ./evacuation {
 }
 import ./evacuation_proof
 import ./evacuation_proof { serves_out_of }
+import ./overflow_proof { cuts_and_overflows, overflow, people_in, served, served_without }
 import ./plan { Door, Id, Occupants, Plan, Room, max_occupants }
 import ./report { Report }
 import ./routing { Routes }

@@ -2,23 +2,6 @@
 // overflow from its worst group of rooms.
 part of critical
 
-// How many are in these rooms, if each holds this percentage of its occupants, rounded up.
-spec fn people_in(floor: Plan, percent: Int, group: [Id]) -> Int {
-  floor.rooms.sum(room => if group.has(room.id) {
-    (room.occupants * percent + 99) / 100
-  } else {
-    0
-  })
-}
-
-spec fn served(floor: Plan, rule: CapacityRule, group: [Id]) -> Int {
-  floor.doors.sum(door => serves_out_of(rule, door, group))
-}
-
-spec fn overflow(floor: Plan, rule: CapacityRule, percent: Int, group: [Id]) -> Int {
-  people_in(floor, percent, group) - served(floor, rule, group)
-}
-
 spec fn lets_all_out(floor: Plan, rule: CapacityRule) -> Bool {
   every group: List<Id> { overflow(floor, rule, 100, group) <= 0 }
 }
@@ -53,13 +36,6 @@ spec fn is_listed_rightly(floor: Plan, rule: CapacityRule, listed: CriticalDoor)
 
 spec fn is_passing(floor: Plan, rule: CapacityRule) -> Bool {
   lets_all_out(floor, rule) and every door in floor.doors { not is_critical(floor, rule, door) }
-}
-
-proof fn cuts_and_overflows(floor: Plan, rule: CapacityRule) {
-  claim every group: List<Id> {
-    overflow(floor, rule, 100, group) + most_past(floor, rule, group)
-      == floor.rooms.sum(room => room.occupants)
-  }
 }
 
 proof fn the_worst_overflow_is_stuck(report: Report) {
@@ -101,17 +77,6 @@ proof fn a_tight_cut_is_the_worst(
       <= most_past(floor, rule, group) - serves_out_of(rule, floor.doors[position], group)
   } by {
     evacuation_proof.what_is_spare_is_in_the_gap(floor, rule, passages, group)
-  }
-}
-
-proof fn served_without(floor: Plan, rule: CapacityRule, door: Door, removed: Plan) {
-  require floor.doors.has(door) and removed.doors == floor.doors.filter(it => it.id != door.id)
-  claim every group: List<Id> {
-    served(removed, rule, group) == served(floor, rule, group) - serves_out_of(rule, door, group)
-  } by {
-    // No other door has its id.
-    spec at = floor.doors.find(door) else 0
-    prove every i, it in floor.doors { i == at or it.id != door.id }
   }
 }
 

@@ -10,6 +10,7 @@ import ./evacuation {
 }
 import ./evacuation_proof
 import ./evacuation_proof { serves_out_of }
+import ./overflow_proof { cuts_and_overflows, overflow, served_without }
 import ./plan { Door, Id, Plan, Room, has_room, max_occupants }
 
 // Connected rooms that hold more people than the doors out of them serve. It's a matter of chance
@@ -76,10 +77,10 @@ pub fn Report.new(floor: Plan, rule: CapacityRule) -> Report {
     panic("the rooms that were found aren't all crowded")
   }
 
-  // The bottlenecks' shortfalls add up to that of all the crowded rooms.
-  proof the_rest_get_out(floor, rule, found.crowded)
-  prove bottlenecks.map(it => it.stuck()) == groups.map(group => shortfall(floor, rule, group))
-  prove bottlenecks.sum(it => it.stuck()) == groups.sum(group => shortfall(floor, rule, group))
+  // The bottlenecks' overflows add up to that of all the crowded rooms.
+  proof cuts_and_overflows(floor, rule)
+  prove bottlenecks.map(it => it.stuck()) == groups.map(group => overflow(floor, rule, 100, group))
+  prove bottlenecks.sum(it => it.stuck()) == groups.sum(group => overflow(floor, rule, 100, group))
 
   // A marked door leads out of the crowded rooms or serves nobody, and each of those rooms is
   // marked.
@@ -140,15 +141,16 @@ spec fn leads_toward_the_outside(floor: Plan, rooms: [Room], door: Door) -> Bool
 fn crowded_groups(floor: Plan, rule: CapacityRule, crowded: [Id]) -> List<List<Id>> {
   claim every id in crowded { result.any(group => group.has(id)) }
   claim every group in result { is_part_of(floor, rule, group, crowded) }
-  claim result.sum(group => shortfall(floor, rule, group)) == shortfall(floor, rule, crowded)
+  claim result.sum(group => overflow(floor, rule, 100, group))
+    == overflow(floor, rule, 100, crowded)
 
   usable =
     floor.doors.filter(door => rule.capacity(door.width) > 0 and not leads_out_of(door, crowded))
   var groups = List<List<Id>>()
   for id in crowded {
     invariant every group in groups { is_part_of(floor, rule, group, crowded) }
-    invariant groups.sum(group => shortfall(floor, rule, group))
-      == shortfall(floor, rule, covered(crowded, groups))
+    invariant groups.sum(group => overflow(floor, rule, 100, group))
+      == overflow(floor, rule, 100, covered(crowded, groups))
 
     if groups.any(group => group.has(id)) { continue }
     places = reachable(usable, id)
@@ -157,7 +159,7 @@ fn crowded_groups(floor: Plan, rule: CapacityRule, crowded: [Id]) -> List<List<I
 
     // No usable door leads into an earlier group, so this one shares no room with them.
     prove every group in groups { usable.all(door => not leads_out_of(door, group)) }
-    proof shortfalls_add_up(floor, rule, crowded, groups, joined)
+    proof overflows_add_up(floor, rule, crowded, groups, joined)
     groups.push(joined)
   }
 
@@ -167,7 +169,7 @@ fn crowded_groups(floor: Plan, rule: CapacityRule, crowded: [Id]) -> List<List<I
 fn bottleneck(floor: Plan, rule: CapacityRule, group: [Id]) -> Bottleneck {
   claim result.rooms == floor.rooms.filter(room => group.has(room.id))
   claim every door in result.limiting_doors { floor.doors.has(door) and leads_out_of(door, group) }
-  claim result.stuck() == shortfall(floor, rule, group)
+  claim result.stuck() == overflow(floor, rule, 100, group)
   claim any held: List<Id> { holds_in(floor, result, held) }
   claim every door in result.limiting_doors { leads_toward_the_outside(floor, result.rooms, door) }
 

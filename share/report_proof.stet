@@ -10,23 +10,12 @@ spec fn is_part_of(floor: Plan, rule: CapacityRule, group: [Id], crowded: [Id]) 
   }
 }
 
-// How many more people are in these rooms than the doors out of them serve.
-spec fn shortfall(floor: Plan, rule: CapacityRule, group: [Id]) -> Int {
-  floor.rooms.sum(room => if group.has(room.id) { room.occupants } else { 0 })
-    - floor.doors.sum(door => if leads_out_of(door, group) { rule.capacity(door.width) } else { 0 })
-}
-
-proof fn the_rest_get_out(floor: Plan, rule: CapacityRule, group: [Id]) {
-  claim shortfall(floor, rule, group) + most_past(floor, rule, group)
-    == floor.rooms.sum(room => room.occupants)
-}
-
 // The crowded rooms that are in one of these groups.
 spec fn covered(crowded: [Id], groups: [List<Id>]) -> [Id] {
   crowded.filter(id => groups.any(group => group.has(id)))
 }
 
-proof fn shortfalls_add_up(
+proof fn overflows_add_up(
   floor: Plan,
   rule: CapacityRule,
   crowded: [Id],
@@ -40,14 +29,14 @@ proof fn shortfalls_add_up(
     every id in added { not group.has(id) }
   }
 
-  claim shortfall(floor, rule, after)
-    == shortfall(floor, rule, before) + shortfall(floor, rule, added)
+  claim overflow(floor, rule, 100, after)
+    == overflow(floor, rule, 100, before) + overflow(floor, rule, 100, added)
 
-  two_shortfalls_add_up(floor, rule, crowded, before, added, after)
+  two_overflows_add_up(floor, rule, crowded, before, added, after)
 }
 
 // A door between the two would be counted twice, but it serves nobody.
-proof fn two_shortfalls_add_up(
+proof fn two_overflows_add_up(
   floor: Plan,
   rule: CapacityRule,
   crowded: [Id],
@@ -59,8 +48,8 @@ proof fn two_shortfalls_add_up(
   require added.size <= Size.max_items() and is_part_of(floor, rule, added, crowded)
   require every id in earlier { crowded.has(id) and not added.has(id) }
   require every id: Id { both.has(id) == (earlier.has(id) or added.has(id)) }
-  claim shortfall(floor, rule, both)
-    == shortfall(floor, rule, earlier) + shortfall(floor, rule, added)
+  claim overflow(floor, rule, 100, both)
+    == overflow(floor, rule, 100, earlier) + overflow(floor, rule, 100, added)
 }
 
 // Whether `held` has the bottleneck's rooms, and only its limiting doors lead out of there.

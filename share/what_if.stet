@@ -148,19 +148,6 @@ proof fn each_gets_out_until_full(report: Report, room: Room, fullest: Plan, mos
   cuts_with_more_people(floor, rule, room, places, fullest)
 }
 
-proof fn cuts_without_a_door(floor: Plan, rule: CapacityRule, door: Door, blocked: Plan) {
-  require floor.doors.has(door) and blocked.rooms == floor.rooms
-  require blocked.doors == floor.doors.filter(it => it.id != door.id)
-  claim every group: List<Id> {
-    most_past(blocked, rule, group)
-      == most_past(floor, rule, group) - serves_out_of(rule, door, group)
-  } by {
-    // No other door has its id.
-    spec at = floor.doors.find(door) else 0
-    prove every i, it in floor.doors { i == at or it.id != door.id }
-  }
-}
-
 // `remaining` get out of `blocked`, which is the floor without that door.
 proof fn blocking_costs_what_is_lost(report: Report, door: Door, blocked: Plan, remaining: Int) {
   spec (floor, rule) = (report.floor, report.rule)
@@ -186,7 +173,9 @@ proof fn blocking_costs_what_is_lost(report: Report, door: Door, blocked: Plan, 
     }
   } by {
     prove floor.doors.has(door)
-    cuts_without_a_door(floor, rule, door, blocked)
+    served_without(floor, rule, door, blocked)
+    cuts_and_overflows(floor, rule)
+    cuts_and_overflows(blocked, rule)
     prove every group: List<Id> {
       report.escaped - it.people.abs() <= most_past(blocked, rule, group)
     } by {
