@@ -109,9 +109,6 @@ pub fn Plan.place_name(self, side: Id?) -> Text {
   @room(id)?.name else panic("a door's rooms are in its plan")
 }
 
-// ## Editing
-// Each of these returns a new plan, or fails with a reason for the applicant.
-
 pub fn Plan.new_room_id(self) -> Id { first_unused(@rooms.map(room => room.id)) }
 pub fn Plan.new_door_id(self) -> Id { first_unused(@doors.map(door => door.id)) }
 
@@ -120,6 +117,9 @@ fn first_unused(ids: [Id]) -> Id {
   while ids.has(id) { id += 1 }
   id
 }
+
+// ## Editing
+// Each of these returns a new plan, or fails with a reason for the applicant.
 
 // Adds the room, or replaces the one that has its id.
 pub fn Plan.with_room(self, room: Room) -> Plan {
@@ -142,38 +142,6 @@ pub fn Plan.with_room(self, room: Room) -> Plan {
   edited = Plan { rooms, doors: @doors }
   edited.check_names(excused: @misnamed_rooms())
   edited
-}
-
-// A room that's entered twice would have its people counted twice, and a door to one that's called
-// Outside would read like an exit. This isn't a `where`, since a saved plan may have such names. A
-// room that's `excused` may keep the name that it has there.
-pub fn Plan.check_names(self, excused: [Room]) {
-  room = @misnamed_rooms(except: excused).last() else return
-  reason = if name_key(room.name) == name_key(outside) {
-    "A room can't be called {outside}, since its doors would read like exits."
-  } else {
-    "There's already a room called {room.name}."
-  }
-
-  fail calls.invalid(reason, field: "name")
-}
-
-// The rooms that share a name with another, or with the outside.
-pub fn Plan.misnamed_rooms(self, except: [Room] = []) -> List<Room> {
-  keys = @rooms.map(room => name_key(room.name))
-  taken = keys + [name_key(outside)]
-  var found = List<Room>()
-  for i, room in @rooms {
-    is_excepted = except.any(it => it.is_same(room) and it.name == room.name)
-    if not is_excepted and taken.count(it => it == keys[i]) > 1 { found.push(room) }
-  }
-
-  found
-}
-
-// Any run of spaces counts as one. `unicode.words` knows every kind but the zero-width space.
-pub fn name_key(name: Str) -> Text {
-  unicode.words(unicode.name_key(name.replace("\u{200b}", " "))).join(" ")
 }
 
 // Adds the door, or replaces the one that has its id.
@@ -203,4 +171,43 @@ pub fn Plan.without_room(self, id: Id) -> Plan {
 
 pub fn Plan.without_door(self, id: Id) -> Plan {
   Plan { rooms: @rooms, doors: @doors.filter(door => door.id != id) }
+}
+
+// ## Rooms' names
+
+// A room that's entered twice would have its people counted twice, and a door to one that's called
+// Outside would read like an exit. This isn't a `where`, since a saved plan may have such names. A
+// room that's `excused` may keep the name that it has there.
+pub fn Plan.check_names(self, excused: [Room]) {
+  room = @misnamed_rooms(except: excused).last() else return
+  reason = if name_key(room.name) == name_key(outside) {
+    "A room can't be called {outside}, since its doors would read like exits."
+  } else {
+    "There's already a room called {room.name}."
+  }
+
+  fail calls.invalid(reason, field: "name")
+}
+
+// The rooms that share a name with another, or with the outside.
+pub fn Plan.misnamed_rooms(self, except: [Room] = []) -> List<Room> {
+  keys = @rooms.map(room => name_key(room.name))
+  taken = keys + [name_key(outside)]
+  var found = List<Room>()
+  for i, room in @rooms {
+    is_excepted = except.any(it => it.is_same(room) and it.name == room.name)
+    if not is_excepted and taken.count(it => it == keys[i]) > 1 { found.push(room) }
+  }
+
+  found
+}
+
+// ## Comparing what people type
+// Rooms' names are compared by this key. So are addresses, in src/same_address.stet, and a saved
+// index has their keys. A change here therefore changes which worksheets are at one address, and
+// needs `stet accept`.
+
+// Any run of spaces counts as one. `unicode.words` knows every kind but the zero-width space.
+pub fn name_key(name: Str) -> Text {
+  unicode.words(unicode.name_key(name.replace("\u{200b}", " "))).join(" ")
 }

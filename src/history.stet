@@ -5,10 +5,12 @@ import ./worksheet { Outcome, Submission }
 
 pub data ShownDecision { outcome: Outcome, note: Text, inspector: Text, decided_at: Moment }
 
+// A round is one submission and its decision. Wherever there's a `rounds`, it's how many a
+// worksheet has had, which is also the latest one's number.
 pub data Round { key number: Int, note: Text, submitted_at: Moment, decision: ShownDecision? }
 
-// Gives the latest first. It isn't given the whole State, so it can't show any other worksheet.
-pub fn rounds(names: store.Table<Text, UserName>, submissions: [Submission]) -> List<Round> {
+// It isn't given the whole State, so it can't show any other worksheet.
+pub fn latest_first(names: store.Table<Text, UserName>, submissions: [Submission]) -> List<Round> {
   var shown = List<Round>()
   for i, submission in reverse submissions {
     decision = submission.decision.map(it => ShownDecision {

@@ -87,7 +87,7 @@ fn send(request: Request, client: TestClient, owner: TestClient, id: Str) {
     :submit => client.send(Server.worksheets.submit(id, Seen.of(application), history.size, ""))
     :decide(outcome) => {
       rule_in_force = owner.send(Server.capacity_rules.book()).current
-      seen = Seen.of(Reviewed { round: history.size, rule_in_force })
+      seen = Seen.of(Reviewed { rounds: history.size, rule_in_force })
       client.send(Server.office.decide(id, seen, outcome, "Noted."))
     }
     :delete => client.send(Server.worksheets.delete(id, Seen.of(application)))

@@ -24,7 +24,7 @@ pub data ListedCase {
   premises: Premises,
   applicant: Text,
   submitted_at: Moment,
-  round: Int,
+  rounds: Int,
   occupants: Int,
   verdict: Verdict,
   status: Status,
@@ -73,7 +73,7 @@ pub fn listed(
     premises,
     applicant,
     submitted_at: latest.submitted_at,
-    round: submissions.size,
+    rounds: submissions.size,
     occupants: floor.occupants(),
     verdict: latest.verdict(db.capacity_rule()),
     status: latest.status(),
@@ -83,7 +83,7 @@ pub fn listed(
 // A worksheet as it was last submitted. `previous` is the submission before that, if there was one.
 pub data Case {
   applicant: Text,
-  round: Int,
+  rounds: Int,
   application: Application,
   recheck: Recheck?,
   previous: Application?,
@@ -100,12 +100,12 @@ export query open(staff: Staff, db: State, id: Text) -> Case {
   latest = submissions[submissions.size - 1]
   Case {
     applicant: account.name_of(db, applicant_id),
-    round: submissions.size,
+    rounds: submissions.size,
     application: latest.application,
     recheck: latest.recheck(db.capacity_rule()),
     previous: submissions.get(submissions.size - 2)?.application,
     status: latest.status(),
-    history: history.rounds(db.names, submissions),
+    history: history.latest_first(db.names, submissions),
     rule_in_force: db.capacity_rule(),
     is_starting_rule: db.rule_changes.size() == 0,
     why_not_decide: access.why_not_decide(staff.id, applicant_id, latest),
@@ -201,8 +201,8 @@ fn why_not_approve(application: Application, db: State) -> Text? {
   "This can't be approved. The capacity rule has changed since it was submitted, and {stuck.with_noun("person", "people")} couldn't get out under the new one."
 }
 
-// What a decision rests on: the number of the submission, and the rule that was in force.
-pub data Reviewed { round: Int, rule_in_force: CapacityRule }
+// What a decision rests on: how many rounds there had been, and the rule that was in force.
+pub data Reviewed { rounds: Int, rule_in_force: CapacityRule }
 
 export mutation decide(
   staff: Staff,
@@ -215,14 +215,14 @@ export mutation decide(
 ) {
   (applicant_id, submissions) = access.submitted(db, staff, id)
   latest = submissions[submissions.size - 1]
-  change = if seen.value.round != submissions.size {
+  change = if seen.value.rounds != submissions.size {
     "The applicant has submitted a new version."
   } else {
     "The capacity rule has just changed."
   }
 
   seen.check_unchanged(
-    Reviewed { round: submissions.size, rule_in_force: db.capacity_rule() },
+    Reviewed { rounds: submissions.size, rule_in_force: db.capacity_rule() },
     message: "{change} Look it over, and decide again.",
   )
   if access.why_not_decide(tx.user_id, applicant_id, latest) is some(reason) {

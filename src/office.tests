@@ -12,8 +12,8 @@ import ./worksheets
 
 with scenarios
 
-fn seen_round(round: Int) -> Seen<Reviewed> {
-  Seen.of(Reviewed { round, rule_in_force: starting_rule })
+fn seen_rounds(rounds: Int) -> Seen<Reviewed> {
+  Seen.of(Reviewed { rounds, rule_in_force: starting_rule })
 }
 
 fn status_of(client: TestClient, id: Str) -> Status {
@@ -62,7 +62,7 @@ test "an inspector can't find or decide a draft" {
     (id, admin) = (drafted(joined("ann"), one_exit_hall(50)), signed_in("admin"))
     expect names_in(admin, :waiting).is_empty() and names_in(admin, :decided).is_empty()
     expect admin.send(Server.office.open(id)) fails e and e.message == "There's no such worksheet."
-    expect admin.send(Server.office.decide(id, seen_round(0), :denied, "No.")) fails e
+    expect admin.send(Server.office.decide(id, seen_rounds(0), :denied, "No.")) fails e
       and e.kind is :not_found
   })
 }
@@ -71,12 +71,12 @@ test "nobody decides their own worksheet, and a demoted inspector decides none" 
   play(() => {
     (ann, (ida, ida_id)) = (joined("ann"), invited("ida", :inspector))
     (anns, idas) = (filed(ann, 50), filed(ida, 50))
-    expect ann.send(Server.office.decide(anns, seen_round(1), :approved, "")) fails e
+    expect ann.send(Server.office.decide(anns, seen_rounds(1), :approved, "")) fails e
       and e.kind is :forbidden
     expect rule_on(ida, idas, :approved) fails e
       and e.message.starts_with("This is your own worksheet")
     signed_in("admin").send(Server.people.set_role(ida_id, :applicant))
-    expect ida.send(Server.office.decide(anns, seen_round(1), :approved, "")) fails e
+    expect ida.send(Server.office.decide(anns, seen_rounds(1), :approved, "")) fails e
       and e.kind is :forbidden
   })
 }
@@ -130,7 +130,7 @@ test "a decision on an earlier submission isn't applied to a later one" {
     rule_on(admin, id, :returned)
     save(ann, id, one_exit_hall(170))
     send_in(ann, id)
-    expect admin.send(Server.office.decide(id, seen_round(1), :approved, "")) fails e
+    expect admin.send(Server.office.decide(id, seen_rounds(1), :approved, "")) fails e
       and e.message.contains("submitted a new version")
   })
 }
@@ -139,7 +139,7 @@ test "a decision that was made under an earlier rule isn't applied under a later
   play(() => {
     (id, admin) = (filed(joined("ann"), 50), signed_in("admin"))
     set_rule(admin, strict_rule)
-    expect admin.send(Server.office.decide(id, seen_round(1), :approved, "")) fails e
+    expect admin.send(Server.office.decide(id, seen_rounds(1), :approved, "")) fails e
       and e.message.starts_with("The capacity rule has just changed.")
   })
 }
@@ -150,8 +150,8 @@ test "of two inspectors who decide at once, just one is recorded" {
       (joined("ann"), ready_to_approve(signed_in("admin")), invited("ida", :inspector))
     id = filed(ann, 50)
     (approved, denied) = tasks.all(
-      () => not (admin.send(Server.office.decide(id, seen_round(1), :approved, "")) fails _),
-      () => not (ida.send(Server.office.decide(id, seen_round(1), :denied, "No.")) fails _),
+      () => not (admin.send(Server.office.decide(id, seen_rounds(1), :approved, "")) fails _),
+      () => not (ida.send(Server.office.decide(id, seen_rounds(1), :denied, "No.")) fails _),
     )
 
     expect approved != denied
@@ -219,7 +219,7 @@ test "turning the check on stops a waiting worksheet, and any decision that hasn
     id = filed(ann, 150)
     set_rule(admin, checking_rule)
     for outcome in Outcome.all {
-      expect admin.send(Server.office.decide(id, seen_round(1), outcome, "Noted.")) fails e
+      expect admin.send(Server.office.decide(id, seen_rounds(1), outcome, "Noted.")) fails e
         and e.message.starts_with("The capacity rule has just changed.")
     }
 

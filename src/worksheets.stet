@@ -60,7 +60,7 @@ export query open(user: User, db: State, id: Text) -> OwnWorksheet {
     recheck: sheet.submissions.last()?.recheck(db.capacity_rule()),
     status: sheet.status(),
     is_editable: sheet.is_editable(),
-    history: history.rounds(db.names, sheet.submissions),
+    history: history.latest_first(db.names, sheet.submissions),
   }
 }
 
@@ -110,11 +110,14 @@ spec fn is_beside(db: State, user: User, id: Text, other_id: Text) -> Bool {
     and address_key(other.premises.address) == address_key(opened.premises.address)
 }
 
+// A constant's rules are checked once, as it's built.
+const empty_floor = Plan {}
+
 // ## Starting one
 // Each of these returns the new worksheet's id.
 
 export mutation create(user: User, edit db: State, edit tx: Tx, premises: Premises) -> Text {
-  add(user, edit db, edit tx, premises, Plan {})
+  add(user, edit db, edit tx, premises, empty_floor)
 }
 
 export mutation create_example(user: User, edit db: State, edit tx: Tx) -> Text {
@@ -202,7 +205,7 @@ export mutation delete(user: User, edit db: State, id: Text, seen: Seen<Applicat
   db.worksheets.remove(id)
 }
 
-// `rounds_seen` is how many submissions her screen was showing when she was asked. A return changes
+// `rounds_seen` is how many rounds her screen was showing when she was asked. A return changes
 // nothing in `seen`, so that alone wouldn't show that she had missed one.
 export mutation submit(
   user: User,
@@ -213,7 +216,8 @@ export mutation submit(
   rounds_seen: Int,
   note: Note,
 ) {
-  // There's no submission, and so no return, beyond those that she was shown. It decides nothing.
+  // There's no submission, and so no return, beyond those that she was shown. The last line is for
+  // the proofs of the rules on decisions in State.rules, which need to know that this makes none.
   claim if succeeds {
     (old db).worksheets.row(id) is some(before)
       and db.worksheets.row(id) is some(after)

@@ -84,12 +84,12 @@ view Cover(case: Case) {
 
 view DecisionForm(id: Text, case: Case) {
   live decision =
-    calls.deciding_on(Reviewed { round: case.round, rule_in_force: case.rule_in_force })
+    calls.deciding_on(Reviewed { rounds: case.rounds, rule_in_force: case.rule_in_force })
 
   if case.why_not_decide is some(reason) {
     <p class="muted">{reason}</p>
   } else {
-    <form key={case.round} on.submit={await decide(id, @decision.seen, form)}>
+    <form key={case.rounds} on.submit={await decide(id, @decision.seen, form)}>
       <div>
         <label>
           "Note for the applicant"

@@ -96,7 +96,7 @@ view CaseTable(cases: List<ListedCase>, empty: Str) {
         </div>
         "submitted_at" => <RelativeTime at={listed.submitted_at} is_past={true}/>
         "verdict" => <VerdictLine verdict={listed.verdict} occupants={listed.occupants}/>
-        "status" => if listed.status is :submitted and listed.round > 1 {
+        "status" => if listed.status is :submitted and listed.rounds > 1 {
           <span class="badge hue-2">"Resubmitted"</span>
         } else {
           <StatusBadge status={listed.status}/>

@@ -27,8 +27,8 @@ view WorksheetScreen(id: Text) at "/worksheets/{id}" in Shell {
 
   live decision = calls.deciding_on(@shown)
 
-  // How many submissions there were when she opened the dialog. It closes if there's another.
-  var asked_after: Int? = none
+  // How many rounds there were when she opened the dialog. It closes if there's another.
+  var rounds_seen: Int? = none
 
   <title>{@premises.name}</title>
   <header class="sheet-header">
@@ -41,7 +41,7 @@ view WorksheetScreen(id: Text) at "/worksheets/{id}" in Shell {
         <button
           class="primary"
           disabled={@shown.floor.occupants() == 0 or @editor.trial.is_on()}
-          on.click={@asked_after = @sheet.history.size}
+          on.click={@rounds_seen = @sheet.history.size}
         >
           <Icon name={icons.send}/>"Submit for inspection"
         </button>
@@ -74,13 +74,13 @@ view WorksheetScreen(id: Text) at "/worksheets/{id}" in Shell {
   </Workspace>
   <AlsoAtThisAddress others={@others} is_office={false}/>
   <History history={@sheet.history}/>
-  if @asked_after is some(rounds) and rounds == @sheet.history.size {
+  if @rounds_seen is some(rounds_seen) and rounds_seen == @sheet.history.size {
     <SubmitDialog
       id={id}
       seen={@decision.seen}
-      rounds_seen={rounds}
+      rounds_seen={rounds_seen}
       is_another_waiting={@others.is_one_waiting}
-      on.close={@asked_after = none}
+      on.close={@rounds_seen = none}
     />
   }
 }

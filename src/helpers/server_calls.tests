@@ -36,8 +36,8 @@ pub fn drafted(
 }
 
 pub fn send_in(client: TestClient, id: Str, note: Note = "") {
-  OwnWorksheet { application, history: rounds, .. } = client.send(Server.worksheets.open(id))
-  client.send(Server.worksheets.submit(id, Seen.of(application), rounds.size, note))
+  OwnWorksheet { application, history, .. } = client.send(Server.worksheets.open(id))
+  client.send(Server.worksheets.submit(id, Seen.of(application), history.size, note))
 }
 
 // Returns the id of a worksheet that's waiting. Its one exit serves 180, or 81 under `strict_rule`.
@@ -50,9 +50,9 @@ pub fn filed(client: TestClient, occupants: Int, name: PremisesName = "Studio") 
 // ## Inspectors
 
 pub fn rule_on(inspector: TestClient, id: Str, outcome: Outcome, note: Note = "Noted.") {
-  Case { round, rule_in_force, .. } = inspector.send(Server.office.open(id))
+  Case { rounds, rule_in_force, .. } = inspector.send(Server.office.open(id))
   inspector.send(
-    Server.office.decide(id, Seen.of(Reviewed { round, rule_in_force }), outcome, note)
+    Server.office.decide(id, Seen.of(Reviewed { rounds, rule_in_force }), outcome, note)
   )
 }
 
