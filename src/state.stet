@@ -11,8 +11,8 @@ import ./same_address { address_key }
 import ./state_proof
 import ./worksheet { Worksheet }
 import ./worksheet_rules {
-  has_no_critical_door, newly_decided, passes_both_rules, is_edited, is_locked, keeps_the_record,
-  submits_what_stands,
+  has_no_critical_door, newly_decided, lets_all_out_under_both, is_edited, is_locked,
+  keeps_the_record, submits_what_stands,
 }
 
 // A form shows the message that follows each `where`.
@@ -173,7 +173,7 @@ pub State is saved_state.Stored {
     all_get_out = worksheets.all_changes(before.worksheets, (_, old_row, new_row) => {
       decided = newly_decided(inside(old_row), inside(new_row)) else return true
       decided.decision?.outcome != :approved
-        or passes_both_rules(decided.application, before.capacity_rule())
+        or lets_all_out_under_both(decided.application, before.capacity_rule())
     })
 
     kept_all_get_out =

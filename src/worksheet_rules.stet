@@ -46,7 +46,7 @@ pub fn newly_decided(before: Worksheet?, after: Worksheet?) -> Submission? {
   if now.decision == waiting.decision { none } else { now }
 }
 
-pub fn passes_both_rules(application: Application, rule_in_force: CapacityRule) -> Bool {
+pub fn lets_all_out_under_both(application: Application, rule_in_force: CapacityRule) -> Bool {
   claim result
     == (has_way_out_for_all(application.floor, application.rule)
       and has_way_out_for_all(application.floor, rule_in_force))
