@@ -92,6 +92,10 @@ pub fn Report.new(floor: Plan, rule: CapacityRule) -> Report {
   }
 
   prove every door in floor.doors {
+    every other in floor.doors { other.id != door.id or other == door }
+  }
+
+  prove every door in floor.doors {
     if bottlenecks.any(it => it.limiting_doors.any(limiting => limiting.id == door.id)) {
       leads_out_of(door, found.crowded) or rule.capacity(door.width) == 0
     }
